@@ -1,0 +1,18 @@
+# Notes
+
+## Open questions
+SPEC.md is a brief, so these were decided here. The owner may want them otherwise.
+- **What is a stop worth if the courier loses it to a cancellation or a handover?** The brief only protects completed stops. Each trip has a `lost_stop_percent`, which dispatch has to state in the offer.
+- **Is a courier paid for an added stop that they made but never accepted?** Yes, the most that was ever offered for it on that trip.
+- **How do two carriers share a tip?** Equally, however far each went. Odd cents go to those who carried it first.
+- **Are the first minutes of a wait free?** No. A wait is paid from arrival.
+- **Who says what happened?** Dispatch does, and a report is final. One that paid too little is mended by a challenge. Nothing takes back one that paid too much.
+
+## Rules that must always hold
+1. A change that I never accepted can't reduce my pay for a stop that I completed.
+2. My time waiting counts once, however many orders I waited for.
+3. Every cent of a tip reaches the couriers who carried that order.
+4. A tip never takes the place of pay that I was promised.
+5. What I've earned is never taken back, and never paid twice.
+6. Every promise that isn't settled is in payroll's weekly statement, however old it is.
+7. No other courier can see my trips or my pay, accept my offers or challenge my lines.
