@@ -1,0 +1,66 @@
+// Who is calling, and which rows they may reach. A statement can't name a table that's declared
+// here, and has to take its rows from one of these functions.
+
+import error
+import json { Json }
+import keys
+import sql { Row }
+import server/auth
+import server/http { SignedIn }
+import server/tables
+import server/verbs { NoDatabase }
+
+// ## Callers
+
+// Roles aren't ranked. Those who promise money can't pay it, and the admin can do neither.
+pub type Role = courier | dispatch | payroll | admin
+pub Role is Json
+pub Role is Row
+
+// The first migration adds this account.
+const admin_id = 1
+
+data TokenOwner is Row { id: Int, role: Role }
+
+// The admin's token is a setting. Every other is stored, as its hash.
+pub fn sign_in(request: http.SignInRequest, admin_token: keys.Key) -> auth.SignIn<Text> {
+  proof = auth.verify_key("ADMIN_TOKEN", request.bearer(), admin_token) catch e {
+    return auth.key_unavailable(e)
+  }
+
+  if proof is not none {
+    return auth.by_proof_lookup(proof, _ => :found("{admin_id}", Int(Role.admin)))
+  }
+
+  auth.by_hash(request.bearer(), hash => {
+    owner = Accounts.whole().find_by_token<TokenOwner>("token_hash", hash) else return :unknown
+    :found("{owner.id}", Int(owner.role))
+  })
+}
+
+// Returns the id of the caller's account, or fails with 403 unless they have one of these roles.
+fn admit_roles(by: SignedIn<Text>, allowed: [Role]) -> Int {
+  if not allowed.any(role => Int(role) == by.role) { fail error.forbidden() }
+  by.id.to_int() else panic("sign_in only gives numbers as ids")
+}
+
+pub check Admin {}
+
+pub Admin is verbs.Caller<Text> {
+  checks = ["not courier", "not dispatch", "not payroll"]
+  fn admit(take by: SignedIn<Text>, _given: (), edit _tx: NoDatabase) -> Admin {
+    _ = admit_roles(by, [:admin])
+    Admin {}
+  }
+}
+
+// ## Tables
+
+pub type Accounts {}
+
+Accounts is tables.Shared {
+  name = "account"
+  fixed = ["role"]
+}
+
+pub fn Admin.accounts(self) -> sql.Writable<Accounts, sql.Everyone> { Accounts.rows() }
