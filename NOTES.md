@@ -16,3 +16,7 @@ SPEC.md is a brief, so these were decided here. The owner may want them otherwis
 5. What I've earned is never taken back, and never paid twice.
 6. Every promise that isn't settled is in payroll's weekly statement, however old it is.
 7. No other courier can see my trips or my pay, accept my offers or challenge my lines.
+
+## Other rules
+- Only the newest version of an offer can be accepted. There's no declining: a version that isn't accepted changes nothing.
+- A version lists the whole route. One with no stops asks the courier to give the trip up.

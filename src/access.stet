@@ -6,6 +6,7 @@ import json { Json }
 import keys
 import sql { Row }
 import server/auth
+import server/db { Tx }
 import server/http { SignedIn }
 import server/tables
 import server/verbs { NoDatabase }
@@ -54,7 +55,39 @@ pub Admin is verbs.Caller<Text> {
   }
 }
 
+pub check Courier { pub readonly id: Int }
+
+pub Courier is verbs.Caller<Text> {
+  checks = ["not dispatch", "not payroll", "not admin"]
+  fn admit(take by: SignedIn<Text>, _given: (), edit _tx: NoDatabase) -> Courier {
+    Courier { id: admit_roles(by, [:courier]) }
+  }
+}
+
+pub check Dispatch {}
+
+pub Dispatch is verbs.Caller<Text> {
+  checks = ["not courier", "not payroll", "not admin"]
+  fn admit(take by: SignedIn<Text>, _given: (), edit _tx: NoDatabase) -> Dispatch {
+    _ = admit_roles(by, [:dispatch])
+    Dispatch {}
+  }
+}
+
+// Someone who looks at trips: a courier at their own, or dispatch or payroll at everyone's.
+pub check Viewer { only_courier: Int? }
+
+pub Viewer is verbs.Caller<Text> {
+  checks = ["not admin"]
+  fn admit(take by: SignedIn<Text>, _given: (), edit _tx: NoDatabase) -> Viewer {
+    id = admit_roles(by, [:courier, :dispatch, :payroll])
+    Viewer { only_courier: if by.role == Int(Role.courier) { id } else { none } }
+  }
+}
+
 // ## Tables
+// The tables below a trip, such as its offers and stops, aren't declared. A handler first finds the
+// trip among the caller's, and then reads them by its id.
 
 pub type Accounts {}
 
@@ -64,3 +97,25 @@ Accounts is tables.Shared {
 }
 
 pub fn Admin.accounts(self) -> sql.Writable<Accounts, sql.Everyone> { Accounts.rows() }
+
+pub fn is_courier(edit tx: Tx, id: Int) -> Bool {
+  tx.one<Role>("select role from {Accounts.rows()} where id = {id}") is some(:courier)
+}
+
+pub type Trips {}
+
+Trips is tables.Shared {
+  name = "trip"
+  fixed = ["courier_id"]
+}
+
+pub fn Dispatch.trips(self) -> sql.Writable<Trips, sql.Everyone> { Trips.rows() }
+
+pub fn Courier.trips(self) -> sql.Writable<Trips, sql.Everyone> {
+  Trips.rows().where("courier_id = {@id}")
+}
+
+pub fn Viewer.trips(self) -> sql.Rows<Trips> {
+  id = @only_courier else return Trips.rows().read_only()
+  Trips.rows().where("courier_id = {id}").read_only()
+}

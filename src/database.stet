@@ -1,5 +1,6 @@
 // The tables. `stet test` checks every statement in the program against them.
 import server/db
+import server/db_rules
 import server/idempotency_sql
 
 pub type Migrations {}
@@ -21,5 +22,49 @@ pub Migrations is db.Schema {
         insert into account (name, role) values ('admin', 'admin')
         """,
     ),
+    db.step(
+      "create_orders",
+      "create table orders (id bigserial primary key, reference text not null unique)",
+    ),
+    // A stop belongs to a trip, and a promise is what one version of its offer says about a stop.
+    db.step(
+      "create_trip",
+      """
+        create table trip (
+          id bigserial primary key,
+          courier_id bigint not null references account,
+          accepted_at timestamptz);
+        create index trip_by_courier on trip (courier_id, id);
+
+        create table offer (
+          trip_id bigint not null references trip,
+          version bigint not null,
+          offered_at timestamptz not null default now(),
+          accepted_at timestamptz,
+          replaced_at timestamptz,
+          primary key (trip_id, version));
+
+        create table stop (
+          id bigserial primary key,
+          trip_id bigint not null references trip,
+          order_id bigint not null references orders,
+          kind text not null,
+          unique (trip_id, order_id, kind));
+        create index stop_by_order on stop (order_id);
+
+        create table promise (
+          trip_id bigint not null,
+          version bigint not null,
+          position bigint not null,
+          stop_id bigint not null references stop,
+          place text not null,
+          cents bigint not null check (cents >= 0),
+          primary key (trip_id, version, position),
+          unique (stop_id, version),
+          foreign key (trip_id, version) references offer)
+        """,
+    ),
+    db_rules.on_update("promise_is_final", "promise", "false"),
+    db_rules.on_delete("promise_is_kept", "promise", "false"),
   ]
 }

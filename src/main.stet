@@ -14,9 +14,13 @@ import server/http
 import ./access
 import ./accounts
 import ./database
+import ./offers
+import ./orders
 
 fn add_routes(edit router: http.Router<Text>) {
   accounts.add_routes(edit router)
+  offers.add_routes(edit router)
+  orders.add_routes(edit router)
   router.health("/healthz", () => true)
 }
 
@@ -30,7 +34,7 @@ pub fn main() {
     fail config.invalid("ADMIN_TOKEN", "it's under 16 bytes, so it could be guessed")
   }
 
-  http_config = http.Config { max_body: 65_536 }
+  http_config = http.Config { max_body: 262_144 }
 
   // Check the settings first, since a migration can't be undone.
   http_config.validate(host)

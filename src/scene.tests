@@ -1,9 +1,9 @@
 // Helpers for scenes, which run the real server beside an empty database, on a simulated network
 // and clock. The clock starts on Monday 2027-03-01, just after 09:00 UTC.
-import json
+import json { Json }
 import keys { FakeKeys }
 import server/db { Schema }
-import server/scenarios { TestClient, as_user }
+import server/scenarios { Reply, TestClient, as_user }
 import server/test_db
 import ./database
 import ./main as server
@@ -30,3 +30,47 @@ pub fn add_person(name: Str, role: Str) -> Person {
   id = admin().post("/accounts", body).int_at("id")
   Person { id, client: with_token(name, admin().post("/accounts/{id}/token", "").text_at("token")) }
 }
+
+pub data Company { dispatch: TestClient, payroll: TestClient }
+
+pub fn new_company() -> Company {
+  Company {
+    dispatch: add_person("dispatch", "dispatch").client,
+    payroll: add_person("payroll", "payroll").client,
+  }
+}
+
+pub fn Company.add_order(self, reference: Str) -> Int {
+  @dispatch.post("/orders", json.object().put("reference", reference).finish()).int_at("id")
+}
+
+pub data Stop is Json { order_id: Int, kind: Text, place: Text, cents: Int }
+
+pub fn pickup(order_id: Int, cents: Int) -> Stop {
+  Stop { order_id, kind: "pickup", place: "Noodle Bar", cents }
+}
+
+pub fn dropoff(order_id: Int, cents: Int) -> Stop {
+  Stop { order_id, kind: "dropoff", place: "12 Elm Street", cents }
+}
+
+pub data Trip { id: Int, courier: Person }
+
+pub fn Company.try_offer(self, courier_id: Int, take stops: List<Stop>) -> Reply {
+  body = json.object().put("courier_id", courier_id).put("stops", stops)
+  @dispatch.post("/trips", body.finish())
+}
+
+pub fn Company.offer(self, courier: Person, take stops: List<Stop>) -> Trip {
+  Trip { id: @try_offer(courier.id, stops).int_at("id"), courier }
+}
+
+pub fn Company.revise(self, trip: Trip, take stops: List<Stop>) -> Reply {
+  @dispatch.post("/trips/{trip.id}/offers", json.object().put("stops", stops).finish())
+}
+
+pub fn Trip.accept(self, version: Int) -> Reply {
+  @courier.client.post("/trips/{@id}/offers/{version}/accept", "")
+}
+
+pub fn Trip.get(self, path: Str = "") -> Reply { @courier.client.get("/trips/{@id}{path}") }

@@ -1,0 +1,46 @@
+import keys
+import server/scenarios
+import ./scene { add_person, dropoff, new_company, pickup, with_server }
+
+with scenarios
+with Keys, KeyChecks = scene.test_keys()
+
+test "a courier accepts only their own trip's newest version" {
+  with_server(() => {
+    (company, ann, bo) = (new_company(), add_person("ann", "courier"), add_person("bo", "courier"))
+    order = company.add_order("soup")
+    trip = company.offer(ann, [pickup(order, 300), dropoff(order, 500)])
+    expect company.revise(trip, [pickup(order, 300), dropoff(order, 600)]).int_at("version") == 2
+
+    expect trip.accept(1).text_at("code") == "superseded"
+    expect trip.accept(3).status() == 404
+    expect bo.client.post("/trips/{trip.id}/offers/2/accept", "").status() == 404
+    expect bo.client.get("/trips/{trip.id}/offers/2").status() == 404
+    expect company.dispatch.post("/trips/{trip.id}/offers/2/accept", "").status() == 403
+    expect trip.accept(2).status() == 204 and trip.accept(2).status() == 204
+
+    (first, second) = (trip.get("/offers/1"), trip.get("/offers/2"))
+    expect first.int_at("promised_cents") == 800 and not first.contains("accepted_at")
+    expect second.int_at("promised_cents") == 900 and second.contains("accepted_at")
+    expect second.text_at("stops.1.kind") == "dropoff" and not second.contains("replaced_at")
+
+    _ = company.revise(trip, [])
+    expect not trip.get("/offers/2").contains("replaced_at")
+    expect trip.accept(3).status() == 204 and trip.get("/offers/2").contains("replaced_at")
+  })
+}
+
+test "an offer that makes no sense is refused" {
+  with_server(() => {
+    (company, ann) = (new_company(), add_person("ann", "courier"))
+    order = company.add_order("soup")
+    (up, off) = (pickup(order, 300), dropoff(order, 500))
+    expect company.try_offer(ann.id, []).text_at("code") == "no_stops"
+    expect company.try_offer(ann.id, [off, up]).text_at("code") == "bad_route"
+    expect company.try_offer(ann.id, [up, off, off]).text_at("code") == "bad_route"
+    expect company.try_offer(ann.id, [up, pickup(99, 1)]).text_at("code") == "unknown_order"
+    expect company.try_offer(1, [up]).text_at("code") == "unknown_courier"
+    expect company.try_offer(ann.id, [pickup(order, -1)]).status() == 400
+    expect company.dispatch.post("/orders", `{"reference":"soup"}`).status() == 409
+  })
+}
