@@ -20,3 +20,4 @@ SPEC.md is a brief, so these were decided here. The owner may want them otherwis
 ## Other rules
 - Only the newest version of an offer can be accepted. There's no declining: a version that isn't accepted changes nothing.
 - A version lists the whole route. One with no stops asks the courier to give the trip up.
+- A cut that the courier accepts applies only to stops done after that. A raise that they accept also applies to stops already done.
