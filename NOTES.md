@@ -21,3 +21,4 @@ SPEC.md is a brief, so these were decided here. The owner may want them otherwis
 - Only the newest version of an offer can be accepted. There's no declining: a version that isn't accepted changes nothing.
 - A version lists the whole route. One with no stops asks the courier to give the trip up.
 - A cut that the courier accepts applies only to stops done after that. A raise that they accept also applies to stops already done.
+- A stop can be reported once, on a trip that has been accepted, and only if some version lists it. Reports may be late, but one order's have to come in the order that they happened. A visit lasts up to 24 hours, and may end up to a minute ahead of the server's clock.

@@ -85,6 +85,17 @@ pub Viewer is verbs.Caller<Text> {
   }
 }
 
+// Someone who looks at pay: a courier at their own, or payroll at everyone's.
+pub check PayViewer { only_courier: Int? }
+
+pub PayViewer is verbs.Caller<Text> {
+  checks = ["not dispatch", "not admin"]
+  fn admit(take by: SignedIn<Text>, _given: (), edit _tx: NoDatabase) -> PayViewer {
+    id = admit_roles(by, [:courier, :payroll])
+    PayViewer { only_courier: if by.role == Int(Role.courier) { id } else { none } }
+  }
+}
+
 // ## Tables
 // The tables below a trip, such as its offers and stops, aren't declared. A handler first finds the
 // trip among the caller's, and then reads them by its id.
@@ -119,3 +130,15 @@ pub fn Viewer.trips(self) -> sql.Rows<Trips> {
   id = @only_courier else return Trips.rows().read_only()
   Trips.rows().where("courier_id = {id}").read_only()
 }
+
+pub type Lines {}
+Lines is tables.Shared { name = "line" }
+
+pub fn PayViewer.lines(self) -> sql.Rows<Lines> {
+  id = @only_courier else return Lines.rows().read_only()
+  Lines.rows().where("courier_id = {id}").read_only()
+}
+
+// Everyone's, with no caller. package.stet lets only the ledger call these.
+pub fn trips_for_ledger() -> sql.Rows<Trips> { Trips.rows().read_only() }
+pub fn lines_for_ledger() -> sql.Writable<Lines, sql.Everyone> { Lines.rows() }

@@ -66,5 +66,54 @@ pub Migrations is db.Schema {
     ),
     db_rules.on_update("promise_is_final", "promise", "false"),
     db_rules.on_delete("promise_is_kept", "promise", "false"),
+    // A visit is what happened at a stop. The stop's new columns are a `settlement.Settlement`.
+    db.step(
+      "create_visit_and_line",
+      """
+        alter table stop
+          add status text not null default 'not_accepted',
+          add version bigint,
+          add promised_cents bigint not null default 0,
+          add earned_cents bigint not null default 0,
+          add constraint completed_is_paid
+            check (status <> 'completed' or earned_cents >= promised_cents);
+
+        create table visit (
+          id bigserial primary key,
+          stop_id bigint not null unique references stop,
+          trip_id bigint not null references trip,
+          order_id bigint not null references orders,
+          courier_id bigint not null references account,
+          action text not null,
+          arrived_at timestamptz not null,
+          left_at timestamptz not null check (left_at >= arrived_at));
+        create index visit_by_order on visit (order_id);
+
+        create table line (
+          id bigserial primary key,
+          courier_id bigint not null references account,
+          trip_id bigint not null references trip,
+          order_id bigint not null references orders,
+          kind text not null,
+          cents bigint not null check (cents >= 0),
+          created_at timestamptz not null default now(),
+          stop_id bigint references stop,
+          version bigint);
+        create index line_by_courier on line (courier_id, id);
+        create index line_by_trip on line (trip_id, id);
+        create index line_by_stop on line (stop_id)
+        """,
+    ),
+    db_rules.on_update(
+      "line_is_final",
+      "line",
+      "(new.courier_id, new.kind, new.cents) = (old.courier_id, old.kind, old.cents)",
+    ),
+    db_rules.on_delete("line_is_kept", "line", "false"),
+    db_rules.always(
+      "stop_adds_up",
+      "stop",
+      "earned_cents = (select coalesce(sum(cents), 0) from line where stop_id = stop.id)",
+    ),
   ]
 }

@@ -3,6 +3,10 @@
 //
 // What must never happen, and what stops it. NOTES.md has these rules in a courier's words.
 // - Someone acts outside their role. Each handler takes a caller that only access.stet can make.
+// - A change that the courier never accepted reduces a completed stop's pay. `settlement.settle`
+//   claims that it doesn't, and the database refuses to alter a promise.
+// - Earnings are taken back, or a stop is paid twice. The database refuses a second visit to a
+//   stop, a negative or altered line, and a stop whose lines don't add up.
 
 import cores
 import keys
@@ -16,11 +20,15 @@ import ./accounts
 import ./database
 import ./offers
 import ./orders
+import ./lines
+import ./visits
 
 fn add_routes(edit router: http.Router<Text>) {
   accounts.add_routes(edit router)
   offers.add_routes(edit router)
   orders.add_routes(edit router)
+  lines.add_routes(edit router)
+  visits.add_routes(edit router)
   router.health("/healthz", () => true)
 }
 

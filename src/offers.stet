@@ -8,6 +8,7 @@ import server/http { Created }
 import server/row
 import server/verbs { Verbs }
 import ./access { Courier, Dispatch, Viewer }
+import ./ledger
 import ./values { Added, Cents, Label, StopKind }
 
 pub fn add_routes(edit router: http.Router<Text>) {
@@ -56,6 +57,7 @@ fn revise(dispatch: Dispatch, edit tx: Tx, id: Int, revision: Revision) -> Creat
   }
 
   add_version(edit tx, id, version, revision.stops)
+  ledger.settle_trip(edit tx, id)
   Created(Revised { version })
 }
 
@@ -130,7 +132,7 @@ fn show_offer(viewer: Viewer, edit tx: Tx, id: Int, version: Int) -> Offer {
   found = find_version(edit tx, id, version)
   stops = tx.all<OfferedStop>("""
     select order_id, kind, place, cents from promise join stop on stop.id = promise.stop_id
-    where promise.trip_id = {id} and version = {version} order by position
+    where promise.trip_id = {id} and promise.version = {version} order by position
     """)
   Offer { version: format.Flat(found), promised_cents: stops.sum(stop => Int(stop.cents)), stops }
 }
@@ -151,4 +153,5 @@ fn accept(courier: Courier, edit tx: Tx, id: Int, version: Int) {
   tx.execute(
     "update {courier.trips()} set accepted_at = now() where id = {id} and accepted_at is null"
   )
+  ledger.settle_trip(edit tx, id)
 }

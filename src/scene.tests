@@ -3,7 +3,7 @@
 import json { Json }
 import keys { FakeKeys }
 import server/db { Schema }
-import server/scenarios { Reply, TestClient, as_user }
+import server/scenarios { Reply, TestClient, as_user, wait }
 import server/test_db
 import ./database
 import ./main as server
@@ -74,3 +74,57 @@ pub fn Trip.accept(self, version: Int) -> Reply {
 }
 
 pub fn Trip.get(self, path: Str = "") -> Reply { @courier.client.get("/trips/{@id}{path}") }
+
+// Offers a trip, which the courier accepts.
+pub fn Company.start(self, courier: Person, take stops: List<Stop>) -> Trip {
+  trip = @offer(courier, stops)
+  expect trip.accept(1).status() == 204
+  wait(1s)
+  trip
+}
+
+// Revises a trip, and has the courier accept that, with a second to spare on each side.
+pub fn Company.agree(self, trip: Trip, take stops: List<Stop>) {
+  wait(1s)
+  expect trip.accept(@revise(trip, stops).int_at("version")).status() == 204
+  wait(1s)
+}
+
+data Visit is Json { order_id: Int, action: Text, arrived_at: Moment, left_at: Moment }
+
+fn Company.send(self, trip: Trip, visit: Visit) -> Reply {
+  @dispatch.post("/trips/{trip.id}/visits", json.encode(visit))
+}
+
+pub fn Company.report_at(
+  self,
+  trip: Trip,
+  order_id: Int,
+  action: Str,
+  arrived_at: Moment,
+  left_at: Moment,
+) -> Reply {
+  @send(trip, Visit { order_id, action, arrived_at, left_at })
+}
+
+// Reports a visit that has just happened, and took no time.
+pub fn Company.report(self, trip: Trip, order_id: Int, action: Str) -> Reply {
+  now = Clock.now()
+  @report_at(trip, order_id, action, now, now)
+}
+
+pub fn Company.deliver(self, trip: Trip, order_id: Int) {
+  expect @report(trip, order_id, "picked_up").status() == 201
+  expect @report(trip, order_id, "dropped_off").status() == 201
+}
+
+// Describes each of a list's `items` by its kind and cents, as in "base 300, tip 50".
+pub fn amounts(reply: Reply) -> Text {
+  List
+    .filled_by(reply.int_at("items.size"), i => {
+      "{reply.text_at("items.{i}.kind")} {reply.int_at("items.{i}.cents")}"
+    })
+    .join(", ")
+}
+
+pub fn Trip.lines(self) -> Text { amounts(@courier.client.get("/lines?trip_id={@id}")) }

@@ -1,6 +1,7 @@
 // Small types that several modules use.
 import json { Json }
 import sql { Row }
+import server/owned
 
 // The reply to a request that adds a row.
 pub data Added is Json, Row { id: Int }
@@ -13,3 +14,10 @@ pub type Label = Text where 1 <= it.char_count() <= 200
 pub type StopKind = pickup | dropoff
 pub StopKind is Json
 pub StopKind is Row
+
+pub type LineKind = base
+pub LineKind is Json
+pub LineKind is Row
+
+// Reads a list's `after` and `limit` from the query string.
+pub type Paging = owned.Wanted<100>

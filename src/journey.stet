@@ -1,0 +1,44 @@
+// Where an order has been, and what can happen to it next.
+import json { Json }
+import sql { Row }
+import ./values { StopKind }
+
+// What a courier did at a stop.
+pub table Action | stop_kind: StopKind {
+  picked_up      | :pickup
+  dropped_off    | :dropoff
+}
+
+pub Action is Json
+pub Action is Row
+
+// One trip's part in carrying an order.
+pub data Leg is Row { trip_id: Int, courier_id: Int, began_at: Moment }
+
+// The legs are in the order that they happened, so the last one has the order or delivered it.
+pub data Journey { legs: List<Leg> = [], delivered_at: Moment? = none }
+
+pub data Report { trip_id: Int, action: Action, left_at: Moment }
+
+pub type Refusal = delivered | wrong_carrier | out_of_order
+
+// Returns why this can't be the order's next step, or none if it can.
+pub fn Journey.refusal(self, report: Report) -> Refusal? {
+  // An order is delivered once, and by the trip that has it.
+  claim if result is none and report.action is :dropped_off {
+    @delivered_at is none and @legs.last()?.trip_id == some(report.trip_id)
+  }
+
+  match report.action {
+    :picked_up => @refusal_to_move(none, report.left_at)
+    :dropped_off => @refusal_to_move(report.trip_id, report.left_at)
+  }
+}
+
+// `holder` is the trip that's said to have the order, or none for its restaurant.
+fn Journey.refusal_to_move(self, holder: Int?, at: Moment) -> Refusal? {
+  if @delivered_at is not none { return :delivered }
+  if @legs.last()?.trip_id != holder { return :wrong_carrier }
+  if @legs.last() is some(leg) and at < leg.began_at { return :out_of_order }
+  none
+}

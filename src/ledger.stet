@@ -1,0 +1,80 @@
+// Writes couriers' lines. Each event calls this in its own transaction, so the lines are always up
+// to date. A line is never changed or negative: a stop that earns more gets another line.
+import error
+import sql { Row }
+import server/db { Tx }
+import ./access
+import ./journey { Journey, Leg }
+import ./promises { Promise }
+import ./settlement { Facts, Settlement }
+
+// Fails with 404 if there's no such order.
+pub fn journey_of(edit tx: Tx, order_id: Int) -> Journey {
+  _ = error.found(tx.one<Int>("select id from orders where id = {order_id}"))
+  Journey {
+    legs: tx.all<Leg>("""
+      select trip_id, courier_id, left_at as began_at from visit
+      where order_id = {order_id} and action = 'picked_up' order by id
+      """),
+    delivered_at: tx.one<Moment>(
+      "select left_at from visit where order_id = {order_id} and action = 'dropped_off'"
+    ),
+  }
+}
+
+data Stop is Row {
+  id: Int,
+  trip_id: Int,
+  order_id: Int,
+  courier_id: Int,
+  done_at: Moment?,
+  settlement: Settlement,
+}
+
+// A trip that was never accepted has nothing to settle.
+fn stops_of_accepted_trips() -> sql.Rows<Stop> {
+  """
+    select stop.id, stop.trip_id, stop.order_id, trip.courier_id, visit.left_at as done_at,
+      stop.status, stop.version, stop.promised_cents, stop.earned_cents
+    from stop
+    join {access.trips_for_ledger()} trip on trip.id = stop.trip_id
+    left join visit on visit.stop_id = stop.id
+    where trip.accepted_at is not null
+    """
+}
+
+// Call this after a trip's offer has been revised or accepted.
+pub fn settle_trip(edit tx: Tx, trip_id: Int) {
+  stops = tx.all<Stop>(
+    "select * from {stops_of_accepted_trips()} stop where trip_id = {trip_id} order by id"
+  )
+  for stop in stops { settle_stop(edit tx, stop) }
+}
+
+// Call this after anything has happened to an order.
+pub fn settle_order(edit tx: Tx, order_id: Int) {
+  stops = tx.all<Stop>(
+    "select * from {stops_of_accepted_trips()} stop where order_id = {order_id} order by id"
+  )
+  for stop in stops { settle_stop(edit tx, stop) }
+}
+
+fn settle_stop(edit tx: Tx, stop: Stop) {
+  promises = tx.all<Promise>("""
+    select version, cents, accepted_at, replaced_at from promise join offer using (trip_id, version)
+    where stop_id = {stop.id} order by version
+    """)
+  after = settlement.settle(stop.settlement, Facts { promises, done_at: stop.done_at })
+  if after == stop.settlement { return }
+
+  tx.execute("""
+    update stop set status = {after.status}, version = {after.version},
+      promised_cents = {after.promised_cents}, earned_cents = {after.earned_cents}
+    where id = {stop.id}
+    """)
+  (kind, cents) = settlement.line_between(stop.settlement, after) else return
+  tx.execute("""
+    insert into {access.lines_for_ledger()} (courier_id, trip_id, order_id, kind, cents, stop_id, version)
+    values ({stop.courier_id}, {stop.trip_id}, {stop.order_id}, {kind}, {cents}, {stop.id}, {after.version})
+    """)
+}

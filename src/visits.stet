@@ -1,0 +1,77 @@
+// Dispatch reports what really happened at each stop.
+import error
+import json { Json }
+import sql { Row }
+import server/db { Tx }
+import server/http { Created }
+import server/row
+import server/verbs { Verbs }
+import ./access { Dispatch }
+import ./journey { Action, Refusal, Report }
+import ./ledger
+import ./values { Added }
+
+pub fn add_routes(edit router: http.Router<Text>) {
+  router.change("POST /trips/:id/visits", report_visit)
+}
+
+// A longer visit is a mistyped date.
+const max_visit = 24h
+
+// How far the reporter's clock may be ahead of ours.
+const max_clock_skew = 1m
+
+data NewVisit is Json { order_id: Int, action: Action, arrived_at: Moment, left_at: Moment }
+
+fn NewVisit.has_possible_times(self, now: Moment) -> Bool {
+  @arrived_at <= @left_at <= now + max_clock_skew and @left_at - @arrived_at <= max_visit
+}
+
+fn refused(refusal: Refusal) -> error.Error {
+  match refusal {
+    :delivered => error.conflict("That order has been delivered.", code: "delivered")
+    :wrong_carrier => error.conflict("That isn't who has the order.", code: "wrong_carrier")
+    :out_of_order => error.conflict("That's before the order's last step.", code: "out_of_order")
+  }
+}
+
+data Trip is Row { id: Int, courier_id: Int, accepted_at: Moment? }
+
+fn report_visit(dispatch: Dispatch, edit tx: Tx, id: Int, new: NewVisit) -> Created<Added> {
+  trip = error.found(tx.find<Trip>(dispatch.trips(), id))
+  if not new.has_possible_times(Clock.now()) {
+    fail error.bad_request("A visit is in the past, and lasts 0 to 24 hours.", code: "bad_times")
+  }
+
+  // An order may be offered to several couriers, so this catches a report on the wrong trip.
+  if trip.accepted_at is none {
+    fail error.conflict("The courier hasn't accepted this trip.", code: "not_accepted")
+  }
+
+  stop_id = unvisited_stop(edit tx, id, new)
+  report = Report { trip_id: id, action: new.action, left_at: new.left_at }
+  if ledger.journey_of(edit tx, new.order_id).refusal(report) is some(refusal) {
+    fail refused(refusal)
+  }
+
+  visit = row.required(tx.execute_one<Added>("""
+    insert into visit (stop_id, trip_id, order_id, courier_id, action, arrived_at, left_at)
+    values ({stop_id}, {id}, {new.order_id}, {trip.courier_id}, {new.action}, {new.arrived_at}, {new.left_at})
+    returning id
+    """))
+  ledger.settle_order(edit tx, new.order_id)
+  Created(visit)
+}
+
+fn unvisited_stop(edit tx: Tx, trip_id: Int, new: NewVisit) -> Int {
+  stop_id = tx.one<Int>("""
+    select id from stop
+    where trip_id = {trip_id} and order_id = {new.order_id} and kind = {new.action.stop_kind}
+    """)
+    else fail error.conflict("No version of the offer lists that stop.", code: "not_offered")
+  if tx.one<Int>("select id from visit where stop_id = {stop_id}") is not none {
+    fail error.conflict("That stop has been reported already.", code: "duplicate")
+  }
+
+  stop_id
+}

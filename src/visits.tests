@@ -1,0 +1,91 @@
+import keys
+import tasks
+import server/scenarios { wait }
+import ./scene { add_person, dropoff, new_company, pickup, with_server }
+
+with scenarios
+with Keys, KeyChecks = scene.test_keys()
+
+test "a cut that the courier never accepted doesn't reduce their pay" {
+  with_server(() => {
+    (company, ann) = (new_company(), add_person("ann", "courier"))
+    order = company.add_order("soup")
+    trip = company.start(ann, [pickup(order, 300), dropoff(order, 500)])
+    _ = company.revise(trip, [pickup(order, 1)])
+    company.deliver(trip, order)
+    expect trip.lines() == "base 300, base 500"
+  })
+}
+
+test "an accepted change can cut the stops ahead, and only raise those that are done" {
+  with_server(() => {
+    (company, ann) = (new_company(), add_person("ann", "courier"))
+    order = company.add_order("soup")
+    trip = company.start(ann, [pickup(order, 300), dropoff(order, 500)])
+    expect company.report(trip, order, "picked_up").status() == 201
+    company.agree(trip, [pickup(order, 100), dropoff(order, 400)])
+    expect company.report(trip, order, "dropped_off").status() == 201
+    expect trip.lines() == "base 300, base 400"
+
+    company.agree(trip, [pickup(order, 350), dropoff(order, 0)])
+    expect trip.lines() == "base 300, base 400, base 50"
+  })
+}
+
+test "a stop that's reported late is matched to what was agreed when it was done" {
+  with_server(() => {
+    (company, ann) = (new_company(), add_person("ann", "courier"))
+    order = company.add_order("soup")
+    trip = company.start(ann, [pickup(order, 300), dropoff(order, 500)])
+    done_at = Clock.now()
+    company.agree(trip, [pickup(order, 100), dropoff(order, 500)])
+    expect company.report_at(trip, order, "picked_up", done_at, done_at).status() == 201
+    expect trip.lines() == "base 300"
+  })
+}
+
+test "an added order is paid even if the courier never accepted it" {
+  with_server(() => {
+    (company, ann) = (new_company(), add_person("ann", "courier"))
+    (soup, pie) = (company.add_order("soup"), company.add_order("pie"))
+    trip = company.start(ann, [pickup(soup, 300), dropoff(soup, 500)])
+    _ = company.revise(trip, [pickup(soup, 200), pickup(pie, 50), dropoff(pie, 250)])
+    company.deliver(trip, pie)
+    company.deliver(trip, soup)
+    expect trip.lines() == "base 50, base 250, base 300, base 500"
+  })
+}
+
+test "a report that can't be true is refused, and pays nothing" {
+  with_server(() => {
+    (company, ann) = (new_company(), add_person("ann", "courier"))
+    (soup, pie) = (company.add_order("soup"), company.add_order("pie"))
+    trip = company.offer(ann, [pickup(soup, 300), dropoff(soup, 500)])
+    expect company.report(trip, soup, "picked_up").text_at("code") == "not_accepted"
+    _ = trip.accept(1)
+    expect company.report(trip, pie, "picked_up").text_at("code") == "not_offered"
+    expect company.report(trip, soup, "dropped_off").text_at("code") == "wrong_carrier"
+
+    now = Clock.now()
+    for (arrived, left) in [(now, now - 1s), (now, now + 2m), (now - 25h, now)] {
+      expect company.report_at(trip, soup, "picked_up", arrived, left).text_at("code")
+        == "bad_times"
+    }
+
+    expect trip.lines() == ""
+    wait(1m)
+    _ = company.report(trip, soup, "picked_up")
+    expect company.report_at(trip, soup, "dropped_off", now, now).text_at("code") == "out_of_order"
+  })
+}
+
+test "reports that arrive together pay for one pickup of an order" {
+  with_server(() => {
+    (company, ann, bo) = (new_company(), add_person("ann", "courier"), add_person("bo", "courier"))
+    order = company.add_order("soup")
+    trips = [ann, bo].map(courier => company.start(courier, [pickup(order, 300)]))
+    statuses = tasks.map_index(4, i => company.report(trips[i % 2], order, "picked_up").status())
+    expect statuses.sorted() == [201, 409, 409, 409]
+    expect trips[0].lines() + trips[1].lines() == "base 300"
+  })
+}
