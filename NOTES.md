@@ -22,3 +22,4 @@ SPEC.md is a brief, so these were decided here. The owner may want them otherwis
 - A version lists the whole route. One with no stops asks the courier to give the trip up.
 - A cut that the courier accepts applies only to stops done after that. A raise that they accept also applies to stops already done.
 - A stop can be reported once, on a trip that has been accepted, and only if some version lists it. Reports may be late, but one order's have to come in the order that they happened. A visit lasts up to 24 hours, and may end up to a minute ahead of the server's clock.
+- Waiting is paid at pickups, by the second, and each line is rounded up to a cent. A courier's overlapping waits count once even across trips and restaurants, at the better rate. A trip's rate can't be revised.

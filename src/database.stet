@@ -33,6 +33,7 @@ pub Migrations is db.Schema {
         create table trip (
           id bigserial primary key,
           courier_id bigint not null references account,
+          wait_cents_per_minute bigint not null,
           accepted_at timestamptz);
         create index trip_by_courier on trip (courier_id, id);
 
@@ -88,6 +89,7 @@ pub Migrations is db.Schema {
           arrived_at timestamptz not null,
           left_at timestamptz not null check (left_at >= arrived_at));
         create index visit_by_order on visit (order_id);
+        create index visit_by_courier on visit (courier_id, left_at);
 
         create table line (
           id bigserial primary key,
@@ -98,7 +100,8 @@ pub Migrations is db.Schema {
           cents bigint not null check (cents >= 0),
           created_at timestamptz not null default now(),
           stop_id bigint references stop,
-          version bigint);
+          version bigint,
+          waited_seconds bigint);
         create index line_by_courier on line (courier_id, id);
         create index line_by_trip on line (trip_id, id);
         create index line_by_stop on line (stop_id)
@@ -113,7 +116,10 @@ pub Migrations is db.Schema {
     db_rules.always(
       "stop_adds_up",
       "stop",
-      "earned_cents = (select coalesce(sum(cents), 0) from line where stop_id = stop.id)",
+      """
+        earned_cents = (
+          select coalesce(sum(cents), 0) from line where stop_id = stop.id and line.kind <> 'waiting')
+        """,
     ),
   ]
 }

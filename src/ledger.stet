@@ -3,10 +3,12 @@
 import error
 import sql { Row }
 import server/db { Tx }
+import server/row
 import ./access
 import ./journey { Journey, Leg }
 import ./promises { Promise }
 import ./settlement { Facts, Settlement }
+import ./waiting { Rate, Wait }
 
 // Fails with 404 if there's no such order.
 pub fn journey_of(edit tx: Tx, order_id: Int) -> Journey {
@@ -76,5 +78,47 @@ fn settle_stop(edit tx: Tx, stop: Stop) {
   tx.execute("""
     insert into {access.lines_for_ledger()} (courier_id, trip_id, order_id, kind, cents, stop_id, version)
     values ({stop.courier_id}, {stop.trip_id}, {stop.order_id}, {kind}, {cents}, {stop.id}, {after.version})
+    """)
+}
+
+data Pickup is Row {
+  id: Int,
+  stop_id: Int,
+  trip_id: Int,
+  order_id: Int,
+  courier_id: Int,
+  arrived_at: Moment,
+  left_at: Moment,
+  rate: Rate,
+}
+
+fn Pickup.wait(self) -> Wait {
+  Wait { start: @arrived_at.seconds(), end: @left_at.seconds(), rate: @rate }
+}
+
+fn pickups() -> sql.Rows<Pickup> {
+  """
+    select visit.id, stop_id, trip_id, order_id, visit.courier_id, arrived_at, left_at,
+      trip.wait_cents_per_minute as rate
+    from visit join {access.trips_for_ledger()} trip on trip.id = visit.trip_id
+    where action <> 'dropped_off'
+    """
+}
+
+// Call this once for each visit to a pickup. It looks at all of the courier's trips, and at every
+// place, so it doesn't matter how orders were grouped or how a restaurant was spelled.
+pub fn pay_waiting(edit tx: Tx, visit_id: Int) {
+  visit = row.required(tx.find<Pickup>(pickups(), visit_id))
+  if visit.arrived_at == visit.left_at { return }
+
+  overlapping = tx.all<Pickup>("""
+    select * from {pickups()} other
+    where courier_id = {visit.courier_id} and id <> {visit.id}
+      and left_at > {visit.arrived_at} and arrived_at < {visit.left_at}
+    """)
+  extra = waiting.extra(overlapping.map(other => other.wait()), visit.wait())
+  tx.execute("""
+    insert into {access.lines_for_ledger()} (courier_id, trip_id, order_id, kind, cents, stop_id, waited_seconds)
+    values ({visit.courier_id}, {visit.trip_id}, {visit.order_id}, 'waiting', {extra.cents}, {visit.stop_id}, {extra.seconds})
     """)
 }

@@ -19,6 +19,7 @@ data Line is Json, Row {
   created_at: Moment,
   stop_id: Int?,
   version: Int?,
+  waited_seconds: Int?,
 }
 
 data Filter is http.Query { courier_id: Int? = none, trip_id: Int? = none }

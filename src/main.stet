@@ -7,6 +7,7 @@
 //   claims that it doesn't, and the database refuses to alter a promise.
 // - Earnings are taken back, or a stop is paid twice. The database refuses a second visit to a
 //   stop, a negative or altered line, and a stop whose lines don't add up.
+// - A wait is paid twice. `waiting.extra` claims that it only pays what a wait adds to the others.
 
 import cores
 import keys

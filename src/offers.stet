@@ -10,6 +10,7 @@ import server/verbs { Verbs }
 import ./access { Courier, Dispatch, Viewer }
 import ./ledger
 import ./values { Added, Cents, Label, StopKind }
+import ./waiting { Rate }
 
 pub fn add_routes(edit router: http.Router<Text>) {
   router.change("POST /trips", offer_trip)
@@ -25,7 +26,8 @@ const max_versions = 100
 data OfferedStop is Json, Row { order_id: Int, kind: StopKind, place: Label, cents: Cents }
 type Route = List<OfferedStop> where it.size <= max_stops
 
-data NewTrip is Json { courier_id: Int, stops: Route }
+// The terms are fixed for the whole trip, so no revision can lower them.
+data NewTrip is Json { courier_id: Int, wait_cents_per_minute: Rate, stops: Route }
 
 fn offer_trip(dispatch: Dispatch, edit tx: Tx, new: NewTrip) -> Created<Added> {
   if not access.is_courier(edit tx, new.courier_id) {
@@ -36,11 +38,10 @@ fn offer_trip(dispatch: Dispatch, edit tx: Tx, new: NewTrip) -> Created<Added> {
     fail error.bad_request("A trip needs a stop.", code: "no_stops")
   }
 
-  trip = row.required(
-    tx.execute_one<Added>(
-      "insert into {dispatch.trips()} (courier_id) values ({new.courier_id}) returning id"
-    )
-  )
+  trip = row.required(tx.execute_one<Added>("""
+    insert into {dispatch.trips()} (courier_id, wait_cents_per_minute)
+    values ({new.courier_id}, {new.wait_cents_per_minute}) returning id
+    """))
   add_version(edit tx, trip.id, 1, new.stops)
   Created(trip)
 }

@@ -57,7 +57,8 @@ pub fn dropoff(order_id: Int, cents: Int) -> Stop {
 pub data Trip { id: Int, courier: Person }
 
 pub fn Company.try_offer(self, courier_id: Int, take stops: List<Stop>) -> Reply {
-  body = json.object().put("courier_id", courier_id).put("stops", stops)
+  body =
+    json.object().put("courier_id", courier_id).put("wait_cents_per_minute", 20).put("stops", stops)
   @dispatch.post("/trips", body.finish())
 }
 

@@ -15,7 +15,7 @@ pub type StopKind = pickup | dropoff
 pub StopKind is Json
 pub StopKind is Row
 
-pub type LineKind = base
+pub type LineKind = base | waiting
 pub LineKind is Json
 pub LineKind is Row
 

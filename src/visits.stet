@@ -60,6 +60,7 @@ fn report_visit(dispatch: Dispatch, edit tx: Tx, id: Int, new: NewVisit) -> Crea
     returning id
     """))
   ledger.settle_order(edit tx, new.order_id)
+  if new.action.stop_kind is :pickup { ledger.pay_waiting(edit tx, visit.id) }
   Created(visit)
 }
 

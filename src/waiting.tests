@@ -1,0 +1,60 @@
+import keys
+import tasks
+import server/scenarios { wait }
+import ./scene { add_person, new_company, pickup, with_server }
+
+fn minutes(start: Int, end: Int, rate: Rate) -> Wait {
+  Wait { start: start * 60, end: end * 60, rate }
+}
+
+expect extra([], minutes(0, 10, 20)) == Extra { seconds: 600, cents: 200 }
+expect extra([], minutes(5, 5, 20)) == Extra { seconds: 0, cents: 0 }
+expect extra([], Wait { start: 0, end: 1, rate: 20 }) == Extra { seconds: 1, cents: 1 }
+expect extra([minutes(0, 10, 20)], minutes(10, 11, 20)) == Extra { seconds: 60, cents: 20 }
+expect extra([minutes(6, 8, 20), minutes(1, 2, 20)], minutes(0, 10, 20)).cents == 140
+
+// The better rate is owed for the shared time, whichever wait is reported first.
+expect extra([minutes(0, 10, 20)], minutes(0, 10, 50)) == Extra { seconds: 0, cents: 300 }
+expect extra([minutes(0, 10, 50)], minutes(0, 10, 20)) == Extra { seconds: 0, cents: 0 }
+
+type Minute = Int where 0 <= it <= 8
+
+test "in any order, waits add up to the best rate for each minute" (
+  spans: [(Minute, Minute, Rate)],
+) {
+  waits = spans.map(((a, b, rate)) => minutes(min(a, b), max(a, b), rate))
+  var best = [0; 8]
+  for (a, b, rate) in spans {
+    for minute in min(a, b)..max(a, b) { best[minute] = max(best[minute], rate) }
+  }
+
+  expect List.filled_by(waits.size, i => extra(waits[..i], waits[i]).cents).sum() == best.sum()
+}
+
+test "waiting at one restaurant for two orders counts once"
+    with scenarios, Keys, KeyChecks = scene.test_keys() {
+  with_server(() => {
+    (company, ann) = (new_company(), add_person("ann", "courier"))
+    (soup, pie) = (company.add_order("soup"), company.add_order("pie"))
+    trip = company.start(ann, [pickup(soup, 300), pickup(pie, 100)])
+    arrived = Clock.now()
+    wait(15m)
+    _ = company.report_at(trip, soup, "picked_up", arrived, arrived + 10m)
+    _ = company.report_at(trip, pie, "picked_up", arrived, arrived + 15m)
+    expect trip.lines() == "base 300, waiting 200, base 100, waiting 100"
+    expect ann.client.get("/lines").int_at("items.3.waited_seconds") == 300
+  })
+}
+
+test "a wait counts once across a courier's trips, even if they're reported together"
+    with scenarios, Keys, KeyChecks = scene.test_keys() {
+  with_server(() => {
+    (company, ann, bo) = (new_company(), add_person("ann", "courier"), add_person("bo", "courier"))
+    (couriers, orders) = ([ann, ann, bo], ["a", "b", "c"].map(name => company.add_order(name)))
+    trips = List.filled_by(3, i => company.start(couriers[i], [pickup(orders[i], 300)]))
+    now = Clock.now()
+    _ = tasks.map_index(3, i => company.report_at(trips[i], orders[i], "picked_up", now - 10m, now))
+    expect scene.amounts(ann.client.get("/lines")) == "base 300, waiting 200, base 300, waiting 0"
+    expect trips[2].lines() == "base 300, waiting 200"
+  })
+}
