@@ -23,6 +23,7 @@ import ./offers
 import ./orders
 import ./lines
 import ./visits
+import ./trips
 
 fn add_routes(edit router: http.Router<Text>) {
   accounts.add_routes(edit router)
@@ -30,6 +31,7 @@ fn add_routes(edit router: http.Router<Text>) {
   orders.add_routes(edit router)
   lines.add_routes(edit router)
   visits.add_routes(edit router)
+  trips.add_routes(edit router)
   router.health("/healthz", () => true)
 }
 

@@ -129,3 +129,10 @@ pub fn amounts(reply: Reply) -> Text {
 }
 
 pub fn Trip.lines(self) -> Text { amounts(@courier.client.get("/lines?trip_id={@id}")) }
+
+pub fn Trip.statuses(self) -> Text {
+  shown = @get()
+  List
+    .filled_by(shown.int_at("stops.size"), i => shown.text_at("stops.{i}.settlement.status"))
+    .join(", ")
+}
