@@ -24,7 +24,12 @@ pub Migrations is db.Schema {
     ),
     db.step(
       "create_orders",
-      "create table orders (id bigserial primary key, reference text not null unique)",
+      """
+        create table orders (
+          id bigserial primary key,
+          reference text not null unique,
+          canceled_at timestamptz)
+        """,
     ),
     // A stop belongs to a trip, and a promise is what one version of its offer says about a stop.
     db.step(
@@ -34,6 +39,7 @@ pub Migrations is db.Schema {
           id bigserial primary key,
           courier_id bigint not null references account,
           wait_cents_per_minute bigint not null,
+          lost_stop_percent bigint not null,
           accepted_at timestamptz);
         create index trip_by_courier on trip (courier_id, id);
 

@@ -6,6 +6,7 @@ import ./values { StopKind }
 // What a courier did at a stop.
 pub table Action | stop_kind: StopKind {
   picked_up      | :pickup
+  turned_away    | :pickup  // They got there, but the order was canceled or gone.
   dropped_off    | :dropoff
 }
 
@@ -16,13 +17,14 @@ pub Action is Row
 pub data Leg is Row { trip_id: Int, courier_id: Int, began_at: Moment }
 
 // The legs are in the order that they happened, so the last one has the order or delivered it.
-pub data Journey { legs: List<Leg> = [], delivered_at: Moment? = none }
+pub data Journey { legs: List<Leg> = [], delivered_at: Moment? = none, canceled_at: Moment? = none }
 
 pub data Report { trip_id: Int, action: Action, left_at: Moment }
 
-pub type Refusal = delivered | wrong_carrier | out_of_order
+pub type Refusal = delivered | wrong_carrier | out_of_order | still_available
 
-// Returns why this can't be the order's next step, or none if it can.
+// Returns why this can't be the order's next step, or none if it can. A cancellation refuses
+// nothing, since the courier may have done the work before they heard of it.
 pub fn Journey.refusal(self, report: Report) -> Refusal? {
   // An order is delivered once, and by the trip that has it.
   claim if result is none and report.action is :dropped_off {
@@ -31,6 +33,7 @@ pub fn Journey.refusal(self, report: Report) -> Refusal? {
 
   match report.action {
     :picked_up => @refusal_to_move(none, report.left_at)
+    :turned_away => if @legs.is_empty() and @canceled_at is none { :still_available } else { none }
     :dropped_off => @refusal_to_move(report.trip_id, report.left_at)
   }
 }
@@ -42,3 +45,9 @@ fn Journey.refusal_to_move(self, holder: Int?, at: Moment) -> Refusal? {
   if @legs.last() is some(leg) and at < leg.began_at { return :out_of_order }
   none
 }
+
+// Why a trip can no longer make the stops that it has left for an order, and since when.
+pub data Loss { cause: Cause, at: Moment }
+pub type Cause = canceled
+
+pub fn Journey.loss(self) -> Loss? { Loss { cause: :canceled, at: try @canceled_at } }

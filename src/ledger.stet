@@ -8,12 +8,16 @@ import ./access
 import ./journey { Journey, Leg }
 import ./promises { Promise }
 import ./settlement { Facts, Settlement }
+import ./values { Percent }
 import ./waiting { Rate, Wait }
+
+data Order is Row { canceled_at: Moment? }
 
 // Fails with 404 if there's no such order.
 pub fn journey_of(edit tx: Tx, order_id: Int) -> Journey {
-  _ = error.found(tx.one<Int>("select id from orders where id = {order_id}"))
+  order = error.found(tx.one<Order>("select canceled_at from orders where id = {order_id}"))
   Journey {
+    canceled_at: order.canceled_at,
     legs: tx.all<Leg>("""
       select trip_id, courier_id, left_at as began_at from visit
       where order_id = {order_id} and action = 'picked_up' order by id
@@ -29,6 +33,7 @@ data Stop is Row {
   trip_id: Int,
   order_id: Int,
   courier_id: Int,
+  lost_stop_percent: Percent,
   done_at: Moment?,
   settlement: Settlement,
 }
@@ -36,8 +41,8 @@ data Stop is Row {
 // A trip that was never accepted has nothing to settle.
 fn stops_of_accepted_trips() -> sql.Rows<Stop> {
   """
-    select stop.id, stop.trip_id, stop.order_id, trip.courier_id, visit.left_at as done_at,
-      stop.status, stop.version, stop.promised_cents, stop.earned_cents
+    select stop.id, stop.trip_id, stop.order_id, trip.courier_id, trip.lost_stop_percent,
+      visit.left_at as done_at, stop.status, stop.version, stop.promised_cents, stop.earned_cents
     from stop
     join {access.trips_for_ledger()} trip on trip.id = stop.trip_id
     left join visit on visit.stop_id = stop.id
@@ -50,7 +55,9 @@ pub fn settle_trip(edit tx: Tx, trip_id: Int) {
   stops = tx.all<Stop>(
     "select * from {stops_of_accepted_trips()} stop where trip_id = {trip_id} order by id"
   )
-  for stop in stops { settle_stop(edit tx, stop) }
+  for stop in stops {
+    settle_stop(edit tx, stop, journey_of(edit tx, stop.order_id))
+  }
 }
 
 // Call this after anything has happened to an order.
@@ -58,15 +65,23 @@ pub fn settle_order(edit tx: Tx, order_id: Int) {
   stops = tx.all<Stop>(
     "select * from {stops_of_accepted_trips()} stop where order_id = {order_id} order by id"
   )
-  for stop in stops { settle_stop(edit tx, stop) }
+  journey = journey_of(edit tx, order_id)
+  for stop in stops { settle_stop(edit tx, stop, journey) }
 }
 
-fn settle_stop(edit tx: Tx, stop: Stop) {
+fn settle_stop(edit tx: Tx, stop: Stop, journey: Journey) {
   promises = tx.all<Promise>("""
     select version, cents, accepted_at, replaced_at from promise join offer using (trip_id, version)
     where stop_id = {stop.id} order by version
     """)
-  after = settlement.settle(stop.settlement, Facts { promises, done_at: stop.done_at })
+  facts = Facts {
+    promises,
+    done_at: stop.done_at,
+    loss: journey.loss(),
+    lost_stop_percent: stop.lost_stop_percent,
+  }
+
+  after = settlement.settle(stop.settlement, facts)
   if after == stop.settlement { return }
 
   tx.execute("""

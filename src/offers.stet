@@ -9,7 +9,7 @@ import server/row
 import server/verbs { Verbs }
 import ./access { Courier, Dispatch, Viewer }
 import ./ledger
-import ./values { Added, Cents, Label, StopKind }
+import ./values { Added, Cents, Label, Percent, StopKind }
 import ./waiting { Rate }
 
 pub fn add_routes(edit router: http.Router<Text>) {
@@ -27,7 +27,12 @@ data OfferedStop is Json, Row { order_id: Int, kind: StopKind, place: Label, cen
 type Route = List<OfferedStop> where it.size <= max_stops
 
 // The terms are fixed for the whole trip, so no revision can lower them.
-data NewTrip is Json { courier_id: Int, wait_cents_per_minute: Rate, stops: Route }
+data NewTrip is Json {
+  courier_id: Int,
+  wait_cents_per_minute: Rate,
+  lost_stop_percent: Percent,
+  stops: Route,
+}
 
 fn offer_trip(dispatch: Dispatch, edit tx: Tx, new: NewTrip) -> Created<Added> {
   if not access.is_courier(edit tx, new.courier_id) {
@@ -39,8 +44,8 @@ fn offer_trip(dispatch: Dispatch, edit tx: Tx, new: NewTrip) -> Created<Added> {
   }
 
   trip = row.required(tx.execute_one<Added>("""
-    insert into {dispatch.trips()} (courier_id, wait_cents_per_minute)
-    values ({new.courier_id}, {new.wait_cents_per_minute}) returning id
+    insert into {dispatch.trips()} (courier_id, wait_cents_per_minute, lost_stop_percent)
+    values ({new.courier_id}, {new.wait_cents_per_minute}, {new.lost_stop_percent}) returning id
     """))
   add_version(edit tx, trip.id, 1, new.stops)
   Created(trip)

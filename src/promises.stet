@@ -37,6 +37,9 @@ fn best(promises: [Promise]) -> Promise? {
 pub fn in_force(promises: [Promise], at: Moment) -> Promise? {
   claim (result is none) == every promise in promises { not promise.is_in_force(at) }
   claim if result is some(chosen) { promises.has(chosen) and chosen.is_in_force(at) }
+  claim every promise in promises {
+    if promise.is_in_force(at) { result is some(chosen) and chosen.cents >= promise.cents }
+  }
 
   best(promises.filter(promise => promise.is_in_force(at)))
 }

@@ -44,6 +44,10 @@ pub fn Company.add_order(self, reference: Str) -> Int {
   @dispatch.post("/orders", json.object().put("reference", reference).finish()).int_at("id")
 }
 
+pub fn Company.cancel(self, order_id: Int) -> Reply {
+  @dispatch.post("/orders/{order_id}/cancel", "")
+}
+
 pub data Stop is Json { order_id: Int, kind: Text, place: Text, cents: Int }
 
 pub fn pickup(order_id: Int, cents: Int) -> Stop {
@@ -57,8 +61,11 @@ pub fn dropoff(order_id: Int, cents: Int) -> Stop {
 pub data Trip { id: Int, courier: Person }
 
 pub fn Company.try_offer(self, courier_id: Int, take stops: List<Stop>) -> Reply {
-  body =
-    json.object().put("courier_id", courier_id).put("wait_cents_per_minute", 20).put("stops", stops)
+  body = json.object()
+    .put("courier_id", courier_id)
+    .put("wait_cents_per_minute", 20)
+    .put("lost_stop_percent", 50)
+    .put("stops", stops)
   @dispatch.post("/trips", body.finish())
 }
 

@@ -1,8 +1,9 @@
 // Compares what was promised for one stop with what happened, and works out what it has earned.
 import json { Json }
 import sql { Row }
+import ./journey { Loss }
 import ./promises { Promise }
-import ./values { Cents, LineKind }
+import ./values { Cents, LineKind, Percent }
 
 // A status that has a `line` is an outcome, which is written to the courier's lines.
 pub table Status | line: LineKind? {
@@ -10,13 +11,19 @@ pub table Status | line: LineKind? {
   promised       | none
   removed        | none  // The courier accepted a version without it.
   completed      | :base
+  canceled       | :cancellation
 }
 
 pub Status is Json
 pub Status is Row
 
 // Tips and waiting aren't among these, so they can't offset a stop's pay.
-pub data Facts { promises: List<Promise>, done_at: Moment? }
+pub data Facts {
+  promises: List<Promise>,
+  done_at: Moment?,
+  loss: Loss?,
+  lost_stop_percent: Percent,
+}
 
 // `version` is that of the promise that the stop was matched to.
 pub data Settlement is Json, Row {
@@ -38,10 +45,17 @@ fn assess(facts: Facts) -> Settlement {
     return matched(:completed, promise, promise.cents)
   }
 
-  if facts.promises.first_where(promise => promise.is_standing()) is some(promise) {
-    return matched(:promised, promise, 0)
+  standing = facts.promises.first_where(promise => promise.is_standing())
+  if facts.loss is some(loss) {
+    if promises.in_force(facts.promises, loss.at) is some(promise) {
+      return matched(:canceled, promise, (promise.cents * facts.lost_stop_percent).ceil_div(100))
+    }
+
+    // The courier only accepted the stop once it was lost.
+    if standing is some(promise) { return matched(:canceled, promise, 0) }
   }
 
+  if standing is some(promise) { return matched(:promised, promise, 0) }
   was_accepted = facts.promises.any(promise => promise.accepted_at is not none)
   Settlement { status: if was_accepted { :removed } else { :not_accepted } }
 }
@@ -58,6 +72,13 @@ pub fn settle(before: Settlement, facts: Facts) -> Settlement {
     }
   }
 
+  // A lost stop earns the agreed share of what was promised for it at the time.
+  claim every promise in facts.promises {
+    if facts.done_at is none and facts.loss is some(loss) and promise.is_in_force(loss.at) {
+      result.earned_cents * 100 >= promise.cents * facts.lost_stop_percent
+    }
+  }
+
   // Nothing is earned twice: whatever the events, the total never passes a promise.
   claim result.earned_cents == before.earned_cents
     or facts.promises.any(promise => result.earned_cents <= promise.cents)
@@ -66,9 +87,13 @@ pub fn settle(before: Settlement, facts: Facts) -> Settlement {
   claim result.earned_cents - before.earned_cents
     == if line_between(before, result) is some((_, cents)) { cents } else { 0 }
 
-  // A promise stays open until it has an outcome.
+  // A promise stays open until the stop is done or lost, and then it has an outcome.
   claim if facts.promises.any(promise => promise.is_standing()) {
-    result.status is :promised or result.status.line is not none
+    if facts.done_at is none and facts.loss is none {
+      result.status is :promised
+    } else {
+      result.status.line is not none
+    }
   }
 
   now = assess(facts)

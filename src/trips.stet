@@ -20,6 +20,7 @@ data Trip is Json, Row {
   id: Int,
   courier_id: Int,
   wait_cents_per_minute: Int,
+  lost_stop_percent: Int,
   accepted_at: Moment?,
 }
 

@@ -9,13 +9,15 @@ pub data Added is Json, Row { id: Int }
 // One amount that's sent in. The limit is a million dollars, far above any real one.
 pub type Cents = Int where 0 <= it <= 100_000_000
 
+pub type Percent = Int where 0 <= it <= 100
+
 pub type Label = Text where 1 <= it.char_count() <= 200
 
 pub type StopKind = pickup | dropoff
 pub StopKind is Json
 pub StopKind is Row
 
-pub type LineKind = base | waiting
+pub type LineKind = base | waiting | cancellation
 pub LineKind is Json
 pub LineKind is Row
 

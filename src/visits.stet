@@ -32,6 +32,8 @@ fn refused(refusal: Refusal) -> error.Error {
     :delivered => error.conflict("That order has been delivered.", code: "delivered")
     :wrong_carrier => error.conflict("That isn't who has the order.", code: "wrong_carrier")
     :out_of_order => error.conflict("That's before the order's last step.", code: "out_of_order")
+    :still_available =>
+      error.conflict("That order is neither canceled nor gone.", code: "still_available")
   }
 }
 
