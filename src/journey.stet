@@ -19,7 +19,9 @@ pub data Leg is Row { trip_id: Int, courier_id: Int, began_at: Moment }
 // The legs are in the order that they happened, so the last one has the order or delivered it.
 pub data Journey { legs: List<Leg> = [], delivered_at: Moment? = none, canceled_at: Moment? = none }
 
-pub data Report { trip_id: Int, action: Action, left_at: Moment }
+// A handover is a pickup from another trip. Naming that trip means that no leg can be missed, even
+// if reports arrive out of order.
+pub data Report { trip_id: Int, action: Action, from_trip_id: Int?, left_at: Moment }
 
 pub type Refusal = delivered | wrong_carrier | out_of_order | still_available
 
@@ -31,8 +33,13 @@ pub fn Journey.refusal(self, report: Report) -> Refusal? {
     @delivered_at is none and @legs.last()?.trip_id == some(report.trip_id)
   }
 
+  // It's only picked up from whoever has it.
+  claim if result is none and report.action is :picked_up {
+    @delivered_at is none and @legs.last()?.trip_id == report.from_trip_id
+  }
+
   match report.action {
-    :picked_up => @refusal_to_move(none, report.left_at)
+    :picked_up => @refusal_to_move(report.from_trip_id, report.left_at)
     :turned_away => if @legs.is_empty() and @canceled_at is none { :still_available } else { none }
     :dropped_off => @refusal_to_move(report.trip_id, report.left_at)
   }
@@ -48,6 +55,29 @@ fn Journey.refusal_to_move(self, holder: Int?, at: Moment) -> Refusal? {
 
 // Why a trip can no longer make the stops that it has left for an order, and since when.
 pub data Loss { cause: Cause, at: Moment }
-pub type Cause = canceled
 
-pub fn Journey.loss(self) -> Loss? { Loss { cause: :canceled, at: try @canceled_at } }
+pub type Cause =
+  | canceled
+  | handed_over  // It carried the order, and another trip took over.
+  | reassigned   // It never carried the order, and another trip delivered it.
+
+// If a trip has lost an order in several ways, the first to happen counts.
+pub fn Journey.loss(self, trip_id: Int) -> Loss? {
+  // Once an order has ended, every trip but the one that delivered it has lost it.
+  claim if @canceled_at is not none
+      or (@delivered_at is not none and @legs.last()?.trip_id != some(trip_id)) {
+    result is not none
+  }
+
+  var losses = List<Loss>()
+  if @legs.find_where(leg => leg.trip_id == trip_id) is some(own) {
+    if @legs.get(own + 1) is some(next) {
+      losses.push(Loss { cause: :handed_over, at: next.began_at })
+    }
+  } else if @delivered_at is some(at) {
+    losses.push(Loss { cause: :reassigned, at })
+  }
+
+  if @canceled_at is some(at) { losses.push(Loss { cause: :canceled, at }) }
+  losses.min_by(loss => loss.at)
+}

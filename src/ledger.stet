@@ -77,7 +77,7 @@ fn settle_stop(edit tx: Tx, stop: Stop, journey: Journey) {
   facts = Facts {
     promises,
     done_at: stop.done_at,
-    loss: journey.loss(),
+    loss: journey.loss(stop.trip_id),
     lost_stop_percent: stop.lost_stop_percent,
   }
 

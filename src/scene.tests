@@ -98,7 +98,13 @@ pub fn Company.agree(self, trip: Trip, take stops: List<Stop>) {
   wait(1s)
 }
 
-data Visit is Json { order_id: Int, action: Text, arrived_at: Moment, left_at: Moment }
+data Visit is Json {
+  order_id: Int,
+  action: Text,
+  from_trip_id: Int? = none,
+  arrived_at: Moment,
+  left_at: Moment,
+}
 
 fn Company.send(self, trip: Trip, visit: Visit) -> Reply {
   @dispatch.post("/trips/{trip.id}/visits", json.encode(visit))
@@ -119,6 +125,17 @@ pub fn Company.report_at(
 pub fn Company.report(self, trip: Trip, order_id: Int, action: Str) -> Reply {
   now = Clock.now()
   @report_at(trip, order_id, action, now, now)
+}
+
+pub fn Company.hand_over(self, order_id: Int, giver: Trip, taker: Trip) -> Reply {
+  now = Clock.now()
+  @send(taker, Visit {
+    order_id,
+    action: "picked_up",
+    from_trip_id: giver.id,
+    arrived_at: now,
+    left_at: now,
+  })
 }
 
 pub fn Company.deliver(self, trip: Trip, order_id: Int) {

@@ -1,7 +1,7 @@
 // Compares what was promised for one stop with what happened, and works out what it has earned.
 import json { Json }
 import sql { Row }
-import ./journey { Loss }
+import ./journey { Cause, Loss }
 import ./promises { Promise }
 import ./values { Cents, LineKind, Percent }
 
@@ -12,6 +12,8 @@ pub table Status | line: LineKind? {
   removed        | none  // The courier accepted a version without it.
   completed      | :base
   canceled       | :cancellation
+  handed_over    | :handover
+  reassigned     | :handover
 }
 
 pub Status is Json
@@ -37,6 +39,12 @@ fn matched(status: Status, promise: Promise, earned_cents: Cents) -> Settlement 
   Settlement { status, version: promise.version, promised_cents: promise.cents, earned_cents }
 }
 
+table status_after(cause: Cause) -> Status {
+  :canceled    => :canceled
+  :handed_over => :handed_over
+  :reassigned  => :reassigned
+}
+
 // Returns how the stop stands on these facts alone.
 fn assess(facts: Facts) -> Settlement {
   if facts.done_at is some(done_at) {
@@ -47,12 +55,16 @@ fn assess(facts: Facts) -> Settlement {
 
   standing = facts.promises.first_where(promise => promise.is_standing())
   if facts.loss is some(loss) {
+    status = status_after(loss.cause)
+
+    // A courier who never carried the order may just not have turned up.
+    percent = if loss.cause is :reassigned { 0 } else { facts.lost_stop_percent }
     if promises.in_force(facts.promises, loss.at) is some(promise) {
-      return matched(:canceled, promise, (promise.cents * facts.lost_stop_percent).ceil_div(100))
+      return matched(status, promise, (promise.cents * percent).ceil_div(100))
     }
 
     // The courier only accepted the stop once it was lost.
-    if standing is some(promise) { return matched(:canceled, promise, 0) }
+    if standing is some(promise) { return matched(status, promise, 0) }
   }
 
   if standing is some(promise) { return matched(:promised, promise, 0) }
@@ -72,9 +84,12 @@ pub fn settle(before: Settlement, facts: Facts) -> Settlement {
     }
   }
 
-  // A lost stop earns the agreed share of what was promised for it at the time.
+  // A stop that's canceled or handed over earns the agreed share of its promise at the time.
   claim every promise in facts.promises {
-    if facts.done_at is none and facts.loss is some(loss) and promise.is_in_force(loss.at) {
+    if facts.done_at is none
+        and facts.loss is some(loss)
+        and loss.cause is not :reassigned
+        and promise.is_in_force(loss.at) {
       result.earned_cents * 100 >= promise.cents * facts.lost_stop_percent
     }
   }

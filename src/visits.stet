@@ -21,7 +21,13 @@ const max_visit = 24h
 // How far the reporter's clock may be ahead of ours.
 const max_clock_skew = 1m
 
-data NewVisit is Json { order_id: Int, action: Action, arrived_at: Moment, left_at: Moment }
+data NewVisit is Json {
+  order_id: Int,
+  action: Action,
+  from_trip_id: Int?,
+  arrived_at: Moment,
+  left_at: Moment,
+}
 
 fn NewVisit.has_possible_times(self, now: Moment) -> Bool {
   @arrived_at <= @left_at <= now + max_clock_skew and @left_at - @arrived_at <= max_visit
@@ -45,13 +51,23 @@ fn report_visit(dispatch: Dispatch, edit tx: Tx, id: Int, new: NewVisit) -> Crea
     fail error.bad_request("A visit is in the past, and lasts 0 to 24 hours.", code: "bad_times")
   }
 
+  if new.from_trip_id is not none and new.action is not :picked_up {
+    fail error.bad_request("Only picked_up takes a from_trip_id.", code: "bad_handover")
+  }
+
   // An order may be offered to several couriers, so this catches a report on the wrong trip.
   if trip.accepted_at is none {
     fail error.conflict("The courier hasn't accepted this trip.", code: "not_accepted")
   }
 
   stop_id = unvisited_stop(edit tx, id, new)
-  report = Report { trip_id: id, action: new.action, left_at: new.left_at }
+  report = Report {
+    trip_id: id,
+    action: new.action,
+    from_trip_id: new.from_trip_id,
+    left_at: new.left_at,
+  }
+
   if ledger.journey_of(edit tx, new.order_id).refusal(report) is some(refusal) {
     fail refused(refusal)
   }

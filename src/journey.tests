@@ -1,0 +1,66 @@
+import keys
+import server/scenarios { wait }
+import ./scene { add_person, dropoff, new_company, pickup, with_server }
+
+with scenarios
+with Keys, KeyChecks = scene.test_keys()
+
+test "after a flat tire, each courier is paid for their own part" {
+  with_server(() => {
+    (company, ann, bo) = (new_company(), add_person("ann", "courier"), add_person("bo", "courier"))
+    order = company.add_order("soup")
+    first = company.start(ann, [pickup(order, 300), dropoff(order, 500)])
+    _ = company.report(first, order, "picked_up")
+    second = company.start(bo, [pickup(order, 200), dropoff(order, 400)])
+    expect first.statuses() == "completed, promised" and second.statuses() == "promised, promised"
+
+    expect company.hand_over(order, first, second).status() == 201
+    expect first.statuses() == "completed, handed_over"
+    expect company.report(first, order, "dropped_off").text_at("code") == "wrong_carrier"
+    expect company.report(second, order, "dropped_off").status() == 201
+    expect first.lines() == "base 300, handover 250"
+    expect second.lines() == "base 200, base 400"
+  })
+}
+
+test "a handover has to name the trip that has the order" {
+  with_server(() => {
+    company = new_company()
+    order = company.add_order("soup")
+    trips = ["ann", "bo", "cy"].map(name => {
+      company.start(add_person(name, "courier"), [pickup(order, 300), dropoff(order, 500)])
+    })
+
+    expect company.hand_over(order, trips[0], trips[1]).text_at("code") == "wrong_carrier"
+    _ = company.report(trips[0], order, "picked_up")
+    expect company.report(trips[1], order, "picked_up").text_at("code") == "wrong_carrier"
+    expect company.hand_over(order, trips[1], trips[2]).text_at("code") == "wrong_carrier"
+    _ = company.report(trips[0], order, "dropped_off")
+    expect company.hand_over(order, trips[0], trips[1]).text_at("code") == "delivered"
+  })
+}
+
+test "a courier who never carried the order gets lines of nothing once another delivers it" {
+  with_server(() => {
+    (company, ann, bo) = (new_company(), add_person("ann", "courier"), add_person("bo", "courier"))
+    order = company.add_order("soup")
+    first = company.start(ann, [pickup(order, 300), dropoff(order, 500)])
+    company.deliver(company.start(bo, [pickup(order, 300), dropoff(order, 500)]), order)
+    expect first.statuses() == "reassigned, reassigned"
+    expect first.lines() == "handover 0, handover 0"
+  })
+}
+
+test "a handover and then a cancellation pay for the lost drop-off once" {
+  with_server(() => {
+    (company, ann, bo) = (new_company(), add_person("ann", "courier"), add_person("bo", "courier"))
+    order = company.add_order("soup")
+    trips = [ann, bo].map(one => company.start(one, [pickup(order, 300), dropoff(order, 500)]))
+    _ = company.report(trips[0], order, "picked_up")
+    _ = company.hand_over(order, trips[0], trips[1])
+    wait(1m)
+    _ = company.cancel(order)
+    expect trips[0].lines() == "base 300, handover 250"
+    expect trips[1].lines() == "base 300, cancellation 250"
+  })
+}
