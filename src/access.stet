@@ -74,6 +74,15 @@ pub Dispatch is verbs.Caller<Text> {
   }
 }
 
+pub check Payroll { pub readonly id: Int }
+
+pub Payroll is verbs.Caller<Text> {
+  checks = ["not courier", "not dispatch", "not admin"]
+  fn admit(take by: SignedIn<Text>, _given: (), edit _tx: NoDatabase) -> Payroll {
+    Payroll { id: admit_roles(by, [:payroll]) }
+  }
+}
+
 // Someone who looks at trips: a courier at their own, or dispatch or payroll at everyone's.
 pub check Viewer { only_courier: Int? }
 

@@ -127,5 +127,42 @@ pub Migrations is db.Schema {
           select coalesce(sum(cents), 0) from line where stop_id = stop.id and line.kind <> 'waiting')
         """,
     ),
+    db.step(
+      "create_tip",
+      """
+        create table tip (
+          id bigserial primary key,
+          order_id bigint not null references orders,
+          reference text not null,
+          cents bigint not null check (cents > 0),
+          status text not null default 'held' check (status in ('held', 'shared', 'refunded')),
+          created_at timestamptz not null default now(),
+          unique (order_id, reference));
+
+        alter table line
+          add tip_id bigint references tip,
+          add constraint tip_stands_alone
+            check ((kind = 'tip') = (tip_id is not null) and (tip_id is null or stop_id is null));
+        create index line_by_tip on line (tip_id)
+        """,
+    ),
+    db_rules.always(
+      "tip_adds_up",
+      "tip",
+      """
+        (case when status = 'shared' then cents else 0 end)
+          = (select coalesce(sum(line.cents), 0) from line where tip_id = tip.id)
+        """,
+    ),
+    db_rules.on_insert(
+      "tip_goes_to_carrier",
+      "line",
+      """
+        new.tip_id is null or exists (
+          select 1 from tip join visit on visit.order_id = tip.order_id
+          where tip.id = new.tip_id and visit.courier_id = new.courier_id
+            and visit.action = 'picked_up')
+        """,
+    ),
   ]
 }

@@ -19,6 +19,8 @@ pub data Leg is Row { trip_id: Int, courier_id: Int, began_at: Moment }
 // The legs are in the order that they happened, so the last one has the order or delivered it.
 pub data Journey { legs: List<Leg> = [], delivered_at: Moment? = none, canceled_at: Moment? = none }
 
+pub fn Journey.has_ended(self) -> Bool { @delivered_at is not none or @canceled_at is not none }
+
 // A handover is a pickup from another trip. Naming that trip means that no leg can be missed, even
 // if reports arrive out of order.
 pub data Report { trip_id: Int, action: Action, from_trip_id: Int?, left_at: Moment }

@@ -8,7 +8,8 @@ import ./access
 import ./journey { Journey, Leg }
 import ./promises { Promise }
 import ./settlement { Facts, Settlement }
-import ./values { Percent }
+import ./tip_shares
+import ./values { Cents, Percent }
 import ./waiting { Rate, Wait }
 
 data Order is Row { canceled_at: Moment? }
@@ -67,6 +68,7 @@ pub fn settle_order(edit tx: Tx, order_id: Int) {
   )
   journey = journey_of(edit tx, order_id)
   for stop in stops { settle_stop(edit tx, stop, journey) }
+  share_tips(edit tx, order_id, journey)
 }
 
 fn settle_stop(edit tx: Tx, stop: Stop, journey: Journey) {
@@ -136,4 +138,23 @@ pub fn pay_waiting(edit tx: Tx, visit_id: Int) {
     insert into {access.lines_for_ledger()} (courier_id, trip_id, order_id, kind, cents, stop_id, waited_seconds)
     values ({visit.courier_id}, {visit.trip_id}, {visit.order_id}, 'waiting', {extra.cents}, {visit.stop_id}, {extra.seconds})
     """)
+}
+
+data Tip is Row { id: Int, cents: Cents }
+
+// Gives out the order's held tips, if it has ended and so its carriers are known.
+pub fn share_tips(edit tx: Tx, order_id: Int, journey: Journey) {
+  if not journey.has_ended() or journey.legs.is_empty() { return }
+
+  tips = tx.execute_all<Tip>(
+    "update tip set status = 'shared' where order_id = {order_id} and status = 'held' returning id, cents"
+  )
+  for tip in tips {
+    for share in tip_shares.divide(tip.cents, journey.legs) {
+      tx.execute("""
+        insert into {access.lines_for_ledger()} (courier_id, trip_id, order_id, kind, cents, tip_id)
+        values ({share.courier_id}, {share.trip_id}, {order_id}, 'tip', {share.cents}, {tip.id})
+        """)
+    }
+  }
 }

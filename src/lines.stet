@@ -20,6 +20,7 @@ data Line is Json, Row {
   stop_id: Int?,
   version: Int?,
   waited_seconds: Int?,
+  tip_id: Int?,
 }
 
 data Filter is http.Query { courier_id: Int? = none, trip_id: Int? = none }

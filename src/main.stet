@@ -8,6 +8,10 @@
 // - Earnings are taken back, or a stop is paid twice. The database refuses a second visit to a
 //   stop, a negative or altered line, and a stop whose lines don't add up.
 // - A wait is paid twice. `waiting.extra` claims that it only pays what a wait adds to the others.
+// - A cent of a tip goes astray. `tip_shares.divide` claims that none does, and the database
+//   refuses shares that don't add up, or that go to someone who didn't carry the order.
+// - A tip offsets promised pay. `settlement.settle` isn't told of tips, and the database doesn't
+//   count them toward a stop.
 
 import cores
 import keys
@@ -24,6 +28,7 @@ import ./orders
 import ./lines
 import ./visits
 import ./trips
+import ./tips
 
 fn add_routes(edit router: http.Router<Text>) {
   accounts.add_routes(edit router)
@@ -32,6 +37,7 @@ fn add_routes(edit router: http.Router<Text>) {
   lines.add_routes(edit router)
   visits.add_routes(edit router)
   trips.add_routes(edit router)
+  tips.add_routes(edit router)
   router.health("/healthz", () => true)
 }
 

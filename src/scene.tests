@@ -48,6 +48,11 @@ pub fn Company.cancel(self, order_id: Int) -> Reply {
   @dispatch.post("/orders/{order_id}/cancel", "")
 }
 
+pub fn Company.tip(self, order_id: Int, reference: Str, cents: Int) -> Reply {
+  body = json.object().put("reference", reference).put("cents", cents).finish()
+  @dispatch.post("/orders/{order_id}/tips", body)
+}
+
 pub data Stop is Json { order_id: Int, kind: Text, place: Text, cents: Int }
 
 pub fn pickup(order_id: Int, cents: Int) -> Stop {

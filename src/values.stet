@@ -17,7 +17,7 @@ pub type StopKind = pickup | dropoff
 pub StopKind is Json
 pub StopKind is Row
 
-pub type LineKind = base | waiting | cancellation | handover
+pub type LineKind = base | waiting | cancellation | handover | tip
 pub LineKind is Json
 pub LineKind is Row
 

@@ -1,0 +1,88 @@
+import keys
+import tasks
+import server/scenarios
+import ./scene { add_person, dropoff, new_company, pickup, with_server }
+
+with scenarios
+with Keys, KeyChecks = scene.test_keys()
+
+test "a tip is held until delivery, and then every cent goes to the carriers" {
+  with_server(() => {
+    (company, ann, bo) = (new_company(), add_person("ann", "courier"), add_person("bo", "courier"))
+    order = company.add_order("soup")
+    trips = [ann, bo, add_person("cy", "courier")].map(courier => {
+      company.start(courier, [pickup(order, 300), dropoff(order, 500)])
+    })
+
+    expect company.tip(order, "at checkout", 501).status() == 201
+    _ = company.report(trips[0], order, "picked_up")
+    _ = company.hand_over(order, trips[0], trips[1])
+    expect trips[0].lines() == "base 300, handover 250"
+
+    _ = company.report(trips[1], order, "dropped_off")
+    expect company.tip(order, "afterward", 100).status() == 201
+    expect company.tip(order, "afterward", 100).text_at("code") == "duplicate"
+    expect trips[0].lines() == "base 300, handover 250, tip 251, tip 50"
+    expect trips[1].lines() == "base 300, base 500, tip 250, tip 50"
+    expect trips[2].lines() == "handover 0, handover 0"
+  })
+}
+
+test "a courier who carries an order twice gets one share" {
+  with_server(() => {
+    (company, ann, bo) = (new_company(), add_person("ann", "courier"), add_person("bo", "courier"))
+    order = company.add_order("soup")
+    trips = [ann, bo, ann].map(one => company.start(one, [pickup(order, 0), dropoff(order, 0)]))
+    _ = company.report(trips[0], order, "picked_up")
+    for i in 0..2 { _ = company.hand_over(order, trips[i], trips[i + 1]) }
+    _ = company.report(trips[2], order, "dropped_off")
+    _ = company.tip(order, "a", 600)
+    expect trips[0].lines().ends_with("tip 300") and trips[1].lines().ends_with("tip 300")
+    expect not trips[2].lines().contains("tip")
+  })
+}
+
+test "a tip doesn't offset pay that's promised afterward" {
+  with_server(() => {
+    (company, ann) = (new_company(), add_person("ann", "courier"))
+    order = company.add_order("soup")
+    trip = company.start(ann, [pickup(order, 300), dropoff(order, 500)])
+    _ = company.tip(order, "a", 5000)
+    company.deliver(trip, order)
+    company.agree(trip, [pickup(order, 300), dropoff(order, 600)])
+    expect trip.lines() == "base 300, base 500, tip 5000, base 100"
+  })
+}
+
+test "a canceled order's tip goes to its carrier, and can only be refunded if it had none" {
+  with_server(() => {
+    (company, ann) = (new_company(), add_person("ann", "courier"))
+    (soup, pie) = (company.add_order("soup"), company.add_order("pie"))
+    trip = company.start(ann, [pickup(soup, 300), pickup(pie, 100)])
+    refunds = [soup, pie].map(order => "/tips/{company.tip(order, "a", 70).int_at("id")}/refund")
+    expect company.payroll.post(refunds[1], "").text_at("code") == "owed_to_couriers"
+    _ = company.report(trip, soup, "picked_up")
+    for order in [soup, pie] { _ = company.cancel(order) }
+
+    expect company.payroll.post(refunds[0], "").text_at("code") == "owed_to_couriers"
+    expect company.dispatch.post(refunds[1], "").status() == 403
+    expect company.payroll.post(refunds[1], "").status() == 204
+    expect trip.lines() == "base 300, tip 70, cancellation 50"
+  })
+}
+
+test "tips that arrive with the delivery are each shared once" {
+  with_server(() => {
+    (company, ann) = (new_company(), add_person("ann", "courier"))
+    order = company.add_order("soup")
+    trip = company.start(ann, [pickup(order, 300), dropoff(order, 500)])
+    _ = company.report(trip, order, "picked_up")
+    statuses = tasks.map_index(4, i => {
+      if i == 1 { return company.report(trip, order, "dropped_off").status() }
+      company.tip(order, "charge {i}", 70).status()
+    })
+
+    expect statuses.all(status => status == 201)
+    expect trip.lines() == "base 300, base 500, tip 70, tip 70, tip 70"
+  })
+}
