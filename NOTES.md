@@ -27,3 +27,4 @@ SPEC.md is a brief, so these were decided here. The owner may want them otherwis
 - A courier who gets to a pickup and is turned away has completed that stop, and is paid for the wait. Dispatch has to cancel the order, or report who took it, first.
 - A courier who hands an order over earns `lost_stop_percent` of its drop-off. One who never carried an order that another delivered earns nothing for it, since they may not have turned up, but gets lines of 0 cents to challenge. To take an order back, a courier needs a new trip.
 - A tip is held until its order is delivered or canceled, and then shared among those known to have carried it. It isn't shared again if a canceled order's handover is reported later. If nobody carried a canceled order, its tip stays in the statement until payroll records a refund.
+- Any line can be challenged at any time, even once it's paid, but has one open challenge at a time. A challenge doesn't hold up the line's payment. An award is a new line, on top of whatever the stop earns.

@@ -148,6 +148,28 @@ pub fn PayViewer.lines(self) -> sql.Rows<Lines> {
   Lines.rows().where("courier_id = {id}").read_only()
 }
 
+pub fn Courier.lines(self) -> sql.Rows<Lines> {
+  Lines.rows().where("courier_id = {@id}").read_only()
+}
+
+pub type Challenges {}
+
+Challenges is tables.Shared {
+  name = "challenge"
+  fixed = ["line_id", "courier_id"]
+}
+
+pub fn Payroll.challenges(self) -> sql.Writable<Challenges, sql.Everyone> { Challenges.rows() }
+
+pub fn Courier.challenges(self) -> sql.Writable<Challenges, sql.Everyone> {
+  Challenges.rows().restrict_to("courier_id = {@id}")
+}
+
+pub fn PayViewer.challenges(self) -> sql.Rows<Challenges> {
+  id = @only_courier else return Challenges.rows().read_only()
+  Challenges.rows().where("courier_id = {id}").read_only()
+}
+
 // Everyone's, with no caller. package.stet lets only the ledger call these.
 pub fn trips_for_ledger() -> sql.Rows<Trips> { Trips.rows().read_only() }
 pub fn lines_for_ledger() -> sql.Writable<Lines, sql.Everyone> { Lines.rows() }

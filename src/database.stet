@@ -164,5 +164,27 @@ pub Migrations is db.Schema {
             and visit.action = 'picked_up')
         """,
     ),
+    db.step(
+      "create_challenge",
+      """
+        create table challenge (
+          id bigserial primary key,
+          line_id bigint not null references line,
+          courier_id bigint not null references account,
+          claimed_cents bigint not null,
+          reason text not null,
+          created_at timestamptz not null default now(),
+          status text not null default 'open',
+          awarded_cents bigint,
+          note text,
+          decided_by bigint references account,
+          decided_at timestamptz);
+        create unique index one_open_challenge on challenge (line_id) where status = 'open';
+        create index challenge_by_courier on challenge (courier_id, id);
+        create index challenge_by_status on challenge (status, id);
+
+        alter table line add challenge_id bigint unique references challenge
+        """,
+    ),
   ]
 }

@@ -158,3 +158,14 @@ pub fn share_tips(edit tx: Tx, order_id: Int, journey: Journey) {
     }
   }
 }
+
+data Line is Row { id: Int, courier_id: Int, trip_id: Int, order_id: Int }
+
+// Pays what a challenge to a line has won.
+pub fn award(edit tx: Tx, challenge_id: Int, line_id: Int, cents: Cents) {
+  line = row.required(tx.find<Line>(access.lines_for_ledger(), line_id))
+  tx.execute("""
+    insert into {access.lines_for_ledger()} (courier_id, trip_id, order_id, kind, cents, challenge_id)
+    values ({line.courier_id}, {line.trip_id}, {line.order_id}, 'adjustment', {cents}, {challenge_id})
+    """)
+}

@@ -21,6 +21,7 @@ data Line is Json, Row {
   version: Int?,
   waited_seconds: Int?,
   tip_id: Int?,
+  challenge_id: Int?,
 }
 
 data Filter is http.Query { courier_id: Int? = none, trip_id: Int? = none }

@@ -29,6 +29,7 @@ import ./lines
 import ./visits
 import ./trips
 import ./tips
+import ./challenges
 
 fn add_routes(edit router: http.Router<Text>) {
   accounts.add_routes(edit router)
@@ -38,6 +39,7 @@ fn add_routes(edit router: http.Router<Text>) {
   visits.add_routes(edit router)
   trips.add_routes(edit router)
   tips.add_routes(edit router)
+  challenges.add_routes(edit router)
   router.health("/healthz", () => true)
 }
 

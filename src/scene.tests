@@ -165,3 +165,13 @@ pub fn Trip.statuses(self) -> Text {
     .filled_by(shown.int_at("stops.size"), i => shown.text_at("stops.{i}.settlement.status"))
     .join(", ")
 }
+
+pub fn Person.challenge(self, line_id: Int, cents: Int) -> Reply {
+  body = json.object().put("claimed_cents", cents).put("reason", "It was further than that.")
+  @client.post("/lines/{line_id}/challenges", body.finish())
+}
+
+pub fn Company.decide(self, challenge_id: Int, cents: Int) -> Reply {
+  body = json.object().put("awarded_cents", cents).put("note", "Checked on the map.")
+  @payroll.post("/challenges/{challenge_id}/decision", body.finish())
+}

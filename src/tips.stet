@@ -7,7 +7,7 @@ import server/row
 import server/verbs { Verbs }
 import ./access { Dispatch, Payroll }
 import ./ledger
-import ./values { Added, Cents, Label }
+import ./values { Added, Label, PositiveCents }
 
 pub fn add_routes(edit router: http.Router<Text>) {
   router.change("POST /orders/:id/tips", add_tip)
@@ -16,10 +16,8 @@ pub fn add_routes(edit router: http.Router<Text>) {
 
 const max_tips_per_order = 100
 
-type TipCents = Cents where it > 0
-
 // `reference` names the customer's charge, so that it can't be recorded twice.
-data NewTip is Json { reference: Label, cents: TipCents }
+data NewTip is Json { reference: Label, cents: PositiveCents }
 
 fn add_tip(_: Dispatch, edit tx: Tx, id: Int, new: NewTip) -> Created<Added> {
   journey = ledger.journey_of(edit tx, id)

@@ -8,6 +8,7 @@ pub data Added is Json, Row { id: Int }
 
 // One amount that's sent in. The limit is a million dollars, far above any real one.
 pub type Cents = Int where 0 <= it <= 100_000_000
+pub type PositiveCents = Cents where it > 0
 
 pub type Percent = Int where 0 <= it <= 100
 
@@ -17,7 +18,7 @@ pub type StopKind = pickup | dropoff
 pub StopKind is Json
 pub StopKind is Row
 
-pub type LineKind = base | waiting | cancellation | handover | tip
+pub type LineKind = base | waiting | cancellation | handover | tip | adjustment
 pub LineKind is Json
 pub LineKind is Row
 
