@@ -141,7 +141,13 @@ pub fn Viewer.trips(self) -> sql.Rows<Trips> {
 }
 
 pub type Lines {}
-Lines is tables.Shared { name = "line" }
+
+Lines is tables.Shared {
+  name = "line"
+  fixed = ["courier_id", "kind", "cents"]
+}
+
+pub fn Payroll.lines(self) -> sql.Writable<Lines, sql.Everyone> { Lines.rows() }
 
 pub fn PayViewer.lines(self) -> sql.Rows<Lines> {
   id = @only_courier else return Lines.rows().read_only()
@@ -168,6 +174,16 @@ pub fn Courier.challenges(self) -> sql.Writable<Challenges, sql.Everyone> {
 pub fn PayViewer.challenges(self) -> sql.Rows<Challenges> {
   id = @only_courier else return Challenges.rows().read_only()
   Challenges.rows().where("courier_id = {id}").read_only()
+}
+
+pub type Payments {}
+Payments is tables.Shared { name = "payment" }
+
+pub fn Payroll.payments(self) -> sql.Writable<Payments, sql.Everyone> { Payments.rows() }
+
+pub fn PayViewer.payments(self) -> sql.Rows<Payments> {
+  id = @only_courier else return Payments.rows().read_only()
+  Payments.rows().where("courier_id = {id}").read_only()
 }
 
 // Everyone's, with no caller. package.stet lets only the ledger call these.

@@ -186,5 +186,32 @@ pub Migrations is db.Schema {
         alter table line add challenge_id bigint unique references challenge
         """,
     ),
+    db.step(
+      "create_payment",
+      """
+        create table payment (
+          id bigserial primary key,
+          courier_id bigint not null references account,
+          week date not null,
+          cents bigint not null check (cents > 0),
+          reference text not null,
+          paid_by bigint not null references account,
+          created_at timestamptz not null default now(),
+          unique (courier_id, reference),
+          unique (courier_id, id));
+
+        alter table line
+          add payment_id bigint,
+          add foreign key (courier_id, payment_id) references payment (courier_id, id);
+        create index line_by_payment on line (payment_id, id) where payment_id is not null;
+        create index unpaid_line on line (courier_id, id) where payment_id is null
+        """,
+    ),
+    db_rules.on_update("line_is_paid_once", "line", "old.payment_id is null"),
+    db_rules.always(
+      "payment_adds_up",
+      "payment",
+      "cents = (select coalesce(sum(line.cents), 0) from line where payment_id = payment.id)",
+    ),
   ]
 }

@@ -22,13 +22,15 @@ data Line is Json, Row {
   waited_seconds: Int?,
   tip_id: Int?,
   challenge_id: Int?,
+  payment_id: Int?,
 }
 
-data Filter is http.Query { courier_id: Int? = none, trip_id: Int? = none }
+data Filter is http.Query { courier_id: Int? = none, trip_id: Int? = none, payment_id: Int? = none }
 
 fn list_lines(viewer: PayViewer, filter: Filter, paging: Paging) -> Page<Line> {
   var rows = viewer.lines()
   if filter.courier_id is some(id) { rows = rows.where("courier_id = {id}") }
   if filter.trip_id is some(id) { rows = rows.where("trip_id = {id}") }
+  if filter.payment_id is some(id) { rows = rows.where("payment_id = {id}") }
   db.page<Line>(rows, "id", paging.page())
 }

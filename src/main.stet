@@ -12,6 +12,8 @@
 //   refuses shares that don't add up, or that go to someone who didn't carry the order.
 // - A tip offsets promised pay. `settlement.settle` isn't told of tips, and the database doesn't
 //   count them toward a stop.
+// - A line is paid twice. The database refuses to move it to another payment, and refuses a payment
+//   that isn't the sum of its lines.
 
 import cores
 import keys
@@ -30,6 +32,7 @@ import ./visits
 import ./trips
 import ./tips
 import ./challenges
+import ./payments
 
 fn add_routes(edit router: http.Router<Text>) {
   accounts.add_routes(edit router)
@@ -40,6 +43,7 @@ fn add_routes(edit router: http.Router<Text>) {
   trips.add_routes(edit router)
   tips.add_routes(edit router)
   challenges.add_routes(edit router)
+  payments.add_routes(edit router)
   router.health("/healthz", () => true)
 }
 

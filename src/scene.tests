@@ -175,3 +175,18 @@ pub fn Company.decide(self, challenge_id: Int, cents: Int) -> Reply {
   body = json.object().put("awarded_cents", cents).put("note", "Checked on the map.")
   @payroll.post("/challenges/{challenge_id}/decision", body.finish())
 }
+
+pub fn Company.pay(
+  self,
+  courier: Person,
+  week: Str,
+  cents: Int,
+  reference: Str = "transfer",
+) -> Reply {
+  body = json.object()
+    .put("courier_id", courier.id)
+    .put("week", week)
+    .put("cents", cents)
+    .put("reference", reference)
+  @payroll.post("/payments", body.finish())
+}

@@ -1,6 +1,7 @@
 // Small types that several modules use.
 import json { Json }
 import sql { Row }
+import time { Date }
 import server/owned
 
 // The reply to a request that adds a row.
@@ -21,6 +22,12 @@ pub StopKind is Row
 pub type LineKind = base | waiting | cancellation | handover | tip | adjustment
 pub LineKind is Json
 pub LineKind is Row
+
+// A week is named by its Monday, and runs in UTC.
+pub type Week = Date where it.weekday() == 1, "has to be a Monday"
+
+// Returns the first moment after the week.
+pub fn end_of(week: Week) -> Moment { week.start_of_day() + 24h * 7 }
 
 // Reads a list's `after` and `limit` from the query string.
 pub type Paging = owned.Wanted<100>
