@@ -29,3 +29,4 @@ SPEC.md is a brief, so these were decided here. The owner may want them otherwis
 - A tip is held until its order is delivered or canceled, and then shared among those known to have carried it. It isn't shared again if a canceled order's handover is reported later. If nobody carried a canceled order, its tip stays in the statement until payroll records a refund.
 - Any line can be challenged at any time, even once it's paid, but has one open challenge at a time. A challenge doesn't hold up the line's payment. An award is a new line, on top of whatever the stop earns.
 - A week runs from Monday in UTC. A line belongs to the week in which it was written, even if its report was late. Payroll may pay before the week has ended, but can't pay part of what's due.
+- A statement is a live view, and not a snapshot: an old week's shows what is still unsettled from then. It leaves out lines of 0 cents, and offers that weren't accepted.

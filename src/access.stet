@@ -118,6 +118,8 @@ Accounts is tables.Shared {
 
 pub fn Admin.accounts(self) -> sql.Writable<Accounts, sql.Everyone> { Accounts.rows() }
 
+pub fn Payroll.accounts(self) -> sql.Rows<Accounts> { Accounts.rows().read_only() }
+
 pub fn is_courier(edit tx: Tx, id: Int) -> Bool {
   tx.one<Role>("select role from {Accounts.rows()} where id = {id}") is some(:courier)
 }
@@ -130,6 +132,8 @@ Trips is tables.Shared {
 }
 
 pub fn Dispatch.trips(self) -> sql.Writable<Trips, sql.Everyone> { Trips.rows() }
+
+pub fn Payroll.trips(self) -> sql.Rows<Trips> { Trips.rows().read_only() }
 
 pub fn Courier.trips(self) -> sql.Writable<Trips, sql.Everyone> {
   Trips.rows().where("courier_id = {@id}")

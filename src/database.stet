@@ -213,5 +213,12 @@ pub Migrations is db.Schema {
       "payment",
       "cents = (select coalesce(sum(line.cents), 0) from line where payment_id = payment.id)",
     ),
+    db.step(
+      "index_unsettled",
+      """
+        create index open_stop on stop (trip_id) where status = 'promised';
+        create index held_tip on tip (order_id) where status = 'held'
+        """,
+    ),
   ]
 }

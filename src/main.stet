@@ -14,6 +14,8 @@
 //   count them toward a stop.
 // - A line is paid twice. The database refuses to move it to another payment, and refuses a payment
 //   that isn't the sum of its lines.
+// - An unsettled promise is missing from a statement. Statements are read from the rows each time,
+//   with no earliest date.
 
 import cores
 import keys
@@ -33,6 +35,7 @@ import ./trips
 import ./tips
 import ./challenges
 import ./payments
+import ./statements
 
 fn add_routes(edit router: http.Router<Text>) {
   accounts.add_routes(edit router)
@@ -44,6 +47,7 @@ fn add_routes(edit router: http.Router<Text>) {
   tips.add_routes(edit router)
   challenges.add_routes(edit router)
   payments.add_routes(edit router)
+  statements.add_routes(edit router)
   router.health("/healthz", () => true)
 }
 
