@@ -1,0 +1,93 @@
+// Tests of the whole server. Each feature's own are beside its module.
+import keys
+import server/access_test { Customer }
+import server/request_search
+import server/scenarios
+import ./scene { Company, Person, add_person, dropoff, new_company, pickup, with_server }
+
+with scenarios
+with Keys, KeyChecks = scene.test_keys()
+
+// Takes a new courier through every kind of record, and leaves some of each open.
+fn work_a_shift(company: Company, name: Str) -> Person {
+  courier = add_person(name, "courier")
+  (soup, pie) = (company.add_order("{name}'s soup"), company.add_order("{name}'s pie"))
+  trip = company.start(courier, [pickup(soup, 300), dropoff(soup, 500)])
+  _ = company.tip(soup, name, 70)
+  company.deliver(trip, soup)
+  _ = company.pay(courier, "2027-03-01", 870, name)
+
+  lines = courier.client.get("/lines?trip_id={trip.id}")
+  _ = company.decide(courier.challenge(lines.int_at("items.0.id"), 40).int_at("id"), 40)
+  _ = courier.challenge(lines.int_at("items.1.id"), 40)
+  _ = company.revise(trip, [pickup(pie, 100)])
+  tip = company.tip(pie, name, 30).int_at("id")
+  _ = company.cancel(pie)
+  _ = company.payroll.post("/tips/{tip}/refund", "")
+  _ = company.pay(courier, "2027-03-01", 40, "{name} again")
+  courier
+}
+
+fn set_up_courier(name: Str) -> Customer {
+  company = new_company()
+  courier = work_a_shift(company, name)
+  tea = company.add_order("{name}'s tea")
+  trips = List.filled_by(2, _ => company.start(courier, [pickup(tea, 200), dropoff(tea, 100)]))
+  _ = company.report(trips[0], tea, "picked_up")
+  _ = company.hand_over(tea, trips[0], trips[1])
+  for list in ["/trips", "/lines", "/challenges", "/payments"] {
+    _ = courier.client.get("{list}?after={courier.client.get("{list}?limit=1").text_at("next")}")
+  }
+
+  for path in ["", "/items"] { _ = company.payroll.get("/statements/2027-03-01{path}") }
+  Customer {
+    people: [courier.client],
+    staff: [company.dispatch, company.payroll, scene.admin()],
+    staff_only: [
+      "/accounts/*",
+      "/orders/*",
+      "/tips/*",
+      "/statements/*",
+      "POST /trips",
+      "POST /trips/:id/offers",
+      "POST /trips/:id/visits",
+      "POST /challenges/:id/decision",
+      "POST /payments",
+    ],
+  }
+}
+
+// This finds each route by itself, and fails if one courier can see or change another's data.
+test "each route keeps couriers apart" {
+  set_time_limit(5m)
+  access_test.run(with_server, set_up_courier, [
+    :shared_input("POST /trips/:id/offers/:version/accept", "version"),  // Each trip has a 1.
+  ])
+}
+
+test "no request panics, or breaks one of the database's rules" (seed: request_search.Seed) {
+  set_time_limit(5m)
+  request_search.run(with_server, seed, set_up_courier)
+}
+
+test "whatever fails, a retried delivery and payment each count once" {
+  set_time_limit(5m)
+  with_server(() => {
+    (company, ann) = (new_company(), add_person("ann", "courier"))
+    order = company.add_order("soup")
+    trip = company.start(ann, [pickup(order, 300), dropoff(order, 500)])
+    _ = company.tip(order, "a", 70)
+    _ = company.report(trip, order, "picked_up")
+
+    simulate(() => {
+      _ = company.report(trip, order, "dropped_off")
+      _ = company.pay(ann, "2027-03-01", 870)
+    })
+
+    _ = company.report(trip, order, "dropped_off")
+    _ = company.pay(ann, "2027-03-01", 870)
+    expect trip.lines() == "base 300, base 500, tip 70"
+    expect ann.client.get("/payments").int_at("items.size") == 1
+    expect company.payroll.get("/statements/2027-03-01").int_at("totals.items") == 0
+  })
+}
