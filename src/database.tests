@@ -1,0 +1,58 @@
+// No route makes these writes, so this sends them to the database itself.
+import error
+import keys
+import server/db { Tx }
+import server/scenarios
+import server/test_db
+import ./access
+import ./scene { add_person, dropoff, new_company, pickup, with_server }
+
+with scenarios
+with Keys, KeyChecks = scene.test_keys()
+
+// Returns why the database refused the change.
+fn refusal(change: fn(edit Tx) fails error.Error) -> Text {
+  db.transaction(tx => change(edit tx)) catch e {
+    return if e.cause is :constraint(name) { name } else { "{e}" }
+  }
+
+  "none"
+}
+
+test "the database refuses a write that would break a rule" {
+  with_server(() => {
+    (company, ann) = (new_company(), add_person("ann", "courier"))
+    order = company.add_order("soup")
+    company.deliver(company.start(ann, [pickup(order, 300), dropoff(order, 500)]), order)
+    _ = company.pay(ann, "2027-03-01", 800)
+    _ = company.tip(order, "a", 70)
+    bo = add_person("bo", "courier")
+
+    lines = access.lines_for_ledger()
+    with db.Pool = db.new_pool(), db.Db = test_db.of_scene() {
+      expect refusal(tx => tx.execute("update promise set cents = 1")).contains("promise_is_final")
+      expect refusal(tx => tx.execute("delete from promise")).contains("promise_is_kept")
+      expect refusal(tx => tx.execute("update stop set earned_cents = 1"))
+        .contains("completed_is_paid")
+      expect refusal(tx => tx.execute("update stop set earned_cents = 999"))
+        .contains("stop_adds_up")
+      expect refusal(tx => tx.execute("update tip set cents = 71")).contains("tip_adds_up")
+      expect refusal(tx => tx.execute("update {lines} set payment_id = null where kind = 'base'"))
+        .contains("line_is_paid_once")
+      expect refusal(tx => tx.execute("update {lines} set payment_id = 1 where kind = 'tip'"))
+        .contains("payment_adds_up")
+      expect refusal(tx => tx.execute("delete from {lines} where kind = 'tip'"))
+        .contains("line_is_kept")
+      expect refusal(tx => tx.execute("""
+        insert into {lines} (courier_id, trip_id, order_id, kind, cents, tip_id)
+        values ({bo.id}, 1, {order}, 'tip', 0, 1)
+        """))
+        .contains("tip_goes_to_carrier")
+      expect refusal(tx => tx.execute("""
+        insert into {lines} (courier_id, trip_id, order_id, kind, cents)
+        values ({ann.id}, 1, {order}, 'adjustment', -70)
+        """))
+        .contains("line_cents_check")
+    }
+  })
+}
