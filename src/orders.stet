@@ -26,11 +26,11 @@ fn add_order(_: Dispatch, edit tx: Tx, new: NewOrder) -> Created<Added> {
 
 fn cancel(_: Dispatch, edit tx: Tx, id: Int) {
   journey = ledger.journey_of(edit tx, id)
-  if journey.canceled_at is not none { return }
   if journey.delivered_at is not none {
     fail error.conflict("That order has been delivered.", code: "delivered")
   }
 
+  if journey.canceled_at is not none { return }
   tx.execute("update orders set canceled_at = now() where id = {id}")
   ledger.settle_order(edit tx, id)
 }

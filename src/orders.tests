@@ -46,6 +46,7 @@ test "stops that are reported after a cancellation are paid in full, and only on
     _ = company.cancel(order)
     company.deliver(trip, order)
     expect trip.lines() == "cancellation 150, cancellation 250, base 150, base 250"
+    expect company.cancel(order).text_at("code") == "delivered"
   })
 }
 
