@@ -66,7 +66,7 @@ fn show_challenge(viewer: PayViewer, edit tx: Tx, id: Int) -> Challenge {
 data Decision is Json { awarded_cents: Cents, note: Explanation }
 
 fn decide(payroll: Payroll, edit tx: Tx, id: Int, decision: Decision) {
-  found = error.found(tx.find<Challenge>(payroll.challenges(), id))
+  found = error.found(tx.find_for_update<Challenge>(payroll.challenges(), id))
   if found.status is not :open {
     fail error.conflict("That challenge has been decided.", code: "decided")
   }

@@ -1,5 +1,9 @@
 // Writes couriers' lines. Each event calls this in its own transaction, so the lines are always up
 // to date. A line is never changed or negative: a stop that earns more gets another line.
+//
+// Locks are taken in this order: a trip, for its offer; then orders, by id, for their journeys,
+// stops and tips; and then a courier, for their waits and payments. Each is `for no key update`, so
+// that it doesn't hold up a new row that refers to it.
 import error
 import sql { Row }
 import server/db { Tx }
@@ -14,9 +18,11 @@ import ./waiting { Rate, Wait }
 
 data Order is Row { canceled_at: Moment? }
 
-// Fails with 404 if there's no such order.
-pub fn journey_of(edit tx: Tx, order_id: Int) -> Journey {
-  order = error.found(tx.one<Order>("select canceled_at from orders where id = {order_id}"))
+// Locks the order, and returns its journey so far. Fails with 404 if there's no such order.
+pub fn lock_order(edit tx: Tx, order_id: Int) -> Journey {
+  order = error.found(
+    tx.one<Order>("select canceled_at from orders where id = {order_id} for no key update")
+  )
   Journey {
     canceled_at: order.canceled_at,
     legs: tx.all<Leg>("""
@@ -53,20 +59,24 @@ fn stops_of_accepted_trips() -> sql.Rows<Stop> {
 
 // Call this after a trip's offer has been revised or accepted.
 pub fn settle_trip(edit tx: Tx, trip_id: Int) {
-  stops = tx.all<Stop>(
-    "select * from {stops_of_accepted_trips()} stop where trip_id = {trip_id} order by id"
-  )
-  for stop in stops {
-    settle_stop(edit tx, stop, journey_of(edit tx, stop.order_id))
+  order_ids =
+    tx.all<Int>("select distinct order_id from stop where trip_id = {trip_id} order by order_id")
+  for order_id in order_ids {
+    journey = lock_order(edit tx, order_id)
+    stops = tx.all<Stop>("""
+      select * from {stops_of_accepted_trips()} stop
+      where trip_id = {trip_id} and order_id = {order_id} order by id
+      """)
+    for stop in stops { settle_stop(edit tx, stop, journey) }
   }
 }
 
 // Call this after anything has happened to an order.
 pub fn settle_order(edit tx: Tx, order_id: Int) {
+  journey = lock_order(edit tx, order_id)
   stops = tx.all<Stop>(
     "select * from {stops_of_accepted_trips()} stop where order_id = {order_id} order by id"
   )
-  journey = journey_of(edit tx, order_id)
   for stop in stops { settle_stop(edit tx, stop, journey) }
   share_tips(edit tx, order_id, journey)
 }
@@ -128,6 +138,7 @@ pub fn pay_waiting(edit tx: Tx, visit_id: Int) {
   visit = row.required(tx.find<Pickup>(pickups(), visit_id))
   if visit.arrived_at == visit.left_at { return }
 
+  access.lock_courier(edit tx, visit.courier_id)
   overlapping = tx.all<Pickup>("""
     select * from {pickups()} other
     where courier_id = {visit.courier_id} and id <> {visit.id}

@@ -56,7 +56,7 @@ data Revision is Json { stops: Route }
 data Revised is Json { version: Int }
 
 fn revise(dispatch: Dispatch, edit tx: Tx, id: Int, revision: Revision) -> Created<Revised> {
-  _ = error.found(tx.find<Added>(dispatch.trips(), id))
+  lock_trip(edit tx, dispatch.trips(), id)
   version = newest_version(edit tx, id) + 1
   if version > max_versions {
     fail error.conflict("This trip has too many versions.", code: "too_many_versions")
@@ -65,6 +65,11 @@ fn revise(dispatch: Dispatch, edit tx: Tx, id: Int, revision: Revision) -> Creat
   add_version(edit tx, id, version, revision.stops)
   ledger.settle_trip(edit tx, id)
   Created(Revised { version })
+}
+
+// Makes a trip's revisions and acceptances take turns. Fails with 404 if it isn't among `trips`.
+fn lock_trip(edit tx: Tx, trips: sql.Writable<access.Trips, sql.Everyone>, id: Int) {
+  _ = error.found(tx.one<Int>("select id from {trips} where id = {id} for no key update"))
 }
 
 fn newest_version(edit tx: Tx, trip_id: Int) -> Int {
@@ -145,7 +150,7 @@ fn show_offer(viewer: Viewer, edit tx: Tx, id: Int, version: Int) -> Offer {
 
 // The path names the version, so a courier can't accept a change that they haven't seen.
 fn accept(courier: Courier, edit tx: Tx, id: Int, version: Int) {
-  _ = error.found(tx.find<Added>(courier.trips(), id))
+  lock_trip(edit tx, courier.trips(), id)
   if find_version(edit tx, id, version).accepted_at is not none { return }
   if version != newest_version(edit tx, id) {
     fail error.conflict("There's a newer version of this offer.", code: "superseded")

@@ -1,4 +1,5 @@
 import keys
+import tasks
 import server/scenarios
 import ./scene { add_person, dropoff, new_company, pickup, with_server }
 
@@ -42,5 +43,15 @@ test "an offer that makes no sense is refused" {
     expect company.try_offer(1, [up]).text_at("code") == "unknown_courier"
     expect company.try_offer(ann.id, [pickup(order, -1)]).status() == 400
     expect company.dispatch.post("/orders", `{"reference":"soup"}`).status() == 409
+  })
+}
+
+test "revisions that arrive together each get a version" {
+  with_server(() => {
+    (company, ann) = (new_company(), add_person("ann", "courier"))
+    order = company.add_order("soup")
+    trip = company.start(ann, [pickup(order, 300)])
+    versions = tasks.map_index(3, i => company.revise(trip, [pickup(order, i)]).int_at("version"))
+    expect versions.sorted() == [2, 3, 4]
   })
 }

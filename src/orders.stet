@@ -25,7 +25,7 @@ fn add_order(_: Dispatch, edit tx: Tx, new: NewOrder) -> Created<Added> {
 }
 
 fn cancel(_: Dispatch, edit tx: Tx, id: Int) {
-  journey = ledger.journey_of(edit tx, id)
+  journey = ledger.lock_order(edit tx, id)
   if journey.delivered_at is not none {
     fail error.conflict("That order has been delivered.", code: "delivered")
   }

@@ -1,4 +1,5 @@
 import keys
+import tasks
 import server/scenarios { wait }
 import ./scene { add_person, dropoff, new_company, pickup, with_server }
 
@@ -70,5 +71,22 @@ test "a delivered order can't be canceled" {
     company.deliver(company.start(ann, [pickup(order, 300), dropoff(order, 500)]), order)
     expect company.cancel(order).text_at("code") == "delivered"
     expect company.cancel(order + 1).status() == 404
+  })
+}
+
+test "whichever way an acceptance and a cancellation race, no promise is left open" {
+  with_server(() => {
+    (company, ann) = (new_company(), add_person("ann", "courier"))
+    for head_start in [0ms, 1ms, 2ms, 4ms, 8ms] {
+      order = company.add_order("soup {head_start}")
+      trip = company.offer(ann, [pickup(order, 300), dropoff(order, 500)])
+      statuses = tasks.map_index(2, i => {
+        if i == 0 { return trip.accept(1).status() }
+        wait(head_start)
+        company.cancel(order).status()
+      })
+
+      expect statuses == [204, 204] and trip.statuses() == "canceled, canceled"
+    }
   })
 }

@@ -23,6 +23,7 @@ data Unpaid is Row { id: Int, cents: Int }
 
 // Settles all of the courier's lines up to the end of that week, including earlier weeks'.
 fn pay(payroll: Payroll, edit tx: Tx, new: NewPayment) -> Created<Added> {
+  access.lock_courier(edit tx, new.courier_id)
   if tx.one<Int>("""
     select id from {payroll.payments()}
     where courier_id = {new.courier_id} and reference = {new.reference}

@@ -20,7 +20,7 @@ const max_tips_per_order = 100
 data NewTip is Json { reference: Label, cents: PositiveCents }
 
 fn add_tip(_: Dispatch, edit tx: Tx, id: Int, new: NewTip) -> Created<Added> {
-  journey = ledger.journey_of(edit tx, id)
+  journey = ledger.lock_order(edit tx, id)
   if row.required(tx.one<Int>("select count(*) from tip where order_id = {id}"))
       >= max_tips_per_order {
     fail error.conflict("This order has too many tips.", code: "too_many_tips")
@@ -38,11 +38,11 @@ fn add_tip(_: Dispatch, edit tx: Tx, id: Int, new: NewTip) -> Created<Added> {
 // Records that a tip went back to the customer. That's only for an order that nobody carried.
 fn refund(_: Payroll, edit tx: Tx, id: Int) {
   order_id = error.found(tx.one<Int>("select order_id from tip where id = {id}"))
+  journey = ledger.lock_order(edit tx, order_id)
   if tx.one<Int>("select id from tip where id = {id} and status = 'refunded'") is not none {
     return
   }
 
-  journey = ledger.journey_of(edit tx, order_id)
   if journey.canceled_at is none or not journey.legs.is_empty() {
     fail error.conflict("That order was carried, or still may be.", code: "owed_to_couriers")
   }

@@ -60,7 +60,12 @@ fn report_visit(dispatch: Dispatch, edit tx: Tx, id: Int, new: NewVisit) -> Crea
     fail error.conflict("The courier hasn't accepted this trip.", code: "not_accepted")
   }
 
-  stop_id = unvisited_stop(edit tx, id, new)
+  stop_id = offered_stop(edit tx, id, new)
+  journey = ledger.lock_order(edit tx, new.order_id)
+  if tx.one<Int>("select id from visit where stop_id = {stop_id}") is not none {
+    fail error.conflict("That stop has been reported already.", code: "duplicate")
+  }
+
   report = Report {
     trip_id: id,
     action: new.action,
@@ -68,9 +73,7 @@ fn report_visit(dispatch: Dispatch, edit tx: Tx, id: Int, new: NewVisit) -> Crea
     left_at: new.left_at,
   }
 
-  if ledger.journey_of(edit tx, new.order_id).refusal(report) is some(refusal) {
-    fail refused(refusal)
-  }
+  if journey.refusal(report) is some(refusal) { fail refused(refusal) }
 
   visit = row.required(tx.execute_one<Added>("""
     insert into visit (stop_id, trip_id, order_id, courier_id, action, arrived_at, left_at)
@@ -82,15 +85,10 @@ fn report_visit(dispatch: Dispatch, edit tx: Tx, id: Int, new: NewVisit) -> Crea
   Created(visit)
 }
 
-fn unvisited_stop(edit tx: Tx, trip_id: Int, new: NewVisit) -> Int {
-  stop_id = tx.one<Int>("""
+fn offered_stop(edit tx: Tx, trip_id: Int, new: NewVisit) -> Int {
+  tx.one<Int>("""
     select id from stop
     where trip_id = {trip_id} and order_id = {new.order_id} and kind = {new.action.stop_kind}
     """)
     else fail error.conflict("No version of the offer lists that stop.", code: "not_offered")
-  if tx.one<Int>("select id from visit where stop_id = {stop_id}") is not none {
-    fail error.conflict("That stop has been reported already.", code: "duplicate")
-  }
-
-  stop_id
 }
