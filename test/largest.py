@@ -1,0 +1,154 @@
+#!/usr/bin/env python3
+"""Runs the built server on the largest trip that it allows, and then under many callers at once."""
+import concurrent.futures
+import datetime
+import json
+import os
+import subprocess
+import sys
+import time
+import urllib.error
+import urllib.request
+
+URL = os.environ["URL"]
+ADMIN = "the-admin-token-for-this-script"
+MAX_CENTS = 100_000_000
+slowest = {}
+
+
+def call(token, path, body=None, status=None):
+    """Sends a GET, or a POST if there's a body, and returns the reply's JSON."""
+    data = None if body is None else json.dumps(body).encode()
+    headers = {"authorization": f"Bearer {token}", "content-type": "application/json"}
+    began = time.monotonic()
+    try:
+        reply = urllib.request.urlopen(urllib.request.Request(URL + path, data, headers), timeout=60)
+    except urllib.error.HTTPError as refusal:
+        reply = refusal
+    text = reply.read()
+    route = ("GET " if body is None else "POST ") + "".join(c for c in path.split("?")[0] if not c.isdigit())
+    slowest[route] = max(slowest.get(route, 0), time.monotonic() - began)
+    assert reply.status == status if status else reply.status < 300, (path, reply.status, text)
+    return json.loads(text) if text else None
+
+
+def add_account(role):
+    account = call(ADMIN, "/accounts", {"name": role, "role": role})["id"]
+    return account, call(ADMIN, f"/accounts/{account}/token", {})["token"]
+
+
+def now():
+    return datetime.datetime.now(datetime.timezone.utc)
+
+
+def route_of(orders, place, cents):
+    return [
+        {"order_id": order, "kind": kind, "place": place, "cents": cents}
+        for kind in ("pickup", "dropoff")
+        for order in orders
+    ]
+
+
+def offer(dispatch, courier, stops, rate):
+    terms = {"courier_id": courier, "wait_cents_per_minute": rate, "lost_stop_percent": 50}
+    return call(dispatch, "/trips", {**terms, "stops": stops})["id"]
+
+
+def visit(dispatch, trip, order, action, arrived, left):
+    times = {"arrived_at": arrived.isoformat(), "left_at": left.isoformat()}
+    call(dispatch, f"/trips/{trip}/visits", {"order_id": order, "action": action, **times})
+
+
+def pay(payroll, courier, cents):
+    """Checks what the courier is due by adding up every page of their items, and pays it."""
+    week = (now().date() + datetime.timedelta(days=7 - now().weekday())).isoformat()
+    path = f"/statements/{week}/items?courier_id={courier}"
+    due, page = 0, {"next": ""}
+    while "next" in page:
+        page = call(payroll, f"{path}&after={page['next']}")
+        due += sum(item["cents"] for item in page["items"])
+    assert due == cents, (due, cents)
+    call(payroll, f"/statements/{week}")
+    call(payroll, "/payments", {"courier_id": courier, "week": week, "cents": cents, "reference": "all"})
+    assert call(payroll, path)["items"] == []
+
+
+def largest_trip(dispatch, payroll):
+    """100 stops, in 100 versions that each raise the pay, with a day's wait for every order."""
+    courier, token = add_account("courier")
+    orders = [call(dispatch, "/orders", {"reference": f"large {n}"})["id"] for n in range(51)]
+    spare, place = orders.pop(), "\U0001f35c" * 200
+    trip = offer(dispatch, courier, route_of(orders, place, MAX_CENTS - 99), 10_000)
+    call(token, f"/trips/{trip}/offers/1/accept", {})
+    refusal = call(dispatch, f"/trips/{trip}/offers", {"stops": route_of([spare], "x", 1)}, 409)
+    assert refusal["code"] == "too_many_stops"
+
+    for n in range(100):
+        call(dispatch, f"/orders/{orders[0]}/tips", {"reference": str(n), "cents": MAX_CENTS})
+    refusal = call(dispatch, f"/orders/{orders[0]}/tips", {"reference": "more", "cents": 1}, 409)
+    assert refusal["code"] == "too_many_tips"
+
+    left = now()
+    for order in orders:
+        visit(dispatch, trip, order, "picked_up", left - datetime.timedelta(days=1), left)
+        visit(dispatch, trip, order, "dropped_off", left, left)
+
+    for version in range(2, 101):
+        stops = route_of(orders, place, MAX_CENTS - 100 + version)
+        call(dispatch, f"/trips/{trip}/offers", {"stops": stops})
+        if version % 10 == 0:
+            call(token, f"/trips/{trip}/offers/{version}/accept", {})
+    assert call(dispatch, f"/trips/{trip}/offers", {"stops": []}, 409)["code"] == "too_many_versions"
+
+    assert len(call(token, f"/trips/{trip}")["stops"]) == 100
+    assert call(token, f"/trips/{trip}/offers/100")["promised_cents"] == 100 * MAX_CENTS
+    pay(payroll, courier, 200 * MAX_CENTS + 24 * 60 * 10_000)
+
+
+def busy_evening(dispatch, payroll):
+    """100 couriers each make 3 trips, all at once."""
+
+    def shift(_):
+        courier, token = add_account("courier")
+        for n in range(3):
+            order = call(dispatch, "/orders", {"reference": f"{courier} {n}"})["id"]
+            trip = offer(dispatch, courier, route_of([order], "Elm Street", 400), 20)
+            call(token, f"/trips/{trip}/offers/1/accept", {})
+            call(dispatch, f"/orders/{order}/tips", {"reference": "tip", "cents": 150})
+            at = now()
+            visit(dispatch, trip, order, "picked_up", at, at)
+            visit(dispatch, trip, order, "dropped_off", at, at)
+        pay(payroll, courier, 3 * 950)
+
+    with concurrent.futures.ThreadPoolExecutor(100) as pool:
+        list(pool.map(shift, range(100)))
+
+
+def wait_until_ready(server):
+    while server.poll() is None:
+        try:
+            return urllib.request.urlopen(URL + "/healthz", timeout=5)
+        except OSError:
+            time.sleep(0.1)
+    sys.exit("the server stopped as it started")
+
+
+with open("server.log", "w") as log:
+    environment = {**os.environ, "ADMIN_TOKEN": ADMIN}
+    server = subprocess.Popen([os.environ["PROGRAM"]], env=environment, stdout=log, stderr=log)
+try:
+    wait_until_ready(server)
+    staff = add_account("dispatch")[1], add_account("payroll")[1]
+    for scene in (busy_evening, largest_trip):
+        began = time.monotonic()
+        slowest.clear()
+        scene(*staff)
+        worst = sorted(slowest.items(), key=lambda pair: -pair[1])[:4]
+        print(f"{scene.__name__}: {time.monotonic() - began:.1f} s;", ", ".join(f"{r} {s:.2f} s" for r, s in worst))
+except BaseException:
+    with open("server.log") as log:
+        print("".join([line for line in log if "audit" not in line][-20:]), file=sys.stderr)
+    raise
+finally:
+    server.terminate()
+    server.wait()
