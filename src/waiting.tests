@@ -50,11 +50,20 @@ test "a wait counts once across a courier's trips, even if they're reported toge
     with scenarios, Keys, KeyChecks = scene.test_keys() {
   with_server(() => {
     (company, ann, bo) = (new_company(), add_person("ann", "courier"), add_person("bo", "courier"))
-    (couriers, orders) = ([ann, ann, bo], ["a", "b", "c"].map(name => company.add_order(name)))
-    trips = List.filled_by(3, i => company.start(couriers[i], [pickup(orders[i], 300)]))
-    now = Clock.now()
-    _ = tasks.map_index(3, i => company.report_at(trips[i], orders[i], "picked_up", now - 10m, now))
-    expect scene.amounts(ann.client.get("/lines")) == "base 300, waiting 200, base 300, waiting 0"
-    expect trips[2].lines() == "base 300, waiting 200"
+    couriers = [ann, ann, bo]
+
+    // One round doesn't always make the reports overlap.
+    for round in 0..6 {
+      orders = List.filled_by(3, i => company.add_order("order {round} {i}"))
+      trips = List.filled_by(3, i => company.start(couriers[i], [pickup(orders[i], 300)]))
+      left = Clock.now() - 1h * round
+      _ = tasks.map_index(
+        3,
+        i => company.report_at(trips[i], orders[i], "picked_up", left - 10m, left),
+      )
+      expect trips[..2].map(trip => trip.lines()).sorted().join("; ")
+        == "base 300, waiting 0; base 300, waiting 200"
+      expect trips[2].lines() == "base 300, waiting 200"
+    }
   })
 }
