@@ -1,3 +1,86 @@
 # Courier Offers and Earnings
 
 An HTTP service on Postgres that compares the trips couriers accepted with what really happened, and settles them line by line.
+
+Dispatch offers a trip, with pay for each pickup and drop-off, and may revise it. The courier accepts versions of it. Dispatch then reports visits, handovers, cancellations and tips, and each writes lines of pay. Couriers challenge lines. Payroll decides those, reads the weekly statement and records payments. No money moves here. NOTES.md has the rules that were decided where SPEC.md is silent.
+
+## Running it
+Build it with `stet release`. It needs Postgres 14 or later, and creates its own tables. It listens on 127.0.0.1:8080, unless you set HOST or PORT.
+
+    export ADMIN_TOKEN=$(openssl rand -hex 16)
+    DATABASE_URL=postgres://localhost/couriers out/main &
+
+This delivers one order on a new database, with curl, jq and GNU date:
+
+```sh
+call() { curl -s "127.0.0.1:8080$2" -H "Authorization: Bearer $1" ${3:+--json "$3"}; }
+account() {
+  id=$(call $ADMIN_TOKEN /accounts "{\"name\": \"$1\", \"role\": \"$2\"}" | jq .id)
+  call $ADMIN_TOKEN /accounts/$id/token {} | jq -r .token
+}
+at() { date -u -d "$1" +%FT%TZ; }
+ann=$(account Ann courier); dispatch=$(account Dee dispatch); payroll=$(account Pat payroll)
+
+call $dispatch /orders '{"reference": "A-1001"}'
+call $dispatch /trips '{"courier_id": 2, "wait_cents_per_minute": 20, "lost_stop_percent": 50, "stops": [
+  {"order_id": 1, "kind": "pickup", "place": "Noodle Bar", "cents": 300},
+  {"order_id": 1, "kind": "dropoff", "place": "12 Elm Street", "cents": 500}]}'
+call $ann /trips/1/offers/1/accept {}
+
+# A cut that Ann never accepts.
+call $dispatch /trips/1/offers '{"stops": [{"order_id": 1, "kind": "dropoff", "place": "12 Elm Street", "cents": 100}]}'
+
+sleep 1; now=$(at now)
+call $dispatch /trips/1/visits "{\"order_id\": 1, \"action\": \"picked_up\", \"arrived_at\": \"$(at "$now 10 minutes ago")\", \"left_at\": \"$now\"}"
+call $dispatch /trips/1/visits "{\"order_id\": 1, \"action\": \"dropped_off\", \"arrived_at\": \"$now\", \"left_at\": \"$now\"}"
+call $dispatch /orders/1/tips '{"reference": "charge-77", "cents": 250}'
+call $ann /lines | jq -c '.items[] | [.kind, .cents]'   # base 300, waiting 200, base 500, tip 250
+
+monday=$(date -u -d "$(date -u +%u) days ago + 1 day" +%F)
+call $payroll /statements/$monday | jq .totals.due_cents   # 1250
+call $payroll /payments "{\"courier_id\": 2, \"week\": \"$monday\", \"cents\": 1250, \"reference\": \"transfer-1\"}"
+```
+
+## Routes
+Amounts are whole cents, times are RFC 3339, and a week is the date of its Monday. A list takes `limit` (up to 100) and `after`, which is the last page's `next`. A refusal has an `error`, and often a `code`. A write that's repeated with the same `Idempotency-Key` header gets its first reply, except that a new token is always new. A courier only reaches their own rows.
+
+| Route | Who | What it takes or shows |
+|-|-|-|
+| `POST /accounts` | admin | `name`, and a `role` of `courier`, `dispatch`, `payroll` or `admin` |
+| `POST /accounts/:id/token` | admin | Gives a new token, and ends the last |
+| `POST /orders` | dispatch | A unique `reference` |
+| `POST /orders/:id/cancel` | dispatch | |
+| `POST /orders/:id/tips` | dispatch | `cents`, and the charge's `reference` |
+| `POST /trips` | dispatch | `courier_id`, `wait_cents_per_minute`, `lost_stop_percent` and `stops`. This is version 1 |
+| `POST /trips/:id/offers` | dispatch | All of the `stops` of a new version |
+| `POST /trips/:id/offers/:version/accept` | courier | |
+| `POST /trips/:id/visits` | dispatch | `order_id`, `arrived_at`, `left_at`, and an `action` of `picked_up`, `turned_away` or `dropped_off`. A handover is the second trip's `picked_up`, with a `from_trip_id` |
+| `GET /trips` | courier, dispatch, payroll | Filter by `courier_id` |
+| `GET /trips/:id` | the same | Each version, and each stop's status, matched version, promise and earnings |
+| `GET /trips/:id/offers/:version` | the same | That version's route and promised pay |
+| `GET /lines` | courier, payroll | Lines of kind `base`, `waiting`, `cancellation`, `handover`, `tip` and `adjustment`. Filter by `courier_id`, `trip_id` or `payment_id` |
+| `POST /lines/:id/challenges` | courier | A `reason`, and `claimed_cents` on top of the line |
+| `GET /challenges`, `GET /challenges/:id` | courier, payroll | Filter by a `status` of `open`, `upheld` or `rejected` |
+| `POST /challenges/:id/decision` | payroll | A `note` and `awarded_cents`, where 0 rejects it |
+| `GET /statements/:week` | payroll | Totals of all that's unsettled from that week or before, and a page of them by courier |
+| `GET /statements/:week/items` | payroll | Each `unpaid_line`, `open_stop`, `open_challenge` and `held_tip`. Filter by `courier_id` or `kind` |
+| `POST /payments` | payroll | `courier_id`, `week`, the transfer's `reference`, and `cents`, which has to be the courier's `due_cents` |
+| `GET /payments` | courier, payroll | Filter by `courier_id` |
+| `POST /tips/:id/refund` | payroll | Records the refund of a tip on a canceled order that nobody carried |
+| `GET /healthz` | anyone | |
+
+A trip has up to 100 stops and 100 versions, and an order up to 100 tips. An amount that's promised, tipped or awarded is at most $1,000,000, and waiting pays at most $100 a minute.
+
+## How far it's checked
+**Proved,** of the calculations, for any input:
+- A completed stop earns at least what the courier accepted for it, unless they accepted a change before they finished it. Offering a new version never lowers that.
+- A stop that's canceled or handed over earns at least the agreed share of what was promised at the time.
+- A stop's earnings never fall, and never pass the most that was offered for it. Each rise is given a line of that amount.
+- A wait is paid just what it adds to the waits that it's compared with, at the best rate for each second, rounded up to a cent.
+- A tip's shares add up to the tip. Each of the carriers that it's divided among gets one share, within a cent of the others, and nobody else gets any.
+
+Finding the promises, losses, overlapping waits and carriers that go into those calculations, and saving what comes out, is only tested.
+
+**Checked by the database on every write:** a promise and a line's amount never change, and no line is negative. A completed stop's own lines cover its matched promise, without tips or waiting. A shared tip's lines add up to it, and go to couriers who picked the order up. A line is in at most one payment, which is the sum of its lines.
+
+**Only tested:** that a statement has everything unsettled, challenges, who may see and do what, and requests that race, crash or are retried. Generated shifts are compared with a plain model, and test/largest.py runs the built server on the largest trip and with 100 couriers at once.

@@ -26,16 +26,16 @@ import server/db { Db }
 import server/http
 import ./access
 import ./accounts
+import ./challenges
 import ./database
+import ./lines
 import ./offers
 import ./orders
-import ./lines
-import ./visits
-import ./trips
-import ./tips
-import ./challenges
 import ./payments
 import ./statements
+import ./tips
+import ./trips
+import ./visits
 
 fn add_routes(edit router: http.Router<Text>) {
   accounts.add_routes(edit router)
