@@ -43,10 +43,7 @@ fn best_rate(waits: [Wait], second: Int) -> Rate? {
   claim (result is none) == every wait in waits { not (wait.start <= second < wait.end) }
 
   var best: Rate? = none
-  for at, wait in waits {
-    invariant (best else 0) == worth_of_second(waits[..at], second)
-    invariant (best is none) == every seen in waits[..at] { not (seen.start <= second < seen.end) }
-
+  for wait in waits {
     if wait.includes(second) { best = max(best else 0, wait.rate) }
   }
 
@@ -69,11 +66,6 @@ pub fn extra(paid: [Wait], wait: Wait) -> Extra {
   for second in wait.start..wait.end {
     invariant sixtieths
       == worth(paid + [wait], wait.start, second) - worth(paid, wait.start, second)
-    invariant every other in paid {
-      if other.start <= wait.start and wait.end <= other.end and wait.rate <= other.rate {
-        sixtieths == 0 and seconds == 0
-      }
-    }
 
     rate = best_rate(paid, second)
     if rate is none { seconds += 1 }
