@@ -67,7 +67,7 @@ test "each route keeps couriers apart" {
 
 test "no request panics, or breaks one of the database's rules" (seed: request_search.Seed) {
   set_time_limit(5m)
-  request_search.run(with_server, seed, set_up_courier)
+  request_search.run(with_server, seed, set_up_courier, requests: 250)
 }
 
 test "whatever fails, a retried delivery and payment each count once" {
