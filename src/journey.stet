@@ -40,6 +40,20 @@ pub fn Journey.refusal(self, report: Report) -> Refusal? {
     @delivered_at is none and @legs.last()?.trip_id == report.from_trip_id
   }
 
+  // Nobody is turned away from an order that's still waiting for them.
+  claim if report.action is :turned_away {
+    (result is none) == (@legs.size > 0 or @canceled_at is not none)
+  }
+
+  // A step is only refused for those reasons or for being out of order, so work isn't left unpaid.
+  spec holder = if report.action is :picked_up { report.from_trip_id } else { some(report.trip_id) }
+  claim if report.action is not :turned_away {
+    (result is none)
+      == (@delivered_at is none
+        and @legs.last()?.trip_id == holder
+        and not (@legs.last() is some(leg) and report.left_at < leg.began_at))
+  }
+
   match report.action {
     :picked_up => @refusal_to_move(report.from_trip_id, report.left_at)
     :turned_away => if @legs.is_empty() and @canceled_at is none { :still_available } else { none }
@@ -63,6 +77,19 @@ pub type Cause =
   | handed_over  // It carried the order, and another trip took over.
   | reassigned   // It never carried the order, and another trip delivered it.
 
+// Did this happen to the trip? A trip picks an order up once, so only its first leg counts.
+spec fn Journey.befell(self, trip_id: Int, cause: Cause, at: Moment) -> Bool {
+  match cause {
+    :canceled => @canceled_at == some(at)
+    :handed_over => any next in 1..@legs.size {
+      @legs[next].began_at == at
+        and @legs[next - 1].trip_id == trip_id
+        and every earlier in 0..next - 1 { @legs[earlier].trip_id != trip_id }
+    }
+    :reassigned => @delivered_at == some(at) and every leg in @legs { leg.trip_id != trip_id }
+  }
+}
+
 // If a trip has lost an order in several ways, the first to happen counts.
 pub fn Journey.loss(self, trip_id: Int) -> Loss? {
   // Once an order has ended, every trip but the one that delivered it has lost it.
@@ -70,6 +97,22 @@ pub fn Journey.loss(self, trip_id: Int) -> Loss? {
       or (@delivered_at is not none and @legs.last()?.trip_id != some(trip_id)) {
     result is not none
   }
+
+  // The loss really happened, by that cause and at that time, and no other came before it.
+  claim if result is some(loss) { @befell(trip_id, loss.cause, loss.at) }
+  claim every cause: Cause {
+    every at: Moment {
+      if @befell(trip_id, cause, at) { result is some(loss) and loss.at <= at }
+    }
+  }
+
+  // While an order is under way, only a trip that has passed it on has lost it.
+  claim if @delivered_at is none and @canceled_at is none {
+    (result is not none) == any at in 0..@legs.size - 1 { @legs[at].trip_id == trip_id }
+  }
+
+  // A courier who carried the order is never treated as one who didn't turn up.
+  claim if @legs.any(leg => leg.trip_id == trip_id) { result?.cause != some(:reassigned) }
 
   var losses = List<Loss>()
   if @legs.find_where(leg => leg.trip_id == trip_id) is some(own) {

@@ -72,6 +72,18 @@ fn assess(facts: Facts) -> Settlement {
   Settlement { status: if was_accepted { :removed } else { :not_accepted } }
 }
 
+spec fn Facts.was_lost(self, cause: Cause) -> Bool {
+  @done_at is none and @loss is some(loss) and loss.cause == cause
+}
+
+spec fn Facts.was_accepted(self) -> Bool {
+  any promise in @promises { promise.accepted_at is not none }
+}
+
+spec fn is_still_agreed(promise: Promise) -> Bool {
+  promise.accepted_at is not none and promise.replaced_at is none
+}
+
 // Returns how the stop stands now, given how it stood before the latest event.
 pub fn settle(before: Settlement, facts: Facts) -> Settlement {
   // Nothing is taken back.
@@ -94,6 +106,27 @@ pub fn settle(before: Settlement, facts: Facts) -> Settlement {
     }
   }
 
+  // A completed stop earns more only by a promise that's owed, so a raise that was never accepted
+  // isn't paid. Extra work, which no promise was in force for, earns its best offer.
+  claim if facts.done_at is some(done_at) {
+    if facts.promises.any(promise => promise.is_in_force(done_at)) {
+      result.earned_cents == before.earned_cents or any promise in facts.promises {
+        promises.is_owed(promise, done_at) and result.earned_cents == promise.cents
+      }
+    } else {
+      every promise in facts.promises { result.earned_cents >= promise.cents }
+    }
+  }
+
+  // A stop that wasn't done earns more only if it was canceled or handed over, and then no more
+  // than the agreed share, rounded up. So one that's open, removed or reassigned earns nothing.
+  claim if facts.done_at is none and result.earned_cents != before.earned_cents {
+    facts.loss is some(loss) and loss.cause is not :reassigned and any promise in facts.promises {
+      promise.is_in_force(loss.at)
+        and result.earned_cents * 100 < promise.cents * facts.lost_stop_percent + 100
+    }
+  }
+
   // Nothing is earned twice: whatever the events, the total never passes a promise.
   claim result.earned_cents == before.earned_cents
     or facts.promises.any(promise => result.earned_cents <= promise.cents)
@@ -102,8 +135,34 @@ pub fn settle(before: Settlement, facts: Facts) -> Settlement {
   claim result.earned_cents - before.earned_cents
     == if line_between(before, result) is some((_, cents)) { cents } else { 0 }
 
+  // That line is a stop's own pay, and never a tip, a wait or an award.
+  claim if line_between(before, result) is some((kind, _)) {
+    (kind is :base) == (facts.done_at is not none) and kind is :base | :cancellation | :handover
+  }
+
+  // The status says what happened.
+  claim match result.status {
+    :completed => facts.done_at is not none
+    :canceled => facts.was_lost(:canceled)
+    :handed_over => facts.was_lost(:handed_over)
+    :reassigned => facts.was_lost(:reassigned)
+    :promised => facts.done_at is none and facts.loss is none
+    :removed => facts.done_at is none and facts.was_accepted()
+    :not_accepted => facts.done_at is none and not facts.was_accepted()
+  }
+
+  // It shows a real promise's version and amount. An open stop's is the last that was accepted,
+  // which is what a statement says is still to be settled.
+  claim if result.status is not :not_accepted | :removed {
+    any promise in facts.promises {
+      result.version == some(promise.version)
+        and result.promised_cents == promise.cents
+        and if result.status is :promised { is_still_agreed(promise) }
+    }
+  }
+
   // A promise stays open until the stop is done or lost, and then it has an outcome.
-  claim if facts.promises.any(promise => promise.is_standing()) {
+  claim if any promise in facts.promises { is_still_agreed(promise) } {
     if facts.done_at is none and facts.loss is none {
       result.status is :promised
     } else {
@@ -118,7 +177,21 @@ pub fn settle(before: Settlement, facts: Facts) -> Settlement {
 // Returns the line that takes the stop from `before` to `after`. A new outcome gets one even if it
 // pays nothing, so that the courier has something to challenge.
 pub fn line_between(before: Settlement, after: Settlement) -> (LineKind, Int)? {
+  claim if after.status != before.status
+      and after.status is not :not_accepted | :promised | :removed {
+    result is not none
+  }
+
   cents = after.earned_cents - before.earned_cents
   if cents == 0 and after.status == before.status { return none }
   (try after.status.line, cents)
+}
+
+// The ledger settles a stop again after each event on its trip or order. If nothing has happened to
+// the stop itself, that changes nothing and writes no line.
+pub proof fn settling_again_pays_nothing(before: Settlement, facts: Facts) {
+  require not facts.promises.is_empty()
+
+  spec once = settle(before, facts)
+  claim settle(once, facts) == once and line_between(once, settle(once, facts)) is none
 }
