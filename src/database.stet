@@ -220,5 +220,57 @@ pub Migrations is db.Schema {
         create index held_tip on tip (order_id) where status = 'held'
         """,
     ),
+    // What was offered and accepted, and when, can't be rewritten.
+    db_rules.on_update(
+      "trip_is_final",
+      "trip",
+      """
+        (new.courier_id, new.wait_cents_per_minute, new.lost_stop_percent)
+          = (old.courier_id, old.wait_cents_per_minute, old.lost_stop_percent)
+        """,
+    ),
+    db_rules.on_insert("offer_begins_unaccepted", "offer", "new.accepted_at is null"),
+    db_rules.on_update(
+      "offer_is_final",
+      "offer",
+      """
+        (new.trip_id, new.version, new.offered_at) = (old.trip_id, old.version, old.offered_at)
+          and (new.accepted_at is not distinct from old.accepted_at
+            or (old.accepted_at is null and old.replaced_at is null and new.accepted_at = now()))
+          and (old.replaced_at is null or new.replaced_at = old.replaced_at)
+        """,
+    ),
+    db_rules.on_delete("offer_is_kept", "offer", "false"),
+    db_rules.always(
+      "replaced_by_acceptance",
+      "offer",
+      """
+        replaced_at is not distinct from (
+          select later.accepted_at from offer later
+          where later.trip_id = offer.trip_id and later.version > offer.version
+            and later.accepted_at is not null and offer.accepted_at is not null
+          order by later.version limit 1)
+        """,
+    ),
+    db_rules.always(
+      "trip_is_accepted_with_offer",
+      "trip",
+      """
+        accepted_at is not distinct from (
+          select offer.accepted_at from offer
+          where offer.trip_id = trip.id and offer.accepted_at is not null
+          order by offer.version limit 1)
+        """,
+    ),
+    db_rules.on_insert(
+      "promise_precedes_acceptance",
+      "promise",
+      """
+        exists (
+          select 1 from offer
+          where offer.trip_id = new.trip_id and offer.version = new.version
+            and offer.accepted_at is null)
+        """,
+    ),
   ]
 }

@@ -1,6 +1,7 @@
 // No route makes these writes, so this sends them to the database itself.
 import error
 import keys
+import sql
 import server/db { Tx }
 import server/scenarios
 import server/test_db
@@ -17,6 +18,17 @@ fn refusal(change: fn(edit Tx) fails error.Error) -> Text {
   }
 
   "none"
+}
+
+// Expects the database to refuse these statements, as one transaction, by the rule with that name.
+fn expect_refused(rule: Str, statements: [Sql]) {
+  with db.Pool = db.new_pool(), db.Db = test_db.of_scene() {
+    why = refusal(tx => {
+      for statement in statements { tx.execute(db.unchecked(statement)) }
+    })
+
+    expect why.trim_prefix("it broke the rule ") == rule
+  }
 }
 
 test "the database refuses a write that would break a rule" {
@@ -54,5 +66,42 @@ test "the database refuses a write that would break a rule" {
         """))
         .contains("line_cents_check")
     }
+  })
+}
+
+test "what a courier accepted, and when, can't be rewritten" {
+  with_server(() => {
+    (company, ann) = (new_company(), add_person("ann", "courier"))
+    order = company.add_order("soup")
+    trip = company.start(ann, [pickup(order, 300), dropoff(order, 500)])
+    company.agree(trip, [pickup(order, 400)])
+    _ = company.revise(trip, [])
+
+    expect_refused("trip_is_final", ["update trip set lost_stop_percent = 0"])
+    expect_refused("trip_is_final", ["update trip set wait_cents_per_minute = 0"])
+    expect_refused("trip_is_final", ["update trip set courier_id = 1"])
+    expect_refused("trip_is_accepted_with_offer", ["update trip set accepted_at = null"])
+    expect_refused("offer_is_final", ["update offer set accepted_at = null where version = 2"])
+    expect_refused("offer_is_final", ["update offer set accepted_at = now() where version = 2"])
+    expect_refused("offer_is_final", [
+      "update offer set replaced_at = accepted_at where version = 1",
+    ])
+    expect_refused("offer_is_kept", ["delete from offer where version = 3"])
+    expect_refused("offer_begins_unaccepted", ["insert into offer values (1, 4, now(), now())"])
+    expect_refused("promise_precedes_acceptance", [
+      "insert into promise values (1, 2, 1, 2, 'Elm Street', 0)",
+    ])
+
+    // A version is replaced when a later one is accepted, and at no other time.
+    expect_refused("replaced_by_acceptance", [
+      "update offer set replaced_at = now() where version = 2",
+    ])
+    expect_refused("replaced_by_acceptance", [
+      "update offer set accepted_at = now() where version = 3",
+    ])
+    expect_refused("offer_is_final", [
+      "update offer set replaced_at = accepted_at where version = 2",
+      "update offer set accepted_at = (select max(accepted_at) from offer) where version = 3",
+    ])
   })
 }
