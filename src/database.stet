@@ -272,5 +272,81 @@ pub Migrations is db.Schema {
             and offer.accepted_at is null)
         """,
     ),
+    // What happened can't be rewritten either, and each copy of an id agrees with its source.
+    db.step(
+      "tie_rows_to_their_trips",
+      """
+        alter table trip add unique (id, courier_id);
+        alter table stop add unique (id, trip_id, order_id);
+        alter table visit
+          add constraint visit_is_of_its_stop
+            foreign key (stop_id, trip_id, order_id) references stop (id, trip_id, order_id),
+          add constraint visit_is_by_its_courier
+            foreign key (trip_id, courier_id) references trip (id, courier_id)
+        """,
+    ),
+    db_rules.on_update("visit_is_final", "visit", "false"),
+    db_rules.on_delete("visit_is_kept", "visit", "false"),
+    db_rules.on_update("cancellation_is_final", "orders", "old.canceled_at is null"),
+    db_rules.on_update(
+      "stop_is_final",
+      "stop",
+      "(new.trip_id, new.order_id, new.kind) = (old.trip_id, old.order_id, old.kind)",
+    ),
+    // These compare a stop with the promises and visits themselves, and not with its own copies.
+    db_rules.always(
+      "visit_earns_its_promise",
+      "stop",
+      """
+        (status = 'completed') = exists (select 1 from visit where visit.stop_id = stop.id)
+          and not exists (
+            select 1 from visit
+            join promise on promise.stop_id = visit.stop_id
+            join offer on offer.trip_id = promise.trip_id and offer.version = promise.version
+            where visit.stop_id = stop.id and promise.cents > stop.earned_cents
+              and offer.accepted_at is not null
+              and (offer.replaced_at is null or offer.replaced_at >= visit.left_at))
+        """,
+    ),
+    db_rules.on_update(
+      "stop_is_paid_once",
+      "stop",
+      """
+        exists (
+          select 1 from promise where promise.stop_id = new.id and promise.cents >= new.earned_cents)
+        """,
+    ),
+    // A statement lists the stops that are 'promised'. These two keep any from leaving it
+    // unsettled.
+    db_rules.always(
+      "agreed_stop_stays_open",
+      "stop",
+      """
+        status in ('completed', 'canceled', 'handed_over', 'reassigned') or not exists (
+          select 1 from promise
+          join offer on offer.trip_id = promise.trip_id and offer.version = promise.version
+          where promise.stop_id = stop.id
+            and offer.accepted_at is not null and offer.replaced_at is null
+            and (stop.status <> 'promised' or stop.promised_cents <> promise.cents))
+        """,
+    ),
+    db_rules.on_update(
+      "lost_stop_has_its_cause",
+      "stop",
+      """
+        case new.status
+          when 'canceled' then exists (
+            select 1 from orders where orders.id = new.order_id and orders.canceled_at is not null)
+          when 'handed_over' then exists (
+            select 1 from visit own join visit later on later.order_id = own.order_id
+            where own.order_id = new.order_id and own.trip_id = new.trip_id and later.id > own.id
+              and own.action = 'picked_up' and later.action = 'picked_up')
+          when 'reassigned' then exists (
+            select 1 from visit
+            where visit.order_id = new.order_id and visit.action = 'dropped_off')
+          else true
+        end
+        """,
+    ),
   ]
 }

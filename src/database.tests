@@ -14,7 +14,10 @@ with Keys, KeyChecks = scene.test_keys()
 // Returns why the database refused the change.
 fn refusal(change: fn(edit Tx) fails error.Error) -> Text {
   db.transaction(tx => change(edit tx)) catch e {
-    return if e.cause is :constraint(name) { name } else { "{e}" }
+    return match e.cause {
+      :constraint(name) | :foreign_key(name) | :duplicate(name) => name
+      else => "{e}"
+    }
   }
 
   "none"
@@ -103,5 +106,72 @@ test "what a courier accepted, and when, can't be rewritten" {
       "update offer set replaced_at = accepted_at where version = 2",
       "update offer set accepted_at = (select max(accepted_at) from offer) where version = 3",
     ])
+  })
+}
+
+test "a completed stop is held to its promise, and its visit can't be rewritten" {
+  with_server(() => {
+    (company, ann) = (new_company(), add_person("ann", "courier"))
+    order = company.add_order("soup")
+    trip = company.start(ann, [pickup(order, 300), dropoff(order, 500)])
+    _ = company.report(trip, order, "picked_up")
+    _ = company.revise(trip, [pickup(order, 350), dropoff(order, 0)])
+    _ = company.cancel(company.add_order("pie"))
+
+    expect_refused("visit_is_final", ["update visit set left_at = now()"])
+    expect_refused("visit_is_kept", ["delete from visit"])
+    expect_refused("cancellation_is_final", ["update orders set canceled_at = null where id = 2"])
+    expect_refused("stop_is_final", ["update stop set order_id = 2 where id = 2"])
+    expect_refused("visit_is_of_its_stop", [
+      "insert into visit values (9, 2, 1, 2, {ann.id}, 'dropped_off', now(), now())",
+    ])
+    expect_refused("visit_is_by_its_courier", [
+      "insert into visit values (9, 2, 1, 1, 1, 'dropped_off', now(), now())",
+    ])
+
+    // The drop-off is matched to a cut that Ann never accepted.
+    expect_refused("visit_earns_its_promise", [
+      "insert into visit values (9, 2, 1, 1, {ann.id}, 'dropped_off', now(), now())",
+      "update stop set status = 'completed', version = 2, promised_cents = 0 where id = 2",
+    ])
+
+    // She accepts a raise, and the pickup isn't topped up.
+    expect_refused("visit_earns_its_promise", [
+      "update offer set replaced_at = now() where version = 1",
+      "update offer set accepted_at = now() where version = 2",
+      "update stop set promised_cents = 0 where id = 2",
+    ])
+
+    expect_refused("stop_is_paid_once", [
+      "update stop set earned_cents = 600 where id = 1",
+      """
+        insert into line (courier_id, trip_id, order_id, kind, cents, stop_id)
+        values ({ann.id}, 1, 1, 'base', 300, 1)
+        """,
+    ])
+  })
+}
+
+test "an open stop can't leave the statement until it has an outcome" {
+  with_server(() => {
+    (company, ann) = (new_company(), add_person("ann", "courier"))
+    order = company.add_order("soup")
+    _ = company.report(
+      company.start(ann, [pickup(order, 300), dropoff(order, 500)]),
+      order,
+      "picked_up",
+    )
+
+    expect_refused("agreed_stop_stays_open", ["update stop set promised_cents = 1 where id = 2"])
+    for (status, rule) in [
+      ("removed", "agreed_stop_stays_open"),
+      ("not_accepted", "agreed_stop_stays_open"),
+      ("canceled", "lost_stop_has_its_cause"),
+      ("handed_over", "lost_stop_has_its_cause"),
+      ("reassigned", "lost_stop_has_its_cause"),
+      ("completed", "visit_earns_its_promise"),
+    ] {
+      expect_refused(rule, ["update stop set status = {status}, promised_cents = 0 where id = 2"])
+    }
   })
 }
