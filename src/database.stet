@@ -348,5 +348,47 @@ pub Migrations is db.Schema {
         end
         """,
     ),
+    db.step(
+      "one_wait_for_each_stop",
+      "create unique index one_wait_for_each_stop on line (stop_id) where kind = 'waiting'",
+    ),
+    db_rules.on_insert(
+      "wait_has_its_line",
+      "visit",
+      """
+        new.action = 'dropped_off' or new.arrived_at = new.left_at
+          or exists (select 1 from line where line.stop_id = new.stop_id and line.kind = 'waiting')
+        """,
+    ),
+    // This works a wait out again, and not in the way that `waiting.extra` does. It cuts the visit
+    // wherever another of the courier's waits begins or ends, and prices each piece.
+    db_rules.on_insert(
+      "wait_counts_once",
+      "line",
+      """
+        new.kind <> 'waiting' or exists (
+          with wait as (
+            select other.id = own.id as is_own, trip.wait_cents_per_minute as rate,
+              floor(extract(epoch from greatest(other.arrived_at, own.arrived_at))) as began,
+              floor(extract(epoch from least(other.left_at, own.left_at))) as ended
+            from visit own
+            join visit other on other.courier_id = own.courier_id
+            join trip on trip.id = other.trip_id
+            where own.stop_id = new.stop_id and own.action <> 'dropped_off'
+              and other.action <> 'dropped_off'
+              and other.left_at > own.arrived_at and other.arrived_at < own.left_at),
+          cut as (select wait.began as second from wait union select wait.ended from wait),
+          piece as (
+            select lead(cut.second) over (order by cut.second) - cut.second as seconds,
+              max(wait.rate) as rate, max(wait.rate) filter (where not wait.is_own) as paid_rate
+            from cut join wait on wait.began <= cut.second and (wait.is_own or cut.second < wait.ended)
+            group by cut.second)
+          select 1 from piece
+          having count(*) > 0
+            and new.waited_seconds = coalesce(sum(piece.seconds) filter (where piece.paid_rate is null), 0)
+            and new.cents = ceil(
+              coalesce(sum(piece.seconds * (piece.rate - coalesce(piece.paid_rate, 0))), 0) / 60))
+        """,
+    ),
   ]
 }

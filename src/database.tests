@@ -6,7 +6,7 @@ import server/db { Tx }
 import server/scenarios
 import server/test_db
 import ./access
-import ./scene { add_person, dropoff, new_company, pickup, with_server }
+import ./scene { Person, add_person, dropoff, new_company, pickup, with_server }
 
 with scenarios
 with Keys, KeyChecks = scene.test_keys()
@@ -173,5 +173,39 @@ test "an open stop can't leave the statement until it has an outcome" {
     ] {
       expect_refused(rule, ["update stop set status = {status}, promised_cents = 0 where id = 2"])
     }
+  })
+}
+
+fn waiting_line(courier: Person, stop_id: Int, seconds: Int, cents: Int) -> Sql {
+  """
+    insert into line (courier_id, trip_id, order_id, kind, cents, stop_id, waited_seconds)
+    select {courier.id}, trip_id, order_id, 'waiting', {cents}, id, {seconds} from stop
+    where id = {stop_id}
+    """
+}
+
+test "a wait has one line, for just what it adds to the courier's other waits" {
+  with_server(() => {
+    (company, ann) = (new_company(), add_person("ann", "courier"))
+    (soup, pie) = (company.add_order("soup"), company.add_order("pie"))
+    trip = company.start(ann, [pickup(soup, 0), pickup(pie, 0)])
+    now = Clock.now()
+    _ = company.report_at(trip, soup, "picked_up", now - 10m, now)
+
+    expect_refused("one_wait_for_each_stop", [waiting_line(ann, 1, 600, 200)])
+    expect_refused("wait_counts_once", [waiting_line(ann, 2, 0, 0)])
+
+    // The second order's wait began five minutes before the first's.
+    visit: Sql = """
+      insert into visit values (9, 2, 1, {pie}, {ann.id}, 'picked_up', {now - 15m}, {now - 1m})
+      """
+    complete: Sql = "update stop set status = 'completed' where id = 2"
+    expect_refused("wait_has_its_line", [copy visit, copy complete])
+    for (seconds, cents) in [(840, 280), (300, 101), (300, 99), (301, 100), (0, 0)] {
+      line = waiting_line(ann, 2, seconds, cents)
+      expect_refused("wait_counts_once", [copy visit, copy complete, line])
+    }
+
+    expect_refused("none", [visit, complete, waiting_line(ann, 2, 300, 100)])
   })
 }

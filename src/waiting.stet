@@ -37,6 +37,15 @@ spec fn worth(waits: [Wait], start: Int, end: Int) -> Int {
   }
 }
 
+// How many of the seconds between two times are in none of the waits.
+spec fn seconds_outside(waits: [Wait], start: Int, end: Int) -> Int {
+  decreases end - start
+
+  if end <= start { return 0 }
+  is_inside = any wait in waits { wait.start < end <= wait.end }
+  seconds_outside(waits, start, end - 1) + if is_inside { 0 } else { 1 }
+}
+
 // Returns none if no wait includes that second.
 fn best_rate(waits: [Wait], second: Int) -> Rate? {
   claim (result else 0) == worth_of_second(waits, second)
@@ -54,6 +63,7 @@ fn best_rate(waits: [Wait], second: Int) -> Rate? {
 pub fn extra(paid: [Wait], wait: Wait) -> Extra {
   spec added = worth(paid + [wait], wait.start, wait.end) - worth(paid, wait.start, wait.end)
   claim added <= result.cents * 60 < added + 60
+  claim result.seconds == seconds_outside(paid, wait.start, wait.end)
 
   // Waiting for a second order, within a wait that's been paid as well, earns nothing more.
   claim every other in paid {
@@ -66,6 +76,7 @@ pub fn extra(paid: [Wait], wait: Wait) -> Extra {
   for second in wait.start..wait.end {
     invariant sixtieths
       == worth(paid + [wait], wait.start, second) - worth(paid, wait.start, second)
+    invariant seconds == seconds_outside(paid, wait.start, second)
 
     rate = best_rate(paid, second)
     if rate is none { seconds += 1 }

@@ -67,3 +67,21 @@ test "a wait counts once across a courier's trips, even if they're reported toge
     }
   })
 }
+
+// The database works each wait out again, so it has to cut times to whole seconds in the same way.
+test "a wait is paid for each second that ends during it, even before 1970"
+    with scenarios, Keys, KeyChecks = scene.test_keys() {
+  with_server(() => {
+    (company, ann) = (new_company(), add_person("ann", "courier"))
+    for start in [Moment.epoch() - 10s, Clock.now().round_down(1s) - 1h] {
+      spans = [(100ms, 900ms), (999ms, 6001ms), (6999ms, 7000ms), (500ms, 12500ms)]
+      orders = List.filled_by(4, i => company.add_order("order {start} {i}"))
+      trip = company.start(ann, orders.map(order => pickup(order, 0)))
+      for i, (arrived, left) in spans {
+        _ = company.report_at(trip, orders[i], "picked_up", start + arrived, start + left)
+      }
+
+      expect trip.lines().replace("base 0, ", "") == "waiting 0, waiting 2, waiting 1, waiting 2"
+    }
+  })
+}
