@@ -2,10 +2,11 @@
 
 ## Open questions
 SPEC.md is a brief, so these were decided here. The owner may want them otherwise.
+- **Who pays a carrier who is only reported once a canceled order's tip has been shared or refunded?** The company does, in a `late_tip` line. It's the share that they'd get if the tip were divided then, and nobody gives anything back. Rules 3 and 5 leave no other way, short of holding those tips until a deadline for reports. Carriers who were reported before that kind of line existed aren't paid back, since they may have won it by a challenge.
 - **What is a stop worth if the courier loses it to a cancellation or a handover?** The brief only protects completed stops. Each trip has a `lost_stop_percent`, which dispatch has to state in the offer.
 - **Is a courier paid for an added stop that they made but never accepted?** Yes, the most that was ever offered for it on that trip.
 - **How do two carriers share a tip?** Equally, however far each went. Odd cents go to those who carried it first.
-- **Where does a tip go if nobody carried the order?** Back to the customer, once the order is canceled and payroll records the refund. If a pickup is reported after that, the courier has to challenge a line to get it.
+- **Where does a tip go if nobody carried the order?** Back to the customer, once the order is canceled and payroll records the refund.
 - **Are the first minutes of a wait free?** No. A wait is paid from arrival.
 - **Who says what happened?** Dispatch does, and a report is final. One that paid too little is mended by a challenge. Nothing takes back one that paid too much.
 
@@ -27,7 +28,7 @@ SPEC.md is a brief, so these were decided here. The owner may want them otherwis
 - A canceled order's remaining stops each earn `lost_stop_percent` of what was agreed at that time, rounded up. A stop that's reported anyway is topped up to its full pay. One that was only accepted after the cancellation earns nothing.
 - A courier who gets to a pickup and is turned away has completed that stop, and is paid for the wait. Dispatch has to cancel the order, or report who took it, first.
 - A courier who hands an order over earns `lost_stop_percent` of its drop-off. One who never carried an order that another delivered earns nothing for it, since they may not have turned up, but gets lines of 0 cents to challenge. To take an order back, a courier needs a new trip.
-- A tip is held until its order is delivered or canceled, and then shared among those known to have carried it. It isn't shared again if a canceled order's handover is reported later.
+- A tip is held until its order is delivered or canceled, and then shared among those known to have carried it.
 - Any line can be challenged at any time, even once it's paid, but has one open challenge at a time. A challenge doesn't hold up the line's payment. An award is a new line, on top of whatever the stop earns.
 - A week runs from Monday in UTC. A line belongs to the week in which it was written, even if its report was late. Payroll may pay before the week has ended, but can't pay part of what's due.
 - A statement is a live view, and not a snapshot: an old week's shows what is still unsettled from then. It leaves out lines of 0 cents, and offers that weren't accepted.

@@ -58,7 +58,7 @@ Amounts are whole cents, times are RFC 3339, and a week is the date of its Monda
 | `GET /trips` | courier, dispatch, payroll | Filter by `courier_id` |
 | `GET /trips/:id` | the same | Each version, and each stop's status, matched version, promise and earnings |
 | `GET /trips/:id/offers/:version` | the same | That version's route and promised pay |
-| `GET /lines` | courier, payroll | Lines of kind `base`, `waiting`, `cancellation`, `handover`, `tip` and `adjustment`. Filter by `courier_id`, `trip_id` or `payment_id` |
+| `GET /lines` | courier, payroll | Lines of kind `base`, `waiting`, `cancellation`, `handover`, `tip`, `late_tip` and `adjustment`. Filter by `courier_id`, `trip_id` or `payment_id` |
 | `POST /lines/:id/challenges` | courier | A `reason`, and `claimed_cents` on top of the line |
 | `GET /challenges`, `GET /challenges/:id` | courier, payroll | Filter by a `status` of `open`, `upheld` or `rejected` |
 | `POST /challenges/:id/decision` | payroll | A `note` and `awarded_cents`, where 0 rejects it |

@@ -390,5 +390,28 @@ pub Migrations is db.Schema {
               coalesce(sum(piece.seconds * (piece.rate - coalesce(piece.paid_rate, 0))), 0) / 60))
         """,
     ),
+    // A late_tip line names its tip, but isn't paid out of it. An older build can't read one.
+    db_rules.always(
+      "tip_is_shared_in_full",
+      "tip",
+      """
+        (case when status = 'shared' then cents else 0 end) = (
+          select coalesce(sum(line.cents), 0) from line where tip_id = tip.id and line.kind = 'tip')
+        """,
+    ),
+    db_rules.drop("tip_adds_up"),
+    db.step(
+      "allow_late_tips",
+      """
+        alter table line
+          drop constraint tip_stands_alone,
+          add constraint tip_stands_alone check (
+            (kind in ('tip', 'late_tip')) = (tip_id is not null)
+              and (tip_id is null or stop_id is null));
+        create unique index one_share_for_each_carrier on line (tip_id, courier_id)
+          where tip_id is not null;
+        drop index line_by_tip
+        """,
+    ).block_rollback(),
   ]
 }

@@ -51,7 +51,8 @@ test "the database refuses a write that would break a rule" {
         .contains("completed_is_paid")
       expect refusal(tx => tx.execute("update stop set earned_cents = 999"))
         .contains("stop_adds_up")
-      expect refusal(tx => tx.execute("update tip set cents = 71")).contains("tip_adds_up")
+      expect refusal(tx => tx.execute("update tip set cents = 71"))
+        .contains("tip_is_shared_in_full")
       expect refusal(tx => tx.execute("update {lines} set payment_id = null where kind = 'base'"))
         .contains("line_is_paid_once")
       expect refusal(tx => tx.execute("update {lines} set payment_id = 1 where kind = 'tip'"))

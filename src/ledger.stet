@@ -12,8 +12,8 @@ import ./access
 import ./journey { Journey, Leg }
 import ./promises { Promise }
 import ./settlement { Facts, Settlement }
-import ./tip_shares
-import ./values { Cents, Percent }
+import ./tip_shares { Share }
+import ./values { Cents, LineKind, Percent }
 import ./waiting { Rate, Wait }
 
 data Order is Row { canceled_at: Moment? }
@@ -162,12 +162,34 @@ pub fn share_tips(edit tx: Tx, order_id: Int, journey: Journey) {
   )
   for tip in tips {
     for share in tip_shares.divide(tip.cents, journey.legs) {
-      tx.execute("""
-        insert into {access.lines_for_ledger()} (courier_id, trip_id, order_id, kind, cents, tip_id)
-        values ({share.courier_id}, {share.trip_id}, {order_id}, 'tip', {share.cents}, {tip.id})
-        """)
+      pay_share(edit tx, order_id, tip.id, :tip, share)
     }
   }
+}
+
+// Call this after a canceled order has been picked up or handed over. Its tips may have been shared
+// or refunded by then. Nothing is taken back, so the company pays the new carrier's shares.
+pub fn pay_late_carrier(edit tx: Tx, order_id: Int) {
+  journey = lock_order(edit tx, order_id)
+  latest = journey.legs.last() else panic("the order has just been picked up")
+  missed = tx.all<Tip>("""
+    select id, cents from tip
+    where order_id = {order_id} and status <> 'held' and not exists (
+      select 1 from {access.lines_for_ledger()} line
+      where line.tip_id = tip.id and line.courier_id = {latest.courier_id})
+    order by id
+    """)
+  for tip in missed {
+    share = tip_shares.latest_share(tip.cents, journey.legs)
+    pay_share(edit tx, order_id, tip.id, :late_tip, share)
+  }
+}
+
+fn pay_share(edit tx: Tx, order_id: Int, tip_id: Int, kind: LineKind, share: Share) {
+  tx.execute("""
+    insert into {access.lines_for_ledger()} (courier_id, trip_id, order_id, kind, cents, tip_id)
+    values ({share.courier_id}, {share.trip_id}, {order_id}, {kind}, {share.cents}, {tip_id})
+    """)
 }
 
 data Line is Row { id: Int, courier_id: Int, trip_id: Int, order_id: Int }

@@ -61,6 +61,7 @@ fn ModelCourier.route(self, order_ids: [Int]) -> List<Stop> {
 data ModelOrder {
   carriers: List<Int> = [],
   held_tips: List<Int> = [],
+  dealt_tips: List<Int> = [],
   is_delivered: Bool = false,
   is_canceled: Bool = false,
 }
@@ -70,6 +71,7 @@ fn ModelOrder.deal_tips(edit self, edit couriers: List<ModelCourier>) {
   if @carriers.is_empty() or not (@is_delivered or @is_canceled) { return }
   for tip in replace(edit @held_tips, []) {
     for cent in 0..tip { couriers[@carriers[cent % @carriers.size]].tips += 1 }
+    @dealt_tips.push(tip)
   }
 }
 
@@ -143,6 +145,7 @@ test "the server's statements agree with a plain model" (seed: u32)
 
             couriers[who].stops[which * 2].complete()
             order.carriers.push(who)
+            couriers[who].tips += order.dealt_tips.sum(tip => tip / order.carriers.size)
           }
         }
         :drop_off => {

@@ -53,3 +53,13 @@ pub fn divide(tip: Cents, legs: [Leg]) -> List<Share> {
 
   shares
 }
+
+// Returns the share that the order's latest carrier gets if the tip is divided now.
+pub fn latest_share(tip: Cents, legs: [Leg]) -> Share {
+  require not legs.is_empty()
+  claim result.courier_id == legs[legs.size - 1].courier_id and divide(tip, legs).has(result)
+
+  latest = legs[legs.size - 1]
+  divide(tip, legs).first_where(share => share.courier_id == latest.courier_id)
+    else panic("each carrier has a share")
+}

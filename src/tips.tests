@@ -1,6 +1,6 @@
 import keys
 import tasks
-import server/scenarios
+import server/scenarios { wait }
 import ./scene { add_person, dropoff, new_company, pickup, with_server }
 
 with scenarios
@@ -84,5 +84,60 @@ test "tips that arrive with the delivery are each shared once" {
 
     expect statuses.all(status => status == 201)
     expect trip.lines() == "base 300, base 500, tip 70, tip 70, tip 70"
+  })
+}
+
+test "a courier whose pickup is reported after the refund still gets the tip" {
+  with_server(() => {
+    (company, ann) = (new_company(), add_person("ann", "courier"))
+    order = company.add_order("soup")
+    trip = company.start(ann, [pickup(order, 300), dropoff(order, 500)])
+    tip = company.tip(order, "a", 70).int_at("id")
+    _ = company.cancel(order)
+    expect company.payroll.post("/tips/{tip}/refund", "").status() == 204
+
+    company.deliver(trip, order)
+    expect trip.lines() == "cancellation 150, cancellation 250, base 150, late_tip 70, base 250"
+  })
+}
+
+test "a courier whose handover is reported after the cancellation still gets a share" {
+  with_server(() => {
+    (company, ann, bo) = (new_company(), add_person("ann", "courier"), add_person("bo", "courier"))
+    order = company.add_order("soup")
+    trips = [ann, bo, ann].map(one => company.start(one, [pickup(order, 0)]))
+    _ = company.tip(order, "a", 601)
+    _ = company.report(trips[0], order, "picked_up")
+    _ = company.cancel(order)
+    for i in 0..2 {
+      expect company.hand_over(order, trips[i], trips[i + 1]).status() == 201
+    }
+
+    _ = company.tip(order, "b", 100)
+
+    expect trips[0].lines() == "base 0, tip 601, tip 50"
+    expect trips[1].lines() == "cancellation 0, base 0, late_tip 300, tip 50"
+    expect trips[2].lines() == "cancellation 0, base 0"
+  })
+}
+
+test "whichever way a refund and a pickup race, the courier gets the tip once" {
+  with_server(() => {
+    (company, ann) = (new_company(), add_person("ann", "courier"))
+    for head_start in [0ms, 1ms, 2ms, 4ms, 8ms] {
+      order = company.add_order("soup {head_start}")
+      trip = company.start(ann, [pickup(order, 0)])
+      tip = company.tip(order, "a", 70).int_at("id")
+      _ = company.cancel(order)
+      statuses = tasks.map_index(2, i => {
+        if i == 0 { return company.report(trip, order, "picked_up").status() }
+        wait(head_start)
+        company.payroll.post("/tips/{tip}/refund", "").status()
+      })
+
+      expect statuses is [201, 204 | 409]
+      kind = if statuses[1] == 204 { "late_tip" } else { "tip" }
+      expect trip.lines() == "cancellation 0, base 0, {kind} 70"
+    }
   })
 }

@@ -19,7 +19,15 @@ pub type StopKind = pickup | dropoff
 pub StopKind is Json
 pub StopKind is Row
 
-pub type LineKind = base | waiting | cancellation | handover | tip | adjustment
+pub type LineKind =
+  | base
+  | waiting
+  | cancellation
+  | handover
+  | tip
+  | late_tip  // The company's own money, for a carrier who was reported after the tip had gone.
+  | adjustment
+
 pub LineKind is Json
 pub LineKind is Row
 
