@@ -413,5 +413,69 @@ pub Migrations is db.Schema {
         drop index line_by_tip
         """,
     ).block_rollback(),
+    db_rules.on_insert("tip_begins_held", "tip", "new.status = 'held'"),
+    db_rules.on_update(
+      "tip_is_final",
+      "tip",
+      """
+        old.status = 'held'
+          and (new.order_id, new.reference, new.cents, new.created_at)
+            = (old.order_id, old.reference, old.cents, old.created_at)
+        """,
+    ),
+    db_rules.on_delete("tip_is_kept", "tip", "false"),
+    // A tip is held until its order has ended, and after that only if nobody has carried it.
+    db_rules.always(
+      "tip_is_held_until_the_end",
+      "tip",
+      """
+        case
+          when exists (
+            select 1 from visit where visit.order_id = tip.order_id and visit.action = 'dropped_off')
+            then status <> 'held'
+          when exists (
+            select 1 from orders where orders.id = tip.order_id and orders.canceled_at is not null)
+            then status <> 'held' or not exists (
+              select 1 from visit where visit.order_id = tip.order_id and visit.action = 'picked_up')
+          else status = 'held'
+        end
+        """,
+    ),
+    // Each carrier has a share, whichever of the tip and the carrier comes last. This isn't one
+    // `always`, since an older build may have left a late carrier without one.
+    db_rules.on_update(
+      "tip_reaches_each_carrier",
+      "tip",
+      """
+        new.status = 'held' or not exists (
+          select 1 from visit
+          where visit.order_id = new.order_id and visit.action = 'picked_up' and not exists (
+            select 1 from line
+            where line.tip_id = new.id and line.courier_id = visit.courier_id and line.kind = 'tip'))
+        """,
+    ),
+    db_rules.on_insert(
+      "carrier_gets_each_tip",
+      "visit",
+      """
+        new.action <> 'picked_up' or not exists (
+          select 1 from tip
+          where tip.order_id = new.order_id and tip.status <> 'held' and not exists (
+            select 1 from line where line.tip_id = tip.id and line.courier_id = new.courier_id))
+        """,
+    ),
+    db_rules.on_insert(
+      "share_is_equal",
+      "line",
+      """
+        new.tip_id is null or exists (
+          select 1 from tip join visit on visit.order_id = tip.order_id
+          where tip.id = new.tip_id and tip.order_id = new.order_id and tip.status <> 'held'
+            and visit.action = 'picked_up'
+          group by tip.cents
+          having abs(new.cents * count(distinct visit.courier_id) - tip.cents)
+            < count(distinct visit.courier_id))
+        """,
+    ),
   ]
 }

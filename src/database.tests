@@ -6,7 +6,7 @@ import server/db { Tx }
 import server/scenarios
 import server/test_db
 import ./access
-import ./scene { Person, add_person, dropoff, new_company, pickup, with_server }
+import ./scene { Person, Trip, add_person, dropoff, new_company, pickup, with_server }
 
 with scenarios
 with Keys, KeyChecks = scene.test_keys()
@@ -208,5 +208,52 @@ test "a wait has one line, for just what it adds to the courier's other waits" {
     }
 
     expect_refused("none", [visit, complete, waiting_line(ann, 2, 300, 100)])
+  })
+}
+
+fn tip_line(trip: Trip, tip_id: Int, kind: Str, cents: Int) -> Sql {
+  """
+    insert into line (courier_id, trip_id, order_id, kind, cents, tip_id)
+    select {trip.courier.id}, {trip.id}, order_id, {kind}, {cents}, id from tip where id = {tip_id}
+    """
+}
+
+test "a tip can't be kept from any of its carriers, or shared unequally" {
+  with_server(() => {
+    company = new_company()
+    order = company.add_order("soup")
+    trips = ["ann", "bo", "cy"].map(name => {
+      company.start(add_person(name, "courier"), [pickup(order, 0)])
+    })
+
+    _ = company.tip(order, "a", 100)
+    _ = company.report(trips[0], order, "picked_up")
+    _ = company.hand_over(order, trips[0], trips[1])
+
+    expect_refused("tip_is_kept", ["delete from tip"])
+    expect_refused("tip_is_final", ["update tip set cents = 1"])
+    expect_refused("tip_begins_held", ["insert into tip values (9, 1, 'b', 5, 'refunded')"])
+    expect_refused("share_is_equal", [tip_line(trips[0], 1, "late_tip", 50)])
+
+    cancel: Sql = "update orders set canceled_at = now()"
+    share: Sql = "update tip set status = 'shared'"
+    (half, other_half) = (tip_line(trips[0], 1, "tip", 50), tip_line(trips[1], 1, "tip", 50))
+    expect_refused("tip_is_held_until_the_end", [cancel])
+    expect_refused("tip_is_held_until_the_end", [share, half, other_half])
+    expect_refused("tip_reaches_each_carrier", [cancel, "update tip set status = 'refunded'"])
+    expect_refused("one_share_for_each_carrier", [cancel, share, half, half])
+    expect_refused("share_is_equal", [
+      cancel,
+      share,
+      tip_line(trips[0], 1, "tip", 51),
+      tip_line(trips[1], 1, "tip", 49),
+    ])
+    expect_refused("none", [cancel, share, half, other_half])
+
+    expect_refused("tip_is_final", [share])
+    expect_refused("carrier_gets_each_tip", [
+      "insert into visit values (9, 3, 3, 1, {trips[2].courier.id}, 'picked_up', now(), now())",
+      "update stop set status = 'completed' where id = 3",
+    ])
   })
 }
