@@ -477,5 +477,72 @@ pub Migrations is db.Schema {
             < count(distinct visit.courier_id))
         """,
     ),
+    // Paying a line is the only change to it, so it can't be moved out of a statement's week.
+    db_rules.on_update(
+      "line_keeps_its_facts",
+      "line",
+      """
+        (new.id, new.trip_id, new.order_id, new.created_at, new.stop_id, new.version,
+            new.waited_seconds, new.tip_id, new.challenge_id)
+          is not distinct from (old.id, old.trip_id, old.order_id, old.created_at, old.stop_id,
+            old.version, old.waited_seconds, old.tip_id, old.challenge_id)
+        """,
+    ),
+    db_rules.on_insert(
+      "line_begins_due",
+      "line",
+      "new.created_at = now() and new.payment_id is null",
+    ),
+    // Each line has one source, whose own rules say what it may pay.
+    db.step(
+      "tie_lines_to_their_sources",
+      """
+        alter table line
+          add constraint line_has_its_source check (
+            (kind in ('base', 'cancellation', 'handover', 'waiting')) = (stop_id is not null)
+              and (kind = 'adjustment') = (challenge_id is not null)
+              and num_nonnulls(stop_id, tip_id, challenge_id) = 1),
+          add constraint line_is_of_its_stop
+            foreign key (stop_id, trip_id, order_id) references stop (id, trip_id, order_id),
+          add constraint line_is_for_its_courier
+            foreign key (trip_id, courier_id) references trip (id, courier_id);
+        alter table challenge add constraint status_follows_award check (
+          status = case
+            when awarded_cents is null then 'open'
+            when awarded_cents = 0 then 'rejected'
+            else 'upheld'
+          end)
+        """,
+    ),
+    db_rules.always(
+      "award_has_its_line",
+      "challenge",
+      """
+        case when status = 'upheld' then exists (
+          select 1 from line
+          where line.challenge_id = challenge.id and line.cents = challenge.awarded_cents
+            and line.courier_id = challenge.courier_id)
+        else not exists (select 1 from line where line.challenge_id = challenge.id) end
+        """,
+    ),
+    db_rules.on_insert(
+      "challenge_is_of_own_line",
+      "challenge",
+      """
+        new.status = 'open' and exists (
+          select 1 from line where line.id = new.line_id and line.courier_id = new.courier_id)
+        """,
+    ),
+    db_rules.on_update(
+      "challenge_is_decided_once",
+      "challenge",
+      """
+        old.status = 'open'
+          and (new.line_id, new.courier_id, new.claimed_cents, new.reason, new.created_at)
+            = (old.line_id, old.courier_id, old.claimed_cents, old.reason, old.created_at)
+        """,
+    ),
+    db_rules.on_delete("challenge_is_kept", "challenge", "false"),
+    db_rules.on_update("payment_is_final", "payment", "false"),
   ]
 }

@@ -42,6 +42,7 @@ test "the database refuses a write that would break a rule" {
     _ = company.pay(ann, "2027-03-01", 800)
     _ = company.tip(order, "a", 70)
     bo = add_person("bo", "courier")
+    bos_trip = company.offer(bo, [pickup(order, 300)])
 
     lines = access.lines_for_ledger()
     with db.Pool = db.new_pool(), db.Db = test_db.of_scene() {
@@ -61,7 +62,7 @@ test "the database refuses a write that would break a rule" {
         .contains("line_is_kept")
       expect refusal(tx => tx.execute("""
         insert into {lines} (courier_id, trip_id, order_id, kind, cents, tip_id)
-        values ({bo.id}, 1, {order}, 'tip', 0, 1)
+        values ({bo.id}, {bos_trip.id}, {order}, 'tip', 0, 1)
         """))
         .contains("tip_goes_to_carrier")
       expect refusal(tx => tx.execute("""
@@ -254,6 +255,72 @@ test "a tip can't be kept from any of its carriers, or shared unequally" {
     expect_refused("carrier_gets_each_tip", [
       "insert into visit values (9, 3, 3, 1, {trips[2].courier.id}, 'picked_up', now(), now())",
       "update stop set status = 'completed' where id = 3",
+    ])
+  })
+}
+
+fn adjustment_line(courier: Person, cents: Int, challenge_id: Int?) -> Sql {
+  """
+    insert into line (courier_id, trip_id, order_id, kind, cents, challenge_id)
+    values ({courier.id}, 1, 1, 'adjustment', {cents}, {challenge_id})
+    """
+}
+
+test "an adjustment is just the award of an upheld challenge, which is decided once" {
+  with_server(() => {
+    (company, ann, bo) = (new_company(), add_person("ann", "courier"), add_person("bo", "courier"))
+    order = company.add_order("soup")
+    company.deliver(company.start(ann, [pickup(order, 300), dropoff(order, 500)]), order)
+    _ = company.decide(ann.challenge(1, 40).int_at("id"), 0)
+    open = ann.challenge(1, 40).int_at("id")
+
+    uphold: Sql = "update challenge set status = 'upheld', awarded_cents = 30 where id = {open}"
+    expect_refused("line_has_its_source", [adjustment_line(ann, 30, none)])
+    expect_refused("award_has_its_line", [adjustment_line(ann, 30, open)])
+    expect_refused("award_has_its_line", [uphold])
+    expect_refused("award_has_its_line", [uphold, adjustment_line(ann, 40, open)])
+    expect_refused("line_is_for_its_courier", [uphold, adjustment_line(bo, 30, open)])
+    expect_refused("status_follows_award", ["update challenge set status = 'rejected'"])
+    expect_refused("challenge_is_kept", ["delete from challenge"])
+    expect_refused("challenge_is_decided_once", ["update challenge set note = '' where id = 1"])
+    expect_refused("challenge_is_decided_once", [
+      "update challenge set claimed_cents = 1 where id = {open}",
+    ])
+    expect_refused("challenge_is_of_own_line", [
+      "insert into challenge values (9, 2, {bo.id}, 40, 'Mine.')",
+    ])
+    expect_refused("none", [uphold, adjustment_line(ann, 30, open)])
+  })
+}
+
+test "a line keeps its date, its trip and its order, and a payment is final" {
+  with_server(() => {
+    (company, ann) = (new_company(), add_person("ann", "courier"))
+    (soup, pie) = (company.add_order("soup"), company.add_order("pie"))
+    company.deliver(company.start(ann, [pickup(soup, 300), dropoff(soup, 500)]), soup)
+    other = company.start(ann, [pickup(pie, 100)])
+    _ = company.pay(ann, "2027-03-01", 800)
+    _ = company.tip(soup, "a", 70)
+
+    next_week = Clock.now() + 24h * 7
+    expect_refused("line_keeps_its_facts", [
+      "update line set created_at = {next_week} where id = 3",
+    ])
+    expect_refused("line_keeps_its_facts", ["update line set trip_id = {other.id} where id = 3"])
+    expect_refused("line_keeps_its_facts", ["update line set order_id = {pie} where id = 3"])
+    expect_refused("line_is_final", ["update line set cents = 0 where id = 3"])
+    expect_refused("payment_is_final", ["update payment set reference = 'another'"])
+    expect_refused("line_begins_due", [
+      """
+        insert into line (courier_id, trip_id, order_id, kind, cents, stop_id, created_at)
+        values ({ann.id}, 1, {soup}, 'base', 0, 1, {next_week})
+        """,
+    ])
+    expect_refused("line_is_of_its_stop", [
+      """
+        insert into line (courier_id, trip_id, order_id, kind, cents, stop_id)
+        values ({ann.id}, {other.id}, {soup}, 'base', 0, 1)
+        """,
     ])
   })
 }
