@@ -1,4 +1,7 @@
 // The tables. `stet test` checks every statement in the program against them.
+//
+// In a rule, tie every table to the same key, such as the trip, even where an id would find the row
+// alone. Writers take turns by that key, and with none they all wait for each other.
 import server/db
 import server/db_rules
 import server/idempotency_sql
@@ -277,7 +280,10 @@ pub Migrations is db.Schema {
       "tie_rows_to_their_trips",
       """
         alter table trip add unique (id, courier_id);
-        alter table stop add unique (id, trip_id, order_id);
+        alter table stop add unique (id, trip_id), add unique (id, trip_id, order_id);
+        alter table promise
+          add constraint promise_is_of_its_stop
+            foreign key (stop_id, trip_id) references stop (id, trip_id);
         alter table visit
           add constraint visit_is_of_its_stop
             foreign key (stop_id, trip_id, order_id) references stop (id, trip_id, order_id),
@@ -288,24 +294,46 @@ pub Migrations is db.Schema {
     db_rules.on_update("visit_is_final", "visit", "false"),
     db_rules.on_delete("visit_is_kept", "visit", "false"),
     db_rules.on_update("cancellation_is_final", "orders", "old.canceled_at is null"),
+    db_rules.on_insert("stop_begins_unaccepted", "stop", "new.status = 'not_accepted'"),
     db_rules.on_update(
       "stop_is_final",
       "stop",
-      "(new.trip_id, new.order_id, new.kind) = (old.trip_id, old.order_id, old.kind)",
+      """
+        (new.trip_id, new.order_id, new.kind) = (old.trip_id, old.order_id, old.kind)
+          and (old.status <> 'completed' or new.status = 'completed')
+        """,
     ),
     // These compare a stop with the promises and visits themselves, and not with its own copies.
-    db_rules.always(
+    // There's one for each event, since an `always` would run again for every promise in a
+    // revision.
+    db_rules.on_insert(
       "visit_earns_its_promise",
-      "stop",
+      "visit",
       """
-        (status = 'completed') = exists (select 1 from visit where visit.stop_id = stop.id)
-          and not exists (
-            select 1 from visit
-            join promise on promise.stop_id = visit.stop_id
-            join offer on offer.trip_id = promise.trip_id and offer.version = promise.version
-            where visit.stop_id = stop.id and promise.cents > stop.earned_cents
-              and offer.accepted_at is not null
-              and (offer.replaced_at is null or offer.replaced_at >= visit.left_at))
+        exists (
+          select 1 from stop
+          where stop.trip_id = new.trip_id and stop.id = new.stop_id and stop.status = 'completed'
+            and not exists (
+              select 1 from promise
+              join offer on offer.trip_id = promise.trip_id and offer.version = promise.version
+              where promise.trip_id = new.trip_id and promise.stop_id = new.stop_id
+                and promise.cents > stop.earned_cents and offer.accepted_at is not null
+                and (offer.replaced_at is null or offer.replaced_at >= new.left_at)))
+        """,
+    ),
+    db_rules.on_update(
+      "acceptance_is_honored",
+      "offer",
+      """
+        new.accepted_at is null or new.replaced_at is not null or not exists (
+          select 1 from promise
+          join stop on stop.trip_id = promise.trip_id and stop.id = promise.stop_id
+          where promise.trip_id = new.trip_id and promise.version = new.version
+            and not case stop.status
+              when 'completed' then stop.earned_cents >= promise.cents
+              when 'promised' then stop.promised_cents = promise.cents
+              else stop.status in ('canceled', 'handed_over', 'reassigned')
+            end)
         """,
     ),
     db_rules.on_update(
@@ -318,23 +346,25 @@ pub Migrations is db.Schema {
     ),
     // A statement lists the stops that are 'promised'. These two keep any from leaving it
     // unsettled.
-    db_rules.always(
+    db_rules.on_update(
       "agreed_stop_stays_open",
       "stop",
       """
-        status in ('completed', 'canceled', 'handed_over', 'reassigned') or not exists (
-          select 1 from promise
-          join offer on offer.trip_id = promise.trip_id and offer.version = promise.version
-          where promise.stop_id = stop.id
+        new.status in ('completed', 'canceled', 'handed_over', 'reassigned') or not exists (
+          select 1 from offer
+          join promise on promise.trip_id = offer.trip_id and promise.version = offer.version
+          where offer.trip_id = new.trip_id and promise.stop_id = new.id
             and offer.accepted_at is not null and offer.replaced_at is null
-            and (stop.status <> 'promised' or stop.promised_cents <> promise.cents))
+            and (new.status <> 'promised' or new.promised_cents <> promise.cents))
         """,
     ),
     db_rules.on_update(
-      "lost_stop_has_its_cause",
+      "outcome_has_its_cause",
       "stop",
       """
         case new.status
+          when 'completed' then exists (
+            select 1 from visit where visit.order_id = new.order_id and visit.stop_id = new.id)
           when 'canceled' then exists (
             select 1 from orders where orders.id = new.order_id and orders.canceled_at is not null)
           when 'handed_over' then exists (
@@ -373,9 +403,9 @@ pub Migrations is db.Schema {
               floor(extract(epoch from least(other.left_at, own.left_at))) as ended
             from visit own
             join visit other on other.courier_id = own.courier_id
-            join trip on trip.id = other.trip_id
-            where own.stop_id = new.stop_id and own.action <> 'dropped_off'
-              and other.action <> 'dropped_off'
+            join trip on trip.courier_id = other.courier_id and trip.id = other.trip_id
+            where own.courier_id = new.courier_id and own.stop_id = new.stop_id
+              and own.action <> 'dropped_off' and other.action <> 'dropped_off'
               and other.left_at > own.arrived_at and other.arrived_at < own.left_at),
           cut as (select wait.began as second from wait union select wait.ended from wait),
           piece as (
@@ -451,7 +481,8 @@ pub Migrations is db.Schema {
           select 1 from visit
           where visit.order_id = new.order_id and visit.action = 'picked_up' and not exists (
             select 1 from line
-            where line.tip_id = new.id and line.courier_id = visit.courier_id and line.kind = 'tip'))
+            where line.order_id = new.order_id and line.tip_id = new.id
+              and line.courier_id = visit.courier_id and line.kind = 'tip'))
         """,
     ),
     db_rules.on_insert(
@@ -461,11 +492,14 @@ pub Migrations is db.Schema {
         new.action <> 'picked_up' or not exists (
           select 1 from tip
           where tip.order_id = new.order_id and tip.status <> 'held' and not exists (
-            select 1 from line where line.tip_id = tip.id and line.courier_id = new.courier_id))
+            select 1 from line
+            where line.order_id = new.order_id and line.tip_id = tip.id
+              and line.courier_id = new.courier_id))
         """,
     ),
+    // This asks all that tip_goes_to_carrier did, without making every writer of lines take turns.
     db_rules.on_insert(
-      "share_is_equal",
+      "equal_share_for_carrier",
       "line",
       """
         new.tip_id is null or exists (
@@ -473,10 +507,12 @@ pub Migrations is db.Schema {
           where tip.id = new.tip_id and tip.order_id = new.order_id and tip.status <> 'held'
             and visit.action = 'picked_up'
           group by tip.cents
-          having abs(new.cents * count(distinct visit.courier_id) - tip.cents)
-            < count(distinct visit.courier_id))
+          having bool_or(visit.courier_id = new.courier_id)
+            and abs(new.cents * count(distinct visit.courier_id) - tip.cents)
+              < count(distinct visit.courier_id))
         """,
     ),
+    db_rules.drop("tip_goes_to_carrier"),
     // Paying a line is the only change to it, so it can't be moved out of a statement's week.
     db_rules.on_update(
       "line_keeps_its_facts",
@@ -506,12 +542,17 @@ pub Migrations is db.Schema {
             foreign key (stop_id, trip_id, order_id) references stop (id, trip_id, order_id),
           add constraint line_is_for_its_courier
             foreign key (trip_id, courier_id) references trip (id, courier_id);
-        alter table challenge add constraint status_follows_award check (
-          status = case
-            when awarded_cents is null then 'open'
-            when awarded_cents = 0 then 'rejected'
-            else 'upheld'
-          end)
+        alter table line add unique (courier_id, id);
+        drop index line_by_courier;
+        alter table challenge
+          add constraint challenge_is_of_own_line
+            foreign key (courier_id, line_id) references line (courier_id, id),
+          add constraint status_follows_award check (
+            status = case
+              when awarded_cents is null then 'open'
+              when awarded_cents = 0 then 'rejected'
+              else 'upheld'
+            end)
         """,
     ),
     db_rules.always(
@@ -523,14 +564,6 @@ pub Migrations is db.Schema {
           where line.challenge_id = challenge.id and line.cents = challenge.awarded_cents
             and line.courier_id = challenge.courier_id)
         else not exists (select 1 from line where line.challenge_id = challenge.id) end
-        """,
-    ),
-    db_rules.on_insert(
-      "challenge_is_of_own_line",
-      "challenge",
-      """
-        new.status = 'open' and exists (
-          select 1 from line where line.id = new.line_id and line.courier_id = new.courier_id)
         """,
     ),
     db_rules.on_update(

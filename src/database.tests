@@ -64,7 +64,7 @@ test "the database refuses a write that would break a rule" {
         insert into {lines} (courier_id, trip_id, order_id, kind, cents, tip_id)
         values ({bo.id}, {bos_trip.id}, {order}, 'tip', 0, 1)
         """))
-        .contains("tip_goes_to_carrier")
+        .contains("equal_share_for_carrier")
       expect refusal(tx => tx.execute("""
         insert into {lines} (courier_id, trip_id, order_id, kind, cents)
         values ({ann.id}, 1, {order}, 'adjustment', -70)
@@ -124,6 +124,15 @@ test "a completed stop is held to its promise, and its visit can't be rewritten"
     expect_refused("visit_is_kept", ["delete from visit"])
     expect_refused("cancellation_is_final", ["update orders set canceled_at = null where id = 2"])
     expect_refused("stop_is_final", ["update stop set order_id = 2 where id = 2"])
+    expect_refused("stop_is_final", ["update stop set status = 'promised' where id = 1"])
+    expect_refused("stop_begins_unaccepted", [
+      "insert into stop values (9, 1, 2, 'pickup', 'canceled')",
+    ])
+    expect_refused("promise_is_of_its_stop", [
+      "insert into trip values (9, {ann.id}, 0, 0)",
+      "insert into offer values (9, 9)",
+      "insert into promise values (9, 9, 0, 1, 'Noodle Bar', 0)",
+    ])
     expect_refused("visit_is_of_its_stop", [
       "insert into visit values (9, 2, 1, 2, {ann.id}, 'dropped_off', now(), now())",
     ])
@@ -138,7 +147,7 @@ test "a completed stop is held to its promise, and its visit can't be rewritten"
     ])
 
     // She accepts a raise, and the pickup isn't topped up.
-    expect_refused("visit_earns_its_promise", [
+    expect_refused("acceptance_is_honored", [
       "update offer set replaced_at = now() where version = 1",
       "update offer set accepted_at = now() where version = 2",
       "update stop set promised_cents = 0 where id = 2",
@@ -165,13 +174,19 @@ test "an open stop can't leave the statement until it has an outcome" {
     )
 
     expect_refused("agreed_stop_stays_open", ["update stop set promised_cents = 1 where id = 2"])
+    _ = company.offer(ann, [pickup(order, 300)])
+    expect_refused("acceptance_is_honored", [
+      "update offer set accepted_at = now() where trip_id = 2",
+      "update trip set accepted_at = now() where id = 2",
+    ])
+
     for (status, rule) in [
       ("removed", "agreed_stop_stays_open"),
       ("not_accepted", "agreed_stop_stays_open"),
-      ("canceled", "lost_stop_has_its_cause"),
-      ("handed_over", "lost_stop_has_its_cause"),
-      ("reassigned", "lost_stop_has_its_cause"),
-      ("completed", "visit_earns_its_promise"),
+      ("canceled", "outcome_has_its_cause"),
+      ("handed_over", "outcome_has_its_cause"),
+      ("reassigned", "outcome_has_its_cause"),
+      ("completed", "outcome_has_its_cause"),
     ] {
       expect_refused(rule, ["update stop set status = {status}, promised_cents = 0 where id = 2"])
     }
@@ -234,7 +249,7 @@ test "a tip can't be kept from any of its carriers, or shared unequally" {
     expect_refused("tip_is_kept", ["delete from tip"])
     expect_refused("tip_is_final", ["update tip set cents = 1"])
     expect_refused("tip_begins_held", ["insert into tip values (9, 1, 'b', 5, 'refunded')"])
-    expect_refused("share_is_equal", [tip_line(trips[0], 1, "late_tip", 50)])
+    expect_refused("equal_share_for_carrier", [tip_line(trips[0], 1, "late_tip", 50)])
 
     cancel: Sql = "update orders set canceled_at = now()"
     share: Sql = "update tip set status = 'shared'"
@@ -243,7 +258,7 @@ test "a tip can't be kept from any of its carriers, or shared unequally" {
     expect_refused("tip_is_held_until_the_end", [share, half, other_half])
     expect_refused("tip_reaches_each_carrier", [cancel, "update tip set status = 'refunded'"])
     expect_refused("one_share_for_each_carrier", [cancel, share, half, half])
-    expect_refused("share_is_equal", [
+    expect_refused("equal_share_for_carrier", [
       cancel,
       share,
       tip_line(trips[0], 1, "tip", 51),
@@ -252,6 +267,7 @@ test "a tip can't be kept from any of its carriers, or shared unequally" {
     expect_refused("none", [cancel, share, half, other_half])
 
     expect_refused("tip_is_final", [share])
+    expect_refused("equal_share_for_carrier", [tip_line(trips[2], 1, "late_tip", 50)])
     expect_refused("carrier_gets_each_tip", [
       "insert into visit values (9, 3, 3, 1, {trips[2].courier.id}, 'picked_up', now(), now())",
       "update stop set status = 'completed' where id = 3",
