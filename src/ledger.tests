@@ -1,203 +1,270 @@
-// Runs generated shifts on the server and on a plain model, and compares their statements. The
-// model follows events as they happen, and shares no code with the server, which works from times.
+// Runs generated shifts on the server and on a plain model, and compares their statements after
+// each event. The database is new, so ids count from 1 in the order that rows were added.
+import json { Json }
 import keys
 import random
-import server/scenarios { wait }
-import ./scene { Stop, add_person, dropoff, new_company, pickup, with_server }
+import server/scenarios { move_clock, wait }
+import ./model { Entry, Item, Model }
+import ./scene { Company, Person, add_person, dropoff, new_company, pickup, with_server }
 
-data ModelStop {
-  offered: Int? = none,
-  agreed: Int? = none,
-  best_offer: Int = 0,
-  earned: Int = 0,
-  is_done: Bool = false,
-  was_extra: Bool = false,
-  is_lost: Bool = false,
+const order_count = 4
+
+// Which courier has each trip.
+const owners: List<Int> = [0, 1, 2, 0, 1]
+
+data OpenChallenge { id: Int, line_id: Int, position: Int }
+
+data Shift {
+  rng: random.Rng,
+  company: Company,
+  couriers: List<Person>,
+  model: Model,
+  trips: List<scene.Trip> = [],
+  versions: List<Int> = [],
+  step_times: List<Moment> = [],
+  open_challenges: List<OpenChallenge> = [],
 }
 
-fn ModelStop.offer(edit self, cents: Int?) {
-  @offered = cents
-  @best_offer = max(@best_offer, cents else 0)
-  if @was_extra { @earned = max(@earned, @best_offer) }
-}
+// The scene begins in week 0, and March has five Mondays.
+fn monday(week: Int) -> Text { "2027-03-{(1 + week * 7).zero_pad(2)}" }
 
-fn ModelStop.accept(edit self) {
-  @agreed = @offered
-  if @is_done { @earned = max(@earned, @agreed else 0) }
-}
-
-fn ModelStop.complete(edit self) {
-  @is_done = true
-  @was_extra = @agreed is none
-  @earned = max(@earned, @agreed else @best_offer)
-}
-
-// The scenes' trips pay half for a lost stop.
-fn ModelStop.lose(edit self, is_paid: Bool) {
-  if is_paid and not @is_done and not @is_lost { @earned = ((@agreed else 0) + 1) / 2 }
-  @is_lost = true
-}
-
-fn ModelStop.open_cents(self) -> Int {
-  if @is_done or @is_lost { 0 } else { @agreed else 0 }
-}
-
-// Each courier has one trip. Its stops are each order's pickup, and then its drop-off.
-data ModelCourier { stops: List<ModelStop>, version: Int = 1, tips: Int = 0, paid: Int = 0 }
-
-fn ModelCourier.due(self) -> Int { @stops.sum(stop => stop.earned) + @tips - @paid }
-
-fn ModelCourier.route(self, order_ids: [Int]) -> List<Stop> {
-  var route = List<Stop>()
-  for at, stop in @stops {
-    cents = stop.offered else continue
-    order_id = order_ids[at / 2]
-    route.push(if at % 2 == 0 { pickup(order_id, cents) } else { dropoff(order_id, cents) })
+// Makes up a route, and offers it in the model.
+fn Shift.new_route(edit self, trip: Int) -> List<scene.Stop> {
+  var amounts = List<Int?>(), route = List<scene.Stop>()
+  for at in 0..order_count * 2 {
+    cents: Int? = if at > 0 and @rng.below(5) == 0 { none } else { @rng.below(500) }
+    amounts.push(cents)
+    if cents is some(amount) {
+      route.push(if at % 2 == 0 { pickup(at / 2 + 1, amount) } else { dropoff(at / 2 + 1, amount) })
+    }
   }
 
+  @model.offer(trip, amounts)
   route
 }
 
-data ModelOrder {
-  carriers: List<Int> = [],
-  held_tips: List<Int> = [],
-  dealt_tips: List<Int> = [],
-  is_delivered: Bool = false,
-  is_canceled: Bool = false,
+fn Shift.accept(edit self, trip: Int) {
+  expect @trips[trip].accept(@versions[trip]).status() == 204
+  @model.accept(trip)
 }
 
-// Deals each tip out a cent at a time.
-fn ModelOrder.deal_tips(edit self, edit couriers: List<ModelCourier>) {
-  if @carriers.is_empty() or not (@is_delivered or @is_canceled) { return }
-  for tip in replace(edit @held_tips, []) {
-    for cent in 0..tip { couriers[@carriers[cent % @carriers.size]].tips += 1 }
-    @dealt_tips.push(tip)
+fn begin_shift(seed: u32) -> Shift {
+  var shift = Shift {
+    rng: random.new(seed),
+    company: new_company(),
+    couriers: List.filled_by(3, i => add_person("courier {i}", "courier")),
+    model: Model { trips: [], orders: List.filled(order_count, model.Order {}) },
+  }
+
+  for i in 0..order_count { _ = shift.company.add_order("order {i}") }
+  for trip, courier in owners {
+    rate = [0, 20, 35, 61][shift.rng.below(4)]
+    percent = [0, 33, 50, 99, 100][shift.rng.below(5)]
+    stops = List.filled(order_count * 2, model.Stop {})
+    shift.model.trips.push(model.Trip { courier, rate, percent, stops })
+    route = shift.new_route(trip)
+    person = shift.couriers[courier]
+    id = shift.company.try_offer(person.id, route, rate, percent).int_at("id")
+    shift.trips.push(scene.Trip { id, courier: person })
+    shift.versions.push(1)
+    if shift.rng.below(5) > 0 { shift.accept(trip) }
+  }
+
+  shift
+}
+
+// A step takes two ticks. Visits end on the first, and all else happens on the second.
+fn Shift.begin_step(edit self) {
+  wait(700ms)
+  @model.pass_time()
+  @step_times.push(Clock.now())
+  wait(700ms)
+  @model.pass_time()
+}
+
+// A third of reports are late, and half of the visits took time.
+fn Shift.report(edit self, trip: Int, order: Int, action: Str) {
+  lateness = if @rng.below(3) == 0 { @rng.below(min(@step_times.size, 12)) } else { 0 }
+  step = @step_times.size - 1 - lateness
+  left_at = @step_times[step]
+  arrived_at = left_at - 1ms * (@rng.below(2) * @rng.below(90_000))
+  holder = if action == "picked_up" { @model.orders[order].holder() } else { none }
+  reply = @company.send(@trips[trip], scene.Visit {
+    order_id: order + 1,
+    action,
+    from_trip_id: holder.map(at => @trips[at].id),
+    arrived_at,
+    left_at,
+  })
+
+  is_possible = @model.visit(trip, order, action, step * 2 + 1)
+  expect reply.status() == if is_possible { 201 } else { 409 }
+  if is_possible and action != "dropped_off" {
+    @model.wait(trip, order, arrived_at.seconds(), left_at.seconds())
   }
 }
 
-type Event = revise | accept | pick_up | drop_off | cancel | tip | pay
+fn Shift.challenge(edit self, trip: Int) {
+  courier = @trips[trip].courier
+  lines = courier.client.get("/lines?trip_id={@trips[trip].id}")
+  if lines.int_at("items.size") == 0 { return }
 
-const events: List<Event> = [
-  :revise,
-  :revise,
-  :accept,
-  :pick_up,
-  :pick_up,
-  :pick_up,
-  :drop_off,
-  :drop_off,
-  :cancel,
-  :tip,
-  :tip,
-  :pay,
-]
+  (line, cents) = ("items.{@rng.below(lines.int_at("items.size"))}", 1 + @rng.below(99))
+  id = lines.int_at("{line}.id")
+  is_duplicate = @open_challenges.any(open => open.line_id == id)
+  reply = courier.challenge(id, cents)
+  expect reply.status() == if is_duplicate { 409 } else { 201 }
+  if is_duplicate { return }
+
+  position = @model.challenges.size
+  @open_challenges.push(OpenChallenge { id: reply.int_at("id"), line_id: id, position })
+  (order, kind) = (lines.int_at("{line}.order_id") - 1, lines.text_at("{line}.kind"))
+  @model.challenges.push(Entry { trip, order, kind, cents, week: @model.week })
+}
+
+type Event =
+  | revise
+  | accept
+  | pick_up
+  | turn_away
+  | drop_off
+  | cancel
+  | tip
+  | refund
+  | challenge
+  | decide
+  | pay
+  | end_week
+
+table weight(event: Event) -> Int {
+  :pick_up                   => 6
+  :revise or :accept or :tip => 4
+  :drop_off or :refund       => 3
+  :end_week                  => 1
+  else                       => 2
+}
+
+fn Shift.take_step(edit self) {
+  @begin_step()
+  events = Event.all.flat_map(event => List.filled(weight(event), event))
+  (trip, order) = (@rng.below(owners.size), @rng.below(order_count))
+  match events[@rng.below(events.size)] {
+    :revise => {
+      route = @new_route(trip)
+      @versions[trip] = @company.revise(@trips[trip], route).int_at("version")
+    }
+    :accept => @accept(trip)
+    :pick_up => @report(trip, order, "picked_up")
+    :turn_away => @report(trip, order, "turned_away")
+    :drop_off => {
+      holder = @model.orders[order].holder() else trip
+      @report(if @rng.below(4) == 0 { trip } else { holder }, order, "dropped_off")
+    }
+    :cancel => expect @company.cancel(order + 1).status()
+      == if @model.cancel(order) { 204 } else { 409 }
+    :tip => {
+      cents = 1 + @rng.below(200)
+      expect @company.tip(order + 1, "charge {@model.tick}", cents).status() == 201
+      @model.tips.push(model.Tip { order, cents, week: @model.week })
+    }
+    :refund => for at, tip in copy @model.tips {
+      if not tip.is_held { continue }
+      expect @company.payroll.post("/tips/{at + 1}/refund", "").status()
+        == if @model.refund(at) { 204 } else { 409 }
+    }
+    :challenge => @challenge(trip)
+    :decide => if not @open_challenges.is_empty() {
+      (open, cents) = (@open_challenges.remove(0), @rng.below(3) * 40)
+      expect @company.decide(open.id, cents).status() == 204
+      @model.decide(open.position, cents)
+    }
+    :pay => {
+      week = @rng.below(@model.week + 2)
+      due = @model.pay(owners[trip], week)
+      reply = @company.pay(@trips[trip].courier, monday(week), due, "transfer {@model.tick}")
+      expect reply.status() == if due > 0 { 201 } else { 409 }
+    }
+    :end_week => if @model.week < 3 {
+      move_clock(24h * 7)
+      @model.week += 1
+    }
+  }
+
+  @model.settle()
+}
+
+data Shown is Json {
+  kind: Text,
+  line_kind: Text?,
+  courier_id: Int?,
+  trip_id: Int?,
+  order_id: Int,
+  cents: Int,
+}
+
+data ShownPage is Json { items: List<Shown>, next: Text? }
+
+fn Shift.as_shown(self, item: Item) -> Shown {
+  Shown {
+    kind: item.kind,
+    line_kind: item.line_kind,
+    courier_id: item.trip.map(at => @trips[at].courier.id),
+    trip_id: item.trip.map(at => @trips[at].id),
+    order_id: item.order + 1,
+    cents: item.cents,
+  }
+}
+
+fn totals_of(items: [Shown]) -> Text {
+  var totals = json.object().put("items", items.size)
+  for (name, kind) in [
+    ("due_cents", "unpaid_line"),
+    ("open_stop_cents", "open_stop"),
+    ("challenged_cents", "open_challenge"),
+  ] {
+    totals = totals.put(name, items.filter(item => item.kind == kind).sum(item => item.cents))
+  }
+
+  totals.finish()
+}
+
+fn Shift.compare_statements(self, week: Int) {
+  expected = @model.unsettled(week).map(item => @as_shown(item))
+  path = "/statements/{monday(week)}"
+  var shown = List<Shown>(), after = ""
+  loop {
+    page = json.decode<ShownPage>(@company.payroll.get("{path}/items?limit=40&after={after}").body)
+    shown.append(page.items)
+    after = page.next else break
+  }
+
+  expect shown.map(item => json.encode(item)).sorted()
+    == expected.map(item => json.encode(item)).sorted()
+
+  statement = @company.payroll.get(path)
+  expect statement.json_at("totals") == totals_of(expected)
+  expect statement.int_at("held_tip_cents")
+    == expected.filter(item => item.kind == "held_tip").sum(item => item.cents)
+
+  owed = @couriers.filter(courier => expected.any(item => item.courier_id == some(courier.id)))
+  expect statement.int_at("couriers.items.size") == owed.size
+  for i, courier in owed {
+    expect statement.int_at("couriers.items.{i}.courier_id") == courier.id
+    expect statement.json_at("couriers.items.{i}.totals")
+      == totals_of(expected.filter(item => item.courier_id == some(courier.id)))
+  }
+}
 
 test "the server's statements agree with a plain model" (seed: u32)
     with scenarios, Keys, KeyChecks = scene.test_keys() {
   set_time_limit(5m)
   with_server(() => {
-    var rng = random.new(seed)
-    company = new_company()
-    order_ids = ["soup", "pie", "tea"].map(name => company.add_order(name))
-    var orders = List.filled(3, ModelOrder {})
-    var couriers = List.filled(3, ModelCourier { stops: List.filled(6, ModelStop {}) })
-    for edit courier in couriers {
-      for edit stop in courier.stops {
-        stop.offer(rng.below(500))
-        stop.accept()
-      }
+    var shift = begin_shift(seed)
+    for _ in 0..60 {
+      shift.take_step()
+      shift.compare_statements(shift.model.week)
     }
 
-    trips = List.filled_by(3, i => {
-      company.start(add_person("courier {i}", "courier"), couriers[i].route(order_ids))
-    })
-
-    for step in 0..40 {
-      wait(1s)
-      (who, which) = (rng.below(3), rng.below(3))
-      (trip, order_id) = (trips[who], order_ids[which])
-      edit order = orders[which]
-      match events[rng.below(events.size)] {
-        :revise => {
-          for edit stop in couriers[who].stops {
-            stop.offer(if rng.below(3) == 0 { none } else { rng.below(500) })
-          }
-
-          couriers[who].version =
-            company.revise(trip, couriers[who].route(order_ids)).int_at("version")
-        }
-        :accept => {
-          expect trip.accept(couriers[who].version).status() == 204
-          for edit stop in couriers[who].stops { stop.accept() }
-        }
-        :pick_up => {
-          reply = match order.carriers.last() {
-            some(holder) => company.hand_over(order_id, trips[holder], trip)
-            none => company.report(trip, order_id, "picked_up")
-          }
-
-          is_possible = not order.is_delivered and not order.carriers.has(who)
-          expect reply.status() == if is_possible { 201 } else { 409 }
-          if is_possible {
-            if order.carriers.last() is some(holder) {
-              couriers[holder].stops[which * 2 + 1].lose(true)
-            }
-
-            couriers[who].stops[which * 2].complete()
-            order.carriers.push(who)
-            couriers[who].tips += order.dealt_tips.sum(tip => tip / order.carriers.size)
-          }
-        }
-        :drop_off => {
-          is_possible = not order.is_delivered and order.carriers.last() == some(who)
-          expect company.report(trip, order_id, "dropped_off").status()
-            == if is_possible { 201 } else { 409 }
-          if is_possible {
-            couriers[who].stops[which * 2 + 1].complete()
-            order.is_delivered = true
-            for edit courier in couriers {
-              for at in 0..2 { courier.stops[which * 2 + at].lose(false) }
-            }
-          }
-        }
-        :cancel => {
-          expect company.cancel(order_id).status() == if order.is_delivered { 409 } else { 204 }
-          if not order.is_delivered {
-            order.is_canceled = true
-            for edit courier in couriers {
-              for at in 0..2 { courier.stops[which * 2 + at].lose(true) }
-            }
-          }
-        }
-        :tip => {
-          cents = 1 + rng.below(200)
-          expect company.tip(order_id, "charge {step}", cents).status() == 201
-          order.held_tips.push(cents)
-        }
-        :pay => {
-          due = couriers[who].due()
-          reply = company.pay(trip.courier, "2027-03-01", due, "transfer {step}")
-          expect reply.status() == if due > 0 { 201 } else { 409 }
-          couriers[who].paid += due
-        }
-      }
-
-      order.deal_tips(edit couriers)
-
-      statement = company.payroll.get("/statements/2027-03-01")
-      expect statement.int_at("held_tip_cents") == orders.sum(one => one.held_tips.sum())
-      var shown = List.filled(3, (0, 0))
-      for i in 0..statement.int_at("couriers.items.size") {
-        row = "couriers.items.{i}"
-        at = trips.find_where(one => one.courier.id == statement.int_at("{row}.courier_id"))
-          else panic("an unknown courier")
-        shown[at] = (
-          statement.int_at("{row}.totals.due_cents"),
-          statement.int_at("{row}.totals.open_stop_cents"),
-        )
-      }
-
-      expect shown == couriers.map(one => (one.due(), one.stops.sum(stop => stop.open_cents())))
-    }
+    for week in 0..shift.model.week { shift.compare_statements(week) }
   })
 }

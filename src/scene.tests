@@ -65,11 +65,17 @@ pub fn dropoff(order_id: Int, cents: Int) -> Stop {
 
 pub data Trip { id: Int, courier: Person }
 
-pub fn Company.try_offer(self, courier_id: Int, take stops: List<Stop>) -> Reply {
+pub fn Company.try_offer(
+  self,
+  courier_id: Int,
+  take stops: List<Stop>,
+  rate: Int = 20,
+  percent: Int = 50,
+) -> Reply {
   body = json.object()
     .put("courier_id", courier_id)
-    .put("wait_cents_per_minute", 20)
-    .put("lost_stop_percent", 50)
+    .put("wait_cents_per_minute", rate)
+    .put("lost_stop_percent", percent)
     .put("stops", stops)
   @dispatch.post("/trips", body.finish())
 }
@@ -103,7 +109,7 @@ pub fn Company.agree(self, trip: Trip, take stops: List<Stop>) {
   wait(1s)
 }
 
-data Visit is Json {
+pub data Visit is Json {
   order_id: Int,
   action: Text,
   from_trip_id: Int? = none,
@@ -111,7 +117,7 @@ data Visit is Json {
   left_at: Moment,
 }
 
-fn Company.send(self, trip: Trip, visit: Visit) -> Reply {
+pub fn Company.send(self, trip: Trip, visit: Visit) -> Reply {
   @dispatch.post("/trips/{trip.id}/visits", json.encode(visit))
 }
 

@@ -1,0 +1,235 @@
+// A plain model of NOTES.md, for ledger.tests. It shares no code with the server, and knows nothing
+// of versions. It counts time in ticks, and remembers what was agreed at each. Couriers, trips and
+// orders go by their positions.
+
+pub data Stop {
+  offered: Int? = none,
+  best_offer: Int? = none,
+  agreed: List<Int?> = [none],  // One for each tick so far.
+  done_at: Int? = none,
+  earned: Int = 0,
+}
+
+fn Stop.agreed_now(self) -> Int? { @agreed[@agreed.size - 1] }
+
+// Its stops are each order's pickup, and then its drop-off.
+pub data Trip {
+  courier: Int,
+  rate: Int,
+  percent: Int,
+  stops: List<Stop>,
+  accepted_week: Int? = none,
+}
+
+pub data Order {
+  pickups: List<(Int, Int)> = [],  // The trip and the tick.
+  delivered_at: Int? = none,
+  canceled_at: Int? = none,
+}
+
+pub fn Order.holder(self) -> Int? { @pickups.last().map(((trip, _)) => trip) }
+
+pub data Tip { order: Int, cents: Int, week: Int, is_held: Bool = true }
+
+// A line, or a challenge to one.
+pub data Entry { trip: Int, order: Int, kind: Text, cents: Int, week: Int, is_open: Bool = true }
+
+pub data Model {
+  trips: List<Trip>,
+  orders: List<Order>,
+  tips: List<Tip> = [],
+  lines: List<Entry> = [],
+  challenges: List<Entry> = [],
+  rates_paid: Map<(Int, Int), Int> = Map(),  // By courier and second.
+  tick: Int = 0,
+  week: Int = 0,
+}
+
+pub fn Model.pass_time(edit self) {
+  @tick += 1
+  for edit trip in @trips {
+    for edit stop in trip.stops { stop.agreed.push(stop.agreed_now()) }
+  }
+}
+
+fn Model.write(edit self, trip: Int, order: Int, kind: Str, cents: Int) {
+  if cents > 0 { @lines.push(Entry { trip, order, kind, cents, week: @week }) }
+}
+
+pub fn Model.offer(edit self, trip: Int, amounts: [Int?]) {
+  for at, cents in amounts {
+    edit stop = @trips[trip].stops[at]
+    stop.offered = cents
+    if cents is some(amount) { stop.best_offer = max(stop.best_offer else 0, amount) }
+  }
+}
+
+pub fn Model.accept(edit self, trip: Int) {
+  if @trips[trip].accepted_week is none { @trips[trip].accepted_week = @week }
+  for edit stop in @trips[trip].stops { stop.agreed[@tick] = stop.offered }
+}
+
+// Each trip that first brought a courier to the order.
+fn Model.carriers(self, order: Int) -> List<Int> {
+  var found = List<Int>()
+  for (trip, _) in @orders[order].pickups {
+    if found.all(other => @trips[other].courier != @trips[trip].courier) { found.push(trip) }
+  }
+
+  found
+}
+
+// Returns false if the report can't be true.
+pub fn Model.visit(edit self, trip: Int, order: Int, action: Str, at: Int) -> Bool {
+  position = order * 2 + if action == "dropped_off" { 1 } else { 0 }
+  (stop, was) = (@trips[trip].stops[position], @orders[order])
+  can_move = was.delivered_at is none and was.pickups.all(((_, tick)) => tick <= at)
+  is_possible = match action {
+    "picked_up" => can_move
+    "dropped_off" => can_move and was.holder() == some(trip)
+    else => was.canceled_at is not none or was.holder() is not none
+  }
+
+  is_listed = @trips[trip].accepted_week is not none and stop.best_offer is not none
+  if not is_possible or not is_listed or stop.done_at is not none { return false }
+
+  @trips[trip].stops[position].done_at = at
+  if action == "dropped_off" { @orders[order].delivered_at = at }
+  if action == "picked_up" {
+    @orders[order].pickups.push((trip, at))
+    carriers = @carriers(order)
+    for tip in copy @tips {
+      if tip.order == order and not tip.is_held and carriers.has(trip) {
+        @write(trip, order, "late_tip", tip.cents / carriers.size)
+      }
+    }
+  }
+
+  true
+}
+
+// The times are in seconds.
+pub fn Model.wait(edit self, trip: Int, order: Int, start: Int, end: Int) {
+  (courier, rate) = (@trips[trip].courier, @trips[trip].rate)
+  var sixtieths = 0
+  for second in start..end {
+    edit paid = @rates_paid.get_or_insert((courier, second), 0)
+    sixtieths += max(rate - paid, 0)
+    paid = max(paid, rate)
+  }
+
+  @write(trip, order, "waiting", (sixtieths + 59) / 60)
+}
+
+// Returns false if the order has been delivered.
+pub fn Model.cancel(edit self, order: Int) -> Bool {
+  if @orders[order].delivered_at is not none { return false }
+  if @orders[order].canceled_at is none { @orders[order].canceled_at = @tick }
+  true
+}
+
+// Returns false if the tip is owed to couriers, or still may be.
+pub fn Model.refund(edit self, tip: Int) -> Bool {
+  order = @orders[@tips[tip].order]
+  if order.canceled_at is none or order.holder() is not none { return false }
+  @tips[tip].is_held = false
+  true
+}
+
+pub fn Model.decide(edit self, challenge: Int, cents: Int) {
+  @challenges[challenge].is_open = false
+  @write(@challenges[challenge].trip, @challenges[challenge].order, "adjustment", cents)
+}
+
+// Returns what was due.
+pub fn Model.pay(edit self, courier: Int, week: Int) -> Int {
+  var due = 0
+  for edit line in @lines {
+    if line.is_open and line.week <= week and @trips[line.trip].courier == courier {
+      due += line.cents
+      line.is_open = false
+    }
+  }
+
+  due
+}
+
+// Returns the kind of line for the stop's outcome, and all that it's worth. It's none while open.
+fn Model.outcome(self, trip: Int, position: Int) -> (Text, Int)? {
+  (stop, order) = (@trips[trip].stops[position], @orders[position / 2])
+  if stop.done_at is some(done_at) {
+    if stop.agreed[done_at] is none { return ("base", stop.best_offer else 0) }
+    return ("base", stop.agreed[done_at..].map(cents => cents else 0).max() else 0)
+  }
+
+  own = order.pickups.find_where(((carrier, _)) => carrier == trip)
+  for tick, agreed in stop.agreed {
+    share = ((agreed else 0) * @trips[trip].percent + 99) / 100
+    if order.canceled_at == some(tick) { return ("cancellation", share) }
+    if own is none and order.delivered_at == some(tick) { return ("handover", 0) }
+    if own is some(at) and order.pickups.get(at + 1) is some((_, taken_at)) and taken_at == tick {
+      return ("handover", share)
+    }
+  }
+
+  none
+}
+
+// Call this after each event.
+pub fn Model.settle(edit self) {
+  for trip in 0..@trips.size {
+    for position in 0..@orders.size * 2 {
+      (kind, worth) = @outcome(trip, position) else continue
+      earned = @trips[trip].stops[position].earned
+      @write(trip, position / 2, kind, worth - earned)
+      @trips[trip].stops[position].earned = max(earned, worth)
+    }
+  }
+
+  for at in 0..@tips.size {
+    tip = @tips[at]
+    (order, carriers) = (@orders[tip.order], @carriers(tip.order))
+    has_ended = order.delivered_at is not none or order.canceled_at is not none
+    if not tip.is_held or not has_ended or carriers.is_empty() { continue }
+
+    // Deal it out a cent at a time.
+    var shares = List.filled(carriers.size, 0)
+    for cent in 0..tip.cents { shares[cent % carriers.size] += 1 }
+    for i, trip in carriers { @write(trip, tip.order, "tip", shares[i]) }
+    @tips[at].is_held = false
+  }
+}
+
+pub data Item { kind: Text, line_kind: Text?, trip: Int?, order: Int, cents: Int }
+
+// Returns what the statement for that week has to list.
+pub fn Model.unsettled(self, week: Int) -> List<Item> {
+  var items = List<Item>()
+  for (kind, entries) in [("unpaid_line", @lines), ("open_challenge", @challenges)] {
+    for entry in entries.filter(one => one.is_open and one.week <= week) {
+      (trip, order, cents) = (entry.trip, entry.order, entry.cents)
+      items.push(Item { kind, line_kind: entry.kind, trip, order, cents })
+    }
+  }
+
+  for tip in @tips.filter(one => one.is_held and one.week <= week) {
+    items.push(Item {
+      kind: "held_tip",
+      line_kind: none,
+      trip: none,
+      order: tip.order,
+      cents: tip.cents,
+    })
+  }
+
+  for trip in 0..@trips.size {
+    if (@trips[trip].accepted_week else continue) > week { continue }
+    for position, stop in @trips[trip].stops {
+      if stop.agreed_now() is some(cents) and @outcome(trip, position) is none {
+        items.push(Item { kind: "open_stop", line_kind: none, trip, order: position / 2, cents })
+      }
+    }
+  }
+
+  items
+}
