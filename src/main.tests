@@ -2,7 +2,8 @@
 import keys
 import server/access_test { Customer }
 import server/request_search
-import server/scenarios
+import server/scenarios { anonymous }
+import server/two_worlds
 import ./scene { Company, Person, add_person, dropoff, new_company, pickup, with_server }
 
 with scenarios
@@ -64,6 +65,21 @@ fn set_up_courier(name: Str) -> Customer {
       "POST /challenges/:id/decision",
       "POST /payments",
     ],
+    // Those who promise money can't pay it, and the admin can do neither. This can't try
+    // dispatch on payments or decisions, or payroll on visits, so their own modules' tests do.
+    refused: [
+      (
+        company.dispatch,
+        "/* except /orders/* /trips/* /healthz /payments /challenges/:id/decision",
+      ),
+      (company.dispatch, "POST /trips/:id/offers/:version/accept"),
+      (company.dispatch, "GET /payments"),
+      (
+        company.payroll,
+        "POST /* except /payments /tips/:id/refund /challenges/:id/decision /trips/:id/visits",
+      ),
+      (scene.admin(), "/* except /accounts/* /healthz"),
+    ],
   }
 }
 
@@ -73,6 +89,38 @@ test "each route keeps couriers apart" {
   access_test.run(with_server, set_up_courier, [
     :shared_input("POST /trips/:id/offers/:version/accept", "version"),  // Each trip has a 1.
   ])
+}
+
+// The access test looks for another's data in a reply. This also notices a count or a refusal that
+// depends on it. Ids count everyone's rows, so Bo's are added first.
+test "a courier can't tell what another has been offered, has earned or has challenged" {
+  set_time_limit(5m)
+  two_worlds.run(with_server, worlds => {
+    (company, ann, bo) = (new_company(), add_person("ann", "courier"), add_person("bo", "courier"))
+    (soup, pie) = (company.add_order("soup"), company.add_order("pie"))
+    _ = company.report(company.start(bo, [pickup(soup, 100), pickup(pie, 100)]), soup, "picked_up")
+    _ = bo.challenge(1, 10)
+
+    _ = worlds.secretly(owner: ann.client, outsiders: [bo.client, anonymous()], () => {
+      trip = company.start(ann, [pickup(pie, 300), dropoff(pie, 500)])
+      _ = company.tip(pie, "a", 70)
+      _ = company.report(trip, pie, "picked_up")
+      _ = company.pay(ann, "2027-03-01", 300)
+      _ = company.revise(trip, [dropoff(pie, 600)])
+      ann.challenge(2, 40)
+    })
+
+    expect bo.challenge(2, 40).status() == 404
+    expect bo.client.post("/trips/2/offers/2/accept", "").status() == 404
+    worlds.also_get([
+      "/trips?courier_id={ann.id}",
+      "/trips/2/offers/2",
+      "/lines?trip_id=2",
+      "/lines?payment_id=1",
+      "/payments?courier_id={ann.id}",
+      "/challenges?status=open&limit=1",
+    ])
+  })
 }
 
 test "no request panics, or breaks one of the database's rules" (seed: request_search.Seed) {

@@ -89,3 +89,18 @@ test "reports that arrive together pay for one pickup of an order" {
     expect trips[0].lines() + trips[1].lines() == "base 300"
   })
 }
+
+test "only dispatch reports a visit" {
+  with_server(() => {
+    (company, ann) = (new_company(), add_person("ann", "courier"))
+    order = company.add_order("soup")
+    trip = company.start(ann, [pickup(order, 300)])
+    for client in [ann.client, company.payroll, scene.admin()] {
+      expect scene.Company { ..copy company, dispatch: client }.report(trip, order, "picked_up")
+          .status()
+        == 403
+    }
+
+    expect company.report(trip, order, "picked_up").status() == 201
+  })
+}
