@@ -132,6 +132,14 @@ fn pickups() -> sql.Rows<Pickup> {
     """
 }
 
+fn overlapping_pickups(edit tx: Tx, visit: Pickup) -> List<Pickup> {
+  tx.all<Pickup>("""
+    select * from {pickups()} other
+    where courier_id = {visit.courier_id} and id <> {visit.id}
+      and left_at > {visit.arrived_at} and arrived_at < {visit.left_at}
+    """)
+}
+
 // Call this once for each visit to a pickup. It looks at all of the courier's trips, and at every
 // place, so it doesn't matter how orders were grouped or how a restaurant was spelled.
 pub fn pay_waiting(edit tx: Tx, visit_id: Int) {
@@ -139,11 +147,7 @@ pub fn pay_waiting(edit tx: Tx, visit_id: Int) {
   if visit.arrived_at == visit.left_at { return }
 
   access.lock_courier(edit tx, visit.courier_id)
-  overlapping = tx.all<Pickup>("""
-    select * from {pickups()} other
-    where courier_id = {visit.courier_id} and id <> {visit.id}
-      and left_at > {visit.arrived_at} and arrived_at < {visit.left_at}
-    """)
+  overlapping = overlapping_pickups(edit tx, visit)
   extra = waiting.extra(overlapping.map(other => other.wait()), visit.wait())
   tx.execute("""
     insert into {access.lines_for_ledger()} (courier_id, trip_id, order_id, kind, cents, stop_id, waited_seconds)

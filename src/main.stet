@@ -28,6 +28,7 @@ import ./access
 import ./accounts
 import ./challenges
 import ./database
+import ./ledger
 import ./lines
 import ./offers
 import ./orders
@@ -36,6 +37,28 @@ import ./statements
 import ./tips
 import ./trips
 import ./visits
+
+// Transactions are read committed, so each of these has to follow its lock, in the same
+// transaction. That holds for routes that are added later too.
+claim before ledger.settle_stop(_, _, journey) inside db.change {
+  last ledger.lock_order(_, _) returned locked and locked == journey
+}
+
+claim before ledger.share_tips(_, order_id, journey) inside db.change {
+  last ledger.lock_order(_, order_id) returned locked and locked == journey
+}
+
+claim before ledger.overlapping_pickups(_, visit) inside db.change {
+  access.lock_courier(_, visit.courier_id) returned _
+}
+
+claim before payments.unpaid_lines(_, _, courier_id, _) inside db.change {
+  access.lock_courier(_, courier_id) returned _
+}
+
+claim before ledger.settle_trip(_, trip_id) inside db.change {
+  offers.lock_trip(_, _, trip_id) returned _
+}
 
 fn add_routes(edit router: http.Router<Text>) {
   accounts.add_routes(edit router)

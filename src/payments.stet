@@ -21,6 +21,13 @@ data NewPayment is Json { courier_id: Int, week: Week, cents: Int, reference: La
 
 data Unpaid is Row { id: Int, cents: Int }
 
+fn unpaid_lines(payroll: Payroll, edit tx: Tx, courier_id: Int, week: Week) -> List<Unpaid> {
+  tx.all<Unpaid>("""
+    select id, cents from {payroll.lines()}
+    where courier_id = {courier_id} and payment_id is null and created_at < {values.end_of(week)}
+    """)
+}
+
 // Settles all of the courier's lines up to the end of that week, including earlier weeks'.
 fn pay(payroll: Payroll, edit tx: Tx, new: NewPayment) -> Created<Added> {
   access.lock_courier(edit tx, new.courier_id)
@@ -32,10 +39,7 @@ fn pay(payroll: Payroll, edit tx: Tx, new: NewPayment) -> Created<Added> {
     fail error.conflict("That payment has been recorded already.", code: "duplicate")
   }
 
-  lines = tx.all<Unpaid>("""
-    select id, cents from {payroll.lines()}
-    where courier_id = {new.courier_id} and payment_id is null and created_at < {values.end_of(new.week)}
-    """)
+  lines = unpaid_lines(payroll, edit tx, new.courier_id, new.week)
   due = lines.sum(line => line.cents)
   if due == 0 { fail error.conflict("Nothing is due.", code: "nothing_due") }
   if due != new.cents {
