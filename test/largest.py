@@ -4,6 +4,7 @@ import concurrent.futures
 import datetime
 import json
 import os
+import random
 import subprocess
 import sys
 import time
@@ -16,7 +17,7 @@ MAX_CENTS = 100_000_000
 slowest = {}
 
 
-def call(token, path, body=None, status=None):
+def call(token, path, body=None, status=None, may_conflict=False):
     """Sends a GET, or a POST if there's a body, and returns the reply's JSON."""
     data = None if body is None else json.dumps(body).encode()
     headers = {"authorization": f"Bearer {token}", "content-type": "application/json"}
@@ -28,6 +29,8 @@ def call(token, path, body=None, status=None):
     text = reply.read()
     route = ("GET " if body is None else "POST ") + "".join(c for c in path.split("?")[0] if not c.isdigit())
     slowest[route] = max(slowest.get(route, 0), time.monotonic() - began)
+    if may_conflict and reply.status == 409:
+        return None
     assert reply.status == status if status else reply.status < 300, (path, reply.status, text)
     return json.loads(text) if text else None
 
@@ -124,6 +127,45 @@ def busy_evening(dispatch, payroll):
         list(pool.map(shift, range(100)))
 
 
+def scramble(dispatch, payroll):
+    """Every kind of event races on two orders that three trips share. None may break a rule."""
+    couriers = [add_account("courier") for _ in range(3)]
+    rng = random.Random(1)
+    for n in range(20):
+        orders = [call(dispatch, "/orders", {"reference": f"shared {n} {i}"})["id"] for i in range(2)]
+        trips = [offer(dispatch, courier, route_of(orders, "x", 400), 20) for courier, _ in couriers]
+        left = now()
+        times = {"arrived_at": (left - datetime.timedelta(minutes=n)).isoformat(), "left_at": left.isoformat()}
+        events = []
+        for trip, (_, token) in zip(trips, couriers):
+            call(token, f"/trips/{trip}/offers/1/accept", {})
+            call(dispatch, f"/trips/{trip}/offers", {"stops": route_of(orders, "x", rng.randrange(800))})
+            events.append((dispatch, f"/trips/{trip}/offers", {"stops": route_of(orders[::-1], "x", rng.randrange(800))}))
+            events.append((token, f"/trips/{trip}/offers/2/accept", {}))
+            for order in orders:
+                for giver in [None, *trips]:
+                    report = {"order_id": order, "action": "picked_up", "from_trip_id": giver, **times}
+                    events.append((dispatch, f"/trips/{trip}/visits", report))
+                events.append((dispatch, f"/trips/{trip}/visits", {"order_id": order, "action": "dropped_off", **times}))
+        for order in orders:
+            tip = call(dispatch, f"/orders/{order}/tips", {"reference": "first", "cents": 101})["id"]
+            events.append((payroll, f"/tips/{tip}/refund", {}))
+            events.append((dispatch, f"/orders/{order}/tips", {"reference": "second", "cents": 70}))
+            events.append((dispatch, f"/orders/{order}/cancel", {}))
+
+        rng.shuffle(events)
+        with concurrent.futures.ThreadPoolExecutor(8) as pool:
+            list(pool.map(lambda event: call(*event, may_conflict=True), events))
+
+        # Each order has ended, so no stop is open, and each carrier has a share of both tips.
+        for trip in trips:
+            stops = call(dispatch, f"/trips/{trip}")["stops"]
+            assert all(stop["settlement"]["status"] != "promised" for stop in stops), stops
+            carried = [stop["order_id"] for stop in stops if stop["kind"] == "pickup" and "left_at" in stop]
+            lines = call(payroll, f"/lines?trip_id={trip}")["items"]
+            assert sorted(line["order_id"] for line in lines if "tip_id" in line) == sorted(carried * 2), lines
+
+
 def wait_until_ready(server):
     while server.poll() is None:
         try:
@@ -139,7 +181,7 @@ with open("server.log", "w") as log:
 try:
     wait_until_ready(server)
     staff = add_account("dispatch")[1], add_account("payroll")[1]
-    for scene in (busy_evening, largest_trip):
+    for scene in (busy_evening, scramble, largest_trip):
         began = time.monotonic()
         slowest.clear()
         scene(*staff)
