@@ -2,7 +2,7 @@
 
 ## Open questions
 SPEC.md is a brief, so these were decided here. The owner may want them otherwise.
-- **Who pays a carrier who is only reported once a canceled order's tip has been shared or refunded?** The company does, in a `late_tip` line. It's the share that they'd get if the tip were divided then, and nobody gives anything back. Rules 3 and 5 leave no other way, short of holding those tips until a deadline for reports. Carriers who were reported before that kind of line existed aren't paid back, since they may have won it by a challenge.
+- **Who pays a carrier who is only reported once a canceled order's tip has been shared or refunded?** The company does, in a `late_tip` line. It's the share that they'd get if the tip were divided then, and nobody gives anything back. Rules 3 and 5 leave no other way, short of holding those tips until a deadline for reports. Carriers who were reported before that kind of line existed aren't given one afterward, since they may have won it by a challenge.
 - **What is a stop worth if the courier loses it to a cancellation or a handover?** The brief only protects completed stops. Each trip has a `lost_stop_percent`, which dispatch has to state in the offer.
 - **Is a courier paid for an added stop that they made but never accepted?** Yes, the most that was ever offered for it on that trip.
 - **How do two carriers share a tip?** Equally, however far each went. Odd cents go to those who carried it first.
@@ -13,7 +13,7 @@ SPEC.md is a brief, so these were decided here. The owner may want them otherwis
 ## Rules that must always hold
 1. A change that I never accepted can't reduce my pay for a stop that I completed.
 2. My time waiting counts once, however many orders I waited for.
-3. Every cent of a tip reaches the couriers who carried that order.
+3. Every cent of a tip reaches the couriers who carried that order. If I carried it, I get a share, however late that's reported.
 4. A tip never takes the place of pay that I was promised.
 5. What I've earned is never taken back, and never paid twice.
 6. Every promise that isn't settled is in payroll's weekly statement, however old it is.

@@ -10,6 +10,8 @@ Build it with `stet release`. It needs Postgres 14 or later, and creates its own
     export ADMIN_TOKEN=$(openssl rand -hex 16)
     DATABASE_URL=postgres://localhost/couriers out/main &
 
+To upgrade from a build that has no `late_tip` lines, stop that build first. It won't start again once the new one has migrated.
+
 This delivers one order on a new database, with curl, jq and GNU date:
 
 ```sh
@@ -74,13 +76,28 @@ A trip has up to 100 stops and 100 versions, and an order up to 100 tips. An amo
 ## How far it's checked
 **Proved,** of the calculations, for any input:
 - A completed stop earns at least what the courier accepted for it, unless they accepted a change before they finished it. Offering a new version never lowers that.
-- A stop that's canceled or handed over earns at least the agreed share of what was promised at the time.
-- A stop's earnings never fall, and never pass the most that was offered for it. Each rise is given a line of that amount.
+- It only earns a raise that they accepted. The exception is a stop that they hadn't agreed to when they made it, which earns the most that was offered for it.
+- A stop that's canceled or handed over earns the agreed share of what was promised at the time, rounded up, and no more unless it had earned more already. One that's open, removed or reassigned earns nothing new.
+- A trip loses an order by the first cancellation, handover or other trip's delivery in its history, and in no other way. A courier who carried it is never counted as one who didn't turn up.
+- A report fits an order's history just if it's a possible next step.
+- A stop's earnings never fall, and never pass the most that was offered for it. Each rise is given a line of that amount, and settling it again adds none. A stop that's still agreed stays open, at the agreed amount, until it's done or lost.
 - A wait is paid just what it adds to the waits that it's compared with, at the best rate for each second, rounded up to a cent.
-- A tip's shares add up to the tip. Each of the carriers that it's divided among gets one share, within a cent of the others, and nobody else gets any.
+- A tip's shares add up to the tip. Each of the carriers that it's divided among gets one share, within a cent of the others, and nobody else gets any. A late carrier's share is the one that they'd get in such a division.
 
-Finding the promises, losses, overlapping waits and carriers that go into those calculations, and saving what comes out, is only tested.
+It's also proved, for every route, that stops are settled and tips shared after an order's lock is taken, that a trip is settled after its own, and that a courier's waits and unpaid lines are read after theirs.
 
-**Checked by the database on every write:** a promise and a line's amount never change, and no line is negative. A completed stop's own lines cover its matched promise, without tips or waiting. A shared tip's lines add up to it, and go to couriers who picked the order up. A line is in at most one payment, which is the sum of its lines.
+The proofs can't see what SQL does. So they stop short of finding the promises, visits, waits and carriers that go into a calculation, of saving what comes out, and of whether a lock's statement really locks.
 
-**Only tested:** that a statement has everything unsettled, challenges, who may see and do what, and requests that race, crash or are retried. Generated shifts are compared with a plain model, and test/largest.py runs the built server on the largest trip and with 100 couriers at once.
+**Checked by the database at each commit,** and not proved. A write that would break one of these fails:
+- Promises, a trip's terms, acceptances, visits, cancellations, decisions and payments can't be rewritten. A version is replaced just when the next is accepted.
+- A completed stop's own lines cover each promise that's owed for it, without tips or waiting, and never pass its best offer.
+- An agreed stop stays open, at the agreed amount, until it has a visit or its order is canceled, handed over or delivered.
+- A visit to a pickup that took time has one waiting line, which the database works out again from the courier's other visits.
+- A tip is held until its order ends, and after that only if nobody carried it. A shared tip's lines add up to it. Each carrier has one share, within a cent of an equal one among those known then, and nobody else has any.
+- An upheld challenge has one adjustment, which is its award, and there are no others.
+- A line is never negative, and only changes by being put in one payment, which is the sum of its lines.
+
+**Only tested:**
+- That the ledger gives the calculations the right facts, so that a lost stop gets its share and a completed one no more than it should, and that a statement lists all that's unsettled. Generated shifts, with waits, late reports, challenges, refunds and several weeks, are compared item by item with a plain model.
+- Who may see and do what. Each route is tried as another courier, and a courier's replies are compared with and without another's work. Ids count everyone's rows, so a courier can tell roughly how many there are.
+- Requests that race, crash or are retried. test/largest.py also runs the built server on the largest trip, with 100 couriers at once, and with events that race on shared orders.

@@ -4,18 +4,23 @@
 // What must never happen, and what stops it. NOTES.md has these rules in a courier's words.
 // - Someone acts outside their role. Each handler takes a caller that only access.stet can make.
 // - A change that the courier never accepted reduces a completed stop's pay. `settlement.settle`
-//   claims that it doesn't, and the database refuses to alter a promise.
+//   claims that it doesn't. The database refuses to alter a promise or an acceptance, and refuses a
+//   completed stop that has earned less than it's owed.
 // - Earnings are taken back, or a stop is paid twice. The database refuses a second visit to a
-//   stop, a negative or altered line, and a stop whose lines don't add up.
-// - A wait is paid twice. `waiting.extra` claims that it only pays what a wait adds to the others.
-// - A cent of a tip goes astray. `tip_shares.divide` claims that none does, and the database
-//   refuses shares that don't add up, or that go to someone who didn't carry the order.
+//   stop, a negative or altered line, and a stop whose lines don't add up or pass its best offer.
+// - A wait is paid twice. `waiting.extra` claims that it only pays what a wait adds to the others,
+//   and the database works each wait out again.
+// - A cent of a tip goes astray. `tip_shares.divide` claims that none does. The database refuses
+//   shares that don't add up, miss a carrier or go to someone else, and a tip that's held too long.
 // - A tip offsets promised pay. `settlement.settle` isn't told of tips, and the database doesn't
 //   count them toward a stop.
 // - A line is paid twice. The database refuses to move it to another payment, and refuses a payment
 //   that isn't the sum of its lines.
+// - An award is lost, or paid twice. The database ties each to one adjustment line.
 // - An unsettled promise is missing from a statement. Statements are read from the rows each time,
-//   with no earliest date.
+//   with no earliest date. The database refuses to close a stop with no cause, to redate a line, or
+//   to delete a line, a tip or a challenge.
+// - Two writes act on the same stale rows. The claims below say that each takes its lock first.
 
 import cores
 import keys
