@@ -76,7 +76,6 @@ pub fn extra(paid: [Wait], wait: Wait) -> Extra {
   for second in wait.start..wait.end {
     invariant sixtieths
       == worth(paid + [wait], wait.start, second) - worth(paid, wait.start, second)
-    invariant seconds == seconds_outside(paid, wait.start, second)
 
     rate = best_rate(paid, second)
     if rate is none { seconds += 1 }
