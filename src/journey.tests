@@ -64,3 +64,25 @@ test "a handover and then a cancellation pay for the lost drop-off once" {
     expect trips[1].lines() == "base 300, cancellation 250"
   })
 }
+
+test "a handover that's reported by a fast clock comes before whatever happens next" {
+  with_server(() => {
+    (company, ann, bo) = (new_company(), add_person("ann", "courier"), add_person("bo", "courier"))
+    order = company.add_order("soup")
+    trips = [ann, bo].map(one => company.start(one, [pickup(order, 300), dropoff(order, 500)]))
+    _ = company.report(trips[0], order, "picked_up")
+    ahead = Clock.now() + 30s
+    _ = company.send(trips[1], scene.Visit {
+      order_id: order,
+      action: "picked_up",
+      from_trip_id: trips[0].id,
+      arrived_at: ahead,
+      left_at: ahead,
+    })
+
+    company.agree(trips[0], [])
+    _ = company.cancel(order)
+    expect trips[0].statuses() == "completed, handed_over"
+    expect trips[0].lines() == "base 300, handover 250"
+  })
+}

@@ -44,6 +44,22 @@ test "a stop that's reported late is matched to what was agreed when it was done
   })
 }
 
+test "a stop that's reported by a fast clock is done before whatever is accepted next" {
+  with_server(() => {
+    (company, ann) = (new_company(), add_person("ann", "courier"))
+    order = company.add_order("soup")
+    trip = company.offer(ann, [pickup(order, 30_000), dropoff(order, 500)])
+    company.agree(trip, [pickup(order, 300), dropoff(order, 500)])
+    ahead = Clock.now() + 30s
+    expect company.report_at(trip, order, "picked_up", ahead, ahead).status() == 201
+
+    company.agree(trip, [dropoff(order, 500)])
+    expect trip.lines() == "base 300"
+    expect trip.get().int_at("stops.0.settlement.version") == 2
+    expect company.report(trip, order, "dropped_off").status() == 201
+  })
+}
+
 test "an added order is paid even if the courier never accepted it" {
   with_server(() => {
     (company, ann) = (new_company(), add_person("ann", "courier"))
