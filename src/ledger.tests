@@ -73,7 +73,7 @@ fn begin_shift(seed: u32) -> Shift {
   shift
 }
 
-// A step takes two ticks. Visits end on the first, and all else happens on the second.
+// A step takes two ticks. Most visits end on the first, and all else happens on the second.
 fn Shift.begin_step(edit self) {
   wait(700ms)
   @model.pass_time()
@@ -82,11 +82,21 @@ fn Shift.begin_step(edit self) {
   @model.pass_time()
 }
 
-// A third of reports are late, and half of the visits took time.
-fn Shift.report(edit self, trip: Int, order: Int, action: Str) {
+// Returns when a report says that its visit ended, and the tick at which it really did. A third of
+// reports are late, and some of the rest come from a clock that's up to a minute ahead.
+fn Shift.draw_ending(edit self) -> (Moment, Int) {
   lateness = if @rng.below(3) == 0 { @rng.below(min(@step_times.size, 12)) } else { 0 }
+  if lateness == 0 and @rng.below(3) == 0 {
+    return (Clock.now() + 1s * (1 + @rng.below(60)), @model.tick)
+  }
+
   step = @step_times.size - 1 - lateness
-  left_at = @step_times[step]
+  (@step_times[step], step * 2 + 1)
+}
+
+// Half of the visits took time.
+fn Shift.report(edit self, trip: Int, order: Int, action: Str) {
+  (left_at, tick) = @draw_ending()
   arrived_at = left_at - 1ms * (@rng.below(2) * @rng.below(90_000))
   holder = if action == "picked_up" { @model.orders[order].holder() } else { none }
   reply = @company.send(@trips[trip], scene.Visit {
@@ -97,7 +107,7 @@ fn Shift.report(edit self, trip: Int, order: Int, action: Str) {
     left_at,
   })
 
-  is_possible = @model.visit(trip, order, action, step * 2 + 1)
+  is_possible = @model.visit(trip, order, action, tick)
   expect reply.status() == if is_possible { 201 } else { 409 }
   if is_possible and action != "dropped_off" {
     @model.wait(trip, order, arrived_at.seconds(), left_at.seconds())
