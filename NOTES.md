@@ -23,7 +23,7 @@ SPEC.md is a brief, so these were decided here. The owner may want them otherwis
 - Only the newest version of an offer can be accepted. There's no declining: a version that isn't accepted changes nothing.
 - A version lists the whole route. One with no stops asks the courier to give the trip up.
 - A cut that the courier accepts applies only to stops done after that. A raise that they accept also applies to stops already done.
-- A stop can be reported once, on a trip that has been accepted, and only if some version lists it. Reports may be late, but one order's have to come in the order that they happened. A visit lasts up to 24 hours, and may end up to a minute ahead of the server's clock.
+- A stop can be reported once, on a trip that has been accepted, and only if some version lists it. Reports may be late, but one order's have to come in the order that they happened. A visit lasts up to 24 hours, and may end up to a minute ahead of the server's clock. It then counts as done when it was reported, and its wait is paid as reported.
 - Waiting is paid at pickups, by the second, and each line is rounded up to a cent. A courier's overlapping waits count once even across trips and restaurants, at the better rate. A trip's rate can't be revised.
 - A canceled order's remaining stops each earn `lost_stop_percent` of what was agreed at that time, rounded up. A stop that's reported anyway is topped up to its full pay. One that was only accepted after the cancellation earns nothing.
 - A courier who gets to a pickup and is turned away has completed that stop, and is paid for the wait. Dispatch has to cancel the order, or report who took it, first.

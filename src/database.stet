@@ -577,5 +577,13 @@ pub Migrations is db.Schema {
     ),
     db_rules.on_delete("challenge_is_kept", "challenge", "false"),
     db_rules.on_update("payment_is_final", "payment", "false"),
+    // It's null for the visits that came before this step.
+    db.step(
+      "add_visit_reported_at",
+      """
+        alter table visit add reported_at timestamptz;
+        alter table visit alter reported_at set default now()
+        """,
+    ).ignorable(),
   ]
 }

@@ -16,6 +16,11 @@ import ./tip_shares { Share }
 import ./values { Cents, LineKind, Percent }
 import ./waiting { Rate, Wait }
 
+// When a visit ended, for comparing with acceptances, cancellations and the order's other steps.
+// The reporter's clock may be ahead of ours, but a visit is over by the time that it's reported.
+// Waits keep the reported times, so that two reports of the same wait still overlap.
+const ended_at: Sql = "least(visit.left_at, visit.reported_at)"
+
 data Order is Row { canceled_at: Moment? }
 
 // Locks the order, and returns its journey so far. Fails with 404 if there's no such order.
@@ -26,11 +31,11 @@ pub fn lock_order(edit tx: Tx, order_id: Int) -> Journey {
   Journey {
     canceled_at: order.canceled_at,
     legs: tx.all<Leg>("""
-      select trip_id, courier_id, left_at as began_at from visit
+      select trip_id, courier_id, {ended_at} as began_at from visit
       where order_id = {order_id} and action = 'picked_up' order by id
       """),
     delivered_at: tx.one<Moment>(
-      "select left_at from visit where order_id = {order_id} and action = 'dropped_off'"
+      "select {ended_at} from visit where order_id = {order_id} and action = 'dropped_off'"
     ),
   }
 }
@@ -49,7 +54,7 @@ data Stop is Row {
 fn stops_of_accepted_trips() -> sql.Rows<Stop> {
   """
     select stop.id, stop.trip_id, stop.order_id, trip.courier_id, trip.lost_stop_percent,
-      visit.left_at as done_at, stop.status, stop.version, stop.promised_cents, stop.earned_cents
+      {ended_at} as done_at, stop.status, stop.version, stop.promised_cents, stop.earned_cents
     from stop
     join {access.trips_for_ledger()} trip on trip.id = stop.trip_id
     left join visit on visit.stop_id = stop.id
