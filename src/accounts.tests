@@ -18,3 +18,11 @@ test "only the admin hands out tokens, and a new token ends the last one" {
     }
   })
 }
+
+test "the first admin isn't told that their token has ended, when it's a setting" {
+  with_server(() => {
+    reply = admin().post("/accounts/1/token", "")
+    expect reply.status() == 409 and reply.text_at("code") == "token_is_a_setting"
+    expect admin().post("/accounts", `{"name":"bo","role":"admin"}`).status() == 201
+  })
+}
