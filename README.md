@@ -49,7 +49,7 @@ Amounts are whole cents, times are RFC 3339, and a week is the date of its Monda
 | Route | Who | What it takes or shows |
 |-|-|-|
 | `POST /accounts` | admin | `name`, and a `role` of `courier`, `dispatch`, `payroll` or `admin` |
-| `POST /accounts/:id/token` | admin | Gives a new token, and ends the last |
+| `POST /accounts/:id/token` | admin | Gives a new token, and ends the last. It refuses account 1, whose token is ADMIN_TOKEN: change that and restart |
 | `POST /orders` | dispatch | A unique `reference` |
 | `POST /orders/:id/cancel` | dispatch | |
 | `POST /orders/:id/tips` | dispatch | `cents`, and the charge's `reference` |

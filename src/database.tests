@@ -340,3 +340,9 @@ test "a line keeps its date, its trip and its order, and a payment is final" {
     ])
   })
 }
+
+test "the first admin can't be given a token beside ADMIN_TOKEN" {
+  with_server(() => {
+    expect_refused("first_admin_has_no_stored_token", ["update account set token_hash = 'a'"])
+  })
+}
