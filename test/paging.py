@@ -14,34 +14,51 @@ import urllib.request
 URL = os.environ["URL"]
 ADMIN = "the-admin-token-for-this-script"
 PAYROLL_ID = 2
-SIZE = 20_000
+COURIER_ID = 3
+SIZE = 10_000
 MAX_READS_PER_ITEM = 20
 
 # These are just the rows that the lists read, so the database's rules are off while it loads them.
+# Each table has SIZE rows that are settled, and then SIZE that aren't.
+TABLES = ["orders", "trip", "stop", "tip", "payment", "line", "challenge"]
 ROWS = f"""
   set client_min_messages = error;
   begin;
-  alter table trip disable trigger user;
-  alter table stop disable trigger user;
-  alter table line disable trigger user;
-  create temp view each as select n::bigint from generate_series(1, {SIZE}) n;
+  {"".join(f"alter table {table} disable trigger user;" for table in TABLES)}
+  create temp view each as
+    select n::bigint, n > {SIZE} as is_open from generate_series(1, {2 * SIZE}) n;
 
-  insert into account (id, name, role) values (3, 'Ann', 'courier');
+  insert into account (id, name, role) values ({COURIER_ID}, 'Ann', 'courier');
   insert into orders (id, reference) select n, n::text from each;
-  insert into trip select n, 3, 20, 50, now() from each;
-  insert into stop select n, n, n, 'pickup', 'completed', 1, 300, 300 from each;
-  insert into line (id, courier_id, trip_id, order_id, kind, cents, stop_id)
-    select n, 3, n, n, 'base', 300, n from each;
+  insert into trip select n, {COURIER_ID}, 20, 50, now() from each;
+  insert into stop
+    select n, n, n, 'pickup', case when is_open then 'promised' else 'completed' end, 1, 300, 300 from each;
+  insert into tip select n, n, 'tip', 70, case when is_open then 'held' else 'shared' end from each;
+  insert into payment select n, {COURIER_ID}, '2027-01-04', 300, n::text, {PAYROLL_ID} from each;
+  insert into line (id, courier_id, trip_id, order_id, kind, cents, stop_id, payment_id)
+    select n, {COURIER_ID}, n, n, 'base', 300, n, case when not is_open then 1 end from each;
+  insert into challenge (id, line_id, courier_id, claimed_cents, reason, status, awarded_cents)
+    select n, n, {COURIER_ID}, 40, 'Why?', case when is_open then 'open' else 'rejected' end,
+      case when not is_open then 0 end
+    from each;
 
-  alter table trip enable trigger user;
-  alter table stop enable trigger user;
-  alter table line enable trigger user;
+  {"".join(f"alter table {table} enable trigger user;" for table in TABLES)}
   commit;
   analyze;
 """
 
-# Each list, and how many items it has.
-LISTS = [("/statements/9999-12-27/items?", SIZE)]
+# Each list, and how many items it has. A statement's page of couriers isn't here, since it comes
+# with the totals of the whole statement.
+ITEMS = "/statements/9999-12-27/items"
+LISTS = [
+    (f"{ITEMS}?", 4 * SIZE),
+    (f"{ITEMS}?courier_id={COURIER_ID}", 3 * SIZE),
+    *[(f"{ITEMS}?kind={kind}", SIZE) for kind in ("held_tip", "open_challenge", "open_stop", "unpaid_line")],
+    *[(f"{path}?", 2 * SIZE) for path in ("/trips", "/lines", "/challenges", "/payments")],
+    *[(f"{path}?courier_id={COURIER_ID}", 2 * SIZE) for path in ("/trips", "/lines", "/payments")],
+    ("/lines?payment_id=1", SIZE),
+    ("/challenges?status=open", SIZE),
+]
 
 
 def sql(statement):
