@@ -594,5 +594,18 @@ pub Migrations is db.Schema {
           add constraint first_admin_has_no_stored_token check (id <> 1 or token_hash is null)
         """,
     ).ignorable(),
+    // A statement pages each kind of item by its id.
+    db.step(
+      "index_unpaid_line_by_id",
+      "create index concurrently if not exists unpaid_line_by_id on line (id) where payment_id is null",
+    ),
+    db.step(
+      "index_open_stop_by_id",
+      "create index concurrently if not exists open_stop_by_id on stop (id) where status = 'promised'",
+    ),
+    db.step(
+      "index_held_tip_by_id",
+      "create index concurrently if not exists held_tip_by_id on tip (id) where status = 'held'",
+    ),
   ]
 }

@@ -51,6 +51,8 @@ fn set_up_courier(name: Str) -> Customer {
   }
 
   for path in ["", "/items"] { _ = company.payroll.get("/statements/2027-03-01{path}") }
+  items = "/statements/2027-03-01/items"
+  _ = company.payroll.get("{items}?after={company.payroll.get("{items}?limit=1").text_at("next")}")
   Customer {
     people: [courier.client],
     staff: [company.dispatch, company.payroll, scene.admin()],

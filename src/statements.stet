@@ -1,5 +1,6 @@
 // The weekly statement: everything that arose by the end of a week, and still isn't settled. It's
 // worked out on each request, so nothing can be left behind in a week that nobody looked at.
+import error
 import json { Json }
 import sql { Row }
 import time { Date }
@@ -12,14 +13,16 @@ import ./values { LineKind, Paging, Week }
 
 pub fn add_routes(edit router: http.Router<Text>) {
   router.query("GET /statements/:week", show_statement)
-  router.read("GET /statements/:week/items", list_items)
+  router.query("GET /statements/:week/items", list_items)
 }
 
+// Items are listed in this order. Lines come last, since the others turn into lines, and may do so
+// between two pages.
 type ItemKind =
-  | unpaid_line
-  | open_stop  // It was accepted, and has no outcome yet.
-  | open_challenge
   | held_tip  // It has no courier until it's shared.
+  | open_challenge
+  | open_stop  // It was accepted, and has no outcome yet.
+  | unpaid_line
 
 ItemKind is Json
 ItemKind is Row
@@ -37,35 +40,87 @@ data Item is Json, Row {
 }
 
 // An open stop dates from its trip's first acceptance, so that a revision can't make it look new.
-fn unsettled(payroll: Payroll, week: Week) -> sql.Rows<Item> {
-  items: sql.Rows<Item> = """
-    select 'unpaid_line' as kind, id, kind as line_kind, courier_id, trip_id, order_id, cents,
-      created_at as since
-    from {payroll.lines()} where payment_id is null and cents > 0
-    union all
-    select 'open_stop', stop.id, null, trip.courier_id, trip.id, stop.order_id, stop.promised_cents,
-      trip.accepted_at
-    from stop join {payroll.trips()} trip on trip.id = stop.trip_id
-    where stop.status = 'promised' and trip.accepted_at is not null
-    union all
-    select 'open_challenge', challenge.id, line.kind, line.courier_id, line.trip_id, line.order_id,
-      challenge.claimed_cents, challenge.created_at
-    from {payroll.challenges()} challenge join {payroll.lines()} line on line.id = challenge.line_id
-    where challenge.status = 'open'
-    union all
-    select 'held_tip', id, null, null, null, order_id, cents, created_at
-    from tip where status = 'held'
-    """
+fn unsettled_of_kind(payroll: Payroll, week: Week, kind: ItemKind) -> sql.Rows<Item> {
+  items: sql.Rows<Item> = match kind {
+    :held_tip => """
+      select 'held_tip' as kind, id, null::text as line_kind, null::bigint as courier_id,
+        null::bigint as trip_id, order_id, cents, created_at as since
+      from tip where status = 'held'
+      """
+    :open_challenge => """
+      select 'open_challenge' as kind, challenge.id, line.kind as line_kind, line.courier_id,
+        line.trip_id, line.order_id, challenge.claimed_cents as cents, challenge.created_at as since
+      from {payroll.challenges()} challenge
+      join {payroll.lines()} line on line.id = challenge.line_id
+      where challenge.status = 'open'
+      """
+    :open_stop => """
+      select 'open_stop' as kind, stop.id, null::text as line_kind, trip.courier_id, stop.trip_id,
+        stop.order_id, stop.promised_cents as cents, trip.accepted_at as since
+      from stop join {payroll.trips()} trip on trip.id = stop.trip_id
+      where stop.status = 'promised' and trip.accepted_at is not null
+      """
+    :unpaid_line => """
+      select 'unpaid_line' as kind, id, kind as line_kind, courier_id, trip_id, order_id, cents,
+        created_at as since
+      from {payroll.lines()} where payment_id is null and cents > 0
+      """
+  }
+
   items.where("since < {values.end_of(week)}")
+}
+
+fn unsettled(payroll: Payroll, week: Week) -> sql.Rows<Item> {
+  """
+    select * from {unsettled_of_kind(payroll, week, :held_tip)} item
+    union all select * from {unsettled_of_kind(payroll, week, :open_challenge)} item
+    union all select * from {unsettled_of_kind(payroll, week, :open_stop)} item
+    union all select * from {unsettled_of_kind(payroll, week, :unpaid_line)} item
+    """
+}
+
+// A page's `next` names its last item, as in "open_stop.12".
+fn Item.cursor(self) -> Text { "{@kind.name}.{@id}" }
+
+fn parse_cursor(cursor: Str) -> (ItemKind, Int)? {
+  (kind, id) = cursor.cut('.')
+  (try ItemKind.from_name(kind), try (try id).to_int())
 }
 
 data Filter is http.Query { courier_id: Int? = none, kind: ItemKind? = none }
 
-fn list_items(payroll: Payroll, week: Week, filter: Filter, paging: Paging) -> Page<Item> {
-  var rows = unsettled(payroll, week)
-  if filter.courier_id is some(id) { rows = rows.where("courier_id = {id}") }
-  if filter.kind is some(kind) { rows = rows.where("kind = {kind}") }
-  db.page<Item>(rows, "kind, id", paging.page())
+// This reads one kind at a time, by id. To page their union, Postgres would sort all of it for
+// every page.
+fn list_items(
+  payroll: Payroll,
+  edit tx: Tx,
+  week: Week,
+  filter: Filter,
+  paging: Paging,
+) -> Page<Item> {
+  wanted = paging.page()
+  (first_kind, after_id) = match wanted.after {
+    none => (ItemKind.all[0], 0)
+    some(cursor) =>
+      parse_cursor(cursor) else fail error.bad_request("`after` isn't a page's `next`.")
+  }
+
+  // One item more than the limit shows that there's another page.
+  var items = List<Item>()
+  for kind in ItemKind.all[Int(first_kind)..] {
+    room = wanted.limit + 1 - items.size
+    if room == 0 { break }
+    if filter.kind is some(only) and kind != only { continue }
+
+    var rows = unsettled_of_kind(payroll, week, kind)
+    if kind == first_kind { rows = rows.where("id > {after_id}") }
+    if filter.courier_id is some(id) { rows = rows.where("courier_id = {id}") }
+    items.append(tx.all<Item>("select * from {rows} item order by id limit {room}"))
+  }
+
+  next: Text? = if items.size > wanted.limit { items[wanted.limit - 1].cursor() } else { none }
+  items.truncate(wanted.limit)
+  Page { items, next }
 }
 
 // `due_cents` is what a payment for this week has to be.

@@ -74,6 +74,11 @@ test "a statement is only for payroll, and can be paged and filtered" {
     expect amounts(first) == "held_tip 4, open_stop 1"
     expect amounts(company.payroll.get("{items}?after={first.text_at("next")}"))
       == "open_stop 2, open_stop 3"
+    expect not company.payroll.get("{items}?limit=4").contains("next")
+    for bad in ["open_stop", "open_stop.", "open_stop.x", "trip.1"] {
+      expect company.payroll.get("{items}?after={bad}").status() == 400
+    }
+
     expect amounts(company.payroll.get("{items}?courier_id={bo.id}")) == "open_stop 3"
     expect amounts(company.payroll.get("{items}?kind=held_tip")) == "held_tip 4"
 
