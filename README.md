@@ -44,7 +44,7 @@ call $payroll /payments "{\"courier_id\": 2, \"week\": \"$monday\", \"cents\": 1
 ```
 
 ## Routes
-Amounts are whole cents, times are RFC 3339, and a week is the date of its Monday. A list takes `limit` (up to 100) and `after`, which is the last page's `next`. A refusal has an `error`, and often a `code`. A write that's repeated with the same `Idempotency-Key` header gets its first reply, except that a new token is always new. A courier only reaches their own rows.
+Amounts are whole cents, times are RFC 3339, and a week is the date of its Monday. A list takes `limit` (up to 100) and `after`, which is the last page's `next`. A refusal has an `error`, and often a `code`. A write that's repeated within a day with the same `Idempotency-Key` header gets its first reply, except that a new token is always new. A courier only reaches their own rows. An admin can take a token for any account but the first, and so can act as anyone.
 
 | Route | Who | What it takes or shows |
 |-|-|-|
@@ -76,17 +76,17 @@ A trip has up to 100 stops and 100 versions, and an order up to 100 tips. An amo
 ## How far it's checked
 **Proved,** of the calculations, for any input:
 - A completed stop earns at least what the courier accepted for it, unless they accepted a change before they finished it. Offering a new version never lowers that.
-- It only earns a raise that they accepted. The exception is a stop that they hadn't agreed to when they made it, which earns the most that was offered for it.
+- It only earns a raise that they accepted. The exception is a stop that they hadn't agreed to when they made it, which earns the most that was ever offered for it, even in a version that was withdrawn.
 - A stop that's canceled or handed over earns the agreed share of what was promised at the time, rounded up, and no more unless it had earned more already. One that's open, removed or reassigned earns nothing new.
 - A trip loses an order by the first cancellation, handover or other trip's delivery in its history, and in no other way. A courier who carried it is never counted as one who didn't turn up.
-- A report fits an order's history just if it's a possible next step.
+- A pickup, handover or drop-off fits an order's history just if the order is undelivered, it comes from whoever has the order, and it isn't dated before the last pickup. Being turned away fits just if the order has been canceled or picked up, whatever time the report gives.
 - A stop's earnings never fall, and never pass the most that was offered for it. Each rise is given a line of that amount, and settling it again adds none. A stop that's still agreed stays open, at the agreed amount, until it's done or lost.
 - A wait is paid just what it adds to the waits that it's compared with, at the best rate for each second, rounded up to a cent.
 - A tip's shares add up to the tip. Each of the carriers that it's divided among gets one share, within a cent of the others, and nobody else gets any. A late carrier's share is the one that they'd get in such a division.
 
 It's also proved, for every route, that stops are settled and tips shared after an order's lock is taken, that a trip is settled after its own, and that a courier's waits and unpaid lines are read after theirs.
 
-The proofs can't see what SQL does. So they stop short of finding the promises, visits, waits and carriers that go into a calculation, of saving what comes out, and of whether a lock's statement really locks.
+The proofs can't see what SQL does. So they stop short of finding the promises, visits, times, waits and carriers that go into a calculation, and of saving what comes out. Nor do they show that a lock's statement really locks, or that a stop is settled under the lock of its own order.
 
 **Checked by the database at each commit,** and not proved. A write that would break one of these fails:
 - Promises, a trip's terms, acceptances, visits, cancellations, decisions and payments can't be rewritten. A version is replaced just when the next is accepted.
@@ -98,6 +98,7 @@ The proofs can't see what SQL does. So they stop short of finding the promises, 
 - A line is never negative, and only changes by being put in one payment, which is the sum of its lines.
 
 **Only tested:**
-- That the ledger gives the calculations the right facts, so that a lost stop gets its share and a completed one no more than it should, and that a statement lists all that's unsettled. Generated shifts, with waits, late reports, challenges, refunds and several weeks, are compared item by item with a plain model.
+- That the ledger gives the calculations the right facts, so that a lost stop gets its share and a completed one no more than it should, and that a statement lists all that's unsettled. Generated shifts, with waits, late reports, fast clocks, challenges, refunds and several weeks, are compared item by item with a plain model.
 - Who may see and do what. Each route is tried as another courier, and a courier's replies are compared with and without another's work. Ids count everyone's rows, so a courier can tell roughly how many there are.
 - Requests that race, crash or are retried. test/largest.py also runs the built server on the largest trip, with 100 couriers at once, and with events that race on shared orders.
+- That a page costs the same however long its list is. test/paging.py, which needs psql, counts the rows that Postgres reads. The exception is `GET /statements/:week`, which adds up the whole statement for each page of couriers.
