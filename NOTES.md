@@ -7,13 +7,6 @@ SPEC.md is a brief, so these were decided here. The owner may want them otherwis
 - **What if a carrier's report comes after the order's later steps?** It's refused, as when a restaurant remade the order and the second courier's pickup was reported first. The courier gets no share of the tip, despite rule 3, and has to challenge a line of 0 cents. The alternative is to let dispatch add a step to an order's past.
 - **Is every trip that accepted an order paid when it's canceled?** Yes, even two trips of one courier, and one that never set out. A courier can also be paid for picking an order up on one trip and for being turned away from it on another. The alternative is one live trip for each courier and order.
 - **Does a courier who was turned away earn anything for the drop-off?** Not if another trip delivers the order, though they did turn up. The alternative is `lost_stop_percent`, as for a cancellation.
-- **Can one charge tip two orders?** Yes. A tip's `reference` is only unique within its order, so a charge that's sent to the wrong order and then to the right one is paid twice.
-- **Who pays a carrier who is only reported once a canceled order's tip has been shared or refunded?** The company does, in a `late_tip` line. It's the share that they'd get if the tip were divided then, and nobody gives anything back. Rules 3 and 5 leave no other way, short of holding those tips until a deadline for reports. Carriers who were reported before that kind of line existed aren't given one afterward, since they may have won it by a challenge.
-- **What is a stop worth if the courier loses it to a cancellation or a handover?** The brief only protects completed stops. Each trip has a `lost_stop_percent`, which dispatch has to state in the offer.
-- **How do two carriers share a tip?** Equally, however far each went. Odd cents go to those who carried it first.
-- **Where does a tip go if nobody carried the order?** Back to the customer, once the order is canceled and payroll records the refund.
-- **Are the first minutes of a wait free?** No. A wait is paid from arrival.
-- **Who says what happened?** Dispatch does, and a report is final. One that paid too little is mended by a challenge. Nothing takes back one that paid too much.
 
 ## Rules that must always hold
 1. A change that I never accepted can't reduce my pay for a stop that I completed.
@@ -29,12 +22,15 @@ SPEC.md is a brief, so these were decided here. The owner may want them otherwis
 - A trip that takes an order over has to list a pickup for it, even one of 0 cents. An offer of just the drop-off can be accepted, but its visits are refused until a version adds the pickup.
 - A version lists the whole route. One with no stops asks the courier to give the trip up.
 - A cut that the courier accepts applies only to stops done after that. A raise that they accept also applies to stops already done.
+- Dispatch says what happened, and a report is final. One that paid too little is mended by a challenge. Nothing takes back one that paid too much.
 - A stop can be reported once, on a trip that has been accepted, and only if some version lists it. Reports may be late, but one order's have to come in the order that they happened. A visit lasts up to 24 hours, and may end up to a minute ahead of the server's clock. It then counts as done when it was reported, and its wait is paid as reported.
-- Waiting is paid at pickups, by the second, and each line is rounded up to a cent. A courier's overlapping waits count once even across trips and restaurants, at the better rate. A trip's rate can't be revised.
-- A canceled order's remaining stops each earn `lost_stop_percent` of what was agreed at that time, rounded up. A stop that's reported anyway is topped up to its full pay. One that was only accepted after the cancellation earns nothing.
-- A courier who gets to a pickup and is turned away has completed that stop, and is paid for the wait. Dispatch has to cancel the order, or report who took it, first.
+- Waiting is paid at pickups, from arrival and by the second, and each line is rounded up to a cent. A courier's overlapping waits count once even across trips and restaurants, at the better rate. A trip's rate can't be revised.
+- Dispatch has to state each trip's `lost_stop_percent` in its offer. A canceled order's remaining stops each earn `lost_stop_percent` of what was agreed at that time, rounded up. A stop that's reported anyway is topped up to its full pay. One that was only accepted after the cancellation earns nothing.
+- A courier who gets to a pickup and is turned away has completed that stop, and is paid for the wait. Dispatch has to cancel the order, or report who took it, first, but the visit needn't be dated after that.
 - A courier who hands an order over earns `lost_stop_percent` of its drop-off. One who never carried an order that another delivered earns nothing for it, since they may not have turned up, but gets lines of 0 cents to challenge. To take an order back, or to take it over after being turned away, a courier needs a new trip.
-- A tip is held until its order is delivered or canceled, and then shared among those known to have carried it.
+- A tip is held until its order is delivered or canceled, and then shared equally among those known to have carried it, however far each went. Odd cents go to those who carried it first. If nobody did, it goes back to the customer, once the order is canceled and payroll records the refund.
+- The company pays a carrier who is only reported once a tip has been shared or refunded, in a `late_tip` line. It's the share that they'd get if the tip were divided then, and nobody gives anything back. Carriers who were reported before that kind of line existed aren't given one afterward, since they may have won it by a challenge.
+- A tip's `reference` is only unique within its order. So one charge may tip two orders, since a refusal would keep the tip from the right courier.
 - Any line can be challenged at any time, even once it's paid, but has one open challenge at a time. A challenge doesn't hold up the line's payment. An award is a new line, on top of whatever the stop earns.
 - A week runs from Monday in UTC. A line belongs to the week in which it was written, even if its report was late. Payroll may pay before the week has ended, but can't pay part of what's due.
 - A statement is a live view, and not a snapshot: an old week's shows what is still unsettled from then. It leaves out lines of 0 cents, and offers that weren't accepted.
