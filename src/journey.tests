@@ -86,3 +86,53 @@ test "a handover that's reported by a fast clock comes before whatever happens n
     expect trips[0].lines() == "base 300, handover 250"
   })
 }
+
+test "a carrier who is reported after the next pickup is paid, and shares the tip" {
+  with_server(() => {
+    company = new_company()
+    order = company.add_order("soup")
+    trips = company.start_each(["ann", "bob"], order)
+    _ = company.tip(order, "a", 301)
+    arrived = Clock.now()
+    wait(20m)
+    _ = company.report(trips[1], order, "picked_up")
+
+    is_delivered = each(true, false)
+    if is_delivered { _ = company.report(trips[1], order, "dropped_off") }
+    expect company.report_at(trips[0], order, "picked_up", arrived, arrived + 5m).status() == 201
+    expect trips[0].statuses() == "completed, handed_over"
+    if is_delivered {
+      expect trips[0].lines()
+        == "handover 0, handover 0, base 300, handover 250, late_tip 151, waiting 100"
+      expect trips[1].lines() == "base 300, base 500, tip 301"
+    } else {
+      expect company.report(trips[0], order, "dropped_off").text_at("code") == "wrong_carrier"
+      expect company.report(trips[1], order, "dropped_off").status() == 201
+      expect trips[0].lines() == "base 300, handover 250, waiting 100, tip 151"
+      expect trips[1].lines() == "base 300, base 500, tip 150"
+    }
+  })
+}
+
+test "a late pickup has to name whoever had the order then" {
+  with_server(() => {
+    company = new_company()
+    order = company.add_order("soup")
+    [ann, bob, cy, di] = company.start_each(["ann", "bob", "cy", "di"], order) else panic("four")
+    _ = company.tip(order, "a", 100)
+    began = Clock.now()
+    wait(1h)
+    _ = company.pick_up_at(ann, order, began)
+    _ = company.pick_up_at(cy, order, began + 20m, ann.id)
+    _ = company.report(cy, order, "dropped_off")
+
+    expect company.pick_up_at(bob, order, began + 10m).text_at("code") == "delivered"
+    expect company.pick_up_at(bob, order, began + 10m, cy.id).text_at("code") == "delivered"
+    expect company.pick_up_at(bob, order, began + 10m, ann.id).status() == 201
+    expect company.pick_up_at(di, order, began + 30m, cy.id).text_at("code") == "delivered"
+    expect ann.lines() == "base 300, handover 250, tip 50"
+    expect bob.lines() == "handover 0, handover 0, base 300, handover 250, late_tip 33"
+    expect cy.lines() == "base 300, base 500, tip 50"
+    expect di.lines() == "handover 0, handover 0"
+  })
+}

@@ -138,14 +138,25 @@ pub fn Company.report(self, trip: Trip, order_id: Int, action: Str) -> Reply {
   @report_at(trip, order_id, action, now, now)
 }
 
+// Reports a pickup that took no time.
+pub fn Company.pick_up_at(
+  self,
+  trip: Trip,
+  order_id: Int,
+  at: Moment,
+  from_trip_id: Int? = none,
+) -> Reply {
+  @send(trip, Visit { order_id, action: "picked_up", from_trip_id, arrived_at: at, left_at: at })
+}
+
 pub fn Company.hand_over(self, order_id: Int, giver: Trip, taker: Trip) -> Reply {
-  now = Clock.now()
-  @send(taker, Visit {
-    order_id,
-    action: "picked_up",
-    from_trip_id: giver.id,
-    arrived_at: now,
-    left_at: now,
+  @pick_up_at(taker, order_id, Clock.now(), giver.id)
+}
+
+// Gives each of these new couriers an accepted trip, with a pickup of 300 and a drop-off of 500.
+pub fn Company.start_each(self, names: [Str], order_id: Int) -> List<Trip> {
+  names.map(name => {
+    @start(add_person(name, "courier"), [pickup(order_id, 300), dropoff(order_id, 500)])
   })
 }
 
