@@ -94,20 +94,22 @@ fn Shift.draw_ending(edit self) -> (Moment, Int) {
   (@step_times[step], step * 2 + 1)
 }
 
-// Half of the visits took time.
+// Half of the visits took time. Most pickups name whoever had the order then.
 fn Shift.report(edit self, trip: Int, order: Int, action: Str) {
   (left_at, tick) = @draw_ending()
   arrived_at = left_at - 1ms * (@rng.below(2) * @rng.below(90_000))
-  holder = if action == "picked_up" { @model.orders[order].holder() } else { none }
+  history = @model.orders[order]
+  givers = [history.holder_at(tick), history.holder(), none]
+  giver = if action == "picked_up" { givers[[0, 0, 0, 0, 1, 2][@rng.below(6)]] } else { none }
   reply = @company.send(@trips[trip], scene.Visit {
     order_id: order + 1,
     action,
-    from_trip_id: holder.map(at => @trips[at].id),
+    from_trip_id: giver.map(at => @trips[at].id),
     arrived_at,
     left_at,
   })
 
-  is_possible = @model.visit(trip, order, action, tick)
+  is_possible = @model.visit(trip, order, action, giver, tick)
   expect reply.status() == if is_possible { 201 } else { 409 }
   if is_possible and action != "dropped_off" {
     @model.wait(trip, order, arrived_at.seconds(), left_at.seconds())

@@ -22,12 +22,16 @@ pub data Trip {
 }
 
 pub data Order {
-  pickups: List<(Int, Int)> = [],  // The trip and the tick.
+  pickups: List<(Int, Int)> = [],  // The trip and the tick, in the order of time.
   delivered_at: Int? = none,
   canceled_at: Int? = none,
 }
 
 pub fn Order.holder(self) -> Int? { @pickups.last().map(((trip, _)) => trip) }
+
+pub fn Order.holder_at(self, at: Int) -> Int? {
+  @pickups.last_where(((_, tick)) => tick <= at).map(((trip, _)) => trip)
+}
 
 pub data Tip { order: Int, cents: Int, week: Int, is_held: Bool = true }
 
@@ -79,14 +83,21 @@ fn Model.carriers(self, order: Int) -> List<Int> {
   found
 }
 
-// Returns false if the report can't be true.
-pub fn Model.visit(edit self, trip: Int, order: Int, action: Str, at: Int) -> Bool {
+// Deals a tip out a cent at a time, and returns each carrier's trip and share.
+fn Model.shares(self, tip: Tip) -> List<(Int, Int)> {
+  var shares = @carriers(tip.order).map(trip => (trip, 0))
+  for cent in 0..tip.cents { shares[cent % shares.size].1 += 1 }
+  shares
+}
+
+// Returns false if the report can't be true. `giver` is the trip that a pickup is said to be from.
+pub fn Model.visit(edit self, trip: Int, order: Int, action: Str, giver: Int?, at: Int) -> Bool {
   position = order * 2 + if action == "dropped_off" { 1 } else { 0 }
   (stop, was) = (@trips[trip].stops[position], @orders[order])
-  can_move = was.delivered_at is none and was.pickups.all(((_, tick)) => tick <= at)
+  is_late = was.pickups.any(((_, tick)) => at < tick)
   is_possible = match action {
-    "picked_up" => can_move
-    "dropped_off" => can_move and was.holder() == some(trip)
+    "picked_up" => giver == was.holder_at(at) and (is_late or was.delivered_at is none)
+    "dropped_off" => not is_late and was.delivered_at is none and was.holder() == some(trip)
     else => was.canceled_at is not none or was.holder() is not none
   }
 
@@ -96,11 +107,13 @@ pub fn Model.visit(edit self, trip: Int, order: Int, action: Str, at: Int) -> Bo
   @trips[trip].stops[position].done_at = at
   if action == "dropped_off" { @orders[order].delivered_at = at }
   if action == "picked_up" {
+    has_share = was.pickups.any(((other, _)) => @trips[other].courier == @trips[trip].courier)
     @orders[order].pickups.push((trip, at))
-    carriers = @carriers(order)
+    @orders[order].pickups.sort_by(((_, tick)) => tick)
     for tip in copy @tips {
-      if tip.order == order and not tip.is_held and carriers.has(trip) {
-        @write(trip, order, "late_tip", tip.cents / carriers.size)
+      if tip.order != order or tip.is_held or has_share { continue }
+      for (carrier, cents) in @shares(tip) {
+        if carrier == trip { @write(trip, order, "late_tip", cents) }
       }
     }
   }
@@ -192,10 +205,7 @@ pub fn Model.settle(edit self) {
     has_ended = order.delivered_at is not none or order.canceled_at is not none
     if not tip.is_held or not has_ended or carriers.is_empty() { continue }
 
-    // Deal it out a cent at a time.
-    var shares = List.filled(carriers.size, 0)
-    for cent in 0..tip.cents { shares[cent % carriers.size] += 1 }
-    for i, trip in carriers { @write(trip, tip.order, "tip", shares[i]) }
+    for (trip, cents) in @shares(tip) { @write(trip, tip.order, "tip", cents) }
     @tips[at].is_held = false
   }
 }

@@ -141,3 +141,35 @@ test "whichever way a refund and a pickup race, the courier gets the tip once" {
     }
   })
 }
+
+test "each carrier gets a share, in whatever order the pickups are reported" {
+  with_server(() => {
+    company = new_company()
+    couriers = ["ann", "bo", "cy"].map(name => add_person(name, "courier"))
+    ending = each("canceled first", "delivered at once", "delivered last")
+    for n, reported in [[0, 1, 2], [0, 2, 1], [1, 0, 2], [1, 2, 0], [2, 0, 1], [2, 1, 0]] {
+      order = company.add_order("soup {n}")
+      trips = couriers.map(one => company.start(one, [pickup(order, 0), dropoff(order, 0)]))
+      _ = company.tip(order, "a", 302)
+      began = Clock.now()
+      wait(10s)
+      if ending == "canceled first" { _ = company.cancel(order) }
+
+      for at, i in reported {
+        giver = reported[..at].filter(other => other < i).max().map(other => trips[other].id)
+        expect company.pick_up_at(trips[i], order, began + 1s * i, giver).status() == 201
+        if (ending == "delivered at once" and i == 2) or (ending == "delivered last" and at == 2) {
+          expect company.report(trips[2], order, "dropped_off").status() == 201
+        }
+      }
+
+      // However many were known when it was shared, nobody gets less than if all three had been.
+      for i, trip in trips {
+        [_, share] = trip.lines().split_text("tip ") else panic("each carrier has one share")
+        expect (share.cut(',').0.to_int() else 0) >= [101, 101, 100][i]
+      }
+
+      for trip in trips[..2] { expect trip.statuses() == "completed, handed_over" }
+    }
+  })
+}
