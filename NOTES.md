@@ -4,7 +4,6 @@
 SPEC.md is a brief, so these were decided here. The owner may want them otherwise.
 - **Should a withdrawn offer ever be paid?** It is today, for any stop that wasn't agreed when it was made. That covers an added stop, a stop that the courier agreed to drop and then made, and a visit dated before they accepted. Each earns the most that was ever offered for it on that trip, even a mistyped $300 that was corrected to $3 before they accepted. The alternative is its last offer, which would let dispatch cut it unasked.
 - **How early can a visit be dated?** At any time, even years before its trip was offered, since a handover may be arranged by phone and entered later. So a mistyped date is paid for good, with its wait. The alternative is a limit, such as a day before the offer.
-- **What if a carrier's report comes after the order's later steps?** It's refused, as when a restaurant remade the order and the second courier's pickup was reported first. The courier gets no share of the tip, despite rule 3, and has to challenge a line of 0 cents. The alternative is to let dispatch add a step to an order's past.
 - **Is every trip that accepted an order paid when it's canceled?** Yes, even two trips of one courier, and one that never set out. A courier can also be paid for picking an order up on one trip and for being turned away from it on another. The alternative is one live trip for each courier and order.
 - **Does a courier who was turned away earn anything for the drop-off?** Not if another trip delivers the order, though they did turn up. The alternative is `lost_stop_percent`, as for a cancellation.
 
@@ -23,7 +22,9 @@ SPEC.md is a brief, so these were decided here. The owner may want them otherwis
 - A version lists the whole route. One with no stops asks the courier to give the trip up.
 - A cut that the courier accepts applies only to stops done after that. A raise that they accept also applies to stops already done.
 - Dispatch says what happened, and a report is final. One that paid too little is mended by a challenge. Nothing takes back one that paid too much.
-- A stop can be reported once, on a trip that has been accepted, and only if some version lists it. Reports may be late, but one order's have to come in the order that they happened. A visit lasts up to 24 hours, and may end up to a minute ahead of the server's clock. It then counts as done when it was reported, and its wait is paid as reported.
+- A stop can be reported once, on a trip that has been accepted, and only if some version lists it. Reports may be late. A visit lasts up to 24 hours, and may end up to a minute ahead of the server's clock. It then counts as done when it was reported, and its wait is paid as reported.
+- A pickup that ended before one of the order's recorded pickups takes its place by time, after any that ended at the same moment, even once the order is delivered or canceled. That courier handed the order over at the next pickup, and tips are divided in that order of carriers.
+- A pickup's `from_trip_id` names whoever had the order then, by the pickups that are recorded so far, and is absent if nobody did. So a remade order's pickup names the first courier's trip if theirs has been reported. One that names the wrong trip gets `delivered` if the order is, `out_of_order` if that trip has the order now, and otherwise `wrong_carrier`. A drop-off has to be reported after its trip's pickup.
 - Waiting is paid at pickups, from arrival and by the second, and each line is rounded up to a cent. A courier's overlapping waits count once even across trips and restaurants, at the better rate. A trip's rate can't be revised.
 - Dispatch has to state each trip's `lost_stop_percent` in its offer. A canceled order's remaining stops each earn `lost_stop_percent` of what was agreed at that time, rounded up. A stop that's reported anyway is topped up to its full pay. One that was only accepted after the cancellation earns nothing.
 - A courier who gets to a pickup and is turned away has completed that stop, and is paid for the wait. Dispatch has to cancel the order, or report who took it, first, but the visit needn't be dated after that.

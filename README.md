@@ -10,7 +10,7 @@ Build it with `stet release`. It needs Postgres 14 or later, and creates its own
     export ADMIN_TOKEN=$(openssl rand -hex 16)
     DATABASE_URL=postgres://localhost/couriers out/main &
 
-To upgrade from a build that has no `late_tip` lines, stop that build first. It won't start again once the new one has migrated.
+To upgrade from a build that refuses pickups which are reported out of order, stop that build first. It won't start again once the new one has migrated.
 
 This delivers one order on a new database, with curl, jq and GNU date:
 
@@ -79,7 +79,8 @@ A trip has up to 100 stops and 100 versions, and an order up to 100 tips. An amo
 - It only earns a raise that they accepted. The exception is a stop that they hadn't agreed to when they made it, which earns the most that was ever offered for it, even in a version that was withdrawn.
 - A stop that's canceled or handed over earns the agreed share of what was promised at the time, rounded up, and no more unless it had earned more already. One that's open, removed or reassigned earns nothing new.
 - A trip loses an order by the first cancellation, handover or other trip's delivery in its history, and in no other way. A courier who carried it is never counted as one who didn't turn up.
-- A pickup, handover or drop-off fits an order's history just if the order is undelivered, it comes from whoever has the order, and it isn't dated before the last pickup. Being turned away fits just if the order has been canceled or picked up, whatever time the report gives.
+- A pickup or handover fits an order's history just if it comes from whoever had the order then, and either the order is undelivered or it's dated before the last pickup. It goes just before the pickups that are dated later, and no other carrier is lost or moved.
+- A drop-off fits just if the order is undelivered, that trip has it, and it isn't dated before the last pickup. Being turned away fits just if the order has been canceled or picked up, whatever time the report gives.
 - A stop's earnings never fall, and never pass the most that was offered for it. Each rise is given a line of that amount, and settling it again adds none. A stop that's still agreed stays open, at the agreed amount, until it's done or lost.
 - A wait is paid just what it adds to the waits that it's compared with, at the best rate for each second, rounded up to a cent.
 - A tip's shares add up to the tip. Each of the carriers that it's divided among gets one share, within a cent of the others, and nobody else gets any. A late carrier's share is the one that they'd get in such a division.

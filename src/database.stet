@@ -607,5 +607,30 @@ pub Migrations is db.Schema {
       "index_held_tip_by_id",
       "create index concurrently if not exists held_tip_by_id on tip (id) where status = 'held'",
     ),
+    // A pickup may be reported after the one that followed it, and goes where `Journey.add_leg`
+    // puts it. An older build would take its courier for the one who has the order.
+    db_rules.on_update(
+      "outcome_follows_its_cause",
+      "stop",
+      """
+        case new.status
+          when 'completed' then exists (
+            select 1 from visit where visit.order_id = new.order_id and visit.stop_id = new.id)
+          when 'canceled' then exists (
+            select 1 from orders where orders.id = new.order_id and orders.canceled_at is not null)
+          when 'handed_over' then exists (
+            select 1 from visit own join visit later on later.order_id = own.order_id
+            where own.order_id = new.order_id and own.trip_id = new.trip_id
+              and own.action = 'picked_up' and later.action = 'picked_up'
+              and ((later.id > own.id and later.left_at >= least(own.left_at, own.reported_at))
+                or (later.id < own.id and least(later.left_at, later.reported_at) > own.left_at)))
+          when 'reassigned' then exists (
+            select 1 from visit
+            where visit.order_id = new.order_id and visit.action = 'dropped_off')
+          else true
+        end
+        """,
+    ).block_rollback(),
+    db_rules.drop("outcome_has_its_cause"),
   ]
 }

@@ -183,13 +183,26 @@ test "an open stop can't leave the statement until it has an outcome" {
     for (status, rule) in [
       ("removed", "agreed_stop_stays_open"),
       ("not_accepted", "agreed_stop_stays_open"),
-      ("canceled", "outcome_has_its_cause"),
-      ("handed_over", "outcome_has_its_cause"),
-      ("reassigned", "outcome_has_its_cause"),
-      ("completed", "outcome_has_its_cause"),
+      ("canceled", "outcome_follows_its_cause"),
+      ("handed_over", "outcome_follows_its_cause"),
+      ("reassigned", "outcome_follows_its_cause"),
+      ("completed", "outcome_follows_its_cause"),
     ] {
       expect_refused(rule, ["update stop set status = {status}, promised_cents = 0 where id = 2"])
     }
+  })
+}
+
+test "the courier who has an order hasn't handed it to one who is reported late" {
+  with_server(() => {
+    company = new_company()
+    order = company.add_order("soup")
+    trips = company.start_each(["ann", "bo"], order)
+    _ = company.report(trips[0], order, "picked_up")
+    expect company.pick_up_at(trips[1], order, Clock.now() - 1m).status() == 201
+    expect_refused("outcome_follows_its_cause", [
+      "update stop set status = 'handed_over' where id = 2",
+    ])
   })
 }
 

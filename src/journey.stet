@@ -21,23 +21,61 @@ pub data Journey { legs: List<Leg> = [], delivered_at: Moment? = none, canceled_
 
 pub fn Journey.has_ended(self) -> Bool { @delivered_at is not none or @canceled_at is not none }
 
-// A handover is a pickup from another trip. Naming that trip means that no leg can be missed, even
-// if reports arrive out of order.
+// Returns where a pickup that ended at that time goes, which is after each leg that had begun.
+fn Journey.place_at(self, at: Moment) -> Int {
+  if @legs.find_last_where(leg => leg.began_at <= at) is some(last) { last + 1 } else { 0 }
+}
+
+// Adds the leg that was reported next. It's placed by its report's `left_at`, as `refusal` placed
+// it, so a handover from a fast clock always follows the leg that it named.
+pub fn Journey.add_leg(edit self, leg: Leg, left_at: Moment) {
+  // No carrier is lost or moved, and the new one comes just before those who began later.
+  claim any at in 0..@legs.size {
+    @legs == (old @legs)[..at] + [leg] + (old @legs)[at..]
+      and (at == 0 or (old @legs)[at - 1].began_at <= left_at)
+      and every later in at..(old @legs).size { left_at < (old @legs)[later].began_at }
+  }
+
+  @legs.insert(@place_at(left_at), leg)
+}
+
+// A handover is a pickup from another trip, which it has to name.
 pub data Report { trip_id: Int, action: Action, from_trip_id: Int?, left_at: Moment }
 
 pub type Refusal = delivered | wrong_carrier | out_of_order | still_available
 
-// Returns why this can't be the order's next step, or none if it can. A cancellation refuses
-// nothing, since the courier may have done the work before they heard of it.
-pub fn Journey.refusal(self, report: Report) -> Refusal? {
-  // An order is delivered once, and by the trip that has it.
-  claim if result is none and report.action is :dropped_off {
-    @delivered_at is none and @legs.last()?.trip_id == some(report.trip_id)
+// Did that trip have the order at that time? With no trip, was it still at its restaurant?
+spec fn Journey.was_with(self, holder: Int?, at: Moment) -> Bool {
+  if holder is none {
+    return every leg in @legs { at < leg.began_at }
   }
 
-  // It's only picked up from whoever has it.
-  claim if result is none and report.action is :picked_up {
-    @delivered_at is none and @legs.last()?.trip_id == report.from_trip_id
+  any own in 0..@legs.size {
+    holder == some(@legs[own].trip_id)
+      and @legs[own].began_at <= at
+      and every later in own + 1..@legs.size { at < @legs[later].began_at }
+  }
+}
+
+// Returns why this can't be a step in the order's history, or none if it can. A cancellation
+// refuses nothing, since the courier may have done the work before they heard of it.
+pub fn Journey.refusal(self, report: Report) -> Refusal? {
+  spec is_before_last_pickup = @legs.last() is some(leg) and report.left_at < leg.began_at
+
+  // An order is delivered once, by the trip that has it, and not before its last pickup.
+  claim if report.action is :dropped_off {
+    (result is none)
+      == (@delivered_at is none
+        and @legs.last()?.trip_id == some(report.trip_id)
+        and not is_before_last_pickup)
+  }
+
+  // It's picked up from whoever had it then, and nobody follows the trip that delivered it. There's
+  // no other reason to refuse a pickup, so a carrier isn't left unpaid by a late report.
+  claim if report.action is :picked_up {
+    (result is none)
+      == (@was_with(report.from_trip_id, report.left_at)
+        and (@delivered_at is none or is_before_last_pickup))
   }
 
   // Nobody is turned away from an order that's still waiting for them.
@@ -45,20 +83,17 @@ pub fn Journey.refusal(self, report: Report) -> Refusal? {
     (result is none) == (@legs.size > 0 or @canceled_at is not none)
   }
 
-  // A step is only refused for those reasons or for being out of order, so work isn't left unpaid.
-  spec holder = if report.action is :picked_up { report.from_trip_id } else { some(report.trip_id) }
-  claim if report.action is not :turned_away {
-    (result is none)
-      == (@delivered_at is none
-        and @legs.last()?.trip_id == holder
-        and not (@legs.last() is some(leg) and report.left_at < leg.began_at))
-  }
-
   match report.action {
+    :picked_up if @fits_before_a_pickup(report) => none
     :picked_up => @refusal_to_move(report.from_trip_id, report.left_at)
     :turned_away => if @legs.is_empty() and @canceled_at is none { :still_available } else { none }
     :dropped_off => @refusal_to_move(report.trip_id, report.left_at)
   }
+}
+
+fn Journey.fits_before_a_pickup(self, report: Report) -> Bool {
+  place = @place_at(report.left_at)
+  place < @legs.size and @legs[..place].last()?.trip_id == report.from_trip_id
 }
 
 // `holder` is the trip that's said to have the order, or none for its restaurant.

@@ -136,3 +136,32 @@ test "a late pickup has to name whoever had the order then" {
     expect di.lines() == "handover 0, handover 0"
   })
 }
+
+test "a late pickup goes after any that ended at the same moment" {
+  with_server(() => {
+    company = new_company()
+    order = company.add_order("soup")
+    [ann, bob, cy] = company.start_each(["ann", "bob", "cy"], order) else panic("three")
+    _ = company.tip(order, "a", 100)
+    began = Clock.now()
+    wait(1m)
+    _ = company.pick_up_at(ann, order, began)
+    _ = company.hand_over(order, ann, cy)
+
+    expect company.pick_up_at(bob, order, began).text_at("code") == "wrong_carrier"
+    expect company.pick_up_at(bob, order, began, cy.id).text_at("code") == "out_of_order"
+    expect company.pick_up_at(bob, order, began, ann.id).status() == 201
+    expect company.report(cy, order, "dropped_off").status() == 201
+    expect ann.lines() == "base 300, handover 250, tip 34"
+    expect bob.lines() == "base 300, handover 250, tip 33"
+  })
+}
+
+// Two reports from a fast clock may reach the order's lock in another order than they began in.
+test "a handover stays after the leg that it named, even if it counts as over sooner" {
+  (now, ahead) = (Moment.epoch(), Moment.epoch() + 30s)
+  var journey = Journey {}
+  journey.add_leg(Leg { trip_id: 1, courier_id: 1, began_at: now }, ahead)
+  journey.add_leg(Leg { trip_id: 2, courier_id: 2, began_at: now - 1ms }, ahead)
+  expect journey.legs.map(leg => leg.trip_id) == [1, 2]
+}

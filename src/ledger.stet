@@ -22,22 +22,26 @@ import ./waiting { Rate, Wait }
 const ended_at: Sql = "least(visit.left_at, visit.reported_at)"
 
 data Order is Row { canceled_at: Moment? }
+data ReportedLeg is Row { leg: Leg, left_at: Moment }
 
 // Locks the order, and returns its journey so far. Fails with 404 if there's no such order.
 pub fn lock_order(edit tx: Tx, order_id: Int) -> Journey {
   order = error.found(
     tx.one<Order>("select canceled_at from orders where id = {order_id} for no key update")
   )
-  Journey {
+  var journey = Journey {
     canceled_at: order.canceled_at,
-    legs: tx.all<Leg>("""
-      select trip_id, courier_id, {ended_at} as began_at from visit
-      where order_id = {order_id} and action = 'picked_up' order by id
-      """),
     delivered_at: tx.one<Moment>(
       "select {ended_at} from visit where order_id = {order_id} and action = 'dropped_off'"
     ),
   }
+
+  reports = tx.all<ReportedLeg>("""
+    select trip_id, courier_id, {ended_at} as began_at, left_at from visit
+    where order_id = {order_id} and action = 'picked_up' order by id
+    """)
+  for report in reports { journey.add_leg(report.leg, report.left_at) }
+  journey
 }
 
 data Stop is Row {
@@ -176,20 +180,19 @@ pub fn share_tips(edit tx: Tx, order_id: Int, journey: Journey) {
   }
 }
 
-// Call this after a canceled order has been picked up or handed over. Its tips may have been shared
-// or refunded by then. Nothing is taken back, so the company pays the new carrier's shares.
-pub fn pay_late_carrier(edit tx: Tx, order_id: Int) {
+// Call this after a courier's pickup is added to an order that has ended. Its tips may have been
+// shared or refunded by then. Nothing is taken back, so the company pays that courier's shares.
+pub fn pay_late_carrier(edit tx: Tx, order_id: Int, courier_id: Int) {
   journey = lock_order(edit tx, order_id)
-  latest = journey.legs.last() else panic("the order has just been picked up")
   missed = tx.all<Tip>("""
     select id, cents from tip
     where order_id = {order_id} and status <> 'held' and not exists (
       select 1 from {access.lines_for_ledger()} line
-      where line.tip_id = tip.id and line.courier_id = {latest.courier_id})
+      where line.tip_id = tip.id and line.courier_id = {courier_id})
     order by id
     """)
   for tip in missed {
-    share = tip_shares.latest_share(tip.cents, journey.legs)
+    share = tip_shares.share_of(courier_id, tip.cents, journey.legs)
     pay_share(edit tx, order_id, tip.id, :late_tip, share)
   }
 }

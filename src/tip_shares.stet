@@ -54,12 +54,11 @@ pub fn divide(tip: Cents, legs: [Leg]) -> List<Share> {
   shares
 }
 
-// Returns the share that the order's latest carrier gets if the tip is divided now.
-pub fn latest_share(tip: Cents, legs: [Leg]) -> Share {
-  require not legs.is_empty()
-  claim result.courier_id == legs[legs.size - 1].courier_id and divide(tip, legs).has(result)
+// Returns the share that one of the order's carriers gets if the tip is divided now.
+pub fn share_of(courier_id: Int, tip: Cents, legs: [Leg]) -> Share {
+  require legs.any(leg => leg.courier_id == courier_id)
+  claim result.courier_id == courier_id and divide(tip, legs).has(result)
 
-  latest = legs[legs.size - 1]
-  divide(tip, legs).first_where(share => share.courier_id == latest.courier_id)
+  divide(tip, legs).first_where(share => share.courier_id == courier_id)
     else panic("each carrier has a share")
 }

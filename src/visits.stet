@@ -81,8 +81,8 @@ fn report_visit(dispatch: Dispatch, edit tx: Tx, id: Int, new: NewVisit) -> Crea
     returning id
     """))
   ledger.settle_order(edit tx, new.order_id)
-  if new.action is :picked_up and journey.canceled_at is not none {
-    ledger.pay_late_carrier(edit tx, new.order_id)
+  if new.action is :picked_up and journey.has_ended() {
+    ledger.pay_late_carrier(edit tx, new.order_id, trip.courier_id)
   }
 
   if new.action.stop_kind is :pickup { ledger.pay_waiting(edit tx, visit.id) }
