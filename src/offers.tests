@@ -1,6 +1,6 @@
 import keys
 import tasks
-import server/scenarios
+import server/scenarios { wait }
 import ./scene { add_person, dropoff, new_company, pickup, with_server }
 
 with scenarios
@@ -53,5 +53,30 @@ test "revisions that arrive together each get a version" {
     trip = company.start(ann, [pickup(order, 300)])
     versions = tasks.map_index(3, i => company.revise(trip, [pickup(order, i)]).int_at("version"))
     expect versions.sorted() == [2, 3, 4]
+  })
+}
+
+test "a courier can't accept one order on two trips, and is paid for it once" {
+  with_server(() => {
+    (company, ann, bob) =
+      (new_company(), add_person("ann", "courier"), add_person("bob", "courier"))
+    order = company.add_order("soup")
+    route = [pickup(order, 300), dropoff(order, 500)]
+    first = company.start(ann, copy route)
+    second = company.offer(ann, copy route)
+    offered = second.get().body
+
+    refusal = second.accept(1)
+    expect refusal.status() == 409 and refusal.text_at("code") == "already_agreed"
+    expect refusal.text_at("error").contains("trip {first.id}.")
+    expect second.get().body == offered
+    expect company.payroll.get("/statements/2027-03-01").int_at("totals.open_stop_cents") == 800
+
+    expect company.offer(bob, route).accept(1).status() == 204
+    company.agree(first, [])
+    expect second.accept(1).status() == 204
+    wait(1s)
+    _ = company.cancel(order)
+    expect scene.amounts(ann.client.get("/lines")) == "cancellation 150, cancellation 250"
   })
 }
