@@ -10,7 +10,7 @@ import ./scene { Company, Person, add_person, dropoff, new_company, pickup, with
 const order_count = 4
 
 // Which courier has each trip.
-const owners: List<Int> = [0, 1, 2, 0, 1]
+const owners: List<Int> = [0, 1, 2, 3, 0, 1]
 
 data OpenChallenge { id: Int, line_id: Int, position: Int }
 
@@ -28,11 +28,14 @@ data Shift {
 // The scene begins in week 0, and March has five Mondays.
 fn monday(week: Int) -> Text { "2027-03-{(1 + week * 7).zero_pad(2)}" }
 
-// Makes up a route, and offers it in the model.
+// Makes up a route, and offers it in the model. A third are short, so that a courier's two trips
+// don't always clash.
 fn Shift.new_route(edit self, trip: Int) -> List<scene.Stop> {
   var amounts = List<Int?>(), route = List<scene.Stop>()
+  (fifths_left_out, always_listed) = ([1, 1, 4][@rng.below(3)], @rng.below(order_count * 2))
   for at in 0..order_count * 2 {
-    cents: Int? = if at > 0 and @rng.below(5) == 0 { none } else { @rng.below(500) }
+    is_listed = at == always_listed or @rng.below(5) >= fifths_left_out
+    cents: Int? = if is_listed { @rng.below(500) } else { none }
     amounts.push(cents)
     if cents is some(amount) {
       route.push(if at % 2 == 0 { pickup(at / 2 + 1, amount) } else { dropoff(at / 2 + 1, amount) })
@@ -44,15 +47,15 @@ fn Shift.new_route(edit self, trip: Int) -> List<scene.Stop> {
 }
 
 fn Shift.accept(edit self, trip: Int) {
-  expect @trips[trip].accept(@versions[trip]).status() == 204
-  @model.accept(trip)
+  expect @trips[trip].accept(@versions[trip]).status()
+    == if @model.accept(trip) { 204 } else { 409 }
 }
 
 fn begin_shift(seed: u32) -> Shift {
   var shift = Shift {
     rng: random.new(seed),
     company: new_company(),
-    couriers: List.filled_by(3, i => add_person("courier {i}", "courier")),
+    couriers: List.filled_by(4, i => add_person("courier {i}", "courier")),
     model: Model { trips: [], orders: List.filled(order_count, model.Order {}) },
   }
 
@@ -252,6 +255,11 @@ fn Shift.compare_statements(self, week: Int) {
 
   expect shown.map(item => json.encode(item)).sorted()
     == expected.map(item => json.encode(item)).sorted()
+
+  // Whatever the model says, nobody is promised more than an order's one pickup and one drop-off.
+  open =
+    shown.filter(item => item.kind == "open_stop").map(item => (item.courier_id, item.order_id))
+  expect open.all(key => open.count(other => other == key) <= 2)
 
   statement = @company.payroll.get(path)
   expect statement.json_at("totals") == totals_of(expected)

@@ -68,9 +68,24 @@ pub fn Model.offer(edit self, trip: Int, amounts: [Int?]) {
   }
 }
 
-pub fn Model.accept(edit self, trip: Int) {
+// Returns false if it would open a stop that the courier has open on another trip.
+pub fn Model.accept(edit self, trip: Int) -> Bool {
+  for position, stop in @trips[trip].stops {
+    would_open =
+      stop.offered is not none and stop.agreed_now() is none and @outcome(trip, position) is none
+    for other in 0..@trips.size {
+      is_own = @trips[other].courier == @trips[trip].courier
+      if would_open and is_own and @is_open(other, position) { return false }
+    }
+  }
+
   if @trips[trip].accepted_week is none { @trips[trip].accepted_week = @week }
   for edit stop in @trips[trip].stops { stop.agreed[@tick] = stop.offered }
+  true
+}
+
+fn Model.is_open(self, trip: Int, position: Int) -> Bool {
+  @trips[trip].stops[position].agreed_now() is not none and @outcome(trip, position) is none
 }
 
 // Each trip that first brought a courier to the order.

@@ -80,3 +80,37 @@ test "a courier can't accept one order on two trips, and is paid for it once" {
     expect scene.amounts(ann.client.get("/lines")) == "cancellation 150, cancellation 250"
   })
 }
+
+test "of acceptances that arrive together, just one opens a stop" {
+  with_server(() => {
+    (company, ann) = (new_company(), add_person("ann", "courier"))
+    for round in 1..=4 {
+      (soup, pie) = (company.add_order("soup {round}"), company.add_order("pie {round}"))
+      routes = [[pickup(soup, 1), pickup(pie, 2)], [pickup(pie, 2), pickup(soup, 1)]]
+      trips = List.filled_by(3, i => company.offer(ann, routes[i % 2]))
+      expect tasks.map_index(3, i => trips[i].accept(1).status()).sorted() == [204, 409, 409]
+      expect company.payroll.get("/statements/2027-03-01").int_at("totals.open_stop_cents")
+        == 3 * round
+    }
+  })
+}
+
+test "whichever way a second acceptance and a cancellation race, the order is paid once" {
+  with_server(() => {
+    (company, ann) = (new_company(), add_person("ann", "courier"))
+    for head_start in [0ms, 1ms, 2ms, 4ms, 8ms, 16ms] {
+      // The acceptance settles the other order first, which gives the cancellation time to pass it.
+      orders = ["pie", "soup"].map(name => company.add_order("{name} {head_start}"))
+      first = company.start(ann, [pickup(orders[1], 300)])
+      second = company.offer(ann, orders.map(order => pickup(order, 300)))
+      statuses = tasks.map_index(2, i => {
+        if i == 0 { return second.accept(1).status() }
+        wait(head_start)
+        company.cancel(orders[1]).status()
+      })
+
+      expect statuses is [204 | 409, 204] and first.lines() == "cancellation 150"
+      expect second.lines() == if statuses[0] == 204 { "cancellation 0" } else { "" }
+    }
+  })
+}
