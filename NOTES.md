@@ -4,20 +4,21 @@
 SPEC.md is a brief, so these were decided here. The owner may want them otherwise.
 - **Should a withdrawn offer ever be paid?** It is today, for any stop that wasn't agreed when it was made. That covers an added stop, a stop that the courier agreed to drop and then made, and a visit dated before they accepted. Each earns the most that was ever offered for it on that trip, even a mistyped $300 that was corrected to $3 before they accepted. The alternative is its last offer, which would let dispatch cut it unasked.
 - **How early can a visit be dated?** At any time, even years before its trip was offered, since a handover may be arranged by phone and entered later. So a mistyped date is paid for good, with its wait. The alternative is a limit, such as a day before the offer.
-- **Is every trip that accepted an order paid when it's canceled?** Yes, even two trips of one courier, and one that never set out. A courier can also be paid for picking an order up on one trip and for being turned away from it on another. The alternative is one live trip for each courier and order.
 - **Does a courier who was turned away earn anything for the drop-off?** Not if another trip delivers the order, though they did turn up. The alternative is `lost_stop_percent`, as for a cancellation.
 
 ## Rules that must always hold
 1. A change that I never accepted can't reduce my pay for a stop that I completed.
 2. My time waiting counts once, however many orders I waited for.
-3. Every cent of a tip reaches the couriers who carried that order. If I carried it, I get a share, however late that's reported.
+3. Every cent of a tip reaches the couriers who carried that order. If I carried it, I get a share, however late and in whatever order its pickups were reported.
 4. A tip never takes the place of pay that I was promised.
 5. What I've earned is never taken back, and never paid twice.
 6. Every promise that isn't settled is in payroll's weekly statement, however old it is.
 7. No other courier can see my trips or my pay, accept my offers or challenge my lines.
+8. Accepting a trip never gives me a second open promise for the same stop, even if I accept two at once.
 
 ## Other rules
 - Only the newest version of an offer can be accepted. There's no declining: a version that isn't accepted changes nothing.
+- An acceptance gets 409 `already_agreed`, and changes nothing, if it would open a stop while that courier has an open stop of the same order and kind on another trip. The error names that trip. A stop that's already open on this trip doesn't count, so trips that were doubled before this rule can still be revised, and are each paid. Different couriers may accept the same order, and a cancellation pays each, even one who never set out.
 - A trip that takes an order over has to list a pickup for it, even one of 0 cents. An offer of just the drop-off can be accepted, but its visits are refused until a version adds the pickup.
 - A version lists the whole route. One with no stops asks the courier to give the trip up.
 - A cut that the courier accepts applies only to stops done after that. A raise that they accept also applies to stops already done.
@@ -28,7 +29,7 @@ SPEC.md is a brief, so these were decided here. The owner may want them otherwis
 - Waiting is paid at pickups, from arrival and by the second, and each line is rounded up to a cent. A courier's overlapping waits count once even across trips and restaurants, at the better rate. A trip's rate can't be revised.
 - Dispatch has to state each trip's `lost_stop_percent` in its offer. A canceled order's remaining stops each earn `lost_stop_percent` of what was agreed at that time, rounded up. A stop that's reported anyway is topped up to its full pay. One that was only accepted after the cancellation earns nothing.
 - A courier who gets to a pickup and is turned away has completed that stop, and is paid for the wait. Dispatch has to cancel the order, or report who took it, first, but the visit needn't be dated after that.
-- A courier who hands an order over earns `lost_stop_percent` of its drop-off. One who never carried an order that another delivered earns nothing for it, since they may not have turned up, but gets lines of 0 cents to challenge. To take an order back, or to take it over after being turned away, a courier needs a new trip.
+- A courier who hands an order over earns `lost_stop_percent` of its drop-off. One who never carried an order that another delivered earns nothing for it, since they may not have turned up, but gets lines of 0 cents to challenge. To take an order back, or to take it over after being turned away, a courier needs a new trip. If the old trip's drop-off is still open, they first have to accept a version without it.
 - A tip is held until its order is delivered or canceled, and then shared equally among those known to have carried it, however far each went. Odd cents go to those who carried it first. If nobody did, it goes back to the customer, once the order is canceled and payroll records the refund.
 - The company pays a carrier who is only reported once a tip has been shared or refunded, in a `late_tip` line. It's the share that they'd get if the tip were divided then, and nobody gives anything back. Carriers who were reported before that kind of line existed aren't given one afterward, since they may have won it by a challenge.
 - A tip's `reference` is only unique within its order. So one charge may tip two orders, since a refusal would keep the tip from the right courier.

@@ -55,7 +55,7 @@ Amounts are whole cents, times are RFC 3339, and a week is the date of its Monda
 | `POST /orders/:id/tips` | dispatch | `cents`, and the charge's `reference` |
 | `POST /trips` | dispatch | `courier_id`, `wait_cents_per_minute`, `lost_stop_percent` and `stops`. This is version 1 |
 | `POST /trips/:id/offers` | dispatch | All of the `stops` of a new version |
-| `POST /trips/:id/offers/:version/accept` | courier | |
+| `POST /trips/:id/offers/:version/accept` | courier | Refuses with `already_agreed` to open a stop that the courier has open on another trip |
 | `POST /trips/:id/visits` | dispatch | `order_id`, `arrived_at`, `left_at`, and an `action` of `picked_up`, `turned_away` or `dropped_off`. A handover is the second trip's `picked_up`, with a `from_trip_id` |
 | `GET /trips` | courier, dispatch, payroll | Filter by `courier_id` |
 | `GET /trips/:id` | the same | Each version, and each stop's status, matched version, promise and earnings |
@@ -100,6 +100,7 @@ The proofs can't see what SQL does. So they stop short of finding the promises, 
 
 **Only tested:**
 - That the ledger gives the calculations the right facts, so that a lost stop gets its share and a completed one no more than it should, and that a statement lists all that's unsettled. Generated shifts, with waits, late reports, fast clocks, challenges, refunds and several weeks, are compared item by item with a plain model.
+- That an acceptance never opens a stop which the courier has open on another trip, even if it races another acceptance or a cancellation.
 - Who may see and do what. Each route is tried as another courier, and a courier's replies are compared with and without another's work. Ids count everyone's rows, so a courier can tell roughly how many there are.
 - Requests that race, crash or are retried. test/largest.py also runs the built server on the largest trip, with 100 couriers at once, and with events that race on shared orders.
 - That a page costs the same however long its list is. test/paging.py, which needs psql, counts the rows that Postgres reads. The exception is `GET /statements/:week`, which adds up the whole statement for each page of couriers.

@@ -13,7 +13,7 @@ import ./journey { Journey, Leg }
 import ./promises { Promise }
 import ./settlement { Facts, Settlement }
 import ./tip_shares { Share }
-import ./values { Cents, LineKind, Percent }
+import ./values { Cents, LineKind, Percent, StopKind }
 import ./waiting { Rate, Wait }
 
 // When a visit ended, for comparing with acceptances, cancellations and the order's other steps.
@@ -48,6 +48,7 @@ data Stop is Row {
   id: Int,
   trip_id: Int,
   order_id: Int,
+  kind: StopKind,
   courier_id: Int,
   lost_stop_percent: Percent,
   done_at: Moment?,
@@ -57,7 +58,7 @@ data Stop is Row {
 // A trip that was never accepted has nothing to settle.
 fn stops_of_accepted_trips() -> sql.Rows<Stop> {
   """
-    select stop.id, stop.trip_id, stop.order_id, trip.courier_id, trip.lost_stop_percent,
+    select stop.id, stop.trip_id, stop.order_id, stop.kind, trip.courier_id, trip.lost_stop_percent,
       {ended_at} as done_at, stop.status, stop.version, stop.promised_cents, stop.earned_cents
     from stop
     join {access.trips_for_ledger()} trip on trip.id = stop.trip_id
@@ -66,7 +67,8 @@ fn stops_of_accepted_trips() -> sql.Rows<Stop> {
     """
 }
 
-// Call this after a trip's offer has been revised or accepted.
+// Call this after a trip's offer has been revised or accepted. Fails with 409 if that opens a stop
+// which the courier has open on another trip.
 pub fn settle_trip(edit tx: Tx, trip_id: Int) {
   order_ids =
     tx.all<Int>("select distinct order_id from stop where trip_id = {trip_id} order by order_id")
@@ -76,8 +78,28 @@ pub fn settle_trip(edit tx: Tx, trip_id: Int) {
       select * from {stops_of_accepted_trips()} stop
       where trip_id = {trip_id} and order_id = {order_id} order by id
       """)
-    for stop in stops { settle_stop(edit tx, stop, journey) }
+    for stop in stops {
+      after = settle_stop(edit tx, stop, journey)
+      if settlement.was_opened(stop.settlement, after) { refuse_if_doubled(edit tx, stop, after) }
+    }
   }
+}
+
+// The order's lock makes two acceptances take turns. If this stop was lost as soon as it was
+// opened, another that was lost in the same way was open beside it.
+fn refuse_if_doubled(edit tx: Tx, stop: Stop, after: Settlement) {
+  other_trip_id = tx.one<Int>("""
+    select other.trip_id from stop other
+    join {access.trips_for_ledger()} trip on trip.id = other.trip_id
+    where other.order_id = {stop.order_id} and other.kind = {stop.kind} and other.id <> {stop.id}
+      and trip.courier_id = {stop.courier_id} and other.status in ('promised', {after.status})
+    order by other.trip_id limit 1
+    """)
+    else return
+  fail error.conflict(
+    "You've already agreed to one of these stops, on trip {other_trip_id}.",
+    code: "already_agreed",
+  )
 }
 
 // Call this after anything has happened to an order.
@@ -86,11 +108,12 @@ pub fn settle_order(edit tx: Tx, order_id: Int) {
   stops = tx.all<Stop>(
     "select * from {stops_of_accepted_trips()} stop where order_id = {order_id} order by id"
   )
-  for stop in stops { settle_stop(edit tx, stop, journey) }
+  for stop in stops { _ = settle_stop(edit tx, stop, journey) }
   share_tips(edit tx, order_id, journey)
 }
 
-fn settle_stop(edit tx: Tx, stop: Stop, journey: Journey) {
+// Returns how the stop stands now.
+fn settle_stop(edit tx: Tx, stop: Stop, journey: Journey) -> Settlement {
   promises = tx.all<Promise>("""
     select version, cents, accepted_at, replaced_at from promise join offer using (trip_id, version)
     where stop_id = {stop.id} order by version
@@ -103,18 +126,19 @@ fn settle_stop(edit tx: Tx, stop: Stop, journey: Journey) {
   }
 
   after = settlement.settle(stop.settlement, facts)
-  if after == stop.settlement { return }
+  if after == stop.settlement { return after }
 
   tx.execute("""
     update stop set status = {after.status}, version = {after.version},
       promised_cents = {after.promised_cents}, earned_cents = {after.earned_cents}
     where id = {stop.id}
     """)
-  (kind, cents) = settlement.line_between(stop.settlement, after) else return
+  (kind, cents) = settlement.line_between(stop.settlement, after) else return after
   tx.execute("""
     insert into {access.lines_for_ledger()} (courier_id, trip_id, order_id, kind, cents, stop_id, version)
     values ({stop.courier_id}, {stop.trip_id}, {stop.order_id}, {kind}, {cents}, {stop.id}, {after.version})
     """)
+  after
 }
 
 data Pickup is Row {

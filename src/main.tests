@@ -33,18 +33,21 @@ fn set_up_courier(name: Str) -> Customer {
   company = new_company()
   courier = work_a_shift(company, name)
   tea = company.add_order("{name}'s tea")
-  trips = List.filled_by(2, _ => company.start(courier, [pickup(tea, 200), dropoff(tea, 100)]))
-  _ = company.report(trips[0], tea, "picked_up")
-  _ = company.hand_over(tea, trips[0], trips[1])
+  first = company.start(courier, [pickup(tea, 200), dropoff(tea, 100)])
+  _ = company.report(first, tea, "picked_up")
+  second = company.start(courier, [pickup(tea, 200)])
+  _ = company.hand_over(tea, first, second)
+  company.agree(second, [pickup(tea, 200), dropoff(tea, 100)])
 
   // The request search repeats these with other ids and texts, but can't work out what's due or
   // which stop is next. So leave the courier owed what they were last paid, and some stops open.
   expect company.pay(courier, "2027-03-01", 450, "{name} once more").status() == 201
   rice = company.add_order("{name}'s rice")
   route = [pickup(rice, 450), pickup(tea, 0), dropoff(rice, 0)]
-  spares = List.filled_by(2, _ => company.start(courier, copy route))
-  _ = company.report(spares[0], tea, "turned_away")
-  _ = company.report(spares[0], rice, "picked_up")
+  spare = company.start(courier, copy route)
+  _ = company.report(spare, tea, "turned_away")
+  _ = company.report(spare, rice, "picked_up")
+  _ = company.start(courier, route[..2])
 
   for list in ["/trips", "/lines", "/challenges", "/payments"] {
     _ = courier.client.get("{list}?after={courier.client.get("{list}?limit=1").text_at("next")}")

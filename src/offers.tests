@@ -1,6 +1,8 @@
 import keys
 import tasks
+import server/db
 import server/scenarios { wait }
+import server/test_db
 import ./scene { add_person, dropoff, new_company, pickup, with_server }
 
 with scenarios
@@ -112,5 +114,34 @@ test "whichever way a second acceptance and a cancellation race, the order is pa
       expect statuses is [204 | 409, 204] and first.lines() == "cancellation 150"
       expect second.lines() == if statuses[0] == 204 { "cancellation 0" } else { "" }
     }
+  })
+}
+
+test "trips that an older build doubled can be revised, but can't open a stop again" {
+  with_server(() => {
+    (company, ann) = (new_company(), add_person("ann", "courier"))
+    order = company.add_order("soup")
+    first = company.start(ann, [pickup(order, 300), dropoff(order, 500)])
+    second = company.offer(ann, [pickup(order, 300), dropoff(order, 500)])
+    with db.Pool = db.new_pool(), db.Db = test_db.of_scene() {
+      statements: List<Sql> = [
+        "update offer set accepted_at = now() where trip_id = {second.id}",
+        "update trip set accepted_at = now() where id = {second.id}",
+        """
+          update stop set status = 'promised', version = 1,
+            promised_cents = (select cents from promise where stop_id = stop.id)
+          where trip_id = {second.id}
+          """,
+      ]
+      db.transaction(tx => {
+        for statement in statements { tx.execute(db.unchecked(statement)) }
+      })
+    }
+
+    company.agree(second, [pickup(order, 350), dropoff(order, 500)])
+    company.agree(first, [dropoff(order, 400)])
+    _ = company.revise(first, [pickup(order, 300), dropoff(order, 400)])
+    expect first.accept(3).text_at("error").contains("trip {second.id}.")
+    expect first.statuses() == "removed, promised" and second.statuses() == "promised, promised"
   })
 }

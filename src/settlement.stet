@@ -187,6 +187,17 @@ pub fn line_between(before: Settlement, after: Settlement) -> (LineKind, Int)? {
   (try after.status.line, cents)
 }
 
+// Did an acceptance open the stop? A loss that's dated after the acceptance may get the order's
+// lock first. The stop was then open in between, and so it goes straight to being paid as lost.
+pub fn was_opened(before: Settlement, after: Settlement) -> Bool {
+  match after.status {
+    :promised => before.status is not :promised
+    :canceled | :handed_over | :reassigned =>
+      before.status is :not_accepted | :removed and after.earned_cents > before.earned_cents
+    :not_accepted | :removed | :completed => false
+  }
+}
+
 // The ledger settles a stop again after each event on its trip or order. If nothing has happened to
 // the stop itself, that changes nothing and writes no line.
 pub proof fn settling_again_pays_nothing(before: Settlement, facts: Facts) {

@@ -32,9 +32,11 @@ test "a courier who carries an order twice gets one share" {
   with_server(() => {
     (company, ann, bo) = (new_company(), add_person("ann", "courier"), add_person("bo", "courier"))
     order = company.add_order("soup")
-    trips = [ann, bo, ann].map(one => company.start(one, [pickup(order, 0), dropoff(order, 0)]))
+    var trips = [ann, bo].map(one => company.start(one, [pickup(order, 0), dropoff(order, 0)]))
     _ = company.report(trips[0], order, "picked_up")
-    for i in 0..2 { _ = company.hand_over(order, trips[i], trips[i + 1]) }
+    _ = company.hand_over(order, trips[0], trips[1])
+    trips.push(company.start(ann, [pickup(order, 0), dropoff(order, 0)]))
+    _ = company.hand_over(order, trips[1], trips[2])
     _ = company.report(trips[2], order, "dropped_off")
     _ = company.tip(order, "a", 600)
     expect trips[0].lines().ends_with("tip 300") and trips[1].lines().ends_with("tip 300")
@@ -105,9 +107,10 @@ test "a courier whose handover is reported after the cancellation still gets a s
   with_server(() => {
     (company, ann, bo) = (new_company(), add_person("ann", "courier"), add_person("bo", "courier"))
     order = company.add_order("soup")
-    trips = [ann, bo, ann].map(one => company.start(one, [pickup(order, 0)]))
+    var trips = [ann, bo].map(one => company.start(one, [pickup(order, 0)]))
     _ = company.tip(order, "a", 601)
     _ = company.report(trips[0], order, "picked_up")
+    trips.push(company.start(ann, [pickup(order, 0)]))
     _ = company.cancel(order)
     for i in 0..2 {
       expect company.hand_over(order, trips[i], trips[i + 1]).status() == 201
