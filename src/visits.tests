@@ -72,6 +72,53 @@ test "an added order is paid even if the courier never accepted it" {
   })
 }
 
+test "a typo that was corrected before the courier accepted isn't paid" {
+  with_server(() => {
+    (company, ann) = (new_company(), add_person("ann", "courier"))
+    order = company.add_order("soup")
+    before_the_offer = Clock.now() - 1m
+    trip = company.offer(ann, [pickup(order, 30_000)])
+    wait(1m)
+    _ = company.revise(trip, [pickup(order, 300)])
+    before_the_acceptance = Clock.now() + 1s
+    wait(1m)
+    _ = trip.accept(2)
+    expect company.pick_up_at(trip, order, each(before_the_offer, before_the_acceptance)).status()
+      == 201
+    expect trip.lines() == "base 300"
+  })
+}
+
+test "an added stop keeps its offer if it was made under it, or if no cut was accepted" {
+  with_server(() => {
+    (company, ann) = (new_company(), add_person("ann", "courier"))
+    (soup, pie) = (company.add_order("soup"), company.add_order("pie"))
+    trip = company.start(ann, [pickup(soup, 300)])
+    _ = company.revise(trip, [pickup(soup, 300), pickup(pie, 500)])
+    var done_at = Clock.now() + 1s
+    wait(1m)
+    _ = company.revise(trip, [pickup(soup, 300), pickup(pie, 100)])
+    wait(1m)
+    if each(true, false) { _ = trip.accept(3) } else { done_at = Clock.now() }
+    expect company.pick_up_at(trip, pie, done_at).status() == 201
+    expect trip.lines() == "base 500"
+  })
+}
+
+test "a typo that's paid before its correction is accepted stays paid" {
+  with_server(() => {
+    (company, ann) = (new_company(), add_person("ann", "courier"))
+    (soup, pie) = (company.add_order("soup"), company.add_order("pie"))
+    trip = company.start(ann, [pickup(soup, 300)])
+    for cents in [30_000, 300] { _ = company.revise(trip, [pickup(pie, cents)]) }
+    wait(1s)
+    _ = company.report(trip, pie, "picked_up")
+    wait(1s)
+    expect trip.accept(3).status() == 204
+    expect trip.lines() == "base 30000"
+  })
+}
+
 test "a report that can't be true is refused, and pays nothing" {
   with_server(() => {
     (company, ann) = (new_company(), add_person("ann", "courier"))
