@@ -46,6 +46,11 @@ fn Shift.new_route(edit self, trip: Int) -> List<scene.Stop> {
   route
 }
 
+fn Shift.revise(edit self, trip: Int) {
+  route = @new_route(trip)
+  @versions[trip] = @company.revise(@trips[trip], route).int_at("version")
+}
+
 fn Shift.accept(edit self, trip: Int) {
   expect @trips[trip].accept(@versions[trip]).status()
     == if @model.accept(trip) { 204 } else { 409 }
@@ -164,10 +169,7 @@ fn Shift.take_step(edit self) {
   events = Event.all.flat_map(event => List.filled(weight(event), event))
   (trip, order) = (@rng.below(owners.size), @rng.below(order_count))
   match events[@rng.below(events.size)] {
-    :revise => {
-      route = @new_route(trip)
-      @versions[trip] = @company.revise(@trips[trip], route).int_at("version")
-    }
+    :revise => @revise(trip)
     :accept => @accept(trip)
     :pick_up => @report(trip, order, "picked_up")
     :turn_away => @report(trip, order, "turned_away")
@@ -286,5 +288,29 @@ test "the server's statements agree with a plain model" (seed: u32)
     }
 
     for week in 0..shift.model.week { shift.compare_statements(week) }
+  })
+}
+
+// Few of a shift's visits come after a correction. Here one trip is revised and accepted at random,
+// and then each of its pickups is reported, dated at any step.
+test "stops that are reported after many revisions are paid as in the plain model" (seed: u32)
+    with scenarios, Keys, KeyChecks = scene.test_keys() {
+  set_time_limit(5m)
+  with_server(() => {
+    var shift = begin_shift(seed)
+    for _ in 0..10 {
+      shift.begin_step()
+      if shift.rng.below(3) == 0 { shift.accept(2) } else { shift.revise(2) }
+    }
+
+    for order in 0..order_count {
+      step = shift.rng.below(shift.step_times.size)
+      at = shift.step_times[step]
+      expect shift.company.pick_up_at(shift.trips[2], order + 1, at).status()
+        == if shift.model.visit(2, order, "picked_up", none, step * 2 + 1) { 201 } else { 409 }
+    }
+
+    shift.model.settle()
+    shift.compare_statements(0)
   })
 }

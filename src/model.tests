@@ -1,15 +1,17 @@
 // A plain model of NOTES.md, for ledger.tests. It shares no code with the server, and knows nothing
-// of versions. It counts time in ticks, and remembers what was agreed at each. Couriers, trips and
+// of versions. It counts time in ticks, and remembers what was offered and agreed at each. Couriers, trips and
 // orders go by their positions.
 
 pub data Stop {
-  offered: Int? = none,
-  best_offer: Int? = none,
-  agreed: List<Int?> = [none],  // One for each tick so far.
+  offered: List<Int?> = [none],  // One for each tick so far.
+  agreed: List<Int?> = [none],
+  best_accepted: Int? = none,
+  best_offer: Int? = none,  // Of those that were accepted, or offered since one last was.
   done_at: Int? = none,
   earned: Int = 0,
 }
 
+fn Stop.offered_now(self) -> Int? { @offered[@offered.size - 1] }
 fn Stop.agreed_now(self) -> Int? { @agreed[@agreed.size - 1] }
 
 // Its stops are each order's pickup, and then its drop-off.
@@ -52,7 +54,10 @@ pub data Model {
 pub fn Model.pass_time(edit self) {
   @tick += 1
   for edit trip in @trips {
-    for edit stop in trip.stops { stop.agreed.push(stop.agreed_now()) }
+    for edit stop in trip.stops {
+      stop.offered.push(stop.offered_now())
+      stop.agreed.push(stop.agreed_now())
+    }
   }
 }
 
@@ -63,7 +68,7 @@ fn Model.write(edit self, trip: Int, order: Int, kind: Str, cents: Int) {
 pub fn Model.offer(edit self, trip: Int, amounts: [Int?]) {
   for at, cents in amounts {
     edit stop = @trips[trip].stops[at]
-    stop.offered = cents
+    stop.offered[@tick] = cents
     if cents is some(amount) { stop.best_offer = max(stop.best_offer else 0, amount) }
   }
 }
@@ -72,7 +77,7 @@ pub fn Model.offer(edit self, trip: Int, amounts: [Int?]) {
 pub fn Model.accept(edit self, trip: Int) -> Bool {
   for position, stop in @trips[trip].stops {
     would_open =
-      stop.offered is not none and stop.agreed_now() is none and @outcome(trip, position) is none
+      stop.offered_now() is not none and stop.agreed_now() is none and @outcome(trip, position) is none
     for other in 0..@trips.size {
       is_own = @trips[other].courier == @trips[trip].courier
       if would_open and is_own and @is_open(other, position) { return false }
@@ -80,7 +85,13 @@ pub fn Model.accept(edit self, trip: Int) -> Bool {
   }
 
   if @trips[trip].accepted_week is none { @trips[trip].accepted_week = @week }
-  for edit stop in @trips[trip].stops { stop.agreed[@tick] = stop.offered }
+  for edit stop in @trips[trip].stops {
+    stop.agreed[@tick] = stop.offered_now()
+    cents = stop.offered_now() else continue
+    stop.best_accepted = max(stop.best_accepted else 0, cents)
+    stop.best_offer = stop.best_accepted
+  }
+
   true
 }
 
@@ -186,7 +197,10 @@ pub fn Model.pay(edit self, courier: Int, week: Int) -> Int {
 fn Model.outcome(self, trip: Int, position: Int) -> (Text, Int)? {
   (stop, order) = (@trips[trip].stops[position], @orders[position / 2])
   if stop.done_at is some(done_at) {
-    if stop.agreed[done_at] is none { return ("base", stop.best_offer else 0) }
+    if stop.agreed[done_at] is none {
+      return ("base", max(stop.best_offer else 0, stop.offered[done_at] else 0))
+    }
+
     return ("base", stop.agreed[done_at..].map(cents => cents else 0).max() else 0)
   }
 
