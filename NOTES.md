@@ -2,7 +2,6 @@
 
 ## Open questions
 SPEC.md is a brief, so these were decided here. The owner may want them otherwise.
-- **Should a withdrawn offer ever be paid?** It is today, for any stop that wasn't agreed when it was made. That covers an added stop, a stop that the courier agreed to drop and then made, and a visit dated before they accepted. Each earns the most that was ever offered for it on that trip, even a mistyped $300 that was corrected to $3 before they accepted. The alternative is its last offer, which would let dispatch cut it unasked.
 - **How early can a visit be dated?** At any time, even years before its trip was offered, since a handover may be arranged by phone and entered later. So a mistyped date is paid for good, with its wait. The alternative is a limit, such as a day before the offer.
 - **Does a courier who was turned away earn anything for the drop-off?** Not if another trip delivers the order, though they did turn up. The alternative is `lost_stop_percent`, as for a cancellation.
 
@@ -15,6 +14,7 @@ SPEC.md is a brief, so these were decided here. The owner may want them otherwis
 6. Every promise that isn't settled is in payroll's weekly statement, however old it is.
 7. No other courier can see my trips or my pay, accept my offers or challenge my lines.
 8. Accepting a trip never gives me a second open promise for the same stop, even if I accept two at once.
+9. A stop that I completed never earns less than I accepted for it, unless I accepted a cut before I finished it.
 
 ## Other rules
 - Only the newest version of an offer can be accepted. There's no declining: a version that isn't accepted changes nothing.
@@ -22,6 +22,8 @@ SPEC.md is a brief, so these were decided here. The owner may want them otherwis
 - A trip that takes an order over has to list a pickup for it, even one of 0 cents. An offer of just the drop-off can be accepted, but its visits are refused until a version adds the pickup.
 - A version lists the whole route. One with no stops asks the courier to give the trip up.
 - A cut that the courier accepts applies only to stops done after that. A raise that they accept also applies to stops already done.
+- A stop that wasn't agreed when it was made earns the most that still counts. That covers an added stop, one that the courier agreed to drop and then made, and a visit dated before they accepted. An amount that they never accepted stops counting once they've accepted a later version that lists the stop, unless its version was the trip's newest when the visit ended. A version is the newest from the very moment that it's offered.
+- A visit that's reported before that acceptance keeps what it was paid. Its trip then shows the corrected version and promise, beside the higher `earned_cents`.
 - Dispatch says what happened, and a report is final. One that paid too little is mended by a challenge. Nothing takes back one that paid too much.
 - A stop can be reported once, on a trip that has been accepted, and only if some version lists it. Reports may be late. A visit lasts up to 24 hours, and may end up to a minute ahead of the server's clock. It then counts as done when it was reported, and its wait is paid as reported.
 - A pickup that ended before one of the order's recorded pickups takes its place by time, after any that ended at the same moment, even once the order is delivered or canceled. That courier handed the order over at the next pickup, and tips are divided in that order of carriers.

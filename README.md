@@ -73,10 +73,12 @@ Amounts are whole cents, times are RFC 3339, and a week is the date of its Monda
 
 A trip has up to 100 stops and 100 versions, and an order up to 100 tips. An amount that's promised, tipped or awarded is at most $1,000,000, and waiting pays at most $100 a minute.
 
+A correction doesn't undo every mistyped offer. A stop that wasn't agreed when it was made is paid the typo if its visit is reported before the courier accepts the correction, and keeps it. It's also paid the typo if that version was the newest when the visit ended, or if the courier accepted it.
+
 ## How far it's checked
 **Proved,** of the calculations, for any input:
 - A completed stop earns at least what the courier accepted for it, unless they accepted a change before they finished it. Offering a new version never lowers that.
-- It only earns a raise that they accepted. The exception is a stop that they hadn't agreed to when they made it, which earns the most that was ever offered for it, even in a version that was withdrawn.
+- It only earns a raise that they accepted. The exception is a stop that they hadn't agreed to when they made it, which earns the best offer that still counts. An amount that they never accepted stops counting once they accept a later version that lists the stop, unless its version was the newest when the visit ended. Finding that version is only tested.
 - A stop that's canceled or handed over earns the agreed share of what was promised at the time, rounded up, and no more unless it had earned more already. One that's open, removed or reassigned earns nothing new.
 - A trip loses an order by the first cancellation, handover or other trip's delivery in its history, and in no other way. A courier who carried it is never counted as one who didn't turn up.
 - A pickup or handover fits an order's history just if it comes from whoever had the order then, and either the order is undelivered or it's dated before the last pickup. It goes just before the pickups that are dated later, and no other carrier is lost or moved.

@@ -52,6 +52,7 @@ data Stop is Row {
   courier_id: Int,
   lost_stop_percent: Percent,
   done_at: Moment?,
+  newest_when_done: Int?,
   settlement: Settlement,
 }
 
@@ -59,7 +60,9 @@ data Stop is Row {
 fn stops_of_accepted_trips() -> sql.Rows<Stop> {
   """
     select stop.id, stop.trip_id, stop.order_id, stop.kind, trip.courier_id, trip.lost_stop_percent,
-      {ended_at} as done_at, stop.status, stop.version, stop.promised_cents, stop.earned_cents
+      {ended_at} as done_at, stop.status, stop.version, stop.promised_cents, stop.earned_cents,
+      (select max(offer.version) from offer
+        where offer.trip_id = visit.trip_id and offer.offered_at <= {ended_at}) as newest_when_done
     from stop
     join {access.trips_for_ledger()} trip on trip.id = stop.trip_id
     left join visit on visit.stop_id = stop.id
@@ -121,6 +124,7 @@ fn settle_stop(edit tx: Tx, stop: Stop, journey: Journey) -> Settlement {
   facts = Facts {
     promises,
     done_at: stop.done_at,
+    newest_when_done: stop.newest_when_done,
     loss: journey.loss(stop.trip_id),
     lost_stop_percent: stop.lost_stop_percent,
   }

@@ -6,6 +6,8 @@
 // - A change that the courier never accepted reduces a completed stop's pay. `settlement.settle`
 //   claims that it doesn't. The database refuses to alter a promise or an acceptance, and refuses a
 //   completed stop that has earned less than it's owed.
+// - A typo is paid after the courier accepted its correction. `settlement.settle` claims that extra
+//   work only earns an amount that still counts.
 // - Earnings are taken back, or a stop is paid twice. The database refuses a second visit to a
 //   stop, a negative or altered line, and a stop whose lines don't add up or pass its best offer.
 // - An acceptance gives a courier a second open promise for a stop. `ledger.settle_trip` refuses

@@ -1,6 +1,6 @@
 // A plain model of NOTES.md, for ledger.tests. It shares no code with the server, and knows nothing
-// of versions. It counts time in ticks, and remembers what was offered and agreed at each. Couriers, trips and
-// orders go by their positions.
+// of versions. It counts time in ticks, and remembers what was offered and agreed at each.
+// Couriers, trips and orders go by their positions.
 
 pub data Stop {
   offered: List<Int?> = [none],  // One for each tick so far.
@@ -76,8 +76,9 @@ pub fn Model.offer(edit self, trip: Int, amounts: [Int?]) {
 // Returns false if it would open a stop that the courier has open on another trip.
 pub fn Model.accept(edit self, trip: Int) -> Bool {
   for position, stop in @trips[trip].stops {
-    would_open =
-      stop.offered_now() is not none and stop.agreed_now() is none and @outcome(trip, position) is none
+    would_open = stop.offered_now() is not none
+      and stop.agreed_now() is none
+      and @outcome(trip, position) is none
     for other in 0..@trips.size {
       is_own = @trips[other].courier == @trips[trip].courier
       if would_open and is_own and @is_open(other, position) { return false }

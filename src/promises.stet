@@ -50,17 +50,46 @@ pub spec fn is_owed(promise: Promise, done_at: Moment) -> Bool {
     and not (promise.replaced_at is some(replaced) and replaced < done_at)
 }
 
+// An amount that the courier never accepted is corrected when they accept a later version that
+// lists the stop. The one exception is the version that was newest when the stop was done.
+pub spec fn still_counts(promise: Promise, promises: [Promise], newest_when_done: Int?) -> Bool {
+  promise.accepted_at is not none
+    or newest_when_done == some(promise.version)
+    or every later in promises {
+      later.version <= promise.version or later.accepted_at is none
+    }
+}
+
+fn uncorrected(promises: [Promise], newest_when_done: Int?) -> List<Promise> {
+  claim result.is_empty() == promises.is_empty()
+  claim every promise in result { promises.has(promise) }
+  claim every promise in promises {
+    result.has(promise) == still_counts(promise, promises, newest_when_done)
+  }
+
+  accepted = promises.filter(promise => promise.accepted_at is not none)
+  last_accepted = accepted.max_by(promise => promise.version) else return copy promises
+  promises.filter(promise => {
+    promise.accepted_at is not none
+      or promise.version >= last_accepted.version
+      or newest_when_done == some(promise.version)
+  })
+}
+
 // Returns the promise that pays for a stop that was done at `done_at`. That's the one that was then
 // in force, or a better one that the courier has accepted since. If none was in force, the stop was
-// extra work, and gets the most that was ever offered for it.
-pub fn for_completed(promises: [Promise], done_at: Moment) -> Promise? {
+// extra work, and gets the most that still counts. `newest_when_done` is the trip's newest version
+// at that time, if it had one, whether or not that lists the stop.
+pub fn for_completed(promises: [Promise], done_at: Moment, newest_when_done: Int?) -> Promise? {
   claim (result is none) == promises.is_empty()
   claim if result is some(chosen) {
     promises.has(chosen)
       and if promises.any(promise => promise.is_in_force(done_at)) {
         is_owed(chosen, done_at)
       } else {
-        every promise in promises { promise.cents <= chosen.cents }
+        still_counts(chosen, promises, newest_when_done) and every promise in promises {
+          if still_counts(promise, promises, newest_when_done) { promise.cents <= chosen.cents }
+        }
       }
   }
 
@@ -69,7 +98,10 @@ pub fn for_completed(promises: [Promise], done_at: Moment) -> Promise? {
     if is_owed(promise, done_at) { result is some(chosen) and chosen.cents >= promise.cents }
   }
 
-  if not promises.any(promise => promise.is_in_force(done_at)) { return best(promises) }
+  if not promises.any(promise => promise.is_in_force(done_at)) {
+    return best(uncorrected(promises, newest_when_done))
+  }
+
   best(promises.filter(promise => promise.binds_from(done_at)))
 }
 
@@ -78,10 +110,17 @@ pub proof fn unaccepted_change_never_lowers_pay(
   before: [Promise],
   after: [Promise],
   done_at: Moment,
+  newest_before: Int?,
+  newest_after: Int?,
 ) {
   require every promise in before { after.has(promise) }
   require every promise in after { before.has(promise) or promise.accepted_at is none }
-  claim if for_completed(before, done_at) is some(was) {
-    for_completed(after, done_at) is some(now) and now.cents >= was.cents
+
+  // If it's offered before the stop is done, it follows the version that was the newest of all.
+  require newest_after == newest_before
+    or every promise in before { newest_before is some(newest) and promise.version <= newest }
+
+  claim if for_completed(before, done_at, newest_before) is some(was) {
+    for_completed(after, done_at, newest_after) is some(now) and now.cents >= was.cents
   }
 }

@@ -9,8 +9,8 @@ fn promise(version: Int, cents: Cents, accepted: Int? = none, replaced: Int? = n
   }
 }
 
-fn version_that_pays(promises: [Promise], done: Int) -> Int? {
-  for_completed(promises, minute(done))?.version
+fn version_that_pays(promises: [Promise], done: Int, newest: Int? = none) -> Int? {
+  for_completed(promises, minute(done), newest)?.version
 }
 
 test "a change that wasn't accepted neither lowers nor raises an agreed stop's pay" {
@@ -31,9 +31,18 @@ test "an accepted raise applies even to a stop that's already done" {
 
 test "a stop that was done without being agreed gets its best offer" {
   expect version_that_pays([promise(2, 400), promise(3, 100)], 5) == 2
-  expect version_that_pays([promise(2, 400), promise(3, 100, 10)], 5) == 2
+  expect version_that_pays([promise(2, 400), promise(3, 100, 10)], 5, newest: 2) == 2
   expect version_that_pays([promise(1, 400, 0, 3)], 5) == 1
   expect version_that_pays([], 5) is none
+}
+
+test "accepting a later version only ends the amounts that were never accepted" {
+  corrected = [promise(1, 900), promise(2, 500), promise(3, 100, 10)]
+  expect version_that_pays(corrected, 5) == 3
+  expect version_that_pays(corrected.reversed(), 5, newest: 3) == 3
+  expect version_that_pays(corrected, 5, newest: 2) == 2
+  expect version_that_pays(corrected + [promise(4, 200)], 5) == 4
+  expect version_that_pays([promise(1, 400, 0, 3), promise(3, 100, 10)], 5, newest: 2) == 1
 }
 
 test "of equal amounts, the first that was accepted is the match" {

@@ -2,6 +2,7 @@
 // and clock. The clock starts on Monday 2027-03-01, just after 09:00 UTC.
 import json { Json }
 import keys { FakeKeys }
+import time
 import server/db { Schema }
 import server/scenarios { Reply, TestClient, as_user, wait }
 import server/test_db
@@ -93,6 +94,10 @@ pub fn Trip.accept(self, version: Int) -> Reply {
 }
 
 pub fn Trip.get(self, path: Str = "") -> Reply { @courier.client.get("/trips/{@id}{path}") }
+
+pub fn Trip.offered_at(self, version: Int) -> Moment {
+  time.parse(@get("/offers/{version}").text_at("offered_at")) else panic("a bad time")
+}
 
 // Offers a trip, which the courier accepts.
 pub fn Company.start(self, courier: Person, take stops: List<Stop>) -> Trip {

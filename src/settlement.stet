@@ -23,6 +23,7 @@ pub Status is Row
 pub data Facts {
   promises: List<Promise>,
   done_at: Moment?,
+  newest_when_done: Int?,  // A version of the trip's offer.
   loss: Loss?,
   lost_stop_percent: Percent,
 }
@@ -48,7 +49,7 @@ table status_after(cause: Cause) -> Status {
 // Returns how the stop stands on these facts alone.
 fn assess(facts: Facts) -> Settlement {
   if facts.done_at is some(done_at) {
-    promise = promises.for_completed(facts.promises, done_at)
+    promise = promises.for_completed(facts.promises, done_at, facts.newest_when_done)
       else panic("a stop is only added with a promise")
     return matched(:completed, promise, promise.cents)
   }
@@ -80,6 +81,10 @@ spec fn Facts.was_accepted(self) -> Bool {
   any promise in @promises { promise.accepted_at is not none }
 }
 
+spec fn Facts.still_counts(self, promise: Promise) -> Bool {
+  promises.still_counts(promise, @promises, @newest_when_done)
+}
+
 spec fn is_still_agreed(promise: Promise) -> Bool {
   promise.accepted_at is not none and promise.replaced_at is none
 }
@@ -107,14 +112,20 @@ pub fn settle(before: Settlement, facts: Facts) -> Settlement {
   }
 
   // A completed stop earns more only by a promise that's owed, so a raise that was never accepted
-  // isn't paid. Extra work, which no promise was in force for, earns its best offer.
+  // isn't paid. Extra work, which no promise was in force for, earns its best offer that still
+  // counts, so a typo that was corrected isn't paid.
   claim if facts.done_at is some(done_at) {
     if facts.promises.any(promise => promise.is_in_force(done_at)) {
       result.earned_cents == before.earned_cents or any promise in facts.promises {
         promises.is_owed(promise, done_at) and result.earned_cents == promise.cents
       }
     } else {
-      every promise in facts.promises { result.earned_cents >= promise.cents }
+      (result.earned_cents == before.earned_cents or any promise in facts.promises {
+        facts.still_counts(promise) and result.earned_cents == promise.cents
+      })
+        and every promise in facts.promises {
+          if facts.still_counts(promise) { result.earned_cents >= promise.cents }
+        }
     }
   }
 

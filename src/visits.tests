@@ -105,6 +105,20 @@ test "an added stop keeps its offer if it was made under it, or if no cut was ac
   })
 }
 
+test "a corrected typo is only paid for a visit that ended before the next version was offered" {
+  with_server(() => {
+    (company, ann) = (new_company(), add_person("ann", "courier"))
+    order = company.add_order("soup")
+    trip = company.offer(ann, [pickup(order, 30_000)])
+    wait(1s)
+    _ = company.revise(trip, [])
+    company.agree(trip, [pickup(order, 300)])
+    (early, cents) = each((0us, 300), (1us, 30_000))
+    expect company.pick_up_at(trip, order, trip.offered_at(2) - early).status() == 201
+    expect trip.lines() == "base {cents}"
+  })
+}
+
 test "a typo that's paid before its correction is accepted stays paid" {
   with_server(() => {
     (company, ann) = (new_company(), add_person("ann", "courier"))
