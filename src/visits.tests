@@ -156,6 +156,19 @@ test "a report that can't be true is refused, and pays nothing" {
   })
 }
 
+test "a visit that's dated more than a day before its trip was offered is refused" {
+  with_server(() => {
+    (company, ann) = (new_company(), add_person("ann", "courier"))
+    order = company.add_order("soup")
+    trip = company.start(ann, [pickup(order, 300), dropoff(order, 500)])
+    refusal = company.pick_up_at(trip, order, trip.offered_at(1) - 25h)
+    expect refusal.status() == 400 and refusal.text_at("code") == "bad_times"
+    expect trip.lines() == ""
+    expect company.pick_up_at(trip, order, trip.offered_at(1) - 23h).status() == 201
+    expect trip.lines() == "base 300"
+  })
+}
+
 test "reports that arrive together pay for one pickup of an order" {
   with_server(() => {
     (company, ann, bo) = (new_company(), add_person("ann", "courier"), add_person("bo", "courier"))
