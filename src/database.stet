@@ -632,5 +632,14 @@ pub Migrations is db.Schema {
         """,
     ).block_rollback(),
     db_rules.drop("outcome_has_its_cause"),
+    db_rules.on_insert(
+      "visit_is_dated_near_its_trip",
+      "visit",
+      """
+        exists (
+          select 1 from offer
+          where offer.trip_id = new.trip_id and offer.offered_at <= new.arrived_at + interval '24 hours')
+        """,
+    ),
   ]
 }

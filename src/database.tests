@@ -140,6 +140,15 @@ test "a completed stop is held to its promise, and its visit can't be rewritten"
       "insert into visit values (9, 2, 1, 1, 1, 'dropped_off', now(), now())",
     ])
 
+    expect_refused("visit_is_dated_near_its_trip", [
+      "insert into visit values (9, 2, 1, 1, {ann.id}, 'dropped_off', {Clock.now() - 25h}, now())",
+      "update stop set status = 'completed', earned_cents = 500 where id = 2",
+      """
+        insert into line (courier_id, trip_id, order_id, kind, cents, stop_id)
+        values ({ann.id}, 1, 1, 'base', 500, 2)
+        """,
+    ])
+
     // The drop-off is matched to a cut that Ann never accepted.
     expect_refused("visit_earns_its_promise", [
       "insert into visit values (9, 2, 1, 1, {ann.id}, 'dropped_off', now(), now())",

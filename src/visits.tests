@@ -169,6 +169,36 @@ test "a visit that's dated more than a day before its trip was offered is refuse
   })
 }
 
+test "any visit may arrive up to a day before its trip's first offer, and no sooner" {
+  with_server(() => {
+    (company, ann) = (new_company(), add_person("ann", "courier"))
+    for action in ["picked_up", "turned_away", "dropped_off"] {
+      order = company.add_order(action)
+      route = [pickup(order, 300), dropoff(order, 500)]
+      trip = company.offer(ann, copy route)
+      earliest = trip.offered_at(1) - 24h
+
+      // Neither a revision nor the acceptance moves the limit.
+      scenarios.move_clock(48h)
+      company.agree(trip, route)
+      if action == "turned_away" { _ = company.cancel(order) }
+      if action == "dropped_off" { _ = company.pick_up_at(trip, order, earliest) }
+
+      lines = trip.lines()
+      for too_early in [1us, 1h, 24h * 365, 24h * 365 * 100] {
+        for length in [0s, 1h, 24h] {
+          arrived = earliest - too_early
+          refusal = company.report_at(trip, order, action, arrived, arrived + length)
+          expect refusal.status() == 400 and refusal.text_at("code") == "bad_times"
+        }
+      }
+
+      expect trip.lines() == lines
+      expect company.report_at(trip, order, action, earliest, earliest + 1h).status() == 201
+    }
+  })
+}
+
 test "reports that arrive together pay for one pickup of an order" {
   with_server(() => {
     (company, ann, bo) = (new_company(), add_person("ann", "courier"), add_person("bo", "courier"))
