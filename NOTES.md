@@ -2,7 +2,6 @@
 
 ## Open questions
 SPEC.md is a brief, so these were decided here. The owner may want them otherwise.
-- **How early can a visit be dated?** At any time, even years before its trip was offered, since a handover may be arranged by phone and entered later. So a mistyped date is paid for good, with its wait. The alternative is a limit, such as a day before the offer.
 - **Does a courier who was turned away earn anything for the drop-off?** Not if another trip delivers the order, though they did turn up. The alternative is `lost_stop_percent`, as for a cancellation.
 
 ## Rules that must always hold
@@ -25,7 +24,7 @@ SPEC.md is a brief, so these were decided here. The owner may want them otherwis
 - A stop that wasn't agreed when it was made earns the most that still counts. That covers an added stop, one that the courier agreed to drop and then made, and a visit dated before they accepted. An amount that they never accepted stops counting once they've accepted a later version that lists the stop, unless its version was the trip's newest when the visit ended. A version is the newest from the very moment that it's offered.
 - A visit that's reported before that acceptance keeps what it was paid. Its trip then shows the corrected version and promise, beside the higher `earned_cents`.
 - Dispatch says what happened, and a report is final. One that paid too little is mended by a challenge. Nothing takes back one that paid too much.
-- A stop can be reported once, on a trip that has been accepted, and only if some version lists it. Reports may be late. A visit lasts up to 24 hours, and may end up to a minute ahead of the server's clock. It then counts as done when it was reported, and its wait is paid as reported.
+- A stop can be reported once, on a trip that has been accepted, and only if some version lists it. Reports may be late. A visit may begin up to 24 hours before its trip's first offer, lasts up to 24 hours, and may end up to a minute ahead of the server's clock. It then counts as done when it was reported, and its wait is paid as reported.
 - A pickup that ended before one of the order's recorded pickups takes its place by time, after any that ended at the same moment, even once the order is delivered or canceled. That courier handed the order over at the next pickup, and tips are divided in that order of carriers.
 - A pickup's `from_trip_id` names whoever had the order then, by the pickups that are recorded so far, and is absent if nobody did. So a remade order's pickup names the first courier's trip if theirs has been reported. One that names the wrong trip gets `delivered` if the order is, `out_of_order` if that trip has the order now, and otherwise `wrong_carrier`. A drop-off has to be reported after its trip's pickup.
 - Waiting is paid at pickups, from arrival and by the second, and each line is rounded up to a cent. A courier's overlapping waits count once even across trips and restaurants, at the better rate. A trip's rate can't be revised.

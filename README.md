@@ -95,6 +95,7 @@ The proofs can't see what SQL does. So they stop short of finding the promises, 
 - Promises, a trip's terms, acceptances, visits, cancellations, decisions and payments can't be rewritten. A version is replaced just when the next is accepted.
 - A completed stop's own lines cover each promise that's owed for it, without tips or waiting, and never pass its best offer.
 - An agreed stop stays open, at the agreed amount, until it has a visit or its order is canceled, handed over or delivered.
+- A new visit begins no more than 24 hours before its trip's first offer.
 - A visit to a pickup that took time has one waiting line, which the database works out again from the courier's other visits.
 - A tip is held until its order ends, and after that only if nobody carried it. A shared tip's lines add up to it. Each carrier has one share, within a cent of an equal one among those known then, and nobody else has any.
 - An upheld challenge has one adjustment, which is its award, and there are no others.

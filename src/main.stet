@@ -12,6 +12,7 @@
 //   stop, a negative or altered line, and a stop whose lines don't add up or pass its best offer.
 // - An acceptance gives a courier a second open promise for a stop. `ledger.settle_trip` refuses
 //   it, under the order's lock.
+// - A visit is paid though it's dated over a day before its trip. The database refuses it.
 // - A wait is paid twice. `waiting.extra` claims that it only pays what a wait adds to the others,
 //   and the database works each wait out again.
 // - A cent of a tip goes astray. `tip_shares.divide` claims that none does. The database refuses

@@ -18,6 +18,9 @@ pub fn add_routes(edit router: http.Router<Text>) {
 // A longer visit is a mistyped date.
 const max_visit = 24h
 
+// A handover may be arranged by phone and entered later, but an earlier arrival is a mistyped date.
+const max_time_before_offer = 24h
+
 // How far the reporter's clock may be ahead of ours.
 const max_clock_skew = 1m
 
@@ -49,6 +52,13 @@ fn report_visit(dispatch: Dispatch, edit tx: Tx, id: Int, new: NewVisit) -> Crea
   trip = error.found(tx.find<Trip>(dispatch.trips(), id))
   if not new.has_possible_times(Clock.now()) {
     fail error.bad_request("A visit is in the past, and lasts 0 to 24 hours.", code: "bad_times")
+  }
+
+  offered_at = row.required(
+    tx.one<Moment>("select offered_at from offer where trip_id = {id} and version = 1")
+  )
+  if offered_at - new.arrived_at > max_time_before_offer {
+    fail error.bad_request("That's over 24 hours before the trip was offered.", code: "bad_times")
   }
 
   if new.from_trip_id is not none and new.action is not :picked_up {

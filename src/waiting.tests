@@ -73,7 +73,8 @@ test "a wait is paid for each second that ends during it, even before 1970"
     with scenarios, Keys, KeyChecks = scene.test_keys() {
   with_server(() => {
     (company, ann) = (new_company(), add_person("ann", "courier"))
-    for start in [Moment.epoch() - 10s, Clock.now().round_down(1s) - 1h] {
+    for start in [Clock.now().round_down(1s) - 1h, Moment.epoch() - 10s] {
+      scenarios.move_clock(start + 1h - Clock.now())
       spans = [(100ms, 900ms), (999ms, 6001ms), (6999ms, 7000ms), (500ms, 12500ms)]
       orders = List.filled_by(4, i => company.add_order("order {start} {i}"))
       trip = company.start(ann, orders.map(order => pickup(order, 0)))
