@@ -79,7 +79,7 @@ A correction doesn't undo every mistyped offer. A stop that wasn't agreed when i
 **Proved,** of the calculations, for any input:
 - A completed stop earns at least what the courier accepted for it, unless they accepted a change before they finished it. Offering a new version never lowers that.
 - It only earns a raise that they accepted. The exception is a stop that they hadn't agreed to when they made it, which earns the best offer that still counts. An amount that they never accepted stops counting once they accept a later version that lists the stop, unless its version was the newest when the visit ended. Finding that version is only tested.
-- A stop that's canceled or handed over earns the agreed share of what was promised at the time, rounded up, and no more unless it had earned more already. One that's open, removed or reassigned earns nothing new.
+- A stop that's canceled or handed over earns the agreed share of what was promised at the time, rounded up, and no more unless it had earned more already. So does one that's reassigned, if its courier was turned away. Any other that's open, removed or reassigned earns nothing new.
 - A trip loses an order by the first cancellation, handover or other trip's delivery in its history, and in no other way. A courier who carried it is never counted as one who didn't turn up.
 - A pickup or handover fits an order's history just if it comes from whoever had the order then, and either the order is undelivered or it's dated before the last pickup. It goes just before the pickups that are dated later, and no other carrier is lost or moved.
 - A drop-off fits just if the order is undelivered, that trip has it, and it isn't dated before the last pickup. Being turned away fits just if the order has been canceled or picked up, whatever time the report gives.

@@ -51,6 +51,37 @@ test "a courier who never carried the order gets lines of nothing once another d
   })
 }
 
+test "a courier who was turned away earns a share of the drop-off once another delivers it" {
+  with_server(() => {
+    company = new_company()
+    (order, other) = (company.add_order("soup"), company.add_order("pie"))
+    route = [pickup(order, 300), dropoff(order, 505), pickup(other, 100), dropoff(other, 100)]
+    ann = company.start(add_person("ann", "courier"), route)
+    [bob, cy] = company.start_each(["bob", "cy"], order) else panic("two")
+    _ = company.report(bob, order, "picked_up")
+
+    if each(true, false) {
+      expect company.report(ann, order, "turned_away").status() == 201
+      expect ann.lines() == "base 300"
+      _ = company.report(bob, order, "dropped_off")
+      expect ann.lines() == "base 300, handover 253"
+    } else {
+      // What counts is what was agreed at the delivery.
+      _ = company.report(bob, order, "dropped_off")
+      company.agree(ann, [dropoff(order, 900)] + route[2..])
+      expect company.report(ann, order, "turned_away").status() == 201
+      expect ann.lines() == "handover 0, handover 0, base 300, handover 253"
+    }
+
+    expect cy.lines() == "handover 0, handover 0"
+
+    // She didn't turn up for her other order.
+    company.deliver(company.start_each(["di"], other)[0], other)
+    expect ann.statuses() == "completed, reassigned, reassigned, reassigned"
+    expect ann.lines().ends_with("handover 253, handover 0, handover 0")
+  })
+}
+
 test "a handover and then a cancellation pay for the lost drop-off once" {
   with_server(() => {
     (company, ann, bo) = (new_company(), add_person("ann", "courier"), add_person("bo", "courier"))

@@ -53,6 +53,7 @@ data Stop is Row {
   lost_stop_percent: Percent,
   done_at: Moment?,
   newest_when_done: Int?,
+  was_turned_away: Bool,
   settlement: Settlement,
 }
 
@@ -62,7 +63,11 @@ fn stops_of_accepted_trips() -> sql.Rows<Stop> {
     select stop.id, stop.trip_id, stop.order_id, stop.kind, trip.courier_id, trip.lost_stop_percent,
       {ended_at} as done_at, stop.status, stop.version, stop.promised_cents, stop.earned_cents,
       (select max(offer.version) from offer
-        where offer.trip_id = visit.trip_id and offer.offered_at <= {ended_at}) as newest_when_done
+        where offer.trip_id = visit.trip_id and offer.offered_at <= {ended_at}) as newest_when_done,
+      exists (
+        select 1 from stop pickup join visit attempt on attempt.stop_id = pickup.id
+        where pickup.trip_id = stop.trip_id and pickup.order_id = stop.order_id
+          and attempt.action = 'turned_away') as was_turned_away
     from stop
     join {access.trips_for_ledger()} trip on trip.id = stop.trip_id
     left join visit on visit.stop_id = stop.id
@@ -126,6 +131,7 @@ fn settle_stop(edit tx: Tx, stop: Stop, journey: Journey) -> Settlement {
     done_at: stop.done_at,
     newest_when_done: stop.newest_when_done,
     loss: journey.loss(stop.trip_id),
+    was_turned_away: stop.was_turned_away,
     lost_stop_percent: stop.lost_stop_percent,
   }
 

@@ -209,7 +209,12 @@ fn Model.outcome(self, trip: Int, position: Int) -> (Text, Int)? {
   for tick, agreed in stop.agreed {
     share = ((agreed else 0) * @trips[trip].percent + 99) / 100
     if order.canceled_at == some(tick) { return ("cancellation", share) }
-    if own is none and order.delivered_at == some(tick) { return ("handover", 0) }
+    if own is none and order.delivered_at == some(tick) {
+      // A trip that was at the pickup, and didn't carry the order, was turned away.
+      did_turn_up = @trips[trip].stops[position / 2 * 2].done_at is not none
+      return ("handover", if did_turn_up { share } else { 0 })
+    }
+
     if own is some(at) and order.pickups.get(at + 1) is some((_, taken_at)) and taken_at == tick {
       return ("handover", share)
     }

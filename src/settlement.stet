@@ -25,6 +25,7 @@ pub data Facts {
   done_at: Moment?,
   newest_when_done: Int?,  // A version of the trip's offer.
   loss: Loss?,
+  was_turned_away: Bool,  // From this order's pickup, on this trip.
   lost_stop_percent: Percent,
 }
 
@@ -58,8 +59,10 @@ fn assess(facts: Facts) -> Settlement {
   if facts.loss is some(loss) {
     status = status_after(loss.cause)
 
-    // A courier who never carried the order may just not have turned up.
-    percent = if loss.cause is :reassigned { 0 } else { facts.lost_stop_percent }
+    // A courier who never carried the order may just not have turned up, unless they were turned
+    // away.
+    is_absent = loss.cause is :reassigned and not facts.was_turned_away
+    percent = if is_absent { 0 } else { facts.lost_stop_percent }
     if promises.in_force(facts.promises, loss.at) is some(promise) {
       return matched(status, promise, (promise.cents * percent).ceil_div(100))
     }
@@ -101,11 +104,12 @@ pub fn settle(before: Settlement, facts: Facts) -> Settlement {
     }
   }
 
-  // A stop that's canceled or handed over earns the agreed share of its promise at the time.
+  // A stop that's canceled or handed over earns the agreed share of its promise at the time. So
+  // does one that's reassigned, if the courier was turned away.
   claim every promise in facts.promises {
     if facts.done_at is none
         and facts.loss is some(loss)
-        and loss.cause is not :reassigned
+        and (loss.cause is not :reassigned or facts.was_turned_away)
         and promise.is_in_force(loss.at) {
       result.earned_cents * 100 >= promise.cents * facts.lost_stop_percent
     }
@@ -129,13 +133,15 @@ pub fn settle(before: Settlement, facts: Facts) -> Settlement {
     }
   }
 
-  // A stop that wasn't done earns more only if it was canceled or handed over, and then no more
-  // than the agreed share, rounded up. So one that's open, removed or reassigned earns nothing.
+  // A stop that wasn't done earns more only in those ways, and then no more than the agreed share,
+  // rounded up. So one that's open or removed earns nothing, nor does a courier who didn't turn up.
   claim if facts.done_at is none and result.earned_cents != before.earned_cents {
-    facts.loss is some(loss) and loss.cause is not :reassigned and any promise in facts.promises {
-      promise.is_in_force(loss.at)
-        and result.earned_cents * 100 < promise.cents * facts.lost_stop_percent + 100
-    }
+    facts.loss is some(loss)
+      and (loss.cause is not :reassigned or facts.was_turned_away)
+      and any promise in facts.promises {
+        promise.is_in_force(loss.at)
+          and result.earned_cents * 100 < promise.cents * facts.lost_stop_percent + 100
+      }
   }
 
   // Nothing is earned twice: whatever the events, the total never passes a promise.
