@@ -47,6 +47,14 @@ fn set_up_courier(name: Str) -> Customer {
   spare = company.start(courier, copy route)
   _ = company.report(spare, tea, "turned_away")
   _ = company.report(spare, rice, "picked_up")
+
+  // Only one trip can have a stop open, so these are just offered theirs.
+  for _ in 0..2 {
+    trip = company.offer(courier, copy route)
+    company.agree(trip, [])
+    _ = company.revise(trip, copy route)
+  }
+
   _ = company.start(courier, route[..2])
 
   for list in ["/trips", "/lines", "/challenges", "/payments"] {
