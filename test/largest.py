@@ -108,6 +108,51 @@ def largest_trip(dispatch, payroll):
     pay(payroll, courier, 200 * MAX_CENTS + 24 * 60 * 10_000)
 
 
+def largest_correction(dispatch, payroll):
+    """100 stops are mistyped in 99 versions, and only reported once the last has been accepted."""
+    courier, token = add_account("courier")
+    orders = [call(dispatch, "/orders", {"reference": f"typo {n}"})["id"] for n in range(50)]
+    at = now() - datetime.timedelta(minutes=1)
+    trip = offer(dispatch, courier, route_of(orders, "x", MAX_CENTS), 20)
+    for version in range(2, 101):
+        stops = route_of(orders, "x", 300 if version == 100 else MAX_CENTS)
+        call(dispatch, f"/trips/{trip}/offers", {"stops": stops})
+    call(token, f"/trips/{trip}/offers/100/accept", {})
+    for order in orders:
+        for action in ("picked_up", "dropped_off"):
+            visit(dispatch, trip, order, action, at, at)
+    pay(payroll, courier, 100 * 300)
+
+
+def late_carriers(dispatch, payroll):
+    """100 couriers carry an order with 100 tips, and are reported last to first.
+
+    Each first accepts three trips for it at once, and has to get just one.
+    """
+    order = call(dispatch, "/orders", {"reference": "relay"})["id"]
+    for n in range(100):
+        call(dispatch, f"/orders/{order}/tips", {"reference": str(n), "cents": 1001})
+
+    carriers = []
+    with concurrent.futures.ThreadPoolExecutor(3) as pool:
+        for _ in range(100):
+            courier, token = add_account("courier")
+            trips = [offer(dispatch, courier, route_of([order], "x", 400), 20) for _ in range(3)]
+            list(pool.map(lambda trip: call(token, f"/trips/{trip}/offers/1/accept", {}, may_conflict=True), trips))
+            [accepted] = [trip["id"] for trip in call(token, "/trips")["items"] if "accepted_at" in trip]
+            carriers.append((courier, accepted))
+
+    time.sleep(0.2)  # So that every pickup is dated after the acceptances.
+    delivered = now()
+    for n, (courier, trip) in enumerate(carriers):
+        at = delivered - datetime.timedelta(milliseconds=n)
+        visit(dispatch, trip, order, "picked_up", at, at)
+        if n == 0:
+            visit(dispatch, trip, order, "dropped_off", at, at)
+        # Each is the first of the carriers who are known by then, so their share is rounded up.
+        pay(payroll, courier, (200 if n else 400) + 400 + 100 * -(-1001 // (n + 1)))
+
+
 def busy_evening(dispatch, payroll):
     """100 couriers each make 3 trips, all at once."""
 
@@ -143,8 +188,11 @@ def scramble(dispatch, payroll):
             events.append((dispatch, f"/trips/{trip}/offers", {"stops": route_of(orders[::-1], "x", rng.randrange(800))}))
             events.append((token, f"/trips/{trip}/offers/2/accept", {}))
             for order in orders:
+                # In every other round, the pickups' times differ, so some are reported late.
+                ended = left - datetime.timedelta(seconds=n % 2 * rng.randrange(3))
                 for giver in [None, *trips]:
                     report = {"order_id": order, "action": "picked_up", "from_trip_id": giver, **times}
+                    report["left_at"] = ended.isoformat()
                     events.append((dispatch, f"/trips/{trip}/visits", report))
                 events.append((dispatch, f"/trips/{trip}/visits", {"order_id": order, "action": "dropped_off", **times}))
         for order in orders:
@@ -181,7 +229,7 @@ with open("server.log", "w") as log:
 try:
     wait_until_ready(server)
     staff = add_account("dispatch")[1], add_account("payroll")[1]
-    for scene in (busy_evening, scramble, largest_trip):
+    for scene in (busy_evening, scramble, largest_trip, largest_correction, late_carriers):
         began = time.monotonic()
         slowest.clear()
         scene(*staff)
