@@ -2,7 +2,7 @@
 
 ## Open questions
 SPEC.md is a brief, so these were decided here. The owner may want them otherwise.
-- **Should a courier be paid for losing a drop-off to their own other trip?** They are today, since a loss goes by the trip. One who is turned away on one trip and delivers the order on another earns the share as well as the drop-off, as does one who hands an order to themselves. They can't accept both drop-offs at once any more, but the second may be an added stop that they never accepted. The alternative is to pay no share when the same courier delivers.
+- **Should a courier be paid for losing a drop-off to their own other trip?** They are today, since a loss goes by the trip. One who is turned away on one trip and delivers the order on another earns the share as well as the drop-off, as does one who hands an order to themselves. They can't accept both drop-offs at once any more, but the second may be an added stop that they never accepted, or be dated before they gave up the first. The alternative is to pay no share when the same courier delivers.
 
 ## Rules that must always hold
 1. A change that I never accepted can't reduce my pay for a stop that I completed.
