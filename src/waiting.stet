@@ -84,3 +84,67 @@ pub fn extra(paid: [Wait], wait: Wait) -> Extra {
 
   Extra { seconds, cents: sixtieths.ceil_div(60) }
 }
+
+// What a report of `wait` is paid, after the `earlier` ones.
+spec fn price(earlier: [Wait], wait: Wait) -> Int {
+  added = worth(earlier + [wait], wait.start, wait.end) - worth(earlier, wait.start, wait.end)
+  added.ceil_div(60)
+}
+
+spec fn price_of_all(waits: [Wait]) -> Int {
+  last = waits.last() else return 0
+  price_of_all(waits[..waits.size - 1]) + price(waits[..waits.size - 1], last)
+}
+
+// Returns what the waits are paid if they're reported in this order. It keeps a rate for each
+// second from the first to the last, so they have to be near each other.
+pub fn total(waits: [Wait]) -> Int {
+  require waits.all(wait => wait.start <= wait.end)
+  claim result == price_of_all(waits)
+
+  start = waits.map(wait => wait.start).min() else return 0
+  end = waits.map(wait => wait.end).max() else return 0
+  var paid_rates = List.filled(end - start, 0), cents = 0
+  for at, wait in waits {
+    invariant cents == price_of_all(waits[..at]) and paid_rates.size == end - start
+    invariant every i in 0..end - start { paid_rates[i] == worth_of_second(waits[..at], start + i) }
+
+    spec earlier = waits[..at]
+    prove waits[..at + 1] == earlier + [wait]
+    var sixtieths = 0
+    for second in wait.start..wait.end {
+      invariant paid_rates.size == end - start
+      invariant sixtieths
+        == worth(earlier + [wait], wait.start, second) - worth(earlier, wait.start, second)
+      invariant every i in 0..end - start {
+        paid_rates[i]
+          == if wait.start <= start + i < second {
+            max(wait.rate, worth_of_second(earlier, start + i))
+          } else {
+            worth_of_second(earlier, start + i)
+          }
+      }
+
+      paid = paid_rates[second - start]
+      sixtieths += max(wait.rate - paid, 0)
+      paid_rates[second - start] = max(wait.rate, paid)
+    }
+
+    cents += sixtieths.ceil_div(60)
+  }
+
+  cents
+}
+
+// Returns how much more the waits are paid with `wait` among them than without it. That can be less
+// than 0, since it may save later ones from being rounded up.
+pub fn added_between(earlier: [Wait], wait: Wait, later: [Wait]) -> Int {
+  claim result == price_of_all(earlier + [wait] + later) - price_of_all(earlier + later)
+
+  total(earlier + [wait] + later) - total(earlier + later)
+}
+
+// A report's line keeps the courier's waiting pay at the total that a correction starts from.
+pub proof fn a_report_is_paid_its_price(earlier: [Wait], wait: Wait) {
+  claim price_of_all(earlier + [wait]) == price_of_all(earlier) + extra(earlier, wait).cents
+}

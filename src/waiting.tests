@@ -31,6 +31,23 @@ test "in any order, waits add up to the best rate for each minute" (
   expect List.filled_by(waits.size, i => extra(waits[..i], waits[i]).cents).sum() == best.sum()
 }
 
+fn seconds(start: Int, end: Int) -> Wait { Wait { start, end, rate: 20 } }
+
+expect total([]) == 0 and total([minutes(5, 5, 20)]) == 0
+expect total([minutes(120, 720, 20), minutes(660, 665, 30)]) == 12_050
+
+// Each wait is rounded up, so their order matters.
+expect total([seconds(0, 3), seconds(0, 1), seconds(1, 2)]) == 1
+expect total([seconds(0, 1), seconds(1, 2), seconds(0, 3)]) == 3
+expect added_between([], seconds(0, 3), [seconds(0, 1), seconds(1, 2)]) == -1
+
+type Second = Int where -20 <= it <= 20
+
+test "the total of any waits is what their reports were paid" (spans: [(Second, Second, Rate)]) {
+  waits = spans.map(((a, b, rate)) => Wait { start: min(a, b), end: max(a, b), rate })
+  expect total(waits) == List.filled_by(waits.size, i => extra(waits[..i], waits[i]).cents).sum()
+}
+
 test "waiting at one restaurant for two orders counts once"
     with scenarios, Keys, KeyChecks = scene.test_keys() {
   with_server(() => {
