@@ -104,6 +104,51 @@ fn Journey.refusal_to_move(self, holder: Int?, at: Moment) -> Refusal? {
   none
 }
 
+spec fn Journey.is_in_time_order(self) -> Bool {
+  every later in 0..@legs.size {
+    (every earlier in 0..later { @legs[earlier].began_at <= @legs[later].began_at })
+      and if @delivered_at is some(delivered_at) { @legs[later].began_at <= delivered_at }
+  }
+}
+
+// Would the trip's step still fit its place if it were corrected to end at that time? A tie fits.
+pub fn Journey.keeps_its_place(self, trip_id: Int, action: Action, left_at: Moment) -> Bool {
+  require action is :turned_away or @legs.any(leg => leg.trip_id == trip_id)
+
+  // A history that's in order stays so, and there's no other reason to refuse.
+  claim every own in 0..@legs.size {
+    if action is :picked_up
+        and @is_in_time_order()
+        and @legs[own].trip_id == trip_id
+        and every earlier in 0..own { @legs[earlier].trip_id != trip_id } {
+      result
+        == ((every earlier in 0..own { @legs[earlier].began_at <= left_at })
+          and (every later in own + 1..@legs.size { left_at <= @legs[later].began_at })
+          and if @delivered_at is some(delivered_at) { left_at <= delivered_at })
+    }
+  }
+
+  claim if action is :dropped_off and @is_in_time_order() {
+    result == every leg in @legs { leg.began_at <= left_at }
+  }
+
+  claim if action is :turned_away { result }
+
+  match action {
+    :turned_away => true
+    :dropped_off => is_between(@legs.last()?.began_at, left_at, none)
+    :picked_up => {
+      own = @legs.find_where(leg => leg.trip_id == trip_id) else panic("it carried the order")
+      next = @legs.get(own + 1)?.began_at else @delivered_at
+      is_between(@legs[..own].last()?.began_at, left_at, next)
+    }
+  }
+}
+
+fn is_between(previous: Moment?, at: Moment, next: Moment?) -> Bool {
+  (previous else at) <= at <= (next else at)
+}
+
 // Why a trip can no longer make the stops that it has left for an order, and since when.
 pub data Loss { cause: Cause, at: Moment }
 

@@ -196,3 +196,21 @@ test "a handover stays after the leg that it named, even if it counts as over so
   journey.add_leg(Leg { trip_id: 2, courier_id: 2, began_at: now - 1ms }, ahead)
   expect journey.legs.map(leg => leg.trip_id) == [1, 2]
 }
+
+fn minute(n: Int) -> Moment { Moment.epoch() + 1m * n }
+
+test "a step can be corrected to any time from the one before it to the one after" {
+  legs = [1, 2, 3].map(n => Leg { trip_id: n, courier_id: n, began_at: minute(n * 10) })
+  journey = Journey { legs, delivered_at: minute(40) }
+  for n in 0..=50 {
+    expect journey.keeps_its_place(1, :picked_up, minute(n)) == (n <= 20)
+    expect journey.keeps_its_place(2, :picked_up, minute(n)) == (10 <= n <= 30)
+    expect journey.keeps_its_place(3, :picked_up, minute(n)) == (20 <= n <= 40)
+    expect journey.keeps_its_place(3, :dropped_off, minute(n)) == (30 <= n)
+    expect journey.keeps_its_place(4, :turned_away, minute(n))
+
+    // A cancellation isn't a step.
+    canceled = Journey { legs, canceled_at: minute(40) }
+    expect canceled.keeps_its_place(3, :picked_up, minute(n)) == (20 <= n)
+  }
+}
