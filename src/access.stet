@@ -64,13 +64,12 @@ pub Courier is verbs.Caller<Text> {
   }
 }
 
-pub check Dispatch {}
+pub check Dispatch { pub readonly id: Int }
 
 pub Dispatch is verbs.Caller<Text> {
   checks = ["not courier", "not payroll", "not admin"]
   fn admit(take by: SignedIn<Text>, _given: (), edit _tx: NoDatabase) -> Dispatch {
-    _ = admit_roles(by, [:dispatch])
-    Dispatch {}
+    Dispatch { id: admit_roles(by, [:dispatch]) }
   }
 }
 

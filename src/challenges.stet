@@ -8,7 +8,7 @@ import server/http { Created }
 import server/verbs { Verbs }
 import ./access { Courier, PayViewer, Payroll }
 import ./ledger
-import ./values { Added, Cents, Paging, PositiveCents }
+import ./values { Added, Cents, Explanation, Paging, PositiveCents }
 
 pub fn add_routes(edit router: http.Router<Text>) {
   router.change("POST /lines/:id/challenges", challenge)
@@ -16,8 +16,6 @@ pub fn add_routes(edit router: http.Router<Text>) {
   router.query("GET /challenges/:id", show_challenge)
   router.change("POST /challenges/:id/decision", decide)
 }
-
-type Explanation = Text where 1 <= it.char_count() <= 4000
 
 // `claimed_cents` is what the courier asks for on top of the line.
 data NewChallenge is Json { claimed_cents: PositiveCents, reason: Explanation }

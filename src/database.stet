@@ -641,5 +641,115 @@ pub Migrations is db.Schema {
           where offer.trip_id = new.trip_id and offer.offered_at <= new.arrived_at + interval '24 hours')
         """,
     ),
+    // A visit has its latest times. `end_corrected_at` is when its `left_at` last changed, and
+    // `position` is set by `ledger.pin_legs`. An older build would read neither.
+    db.step(
+      "create_correction",
+      """
+        alter table visit add end_corrected_at timestamptz, add position bigint;
+
+        create table correction (
+          id bigserial primary key,
+          stop_id bigint not null references visit (stop_id),
+          trip_id bigint not null,
+          order_id bigint not null,
+          old_arrived_at timestamptz not null,
+          old_left_at timestamptz not null,
+          arrived_at timestamptz not null,
+          left_at timestamptz not null,
+          reason text not null,
+          corrected_by bigint not null references account,
+          created_at timestamptz not null default now(),
+          constraint correction_is_of_its_stop
+            foreign key (stop_id, trip_id, order_id) references stop (id, trip_id, order_id));
+        create index correction_by_stop on correction (stop_id);
+        create index correction_by_trip on correction (trip_id, id);
+        create index correction_by_order on correction (order_id, created_at)
+        """,
+    ).block_rollback(),
+    db_rules.on_update("correction_is_final", "correction", "false"),
+    db_rules.on_delete("correction_is_kept", "correction", "false"),
+    db_rules.on_update(
+      "visit_changes_by_correction",
+      "visit",
+      """
+        (new.id, new.stop_id, new.trip_id, new.order_id, new.courier_id, new.action, new.reported_at)
+            is not distinct from
+            (old.id, old.stop_id, old.trip_id, old.order_id, old.courier_id, old.action, old.reported_at)
+          and new.end_corrected_at is not distinct from
+            case when new.left_at = old.left_at then old.end_corrected_at else now() end
+          and exists (
+            select 1 from correction
+            where correction.order_id = new.order_id and correction.created_at = now()
+              and ((new.arrived_at, new.left_at) = (old.arrived_at, old.left_at)
+                or (correction.stop_id, correction.old_arrived_at, correction.old_left_at,
+                    correction.arrived_at, correction.left_at)
+                  = (new.stop_id, old.arrived_at, old.left_at, new.arrived_at, new.left_at)))
+        """,
+    ),
+    db_rules.drop("visit_is_final"),
+    // The next two ask of a correction what visit_is_dated_near_its_trip and
+    // visit_earns_its_promise ask of a report.
+    db_rules.on_insert(
+      "correction_is_dated_near_its_trip",
+      "correction",
+      """
+        exists (
+          select 1 from offer
+          where offer.trip_id = new.trip_id and offer.offered_at <= new.arrived_at + interval '24 hours')
+        """,
+    ),
+    db_rules.on_insert(
+      "correction_earns_its_promise",
+      "correction",
+      """
+        exists (
+          select 1 from stop
+          where stop.trip_id = new.trip_id and stop.id = new.stop_id
+            and not exists (
+              select 1 from promise
+              join offer on offer.trip_id = promise.trip_id and offer.version = promise.version
+              where promise.trip_id = new.trip_id and promise.stop_id = new.stop_id
+                and promise.cents > stop.earned_cents and offer.accepted_at is not null
+                and (offer.replaced_at is null or offer.replaced_at >= new.left_at)))
+        """,
+    ),
+    db_rules.on_insert(
+      "correction_reaches_its_visit",
+      "correction",
+      """
+        exists (
+          select 1 from visit
+          where visit.stop_id = new.stop_id
+            and (visit.arrived_at, visit.left_at) = (new.arrived_at, new.left_at))
+        """,
+    ),
+    // This is outcome_follows_its_cause, with the pickups where `ledger.lock_order` now puts them.
+    db_rules.on_update(
+      "outcome_fits_its_history",
+      "stop",
+      """
+        case new.status
+          when 'completed' then exists (
+            select 1 from visit where visit.order_id = new.order_id and visit.stop_id = new.id)
+          when 'canceled' then exists (
+            select 1 from orders where orders.id = new.order_id and orders.canceled_at is not null)
+          when 'handed_over' then exists (
+            select 1 from visit own join visit later on later.order_id = own.order_id
+            where own.order_id = new.order_id and own.trip_id = new.trip_id
+              and own.action = 'picked_up' and later.action = 'picked_up'
+              and coalesce(later.position > own.position,
+                (later.id > own.id
+                  and later.left_at >= least(own.left_at, coalesce(own.end_corrected_at, own.reported_at)))
+                or (later.id < own.id
+                  and least(later.left_at, coalesce(later.end_corrected_at, later.reported_at)) > own.left_at)))
+          when 'reassigned' then exists (
+            select 1 from visit
+            where visit.order_id = new.order_id and visit.action = 'dropped_off')
+          else true
+        end
+        """,
+    ),
+    db_rules.drop("outcome_follows_its_cause"),
   ]
 }

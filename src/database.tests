@@ -120,7 +120,7 @@ test "a completed stop is held to its promise, and its visit can't be rewritten"
     _ = company.revise(trip, [pickup(order, 350), dropoff(order, 0)])
     _ = company.cancel(company.add_order("pie"))
 
-    expect_refused("visit_is_final", ["update visit set left_at = now()"])
+    expect_refused("visit_changes_by_correction", ["update visit set left_at = now()"])
     expect_refused("visit_is_kept", ["delete from visit"])
     expect_refused("cancellation_is_final", ["update orders set canceled_at = null where id = 2"])
     expect_refused("stop_is_final", ["update stop set order_id = 2 where id = 2"])
@@ -192,10 +192,10 @@ test "an open stop can't leave the statement until it has an outcome" {
     for (status, rule) in [
       ("removed", "agreed_stop_stays_open"),
       ("not_accepted", "agreed_stop_stays_open"),
-      ("canceled", "outcome_follows_its_cause"),
-      ("handed_over", "outcome_follows_its_cause"),
-      ("reassigned", "outcome_follows_its_cause"),
-      ("completed", "outcome_follows_its_cause"),
+      ("canceled", "outcome_fits_its_history"),
+      ("handed_over", "outcome_fits_its_history"),
+      ("reassigned", "outcome_fits_its_history"),
+      ("completed", "outcome_fits_its_history"),
     ] {
       expect_refused(rule, ["update stop set status = {status}, promised_cents = 0 where id = 2"])
     }
@@ -208,9 +208,66 @@ test "the courier who has an order hasn't handed it to one who is reported late"
     order = company.add_order("soup")
     trips = company.start_each(["ann", "bo"], order)
     _ = company.report(trips[0], order, "picked_up")
-    expect company.pick_up_at(trips[1], order, Clock.now() - 1m).status() == 201
-    expect_refused("outcome_follows_its_cause", [
+    earlier = Clock.now() - 1m
+    expect company.pick_up_at(trips[1], order, earlier).status() == 201
+    if each(false, true) {
+      expect company.correct(trips[0], 0, earlier, earlier).status() == 201
+    }
+
+    expect_refused("outcome_fits_its_history", [
       "update stop set status = 'handed_over' where id = 2",
+    ])
+  })
+}
+
+// Records that the first visit's times are changing to this moment.
+fn correction_to(at: Moment) -> Sql {
+  """
+    insert into correction (stop_id, trip_id, order_id, old_arrived_at, old_left_at, arrived_at,
+      left_at, reason, corrected_by)
+    select stop_id, trip_id, order_id, arrived_at, left_at, {at}, {at}, 'Typo.', 2 from visit
+    where id = 1
+    """
+}
+
+fn move_visit_to(at: Moment) -> Sql {
+  "update visit set arrived_at = {at}, left_at = {at}, end_corrected_at = now() where id = 1"
+}
+
+test "a visit only changes as a correction says, and that's held to a report's rules" {
+  with_server(() => {
+    (company, ann) = (new_company(), add_person("ann", "courier"))
+    order = company.add_order("soup")
+    trip = company.start(ann, [pickup(order, 300)])
+    before_the_cut = Clock.now()
+    company.agree(trip, [pickup(order, 100)])
+    at = Clock.now() - 1ms
+    _ = company.report(trip, order, "picked_up")
+
+    expect_refused("correction_reaches_its_visit", [correction_to(at)])
+    expect_refused("visit_changes_by_correction", [move_visit_to(at)])
+    expect_refused("visit_changes_by_correction", ["update visit set position = 1"])
+    expect_refused("correction_earns_its_promise", [
+      correction_to(before_the_cut),
+      move_visit_to(before_the_cut),
+    ])
+    changes: List<Sql> = [
+      "update visit set action = 'turned_away'",
+      "update visit set reported_at = null",
+      "update visit set end_corrected_at = null",
+    ]
+    for change in changes {
+      expect_refused("visit_changes_by_correction", [correction_to(at), move_visit_to(at), change])
+    }
+
+    expect_refused("none", [correction_to(at), move_visit_to(at)])
+    expect_refused("correction_is_final", ["update correction set reason = ''"])
+    expect_refused("correction_is_kept", ["delete from correction"])
+
+    _ = company.correct(trip, 0, before_the_cut, before_the_cut)
+    expect_refused("correction_is_dated_near_its_trip", [
+      correction_to(at - 25h),
+      move_visit_to(at - 25h),
     ])
   })
 }

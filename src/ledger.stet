@@ -17,12 +17,13 @@ import ./values { Cents, LineKind, Percent, StopKind }
 import ./waiting { Rate, Wait }
 
 // When a visit ended, for comparing with acceptances, cancellations and the order's other steps.
-// The reporter's clock may be ahead of ours, but a visit is over by the time that it's reported.
-// Waits keep the reported times, so that two reports of the same wait still overlap.
-const ended_at: Sql = "least(visit.left_at, visit.reported_at)"
+// The reporter's clock may be ahead of ours, but a visit is over by the time that its end is
+// reported or corrected. Waits keep the reported times, so that two reports of the same wait still
+// overlap.
+const ended_at: Sql = "least(visit.left_at, coalesce(visit.end_corrected_at, visit.reported_at))"
 
 data Order is Row { canceled_at: Moment? }
-data ReportedLeg is Row { leg: Leg, left_at: Moment }
+data ReportedLeg is Row { leg: Leg, left_at: Moment, position: Int? }
 
 // Locks the order, and returns its journey so far. Fails with 404 if there's no such order.
 pub fn lock_order(edit tx: Tx, order_id: Int) -> Journey {
@@ -37,11 +38,28 @@ pub fn lock_order(edit tx: Tx, order_id: Int) -> Journey {
   }
 
   reports = tx.all<ReportedLeg>("""
-    select trip_id, courier_id, {ended_at} as began_at, left_at from visit
-    where order_id = {order_id} and action = 'picked_up' order by id
+    select trip_id, courier_id, {ended_at} as began_at, left_at, position from visit
+    where order_id = {order_id} and action = 'picked_up' order by position nulls last, id
     """)
-  for report in reports { journey.add_leg(report.leg, report.left_at) }
+  for report in reports {
+    if report.position is none {
+      journey.add_leg(report.leg, report.left_at)
+    } else {
+      journey.legs.push(report.leg)
+    }
+  }
+
   journey
+}
+
+// Call this when a pickup's end is corrected, with the journey from before. It saves the order of
+// the legs so far, since placing them again by their new times could break a tie the other way.
+pub fn pin_legs(edit tx: Tx, order_id: Int, journey: Journey) {
+  trip_ids = journey.legs.map(leg => leg.trip_id)
+  tx.execute("""
+    update visit set position = array_position({trip_ids}::bigint[], trip_id)
+    where order_id = {order_id} and action = 'picked_up'
+    """)
 }
 
 data Stop is Row {

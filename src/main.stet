@@ -13,6 +13,9 @@
 // - An acceptance gives a courier a second open promise for a stop. `ledger.settle_trip` refuses
 //   it, under the order's lock.
 // - A visit is paid though it's dated over a day before its trip. The database refuses it.
+// - A correction reorders an order's carriers. `Journey.keeps_its_place` claims that it only allows
+//   times that fit, and `ledger.pin_legs` settles ties.
+// - A visit's times change with no record. The database only lets a correction change them.
 // - A wait is paid twice. `waiting.extra` claims that it only pays what a wait adds to the others,
 //   and the database works each wait out again.
 // - A cent of a tip goes astray. `tip_shares.divide` claims that none does. The database refuses
@@ -37,6 +40,7 @@ import server/http
 import ./access
 import ./accounts
 import ./challenges
+import ./corrections
 import ./database
 import ./ledger
 import ./lines
@@ -76,6 +80,7 @@ fn add_routes(edit router: http.Router<Text>) {
   orders.add_routes(edit router)
   lines.add_routes(edit router)
   visits.add_routes(edit router)
+  corrections.add_routes(edit router)
   trips.add_routes(edit router)
   tips.add_routes(edit router)
   challenges.add_routes(edit router)

@@ -47,6 +47,8 @@ fn set_up_courier(name: Str) -> Customer {
   spare = company.start(courier, copy route)
   _ = company.report(spare, tea, "turned_away")
   _ = company.report(spare, rice, "picked_up")
+  now = Clock.now()
+  _ = company.correct(spare, 0, now, now)
 
   // Only one trip can have a stop open, so these are just offered theirs.
   for _ in 0..2 {
@@ -75,6 +77,7 @@ fn set_up_courier(name: Str) -> Customer {
       "POST /trips",
       "POST /trips/:id/offers",
       "POST /trips/:id/visits",
+      "POST /trips/:id/corrections",
       "POST /challenges/:id/decision",
       "POST /payments",
     ],

@@ -158,6 +158,26 @@ pub fn Company.hand_over(self, order_id: Int, giver: Trip, taker: Trip) -> Reply
   @pick_up_at(taker, order_id, Clock.now(), giver.id)
 }
 
+pub fn Company.correct_stop(
+  self,
+  trip_id: Int,
+  stop_id: Int,
+  arrived_at: Moment,
+  left_at: Moment,
+) -> Reply {
+  body = json.object()
+    .put("stop_id", stop_id)
+    .put("arrived_at", arrived_at)
+    .put("left_at", left_at)
+    .put("reason", "It was mistyped.")
+  @dispatch.post("/trips/{trip_id}/corrections", body.finish())
+}
+
+// `stop` is a position among the trip's stops.
+pub fn Company.correct(self, trip: Trip, stop: Int, arrived_at: Moment, left_at: Moment) -> Reply {
+  @correct_stop(trip.id, trip.get().int_at("stops.{stop}.id"), arrived_at, left_at)
+}
+
 // Gives each of these new couriers an accepted trip, with a pickup of 300 and a drop-off of 500.
 pub fn Company.start_each(self, names: [Str], order_id: Int) -> List<Trip> {
   names.map(name => {

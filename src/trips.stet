@@ -42,16 +42,35 @@ data Stop is Json, Row {
   left_at: Moment?,
 }
 
-data Comparison is Json { trip: Flat<Trip>, versions: List<Version>, stops: List<Stop> }
+data Correction is Json, Row {
+  id: Int,
+  stop_id: Int,
+  old_arrived_at: Moment,
+  old_left_at: Moment,
+  arrived_at: Moment,
+  left_at: Moment,
+  reason: Text,
+  corrected_by: Int,
+  created_at: Moment,
+}
+
+data CorrectedStop is Json { stop: Flat<Stop>, corrections: List<Correction> }
+data Comparison is Json { trip: Flat<Trip>, versions: List<Version>, stops: List<CorrectedStop> }
 
 // This has every stop that any version has listed.
 fn show_trip(viewer: Viewer, edit tx: Tx, id: Int) -> Comparison {
+  trip = error.found(tx.find<Trip>(viewer.trips(), id))
+  stops = tx.all<Stop>("""
+    select stop.*, arrived_at, left_at from stop left join visit on visit.stop_id = stop.id
+    where stop.trip_id = {id} order by stop.id
+    """)
+  corrections = tx.all<Correction>("select * from correction where trip_id = {id} order by id")
   Comparison {
-    trip: Flat(error.found(tx.find<Trip>(viewer.trips(), id))),
+    trip: Flat(trip),
     versions: tx.all<Version>("select * from offer where trip_id = {id} order by version"),
-    stops: tx.all<Stop>("""
-      select stop.*, arrived_at, left_at from stop left join visit on visit.stop_id = stop.id
-      where stop.trip_id = {id} order by stop.id
-      """),
+    stops: stops.map(stop => CorrectedStop {
+      stop: Flat(stop),
+      corrections: corrections.filter(correction => correction.stop_id == stop.id),
+    }),
   }
 }

@@ -14,6 +14,7 @@ pub type PositiveCents = Cents where it > 0
 pub type Percent = Int where 0 <= it <= 100
 
 pub type Label = Text where 1 <= it.char_count() <= 200
+pub type Explanation = Text where 1 <= it.char_count() <= 4000
 
 pub type StopKind = pickup | dropoff
 pub StopKind is Json

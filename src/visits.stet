@@ -32,8 +32,19 @@ data NewVisit is Json {
   left_at: Moment,
 }
 
-fn NewVisit.has_possible_times(self, now: Moment) -> Bool {
-  @arrived_at <= @left_at <= now + max_clock_skew and @left_at - @arrived_at <= max_visit
+// Fails with 400 unless a visit on that trip could have had these times.
+pub fn check_times(edit tx: Tx, trip_id: Int, arrived_at: Moment, left_at: Moment) {
+  if not (arrived_at <= left_at <= Clock.now() + max_clock_skew)
+      or left_at - arrived_at > max_visit {
+    fail error.bad_request("A visit is in the past, and lasts 0 to 24 hours.", code: "bad_times")
+  }
+
+  offered_at = row.required(
+    tx.one<Moment>("select offered_at from offer where trip_id = {trip_id} and version = 1")
+  )
+  if offered_at - arrived_at > max_time_before_offer {
+    fail error.bad_request("That's over 24 hours before the trip was offered.", code: "bad_times")
+  }
 }
 
 fn refused(refusal: Refusal) -> error.Error {
@@ -50,17 +61,7 @@ data Trip is Row { id: Int, courier_id: Int, accepted_at: Moment? }
 
 fn report_visit(dispatch: Dispatch, edit tx: Tx, id: Int, new: NewVisit) -> Created<Added> {
   trip = error.found(tx.find<Trip>(dispatch.trips(), id))
-  if not new.has_possible_times(Clock.now()) {
-    fail error.bad_request("A visit is in the past, and lasts 0 to 24 hours.", code: "bad_times")
-  }
-
-  offered_at = row.required(
-    tx.one<Moment>("select offered_at from offer where trip_id = {id} and version = 1")
-  )
-  if offered_at - new.arrived_at > max_time_before_offer {
-    fail error.bad_request("That's over 24 hours before the trip was offered.", code: "bad_times")
-  }
-
+  check_times(edit tx, id, new.arrived_at, new.left_at)
   if new.from_trip_id is not none and new.action is not :picked_up {
     fail error.bad_request("Only picked_up takes a from_trip_id.", code: "bad_handover")
   }
