@@ -7,5 +7,5 @@ limits src/main.stet
 
   // One file says which rows a statement can reach. Plain SQL can reach any.
   only src/access may use server/tables
-  only src/ledger may use src/access.trips_for_ledger, src/access.lines_for_ledger
+  only src/ledger may use src/access.trips_for_ledger, src/access.lines_for_ledger, src/access.overpayments_for_ledger
   nobody may use db.unchecked

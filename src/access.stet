@@ -194,6 +194,19 @@ pub fn PayViewer.payments(self) -> sql.Rows<Payments> {
   Payments.rows().where("courier_id = {id}").read_only()
 }
 
+pub type Overpayments {}
+
+Overpayments is tables.Shared {
+  name = "overpayment"
+  fixed = ["courier_id", "cents"]
+}
+
+pub fn PayViewer.overpayments(self) -> sql.Rows<Overpayments> {
+  id = @only_courier else return Overpayments.rows().read_only()
+  Overpayments.rows().where("courier_id = {id}").read_only()
+}
+
 // Everyone's, with no caller. package.stet lets only the ledger call these.
 pub fn trips_for_ledger() -> sql.Rows<Trips> { Trips.rows().read_only() }
 pub fn lines_for_ledger() -> sql.Writable<Lines, sql.Everyone> { Lines.rows() }
+pub fn overpayments_for_ledger() -> sql.Writable<Overpayments, sql.Everyone> { Overpayments.rows() }

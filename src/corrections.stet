@@ -68,5 +68,9 @@ fn correct(dispatch: Dispatch, edit tx: Tx, id: Int, new: NewCorrection) -> Crea
     """)
   if has_new_end and visit.action is :picked_up { ledger.pin_legs(edit tx, order_id, journey) }
   ledger.settle_order(edit tx, order_id)
+  if visit.action.stop_kind is :pickup {
+    ledger.reprice_waiting(edit tx, visit.id, correction.id, visit.arrived_at, visit.left_at)
+  }
+
   Created(correction)
 }

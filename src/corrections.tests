@@ -104,6 +104,7 @@ test "correcting only the arrival of a report from a fast clock doesn't move its
     wait(1h)
 
     expect company.correct(bob, 0, ahead - 1m, ahead).status() == 201
+    expect bob.lines() == "base 300, base 500, waiting 20"
     expect ann.lines() == "base 300, handover 250"
   })
 }

@@ -751,5 +751,97 @@ pub Migrations is db.Schema {
         """,
     ),
     db_rules.drop("outcome_follows_its_cause"),
+    // An overpayment's `reported_at` is when its visit was first reported, which gives its week.
+    db.step(
+      "create_overpayment",
+      """
+        alter table correction add unique (id, stop_id), add unique (id, trip_id, order_id);
+
+        create table overpayment (
+          id bigserial primary key,
+          correction_id bigint not null unique,
+          courier_id bigint not null references account,
+          trip_id bigint not null,
+          order_id bigint not null,
+          cents bigint not null check (cents > 0),
+          reported_at timestamptz not null,
+          status text not null default 'open',
+          recovered_cents bigint not null default 0,
+          constraint overpayment_is_of_its_correction
+            foreign key (correction_id, trip_id, order_id) references correction (id, trip_id, order_id),
+          constraint overpayment_is_for_its_courier
+            foreign key (trip_id, courier_id) references trip (id, courier_id));
+        create index overpayment_by_courier on overpayment (courier_id, id);
+        create index overpayment_by_status on overpayment (status, id);
+
+        alter table line
+          add correction_id bigint,
+          add constraint line_is_of_its_correction
+            foreign key (correction_id, stop_id) references correction (id, stop_id),
+          add constraint correction_pays_waiting check (correction_id is null or kind = 'waiting');
+        create unique index one_line_for_each_correction on line (correction_id)
+          where correction_id is not null;
+        drop index one_wait_for_each_stop;
+        create unique index one_wait_for_each_stop on line (stop_id)
+          where kind = 'waiting' and correction_id is null
+        """,
+    ),
+    db_rules.on_update(
+      "line_keeps_its_correction",
+      "line",
+      "new.correction_id is not distinct from old.correction_id",
+    ),
+    db_rules.on_delete("overpayment_is_kept", "overpayment", "false"),
+    // A correction writes one line or one overpayment, as it's made, or else neither.
+    db_rules.on_insert(
+      "rise_comes_with_its_correction",
+      "line",
+      """
+        new.correction_id is null or exists (
+          select 1 from correction
+          where correction.id = new.correction_id and correction.created_at = now())
+        """,
+    ),
+    db_rules.on_insert(
+      "fall_comes_with_its_correction",
+      "overpayment",
+      """
+        new.status = 'open' and not exists (select 1 from line where line.correction_id = new.correction_id)
+          and exists (
+            select 1 from correction
+            where correction.id = new.correction_id and correction.created_at = now())
+        """,
+    ),
+    // This is wait_counts_once, for the line that a report writes.
+    db_rules.on_insert(
+      "reported_wait_counts_once",
+      "line",
+      """
+        new.kind <> 'waiting' or new.correction_id is not null or exists (
+          with wait as (
+            select other.id = own.id as is_own, trip.wait_cents_per_minute as rate,
+              floor(extract(epoch from greatest(other.arrived_at, own.arrived_at))) as began,
+              floor(extract(epoch from least(other.left_at, own.left_at))) as ended
+            from visit own
+            join visit other on other.courier_id = own.courier_id
+            join trip on trip.courier_id = other.courier_id and trip.id = other.trip_id
+            where own.courier_id = new.courier_id and own.stop_id = new.stop_id
+              and own.reported_at = now()
+              and own.action <> 'dropped_off' and other.action <> 'dropped_off'
+              and other.left_at > own.arrived_at and other.arrived_at < own.left_at),
+          cut as (select wait.began as second from wait union select wait.ended from wait),
+          piece as (
+            select lead(cut.second) over (order by cut.second) - cut.second as seconds,
+              max(wait.rate) as rate, max(wait.rate) filter (where not wait.is_own) as paid_rate
+            from cut join wait on wait.began <= cut.second and (wait.is_own or cut.second < wait.ended)
+            group by cut.second)
+          select 1 from piece
+          having count(*) > 0
+            and new.waited_seconds = coalesce(sum(piece.seconds) filter (where piece.paid_rate is null), 0)
+            and new.cents = ceil(
+              coalesce(sum(piece.seconds * (piece.rate - coalesce(piece.paid_rate, 0))), 0) / 60))
+        """,
+    ),
+    db_rules.drop("wait_counts_once"),
   ]
 }

@@ -289,7 +289,7 @@ test "a wait has one line, for just what it adds to the courier's other waits" {
     _ = company.report_at(trip, soup, "picked_up", now - 10m, now)
 
     expect_refused("one_wait_for_each_stop", [waiting_line(ann, 1, 600, 200)])
-    expect_refused("wait_counts_once", [waiting_line(ann, 2, 0, 0)])
+    expect_refused("reported_wait_counts_once", [waiting_line(ann, 2, 0, 0)])
 
     // The second order's wait began five minutes before the first's.
     visit: Sql = """
@@ -299,10 +299,49 @@ test "a wait has one line, for just what it adds to the courier's other waits" {
     expect_refused("wait_has_its_line", [copy visit, copy complete])
     for (seconds, cents) in [(840, 280), (300, 101), (300, 99), (301, 100), (0, 0)] {
       line = waiting_line(ann, 2, seconds, cents)
-      expect_refused("wait_counts_once", [copy visit, copy complete, line])
+      expect_refused("reported_wait_counts_once", [copy visit, copy complete, line])
     }
 
     expect_refused("none", [visit, complete, waiting_line(ann, 2, 300, 100)])
+  })
+}
+
+fn rise_of(correction_id: Int, kind: Str) -> Sql {
+  """
+    insert into line (courier_id, trip_id, order_id, kind, cents, stop_id, correction_id)
+    select courier_id, trip_id, order_id, {kind}, 5, stop_id, {correction_id} from visit where id = 1
+    """
+}
+
+fn fall_of(correction_id: Int) -> Sql {
+  """
+    insert into overpayment (correction_id, courier_id, trip_id, order_id, cents, reported_at)
+    select {correction_id}, courier_id, trip_id, order_id, 5, reported_at from visit
+    where id = 1
+    """
+}
+
+test "a correction has one waiting line or one overpayment, written as it's made" {
+  with_server(() => {
+    (company, ann) = (new_company(), add_person("ann", "courier"))
+    now = Clock.now()
+    trip = company.wait_for(ann, "soup", now, now)
+    for arrived in [now - 10m, now - 5m] { _ = company.correct(trip, 0, arrived, now) }
+
+    expect_refused("reported_wait_counts_once", [waiting_line(ann, 1, 300, 100)])
+    expect_refused("one_line_for_each_correction", [rise_of(1, "waiting")])
+    expect_refused("correction_pays_waiting", [rise_of(2, "base")])
+    expect_refused("rise_comes_with_its_correction", [rise_of(2, "waiting")])
+    expect_refused("fall_comes_with_its_correction", [fall_of(1)])
+    expect_refused("overpayment_correction_id_key", [fall_of(2)])
+    expect_refused("overpayment_is_kept", ["delete from overpayment"])
+    expect_refused("line_keeps_its_correction", ["update line set correction_id = 2 where id = 2"])
+    expect_refused("fall_comes_with_its_correction", [
+      correction_to(now - 1m),
+      move_visit_to(now - 1m),
+      rise_of(3, "waiting"),
+      fall_of(3),
+    ])
   })
 }
 

@@ -22,6 +22,7 @@ data Line is Json, Row {
   waited_seconds: Int?,
   tip_id: Int?,
   challenge_id: Int?,
+  correction_id: Int?,
   payment_id: Int?,
 }
 

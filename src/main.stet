@@ -18,6 +18,8 @@
 // - A visit's times change with no record. The database only lets a correction change them.
 // - A wait is paid twice. `waiting.extra` claims that it only pays what a wait adds to the others,
 //   and the database works each wait out again.
+// - Corrections leave waiting pay above or below what the latest times are worth. `waiting.total`
+//   claims to price waits as their reports are, and `ledger.reprice_waiting` writes the difference.
 // - A cent of a tip goes astray. `tip_shares.divide` claims that none does. The database refuses
 //   shares that don't add up, miss a carrier or go to someone else, and a tip that's held too long.
 // - A tip offsets promised pay. `settlement.settle` isn't told of tips, and the database doesn't
@@ -46,6 +48,7 @@ import ./ledger
 import ./lines
 import ./offers
 import ./orders
+import ./overpayments
 import ./payments
 import ./statements
 import ./tips
@@ -63,6 +66,10 @@ claim before ledger.share_tips(_, order_id, journey) inside db.change {
 }
 
 claim before ledger.overlapping_pickups(_, visit) inside db.change {
+  access.lock_courier(_, visit.courier_id) returned _
+}
+
+claim before ledger.cents_added_by(_, visit) inside db.change {
   access.lock_courier(_, visit.courier_id) returned _
 }
 
@@ -84,6 +91,7 @@ fn add_routes(edit router: http.Router<Text>) {
   trips.add_routes(edit router)
   tips.add_routes(edit router)
   challenges.add_routes(edit router)
+  overpayments.add_routes(edit router)
   payments.add_routes(edit router)
   statements.add_routes(edit router)
   router.health("/healthz", () => true)

@@ -48,7 +48,7 @@ fn set_up_courier(name: Str) -> Customer {
   _ = company.report(spare, tea, "turned_away")
   _ = company.report(spare, rice, "picked_up")
   now = Clock.now()
-  _ = company.correct(spare, 0, now, now)
+  for minutes in [3, 2, 1] { _ = company.correct(spare, 0, now - 1m * minutes, now) }
 
   // Only one trip can have a stop open, so these are just offered theirs.
   for _ in 0..2 {
@@ -59,7 +59,7 @@ fn set_up_courier(name: Str) -> Customer {
 
   _ = company.start(courier, route[..2])
 
-  for list in ["/trips", "/lines", "/challenges", "/payments"] {
+  for list in ["/trips", "/lines", "/challenges", "/payments", "/overpayments"] {
     _ = courier.client.get("{list}?after={courier.client.get("{list}?limit=1").text_at("next")}")
   }
 
@@ -122,6 +122,8 @@ test "a courier can't tell what another has been offered, has earned or has chal
       _ = company.tip(pie, "a", 70)
       _ = company.report(trip, pie, "picked_up")
       _ = company.pay(ann, "2027-03-01", 300)
+      now = Clock.now()
+      for minutes in [9, 1] { _ = company.correct(trip, 0, now - 1m * minutes, now) }
       _ = company.revise(trip, [dropoff(pie, 600)])
       ann.challenge(2, 40)
     })
@@ -135,6 +137,7 @@ test "a courier can't tell what another has been offered, has earned or has chal
       "/lines?payment_id=1",
       "/payments?courier_id={ann.id}",
       "/challenges?status=open&limit=1",
+      "/overpayments?courier_id={ann.id}",
     ])
   })
 }

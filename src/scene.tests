@@ -190,6 +190,42 @@ pub fn Company.deliver(self, trip: Trip, order_id: Int) {
   expect @report(trip, order_id, "dropped_off").status() == 201
 }
 
+// Starts a trip for a new order, with a pickup of 300 and a drop-off of 500, and reports its
+// pickup.
+pub fn Company.wait_for(
+  self,
+  courier: Person,
+  reference: Str,
+  arrived_at: Moment,
+  left_at: Moment,
+  rate: Int = 20,
+) -> Trip {
+  order = @add_order(reference)
+  id = @try_offer(courier.id, [pickup(order, 300), dropoff(order, 500)], rate).int_at("id")
+  trip = Trip { id, courier }
+  expect trip.accept(1).status() == 204
+  expect @report_at(trip, order, "picked_up", arrived_at, left_at).status() == 201
+  trip
+}
+
+data Amount is Json { kind: Text = "", status: Text = "", cents: Int, recovered_cents: Int = 0 }
+data Amounts is Json { items: List<Amount> }
+
+fn Person.list(self, path: Str) -> List<Amount> {
+  json.decode<Amounts>(@client.get("{path}?limit=100").body).items
+}
+
+// Describes each by its status and how much has been recovered, as in "approved 200 of 1000".
+pub fn Person.overpayments(self) -> Text {
+  @list("/overpayments").map(one => "{one.status} {one.recovered_cents} of {one.cents}").join(", ")
+}
+
+// The courier's waiting lines, less all of their overpayments.
+pub fn Person.net_waiting_cents(self) -> Int {
+  @list("/lines").filter(line => line.kind == "waiting").sum(line => line.cents)
+    - @list("/overpayments").sum(overpayment => overpayment.cents)
+}
+
 // Describes each of a list's `items` by its kind and cents, as in "base 300, tip 50".
 pub fn amounts(reply: Reply) -> Text {
   List

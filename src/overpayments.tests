@@ -1,0 +1,115 @@
+import keys
+import tasks
+import server/scenarios { wait }
+import ./scene { add_person, dropoff, new_company, pickup, with_server }
+
+with scenarios
+with Keys, KeyChecks = scene.test_keys()
+
+test "a wait that's corrected upward gets a second line, and no overpayment" {
+  with_server(() => {
+    (company, ann) = (new_company(), add_person("ann", "courier"))
+    now = Clock.now()
+    trip = company.wait_for(ann, "soup", now - 6m, now)
+    id = company.correct(trip, 0, now - 16m, now).int_at("id")
+    expect trip.lines() == "base 300, waiting 120, waiting 200"
+    lines = ann.client.get("/lines")
+    expect lines.int_at("items.2.correction_id") == id and lines.int_at("items.2.stop_id") == 1
+    expect ann.overpayments() == ""
+  })
+}
+
+test "an overpayment is what the courier's waits lose in all, and later ones use the new times" {
+  with_server(() => {
+    (company, ann, bob) =
+      (new_company(), add_person("ann", "courier"), add_person("bob", "courier"))
+    noon = Clock.now()
+    first = company.wait_for(ann, "soup", noon - 10h, noon)
+    second = company.wait_for(ann, "pie", noon - 1h, noon - 55m, rate: 30)
+    expect second.lines() == "base 300, waiting 50"
+
+    expect company.correct(first, 0, noon - 6m, noon).status() == 201
+    expect first.lines() == "base 300, waiting 12000" and second.lines() == "base 300, waiting 50"
+    expect ann.overpayments() == "open 0 of 11780"
+    expect company.wait_for(ann, "tea", noon - 2h, noon - 110m).lines() == "base 300, waiting 200"
+
+    shown = company.payroll.get("/overpayments?courier_id={ann.id}&status=open")
+    expect shown.int_at("items.0.courier_id") == ann.id
+    expect shown.int_at("items.0.trip_id") == first.id and shown.int_at("items.0.order_id") == 1
+    expect shown.text_at("items.0.reason") == "It was mistyped."
+    for filter in ["courier_id={bob.id}", "status=approved"] {
+      expect company.payroll.get("/overpayments?{filter}").int_at("items.size") == 0
+    }
+
+    expect bob.client.get("/overpayments?courier_id={ann.id}").int_at("items.size") == 0
+    expect company.dispatch.get("/overpayments").status() == 403
+  })
+}
+
+test "only a correction that changes the courier's total waiting pay writes anything" {
+  with_server(() => {
+    (company, ann) = (new_company(), add_person("ann", "courier"))
+    now = Clock.now()
+    first = company.wait_for(ann, "soup", now - 10m, now)
+    second = company.wait_for(ann, "pie", now - 10m, now)
+    _ = company.report(first, 1, "dropped_off")
+
+    // The other wait still covers that time, and nobody waits at a drop-off.
+    expect company.correct(first, 0, now, now).status() == 201
+    expect company.correct(second, 0, now - 20h, now - 20h + 10m).status() == 201
+    expect company.correct(first, 1, now - 1h, Clock.now()).status() == 201
+    expect first.lines() == "base 300, waiting 200, base 500"
+    expect second.lines() == "base 300, waiting 0" and ann.overpayments() == ""
+  })
+}
+
+test "a visit that took no time keeps its turn among the waits, and each is rounded up" {
+  with_server(() => {
+    (company, ann) = (new_company(), add_person("ann", "courier"))
+    start = Clock.now().round_down(1s) - 1m
+    first = company.wait_for(ann, "soup", start, start)
+    for n in 0..3 {
+      _ = company.wait_for(ann, "pie {n}", start + 1s * n, start + 1s * (n + 1))
+    }
+
+    // Three seconds are worth one cent, and were paid one each.
+    expect company.correct(first, 0, start, start + 3s).status() == 201
+    expect ann.overpayments() == "open 0 of 2"
+  })
+}
+
+test "a courier who was turned away has their wait corrected too, to any time" {
+  with_server(() => {
+    company = new_company()
+    order = company.add_order("soup")
+    [ann, bob] = company.start_each(["ann", "bob"], order) else panic("two")
+    _ = company.report(bob, order, "picked_up")
+    now = Clock.now()
+    _ = company.report_at(ann, order, "turned_away", now - 10m, now)
+    expect company.correct(ann, 0, now - 61m, now - 1h).status() == 201
+    expect ann.courier.overpayments() == "open 0 of 180"
+  })
+}
+
+test "corrections and reports that arrive together price each second once" {
+  with_server(() => {
+    (company, ann) = (new_company(), add_person("ann", "courier"))
+    for round in 1..=6 {
+      left = Clock.now() - 2h * round
+      trips = List.filled_by(2, i => company.wait_for(ann, "{round} {i}", left - 1h, left))
+      stop_ids = trips.map(trip => trip.get().int_at("stops.0.id"))
+      order = company.add_order("{round}")
+      last = company.start(ann, [pickup(order, 300), dropoff(order, 500)])
+      statuses = tasks.map_index(5, i => {
+        if i == 4 {
+          return company.report_at(last, order, "picked_up", left - 10m, left).status()
+        }
+
+        company.correct_stop(trips[i % 2].id, stop_ids[i % 2], left - 6m, left).status()
+      })
+
+      expect statuses.sorted() == [201, 201, 201, 409, 409]
+      expect ann.net_waiting_cents() == 200 * round
+    }
+  })
+}
