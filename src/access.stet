@@ -201,6 +201,10 @@ Overpayments is tables.Shared {
   fixed = ["courier_id", "cents"]
 }
 
+pub fn Payroll.overpayments(self) -> sql.Writable<Overpayments, sql.Everyone> {
+  Overpayments.rows()
+}
+
 pub fn PayViewer.overpayments(self) -> sql.Rows<Overpayments> {
   id = @only_courier else return Overpayments.rows().read_only()
   Overpayments.rows().where("courier_id = {id}").read_only()

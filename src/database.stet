@@ -843,5 +843,36 @@ pub Migrations is db.Schema {
         """,
     ),
     db_rules.drop("wait_counts_once"),
+    db.step(
+      "add_overpayment_decisions",
+      """
+        alter table overpayment
+          add approval_note text,
+          add approved_by bigint references account,
+          add approved_at timestamptz,
+          add waiver_note text,
+          add waived_by bigint references account,
+          add waived_at timestamptz,
+          add constraint status_follows_decisions check (
+            status = case
+              when waived_by is not null then 'waived'
+              when approved_by is null then 'open'
+              when recovered_cents < cents then 'approved'
+              else 'recovered'
+            end)
+        """,
+    ),
+    db_rules.on_update(
+      "overpayment_is_decided_once",
+      "overpayment",
+      """
+        (new.id, new.correction_id, new.courier_id, new.cents, new.reported_at)
+            = (old.id, old.correction_id, old.courier_id, old.cents, old.reported_at)
+          and (old.status = 'open'
+            or (old.status = 'approved'
+              and (new.approval_note, new.approved_by, new.approved_at)
+                = (old.approval_note, old.approved_by, old.approved_at)))
+        """,
+    ),
   ]
 }

@@ -345,6 +345,24 @@ test "a correction has one waiting line or one overpayment, written as it's made
   })
 }
 
+test "an overpayment keeps its amount, its week and its decisions" {
+  with_server(() => {
+    (company, ann) = (new_company(), add_person("ann", "courier"))
+    now = Clock.now()
+    _ = company.correct(company.wait_for(ann, "soup", now - 10m, now), 0, now, now)
+    expect_refused("status_follows_decisions", ["update overpayment set status = 'approved'"])
+    expect_refused("overpayment_is_decided_once", ["update overpayment set cents = 999"])
+    expect_refused("overpayment_is_decided_once", ["update overpayment set reported_at = now()"])
+
+    _ = company.decide_overpayment(1, "approved")
+    expect_refused("overpayment_is_decided_once", ["update overpayment set approval_note = ''"])
+    _ = company.decide_overpayment(1, "waived")
+    expect_refused("overpayment_is_decided_once", [
+      "update overpayment set status = 'approved', waived_by = null",
+    ])
+  })
+}
+
 fn tip_line(trip: Trip, tip_id: Int, kind: Str, cents: Int) -> Sql {
   """
     insert into line (courier_id, trip_id, order_id, kind, cents, tip_id)

@@ -39,16 +39,19 @@ fn set_up_courier(name: Str) -> Customer {
   _ = company.hand_over(tea, first, second)
   company.agree(second, [pickup(tea, 200), dropoff(tea, 100)])
 
+  now = Clock.now()
+  for minutes in [4, 3, 2, 1] { _ = company.correct(first, 0, now - 1m * minutes, now - 1m) }
+  overpayment = courier.client.get("/overpayments").int_at("items.0.id")
+  _ = company.decide_overpayment(overpayment, "waived")
+
   // The request search repeats these with other ids and texts, but can't work out what's due or
   // which stop is next. So leave the courier owed what they were last paid, and some stops open.
-  expect company.pay(courier, "2027-03-01", 450, "{name} once more").status() == 201
+  expect company.pay(courier, "2027-03-01", 510, "{name} once more").status() == 201
   rice = company.add_order("{name}'s rice")
-  route = [pickup(rice, 450), pickup(tea, 0), dropoff(rice, 0)]
+  route = [pickup(rice, 510), pickup(tea, 0), dropoff(rice, 0)]
   spare = company.start(courier, copy route)
   _ = company.report(spare, tea, "turned_away")
   _ = company.report(spare, rice, "picked_up")
-  now = Clock.now()
-  for minutes in [3, 2, 1] { _ = company.correct(spare, 0, now - 1m * minutes, now) }
 
   // Only one trip can have a stop open, so these are just offered theirs.
   for _ in 0..2 {
@@ -79,6 +82,7 @@ fn set_up_courier(name: Str) -> Customer {
       "POST /trips/:id/visits",
       "POST /trips/:id/corrections",
       "POST /challenges/:id/decision",
+      "POST /overpayments/:id/decision",
       "POST /payments",
     ],
     // Those who promise money can't pay it, and the admin can do neither. This can't try
@@ -92,7 +96,7 @@ fn set_up_courier(name: Str) -> Customer {
       (company.dispatch, "GET /payments"),
       (
         company.payroll,
-        "POST /* except /payments /tips/:id/refund /challenges/:id/decision /trips/:id/visits",
+        "POST /* except /payments /tips/:id/refund /challenges/:id/decision /overpayments/:id/decision /trips/:id/visits",
       ),
       (scene.admin(), "/* except /accounts/* /healthz"),
     ],

@@ -1,7 +1,7 @@
 import keys
 import tasks
 import server/scenarios { wait }
-import ./scene { add_person, dropoff, new_company, pickup, with_server }
+import ./scene { Company, add_person, dropoff, new_company, pickup, with_server }
 
 with scenarios
 with Keys, KeyChecks = scene.test_keys()
@@ -110,6 +110,60 @@ test "corrections and reports that arrive together price each second once" {
 
       expect statuses.sorted() == [201, 201, 201, 409, 409]
       expect ann.net_waiting_cents() == 200 * round
+    }
+  })
+}
+
+test "an overpayment is in the statement until payroll waives it, and that's final" {
+  with_server(() => {
+    (company, ann) = (new_company(), add_person("ann", "courier"))
+    now = Clock.now()
+    trip = company.wait_for(ann, "soup", now - 10m, now)
+    _ = company.report(trip, 1, "dropped_off")
+    _ = company.pay(ann, "2027-03-01", 1000)
+    _ = company.correct(trip, 0, now - 1m, now)
+    expect company.statement_items() == "open_overpayment 180"
+    expect company.statement_items("2027-02-22") == ""
+    expect ann.client.get("/overpayments").json_at("items.0.notes") == "[]"
+
+    for client in [ann.client, company.dispatch, scene.admin()] {
+      expect Company { ..copy company, payroll: client }.decide_overpayment(1, "waived").status()
+        == 403
+    }
+
+    for bad in ["open", "recovered"] { expect company.decide_overpayment(1, bad).status() == 400 }
+    expect company.decide_overpayment(2, "waived").status() == 404
+
+    is_approved_first = each(true, false)
+    if is_approved_first {
+      expect company.decide_overpayment(1, "approved").status() == 204
+      expect company.statement_items() == "approved_overpayment 180"
+      expect company.decide_overpayment(1, "approved").text_at("code") == "decided"
+    }
+
+    expect company.decide_overpayment(1, "waived").status() == 204
+    expect company.statement_items() == "" and ann.overpayments() == "waived 0 of 180"
+    expect ann.client.get("/overpayments").json_at("items.0.notes")
+      == if is_approved_first { `["It's approved.","It's waived."]` } else { `["It's waived."]` }
+    for status in ["approved", "waived"] {
+      refusal = company.decide_overpayment(1, status)
+      expect refusal.status() == 409 and refusal.text_at("code") == "decided"
+    }
+
+    // It was a gift, so it isn't set against a rise.
+    _ = company.correct(trip, 0, now - 10m, now)
+    expect company.pay(ann, "2027-03-01", 180, "again").status() == 201
+  })
+}
+
+test "an overpayment that several staff decide at once is decided once" {
+  with_server(() => {
+    (company, ann) = (new_company(), add_person("ann", "courier"))
+    now = Clock.now()
+    _ = company.correct(company.wait_for(ann, "soup", now - 10m, now), 0, now, now)
+    for status in ["approved", "waived"] {
+      expect tasks.map_index(3, _ => company.decide_overpayment(1, status).status()).sorted()
+        == [204, 409, 409]
     }
   })
 }

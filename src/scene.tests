@@ -254,6 +254,15 @@ pub fn Company.decide(self, challenge_id: Int, cents: Int) -> Reply {
   @payroll.post("/challenges/{challenge_id}/decision", body.finish())
 }
 
+pub fn Company.decide_overpayment(self, id: Int, status: Str) -> Reply {
+  body = json.object().put("status", status).put("note", "It's {status}.")
+  @payroll.post("/overpayments/{id}/decision", body.finish())
+}
+
+pub fn Company.statement_items(self, week: Str = "2027-03-01") -> Text {
+  amounts(@payroll.get("/statements/{week}/items"))
+}
+
 pub fn Company.pay(
   self,
   courier: Person,

@@ -9,6 +9,7 @@ import server/http
 import server/row
 import server/verbs { Verbs }
 import ./access { Payroll }
+import ./overpayments
 import ./values { LineKind, Paging, Week }
 
 pub fn add_routes(edit router: http.Router<Text>) {
@@ -22,12 +23,14 @@ type ItemKind =
   | held_tip  // It has no courier until it's shared.
   | open_challenge
   | open_stop  // It was accepted, and has no outcome yet.
+  | open_overpayment
+  | approved_overpayment
   | unpaid_line
 
 ItemKind is Json
 ItemKind is Row
 
-// `id` is that of the line, stop, challenge or tip.
+// `id` is that of the line, stop, challenge, tip or overpayment.
 data Item is Json, Row {
   kind: ItemKind,
   id: Int,
@@ -37,6 +40,15 @@ data Item is Json, Row {
   order_id: Int,
   cents: Int,
   since: Moment,
+}
+
+// Each has what's left of it, and dates from its visit's first report.
+fn overpayments_in(payroll: Payroll, status: overpayments.Status) -> sql.Rows<Item> {
+  """
+    select status || '_overpayment' as kind, id, null::text as line_kind, courier_id, trip_id,
+      order_id, cents - recovered_cents as cents, reported_at as since
+    from {payroll.overpayments()} where status = {status}
+    """
 }
 
 // An open stop dates from its trip's first acceptance, so that a revision can't make it look new.
@@ -60,6 +72,8 @@ fn unsettled_of_kind(payroll: Payroll, week: Week, kind: ItemKind) -> sql.Rows<I
       from stop join {payroll.trips()} trip on trip.id = stop.trip_id
       where stop.status = 'promised' and trip.accepted_at is not null
       """
+    :open_overpayment => overpayments_in(payroll, :open)
+    :approved_overpayment => overpayments_in(payroll, :approved)
     :unpaid_line => """
       select 'unpaid_line' as kind, id, kind as line_kind, courier_id, trip_id, order_id, cents,
         created_at as since
@@ -75,6 +89,8 @@ fn unsettled(payroll: Payroll, week: Week) -> sql.Rows<Item> {
     select * from {unsettled_of_kind(payroll, week, :held_tip)} item
     union all select * from {unsettled_of_kind(payroll, week, :open_challenge)} item
     union all select * from {unsettled_of_kind(payroll, week, :open_stop)} item
+    union all select * from {unsettled_of_kind(payroll, week, :open_overpayment)} item
+    union all select * from {unsettled_of_kind(payroll, week, :approved_overpayment)} item
     union all select * from {unsettled_of_kind(payroll, week, :unpaid_line)} item
     """
 }
