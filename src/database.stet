@@ -874,5 +874,65 @@ pub Migrations is db.Schema {
                 = (old.approval_note, old.approved_by, old.approved_at)))
         """,
     ),
+    // An older build can't read a recovery line.
+    db.step(
+      "allow_recoveries",
+      """
+        alter table overpayment
+          add unique (id, trip_id, order_id),
+          add constraint recovered_at_most_once check (recovered_cents between 0 and cents);
+
+        alter table line
+          add overpayment_id bigint,
+          add constraint line_is_of_its_overpayment
+            foreign key (overpayment_id, trip_id, order_id) references overpayment (id, trip_id, order_id),
+          drop constraint line_cents_check,
+          add constraint line_cents_check check ((cents < 0) = (kind = 'recovery')),
+          drop constraint line_has_its_source,
+          add constraint line_has_its_source check (
+            (kind in ('base', 'cancellation', 'handover', 'waiting')) = (stop_id is not null)
+              and (kind = 'adjustment') = (challenge_id is not null)
+              and (kind = 'recovery') = (overpayment_id is not null)
+              and num_nonnulls(stop_id, tip_id, challenge_id, overpayment_id) = 1);
+        create index line_by_overpayment on line (overpayment_id) where overpayment_id is not null;
+
+        alter table payment
+          drop constraint payment_cents_check,
+          add constraint payment_cents_check check (cents >= 0)
+        """,
+    ).block_rollback(),
+    db_rules.on_update(
+      "line_keeps_its_overpayment",
+      "line",
+      "new.overpayment_id is not distinct from old.overpayment_id",
+    ),
+    db_rules.on_update(
+      "recovery_follows_approval",
+      "overpayment",
+      "old.status = 'approved' or new.recovered_cents = old.recovered_cents",
+    ),
+    db_rules.on_insert("overpayment_begins_unrecovered", "overpayment", "new.recovered_cents = 0"),
+    // What has been recovered is the sum of its lines, which are all in payments.
+    db_rules.always(
+      "overpayment_adds_up",
+      "overpayment",
+      """
+        recovered_cents = (
+          select coalesce(-sum(line.cents), 0) from line where line.overpayment_id = overpayment.id)
+          and not exists (
+            select 1 from line where line.overpayment_id = overpayment.id and line.payment_id is null)
+        """,
+    ),
+    // A payment settles something, and recovers no more than its waiting lines.
+    db_rules.always(
+      "recovery_comes_from_waiting",
+      "payment",
+      """
+        exists (
+          select 1 from line where line.payment_id = payment.id
+          having max(line.cents) > 0
+            and coalesce(sum(line.cents) filter (where line.kind in ('waiting', 'recovery')), 0) >= 0)
+        """,
+    ),
   ]
 }

@@ -363,6 +363,44 @@ test "an overpayment keeps its amount, its week and its decisions" {
   })
 }
 
+// Pays Ann's 500 cents of lines, less a recovery of the first overpayment.
+fn payment_recovering(courier: Person, cents: Int) -> List<Sql> {
+  [
+    "update overpayment set recovered_cents = {cents} where id = 1",
+    """
+      insert into line (courier_id, trip_id, order_id, kind, cents, overpayment_id)
+      values ({courier.id}, 1, 1, 'recovery', {-cents}, 1)
+      """,
+    "insert into payment values (9, {courier.id}, '2027-03-01', {500 - cents}, 'second', 3)",
+    "update line set payment_id = 9 where payment_id is null",
+  ]
+}
+
+test "a recovery needs an approval, is in a payment, and only comes out of its waiting" {
+  with_server(() => {
+    (company, ann) = (new_company(), add_person("ann", "courier"))
+    now = Clock.now()
+    trip = company.wait_for(ann, "soup", now - 20m, now)
+    _ = company.pay(ann, "2027-03-01", 700)
+    _ = company.correct(trip, 0, now, now)
+    expect_refused("recovery_comes_from_waiting", [
+      "insert into payment values (9, {ann.id}, '2027-03-01', 0, 'empty', 3)",
+    ])
+
+    _ = company.wait_for(ann, "pie", now - 10m, now)
+    expect_refused("recovery_follows_approval", payment_recovering(ann, 200))
+    _ = company.decide_overpayment(1, "approved")
+    expect_refused("recovery_comes_from_waiting", payment_recovering(ann, 201))
+    expect_refused("recovered_at_most_once", payment_recovering(ann, 401))
+    expect_refused("line_cents_check", payment_recovering(ann, 0))
+    for (from, to) in [(0, 1), (0, 2), (1, 4)] {
+      expect_refused("overpayment_adds_up", payment_recovering(ann, 200)[from..to])
+    }
+
+    expect_refused("none", payment_recovering(ann, 200))
+  })
+}
+
 fn tip_line(trip: Trip, tip_id: Int, kind: Str, cents: Int) -> Sql {
   """
     insert into line (courier_id, trip_id, order_id, kind, cents, tip_id)

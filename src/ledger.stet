@@ -1,9 +1,10 @@
 // Writes couriers' lines. Each event calls this in its own transaction, so the lines are always up
-// to date. A line is never changed or negative: a stop that earns more gets another line.
+// to date. A line is never changed: a stop that earns more gets another line. Only a recovery is
+// negative.
 //
 // Locks are taken in this order: a trip, for its offer; then orders, by id, for their journeys,
-// stops and tips; and then a courier, for their waits and payments. Each is `for no key update`, so
-// that it doesn't hold up a new row that refers to it.
+// stops and tips; and then a courier, for their waits, overpayments and payments. Each is
+// `for no key update`, so that it doesn't hold up a new row that refers to it.
 import error
 import sql { Row }
 import server/db { Tx }
@@ -324,4 +325,22 @@ pub fn award(edit tx: Tx, challenge_id: Int, line_id: Int, cents: Cents) {
     insert into {access.lines_for_ledger()} (courier_id, trip_id, order_id, kind, cents, challenge_id)
     values ({line.courier_id}, {line.trip_id}, {line.order_id}, 'adjustment', {cents}, {challenge_id})
     """)
+}
+
+data Overpayment is Row { courier_id: Int, trip_id: Int, order_id: Int }
+
+// Takes back some of an approved overpayment. Returns the line's id, which has to go into a
+// payment.
+pub fn recover(edit tx: Tx, overpayment_id: Int, cents: Int) -> Int {
+  from = row.required(tx.execute_one<Overpayment>("""
+    update {access.overpayments_for_ledger()}
+    set recovered_cents = recovered_cents + {cents},
+      status = case when recovered_cents + {cents} = cents then 'recovered' else status end
+    where id = {overpayment_id} returning *
+    """))
+  row.required(tx.execute_one<Int>("""
+    insert into {access.lines_for_ledger()} (courier_id, trip_id, order_id, kind, cents, overpayment_id)
+    values ({from.courier_id}, {from.trip_id}, {from.order_id}, 'recovery', {-cents}, {overpayment_id})
+    returning id
+    """))
 }

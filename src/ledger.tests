@@ -236,6 +236,7 @@ fn totals_of(items: [Shown]) -> Text {
   var totals = json.object().put("items", items.size)
   for (name, kind) in [
     ("due_cents", "unpaid_line"),
+    ("recovery_cents", "approved_overpayment"),
     ("open_stop_cents", "open_stop"),
     ("challenged_cents", "open_challenge"),
   ] {

@@ -23,6 +23,7 @@ data Line is Json, Row {
   tip_id: Int?,
   challenge_id: Int?,
   correction_id: Int?,
+  overpayment_id: Int?,
   payment_id: Int?,
 }
 

@@ -9,7 +9,8 @@
 // - A typo is paid after the courier accepted its correction. `settlement.settle` claims that extra
 //   work only earns an amount that still counts.
 // - Earnings are taken back, or a stop is paid twice. The database refuses a second visit to a
-//   stop, a negative or altered line, and a stop whose lines don't add up or pass its best offer.
+//   stop, an altered line, a negative one that isn't a recovery, and a stop whose lines don't add
+//   up or pass its best offer.
 // - An acceptance gives a courier a second open promise for a stop. `ledger.settle_trip` refuses
 //   it, under the order's lock.
 // - A visit is paid though it's dated over a day before its trip. The database refuses it.
@@ -26,6 +27,10 @@
 //   count them toward a stop.
 // - A line is paid twice. The database refuses to move it to another payment, and refuses a payment
 //   that isn't the sum of its lines.
+// - An overpayment is recovered without approval, or twice. The database only lets an approved
+//   one's `recovered_cents` rise, up to its amount, and ties that to its lines.
+// - A recovery comes out of pay for stops, tips or awards. `recovery.amounts` claims that it
+//   doesn't, and the database refuses a payment that recovers more than its waiting lines.
 // - An award is lost, or paid twice. The database ties each to one adjustment line.
 // - An unsettled promise is missing from a statement. Statements are read from the rows each time,
 //   with no earliest date. The database refuses to close a stop with no cause, to redate a line, or
@@ -74,6 +79,10 @@ claim before ledger.cents_added_by(_, visit) inside db.change {
 }
 
 claim before payments.unpaid_lines(_, _, courier_id, _) inside db.change {
+  access.lock_courier(_, courier_id) returned _
+}
+
+claim before payments.approved_overpayments(_, _, courier_id, _) inside db.change {
   access.lock_courier(_, courier_id) returned _
 }
 

@@ -8,6 +8,8 @@ import server/http { Created }
 import server/row
 import server/verbs { Verbs }
 import ./access { PayViewer, Payroll }
+import ./ledger
+import ./recovery { Owed, Unpaid }
 import ./values { Added, Label, Paging, Week }
 
 pub fn add_routes(edit router: http.Router<Text>) {
@@ -19,16 +21,23 @@ pub fn add_routes(edit router: http.Router<Text>) {
 // in the statement, so that a line that has come since isn't settled unseen.
 data NewPayment is Json { courier_id: Int, week: Week, cents: Int, reference: Label }
 
-data Unpaid is Row { id: Int, cents: Int }
-
 fn unpaid_lines(payroll: Payroll, edit tx: Tx, courier_id: Int, week: Week) -> List<Unpaid> {
   tx.all<Unpaid>("""
-    select id, cents from {payroll.lines()}
+    select id, kind, cents from {payroll.lines()}
     where courier_id = {courier_id} and payment_id is null and created_at < {values.end_of(week)}
     """)
 }
 
-// Settles all of the courier's lines up to the end of that week, including earlier weeks'.
+fn approved_overpayments(payroll: Payroll, edit tx: Tx, courier_id: Int, week: Week) -> List<Owed> {
+  tx.all<Owed>("""
+    select id, cents - recovered_cents as cents from {payroll.overpayments()}
+    where courier_id = {courier_id} and status = 'approved' and reported_at < {values.end_of(week)}
+    order by id
+    """)
+}
+
+// Settles all of the courier's lines up to the end of that week, including earlier weeks', less
+// what it can recover of their overpayments.
 fn pay(payroll: Payroll, edit tx: Tx, new: NewPayment) -> Created<Added> {
   access.lock_courier(edit tx, new.courier_id)
   if tx.one<Int>("""
@@ -40,8 +49,12 @@ fn pay(payroll: Payroll, edit tx: Tx, new: NewPayment) -> Created<Added> {
   }
 
   lines = unpaid_lines(payroll, edit tx, new.courier_id, new.week)
-  due = lines.sum(line => line.cents)
-  if due == 0 { fail error.conflict("Nothing is due.", code: "nothing_due") }
+  earned = lines.sum(line => line.cents)
+  if earned == 0 { fail error.conflict("Nothing is due.", code: "nothing_due") }
+
+  owed = approved_overpayments(payroll, edit tx, new.courier_id, new.week)
+  recovered = recovery.amounts(lines, owed)
+  due = earned - recovered.sum()
   if due != new.cents {
     fail error.conflict("That isn't what is due.", code: "wrong_amount")
   }
@@ -50,7 +63,11 @@ fn pay(payroll: Payroll, edit tx: Tx, new: NewPayment) -> Created<Added> {
     insert into {payroll.payments()} (courier_id, week, cents, reference, paid_by)
     values ({new.courier_id}, {new.week}, {due}, {new.reference}, {payroll.id}) returning id
     """))
-  line_ids = lines.map(line => line.id)
+  var line_ids = lines.map(line => line.id)
+  for i, cents in recovered {
+    if cents > 0 { line_ids.push(ledger.recover(edit tx, owed[i].id, cents)) }
+  }
+
   tx.execute("update {payroll.lines()} set payment_id = {payment.id} where id = any({line_ids})")
   Created(payment)
 }

@@ -139,15 +139,35 @@ fn list_items(
   Page { items, next }
 }
 
-// `due_cents` is what a payment for this week has to be.
-data Totals is Json, Row { items: Int, due_cents: Int, open_stop_cents: Int, challenged_cents: Int }
+// `due_cents` is what a payment for this week has to be, once it has recovered `recovery_cents`.
+data Totals is Json, Row {
+  items: Int,
+  due_cents: Int,
+  recovery_cents: Int,
+  open_stop_cents: Int,
+  challenged_cents: Int,
+}
 
-const totals: Sql = """
-  count(*) as items,
-  coalesce(sum(cents) filter (where kind = 'unpaid_line'), 0)::bigint as due_cents,
-  coalesce(sum(cents) filter (where kind = 'open_stop'), 0)::bigint as open_stop_cents,
-  coalesce(sum(cents) filter (where kind = 'open_challenge'), 0)::bigint as challenged_cents
+// What the items of one courier would recover. It's the sum of `recovery.amounts`.
+const recoverable: Sql = """
+  least(
+    coalesce(sum(cents) filter (where kind = 'approved_overpayment'), 0),
+    coalesce(sum(cents) filter (where kind = 'unpaid_line' and line_kind = 'waiting'), 0))
   """
+
+// Held tips have no courier.
+data Subtotals is Row { courier_id: Int?, totals: Totals }
+
+fn totals_by_courier(items: sql.Rows<Item>) -> sql.Rows<Subtotals> {
+  """
+    select courier_id, count(*) as items,
+      (coalesce(sum(cents) filter (where kind = 'unpaid_line'), 0) - {recoverable})::bigint as due_cents,
+      {recoverable}::bigint as recovery_cents,
+      coalesce(sum(cents) filter (where kind = 'open_stop'), 0)::bigint as open_stop_cents,
+      coalesce(sum(cents) filter (where kind = 'open_challenge'), 0)::bigint as challenged_cents
+    from {items} item group by courier_id
+    """
+}
 
 data CourierTotals is Json, Row { courier_id: Int, name: Text, totals: Totals }
 
@@ -161,13 +181,21 @@ data Statement is Json {
 fn show_statement(payroll: Payroll, edit tx: Tx, week: Week, paging: Paging) -> Statement {
   items = unsettled(payroll, week)
   couriers: sql.Rows<CourierTotals> = """
-    select account.id as courier_id, account.name, {totals}
-    from {items} item join {payroll.accounts()} account on account.id = item.courier_id
-    group by account.id, account.name
+    select account.id as courier_id, account.name, items, due_cents, recovery_cents, open_stop_cents,
+      challenged_cents
+    from {totals_by_courier(items)} totals
+    join {payroll.accounts()} account on account.id = totals.courier_id
     """
   Statement {
     week,
-    totals: row.required(tx.one<Totals>("select {totals} from {items} item")),
+    totals: row.required(tx.one<Totals>("""
+      select coalesce(sum(items), 0)::bigint as items,
+        coalesce(sum(due_cents), 0)::bigint as due_cents,
+        coalesce(sum(recovery_cents), 0)::bigint as recovery_cents,
+        coalesce(sum(open_stop_cents), 0)::bigint as open_stop_cents,
+        coalesce(sum(challenged_cents), 0)::bigint as challenged_cents
+      from {totals_by_courier(items)} totals
+      """)),
     held_tip_cents: row.required(
       tx.one<Int>(
         "select coalesce(sum(cents), 0)::bigint from {items} item where kind = 'held_tip'"

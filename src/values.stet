@@ -28,6 +28,7 @@ pub type LineKind =
   | tip
   | late_tip  // The company's own money, for a carrier who was reported after the tip had gone.
   | adjustment
+  | recovery  // The only negative one. A payment writes it, to take back overpaid waiting.
 
 pub LineKind is Json
 pub LineKind is Row
