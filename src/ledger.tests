@@ -14,6 +14,9 @@ const owners: List<Int> = [0, 1, 2, 3, 0, 1]
 
 data OpenChallenge { id: Int, line_id: Int, position: Int }
 
+// `position` is that of its stop in the model.
+data Reported { trip: Int, position: Int, arrived_at: Moment, left_at: Moment }
+
 data Shift {
   rng: random.Rng,
   company: Company,
@@ -23,6 +26,7 @@ data Shift {
   versions: List<Int> = [],
   step_times: List<Moment> = [],
   open_challenges: List<OpenChallenge> = [],
+  visits: List<Reported> = [],
 }
 
 // The scene begins in week 0, and March has five Mondays.
@@ -119,10 +123,52 @@ fn Shift.report(edit self, trip: Int, order: Int, action: Str) {
 
   is_possible = @model.visit(trip, order, action, giver, tick)
   expect reply.status() == if is_possible { 201 } else { 409 }
-  if is_possible and action != "dropped_off" {
+  if not is_possible { return }
+
+  position = order * 2 + if action == "dropped_off" { 1 } else { 0 }
+  @visits.push(Reported { trip, position, arrived_at, left_at })
+  if position % 2 == 0 {
     @model.wait(trip, order, arrived_at.seconds(), left_at.seconds())
   }
 }
+
+// A third of corrections leave the end as it was, and a third take that of any visit, for ties.
+fn Shift.correct(edit self) {
+  at = @rng.below(@visits.size)
+  was = @visits[at]
+  (left_at, tick) = match @rng.below(3) {
+    0 => (was.left_at, @ending_tick(was))
+    1 => @draw_ending()
+    else => {
+      step = @step_times.find(@visits[@rng.below(@visits.size)].left_at) else 0
+      (@step_times[step], step * 2 + 1)
+    }
+  }
+
+  arrived_at = left_at - 1ms * (min(@rng.below(4), 1) * @rng.below(90_000))
+  (trip, order) = (@trips[was.trip], was.position / 2)
+  shown = json.decode<ShownTrip>(trip.get().body)
+  key = (order + 1, ["pickup", "dropoff"][was.position % 2])
+  stop =
+    shown.stops.find_where(one => (one.order_id, one.kind[..]) == key) else panic("it's listed")
+  is_possible = (arrived_at, left_at) != (was.arrived_at, was.left_at)
+    and @model.correct(was.trip, was.position, tick)
+  expect @company.correct(trip, stop, arrived_at, left_at).status()
+    == if is_possible { 201 } else { 409 }
+  if not is_possible { return }
+
+  @visits[at] = Reported { ..was, arrived_at, left_at }
+  if was.position % 2 == 0 {
+    @model.wait(was.trip, order, arrived_at.seconds(), left_at.seconds())
+  }
+}
+
+fn Shift.ending_tick(self, visit: Reported) -> Int {
+  @model.trips[visit.trip].stops[visit.position].done_at else panic("it was reported")
+}
+
+data ShownStop is Json { order_id: Int, kind: Text }
+data ShownTrip is Json { stops: List<ShownStop> }
 
 fn Shift.challenge(edit self, trip: Int) {
   courier = @trips[trip].courier
@@ -153,20 +199,22 @@ type Event =
   | refund
   | challenge
   | decide
+  | correct
+  | decide_overpayment
   | pay
   | end_week
 
 table weight(event: Event) -> Int {
-  :pick_up                   => 6
-  :revise or :accept or :tip => 4
-  :drop_off or :refund       => 3
-  :end_week                  => 1
-  else                       => 2
+  :pick_up                               => 6
+  :revise or :accept or :tip or :correct => 4
+  :drop_off or :refund                   => 3
+  :end_week                              => 1
+  else                                   => 2
 }
 
-fn Shift.take_step(edit self) {
+fn Shift.take_step(edit self, kinds: [Event]) {
   @begin_step()
-  events = Event.all.flat_map(event => List.filled(weight(event), event))
+  events = kinds.flat_map(event => List.filled(weight(event), event))
   (trip, order) = (@rng.below(owners.size), @rng.below(order_count))
   match events[@rng.below(events.size)] {
     :revise => @revise(trip)
@@ -195,11 +243,17 @@ fn Shift.take_step(edit self) {
       expect @company.decide(open.id, cents).status() == 204
       @model.decide(open.position, cents)
     }
+    :correct => if not @visits.is_empty() { @correct() }
+    :decide_overpayment => for at in 0..@model.overpayments.size {
+      status = ["approved", "approved", "waived"].get(@rng.below(5)) else continue
+      expect @company.decide_overpayment(at + 1, status).status()
+        == if @model.decide_overpayment(at, status) { 204 } else { 409 }
+    }
     :pay => {
       week = @rng.below(@model.week + 2)
-      due = @model.pay(owners[trip], week)
+      (due, recovered) = @model.pay(owners[trip], week)
       reply = @company.pay(@trips[trip].courier, monday(week), due, "transfer {@model.tick}")
-      expect reply.status() == if due > 0 { 201 } else { 409 }
+      expect reply.status() == if due > 0 or recovered > 0 { 201 } else { 409 }
     }
     :end_week => if @model.week < 3 {
       move_clock(24h * 7)
@@ -232,14 +286,13 @@ fn Shift.as_shown(self, item: Item) -> Shown {
   }
 }
 
-fn totals_of(items: [Shown]) -> Text {
-  var totals = json.object().put("items", items.size)
-  for (name, kind) in [
-    ("due_cents", "unpaid_line"),
-    ("recovery_cents", "approved_overpayment"),
-    ("open_stop_cents", "open_stop"),
-    ("challenged_cents", "open_challenge"),
-  ] {
+// `payments` has what's due and what's recovered, for each of the items' couriers.
+fn totals_of(items: [Shown], payments: [(Int, Int)]) -> Text {
+  var totals = json.object()
+    .put("items", items.size)
+    .put("due_cents", payments.sum(((due, _)) => due))
+    .put("recovery_cents", payments.sum(((_, recovered)) => recovered))
+  for (name, kind) in [("open_stop_cents", "open_stop"), ("challenged_cents", "open_challenge")] {
     totals = totals.put(name, items.filter(item => item.kind == kind).sum(item => item.cents))
   }
 
@@ -264,17 +317,30 @@ fn Shift.compare_statements(self, week: Int) {
     shown.filter(item => item.kind == "open_stop").map(item => (item.courier_id, item.order_id))
   expect open.all(key => open.count(other => other == key) <= 2)
 
+  var once_paid = copy @model, payments = List<(Int, Int)>()
+  for courier in 0..@couriers.size { payments.push(once_paid.pay(courier, week)) }
+
   statement = @company.payroll.get(path)
-  expect statement.json_at("totals") == totals_of(expected)
+  expect statement.json_at("totals") == totals_of(expected, payments)
   expect statement.int_at("held_tip_cents")
     == expected.filter(item => item.kind == "held_tip").sum(item => item.cents)
 
   owed = @couriers.filter(courier => expected.any(item => item.courier_id == some(courier.id)))
   expect statement.int_at("couriers.items.size") == owed.size
   for i, courier in owed {
+    at = @couriers.find_where(one => one.id == courier.id) else panic("they're in the shift")
     expect statement.int_at("couriers.items.{i}.courier_id") == courier.id
     expect statement.json_at("couriers.items.{i}.totals")
-      == totals_of(expected.filter(item => item.courier_id == some(courier.id)))
+      == totals_of(expected.filter(item => item.courier_id == some(courier.id)), [payments[at]])
+  }
+}
+
+fn Shift.compare_waiting(self) {
+  for at, courier in @couriers {
+    expect courier.net_waiting_cents() == @model.waiting_pay(at)
+    own = @model.overpayments.filter(one => owners[one.trip] == at)
+    expect courier.overpayments()
+      == own.map(one => "{one.status} {one.recovered} of {one.cents}").join(", ")
   }
 }
 
@@ -283,17 +349,35 @@ test "the server's statements agree with a plain model" (seed: u32)
   set_time_limit(5m)
   with_server(() => {
     var shift = begin_shift(seed)
-    for _ in 0..60 {
-      shift.take_step()
+    for _ in 0..70 {
+      shift.take_step(Event.all)
       shift.compare_statements(shift.model.week)
     }
 
     for week in 0..shift.model.week { shift.compare_statements(week) }
+    shift.compare_waiting()
   })
 }
 
-// Few of a shift's visits come after a correction. Here one trip is revised and accepted at random,
-// and then each of its pickups is reported, dated at any step.
+// Few of a whole shift's waits are corrected, and then recovered. Here most are.
+test "waits that are corrected again and again are paid and recovered as in the plain model" (
+  seed: u32,
+) with scenarios, Keys, KeyChecks = scene.test_keys() {
+  set_time_limit(5m)
+  with_server(() => {
+    var shift = begin_shift(seed)
+    for _ in 0..25 { shift.take_step([:pick_up, :turn_away, :accept, :revise]) }
+    for _ in 0..50 {
+      shift.take_step([:correct, :correct, :turn_away, :decide_overpayment, :pay, :pay, :end_week])
+      shift.compare_statements(shift.rng.below(shift.model.week + 1))
+    }
+
+    shift.compare_waiting()
+  })
+}
+
+// Few of a shift's visits come after a corrected offer. Here one trip is revised and accepted at
+// random, and then each of its pickups is reported, dated at any step.
 test "stops that are reported after many revisions are paid as in the plain model" (seed: u32)
     with scenarios, Keys, KeyChecks = scene.test_keys() {
   set_time_limit(5m)

@@ -8,6 +8,7 @@ pub data Stop {
   best_accepted: Int? = none,
   best_offer: Int? = none,  // Of those that were accepted, or offered since one last was.
   done_at: Int? = none,
+  corrections: Int = 0,
   earned: Int = 0,
 }
 
@@ -40,13 +41,26 @@ pub data Tip { order: Int, cents: Int, week: Int, is_held: Bool = true }
 // A line, or a challenge to one.
 pub data Entry { trip: Int, order: Int, kind: Text, cents: Int, week: Int, is_open: Bool = true }
 
+// The times are in seconds, and the week is that of its first report.
+pub data Wait { trip: Int, order: Int, start: Int, end: Int, week: Int }
+
+pub data Overpayment {
+  trip: Int,
+  order: Int,
+  cents: Int,
+  week: Int,
+  status: Text = "open",
+  recovered: Int = 0,
+}
+
 pub data Model {
   trips: List<Trip>,
   orders: List<Order>,
   tips: List<Tip> = [],
   lines: List<Entry> = [],
   challenges: List<Entry> = [],
-  rates_paid: Map<(Int, Int), Int> = Map(),  // By courier and second.
+  waits: List<Wait> = [],
+  overpayments: List<Overpayment> = [],
   tick: Int = 0,
   week: Int = 0,
 }
@@ -148,17 +162,61 @@ pub fn Model.visit(edit self, trip: Int, order: Int, action: Str, giver: Int?, a
   true
 }
 
-// The times are in seconds.
-pub fn Model.wait(edit self, trip: Int, order: Int, start: Int, end: Int) {
-  (courier, rate) = (@trips[trip].courier, @trips[trip].rate)
-  var sixtieths = 0
-  for second in start..end {
-    edit paid = @rates_paid.get_or_insert((courier, second), 0)
-    sixtieths += max(rate - paid, 0)
-    paid = max(paid, rate)
+// What all of the courier's waits are worth, in the order that they were first reported.
+pub fn Model.waiting_pay(self, courier: Int) -> Int {
+  var rates_paid = Map<Int, Int>(), cents = 0
+  for wait in @waits.filter(one => @trips[one.trip].courier == courier) {
+    rate = @trips[wait.trip].rate
+    var sixtieths = 0
+    for second in wait.start..wait.end {
+      edit paid = rates_paid.get_or_insert(second, 0)
+      sixtieths += max(rate - paid, 0)
+      paid = max(paid, rate)
+    }
+
+    cents += (sixtieths + 59) / 60
   }
 
-  @write(trip, order, "waiting", (sixtieths + 59) / 60)
+  cents
+}
+
+// Reports a wait, or corrects it if it has been reported. The times are in seconds.
+pub fn Model.wait(edit self, trip: Int, order: Int, start: Int, end: Int) {
+  before = @waiting_pay(@trips[trip].courier)
+  at = @waits.find_where(one => (one.trip, one.order) == (trip, order)) else @waits.size
+  if at == @waits.size { @waits.push(Wait { trip, order, start, end, week: @week }) }
+  @waits[at] = Wait { ..@waits[at], start, end }
+
+  rise = @waiting_pay(@trips[trip].courier) - before
+  @write(trip, order, "waiting", rise)
+  if rise < 0 { @overpayments.push(Overpayment { trip, order, cents: -rise, week: @waits[at].week }) }
+}
+
+// Moves the end of a visit to that tick. Returns false if its order's steps would then be out of
+// order, or it has been corrected too often.
+pub fn Model.correct(edit self, trip: Int, position: Int, at: Int) -> Bool {
+  var order = @orders[position / 2]
+  if position % 2 == 1 { order.delivered_at = at }
+  for edit pickup in order.pickups {
+    if position % 2 == 0 and pickup.0 == trip { pickup.1 = at }
+  }
+
+  var ticks = order.pickups.map(((_, tick)) => tick)
+  if order.delivered_at is some(tick) { ticks.push(tick) }
+  if not ticks.is_sorted() or @trips[trip].stops[position].corrections == 20 { return false }
+
+  @orders[position / 2] = order
+  @trips[trip].stops[position].done_at = at
+  @trips[trip].stops[position].corrections += 1
+  true
+}
+
+// Returns false if it's too late for that decision.
+pub fn Model.decide_overpayment(edit self, overpayment: Int, status: Str) -> Bool {
+  edit decided = @overpayments[overpayment]
+  if decided.status != "open" and (decided.status, status) != ("approved", "waived") { return false }
+  decided.status = status
+  true
 }
 
 // Returns false if the order has been delivered.
@@ -181,17 +239,28 @@ pub fn Model.decide(edit self, challenge: Int, cents: Int) {
   @write(@challenges[challenge].trip, @challenges[challenge].order, "adjustment", cents)
 }
 
-// Returns what was due.
-pub fn Model.pay(edit self, courier: Int, week: Int) -> Int {
-  var due = 0
+// Returns what was due, and what was recovered. That's a cent for each cent of waiting, from the
+// first approved overpayment.
+pub fn Model.pay(edit self, courier: Int, week: Int) -> (Int, Int) {
+  var due = 0, waiting = 0, recovered = 0
   for edit line in @lines {
     if line.is_open and line.week <= week and @trips[line.trip].courier == courier {
       due += line.cents
+      if line.kind == "waiting" { waiting += line.cents }
       line.is_open = false
     }
   }
 
-  due
+  for edit owed in @overpayments {
+    if owed.week > week or @trips[owed.trip].courier != courier { continue }
+    while owed.status == "approved" and recovered < waiting {
+      recovered += 1
+      owed.recovered += 1
+      if owed.recovered == owed.cents { owed.status = "recovered" }
+    }
+  }
+
+  (due - recovered, recovered)
 }
 
 // Returns the kind of line for the stop's outcome, and all that it's worth. It's none while open.
@@ -255,6 +324,12 @@ pub fn Model.unsettled(self, week: Int) -> List<Item> {
       (trip, order, cents) = (entry.trip, entry.order, entry.cents)
       items.push(Item { kind, line_kind: entry.kind, trip, order, cents })
     }
+  }
+
+  for owed in @overpayments.filter(one => one.week <= week) {
+    if owed.status != "open" and owed.status != "approved" { continue }
+    (trip, order, cents) = (owed.trip, owed.order, owed.cents - owed.recovered)
+    items.push(Item { kind: "{owed.status}_overpayment", line_kind: none, trip, order, cents })
   }
 
   for tip in @tips.filter(one => one.is_held and one.week <= week) {
