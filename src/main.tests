@@ -41,8 +41,6 @@ fn set_up_courier(name: Str) -> Customer {
 
   now = Clock.now()
   for minutes in [4, 3, 2, 1] { _ = company.correct(first, 0, now - 1m * minutes, now - 1m) }
-  overpayment = courier.client.get("/overpayments").int_at("items.0.id")
-  _ = company.decide_overpayment(overpayment, "waived")
 
   // The request search repeats these with other ids and texts, but can't work out what's due or
   // which stop is next. So leave the courier owed what they were last paid, and some stops open.
@@ -69,6 +67,8 @@ fn set_up_courier(name: Str) -> Customer {
   for path in ["", "/items"] { _ = company.payroll.get("/statements/2027-03-01{path}") }
   items = "/statements/2027-03-01/items"
   _ = company.payroll.get("{items}?after={company.payroll.get("{items}?limit=1").text_at("next")}")
+  overpayment = courier.client.get("/overpayments").int_at("items.0.id")
+  _ = company.decide_overpayment(overpayment, "approved")
   Customer {
     people: [courier.client],
     staff: [company.dispatch, company.payroll, scene.admin()],
@@ -171,4 +171,28 @@ test "whatever fails, a retried delivery and payment each count once" {
     expect ann.client.get("/payments").int_at("items.size") == 1
     expect company.payroll.get("/statements/2027-03-01").int_at("totals.items") == 0
   })
+}
+
+test "whatever fails, a retried correction, approval and recovery each count once" {
+  set_time_limit(5m)
+  with_server(() => {
+    (company, ann) = (new_company(), add_person("ann", "courier"))
+    now = Clock.now()
+    trip = company.wait_for(ann, "soup", now - 10h, now)
+
+    simulate(() => mend_a_wait(company, trip, now))
+    mend_a_wait(company, trip, now)
+    expect trip.lines() == "base 300, waiting 12000, recovery -11880"
+    expect ann.overpayments() == "recovered 11880 of 11880"
+    expect trip.get().int_at("stops.0.corrections.size") == 1
+    expect ann.client.get("/payments").int_at("items.size") == 1
+  })
+}
+
+fn mend_a_wait(company: Company, trip: scene.Trip, left_at: Moment) {
+  _ = company.correct_stop(trip.id, 1, left_at - 6m, left_at)
+  listed = company.payroll.get("/overpayments")
+  if listed.end is not :status(200) or listed.int_at("items.size") == 0 { return }
+  _ = company.decide_overpayment(listed.int_at("items.0.id"), "approved")
+  _ = company.pay(trip.courier, "2027-03-01", 420)
 }

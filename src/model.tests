@@ -189,7 +189,9 @@ pub fn Model.wait(edit self, trip: Int, order: Int, start: Int, end: Int) {
 
   rise = @waiting_pay(@trips[trip].courier) - before
   @write(trip, order, "waiting", rise)
-  if rise < 0 { @overpayments.push(Overpayment { trip, order, cents: -rise, week: @waits[at].week }) }
+  if rise < 0 {
+    @overpayments.push(Overpayment { trip, order, cents: -rise, week: @waits[at].week })
+  }
 }
 
 // Moves the end of a visit to that tick. Returns false if its order's steps would then be out of
@@ -214,7 +216,10 @@ pub fn Model.correct(edit self, trip: Int, position: Int, at: Int) -> Bool {
 // Returns false if it's too late for that decision.
 pub fn Model.decide_overpayment(edit self, overpayment: Int, status: Str) -> Bool {
   edit decided = @overpayments[overpayment]
-  if decided.status != "open" and (decided.status, status) != ("approved", "waived") { return false }
+  if decided.status != "open" and (decided.status, status) != ("approved", "waived") {
+    return false
+  }
+
   decided.status = status
   true
 }

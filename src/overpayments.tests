@@ -1,6 +1,11 @@
 import keys
 import tasks
+import time
+import server/db { Schema }
 import server/scenarios { wait }
+import server/test_db
+import ./database
+import ./main as server
 import ./scene { Company, add_person, dropoff, new_company, pickup, with_server }
 
 with scenarios
@@ -75,6 +80,21 @@ test "a visit that took no time keeps its turn among the waits, and each is roun
     // Three seconds are worth one cent, and were paid one each.
     expect company.correct(first, 0, start, start + 3s).status() == 201
     expect ann.overpayments() == "open 0 of 2"
+  })
+}
+
+test "a correction's price depends on waits that only overlap it through another" {
+  with_server(() => {
+    (company, ann) = (new_company(), add_person("ann", "courier"))
+    start = Clock.now().round_down(1s) - 1m
+    trips = [(0s, 1s), (5s, 7s), (0s, 7s)].map(((arrived, left)) => {
+      company.wait_for(ann, "{arrived} {left}", start + arrived, start + left)
+    })
+
+    // The third wait adds 4 seconds with the second, and 6 without it. Either is 2 cents.
+    expect ann.net_waiting_cents() == 1 + 1 + 2
+    expect company.correct(trips[1], 0, start, start).status() == 201
+    expect ann.overpayments() == "open 0 of 1"
   })
 }
 
@@ -165,5 +185,45 @@ test "an overpayment that several staff decide at once is decided once" {
       expect tasks.map_index(3, _ => company.decide_overpayment(1, status).status()).sorted()
         == [204, 409, 409]
     }
+  })
+}
+
+// The first build kept no `reported_at`. These two reports raced last week, and the longer wait was
+// priced first though its id is the later.
+const old_rows: Sql = """
+  alter table trip disable trigger user; alter table offer disable trigger user;
+  alter table promise disable trigger user; alter table stop disable trigger user;
+  alter table visit disable trigger user; alter table line disable trigger user;
+
+  insert into account (name, role) values ('ann', 'courier');
+  insert into orders (reference) values ('soup'), ('pie');
+  insert into trip values (default, 2, 20, 50, '2027-02-24 11:00Z');
+  insert into offer values (1, 1, '2027-02-24 11:00Z', '2027-02-24 11:00Z');
+  insert into stop (trip_id, order_id, kind, status, version, promised_cents, earned_cents)
+    values (1, 1, 'pickup', 'completed', 1, 300, 300), (1, 2, 'pickup', 'completed', 1, 300, 300);
+  insert into promise values (1, 1, 0, 1, 'Noodle Bar', 300), (1, 1, 1, 2, 'Noodle Bar', 300);
+  insert into visit (stop_id, trip_id, order_id, courier_id, action, arrived_at, left_at)
+    values (1, 1, 1, 2, 'picked_up', '2027-02-24 12:00:00Z', '2027-02-24 12:00:01Z'),
+      (2, 1, 2, 2, 'picked_up', '2027-02-24 12:00:00Z', '2027-02-24 12:10:00Z');
+  insert into line (courier_id, trip_id, order_id, stop_id, kind, cents, created_at)
+    values (2, 1, 1, 1, 'base', 300, '2027-02-24 13:00Z'), (2, 1, 2, 2, 'base', 300, '2027-02-24 13:00Z'),
+      (2, 1, 2, 2, 'waiting', 200, '2027-02-24 13:00Z'), (2, 1, 1, 1, 'waiting', 0, '2027-02-24 13:00Z');
+
+  alter table trip enable trigger user; alter table offer enable trigger user;
+  alter table promise enable trigger user; alter table stop enable trigger user;
+  alter table visit enable trigger user; alter table line enable trigger user
+  """
+
+test "visits that the first build stored can be corrected, and mend their own week's pay" {
+  before_reported_at = database.Migrations.steps[..58]
+  test_db.run(server.main, before_reported_at, inserts: [old_rows], () => {
+    company = new_company()
+    token = scene.admin().post("/accounts/2/token", "").text_at("token")
+    ann = scene.Person { id: 2, client: scene.with_token("ann", token) }
+    noon = time.parse("2027-02-24T12:00:00Z") else panic("a bad time")
+    expect company.correct_stop(1, 2, noon + 9m, noon + 10m).status() == 201
+    expect ann.overpayments() == "open 0 of 179" and ann.net_waiting_cents() == 21
+    expect company.decide_overpayment(1, "approved").status() == 204
+    expect company.pay(ann, "2027-02-22", 621).status() == 201
   })
 }
