@@ -62,14 +62,23 @@ def visit(dispatch, trip, order, action, arrived, left):
     call(dispatch, f"/trips/{trip}/visits", {"order_id": order, "action": action, **times})
 
 
+def all_items(token, path):
+    items, page = [], {"next": ""}
+    while "next" in page:
+        page = call(token, f"{path}&after={page['next']}")
+        items += page["items"]
+    return items
+
+
+def next_monday():
+    return (now().date() + datetime.timedelta(days=7 - now().weekday())).isoformat()
+
+
 def pay(payroll, courier, cents):
     """Checks what the courier is due by adding up every page of their items, and pays it."""
-    week = (now().date() + datetime.timedelta(days=7 - now().weekday())).isoformat()
+    week = next_monday()
     path = f"/statements/{week}/items?courier_id={courier}"
-    due, page = 0, {"next": ""}
-    while "next" in page:
-        page = call(payroll, f"{path}&after={page['next']}")
-        due += sum(item["cents"] for item in page["items"])
+    due = sum(-item["cents"] if item["kind"] == "approved_overpayment" else item["cents"] for item in all_items(payroll, path))
     assert due == cents, (due, cents)
     call(payroll, f"/statements/{week}")
     call(payroll, "/payments", {"courier_id": courier, "week": week, "cents": cents, "reference": "all"})
@@ -223,22 +232,27 @@ def wait_until_ready(server):
     sys.exit("the server stopped as it started")
 
 
-with open("server.log", "w") as log:
-    environment = {**os.environ, "ADMIN_TOKEN": ADMIN}
-    server = subprocess.Popen([os.environ["PROGRAM"]], env=environment, stdout=log, stderr=log)
-try:
-    wait_until_ready(server)
-    staff = add_account("dispatch")[1], add_account("payroll")[1]
-    for scene in (busy_evening, scramble, largest_trip, largest_correction, late_carriers):
-        began = time.monotonic()
-        slowest.clear()
-        scene(*staff)
-        worst = sorted(slowest.items(), key=lambda pair: -pair[1])[:4]
-        print(f"{scene.__name__}: {time.monotonic() - began:.1f} s;", ", ".join(f"{r} {s:.2f} s" for r, s in worst))
-except BaseException:
-    with open("server.log") as log:
-        print("".join([line for line in log if "audit" not in line][-20:]), file=sys.stderr)
-    raise
-finally:
-    server.terminate()
-    server.wait()
+def run(*scenes):
+    with open("server.log", "w") as log:
+        environment = {**os.environ, "ADMIN_TOKEN": ADMIN}
+        server = subprocess.Popen([os.environ["PROGRAM"]], env=environment, stdout=log, stderr=log)
+    try:
+        wait_until_ready(server)
+        staff = add_account("dispatch")[1], add_account("payroll")[1]
+        for scene in scenes:
+            began = time.monotonic()
+            slowest.clear()
+            scene(*staff)
+            worst = sorted(slowest.items(), key=lambda pair: -pair[1])[:4]
+            print(f"{scene.__name__}: {time.monotonic() - began:.1f} s;", ", ".join(f"{r} {s:.2f} s" for r, s in worst))
+    except BaseException:
+        with open("server.log") as log:
+            print("".join([line for line in log if "audit" not in line][-20:]), file=sys.stderr)
+        raise
+    finally:
+        server.terminate()
+        server.wait()
+
+
+if __name__ == "__main__":
+    run(busy_evening, scramble, largest_trip, largest_correction, late_carriers)

@@ -20,7 +20,7 @@ MAX_READS_PER_ITEM = 20
 
 # These are just the rows that the lists read, so the database's rules are off while it loads them.
 # Each table has SIZE rows that are settled, and then SIZE that aren't.
-TABLES = ["orders", "trip", "stop", "tip", "payment", "line", "challenge"]
+TABLES = ["orders", "trip", "stop", "tip", "payment", "line", "challenge", "visit", "correction", "overpayment"]
 ROWS = f"""
   set client_min_messages = error;
   begin;
@@ -41,6 +41,13 @@ ROWS = f"""
     select n, n, {COURIER_ID}, 40, 'Why?', case when is_open then 'open' else 'rejected' end,
       case when not is_open then 0 end
     from each;
+  insert into visit select n, n, n, n, {COURIER_ID}, 'picked_up', now(), now() from each;
+  insert into correction select n, n, n, n, now(), now(), now(), now(), 'Typo.', {PAYROLL_ID} from each;
+  insert into overpayment (id, correction_id, courier_id, trip_id, order_id, cents, reported_at, status, approved_by, waived_by)
+    select n, n, {COURIER_ID}, n, n, 20, now(),
+      case when not is_open then 'waived' when n % 2 = 0 then 'open' else 'approved' end,
+      case when n % 2 = 1 then {PAYROLL_ID} end, case when not is_open then {PAYROLL_ID} end
+    from each;
 
   {"".join(f"alter table {table} enable trigger user;" for table in TABLES)}
   commit;
@@ -51,13 +58,15 @@ ROWS = f"""
 # with the totals of the whole statement.
 ITEMS = "/statements/9999-12-27/items"
 LISTS = [
-    (f"{ITEMS}?", 4 * SIZE),
-    (f"{ITEMS}?courier_id={COURIER_ID}", 3 * SIZE),
+    (f"{ITEMS}?", 5 * SIZE),
+    (f"{ITEMS}?courier_id={COURIER_ID}", 4 * SIZE),
     *[(f"{ITEMS}?kind={kind}", SIZE) for kind in ("held_tip", "open_challenge", "open_stop", "unpaid_line")],
-    *[(f"{path}?", 2 * SIZE) for path in ("/trips", "/lines", "/challenges", "/payments")],
-    *[(f"{path}?courier_id={COURIER_ID}", 2 * SIZE) for path in ("/trips", "/lines", "/payments")],
+    *[(f"{ITEMS}?kind={status}_overpayment", SIZE // 2) for status in ("open", "approved")],
+    *[(f"{path}?", 2 * SIZE) for path in ("/trips", "/lines", "/challenges", "/payments", "/overpayments")],
+    *[(f"{path}?courier_id={COURIER_ID}", 2 * SIZE) for path in ("/trips", "/lines", "/payments", "/overpayments")],
     ("/lines?payment_id=1", SIZE),
     ("/challenges?status=open", SIZE),
+    ("/overpayments?status=open", SIZE // 2),
 ]
 
 
