@@ -799,17 +799,17 @@ pub Migrations is db.Schema {
       """
         new.correction_id is null or exists (
           select 1 from correction
-          where correction.id = new.correction_id and correction.created_at = now())
+          where correction.id = new.correction_id and correction.created_at = now()
+            and not exists (select 1 from overpayment where overpayment.correction_id = new.correction_id))
         """,
     ),
     db_rules.on_insert(
       "fall_comes_with_its_correction",
       "overpayment",
       """
-        new.status = 'open' and not exists (select 1 from line where line.correction_id = new.correction_id)
-          and exists (
-            select 1 from correction
-            where correction.id = new.correction_id and correction.created_at = now())
+        new.status = 'open' and new.recovered_cents = 0 and exists (
+          select 1 from correction
+          where correction.id = new.correction_id and correction.created_at = now())
         """,
     ),
     // This is wait_counts_once, for the line that a report writes.
@@ -911,16 +911,14 @@ pub Migrations is db.Schema {
       "overpayment",
       "old.status = 'approved' or new.recovered_cents = old.recovered_cents",
     ),
-    db_rules.on_insert("overpayment_begins_unrecovered", "overpayment", "new.recovered_cents = 0"),
     // What has been recovered is the sum of its lines, which are all in payments.
     db_rules.always(
       "overpayment_adds_up",
       "overpayment",
       """
         recovered_cents = (
-          select coalesce(-sum(line.cents), 0) from line where line.overpayment_id = overpayment.id)
-          and not exists (
-            select 1 from line where line.overpayment_id = overpayment.id and line.payment_id is null)
+          select coalesce(-sum(line.cents), 0) from line where line.overpayment_id = overpayment.id
+          having count(*) = count(line.payment_id))
         """,
     ),
     // A payment settles something, and recovers no more than its waiting lines.

@@ -336,7 +336,7 @@ test "a correction has one waiting line or one overpayment, written as it's made
     expect_refused("overpayment_correction_id_key", [fall_of(2)])
     expect_refused("overpayment_is_kept", ["delete from overpayment"])
     expect_refused("line_keeps_its_correction", ["update line set correction_id = 2 where id = 2"])
-    expect_refused("fall_comes_with_its_correction", [
+    expect_refused("rise_comes_with_its_correction", [
       correction_to(now - 1m),
       move_visit_to(now - 1m),
       rise_of(3, "waiting"),
