@@ -70,6 +70,10 @@ claim before ledger.share_tips(_, order_id, journey) inside db.change {
   last ledger.lock_order(_, order_id) returned locked and locked == journey
 }
 
+claim before ledger.pin_legs(_, order_id, journey) inside db.change {
+  last ledger.lock_order(_, order_id) returned locked and locked == journey
+}
+
 claim before ledger.overlapping_pickups(_, visit) inside db.change {
   access.lock_courier(_, visit.courier_id) returned _
 }
@@ -83,6 +87,10 @@ claim before payments.unpaid_lines(_, _, courier_id, _) inside db.change {
 }
 
 claim before payments.approved_overpayments(_, _, courier_id, _) inside db.change {
+  access.lock_courier(_, courier_id) returned _
+}
+
+claim before overpayments.status_of(_, _, courier_id, _) inside db.change {
   access.lock_courier(_, courier_id) returned _
 }
 

@@ -57,14 +57,20 @@ table can_decide(status: Status, verdict: Verdict) -> Bool {
 
 data Decision is Json { status: Verdict, note: Explanation }
 
+fn status_of(payroll: Payroll, edit tx: Tx, courier_id: Int, id: Int) -> Status {
+  row.required(
+    tx.one<Status>(
+      "select status from {payroll.overpayments()} where courier_id = {courier_id} and id = {id}"
+    )
+  )
+}
+
 // The courier's lock keeps a payment from recovering what's being waived.
 fn decide(payroll: Payroll, edit tx: Tx, id: Int, decision: Decision) {
   courier_id =
     error.found(tx.one<Int>("select courier_id from {payroll.overpayments()} where id = {id}"))
   access.lock_courier(edit tx, courier_id)
-  status =
-    row.required(tx.one<Status>("select status from {payroll.overpayments()} where id = {id}"))
-  if not can_decide(status, decision.status) {
+  if not can_decide(status_of(payroll, edit tx, courier_id, id), decision.status) {
     fail error.conflict("That overpayment has been decided.", code: "decided")
   }
 
