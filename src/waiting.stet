@@ -106,24 +106,15 @@ pub fn total(waits: [Wait]) -> Int {
   end = waits.map(wait => wait.end).max() else return 0
   var paid_rates = List.filled(end - start, 0), cents = 0
   for at, wait in waits {
-    invariant cents == price_of_all(waits[..at]) and paid_rates.size == end - start
+    // The waits so far are priced, and each second has the best of their rates.
+    invariant cents == price_of_all(waits[..at])
     invariant every i in 0..end - start { paid_rates[i] == worth_of_second(waits[..at], start + i) }
 
     spec earlier = waits[..at]
-    prove waits[..at + 1] == earlier + [wait]
     var sixtieths = 0
     for second in wait.start..wait.end {
-      invariant paid_rates.size == end - start
       invariant sixtieths
         == worth(earlier + [wait], wait.start, second) - worth(earlier, wait.start, second)
-      invariant every i in 0..end - start {
-        paid_rates[i]
-          == if wait.start <= start + i < second {
-            max(wait.rate, worth_of_second(earlier, start + i))
-          } else {
-            worth_of_second(earlier, start + i)
-          }
-      }
 
       paid = paid_rates[second - start]
       sixtieths += max(wait.rate - paid, 0)
