@@ -2,7 +2,7 @@
 
 An HTTP service on Postgres that compares the trips couriers accepted with what really happened, and settles them line by line.
 
-Dispatch offers a trip, with pay for each pickup and drop-off, and may revise it. The courier accepts versions of it. Dispatch then reports visits, handovers, cancellations and tips, and each writes lines of pay. Couriers challenge lines. Payroll decides those, reads the weekly statement and records payments. No money moves here. NOTES.md has the rules that were decided where SPEC.md is silent.
+Dispatch offers a trip, with pay for each pickup and drop-off, and may revise it. The courier accepts versions of it. Dispatch then reports visits, handovers, cancellations and tips, and each writes lines of pay. It can correct a visit's times, which tops pay up or opens an overpayment of waiting. Couriers challenge lines. Payroll decides challenges and overpayments, reads the weekly statement and records payments. No money moves here. NOTES.md has the rules that were decided where SPEC.md is silent.
 
 ## Running it
 Build it with `stet release`. It needs Postgres 14 or later, and creates its own tables. It listens on 127.0.0.1:8080, unless you set HOST or PORT.
@@ -10,7 +10,7 @@ Build it with `stet release`. It needs Postgres 14 or later, and creates its own
     export ADMIN_TOKEN=$(openssl rand -hex 16)
     DATABASE_URL=postgres://localhost/couriers out/main &
 
-To upgrade from a build that refuses pickups which are reported out of order, stop that build first. It won't start again once the new one has migrated.
+To upgrade from a build that has no corrections, stop that build first. It won't start again once the new one has migrated.
 
 This delivers one order on a new database, with curl, jq and GNU date:
 
@@ -57,23 +57,26 @@ Amounts are whole cents, times are RFC 3339, and a week is the date of its Monda
 | `POST /trips/:id/offers` | dispatch | All of the `stops` of a new version |
 | `POST /trips/:id/offers/:version/accept` | courier | Refuses with `already_agreed` to open a stop that the courier has open on another trip |
 | `POST /trips/:id/visits` | dispatch | `order_id`, `arrived_at`, `left_at`, and an `action` of `picked_up`, `turned_away` or `dropped_off`. A handover is the second trip's `picked_up`, with a `from_trip_id` |
+| `POST /trips/:id/corrections` | dispatch | A visit's `stop_id`, its right `arrived_at` and `left_at`, and a `reason` |
 | `GET /trips` | courier, dispatch, payroll | Filter by `courier_id` |
-| `GET /trips/:id` | the same | Each version, and each stop's status, matched version, promise and earnings |
+| `GET /trips/:id` | the same | Each version, and each stop's status, matched version, promise, earnings, latest times and `corrections`. Each of those has `old_arrived_at`, `old_left_at`, `arrived_at`, `left_at`, `reason`, `corrected_by` and `created_at` |
 | `GET /trips/:id/offers/:version` | the same | That version's route and promised pay |
-| `GET /lines` | courier, payroll | Lines of kind `base`, `waiting`, `cancellation`, `handover`, `tip`, `late_tip` and `adjustment`. Filter by `courier_id`, `trip_id` or `payment_id` |
+| `GET /lines` | courier, payroll | Lines of kind `base`, `waiting`, `cancellation`, `handover`, `tip`, `late_tip`, `adjustment` and `recovery`. Filter by `courier_id`, `trip_id` or `payment_id` |
 | `POST /lines/:id/challenges` | courier | A `reason`, and `claimed_cents` on top of the line |
 | `GET /challenges`, `GET /challenges/:id` | courier, payroll | Filter by a `status` of `open`, `upheld` or `rejected` |
 | `POST /challenges/:id/decision` | payroll | A `note` and `awarded_cents`, where 0 rejects it |
-| `GET /statements/:week` | payroll | Totals of all that's unsettled from that week or before, and a page of them by courier |
-| `GET /statements/:week/items` | payroll | Each `unpaid_line`, `open_stop`, `open_challenge` and `held_tip`. Filter by `courier_id` or `kind` |
+| `GET /overpayments` | courier, payroll | Each with its `cents`, `recovered_cents`, the correction's `reason` and a list of payroll's `notes`. Filter by `courier_id`, or a `status` of `open`, `approved`, `waived` or `recovered` |
+| `POST /overpayments/:id/decision` | payroll | A `note`, and a `status` of `approved` or `waived` |
+| `GET /statements/:week` | payroll | Totals of all that's unsettled from that week or before, and a page of them by courier. `due_cents` is net of `recovery_cents` |
+| `GET /statements/:week/items` | payroll | Each `unpaid_line`, `open_stop`, `open_challenge`, `held_tip`, `open_overpayment` and `approved_overpayment`. Filter by `courier_id` or `kind` |
 | `POST /payments` | payroll | `courier_id`, `week`, the transfer's `reference`, and `cents`, which has to be the courier's `due_cents` |
 | `GET /payments` | courier, payroll | Filter by `courier_id` |
 | `POST /tips/:id/refund` | payroll | Records the refund of a tip on a canceled order that nobody carried |
 | `GET /healthz` | anyone | |
 
-A trip has up to 100 stops and 100 versions, and an order up to 100 tips. An amount that's promised, tipped or awarded is at most $1,000,000, and waiting pays at most $100 a minute.
+A trip has up to 100 stops and 100 versions, a visit up to 20 corrections, and an order up to 100 tips. An amount that's promised, tipped or awarded is at most $1,000,000, and waiting pays at most $100 a minute.
 
-A correction doesn't undo every mistyped offer. A stop that wasn't agreed when it was made is paid the typo if its visit is reported before the courier accepts the correction, and keeps it. It's also paid the typo if that version was the newest when the visit ended, or if the courier accepted it.
+A revision doesn't undo every mistyped offer. A stop that wasn't agreed when it was made is paid the typo if its visit is reported before the courier accepts the revision, and keeps it. It's also paid the typo if that version was the newest when the visit ended, or if the courier accepted it. That goes for a corrected end too, and correcting it again takes nothing back.
 
 ## How far it's checked
 **Proved,** of the calculations, for any input:
@@ -85,25 +88,30 @@ A correction doesn't undo every mistyped offer. A stop that wasn't agreed when i
 - A drop-off fits just if the order is undelivered, that trip has it, and it isn't dated before the last pickup. Being turned away fits just if the order has been canceled or picked up, whatever time the report gives.
 - A stop's earnings never fall, and never pass the most that was offered for it. Each rise is given a line of that amount, and settling it again adds none. A stop that's still agreed stays open, at the agreed amount, until it's done or lost.
 - A wait is paid just what it adds to the waits that it's compared with, at the best rate for each second, rounded up to a cent.
+- A run of waits is priced at just what their reports would be paid in that order. Finding the waits that a correction can affect, and their order, is only tested.
+- If an order's steps are in order of time, a pickup's or a drop-off's new end fits just if they stay so.
+- A payment recovers as much of the overpayments that it's given as its waiting lines cover, each in full before the next, and never more than is left of one. All of its other lines are paid in full. Finding the approved overpayments of its week is only tested.
 - A tip's shares add up to the tip. Each of the carriers that it's divided among gets one share, within a cent of the others, and nobody else gets any. A late carrier's share is the one that they'd get in such a division.
 
-It's also proved, for every route, that stops are settled and tips shared after an order's lock is taken, that a trip is settled after its own, and that a courier's waits and unpaid lines are read after theirs.
+It's also proved, for every route, that stops are settled and tips shared after an order's lock is taken, that a trip is settled after its own, and that a courier's waits, unpaid lines and overpayments are read for pricing, paying or deciding after theirs.
 
 The proofs can't see what SQL does. So they stop short of finding the promises, visits, times, waits and carriers that go into a calculation, and of saving what comes out. Nor do they show that a lock's statement really locks, or that a stop is settled under the lock of its own order.
 
 **Checked by the database at each commit,** and not proved. A write that would break one of these fails:
-- Promises, a trip's terms, acceptances, visits, cancellations, decisions and payments can't be rewritten. A version is replaced just when the next is accepted.
+- Promises, a trip's terms, acceptances, corrections, cancellations, decisions and payments can't be rewritten, and a visit only changes by a correction, which can't change its trip, order or action. A version is replaced just when the next is accepted.
 - A completed stop's own lines cover each promise that's owed for it, without tips or waiting, and never pass its best offer.
 - An agreed stop stays open, at the agreed amount, until it has a visit or its order is canceled, handed over or delivered.
-- A new visit begins no more than 24 hours before its trip's first offer.
-- A visit to a pickup that took time has one waiting line, which the database works out again from the courier's other visits.
+- A new or corrected visit begins no more than 24 hours before its trip's first offer.
+- A report of a pickup that took time has one waiting line, which the database works out again from the courier's other visits. A correction has at most one waiting line or one overpayment, whose amount the database doesn't check.
+- An overpayment is only recovered while it's approved, and never for more than its amount. Each recovery line is in a payment, and a payment recovers no more than its waiting lines.
 - A tip is held until its order ends, and after that only if nobody carried it. A shared tip's lines add up to it. Each carrier has one share, within a cent of an equal one among those known then, and nobody else has any.
 - An upheld challenge has one adjustment, which is its award, and there are no others.
-- A line is never negative, and only changes by being put in one payment, which is the sum of its lines.
+- Only a recovery line is negative. A line only changes by being put in one payment, which is the sum of its lines.
 
 **Only tested:**
-- That the ledger gives the calculations the right facts, so that a lost stop gets its share and a completed one no more than it should, and that a statement lists all that's unsettled. Generated shifts, with waits, late reports, fast clocks, challenges, refunds and several weeks, are compared item by item with a plain model.
+- That the ledger gives the calculations the right facts, so that a lost stop gets its share and a completed one no more than it should, and that a statement lists all that's unsettled. Generated shifts, with waits, late reports, fast clocks, corrections, recoveries, challenges, refunds and several weeks, are compared item by item with a plain model.
+- That a courier's waiting lines, less their overpayments, come to what the latest times would have paid, that a corrected pickup keeps its place in a tie, and that a statement's `recovery_cents` is what a payment recovers.
 - That an acceptance never opens a stop which the courier has open on another trip, even if it races another acceptance or a cancellation.
 - Who may see and do what. Each route is tried as another courier, and a courier's replies are compared with and without another's work. Ids count everyone's rows, so a courier can tell roughly how many there are.
-- Requests that race, crash or are retried. test/largest.py also runs the built server on the largest trip, with 100 couriers at once, and with events that race on shared orders.
+- Requests that race, crash or are retried. test/largest.py also runs the built server on the largest trip, with 100 couriers at once, and with events that race on shared orders. test/corrections.py runs it on 2,000 corrections of one trip, and on corrections that race reports, decisions and payments.
 - That a page costs the same however long its list is. test/paging.py, which needs psql, counts the rows that Postgres reads. The exception is `GET /statements/:week`, which adds up the whole statement for each page of couriers.
