@@ -2,7 +2,7 @@
 
 ## Open questions
 SPEC.md is a brief, so these were decided here. The owner may want them otherwise.
-- **Should payroll see that an overpayment's correction has been undone?** A wait that's corrected down and then back up has an open overpayment and a new `waiting` line of the same amount. Payroll has to approve that overpayment, though its reason proved wrong, or the wait is paid twice. Only the trip's `corrections` show why.
+- **Do tips count toward a trip's minimum?** Its ticket only names waiting and awards as paid on top. But a minimum is promised pay, and rule 4 says that a tip never takes the place of that. So tips and late tips are paid on top too.
 
 ## Rules that must always hold
 1. A change that I never accepted can't reduce my pay for a stop that I completed.
@@ -15,8 +15,10 @@ SPEC.md is a brief, so these were decided here. The owner may want them otherwis
 8. Accepting a trip never gives me a second open promise for the same stop, even if I accept two at once.
 9. A stop that I completed never earns less than I accepted for it, unless I accepted a cut before I finished it.
 10. Nothing is recovered from me unless payroll approved it, and never twice, even when requests race.
-11. A recovery never comes out of my pay for stops, my tips or my awards.
+11. A recovery never comes out of my pay for stops, my minimums, my tips or my awards.
 12. However often my visits are corrected, my waiting lines, less all of my overpayments, come to what the latest times would have paid.
+13. A trip that I finish never pays me less than its minimum, even when the events that finish it race.
+14. A trip is topped up to its minimum once at most, and by just what it lacked.
 
 ## Other rules
 - Only the newest version of an offer can be accepted. There's no declining: a version that isn't accepted changes nothing.
@@ -48,7 +50,15 @@ SPEC.md is a brief, so these were decided here. The owner may want them otherwis
 - A trip lists `corrections` under each stop, oldest first. A reason, like a note, has 1 to 4,000 characters.
 - A correction settles the order's stops again. Any that now earns more is topped up, for good. None earns less, and tips don't move.
 - A correction prices all of the courier's waits in the order that they were first reported, with the old times and with the new. A rise is a `waiting` line on the corrected stop, in the week of the correction. It has a `correction_id`, and no `waited_seconds`. A fall is an `open` overpayment.
+- An overpayment isn't changed or marked when a later correction undoes its cause.
 - Payroll approves or waives an open overpayment, and can waive what's left of an approved one. A waived amount is a gift, and isn't set against later pay.
 - An overpayment belongs to the week in which its visit was first reported. A payment recovers the courier's approved overpayments from its week or before, in the order that they were opened, up to the total of the `waiting` lines that it settles. The rest waits for later payments, and one with nothing left is `recovered`.
 - Each amount recovered is a negative `recovery` line in that payment, which can be challenged like any line. A payment's `cents` is net of those, and may be 0 if it recovers something.
 - A statement lists what's left of each open or approved overpayment, as a positive amount. Its `recovery_cents` is what paying that week would recover, and `due_cents` is net of that.
+
+### Minimums
+- A trip's `minimum_cents` is set in its first offer, and can't be revised. It's 0 if it's left out, and for trips from before this rule.
+- A trip is finished once it has a reported visit, of any action, and no open stop. A stop that's only been offered isn't open. Any event may finish it, even another trip's report, or the courier's acceptance of a version that gives up the rest.
+- Only `base`, `cancellation` and `handover` lines count toward the minimum, including those of the event that finishes the trip. If they come to less, that event writes a `minimum` line for the difference. Otherwise there's no line.
+- That line has no stop. Its order is that of the visit that was reported first, whatever the visits' times are. It's paid and challenged like any other.
+- Whatever the trip earns afterward is paid in full, on top, even if it's a late report of earlier work. Finishing it again adds no line.
