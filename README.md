@@ -78,6 +78,8 @@ A trip has up to 100 stops and 100 versions, a visit up to 20 corrections, and a
 
 A revision doesn't undo every mistyped offer. A stop that wasn't agreed when it was made is paid the typo if its visit is reported before the courier accepts the revision, and keeps it. It's also paid the typo if that version was the newest when the visit ended, or if the courier accepted it. That goes for a corrected end too, and correcting it again takes nothing back.
 
+**Payroll should read the trip's `corrections` before waiving an overpayment.** They're under each stop in `GET /trips/:id`. An overpayment isn't changed or marked when a later correction undoes its cause. That correction pays the wait again in a new `waiting` line, so waiving the overpayment would pay it twice.
+
 ## How far it's checked
 **Proved,** of the calculations, for any input:
 - A completed stop earns at least what the courier accepted for it, unless they accepted a change before they finished it. Offering a new version never lowers that.
