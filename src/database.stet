@@ -932,5 +932,7 @@ pub Migrations is db.Schema {
             and coalesce(sum(line.cents) filter (where line.kind in ('waiting', 'recovery')), 0) >= 0)
         """,
     ),
+    db.step("add_trip_minimum", "alter table trip add minimum_cents bigint not null default 0"),
+    db_rules.on_update("trip_keeps_its_minimum", "trip", "new.minimum_cents = old.minimum_cents"),
   ]
 }

@@ -85,6 +85,7 @@ test "what a courier accepted, and when, can't be rewritten" {
     expect_refused("trip_is_final", ["update trip set lost_stop_percent = 0"])
     expect_refused("trip_is_final", ["update trip set wait_cents_per_minute = 0"])
     expect_refused("trip_is_final", ["update trip set courier_id = 1"])
+    expect_refused("trip_keeps_its_minimum", ["update trip set minimum_cents = 1"])
     expect_refused("trip_is_accepted_with_offer", ["update trip set accepted_at = null"])
     expect_refused("offer_is_final", ["update offer set accepted_at = null where version = 2"])
     expect_refused("offer_is_final", ["update offer set accepted_at = now() where version = 2"])

@@ -31,6 +31,7 @@ data NewTrip is Json {
   courier_id: Int,
   wait_cents_per_minute: Rate,
   lost_stop_percent: Percent,
+  minimum_cents: Cents = 0,
   stops: Route,
 }
 
@@ -44,8 +45,9 @@ fn offer_trip(dispatch: Dispatch, edit tx: Tx, new: NewTrip) -> Created<Added> {
   }
 
   trip = row.required(tx.execute_one<Added>("""
-    insert into {dispatch.trips()} (courier_id, wait_cents_per_minute, lost_stop_percent)
-    values ({new.courier_id}, {new.wait_cents_per_minute}, {new.lost_stop_percent}) returning id
+    insert into {dispatch.trips()} (courier_id, wait_cents_per_minute, lost_stop_percent, minimum_cents)
+    values ({new.courier_id}, {new.wait_cents_per_minute}, {new.lost_stop_percent}, {new.minimum_cents})
+    returning id
     """))
   add_version(edit tx, trip.id, 1, new.stops)
   Created(trip)

@@ -1,3 +1,4 @@
+import json
 import keys
 import tasks
 import server/db
@@ -45,6 +46,40 @@ test "an offer that makes no sense is refused" {
     expect company.try_offer(1, [up]).text_at("code") == "unknown_courier"
     expect company.try_offer(ann.id, [pickup(order, -1)]).status() == 400
     expect company.dispatch.post("/orders", `{"reference":"soup"}`).status() == 409
+  })
+}
+
+test "a courier sees a trip's minimum before accepting it" {
+  with_server(() => {
+    (company, ann) = (new_company(), add_person("ann", "courier"))
+    order = company.add_order("soup")
+    minimums: List<Int?> = [none, 0, 1000, 100_000_000]
+    for minimum in minimums {
+      trip = company.offer(ann, [pickup(order, 300)], minimum)
+      expect trip.get().int_at("minimum_cents") == (minimum else 0)
+      expect ann.client.get("/trips").int_at("items.0.minimum_cents") == (minimum else 0)
+    }
+  })
+}
+
+test "a minimum is whole cents within the limit, and can't be revised" {
+  with_server(() => {
+    (company, ann) = (new_company(), add_person("ann", "courier"))
+    order = company.add_order("soup")
+    route = [pickup(order, 300), dropoff(order, 500)]
+    stops = `"stops":` + json.encode(route)
+    terms = `"wait_cents_per_minute":20,"lost_stop_percent":50,"courier_id":` + "{ann.id}"
+    for bad in ["-1", "1.5", "100000001"] {
+      refusal = company.dispatch.post("/trips", "\{{terms},{stops},\"minimum_cents\":{bad}}")
+      expect refusal.status() == 400 and refusal.contains("minimum_cents")
+    }
+
+    expect ann.client.get("/trips").int_at("items.size") == 0
+
+    trip = company.start(ann, copy route, minimum: 1000)
+    revision = json.object().put("stops", route).put("minimum_cents", 900).finish()
+    expect company.dispatch.post("/trips/{trip.id}/offers", revision).status() == 400
+    expect trip.get().int_at("minimum_cents") == 1000 and trip.get().int_at("versions.size") == 1
   })
 }
 

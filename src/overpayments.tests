@@ -225,5 +225,6 @@ test "visits that the first build stored can be corrected, and mend their own we
     expect ann.overpayments() == "open 0 of 179" and ann.net_waiting_cents() == 21
     expect company.decide_overpayment(1, "approved").status() == 204
     expect company.pay(ann, "2027-02-22", 621).status() == 201
+    expect ann.client.get("/trips/1").int_at("minimum_cents") == 0
   })
 }

@@ -72,17 +72,19 @@ pub fn Company.try_offer(
   take stops: List<Stop>,
   rate: Int = 20,
   percent: Int = 50,
+  minimum: Int? = none,
 ) -> Reply {
-  body = json.object()
+  var body = json.object()
     .put("courier_id", courier_id)
     .put("wait_cents_per_minute", rate)
     .put("lost_stop_percent", percent)
     .put("stops", stops)
+  if minimum is some(cents) { body = body.put("minimum_cents", cents) }
   @dispatch.post("/trips", body.finish())
 }
 
-pub fn Company.offer(self, courier: Person, take stops: List<Stop>) -> Trip {
-  Trip { id: @try_offer(courier.id, stops).int_at("id"), courier }
+pub fn Company.offer(self, courier: Person, take stops: List<Stop>, minimum: Int? = none) -> Trip {
+  Trip { id: @try_offer(courier.id, stops, minimum: minimum).int_at("id"), courier }
 }
 
 pub fn Company.revise(self, trip: Trip, take stops: List<Stop>) -> Reply {
@@ -100,8 +102,8 @@ pub fn Trip.offered_at(self, version: Int) -> Moment {
 }
 
 // Offers a trip, which the courier accepts.
-pub fn Company.start(self, courier: Person, take stops: List<Stop>) -> Trip {
-  trip = @offer(courier, stops)
+pub fn Company.start(self, courier: Person, take stops: List<Stop>, minimum: Int? = none) -> Trip {
+  trip = @offer(courier, stops, minimum)
   expect trip.accept(1).status() == 204
   wait(1s)
   trip

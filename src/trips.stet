@@ -21,6 +21,7 @@ data Trip is Json, Row {
   courier_id: Int,
   wait_cents_per_minute: Int,
   lost_stop_percent: Int,
+  minimum_cents: Int,
   accepted_at: Moment?,
 }
 
