@@ -123,7 +123,7 @@ pub fn is_courier(edit tx: Tx, id: Int) -> Bool {
   tx.one<Role>("select role from {Accounts.rows()} where id = {id}") is some(:courier)
 }
 
-// Makes changes to one courier's waits and payments take turns.
+// Makes changes to one courier's minimums, waits and payments take turns.
 pub fn lock_courier(edit tx: Tx, id: Int) {
   _ = tx.one<Int>("select id from {Accounts.rows()} where id = {id} for no key update")
 }

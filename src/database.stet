@@ -934,5 +934,20 @@ pub Migrations is db.Schema {
     ),
     db.step("add_trip_minimum", "alter table trip add minimum_cents bigint not null default 0"),
     db_rules.on_update("trip_keeps_its_minimum", "trip", "new.minimum_cents = old.minimum_cents"),
+    // A minimum line's source is its trip. An older build can't read one, and wouldn't write one.
+    db.step(
+      "allow_minimum_lines",
+      """
+        alter table line
+          drop constraint line_has_its_source,
+          add constraint line_has_its_source check (
+            (kind in ('base', 'cancellation', 'handover', 'waiting')) = (stop_id is not null)
+              and (kind = 'adjustment') = (challenge_id is not null)
+              and (kind = 'recovery') = (overpayment_id is not null)
+              and num_nonnulls(stop_id, tip_id, challenge_id, overpayment_id)
+                = case when kind = 'minimum' then 0 else 1 end);
+        create unique index one_minimum_for_each_trip on line (trip_id) where kind = 'minimum'
+        """,
+    ).block_rollback(),
   ]
 }

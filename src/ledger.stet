@@ -3,14 +3,15 @@
 // negative.
 //
 // Locks are taken in this order: a trip, for its offer; then orders, by id, for their journeys,
-// stops and tips; and then a courier, for their waits, overpayments and payments. Each is
-// `for no key update`, so that it doesn't hold up a new row that refers to it.
+// stops and tips; and then couriers, by id, for their minimums, waits, overpayments and payments.
+// Each is `for no key update`, so that it doesn't hold up a new row that refers to it.
 import error
 import sql { Row }
 import server/db { Tx }
 import server/row
 import ./access
 import ./journey { Journey, Leg }
+import ./minimum
 import ./promises { Promise }
 import ./settlement { Facts, Settlement }
 import ./tip_shares { Share }
@@ -70,6 +71,7 @@ data Stop is Row {
   kind: StopKind,
   courier_id: Int,
   lost_stop_percent: Percent,
+  minimum_cents: Cents,
   done_at: Moment?,
   newest_when_done: Int?,
   was_turned_away: Bool,
@@ -80,7 +82,8 @@ data Stop is Row {
 fn stops_of_accepted_trips() -> sql.Rows<Stop> {
   """
     select stop.id, stop.trip_id, stop.order_id, stop.kind, trip.courier_id, trip.lost_stop_percent,
-      {ended_at} as done_at, stop.status, stop.version, stop.promised_cents, stop.earned_cents,
+      trip.minimum_cents, {ended_at} as done_at,
+      stop.status, stop.version, stop.promised_cents, stop.earned_cents,
       (select max(offer.version) from offer
         where offer.trip_id = visit.trip_id and offer.offered_at <= {ended_at}) as newest_when_done,
       exists (
@@ -99,6 +102,7 @@ fn stops_of_accepted_trips() -> sql.Rows<Stop> {
 pub fn settle_trip(edit tx: Tx, trip_id: Int) {
   order_ids =
     tx.all<Int>("select distinct order_id from stop where trip_id = {trip_id} order by order_id")
+  var settled = List<Stop>()
   for order_id in order_ids {
     journey = lock_order(edit tx, order_id)
     stops = tx.all<Stop>("""
@@ -109,7 +113,11 @@ pub fn settle_trip(edit tx: Tx, trip_id: Int) {
       after = settle_stop(edit tx, stop, journey)
       if settlement.was_opened(stop.settlement, after) { refuse_if_doubled(edit tx, stop, after) }
     }
+
+    settled.append(stops)
   }
+
+  pay_minimums(edit tx, settled)
 }
 
 // The order's lock makes two acceptances take turns. If this stop was lost as soon as it was
@@ -137,6 +145,7 @@ pub fn settle_order(edit tx: Tx, order_id: Int) {
   )
   for stop in stops { _ = settle_stop(edit tx, stop, journey) }
   share_tips(edit tx, order_id, journey)
+  pay_minimums(edit tx, stops)
 }
 
 // Returns how the stop stands now.
@@ -168,6 +177,40 @@ fn settle_stop(edit tx: Tx, stop: Stop, journey: Journey) -> Settlement {
     values ({stop.courier_id}, {stop.trip_id}, {stop.order_id}, {kind}, {cents}, {stop.id}, {after.version})
     """)
   after
+}
+
+// Call this once an event has settled all of its stops, since a trip may look finished partway.
+// Events on different orders can finish a trip together. The courier's lock makes them take turns,
+// so the last sees what the others did.
+fn pay_minimums(edit tx: Tx, settled: [Stop]) {
+  if settled.all(stop => stop.minimum_cents == 0) { return }
+
+  var one_for_each_trip = settled.sorted_by(stop => (stop.courier_id, stop.trip_id))
+  one_for_each_trip.dedup_by(stop => stop.trip_id)
+  for stop in one_for_each_trip {
+    // Even with no minimum, this courier's wait may be priced next, which is too late to lock them
+    // in order.
+    access.lock_courier(edit tx, stop.courier_id)
+    if stop.minimum_cents > 0 {
+      pay_minimum(edit tx, stop.courier_id, stop.trip_id, stop.minimum_cents)
+    }
+  }
+}
+
+fn pay_minimum(edit tx: Tx, courier_id: Int, trip_id: Int, minimum_cents: Cents) {
+  stops = tx.all<Settlement>("select * from stop where trip_id = {trip_id}")
+  earlier_line = tx.one<Int>(
+    "select id from {access.lines_for_ledger()} where trip_id = {trip_id} and kind = 'minimum'"
+  )
+  cents = minimum.top_up(minimum_cents, stops, earlier_line is not none) else return
+  order_id = row.required(tx.one<Int>("""
+    select visit.order_id from stop join visit on visit.stop_id = stop.id
+    where stop.trip_id = {trip_id} order by visit.id limit 1
+    """))
+  tx.execute("""
+    insert into {access.lines_for_ledger()} (courier_id, trip_id, order_id, kind, cents)
+    values ({courier_id}, {trip_id}, {order_id}, 'minimum', {cents})
+    """)
 }
 
 data Pickup is Row {

@@ -74,6 +74,10 @@ claim before ledger.pin_legs(_, order_id, journey) inside db.change {
   last ledger.lock_order(_, order_id) returned locked and locked == journey
 }
 
+claim before ledger.pay_minimum(_, courier_id, _, _) inside db.change {
+  access.lock_courier(_, courier_id) returned _
+}
+
 claim before ledger.overlapping_pickups(_, visit) inside db.change {
   access.lock_courier(_, visit.courier_id) returned _
 }

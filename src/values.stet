@@ -29,6 +29,7 @@ pub type LineKind =
   | late_tip  // The company's own money, for a carrier who was reported after the tip had gone.
   | adjustment
   | recovery  // The only negative one. A payment writes it, to take back overpaid waiting.
+  | minimum   // What a finished trip's stops lacked of its minimum.
 
 pub LineKind is Json
 pub LineKind is Row

@@ -1,0 +1,180 @@
+import keys
+import server/scenarios { wait }
+import ./scene { Company, Trip, add_person, dropoff, new_company, pickup, with_server }
+
+with scenarios
+with Keys, KeyChecks = scene.test_keys()
+
+const week: Str = "2027-03-01"
+
+// A pickup of 300 and a drop-off of 500 for each order.
+fn route(orders: [Int]) -> List<scene.Stop> {
+  orders.flat_map(order => [pickup(order, 300), dropoff(order, 500)])
+}
+
+// Ann accepts a trip for a new order, with a minimum of 1000.
+fn begin() -> (Company, Trip, Int) {
+  company = new_company()
+  order = company.add_order("soup")
+  (company, company.start(add_person("ann", "courier"), route([order]), minimum: 1000), order)
+}
+
+fn Trip.line_field(self, position: Int, field: Str) -> Int {
+  @courier.client.get("/lines?trip_id={@id}").int_at("items.{position}.{field}")
+}
+
+test "a finished trip is topped up beside its waiting, in a line that's paid and challenged" {
+  with_server(() => {
+    (company, trip, order) = begin()
+    now = Clock.now()
+    _ = company.report_at(trip, order, "picked_up", now - 10m, now)
+    expect trip.lines() == "base 300, waiting 200"
+    _ = company.report(trip, order, "dropped_off")
+    expect trip.lines() == "base 300, waiting 200, base 500, minimum 200"
+    expect trip.line_field(3, "order_id") == order
+
+    expect company.payroll.get("/statements/{week}").int_at("totals.due_cents") == 1200
+    expect company.pay(trip.courier, week, 1200).status() == 201
+    challenge = trip.courier.challenge(trip.line_field(3, "id"), 40)
+    expect challenge.status() == 201
+    expect company.decide(challenge.int_at("id"), 40).status() == 204
+    expect company.statement_items() == "unpaid_line 40"
+  })
+}
+
+test "a trip whose pay is enough gets no line" {
+  with_server(() => {
+    (company, ann) = (new_company(), add_person("ann", "courier"))
+    cases: List<(Int?, Text)> = [(801, ", minimum 1"), (800, ""), (none, "")]
+    for i, (minimum, top_up) in cases {
+      order = company.add_order("soup {i}")
+      trip = company.start(ann, route([order]), minimum)
+      company.deliver(trip, order)
+      expect trip.lines() == "base 300, base 500{top_up}"
+      expect trip.get().int_at("minimum_cents") == (minimum else 0)
+    }
+  })
+}
+
+test "a canceled trip is only finished once the courier has turned up" {
+  with_server(() => {
+    (company, trip, order) = begin()
+    _ = company.cancel(order)
+    expect trip.lines() == "cancellation 150, cancellation 250"
+    _ = company.report(trip, order, "turned_away")
+    expect trip.lines() == "cancellation 150, cancellation 250, base 150, minimum 450"
+  })
+}
+
+test "a cancellation finishes each trip that has a visit" {
+  with_server(() => {
+    (company, trip, order) = begin()
+    bobs = company.start(add_person("bob", "courier"), route([order]), minimum: 700)
+    cys = company.start(add_person("cy", "courier"), route([order]), minimum: 700)
+    _ = company.report(trip, order, "picked_up")
+    _ = company.report(bobs, order, "turned_away")
+    _ = company.cancel(order)
+    expect trip.lines() == "base 300, cancellation 250, minimum 450"
+    expect bobs.lines() == "base 300, cancellation 250, minimum 150"
+    expect cys.lines() == "cancellation 150, cancellation 250"
+  })
+}
+
+test "another trip's report finishes a trip" {
+  with_server(() => {
+    (company, trip, order) = begin()
+    bobs = company.start(add_person("bob", "courier"), route([order]))
+    _ = company.report(trip, order, "picked_up")
+    _ = company.hand_over(order, trip, bobs)
+    expect trip.lines() == "base 300, handover 250, minimum 450"
+    expect bobs.lines() == "base 300"
+  })
+}
+
+test "an acceptance finishes a trip, unless it opens another stop" {
+  with_server(() => {
+    (company, ann) = (new_company(), add_person("ann", "courier"))
+    (a, b, c) = (company.add_order("a"), company.add_order("b"), company.add_order("c"))
+    trip = company.start(ann, route([a, b]), minimum: 2000)
+    company.deliver(trip, b)
+    if each(false, true) { company.agree(trip, route([b, c])) }
+    version = company.revise(trip, route([b])).int_at("version")
+    expect trip.lines() == "base 300, base 500"
+    expect trip.accept(version).status() == 204
+    expect trip.lines() == "base 300, base 500, minimum 1200"
+    expect trip.line_field(2, "order_id") == b
+  })
+}
+
+test "a stop that's only offered isn't open, and what's earned later is paid on top" {
+  with_server(() => {
+    (company, trip, soup) = begin()
+    pie = company.add_order("pie")
+    _ = company.revise(trip, route([soup, pie]))
+    company.deliver(trip, soup)
+    expect trip.lines() == "base 300, base 500, minimum 200"
+
+    expect trip.accept(2).status() == 204
+    wait(1s)
+    company.deliver(trip, pie)
+    expect trip.lines() == "base 300, base 500, minimum 200, base 300, base 500"
+  })
+}
+
+test "a trip whose stops are still short of its minimum isn't topped up again" {
+  with_server(() => {
+    (company, trip, order) = begin()
+    company.deliver(trip, order)
+    company.agree(trip, [pickup(order, 310), dropoff(order, 500)])
+    expect trip.lines() == "base 300, base 500, minimum 200, base 10"
+  })
+}
+
+test "nothing is recovered from a minimum" {
+  with_server(() => {
+    (company, trip, order) = begin()
+    (ann, now) = (trip.courier, Clock.now())
+    earlier = company.wait_for(ann, "pie", now - 50m, now)
+    _ = company.report(earlier, earlier.get().int_at("stops.0.order_id"), "dropped_off")
+    expect company.pay(ann, week, 1800, "earlier").status() == 201
+    _ = company.correct(earlier, 0, now, now)
+    _ = company.decide_overpayment(1, "approved")
+
+    company.deliver(trip, order)
+    expect company.pay(ann, week, 1000).status() == 201
+    expect ann.overpayments() == "approved 0 of 1000"
+  })
+}
+
+test "tips, late tips and awards don't count toward a minimum" {
+  with_server(() => {
+    (company, ann) = (new_company(), add_person("ann", "courier"))
+    (soup, pie, tea) =
+      (company.add_order("soup"), company.add_order("pie"), company.add_order("tea"))
+    trip = company.start(ann, route([soup, tea]) + [pickup(pie, 0)], minimum: 2000)
+    _ = company.tip(soup, "a", 700)
+    company.deliver(trip, soup)
+    _ = company.decide(ann.challenge(1, 40).int_at("id"), 40)
+
+    tip = company.tip(pie, "a", 60).int_at("id")
+    _ = company.cancel(pie)
+    _ = company.payroll.post("/tips/{tip}/refund", "")
+    _ = company.report(trip, pie, "picked_up")
+    company.deliver(trip, tea)
+    expect trip.lines()
+      == "base 300, base 500, tip 700, adjustment 40, cancellation 0, base 0, late_tip 60, "
+        + "base 300, base 500, minimum 400"
+  })
+}
+
+test "the line's order is that of the first report, and not of the earliest visit" {
+  with_server(() => {
+    (company, ann) = (new_company(), add_person("ann", "courier"))
+    (soup, pie) = (company.add_order("soup"), company.add_order("pie"))
+    trip = company.start(ann, [pickup(soup, 300), pickup(pie, 300)], minimum: 1000)
+    _ = company.report(trip, pie, "picked_up")
+    _ = company.pick_up_at(trip, soup, Clock.now() - 500ms)
+    expect trip.lines() == "base 300, base 300, minimum 400"
+    expect trip.line_field(2, "order_id") == pie
+  })
+}
