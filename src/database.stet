@@ -949,5 +949,31 @@ pub Migrations is db.Schema {
         create unique index one_minimum_for_each_trip on line (trip_id) where kind = 'minimum'
         """,
     ).block_rollback(),
+    // Only a change to one of its stops can finish a trip.
+    db_rules.on_update(
+      "finished_trip_has_its_minimum",
+      "stop",
+      """
+        not exists (
+          select 1 from trip
+          where trip.id = new.trip_id and trip.minimum_cents > 0
+            and not exists (select 1 from line where line.trip_id = new.trip_id and line.kind = 'minimum')
+            and trip.minimum_cents > (
+              select sum(stop.earned_cents) from stop where stop.trip_id = new.trip_id
+              having bool_or(stop.status = 'completed') and bool_and(stop.status <> 'promised')))
+        """,
+    ),
+    db_rules.on_insert(
+      "minimum_is_what_was_lacking",
+      "line",
+      """
+        new.kind <> 'minimum' or exists (
+          select 1 from trip join stop on stop.trip_id = trip.id
+          where trip.id = new.trip_id and new.cents > 0
+          group by trip.minimum_cents
+          having bool_or(stop.status = 'completed') and bool_and(stop.status <> 'promised')
+            and sum(stop.earned_cents) + new.cents = trip.minimum_cents)
+        """,
+    ),
   ]
 }

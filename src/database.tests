@@ -484,6 +484,41 @@ test "an adjustment is just the award of an upheld challenge, which is decided o
   })
 }
 
+fn minimum_line(trip: Trip, cents: Int) -> Sql {
+  """
+    insert into line (courier_id, trip_id, order_id, kind, cents)
+    values ({trip.courier.id}, {trip.id}, 1, 'minimum', {cents})
+    """
+}
+
+test "a trip is topped up as it's finished, once, and by just what it lacks" {
+  with_server(() => {
+    (company, ann) = (new_company(), add_person("ann", "courier"))
+    order = company.add_order("soup")
+    trip = company.start(ann, [pickup(order, 300), dropoff(order, 500)], minimum: 1000)
+    _ = company.report(trip, order, "picked_up")
+    expect_refused("minimum_is_what_was_lacking", [minimum_line(trip, 700)])
+
+    finish: List<Sql> = [
+      "update orders set canceled_at = now()",
+      "update stop set status = 'canceled' where id = 2",
+    ]
+    expect_refused("finished_trip_has_its_minimum", finish)
+    for cents in [699, 701] {
+      expect_refused("minimum_is_what_was_lacking", finish + [minimum_line(trip, cents)])
+    }
+
+    expect_refused("none", finish + [minimum_line(trip, 700)])
+    expect_refused("one_minimum_for_each_trip", [minimum_line(trip, 700)])
+
+    // This one has no open stop, and has earned nothing. It first has no visit, and then enough.
+    bos = company.start(add_person("bo", "courier"), [pickup(order, 300)], minimum: 300)
+    expect_refused("minimum_is_what_was_lacking", [minimum_line(bos, 300)])
+    _ = company.report(bos, order, "turned_away")
+    expect_refused("minimum_is_what_was_lacking", [minimum_line(bos, 0)])
+  })
+}
+
 test "a line keeps its date, its trip and its order, and a payment is final" {
   with_server(() => {
     (company, ann) = (new_company(), add_person("ann", "courier"))
