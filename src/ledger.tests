@@ -72,11 +72,12 @@ fn begin_shift(seed: u32) -> Shift {
   for trip, courier in owners {
     rate = [0, 20, 35, 61][shift.rng.below(4)]
     percent = [0, 33, 50, 99, 100][shift.rng.below(5)]
+    minimum = [0, 400, 1500, 3000][shift.rng.below(4)]
     stops = List.filled(order_count * 2, model.Stop {})
-    shift.model.trips.push(model.Trip { courier, rate, percent, stops })
+    shift.model.trips.push(model.Trip { courier, rate, percent, minimum, stops })
     route = shift.new_route(trip)
     person = shift.couriers[courier]
-    id = shift.company.try_offer(person.id, route, rate, percent).int_at("id")
+    id = shift.company.try_offer(person.id, route, rate, percent, minimum).int_at("id")
     shift.trips.push(scene.Trip { id, courier: person })
     shift.versions.push(1)
     if shift.rng.below(5) > 0 { shift.accept(trip) }
@@ -393,9 +394,9 @@ test "stops that are reported after many revisions are paid as in the plain mode
       at = shift.step_times[step]
       expect shift.company.pick_up_at(shift.trips[2], order + 1, at).status()
         == if shift.model.visit(2, order, "picked_up", none, step * 2 + 1) { 201 } else { 409 }
+      shift.model.settle()
     }
 
-    shift.model.settle()
     shift.compare_statements(0)
   })
 }

@@ -20,8 +20,10 @@ pub data Trip {
   courier: Int,
   rate: Int,
   percent: Int,
+  minimum: Int,
   stops: List<Stop>,
   accepted_week: Int? = none,
+  first_reported_order: Int? = none,
 }
 
 pub data Order {
@@ -146,6 +148,7 @@ pub fn Model.visit(edit self, trip: Int, order: Int, action: Str, giver: Int?, a
   if not is_possible or not is_listed or stop.done_at is not none { return false }
 
   @trips[trip].stops[position].done_at = at
+  if @trips[trip].first_reported_order is none { @trips[trip].first_reported_order = order }
   if action == "dropped_off" { @orders[order].delivered_at = at }
   if action == "picked_up" {
     has_share = was.pickups.any(((other, _)) => @trips[other].courier == @trips[trip].courier)
@@ -297,6 +300,18 @@ fn Model.outcome(self, trip: Int, position: Int) -> (Text, Int)? {
   none
 }
 
+// This counts an earlier top-up as pay, and so never writes a second.
+fn Model.top_up(edit self, trip: Int) {
+  order = @trips[trip].first_reported_order else return
+  for position in 0..@orders.size * 2 {
+    if @is_open(trip, position) { return }
+  }
+
+  on_top = ["waiting", "adjustment", "tip", "late_tip"]
+  counted = @lines.filter(line => line.trip == trip and not on_top.has(line.kind))
+  @write(trip, order, "minimum", @trips[trip].minimum - counted.sum(line => line.cents))
+}
+
 // Call this after each event.
 pub fn Model.settle(edit self) {
   for trip in 0..@trips.size {
@@ -306,6 +321,8 @@ pub fn Model.settle(edit self) {
       @write(trip, position / 2, kind, worth - earned)
       @trips[trip].stops[position].earned = max(earned, worth)
     }
+
+    @top_up(trip)
   }
 
   for at in 0..@tips.size {
