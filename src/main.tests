@@ -13,10 +13,10 @@ with Keys, KeyChecks = scene.test_keys()
 fn work_a_shift(company: Company, name: Str) -> Person {
   courier = add_person(name, "courier")
   (soup, pie) = (company.add_order("{name}'s soup"), company.add_order("{name}'s pie"))
-  trip = company.start(courier, [pickup(soup, 300), dropoff(soup, 500)])
+  trip = company.start(courier, [pickup(soup, 300), dropoff(soup, 500)], minimum: 1000)
   _ = company.tip(soup, name, 70)
   company.deliver(trip, soup)
-  _ = company.pay(courier, "2027-03-01", 870, name)
+  _ = company.pay(courier, "2027-03-01", 1070, name)
 
   lines = courier.client.get("/lines?trip_id={trip.id}")
   _ = company.decide(courier.challenge(lines.int_at("items.0.id"), 40).int_at("id"), 40)

@@ -1,4 +1,5 @@
 import keys
+import tasks
 import server/scenarios { wait }
 import ./scene { Company, Trip, add_person, dropoff, new_company, pickup, with_server }
 
@@ -176,5 +177,57 @@ test "the line's order is that of the first report, and not of the earliest visi
     _ = company.pick_up_at(trip, soup, Clock.now() - 500ms)
     expect trip.lines() == "base 300, base 300, minimum 400"
     expect trip.line_field(2, "order_id") == pie
+  })
+}
+
+fn Trip.top_ups(self) -> List<Text> {
+  @lines().split(',').map(line => copy line.trim()).filter(line => line.starts_with("minimum"))
+}
+
+test "events on different orders that finish a trip together top it up once" {
+  with_server(() => {
+    (company, ann, bob) =
+      (new_company(), add_person("ann", "courier"), add_person("bob", "courier"))
+    for round in 0..4 {
+      orders = List.filled_by(4, i => company.add_order("{round} {i}"))
+      trip = company.start(ann, route(orders), minimum: 3000)
+      bobs = company.start(bob, route([orders[2]]))
+      for order in orders[..3] { _ = company.report(trip, order, "picked_up") }
+      _ = company.revise(trip, route(orders[..3]))
+
+      // In every other round, only the orders' own events are left to race.
+      if round % 2 == 0 { _ = trip.accept(2) }
+      statuses = tasks.map_index(4, i => match i {
+        0 => company.report(trip, orders[0], "dropped_off").status()
+        1 => company.cancel(orders[1]).status()
+        2 => company.hand_over(orders[2], trip, bobs).status()
+        else => trip.accept(2).status()
+      })
+
+      expect statuses == [201, 204, 201, 204] and trip.top_ups() == ["minimum 1100"]
+    }
+  })
+}
+
+test "of reports that could each finish a trip, one tops it up and the other is paid on top" {
+  with_server(() => {
+    (company, ann) = (new_company(), add_person("ann", "courier"))
+    orders = ["soup", "pie"].map(name => company.add_order(name))
+    trip = company.start(ann, route(orders), minimum: 1000)
+    for order in orders { _ = company.cancel(order) }
+    statuses = tasks.map_index(2, i => company.report(trip, orders[i], "turned_away").status())
+    expect statuses == [201, 201] and trip.top_ups() == ["minimum 50"]
+    expect company.pay(ann, week, 1150).status() == 201
+  })
+}
+
+test "whatever fails, a retried report tops a trip up once" {
+  set_time_limit(5m)
+  with_server(() => {
+    (company, trip, order) = begin()
+    _ = company.report(trip, order, "picked_up")
+    simulate(() => { _ = company.report(trip, order, "dropped_off") })
+    _ = company.report(trip, order, "dropped_off")
+    expect trip.lines() == "base 300, base 500, minimum 200"
   })
 }
