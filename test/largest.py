@@ -52,9 +52,9 @@ def route_of(orders, place, cents):
     ]
 
 
-def offer(dispatch, courier, stops, rate):
+def offer(dispatch, courier, stops, rate, **optional):
     terms = {"courier_id": courier, "wait_cents_per_minute": rate, "lost_stop_percent": 50}
-    return call(dispatch, "/trips", {**terms, "stops": stops})["id"]
+    return call(dispatch, "/trips", {**terms, **optional, "stops": stops})["id"]
 
 
 def visit(dispatch, trip, order, action, arrived, left):
