@@ -2,7 +2,7 @@
 
 An HTTP service on Postgres that compares the trips couriers accepted with what really happened, and settles them line by line.
 
-Dispatch offers a trip, with pay for each pickup and drop-off, and may revise it. The courier accepts versions of it. Dispatch then reports visits, handovers, cancellations and tips, and each writes lines of pay. It can correct a visit's times, which tops pay up or opens an overpayment of waiting. Couriers challenge lines. Payroll decides challenges and overpayments, reads the weekly statement and records payments. No money moves here. NOTES.md has the rules that were decided where SPEC.md is silent.
+Dispatch offers a trip, with pay for each pickup and drop-off, and may revise it. The courier accepts versions of it. Dispatch then reports visits, handovers, cancellations and tips, and each writes lines of pay. A trip may promise a minimum, and is topped up to that when it's finished. Waiting, awards and tips are paid on top. Dispatch can correct a visit's times, which tops pay up or opens an overpayment of waiting. Couriers challenge lines. Payroll decides challenges and overpayments, reads the weekly statement and records payments. No money moves here. NOTES.md has the rules that were decided where SPEC.md is silent.
 
 ## Running it
 Build it with `stet release`. It needs Postgres 14 or later, and creates its own tables. It listens on 127.0.0.1:8080, unless you set HOST or PORT.
@@ -10,7 +10,7 @@ Build it with `stet release`. It needs Postgres 14 or later, and creates its own
     export ADMIN_TOKEN=$(openssl rand -hex 16)
     DATABASE_URL=postgres://localhost/couriers out/main &
 
-To upgrade from a build that has no corrections, stop that build first. It won't start again once the new one has migrated.
+To upgrade from a build that has no minimums, stop that build first. It won't start again once the new one has migrated.
 
 This delivers one order on a new database, with curl, jq and GNU date:
 
@@ -53,15 +53,15 @@ Amounts are whole cents, times are RFC 3339, and a week is the date of its Monda
 | `POST /orders` | dispatch | A unique `reference` |
 | `POST /orders/:id/cancel` | dispatch | |
 | `POST /orders/:id/tips` | dispatch | `cents`, and the charge's `reference` |
-| `POST /trips` | dispatch | `courier_id`, `wait_cents_per_minute`, `lost_stop_percent` and `stops`. This is version 1 |
+| `POST /trips` | dispatch | `courier_id`, `wait_cents_per_minute`, `lost_stop_percent`, `stops` and an optional `minimum_cents`. This is version 1 |
 | `POST /trips/:id/offers` | dispatch | All of the `stops` of a new version |
 | `POST /trips/:id/offers/:version/accept` | courier | Refuses with `already_agreed` to open a stop that the courier has open on another trip |
 | `POST /trips/:id/visits` | dispatch | `order_id`, `arrived_at`, `left_at`, and an `action` of `picked_up`, `turned_away` or `dropped_off`. A handover is the second trip's `picked_up`, with a `from_trip_id` |
 | `POST /trips/:id/corrections` | dispatch | A visit's `stop_id`, its right `arrived_at` and `left_at`, and a `reason` |
-| `GET /trips` | courier, dispatch, payroll | Filter by `courier_id` |
-| `GET /trips/:id` | the same | Each version, and each stop's status, matched version, promise, earnings, latest times and `corrections`. Each of those has `old_arrived_at`, `old_left_at`, `arrived_at`, `left_at`, `reason`, `corrected_by` and `created_at` |
+| `GET /trips` | courier, dispatch, payroll | Each with its terms, including `minimum_cents`. Filter by `courier_id` |
+| `GET /trips/:id` | the same | Its terms, each version, and each stop's status, matched version, promise, earnings, latest times and `corrections`. Each of those has `old_arrived_at`, `old_left_at`, `arrived_at`, `left_at`, `reason`, `corrected_by` and `created_at` |
 | `GET /trips/:id/offers/:version` | the same | That version's route and promised pay |
-| `GET /lines` | courier, payroll | Lines of kind `base`, `waiting`, `cancellation`, `handover`, `tip`, `late_tip`, `adjustment` and `recovery`. Filter by `courier_id`, `trip_id` or `payment_id` |
+| `GET /lines` | courier, payroll | Lines of kind `base`, `waiting`, `cancellation`, `handover`, `minimum`, `tip`, `late_tip`, `adjustment` and `recovery`. Filter by `courier_id`, `trip_id` or `payment_id` |
 | `POST /lines/:id/challenges` | courier | A `reason`, and `claimed_cents` on top of the line |
 | `GET /challenges`, `GET /challenges/:id` | courier, payroll | Filter by a `status` of `open`, `upheld` or `rejected` |
 | `POST /challenges/:id/decision` | payroll | A `note` and `awarded_cents`, where 0 rejects it |
@@ -89,13 +89,14 @@ A revision doesn't undo every mistyped offer. A stop that wasn't agreed when it 
 - A pickup or handover fits an order's history just if it comes from whoever had the order then, and either the order is undelivered or it's dated before the last pickup. It goes just before the pickups that are dated later, and no other carrier is lost or moved.
 - A drop-off fits just if the order is undelivered, that trip has it, and it isn't dated before the last pickup. Being turned away fits just if the order has been canceled or picked up, whatever time the report gives.
 - A stop's earnings never fall, and never pass the most that was offered for it. Each rise is given a line of that amount, and settling it again adds none. A stop that's still agreed stays open, at the agreed amount, until it's done or lost.
+- A trip that has a completed stop and no open one, and hasn't been topped up, gets just what its stops' earnings lack of its minimum. No other trip gets a top-up. Finding its stops and any earlier top-up, and the line's order, is only tested.
 - A wait is paid just what it adds to the waits that it's compared with, at the best rate for each second, rounded up to a cent.
 - A run of waits is priced at just what their reports would be paid in that order. Finding the waits that a correction can affect, and their order, is only tested.
 - If an order's steps are in order of time, a pickup's or a drop-off's new end fits just if they stay so.
 - A payment recovers as much of the overpayments that it's given as its waiting lines cover, each in full before the next, and never more than is left of one. All of its other lines are paid in full. Finding the approved overpayments of its week is only tested.
 - A tip's shares add up to the tip. Each of the carriers that it's divided among gets one share, within a cent of the others, and nobody else gets any. A late carrier's share is the one that they'd get in such a division.
 
-It's also proved, for every route, that stops are settled and tips shared after an order's lock is taken, that a trip is settled after its own, and that a courier's waits, unpaid lines and overpayments are read for pricing, paying or deciding after theirs.
+It's also proved, for every route, that stops are settled and tips shared after an order's lock is taken, that a trip is settled after its own, that a trip's top-up is worked out after its courier's, and that a courier's waits, unpaid lines and overpayments are read for pricing, paying or deciding after theirs.
 
 The proofs can't see what SQL does. So they stop short of finding the promises, visits, times, waits and carriers that go into a calculation, and of saving what comes out. Nor do they show that a lock's statement really locks, or that a stop is settled under the lock of its own order.
 
@@ -103,6 +104,7 @@ The proofs can't see what SQL does. So they stop short of finding the promises, 
 - Promises, a trip's terms, acceptances, corrections, cancellations, decisions and payments can't be rewritten, and a visit only changes by a correction, which can't change its trip, order or action. A version is replaced just when the next is accepted.
 - A completed stop's own lines cover each promise that's owed for it, without tips or waiting, and never pass its best offer.
 - An agreed stop stays open, at the agreed amount, until it has a visit or its order is canceled, handed over or delivered.
+- A finished trip whose stops have earned less than its minimum has a `minimum` line. A trip has at most one, which is written when it's finished, for just what it lacks then.
 - A new or corrected visit begins no more than 24 hours before its trip's first offer.
 - A report of a pickup that took time has one waiting line, which the database works out again from the courier's other visits. A correction has at most one waiting line or one overpayment, whose amount the database doesn't check.
 - An overpayment is only recovered while it's approved, and never for more than its amount. Each recovery line is in a payment, and a payment recovers no more than its waiting lines.
@@ -111,9 +113,9 @@ The proofs can't see what SQL does. So they stop short of finding the promises, 
 - Only a recovery line is negative. A line only changes by being put in one payment, which is the sum of its lines.
 
 **Only tested:**
-- That the ledger gives the calculations the right facts, so that a lost stop gets its share and a completed one no more than it should, and that a statement lists all that's unsettled. Generated shifts, with waits, late reports, fast clocks, corrections, recoveries, challenges, refunds and several weeks, are compared item by item with a plain model.
+- That the ledger gives the calculations the right facts, so that a lost stop gets its share and a completed one no more than it should, and that a statement lists all that's unsettled. Generated shifts, with waits, late reports, fast clocks, minimums, corrections, recoveries, challenges, refunds and several weeks, are compared item by item with a plain model.
 - That a courier's waiting lines, less their overpayments, come to what the latest times would have paid, that a corrected pickup keeps its place in a tie, and that a statement's `recovery_cents` is what a payment recovers.
 - That an acceptance never opens a stop which the courier has open on another trip, even if it races another acceptance or a cancellation.
 - Who may see and do what. Each route is tried as another courier, and a courier's replies are compared with and without another's work. Ids count everyone's rows, so a courier can tell roughly how many there are.
-- Requests that race, crash or are retried. test/largest.py also runs the built server on the largest trip, with 100 couriers at once, and with events that race on shared orders. test/corrections.py runs it on 2,000 corrections of one trip, and on corrections that race reports, decisions and payments.
+- Requests that race, crash or are retried. test/largest.py also runs the built server on the largest trip, with 100 couriers at once, and with events that race on shared orders. test/corrections.py runs it on 2,000 corrections of one trip, and on corrections that race reports, decisions and payments. test/minimums.py, which needs psql, runs it on events that race to finish trips, checks that none deadlocks, and tops up 100 trips in one report.
 - That a page costs the same however long its list is. test/paging.py, which needs psql, counts the rows that Postgres reads. The exception is `GET /statements/:week`, which adds up the whole statement for each page of couriers.

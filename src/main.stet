@@ -21,16 +21,19 @@
 //   and the database works each wait out again.
 // - Corrections leave waiting pay above or below what the latest times are worth. `waiting.total`
 //   claims to price waits as their reports are, and `ledger.reprice_waiting` writes the difference.
+// - A finished trip pays less than its minimum, or is topped up twice or by too much.
+//   `minimum.top_up` claims that it gives just what's lacking, once. The database refuses to finish
+//   a trip that's short with no line, and refuses a second line or one of another amount.
 // - A cent of a tip goes astray. `tip_shares.divide` claims that none does. The database refuses
 //   shares that don't add up, miss a carrier or go to someone else, and a tip that's held too long.
-// - A tip offsets promised pay. `settlement.settle` isn't told of tips, and the database doesn't
-//   count them toward a stop.
+// - A tip offsets promised pay. `settlement.settle` and `minimum.top_up` aren't told of tips, and
+//   the database doesn't count them toward a stop or a minimum.
 // - A line is paid twice. The database refuses to move it to another payment, and refuses a payment
 //   that isn't the sum of its lines.
 // - An overpayment is recovered without approval, or twice. The database only lets an approved
 //   one's `recovered_cents` rise, up to its amount, and ties that to its lines.
-// - A recovery comes out of pay for stops, tips or awards. `recovery.amounts` claims that it
-//   doesn't, and the database refuses a payment that recovers more than its waiting lines.
+// - A recovery comes out of pay for stops, minimums, tips or awards. `recovery.amounts` claims that
+//   it doesn't, and the database refuses a payment that recovers more than its waiting lines.
 // - An award is lost, or paid twice. The database ties each to one adjustment line.
 // - An unsettled promise is missing from a statement. Statements are read from the rows each time,
 //   with no earliest date. The database refuses to close a stop with no cause, to redate a line, or
