@@ -81,24 +81,34 @@ A revision doesn't undo every mistyped offer. A stop that wasn't agreed when it 
 **Payroll should read the trip's `corrections` before waiving an overpayment.** They're under each stop in `GET /trips/:id`. An overpayment isn't changed or marked when a later correction undoes its cause. That correction pays the wait again in a new `waiting` line, so waiving the overpayment would pay it twice.
 
 ## How far it's checked
-**Proved,** of the calculations, for any input:
-- A completed stop earns at least what the courier accepted for it, unless they accepted a change before they finished it. Offering a new version never lowers that.
-- It only earns a raise that they accepted. The exception is a stop that they hadn't agreed to when they made it, which earns the best offer that still counts. An amount that they never accepted stops counting once they accept a later version that lists the stop, unless its version was the newest when the visit ended. Finding that version is only tested.
-- A stop that's canceled or handed over earns the agreed share of what was promised at the time, rounded up, and no more unless it had earned more already. So does one that's reassigned, if its courier was turned away. Any other that's open, removed or reassigned earns nothing new.
-- A trip loses an order by the first cancellation, handover or other trip's delivery in its history, and in no other way. A courier who carried it is never counted as one who didn't turn up.
-- A pickup or handover fits an order's history just if it comes from whoever had the order then, and either the order is undelivered or it's dated before the last pickup. It goes just before the pickups that are dated later, and no other carrier is lost or moved.
-- A drop-off fits just if the order is undelivered, that trip has it, and it isn't dated before the last pickup. Being turned away fits just if the order has been canceled or picked up, whatever time the report gives.
-- A stop's earnings never fall, and never pass the most that was offered for it. Each rise is given a line of that amount, and settling it again adds none. A stop that's still agreed stays open, at the agreed amount, until it's done or lost.
-- A trip that has a completed stop and no open one, and hasn't been topped up, gets just what its stops' earnings lack of its minimum. No other trip gets a top-up. Finding its stops and any earlier top-up, and the line's order, is only tested.
-- A wait is paid just what it adds to the waits that it's compared with, at the best rate for each second, rounded up to a cent.
-- A run of waits is priced at just what their reports would be paid in that order. Finding the waits that a correction can affect, and their order, is only tested.
-- If an order's steps are in order of time, a pickup's or a drop-off's new end fits just if they stay so.
-- A payment recovers as much of the overpayments that it's given as its waiting lines cover, each in full before the next, and never more than is left of one. All of its other lines are paid in full. Finding the approved overpayments of its week is only tested.
-- A tip's shares add up to the tip. Each of the carriers that it's divided among gets one share, within a cent of the others, and nobody else gets any. A late carrier's share is the one that they'd get in such a division.
+**Proved,** of the calculations, for any input. The proofs can't see what SQL does, so they assume that each calculation is run when it should be, is given the right facts, and has its answer saved. Finding those facts isn't proved: the promises, visits, times and carriers, a trip's earlier top-up, the waits that overlap and their order, and a week's approved overpayments. The two lists after this one say how that's checked.
 
-It's also proved, for every route, that stops are settled and tips shared after an order's lock is taken, that a trip is settled after its own, that a trip's top-up is worked out after its courier's, and that a courier's waits, unpaid lines and overpayments are read for pricing, paying or deciding after theirs.
+Pay for stops:
+- A completed stop earns at least what the courier accepted for it, unless they accepted a change before they finished it. An offer alone never lowers a completed stop's pay.
+- A stop that was agreed when it was made earns a raise only if the courier accepts it.
+- A stop that wasn't agreed when it was made earns the best offer that still counts. An amount that the courier never accepted stops counting once they accept a later version that lists the stop, unless its version was the newest when the visit ended. So a cut that they never accepted can lower this stop's pay, once they accept a later version.
+- A stop that's canceled or handed over earns the trip's `lost_stop_percent` of what was agreed at the time, rounded up. So does one whose order another trip delivered, if this courier was turned away. No other stop earns anything without a visit.
+- A stop that's still agreed stays open, at the agreed amount, until it's done or its trip loses the order.
+- A stop's earnings never fall, and never pass the most that was offered for it. Each rise gets a line of that amount, and working the stop out again adds none.
 
-The proofs can't see what SQL does. So they stop short of finding the promises, visits, times, waits and carriers that go into a calculation, and of saving what comes out. Nor do they show that a lock's statement really locks, or that a stop is settled under the lock of its own order.
+Minimums, waiting, recoveries and tips:
+- A trip with a completed stop and no open one is topped up by just what its stops' earnings lack of its minimum, unless it was topped up before. No other trip is. Which order the line names is only tested.
+- A wait is paid just what it adds to the courier's other waits, counting each second once at its best rate, and rounded up to a cent.
+- A correction prices a list of waits just as their reports would be paid, one after another. That it then pays the right difference, or opens the right overpayment, is only tested.
+- A payment recovers as much of the approved overpayments as its waiting lines cover, and nothing from its other lines. It takes each in full before the next, and never more than is left of one.
+- A tip's shares add up to the tip. Each carrier gets one share, within a cent of the others, and nobody else gets any. A carrier who is reported late gets the share that they'd have if it were divided then. Who gets the odd cents is only tested.
+
+An order's history. A report that it allows may still be refused for another reason, such as bad times:
+- It allows a pickup or handover just if that comes from whoever had the order then. Once the order is delivered, it also has to be dated before the last pickup, so some late carriers can't be recorded (see REVIEWS.md). The new pickup goes just before those that are dated later, and no other carrier is lost or moved.
+- It allows a drop-off just if the order is undelivered, that trip has it, and the drop-off isn't dated before the last pickup.
+- It allows a courier to be turned away just if the order has been canceled or picked up, whatever time the report gives.
+- If its steps are in order of time, it allows a correction to a pickup's or a drop-off's end just if they stay in order.
+- A trip loses an order when it's canceled, handed over or delivered by another trip, whichever comes first, and in no other way. A courier who carried it is never counted as one who didn't turn up.
+
+Locks. On every route, these steps come after a call that takes the lock. It isn't proved that the call really locks, or that a stop is settled under the lock of its own order:
+- Settling stops and sharing tips, after an order's lock.
+- Settling a revised or accepted trip, after that trip's.
+- Working out a top-up, pricing waits, reading what a payment settles and recovers, and deciding an overpayment, after that courier's.
 
 **Checked by the database at each commit,** and not proved. A write that would break one of these fails:
 - Promises, a trip's terms, acceptances, corrections, cancellations, decisions and payments can't be rewritten, and a visit only changes by a correction, which can't change its trip, order or action. A version is replaced just when the next is accepted.
