@@ -39,3 +39,34 @@ I saw each of these. They follow NOTES.md, README.md or the ticket, but could hu
 8. **Late carriers can cost more than the tip.** After a tip of 1000 was refunded, two of them got 1000 and 500.
 
 Waiving an overpayment that a later correction undid still pays the wait twice. The owner has settled that, and README.md warns of it.
+
+## 2027-01-09, second review, of d601d6d
+I found no new bug. The code hasn't changed since the review above, so its bug still stands. I looked where it didn't, and used the same default trip, with waiting at 20 cents a minute.
+
+### What I tried
+- **Upgrades,** from each of five older builds and through all of them in turn, partway through 240 random shifts. No stored line changed, there was no 5xx, and corrected waiting, minimums and payments agreed with my own sums. The build before minimums wouldn't start afterward, as README.md says.
+- **The turn of a week,** with the database's `now()` set back: a trip that spans midnight, Monday's correction of Sunday's wait, and eight callers who deliver and pay across midnight. Each line and recovery was in the right week.
+- **Two copies on one database,** with every write sent to both under one key, while I cut busy connections and froze one copy three times. None of 1,158 trips or their payments was lost or doubled. A statement's totals matched its couriers in all of 20,000 reads, and a replaced token ended on both.
+- **Size:** 5,000 couriers and 2 million lines. The upgrade from the first build took 13 s, and paging through a statement of 395,000 items took 12 s by courier and 6 s by item. A trip with 2,000 corrections, each with the longest reason, loads in 0.1 s.
+- README.md's example, bad page cursors, visits dated in years 1 and 9999, and corrections that differ by nanoseconds.
+
+README.md says that a repeated write gets its first reply, but a refusal isn't kept. A visit that got 409 `not_accepted` got 201 under the same key once the trip was accepted. That seems the more useful answer.
+
+### For the owner to decide
+I saw each of these. They follow NOTES.md, README.md or a ticket, but could hurt someone. The numbers go on from the list above.
+
+**A courier may get too little**
+
+9. **A mistyped time can give an order to the wrong courier, and can't be corrected.** Ann picks an order up and has a flat tire. Bob's pickup of the remade order is typed an hour early, with no `from_trip_id`, and gets 201. He's taken to have handed it to her, so his drop-off gets 409 `wrong_carrier`, and correcting his time gets 409 `out_of_order`. He has 550 in place of 800, her drop-off stays open, and the tip stays held. Delivering it on a second trip gets past that, but then pays him 1350, besides his share of the tip.
+10. **A handover that's entered afterward pays nothing for the drop-off.** Ann picks up at 12:00 by a phone arrangement, hands over at 12:10, and accepts the trip at 12:20. She gets 300 and a `handover` line of 0, in place of 250. That fits README.md's "what was agreed at the time". But NOTES.md says that a courier who hands an order over earns the share, and only makes this exception for a cancellation.
+
+**The company may pay too much**
+
+11. **A wait can be paid by both a challenge and a correction.** Ann challenges a wait of 6 minutes that was really 16, and is awarded 200. Dispatch then corrects the times, and she gets another 200, with no warning or overpayment.
+12. **A mistyped award is final, and can pass the claim.** On a claim of 200, an award of 2000000 got 204.
+13. **A typo in a later offer is paid at once, for a stop that's already been paid.** Ann makes an added pickup of 300, and then accepts that version. The next one mistypes it as 30000, and she gets a `base` line of 29700 without accepting it. Revising it again takes nothing back. This is like case 6, but she had already agreed to 300.
+
+**Payroll and dispatch can get stuck**
+
+14. **A transfer that has been sent may not be recordable, even for a week that has ended.** Last week's statement has 12300 due. If an overpayment of 11880 is approved before that transfer is recorded, it gets 409 `wrong_amount`. Only 420 can be recorded, which says that the 11880 was recovered. README.md could tell payroll to record a payment before sending it.
+15. **No route shows an order's or a tip's `reference`.** Payroll sees a held tip only by its ids and amount, so it can't tell from this service which charge to refund. If dispatch loses the reply to a `POST /orders` that had no idempotency key, the retry gets 409 `duplicate` without the order's id.
