@@ -188,6 +188,73 @@ test "a late pickup goes after any that ended at the same moment" {
   })
 }
 
+test "a carrier whose pickup ended no later than the delivering trip's is paid, and shares tips" {
+  with_server(() => {
+    company = new_company()
+    order = company.add_order("soup")
+    [ann, bob] = company.start_each(["ann", "bob"], order) else panic("two")
+    _ = company.tip(order, "a", 1000)
+    now = Clock.now()
+    (hers, his, delivered) = each((now, now, now), (now + 20s, now + 40s, now + 50s))
+    _ = company.pick_up_at(bob, order, his)
+    _ = company.report_at(bob, order, "dropped_off", delivered, delivered)
+
+    for too_late in [his + 1us, his + 1s] {
+      expect company.pick_up_at(ann, order, too_late).text_at("code") == "delivered"
+    }
+
+    expect company.pick_up_at(ann, order, hers).status() == 201
+    _ = company.tip(order, "b", 301)
+    expect ann.lines() == "handover 0, handover 0, base 300, handover 250, late_tip 500, tip 151"
+    expect bob.lines() == "base 300, base 500, tip 1000, tip 150"
+  })
+}
+
+test "a pickup that ties with the delivering trip's has to name the carrier before that" {
+  with_server(() => {
+    company = new_company()
+    order = company.add_order("soup")
+    [ann, bob, cy] = company.start_each(["ann", "bob", "cy"], order) else panic("three")
+    _ = company.tip(order, "a", 100)
+    _ = company.report(cy, order, "picked_up")
+    tie = Clock.now()
+    _ = company.pick_up_at(bob, order, tie, cy.id)
+    _ = company.report(bob, order, "dropped_off")
+
+    expect company.pick_up_at(ann, order, tie).text_at("code") == "delivered"
+    expect company.pick_up_at(ann, order, tie, bob.id).text_at("code") == "delivered"
+    expect company.pick_up_at(ann, order, tie, cy.id).status() == 201
+    expect ann.lines() == "handover 0, handover 0, base 300, handover 250, late_tip 33"
+    expect bob.lines() == "base 300, base 500, tip 50"
+    expect cy.lines() == "base 300, handover 250, tip 50"
+  })
+}
+
+test "a late pickup is compared with the delivering trip's as that was corrected" {
+  with_server(() => {
+    company = new_company()
+    order = company.add_order("soup")
+    [ann, bob, cy] = company.start_each(["ann", "bob", "cy"], order) else panic("three")
+    noon = Clock.now()
+    wait(1h)
+    _ = company.pick_up_at(bob, order, noon + 10m)
+    _ = company.report(bob, order, "dropped_off")
+    tie = noon + each(5m, 15m)
+    expect company.correct(bob, 0, tie, tie).status() == 201
+
+    expect company.pick_up_at(ann, order, tie + 1s).text_at("code") == "delivered"
+    expect company.pick_up_at(ann, order, tie).status() == 201
+    expect company.correct(ann, 0, noon, noon).status() == 201
+    expect company.pick_up_at(cy, order, tie, ann.id).status() == 201
+    _ = company.tip(order, "a", 302)
+    for trip in [ann, cy] {
+      expect trip.lines().ends_with("base 300, handover 250, tip 101")
+    }
+
+    expect bob.lines() == "base 300, base 500, tip 100"
+  })
+}
+
 // Two reports from a fast clock may reach the order's lock in another order than they began in.
 test "a handover stays after the leg that it named, even if it counts as over sooner" {
   (now, ahead) = (Moment.epoch(), Moment.epoch() + 30s)
