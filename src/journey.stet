@@ -13,8 +13,9 @@ pub table Action | stop_kind: StopKind {
 pub Action is Json
 pub Action is Row
 
-// One trip's part in carrying an order.
-pub data Leg is Row { trip_id: Int, courier_id: Int, began_at: Moment }
+// One trip's part in carrying an order. `left_at` is its pickup's, as reported or corrected. If
+// that came from a fast clock, the leg began sooner.
+pub data Leg is Row { trip_id: Int, courier_id: Int, began_at: Moment, left_at: Moment }
 
 // The legs are in the order that they happened, so the last one has the order or delivered it.
 pub data Journey { legs: List<Leg> = [], delivered_at: Moment? = none, canceled_at: Moment? = none }
@@ -28,15 +29,15 @@ fn Journey.place_at(self, at: Moment) -> Int {
 
 // Adds the leg that was reported next. It's placed by its report's `left_at`, as `refusal` placed
 // it, so a handover from a fast clock always follows the leg that it named.
-pub fn Journey.add_leg(edit self, leg: Leg, left_at: Moment) {
+pub fn Journey.add_leg(edit self, leg: Leg) {
   // No carrier is lost or moved, and the new one comes just before those who began later.
   claim any at in 0..@legs.size {
     @legs == (old @legs)[..at] + [leg] + (old @legs)[at..]
-      and (at == 0 or (old @legs)[at - 1].began_at <= left_at)
-      and every later in at..(old @legs).size { left_at < (old @legs)[later].began_at }
+      and (at == 0 or (old @legs)[at - 1].began_at <= leg.left_at)
+      and every later in at..(old @legs).size { leg.left_at < (old @legs)[later].began_at }
   }
 
-  @legs.insert(@place_at(left_at), leg)
+  @legs.insert(@place_at(leg.left_at), leg)
 }
 
 // A handover is a pickup from another trip, which it has to name.
@@ -88,6 +89,16 @@ pub fn Journey.refusal(self, report: Report) -> Refusal? {
     :picked_up => @refusal_to_move(report.from_trip_id, report.left_at)
     :turned_away => if @legs.is_empty() and @canceled_at is none { :still_available } else { none }
     :dropped_off => @refusal_to_move(report.trip_id, report.left_at)
+  }
+}
+
+// However late it's reported, a pickup that ended no later than the delivering trip's has a place.
+pub proof fn late_carrier_is_never_shut_out(journey: Journey, trip_id: Int, left_at: Moment) {
+  require journey.delivered_at is not none
+  require journey.legs.last() is some(last) and left_at <= last.left_at
+
+  claim any from_trip_id: Int? {
+    journey.refusal(Report { trip_id, action: :picked_up, from_trip_id, left_at }) is none
   }
 }
 

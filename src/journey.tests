@@ -259,15 +259,18 @@ test "a late pickup is compared with the delivering trip's as that was corrected
 test "a handover stays after the leg that it named, even if it counts as over sooner" {
   (now, ahead) = (Moment.epoch(), Moment.epoch() + 30s)
   var journey = Journey {}
-  journey.add_leg(Leg { trip_id: 1, courier_id: 1, began_at: now }, ahead)
-  journey.add_leg(Leg { trip_id: 2, courier_id: 2, began_at: now - 1ms }, ahead)
+  journey.add_leg(Leg { trip_id: 1, courier_id: 1, began_at: now, left_at: ahead })
+  journey.add_leg(Leg { trip_id: 2, courier_id: 2, began_at: now - 1ms, left_at: ahead })
   expect journey.legs.map(leg => leg.trip_id) == [1, 2]
 }
 
 fn minute(n: Int) -> Moment { Moment.epoch() + 1m * n }
 
 test "a step can be corrected to any time from the one before it to the one after" {
-  legs = [1, 2, 3].map(n => Leg { trip_id: n, courier_id: n, began_at: minute(n * 10) })
+  legs = [1, 2, 3].map(n => {
+    Leg { trip_id: n, courier_id: n, began_at: minute(n * 10), left_at: minute(n * 10) }
+  })
+
   journey = Journey { legs, delivered_at: minute(40) }
   for n in 0..=50 {
     expect journey.keeps_its_place(1, :picked_up, minute(n)) == (n <= 20)

@@ -25,7 +25,7 @@ import ./waiting { Rate, Wait }
 const ended_at: Sql = "least(visit.left_at, coalesce(visit.end_corrected_at, visit.reported_at))"
 
 data Order is Row { canceled_at: Moment? }
-data ReportedLeg is Row { leg: Leg, left_at: Moment, position: Int? }
+data ReportedLeg is Row { leg: Leg, position: Int? }
 
 // Locks the order, and returns its journey so far. Fails with 404 if there's no such order.
 pub fn lock_order(edit tx: Tx, order_id: Int) -> Journey {
@@ -45,7 +45,7 @@ pub fn lock_order(edit tx: Tx, order_id: Int) -> Journey {
     """)
   for report in reports {
     if report.position is none {
-      journey.add_leg(report.leg, report.left_at)
+      journey.add_leg(report.leg)
     } else {
       journey.legs.push(report.leg)
     }

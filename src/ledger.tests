@@ -107,11 +107,18 @@ fn Shift.draw_ending(edit self) -> (Moment, Int) {
   (@step_times[step], step * 2 + 1)
 }
 
-// Half of the visits took time. Most pickups name whoever had the order then.
+// Half of the visits took time, and some tie with the order's last pickup. Most pickups name
+// whoever had the order then.
 fn Shift.report(edit self, trip: Int, order: Int, action: Str) {
-  (left_at, tick) = @draw_ending()
-  arrived_at = left_at - 1ms * (@rng.below(2) * @rng.below(90_000))
   history = @model.orders[order]
+  (left_at, tick) = if history.pickups.last() is some((_, last)) and @rng.below(4) == 0 {
+    step = (last - 1) / 2
+    (@step_times[step], step * 2 + 1)
+  } else {
+    @draw_ending()
+  }
+
+  arrived_at = left_at - 1ms * (@rng.below(2) * @rng.below(90_000))
   givers = [history.holder_at(tick), history.holder(), none]
   giver = if action == "picked_up" { givers[[0, 0, 0, 0, 1, 2][@rng.below(6)]] } else { none }
   reply = @company.send(@trips[trip], scene.Visit {
@@ -122,7 +129,7 @@ fn Shift.report(edit self, trip: Int, order: Int, action: Str) {
     left_at,
   })
 
-  is_possible = @model.visit(trip, order, action, giver, tick)
+  is_possible = @model.visit(trip, order, action, giver, tick, left_at)
   expect reply.status() == if is_possible { 201 } else { 409 }
   if not is_possible { return }
 
@@ -153,7 +160,7 @@ fn Shift.correct(edit self) {
   stop =
     shown.stops.find_where(one => (one.order_id, one.kind[..]) == key) else panic("it's listed")
   is_possible = (arrived_at, left_at) != (was.arrived_at, was.left_at)
-    and @model.correct(was.trip, was.position, tick)
+    and @model.correct(was.trip, was.position, tick, left_at)
   expect @company.correct(trip, stop, arrived_at, left_at).status()
     == if is_possible { 201 } else { 409 }
   if not is_possible { return }
@@ -377,6 +384,31 @@ test "waits that are corrected again and again are paid and recovered as in the 
   })
 }
 
+// Few of a whole shift's pickups are reported once their order has been delivered. Here many are.
+test "orders that pass through many hands are paid as in the plain model" (seed: u32)
+    with scenarios, Keys, KeyChecks = scene.test_keys() {
+  set_time_limit(5m)
+  with_server(() => {
+    var shift = begin_shift(seed)
+    for _ in 0..7 {
+      for _ in 0..10 {
+        shift.take_step([
+          :pick_up,
+          :pick_up,
+          :drop_off,
+          :drop_off,
+          :tip,
+          :correct,
+          :revise,
+          :accept,
+        ])
+      }
+
+      shift.compare_statements(0)
+    }
+  })
+}
+
 // Few of a shift's visits come after a corrected offer. Here one trip is revised and accepted at
 // random, and then each of its pickups is reported, dated at any step.
 test "stops that are reported after many revisions are paid as in the plain model" (seed: u32)
@@ -393,7 +425,7 @@ test "stops that are reported after many revisions are paid as in the plain mode
       step = shift.rng.below(shift.step_times.size)
       at = shift.step_times[step]
       expect shift.company.pick_up_at(shift.trips[2], order + 1, at).status()
-        == if shift.model.visit(2, order, "picked_up", none, step * 2 + 1) { 201 } else { 409 }
+        == if shift.model.visit(2, order, "picked_up", none, step * 2 + 1, at) { 201 } else { 409 }
       shift.model.settle()
     }
 

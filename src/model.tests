@@ -8,6 +8,7 @@ pub data Stop {
   best_accepted: Int? = none,
   best_offer: Int? = none,  // Of those that were accepted, or offered since one last was.
   done_at: Int? = none,
+  left_at: Moment? = none,  // As it was reported or corrected, so it may be after `done_at`.
   corrections: Int = 0,
   earned: Int = 0,
 }
@@ -27,15 +28,23 @@ pub data Trip {
 }
 
 pub data Order {
-  pickups: List<(Int, Int)> = [],  // The trip and the tick, in the order of time.
+  pickups: List<(Int, Int)> = [],  // The trip and the tick, in the order that they carried it.
   delivered_at: Int? = none,
   canceled_at: Int? = none,
 }
 
 pub fn Order.holder(self) -> Int? { @pickups.last().map(((trip, _)) => trip) }
 
+// Returns the pickups that come before one which ended at that tick, and is reported now.
+fn Order.pickups_before(self, at: Int) -> List<(Int, Int)> {
+  var earlier = copy @pickups
+  while earlier.last() is some((_, tick)) and at < tick { _ = earlier.pop() }
+  if @delivered_at is not none and earlier.size == @pickups.size { _ = earlier.pop() }
+  earlier
+}
+
 pub fn Order.holder_at(self, at: Int) -> Int? {
-  @pickups.last_where(((_, tick)) => tick <= at).map(((trip, _)) => trip)
+  @pickups_before(at).last().map(((trip, _)) => trip)
 }
 
 pub data Tip { order: Int, cents: Int, week: Int, is_held: Bool = true }
@@ -134,12 +143,24 @@ fn Model.shares(self, tip: Tip) -> List<(Int, Int)> {
 }
 
 // Returns false if the report can't be true. `giver` is the trip that a pickup is said to be from.
-pub fn Model.visit(edit self, trip: Int, order: Int, action: Str, giver: Int?, at: Int) -> Bool {
+pub fn Model.visit(
+  edit self,
+  trip: Int,
+  order: Int,
+  action: Str,
+  giver: Int?,
+  at: Int,
+  left_at: Moment,
+) -> Bool {
   position = order * 2 + if action == "dropped_off" { 1 } else { 0 }
   (stop, was) = (@trips[trip].stops[position], @orders[order])
   is_late = was.pickups.any(((_, tick)) => at < tick)
+  is_after_delivering_pickup = was.delivered_at is not none
+    and was.holder() is some(holder)
+    and @trips[holder].stops[order * 2].left_at is some(last)
+    and left_at > last
   is_possible = match action {
-    "picked_up" => giver == was.holder_at(at) and (is_late or was.delivered_at is none)
+    "picked_up" => giver == was.holder_at(at) and not is_after_delivering_pickup
     "dropped_off" => not is_late and was.delivered_at is none and was.holder() == some(trip)
     else => was.canceled_at is not none or was.holder() is not none
   }
@@ -148,12 +169,12 @@ pub fn Model.visit(edit self, trip: Int, order: Int, action: Str, giver: Int?, a
   if not is_possible or not is_listed or stop.done_at is not none { return false }
 
   @trips[trip].stops[position].done_at = at
+  @trips[trip].stops[position].left_at = left_at
   if @trips[trip].first_reported_order is none { @trips[trip].first_reported_order = order }
   if action == "dropped_off" { @orders[order].delivered_at = at }
   if action == "picked_up" {
     has_share = was.pickups.any(((other, _)) => @trips[other].courier == @trips[trip].courier)
-    @orders[order].pickups.push((trip, at))
-    @orders[order].pickups.sort_by(((_, tick)) => tick)
+    @orders[order].pickups.insert(was.pickups_before(at).size, (trip, at))
     for tip in copy @tips {
       if tip.order != order or tip.is_held or has_share { continue }
       for (carrier, cents) in @shares(tip) {
@@ -197,21 +218,29 @@ pub fn Model.wait(edit self, trip: Int, order: Int, start: Int, end: Int) {
   }
 }
 
-// Moves the end of a visit to that tick. Returns false if its order's steps would then be out of
-// order, or it has been corrected too often.
-pub fn Model.correct(edit self, trip: Int, position: Int, at: Int) -> Bool {
-  var order = @orders[position / 2]
-  if position % 2 == 1 { order.delivered_at = at }
-  for edit pickup in order.pickups {
-    if position % 2 == 0 and pickup.0 == trip { pickup.1 = at }
+// Moves the end of a visit to that tick. Returns false if a new end would be out of order with the
+// steps on either side of it, or it has been corrected too often.
+pub fn Model.correct(edit self, trip: Int, position: Int, at: Int, left_at: Moment) -> Bool {
+  var order = @orders[position / 2], step: Int? = none
+  if position % 2 == 1 {
+    order.delivered_at = at
+    step = order.pickups.size
+  } else if order.pickups.find_where(((carrier, _)) => carrier == trip) is some(own) {
+    order.pickups[own].1 = at
+    step = own
   }
 
   var ticks = order.pickups.map(((_, tick)) => tick)
   if order.delivered_at is some(tick) { ticks.push(tick) }
-  if not ticks.is_sorted() or @trips[trip].stops[position].corrections == 20 { return false }
+  stop = @trips[trip].stops[position]
+  is_out_of_order = stop.left_at != some(left_at)
+    and step is some(own)
+    and not ticks[max(own - 1, 0)..].first_items(min(own, 1) + 2).is_sorted()
+  if is_out_of_order or stop.corrections == 20 { return false }
 
   @orders[position / 2] = order
   @trips[trip].stops[position].done_at = at
+  @trips[trip].stops[position].left_at = left_at
   @trips[trip].stops[position].corrections += 1
   true
 }
