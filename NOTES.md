@@ -7,7 +7,7 @@ SPEC.md is a brief, so these were decided here. The owner may want them otherwis
 ## Rules that must always hold
 1. A change that I never accepted can't reduce my pay for a stop that I completed.
 2. My time waiting counts once, however many orders I waited for.
-3. Every cent of a tip reaches the couriers who carried that order. If I carried it, I get a share, however late and in whatever order its pickups were reported.
+3. Every cent of a tip reaches the couriers who carried that order. If I carried it, I get a share, however late and in whatever order its pickups were reported, so long as mine ended no later than the delivering trip's.
 4. A tip never takes the place of pay that I was promised.
 5. What I've earned is never paid twice, and never taken back, except for waiting that a correction shows was overpaid.
 6. Every promise that isn't settled is in payroll's weekly statement, however old it is.
@@ -31,6 +31,7 @@ SPEC.md is a brief, so these were decided here. The owner may want them otherwis
 - Dispatch says what happened. A report's trip, order and action are final, but its times can be corrected, up to 20 times. No written line changes.
 - A stop can be reported once, on a trip that has been accepted, and only if some version lists it. Reports may be late. A visit may begin up to 24 hours before its trip's first offer, lasts up to 24 hours, and may end up to a minute ahead of the server's clock. It then counts as done when it was reported, and its wait is paid as reported.
 - A pickup that ended before one of the order's recorded pickups takes its place by time, after any that ended at the same moment, even once the order is delivered or canceled. That courier handed the order over at the next pickup, and tips are divided in that order of carriers.
+- Once an order is delivered, a pickup is taken if its `left_at` is no later than that of the delivering trip's pickup, both as reported or corrected. If a tie or a fast clock would put it after that pickup, it goes just before it instead, and its `from_trip_id` names the carrier before it, if any. It keeps its own time, which then limits a correction of the pickups on either side.
 - A pickup's `from_trip_id` names whoever had the order then, by the pickups that are recorded so far, and is absent if nobody did. So a remade order's pickup names the first courier's trip if theirs has been reported. One that names the wrong trip gets `delivered` if the order is, `out_of_order` if that trip has the order now, and otherwise `wrong_carrier`. A drop-off has to be reported after its trip's pickup.
 - Waiting is paid at pickups, from arrival and by the second, and each line is rounded up to a cent. A courier's overlapping waits count once even across trips and restaurants, at the better rate. A trip's rate can't be revised.
 - Dispatch has to state each trip's `lost_stop_percent` in its offer. A canceled order's remaining stops each earn `lost_stop_percent` of what was agreed at that time, rounded up. A stop that's reported anyway is topped up to its full pay. One that was only accepted after the cancellation earns nothing.

@@ -99,7 +99,8 @@ Minimums, waiting, recoveries and tips:
 - A tip's shares add up to the tip. Each carrier gets one share, within a cent of the others, and nobody else gets any. A carrier who is reported late gets the share that they'd have if it were divided then. Who gets the odd cents is only tested.
 
 An order's history. A report that it allows may still be refused for another reason, such as bad times:
-- It allows a pickup or handover just if that comes from whoever had the order then. Once the order is delivered, it also has to be dated before the last pickup, so some late carriers can't be recorded (see REVIEWS.md). The new pickup goes just before those that are dated later, and no other carrier is lost or moved.
+- It allows a pickup or handover just if that comes from whoever had the order then. The new pickup goes just before those that count as ending later, and no other carrier is lost or moved.
+- Nobody follows the trip that delivered an order. A pickup that would is allowed just if its `left_at` is no later than that trip's, and it names the carrier before that trip. It then goes between them. So a pickup that's dated no later than the delivering trip's always has a place.
 - It allows a drop-off just if the order is undelivered, that trip has it, and the drop-off isn't dated before the last pickup.
 - It allows a courier to be turned away just if the order has been canceled or picked up, whatever time the report gives.
 - If its steps are in order of time, it allows a correction to a pickup's or a drop-off's end just if they stay in order.

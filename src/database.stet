@@ -975,5 +975,33 @@ pub Migrations is db.Schema {
             and sum(stop.earned_cents) + new.cents = trip.minimum_cents)
         """,
     ),
+    // This is outcome_fits_its_history, where every carrier comes before the one who delivered. An
+    // older build would put a late pickup that ties with theirs after it.
+    db_rules.on_update(
+      "outcome_fits_its_journey",
+      "stop",
+      """
+        case new.status
+          when 'completed' then exists (
+            select 1 from visit where visit.order_id = new.order_id and visit.stop_id = new.id)
+          when 'canceled' then exists (
+            select 1 from orders where orders.id = new.order_id and orders.canceled_at is not null)
+          when 'handed_over' then exists (
+            select 1 from visit own join visit later on later.order_id = own.order_id
+            where own.order_id = new.order_id and own.trip_id = new.trip_id and own.action = 'picked_up'
+              and ((later.action = 'dropped_off' and later.trip_id <> own.trip_id)
+                or (later.action = 'picked_up' and coalesce(later.position > own.position,
+                  (later.id > own.id
+                    and later.left_at >= least(own.left_at, coalesce(own.end_corrected_at, own.reported_at)))
+                  or (later.id < own.id
+                    and least(later.left_at, coalesce(later.end_corrected_at, later.reported_at)) > own.left_at)))))
+          when 'reassigned' then exists (
+            select 1 from visit
+            where visit.order_id = new.order_id and visit.action = 'dropped_off')
+          else true
+        end
+        """,
+    ).block_rollback(),
+    db_rules.drop("outcome_fits_its_history"),
   ]
 }

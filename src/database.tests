@@ -193,10 +193,10 @@ test "an open stop can't leave the statement until it has an outcome" {
     for (status, rule) in [
       ("removed", "agreed_stop_stays_open"),
       ("not_accepted", "agreed_stop_stays_open"),
-      ("canceled", "outcome_fits_its_history"),
-      ("handed_over", "outcome_fits_its_history"),
-      ("reassigned", "outcome_fits_its_history"),
-      ("completed", "outcome_fits_its_history"),
+      ("canceled", "outcome_fits_its_journey"),
+      ("handed_over", "outcome_fits_its_journey"),
+      ("reassigned", "outcome_fits_its_journey"),
+      ("completed", "outcome_fits_its_journey"),
     ] {
       expect_refused(rule, ["update stop set status = {status}, promised_cents = 0 where id = 2"])
     }
@@ -215,8 +215,15 @@ test "the courier who has an order hasn't handed it to one who is reported late"
       expect company.correct(trips[0], 0, earlier, earlier).status() == 201
     }
 
-    expect_refused("outcome_fits_its_history", [
+    expect_refused("outcome_fits_its_journey", [
       "update stop set status = 'handed_over' where id = 2",
+    ])
+
+    // Nor is a courier who never carried it taken to have handed it to the one who delivered it.
+    _ = company.report(trips[0], order, "dropped_off")
+    absent = company.start_each(["cy"], order)[0]
+    expect_refused("outcome_fits_its_journey", [
+      "update stop set status = 'handed_over' where trip_id = {absent.id}",
     ])
   })
 }

@@ -22,19 +22,31 @@ pub data Journey { legs: List<Leg> = [], delivered_at: Moment? = none, canceled_
 
 pub fn Journey.has_ended(self) -> Bool { @delivered_at is not none or @canceled_at is not none }
 
-// Returns where a pickup that ended at that time goes, which is after each leg that had begun.
+// Returns where a pickup that ended at that time goes, which is after each leg that had begun. But
+// nobody follows the trip that delivered the order.
 fn Journey.place_at(self, at: Moment) -> Int {
-  if @legs.find_last_where(leg => leg.began_at <= at) is some(last) { last + 1 } else { 0 }
+  last = @legs.find_last_where(leg => leg.began_at <= at) else return 0
+  if @delivered_at is not none and last == @legs.size - 1 { last } else { last + 1 }
+}
+
+// Has the order been delivered, on a leg that had begun by then?
+spec fn Journey.was_on_final_leg(self, at: Moment) -> Bool {
+  @delivered_at is not none and @legs.last() is some(last) and last.began_at <= at
 }
 
 // Adds the leg that was reported next. It's placed by its report's `left_at`, as `refusal` placed
 // it, so a handover from a fast clock always follows the leg that it named.
 pub fn Journey.add_leg(edit self, leg: Leg) {
-  // No carrier is lost or moved, and the new one comes just before those who began later.
+  // No carrier is lost or moved. The new one comes just before those who began later, or else just
+  // before the one who delivered the order.
   claim any at in 0..@legs.size {
     @legs == (old @legs)[..at] + [leg] + (old @legs)[at..]
-      and (at == 0 or (old @legs)[at - 1].began_at <= leg.left_at)
-      and every later in at..(old @legs).size { leg.left_at < (old @legs)[later].began_at }
+      and if (old self).was_on_final_leg(leg.left_at) {
+        at == (old @legs).size - 1
+      } else {
+        (at == 0 or (old @legs)[at - 1].began_at <= leg.left_at)
+          and every later in at..(old @legs).size { leg.left_at < (old @legs)[later].began_at }
+      }
   }
 
   @legs.insert(@place_at(leg.left_at), leg)
@@ -71,12 +83,17 @@ pub fn Journey.refusal(self, report: Report) -> Refusal? {
         and not is_before_last_pickup)
   }
 
-  // It's picked up from whoever had it then, and nobody follows the trip that delivered it. There's
-  // no other reason to refuse a pickup, so a carrier isn't left unpaid by a late report.
+  // It's picked up from whoever had it then. If that would be the trip that delivered it, the
+  // pickup has to be dated no later than that trip's, and be from the carrier before it.
   claim if report.action is :picked_up {
     (result is none)
-      == (@was_with(report.from_trip_id, report.left_at)
-        and (@delivered_at is none or is_before_last_pickup))
+      == if @was_on_final_leg(report.left_at) {
+        report.left_at <= @legs[@legs.size - 1].left_at
+          and report.from_trip_id == @legs[..@legs.size - 1].last()?.trip_id
+      } else {
+        @was_with(report.from_trip_id, report.left_at)
+          and (@delivered_at is none or is_before_last_pickup)
+      }
   }
 
   // Nobody is turned away from an order that's still waiting for them.
@@ -100,11 +117,18 @@ pub proof fn late_carrier_is_never_shut_out(journey: Journey, trip_id: Int, left
   claim any from_trip_id: Int? {
     journey.refusal(Report { trip_id, action: :picked_up, from_trip_id, left_at }) is none
   }
+
+  // It has to name the carrier before that place.
+  spec giver = journey.legs[..journey.place_at(left_at)].last()?.trip_id
+  prove journey.refusal(Report { trip_id, action: :picked_up, from_trip_id: giver, left_at })
+    is none
 }
 
 fn Journey.fits_before_a_pickup(self, report: Report) -> Bool {
-  place = @place_at(report.left_at)
-  place < @legs.size and @legs[..place].last()?.trip_id == report.from_trip_id
+  last = @legs.last() else return false
+  is_in_time =
+    report.left_at < last.began_at or (@delivered_at is not none and report.left_at <= last.left_at)
+  is_in_time and @legs[..@place_at(report.left_at)].last()?.trip_id == report.from_trip_id
 }
 
 // `holder` is the trip that's said to have the order, or none for its restaurant.

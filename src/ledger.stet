@@ -10,7 +10,7 @@ import sql { Row }
 import server/db { Tx }
 import server/row
 import ./access
-import ./journey { Journey, Leg }
+import ./journey { Action, Journey, Leg }
 import ./minimum
 import ./promises { Promise }
 import ./settlement { Facts, Settlement }
@@ -25,29 +25,27 @@ import ./waiting { Rate, Wait }
 const ended_at: Sql = "least(visit.left_at, coalesce(visit.end_corrected_at, visit.reported_at))"
 
 data Order is Row { canceled_at: Moment? }
-data ReportedLeg is Row { leg: Leg, position: Int? }
+data Step is Row { action: Action, leg: Leg, position: Int? }
 
 // Locks the order, and returns its journey so far. Fails with 404 if there's no such order.
 pub fn lock_order(edit tx: Tx, order_id: Int) -> Journey {
   order = error.found(
     tx.one<Order>("select canceled_at from orders where id = {order_id} for no key update")
   )
-  var journey = Journey {
-    canceled_at: order.canceled_at,
-    delivered_at: tx.one<Moment>(
-      "select {ended_at} from visit where order_id = {order_id} and action = 'dropped_off'"
-    ),
-  }
 
-  reports = tx.all<ReportedLeg>("""
-    select trip_id, courier_id, {ended_at} as began_at, left_at, position from visit
-    where order_id = {order_id} and action = 'picked_up' order by position nulls last, id
+  // A pickup's place depends on whether the drop-off had been reported, so that takes its turn too.
+  steps = tx.all<Step>("""
+    select action, trip_id, courier_id, {ended_at} as began_at, left_at, position from visit
+    where order_id = {order_id} and action <> 'turned_away' order by position nulls last, id
     """)
-  for report in reports {
-    if report.position is none {
-      journey.add_leg(report.leg)
+  var journey = Journey { canceled_at: order.canceled_at }
+  for step in steps {
+    if step.action is :dropped_off {
+      journey.delivered_at = step.leg.began_at
+    } else if step.position is none {
+      journey.add_leg(step.leg)
     } else {
-      journey.legs.push(report.leg)
+      journey.legs.push(step.leg)
     }
   }
 
