@@ -180,6 +180,82 @@ test "the line's order is that of the first report, and not of the earliest visi
   })
 }
 
+test "a statement lists the rest of an open trip's minimum, until the trip is finished" {
+  with_server(() => {
+    (company, ann) = (new_company(), add_person("ann", "courier"))
+    order = company.add_order("soup")
+    trip = company.offer(ann, route([order]), minimum: 5000)
+    expect company.statement_items() == ""
+    expect trip.accept(1).status() == 204
+    expect company.statement_items() == "open_stop 300, open_stop 500, open_minimum 4200"
+
+    item = company.payroll.get("/statements/{week}/items?kind=open_minimum")
+    expect scene.amounts(item) == "open_minimum 4200" and not item.contains("order_id")
+    expect item.int_at("items.0.id") == trip.id and item.int_at("items.0.trip_id") == trip.id
+    expect item.int_at("items.0.courier_id") == ann.id
+    expect item.text_at("items.0.since") == trip.get().text_at("accepted_at")
+    statement = company.payroll.get("/statements/{week}")
+    for totals in ["totals", "couriers.items.0.totals"] {
+      expect statement.int_at("{totals}.items") == 3 and statement.int_at("{totals}.due_cents") == 0
+      expect statement.int_at("{totals}.open_minimum_cents") == 4200
+    }
+
+    wait(10m)
+    _ = company.report_at(trip, order, "picked_up", Clock.now() - 10m, Clock.now())
+    expect company.pay(ann, week, 500).status() == 201
+    for monday in [week, "2027-03-08"] {
+      expect company.statement_items(monday) == "open_stop 500, open_minimum 4200"
+    }
+
+    expect company.statement_items("2027-02-22") == ""
+    _ = company.cancel(order)
+    expect company.statement_items() == "unpaid_line 250, unpaid_line 4450"
+    expect trip.lines().ends_with("minimum 4450")
+  })
+}
+
+fn Company.open_minimums(self, query: Str = "") -> Text {
+  scene.amounts(@payroll.get("/statements/{week}/items?kind=open_minimum{query}"))
+}
+
+test "an open minimum is only listed if it's above 0, and is filtered and paged like any item" {
+  with_server(() => {
+    (company, ann, bo) = (new_company(), add_person("ann", "courier"), add_person("bo", "courier"))
+    orders = List.filled_by(3, i => company.add_order("soup {i}"))
+    _ = company.start(ann, [pickup(orders[0], 0), dropoff(orders[0], 0)], minimum: 1500)
+    _ = company.start(ann, route([orders[1]]), minimum: 800)
+    _ = company.start(bo, route([orders[2]]), minimum: 801)
+    expect company.open_minimums() == "open_minimum 1500, open_minimum 1"
+    expect company.open_minimums("&courier_id={bo.id}") == "open_minimum 1"
+
+    first = company.payroll.get("/statements/{week}/items?limit=7")
+    expect scene.amounts(first).ends_with("open_stop 500, open_minimum 1500")
+    expect company.open_minimums("&after={first.text_at("next")}") == "open_minimum 1"
+  })
+}
+
+test "an open minimum grows as stops are lost, and goes with the last of them" {
+  with_server(() => {
+    (company, ann) = (new_company(), add_person("ann", "courier"))
+    orders = ["soup", "pie"].map(name => company.add_order(name))
+    _ = company.start(ann, route(orders), minimum: 2000)
+    expect company.open_minimums() == "open_minimum 400"
+    _ = company.cancel(orders[0])
+    expect company.open_minimums() == "open_minimum 800"
+    _ = company.cancel(orders[1])
+    expect company.open_minimums() == ""
+  })
+}
+
+test "a trip that has been topped up has no open minimum, even once it's opened again" {
+  with_server(() => {
+    (company, trip, soup) = begin()
+    company.deliver(trip, soup)
+    company.agree(trip, route([soup]) + [pickup(company.add_order("pie"), 1)])
+    expect trip.statuses() == "completed, completed, promised" and company.open_minimums() == ""
+  })
+}
+
 fn Trip.top_ups(self) -> List<Text> {
   @lines().split(',').map(line => copy line.trim()).filter(line => line.starts_with("minimum"))
 }

@@ -58,6 +58,13 @@ test "a courier sees a trip's minimum before accepting it" {
       trip = company.offer(ann, [pickup(order, 300)], minimum)
       expect trip.get().int_at("minimum_cents") == (minimum else 0)
       expect ann.client.get("/trips").int_at("items.0.minimum_cents") == (minimum else 0)
+
+      _ = company.revise(trip, [pickup(order, 300), dropoff(order, 500)])
+      for (version, cents) in [(1, 300), (2, 800)] {
+        offer = trip.get("/offers/{version}")
+        expect offer.int_at("minimum_cents") == (minimum else 0)
+        expect offer.int_at("promised_cents") == cents
+      }
     }
   })
 }
