@@ -277,7 +277,7 @@ data Shown is Json {
   line_kind: Text?,
   courier_id: Int?,
   trip_id: Int?,
-  order_id: Int,
+  order_id: Int?,
   cents: Int,
 }
 
@@ -289,7 +289,7 @@ fn Shift.as_shown(self, item: Item) -> Shown {
     line_kind: item.line_kind,
     courier_id: item.trip.map(at => @trips[at].courier.id),
     trip_id: item.trip.map(at => @trips[at].id),
-    order_id: item.order + 1,
+    order_id: item.order.map(at => at + 1),
     cents: item.cents,
   }
 }
@@ -300,23 +300,29 @@ fn totals_of(items: [Shown], payments: [(Int, Int)]) -> Text {
     .put("items", items.size)
     .put("due_cents", payments.sum(((due, _)) => due))
     .put("recovery_cents", payments.sum(((_, recovered)) => recovered))
-  for (name, kind) in [("open_stop_cents", "open_stop"), ("challenged_cents", "open_challenge")] {
+  for (name, kind) in [
+    ("open_stop_cents", "open_stop"),
+    ("open_minimum_cents", "open_minimum"),
+    ("challenged_cents", "open_challenge"),
+  ] {
     totals = totals.put(name, items.filter(item => item.kind == kind).sum(item => item.cents))
   }
 
   totals.finish()
 }
 
-fn Shift.compare_statements(self, week: Int) {
-  expected = @model.unsettled(week).map(item => @as_shown(item))
+fn Shift.statement_items(self, week: Int) -> List<Shown> {
   path = "/statements/{monday(week)}"
   var shown = List<Shown>(), after = ""
   loop {
     page = json.decode<ShownPage>(@company.payroll.get("{path}/items?limit=40&after={after}").body)
     shown.append(page.items)
-    after = page.next else break
+    after = page.next else return shown
   }
+}
 
+fn Shift.compare_statements(self, week: Int) {
+  (shown, expected) = (@statement_items(week), @model.unsettled(week).map(item => @as_shown(item)))
   expect shown.map(item => json.encode(item)).sorted()
     == expected.map(item => json.encode(item)).sorted()
 
@@ -328,7 +334,7 @@ fn Shift.compare_statements(self, week: Int) {
   var once_paid = copy @model, payments = List<(Int, Int)>()
   for courier in 0..@couriers.size { payments.push(once_paid.pay(courier, week)) }
 
-  statement = @company.payroll.get(path)
+  statement = @company.payroll.get("/statements/{monday(week)}")
   expect statement.json_at("totals") == totals_of(expected, payments)
   expect statement.int_at("held_tip_cents")
     == expected.filter(item => item.kind == "held_tip").sum(item => item.cents)
@@ -405,6 +411,32 @@ test "orders that pass through many hands are paid as in the plain model" (seed:
       }
 
       shift.compare_statements(0)
+    }
+  })
+}
+
+// This doesn't ask the model what a statement should list, or know which kinds of item there are.
+test "a trip that goes on as agreed earns just what the statement showed as still promised" (
+  seed: u32,
+) with scenarios, Keys, KeyChecks = scene.test_keys() {
+  set_time_limit(5m)
+  with_server(() => {
+    var shift = begin_shift(seed)
+    for _ in 0..shift.rng.below(30) {
+      shift.take_step([:revise, :accept, :pick_up, :turn_away, :drop_off, :cancel])
+    }
+
+    // Each courier agrees to end their trip with just a pickup, of a new order.
+    company = shift.company
+    for trip in shift.trips {
+      order = company.add_order("last of {trip.id}")
+      company.agree(trip, [pickup(order, shift.rng.below(1000))])
+      promised = shift.statement_items(0).filter(item => item.trip_id == some(trip.id))
+
+      expect company.report(trip, order, "picked_up").status() == 201
+      earned = shift.statement_items(0).filter(item => item.trip_id == some(trip.id))
+      expect earned.all(item => item.kind == "unpaid_line")
+      expect earned.sum(item => item.cents) == promised.sum(item => item.cents)
     }
   })
 }

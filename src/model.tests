@@ -336,9 +336,13 @@ fn Model.top_up(edit self, trip: Int) {
     if @is_open(trip, position) { return }
   }
 
+  @write(trip, order, "minimum", @lacking(trip))
+}
+
+fn Model.lacking(self, trip: Int) -> Int {
   on_top = ["waiting", "adjustment", "tip", "late_tip"]
   counted = @lines.filter(line => line.trip == trip and not on_top.has(line.kind))
-  @write(trip, order, "minimum", @trips[trip].minimum - counted.sum(line => line.cents))
+  @trips[trip].minimum - counted.sum(line => line.cents)
 }
 
 // Call this after each event.
@@ -365,7 +369,7 @@ pub fn Model.settle(edit self) {
   }
 }
 
-pub data Item { kind: Text, line_kind: Text?, trip: Int?, order: Int, cents: Int }
+pub data Item { kind: Text, line_kind: Text?, trip: Int?, order: Int?, cents: Int }
 
 // Returns what the statement for that week has to list.
 pub fn Model.unsettled(self, week: Int) -> List<Item> {
@@ -399,6 +403,12 @@ pub fn Model.unsettled(self, week: Int) -> List<Item> {
       if stop.agreed_now() is some(cents) and @outcome(trip, position) is none {
         items.push(Item { kind: "open_stop", line_kind: none, trip, order: position / 2, cents })
       }
+    }
+
+    open = items.filter(item => item.kind == "open_stop" and item.trip == some(trip))
+    cents = @lacking(trip) - open.sum(item => item.cents)
+    if not open.is_empty() and cents > 0 {
+      items.push(Item { kind: "open_minimum", line_kind: none, trip, order: none, cents })
     }
   }
 
