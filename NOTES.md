@@ -10,7 +10,7 @@ SPEC.md is a brief, so these were decided here. The owner may want them otherwis
 3. Every cent of a tip reaches the couriers who carried that order. If I carried it, I get a share, however late and in whatever order its pickups were reported, so long as mine ended no later than the delivering trip's.
 4. A tip never takes the place of pay that I was promised.
 5. What I've earned is never paid twice, and never taken back, except for waiting that a correction shows was overpaid.
-6. Every promise that isn't settled is in payroll's weekly statement, however old it is.
+6. Every promise that isn't settled is in payroll's weekly statement, however old it is. All that's still promised for an open trip is there, once.
 7. No other courier can see my trips or my pay, accept my offers or challenge my lines.
 8. Accepting a trip never gives me a second open promise for the same stop, even if I accept two at once.
 9. A stop that I completed never earns less than I accepted for it, unless I accepted a cut before I finished it.
@@ -63,3 +63,4 @@ SPEC.md is a brief, so these were decided here. The owner may want them otherwis
 - Only `base`, `cancellation` and `handover` lines count toward the minimum, including those of the event that finishes the trip. If they come to less, that event writes a `minimum` line for the difference. Otherwise there's no line.
 - That line has no stop. Its order is that of the visit that was reported first, whatever the visits' times are. It's paid and challenged like any other.
 - Whatever the trip earns afterward is paid in full, on top, even if it's a late report of earlier work. Finishing it again adds no line.
+- A statement lists an `open_minimum` for each trip that has an open stop and no `minimum` line. It's the minimum, less the lines that count toward it, paid or not, and less the open stops, and is left out unless that's above 0. Its `id` is the trip's, it has no order, and it dates from the trip's first acceptance. It isn't part of what's due.

@@ -60,15 +60,15 @@ Amounts are whole cents, times are RFC 3339, and a week is the date of its Monda
 | `POST /trips/:id/corrections` | dispatch | A visit's `stop_id`, its right `arrived_at` and `left_at`, and a `reason` |
 | `GET /trips` | courier, dispatch, payroll | Each with its terms, including `minimum_cents`. Filter by `courier_id` |
 | `GET /trips/:id` | the same | Its terms, each version, and each stop's status, matched version, promise, earnings, latest times and `corrections`. Each of those has `old_arrived_at`, `old_left_at`, `arrived_at`, `left_at`, `reason`, `corrected_by` and `created_at` |
-| `GET /trips/:id/offers/:version` | the same | That version's route and promised pay |
+| `GET /trips/:id/offers/:version` | the same | That version's route, its stops' `promised_cents`, and the trip's `minimum_cents` |
 | `GET /lines` | courier, payroll | Lines of kind `base`, `waiting`, `cancellation`, `handover`, `minimum`, `tip`, `late_tip`, `adjustment` and `recovery`. Filter by `courier_id`, `trip_id` or `payment_id` |
 | `POST /lines/:id/challenges` | courier | A `reason`, and `claimed_cents` on top of the line |
 | `GET /challenges`, `GET /challenges/:id` | courier, payroll | Filter by a `status` of `open`, `upheld` or `rejected` |
 | `POST /challenges/:id/decision` | payroll | A `note` and `awarded_cents`, where 0 rejects it |
 | `GET /overpayments` | courier, payroll | Each with its `cents`, `recovered_cents`, the correction's `reason` and a list of payroll's `notes`. Filter by `courier_id`, or a `status` of `open`, `approved`, `waived` or `recovered` |
 | `POST /overpayments/:id/decision` | payroll | A `note`, and a `status` of `approved` or `waived` |
-| `GET /statements/:week` | payroll | Totals of all that's unsettled from that week or before, and a page of them by courier. `due_cents` is net of `recovery_cents` |
-| `GET /statements/:week/items` | payroll | Each `unpaid_line`, `open_stop`, `open_challenge`, `held_tip`, `open_overpayment` and `approved_overpayment`. Filter by `courier_id` or `kind` |
+| `GET /statements/:week` | payroll | Totals of all that's unsettled from that week or before, and a page of them by courier. `due_cents` is net of `recovery_cents`. `open_stop_cents` and `open_minimum_cents` are promised, and not yet due |
+| `GET /statements/:week/items` | payroll | Each `unpaid_line`, `open_stop`, `open_minimum`, `open_challenge`, `held_tip`, `open_overpayment` and `approved_overpayment`. Filter by `courier_id` or `kind` |
 | `POST /payments` | payroll | `courier_id`, `week`, the transfer's `reference`, and `cents`, which has to be the courier's `due_cents` |
 | `GET /payments` | courier, payroll | Filter by `courier_id` |
 | `POST /tips/:id/refund` | payroll | Records the refund of a tip on a canceled order that nobody carried |
@@ -124,7 +124,7 @@ Locks. On every route, these steps come after a call that takes the lock. It isn
 - Only a recovery line is negative. A line only changes by being put in one payment, which is the sum of its lines.
 
 **Only tested:**
-- That the ledger gives the calculations the right facts, so that a lost stop gets its share and a completed one no more than it should, and that a statement lists all that's unsettled. Generated shifts, with waits, late reports, fast clocks, minimums, corrections, recoveries, challenges, refunds and several weeks, are compared item by item with a plain model.
+- That the ledger gives the calculations the right facts, so that a lost stop gets its share and a completed one no more than it should, and that a statement lists all that's unsettled. Generated shifts, with waits, late reports, fast clocks, minimums, corrections, recoveries, challenges, refunds and several weeks, are compared item by item with a plain model. Others check that a trip which ends as agreed earns just what the statement had shown for it.
 - That a courier's waiting lines, less their overpayments, come to what the latest times would have paid, that a corrected pickup keeps its place in a tie, and that a statement's `recovery_cents` is what a payment recovers.
 - That an acceptance never opens a stop which the courier has open on another trip, even if it races another acceptance or a cancellation.
 - Who may see and do what. Each route is tried as another courier, and a courier's replies are compared with and without another's work. Ids count everyone's rows, so a courier can tell roughly how many there are.

@@ -36,8 +36,8 @@
 //   it doesn't, and the database refuses a payment that recovers more than its waiting lines.
 // - An award is lost, or paid twice. The database ties each to one adjustment line.
 // - An unsettled promise is missing from a statement. Statements are read from the rows each time,
-//   with no earliest date. The database refuses to close a stop with no cause, to redate a line, or
-//   to delete a line, a tip or a challenge.
+//   with no earliest date, and include what's left of an open trip's minimum. The database refuses
+//   to close a stop with no cause, to redate a line, or to delete a line, a tip or a challenge.
 // - Two writes act on the same stale rows. The claims below say that each takes its lock first.
 
 import cores

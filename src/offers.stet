@@ -138,16 +138,28 @@ fn find_version(edit tx: Tx, trip_id: Int, version: Int) -> Version {
   )
 }
 
-data Offer is Json { version: format.Flat<Version>, promised_cents: Int, stops: List<OfferedStop> }
+data Terms is Row { id: Int, minimum_cents: Int }
+
+data Offer is Json {
+  version: format.Flat<Version>,
+  promised_cents: Int,
+  minimum_cents: Int,
+  stops: List<OfferedStop>,
+}
 
 fn show_offer(viewer: Viewer, edit tx: Tx, id: Int, version: Int) -> Offer {
-  _ = error.found(tx.find<Added>(viewer.trips(), id))
+  terms = error.found(tx.find<Terms>(viewer.trips(), id))
   found = find_version(edit tx, id, version)
   stops = tx.all<OfferedStop>("""
     select order_id, kind, place, cents from promise join stop on stop.id = promise.stop_id
     where promise.trip_id = {id} and promise.version = {version} order by position
     """)
-  Offer { version: format.Flat(found), promised_cents: stops.sum(stop => Int(stop.cents)), stops }
+  Offer {
+    version: format.Flat(found),
+    promised_cents: stops.sum(stop => Int(stop.cents)),
+    minimum_cents: terms.minimum_cents,
+    stops,
+  }
 }
 
 // The path names the version, so a courier can't accept a change that they haven't seen.

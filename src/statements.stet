@@ -22,7 +22,8 @@ pub fn add_routes(edit router: http.Router<Text>) {
 type ItemKind =
   | held_tip  // It has no courier until it's shared.
   | open_challenge
-  | open_stop  // It was accepted, and has no outcome yet.
+  | open_stop     // It was accepted, and has no outcome yet.
+  | open_minimum  // What a trip would be topped up by, if it made its open stops.
   | open_overpayment
   | approved_overpayment
   | unpaid_line
@@ -30,14 +31,14 @@ type ItemKind =
 ItemKind is Json
 ItemKind is Row
 
-// `id` is that of the line, stop, challenge, tip or overpayment.
+// `id` is that of the line, stop, trip, challenge, tip or overpayment.
 data Item is Json, Row {
   kind: ItemKind,
   id: Int,
   line_kind: LineKind?,
   courier_id: Int?,
   trip_id: Int?,
-  order_id: Int,
+  order_id: Int?,
   cents: Int,
   since: Moment,
 }
@@ -51,7 +52,28 @@ fn overpayments_in(payroll: Payroll, status: overpayments.Status) -> sql.Rows<It
     """
 }
 
-// An open stop dates from its trip's first acceptance, so that a revision can't make it look new.
+// This finds the open trips first, so that it doesn't read the lines of finished ones.
+fn open_minimums(payroll: Payroll) -> sql.Rows<Item> {
+  """
+    select 'open_minimum' as kind, open.id, null::text as line_kind, open.courier_id, open.trip_id,
+      null::bigint as order_id, (open.uncovered - earned.cents)::bigint as cents,
+      open.accepted_at as since
+    from (
+      select trip.id, stop.trip_id, trip.courier_id, trip.accepted_at,
+        trip.minimum_cents - sum(stop.promised_cents) as uncovered
+      from stop join {payroll.trips()} trip on trip.id = stop.trip_id
+      where stop.status = 'promised' and trip.accepted_at is not null and trip.minimum_cents > 0
+      group by trip.id, stop.trip_id, trip.courier_id, trip.accepted_at, trip.minimum_cents) open
+    cross join lateral (
+      select coalesce(sum(cents) filter (where kind in ('base', 'cancellation', 'handover')), 0) as cents
+      from {payroll.lines()} line where line.trip_id = open.id
+      having count(*) filter (where kind = 'minimum') = 0) earned
+    where open.uncovered > earned.cents
+    """
+}
+
+// An open stop or minimum dates from its trip's first acceptance, so that a revision can't make it
+// look new.
 fn unsettled_of_kind(payroll: Payroll, week: Week, kind: ItemKind) -> sql.Rows<Item> {
   items: sql.Rows<Item> = match kind {
     :held_tip => """
@@ -72,6 +94,7 @@ fn unsettled_of_kind(payroll: Payroll, week: Week, kind: ItemKind) -> sql.Rows<I
       from stop join {payroll.trips()} trip on trip.id = stop.trip_id
       where stop.status = 'promised' and trip.accepted_at is not null
       """
+    :open_minimum => open_minimums(payroll)
     :open_overpayment => overpayments_in(payroll, :open)
     :approved_overpayment => overpayments_in(payroll, :approved)
     :unpaid_line => """
@@ -89,6 +112,7 @@ fn unsettled(payroll: Payroll, week: Week) -> sql.Rows<Item> {
     select * from {unsettled_of_kind(payroll, week, :held_tip)} item
     union all select * from {unsettled_of_kind(payroll, week, :open_challenge)} item
     union all select * from {unsettled_of_kind(payroll, week, :open_stop)} item
+    union all select * from {unsettled_of_kind(payroll, week, :open_minimum)} item
     union all select * from {unsettled_of_kind(payroll, week, :open_overpayment)} item
     union all select * from {unsettled_of_kind(payroll, week, :approved_overpayment)} item
     union all select * from {unsettled_of_kind(payroll, week, :unpaid_line)} item
@@ -129,7 +153,13 @@ fn list_items(
     if filter.kind is some(only) and kind != only { continue }
 
     var rows = unsettled_of_kind(payroll, week, kind)
-    if kind == first_kind { rows = rows.where("id > {after_id}") }
+    if kind == first_kind {
+      rows = rows.where("id > {after_id}")
+
+      // These two ids are equal, but Postgres needs each bound to skip the earlier pages' rows.
+      if kind is :open_minimum { rows = rows.where("trip_id > {after_id}") }
+    }
+
     if filter.courier_id is some(id) { rows = rows.where("courier_id = {id}") }
     items.append(tx.all<Item>("select * from {rows} item order by id limit {room}"))
   }
@@ -145,6 +175,7 @@ data Totals is Json, Row {
   due_cents: Int,
   recovery_cents: Int,
   open_stop_cents: Int,
+  open_minimum_cents: Int,
   challenged_cents: Int,
 }
 
@@ -164,6 +195,7 @@ fn totals_by_courier(items: sql.Rows<Item>) -> sql.Rows<Subtotals> {
       (coalesce(sum(cents) filter (where kind = 'unpaid_line'), 0) - {recoverable})::bigint as due_cents,
       {recoverable}::bigint as recovery_cents,
       coalesce(sum(cents) filter (where kind = 'open_stop'), 0)::bigint as open_stop_cents,
+      coalesce(sum(cents) filter (where kind = 'open_minimum'), 0)::bigint as open_minimum_cents,
       coalesce(sum(cents) filter (where kind = 'open_challenge'), 0)::bigint as challenged_cents
     from {items} item group by courier_id
     """
@@ -182,7 +214,7 @@ fn show_statement(payroll: Payroll, edit tx: Tx, week: Week, paging: Paging) -> 
   items = unsettled(payroll, week)
   couriers: sql.Rows<CourierTotals> = """
     select account.id as courier_id, account.name, items, due_cents, recovery_cents, open_stop_cents,
-      challenged_cents
+      open_minimum_cents, challenged_cents
     from {totals_by_courier(items)} totals
     join {payroll.accounts()} account on account.id = totals.courier_id
     """
@@ -193,6 +225,7 @@ fn show_statement(payroll: Payroll, edit tx: Tx, week: Week, paging: Paging) -> 
         coalesce(sum(due_cents), 0)::bigint as due_cents,
         coalesce(sum(recovery_cents), 0)::bigint as recovery_cents,
         coalesce(sum(open_stop_cents), 0)::bigint as open_stop_cents,
+        coalesce(sum(open_minimum_cents), 0)::bigint as open_minimum_cents,
         coalesce(sum(challenged_cents), 0)::bigint as challenged_cents
       from {totals_by_courier(items)} totals
       """)),

@@ -35,7 +35,7 @@ test "every kind of promise is carried forward until it's settled" {
     expect statement.int_at("totals.items") == 4 and statement.int_at("held_tip_cents") == 70
     expect statement.int_at("couriers.items.size") == 1
     expect statement.json_at("couriers.items.0.totals")
-      == `{"items":3,"due_cents":300,"recovery_cents":0,"open_stop_cents":550,"challenged_cents":40}`
+      == `{"items":3,"due_cents":300,"recovery_cents":0,"open_stop_cents":550,"open_minimum_cents":0,"challenged_cents":40}`
 
     _ = company.report(trip, order, "dropped_off")
     _ = company.decide(challenge, 40)

@@ -30,7 +30,7 @@ ROWS = f"""
 
   insert into account (id, name, role) values ({COURIER_ID}, 'Ann', 'courier');
   insert into orders (id, reference) select n, n::text from each;
-  insert into trip select n, {COURIER_ID}, 20, 50, now() from each;
+  insert into trip select n, {COURIER_ID}, 20, 50, now(), 1000 from each;
   insert into stop
     select n, n, n, 'pickup', case when is_open then 'promised' else 'completed' end, 1, 300, 300 from each;
   insert into tip select n, n, 'tip', 70, case when is_open then 'held' else 'shared' end from each;
@@ -58,9 +58,9 @@ ROWS = f"""
 # with the totals of the whole statement.
 ITEMS = "/statements/9999-12-27/items"
 LISTS = [
-    (f"{ITEMS}?", 5 * SIZE),
-    (f"{ITEMS}?courier_id={COURIER_ID}", 4 * SIZE),
-    *[(f"{ITEMS}?kind={kind}", SIZE) for kind in ("held_tip", "open_challenge", "open_stop", "unpaid_line")],
+    (f"{ITEMS}?", 6 * SIZE),
+    (f"{ITEMS}?courier_id={COURIER_ID}", 5 * SIZE),
+    *[(f"{ITEMS}?kind={kind}", SIZE) for kind in ("held_tip", "open_challenge", "open_stop", "open_minimum", "unpaid_line")],
     *[(f"{ITEMS}?kind={status}_overpayment", SIZE // 2) for status in ("open", "approved")],
     *[(f"{path}?", 2 * SIZE) for path in ("/trips", "/lines", "/challenges", "/payments", "/overpayments")],
     *[(f"{path}?courier_id={COURIER_ID}", 2 * SIZE) for path in ("/trips", "/lines", "/payments", "/overpayments")],
