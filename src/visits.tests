@@ -133,6 +133,70 @@ test "a typo that's paid before its correction is accepted stays paid" {
   })
 }
 
+test "an amount that's offered after a visit was reported only counts once it's accepted" {
+  with_server(() => {
+    (company, ann) = (new_company(), add_person("ann", "courier"))
+    (soup, pie) = (company.add_order("soup"), company.add_order("pie"))
+    route = [pickup(soup, 300), dropoff(soup, 500)]
+    trip = company.start(ann, copy route)
+    _ = company.revise(trip, route + [pickup(pie, 300)])
+    _ = company.report(trip, pie, "picked_up")
+    wait(1s)
+    if each(true, false) { expect trip.accept(2).status() == 204 }
+
+    _ = company.revise(trip, route + [pickup(pie, 30_000)])
+    expect trip.lines() == "base 300"
+    wait(1s)
+    expect company.correct(trip, 2, Clock.now(), Clock.now()).status() == 201
+    _ = company.revise(trip, route + [pickup(pie, 350)])
+    expect trip.lines() == "base 300"
+    expect trip.accept(4).status() == 204
+    expect trip.lines() == "base 300, base 50"
+  })
+}
+
+test "an amount that's offered between a visit and its report counts, as does one that it's corrected to" {
+  with_server(() => {
+    (company, ann) = (new_company(), add_person("ann", "courier"))
+    order = company.add_order("soup")
+    before_the_offer = Clock.now() - 1m
+    trip = company.offer(ann, [pickup(order, 900)])
+    company.agree(trip, [pickup(order, 300)])
+    _ = company.revise(trip, [pickup(order, 400)])
+    _ = company.pick_up_at(trip, order, before_the_offer)
+    expect trip.lines() == "base 400"
+
+    expect company.correct(trip, 0, trip.offered_at(1), trip.offered_at(1)).status() == 201
+    expect trip.lines() == "base 400, base 500"
+  })
+}
+
+test "whichever way a report and a new offer race, the offer adds nothing to what the report paid" {
+  with_server(() => {
+    (company, ann) = (new_company(), add_person("ann", "courier"))
+    was_offered = each(true, false)
+    for head_start in [0ms, 1ms, 2ms, 4ms, 8ms, 16ms, 32ms] {
+      // The revision lists other orders first, which gives the report time to pass it.
+      orders = ["pie", "tea", "soup"].map(name => company.add_order("{name} {head_start}"))
+      trip = company.start(ann, [pickup(orders[0], 300)])
+      if was_offered { _ = company.revise(trip, [pickup(orders[2], 300)]) }
+      statuses = tasks.map_index(2, i => {
+        if i == 0 {
+          return company.revise(trip, orders.map(order => pickup(order, 900))).status()
+        }
+
+        wait(head_start)
+        company.report(trip, orders[2], "picked_up").status()
+      })
+
+      lines = trip.lines()
+      report_first = if was_offered { ([201, 201], "base 300") } else { ([201, 409], "") }
+      expect (statuses == report_first.0 and lines == report_first.1)
+        or (statuses == [201, 201] and lines == "base 900")
+    }
+  })
+}
+
 test "a report that can't be true is refused, and pays nothing" {
   with_server(() => {
     (company, ann) = (new_company(), add_person("ann", "courier"))
