@@ -1003,5 +1003,13 @@ pub Migrations is db.Schema {
         """,
     ).block_rollback(),
     db_rules.drop("outcome_fits_its_history"),
+    // The trip's newest version when the visit was reported. Their times can't say which came first
+    // if the two raced. It's null for the visits that came before this step.
+    db.step("add_visit_newest_version", "alter table visit add newest_version bigint"),
+    db_rules.on_update(
+      "visit_keeps_its_version",
+      "visit",
+      "new.newest_version is not distinct from old.newest_version",
+    ),
   ]
 }

@@ -268,6 +268,11 @@ test "a visit only changes as a correction says, and that's held to a report's r
       expect_refused("visit_changes_by_correction", [correction_to(at), move_visit_to(at), change])
     }
 
+    expect_refused("visit_keeps_its_version", [
+      correction_to(at),
+      move_visit_to(at),
+      "update visit set newest_version = 3",
+    ])
     expect_refused("none", [correction_to(at), move_visit_to(at)])
     expect_refused("correction_is_final", ["update correction set reason = ''"])
     expect_refused("correction_is_kept", ["delete from correction"])

@@ -72,11 +72,13 @@ data Stop is Row {
   minimum_cents: Cents,
   done_at: Moment?,
   newest_when_done: Int?,
+  newest_when_reported: Int?,
   was_turned_away: Bool,
   settlement: Settlement,
 }
 
-// A trip that was never accepted has nothing to settle.
+// A trip that was never accepted has nothing to settle. The oldest visits have no `newest_version`,
+// so theirs is found from the base line that their report wrote.
 fn stops_of_accepted_trips() -> sql.Rows<Stop> {
   """
     select stop.id, stop.trip_id, stop.order_id, stop.kind, trip.courier_id, trip.lost_stop_percent,
@@ -84,6 +86,14 @@ fn stops_of_accepted_trips() -> sql.Rows<Stop> {
       stop.status, stop.version, stop.promised_cents, stop.earned_cents,
       (select max(offer.version) from offer
         where offer.trip_id = visit.trip_id and offer.offered_at <= {ended_at}) as newest_when_done,
+      coalesce(visit.newest_version, (
+        select (
+          select max(offer.version) from offer
+          where offer.trip_id = line.trip_id
+            and (offer.offered_at <= line.created_at or offer.version = line.version))
+        from {access.lines_for_ledger()} line
+        where line.stop_id = visit.stop_id and line.kind = 'base'
+        order by line.id limit 1)) as newest_when_reported,
       exists (
         select 1 from stop pickup join visit attempt on attempt.stop_id = pickup.id
         where pickup.trip_id = stop.trip_id and pickup.order_id = stop.order_id
@@ -156,6 +166,7 @@ fn settle_stop(edit tx: Tx, stop: Stop, journey: Journey) -> Settlement {
     promises,
     done_at: stop.done_at,
     newest_when_done: stop.newest_when_done,
+    newest_when_reported: stop.newest_when_reported,
     loss: journey.loss(stop.trip_id),
     was_turned_away: stop.was_turned_away,
     lost_stop_percent: stop.lost_stop_percent,

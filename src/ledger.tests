@@ -442,7 +442,8 @@ test "a trip that goes on as agreed earns just what the statement showed as stil
 }
 
 // Few of a shift's visits come after a corrected offer. Here one trip is revised and accepted at
-// random, and then each of its pickups is reported, dated at any step.
+// random, and then each of its pickups is reported, dated at any step. Then it's revised and
+// corrected some more.
 test "stops that are reported after many revisions are paid as in the plain model" (seed: u32)
     with scenarios, Keys, KeyChecks = scene.test_keys() {
   set_time_limit(5m)
@@ -456,11 +457,28 @@ test "stops that are reported after many revisions are paid as in the plain mode
     for order in 0..order_count {
       step = shift.rng.below(shift.step_times.size)
       at = shift.step_times[step]
+      is_possible = shift.model.visit(2, order, "picked_up", none, step * 2 + 1, at)
       expect shift.company.pick_up_at(shift.trips[2], order + 1, at).status()
-        == if shift.model.visit(2, order, "picked_up", none, step * 2 + 1, at) { 201 } else { 409 }
+        == if is_possible { 201 } else { 409 }
+      if is_possible {
+        shift.visits.push(Reported { trip: 2, position: order * 2, arrived_at: at, left_at: at })
+        shift.model.wait(2, order, at.seconds(), at.seconds())
+      }
+
       shift.model.settle()
     }
 
     shift.compare_statements(0)
+    for _ in 0..12 {
+      shift.begin_step()
+      match shift.rng.below(5) {
+        0 => shift.accept(2)
+        1 | 2 if not shift.visits.is_empty() => shift.correct()
+        else => shift.revise(2)
+      }
+
+      shift.model.settle()
+      shift.compare_statements(0)
+    }
   })
 }

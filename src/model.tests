@@ -7,6 +7,7 @@ pub data Stop {
   agreed: List<Int?> = [none],
   best_accepted: Int? = none,
   best_offer: Int? = none,  // Of those that were accepted, or offered since one last was.
+  reported_at: Int? = none,
   done_at: Int? = none,
   left_at: Moment? = none,  // As it was reported or corrected, so it may be after `done_at`.
   corrections: Int = 0,
@@ -94,6 +95,7 @@ pub fn Model.offer(edit self, trip: Int, amounts: [Int?]) {
   for at, cents in amounts {
     edit stop = @trips[trip].stops[at]
     stop.offered[@tick] = cents
+    if stop.reported_at is not none { continue }
     if cents is some(amount) { stop.best_offer = max(stop.best_offer else 0, amount) }
   }
 }
@@ -170,6 +172,7 @@ pub fn Model.visit(
 
   @trips[trip].stops[position].done_at = at
   @trips[trip].stops[position].left_at = left_at
+  @trips[trip].stops[position].reported_at = @tick
   if @trips[trip].first_reported_order is none { @trips[trip].first_reported_order = order }
   if action == "dropped_off" { @orders[order].delivered_at = at }
   if action == "picked_up" {
@@ -303,9 +306,10 @@ pub fn Model.pay(edit self, courier: Int, week: Int) -> (Int, Int) {
 // Returns the kind of line for the stop's outcome, and all that it's worth. It's none while open.
 fn Model.outcome(self, trip: Int, position: Int) -> (Text, Int)? {
   (stop, order) = (@trips[trip].stops[position], @orders[position / 2])
-  if stop.done_at is some(done_at) {
+  if stop.done_at is some(done_at) and stop.reported_at is some(reported_at) {
     if stop.agreed[done_at] is none {
-      return ("base", max(stop.best_offer else 0, stop.offered[done_at] else 0))
+      offered_then = if done_at <= reported_at { stop.offered[done_at] } else { none }
+      return ("base", max(stop.best_offer else 0, offered_then else 0))
     }
 
     return ("base", stop.agreed[done_at..].map(cents => cents else 0).max() else 0)

@@ -24,6 +24,7 @@ pub data Facts {
   promises: List<Promise>,
   done_at: Moment?,
   newest_when_done: Int?,  // A version of the trip's offer.
+  newest_when_reported: Int?,  // The same, for when the visit was first reported.
   loss: Loss?,
   was_turned_away: Bool,  // From this order's pickup, on this trip.
   lost_stop_percent: Percent,
@@ -130,6 +131,15 @@ pub fn settle(before: Settlement, facts: Facts) -> Settlement {
         and every promise in facts.promises {
           if facts.still_counts(promise) { result.earned_cents >= promise.cents }
         }
+    }
+  }
+
+  // Once a visit has been reported, a later offer only adds to its pay if the courier accepts it.
+  claim if facts.done_at is not none and result.earned_cents != before.earned_cents {
+    any promise in facts.promises {
+      result.earned_cents == promise.cents
+        and (promise.accepted_at is not none
+          or (facts.newest_when_reported is some(newest) and promise.version <= newest))
     }
   }
 

@@ -87,8 +87,9 @@ fn report_visit(dispatch: Dispatch, edit tx: Tx, id: Int, new: NewVisit) -> Crea
   if journey.refusal(report) is some(refusal) { fail refused(refusal) }
 
   visit = row.required(tx.execute_one<Added>("""
-    insert into visit (stop_id, trip_id, order_id, courier_id, action, arrived_at, left_at)
-    values ({stop_id}, {id}, {new.order_id}, {trip.courier_id}, {new.action}, {new.arrived_at}, {new.left_at})
+    insert into visit (stop_id, trip_id, order_id, courier_id, action, arrived_at, left_at, newest_version)
+    values ({stop_id}, {id}, {new.order_id}, {trip.courier_id}, {new.action}, {new.arrived_at}, {new.left_at},
+      (select max(version) from offer where trip_id = {id}))
     returning id
     """))
   ledger.settle_order(edit tx, new.order_id)
