@@ -19,6 +19,7 @@ SPEC.md is a brief, so these were decided here. The owner may want them otherwis
 12. However often my visits are corrected, my waiting lines, less all of my overpayments, come to what the latest times would have paid.
 13. A trip that I finish never pays me less than its minimum, even when the events that finish it race.
 14. A trip is topped up to its minimum once at most, and by just what it lacked.
+15. Once my visit is reported, a new offer changes its pay only if I accept it.
 
 ## Other rules
 - Only the newest version of an offer can be accepted. There's no declining: a version that isn't accepted changes nothing.
@@ -26,7 +27,7 @@ SPEC.md is a brief, so these were decided here. The owner may want them otherwis
 - A trip that takes an order over has to list a pickup for it, even one of 0 cents. An offer of just the drop-off can be accepted, but its visits are refused until a version adds the pickup.
 - A version lists the whole route. One with no stops asks the courier to give the trip up.
 - A cut that the courier accepts applies only to stops done after that. A raise that they accept also applies to stops already done.
-- A stop that wasn't agreed when it was made earns the most that still counts. That covers an added stop, one that the courier agreed to drop and then made, and a visit dated before they accepted. An amount that they never accepted stops counting once they've accepted a later version that lists the stop, unless its version was the trip's newest when the visit ended. A version is the newest from the very moment that it's offered.
+- A stop that wasn't agreed when it was made earns the most that still counts. That covers an added stop, one that the courier agreed to drop and then made, and a visit dated before they accepted. An amount that they never accepted stops counting once they've accepted a later version that lists the stop, unless its version was the trip's newest when the visit ended. A version is the newest from the very moment that it's offered. An amount that's offered after the visit was first reported counts only once it's accepted, even if the visit is corrected.
 - A visit that's reported before that acceptance keeps what it was paid. Its trip then shows the corrected version and promise, beside the higher `earned_cents`.
 - Dispatch says what happened. A report's trip, order and action are final, but its times can be corrected, up to 20 times. No written line changes.
 - A stop can be reported once, on a trip that has been accepted, and only if some version lists it. Reports may be late. A visit may begin up to 24 hours before its trip's first offer, lasts up to 24 hours, and may end up to a minute ahead of the server's clock. It then counts as done when it was reported, and its wait is paid as reported.

@@ -76,17 +76,18 @@ Amounts are whole cents, times are RFC 3339, and a week is the date of its Monda
 
 A trip has up to 100 stops and 100 versions, a visit up to 20 corrections, and an order up to 100 tips. An amount that's promised, tipped or awarded is at most $1,000,000, and waiting pays at most $100 a minute.
 
-A revision doesn't undo every mistyped offer. A stop that wasn't agreed when it was made is paid the typo if its visit is reported before the courier accepts the revision, and keeps it. It's also paid the typo if that version was the newest when the visit ended, or if the courier accepted it. That goes for a corrected end too, and correcting it again takes nothing back.
+A revision doesn't undo every mistyped offer. A stop that wasn't agreed when it was made is paid the typo if its visit is reported before the courier accepts the revision, and keeps it. It's also paid the typo if that version was the newest when the visit ended, or if the courier accepted it. That goes for a corrected end too, and correcting it again takes nothing back. But a typo that's offered after the visit was first reported is only paid if the courier accepts it.
 
 **Payroll should read the trip's `corrections` before waiving an overpayment.** They're under each stop in `GET /trips/:id`. An overpayment isn't changed or marked when a later correction undoes its cause. That correction pays the wait again in a new `waiting` line, so waiving the overpayment would pay it twice.
 
 ## How far it's checked
-**Proved,** of the calculations, for any input. The proofs can't see what SQL does, so they assume that each calculation is run when it should be, is given the right facts, and has its answer saved. Finding those facts isn't proved: the promises, visits, times and carriers, a trip's earlier top-up, the waits that overlap and their order, and a week's approved overpayments. The two lists after this one say how that's checked.
+**Proved,** of the calculations, for any input. The proofs can't see what SQL does, so they assume that each calculation is run when it should be, is given the right facts, and has its answer saved. Finding those facts isn't proved: the promises, visits, times and carriers, the versions that were newest when a visit ended and when it was reported, a trip's earlier top-up, the waits that overlap and their order, and a week's approved overpayments. The two lists after this one say how that's checked.
 
 Pay for stops:
 - A completed stop earns at least what the courier accepted for it, unless they accepted a change before they finished it. An offer alone never lowers a completed stop's pay.
 - A stop that was agreed when it was made earns a raise only if the courier accepts it.
-- A stop that wasn't agreed when it was made earns the best offer that still counts. An amount that the courier never accepted stops counting once they accept a later version that lists the stop, unless its version was the newest when the visit ended. So a cut that they never accepted can lower this stop's pay, once they accept a later version.
+- An amount that's offered after a visit was first reported adds to its pay only if the courier accepts it.
+- A stop that wasn't agreed when it was made earns the best offer that still counts. An earlier amount that the courier never accepted stops counting once they accept a later version that lists the stop, unless its version was the newest when the visit ended. So a cut that they never accepted can lower this stop's pay, once they accept a later version.
 - A stop that's canceled or handed over earns the trip's `lost_stop_percent` of what was agreed at the time, rounded up. So does one whose order another trip delivered, if this courier was turned away. No other stop earns anything without a visit.
 - A stop that's still agreed stays open, at the agreed amount, until it's done or its trip loses the order.
 - A stop's earnings never fall, and never pass the most that was offered for it. Each rise gets a line of that amount, and working the stop out again adds none.

@@ -12,7 +12,7 @@ import server/row
 import ./access
 import ./journey { Action, Journey, Leg }
 import ./minimum
-import ./promises { Promise }
+import ./promises { Newest, Promise }
 import ./settlement { Facts, Settlement }
 import ./tip_shares { Share }
 import ./values { Cents, LineKind, Percent, StopKind }
@@ -72,7 +72,7 @@ data Stop is Row {
   minimum_cents: Cents,
   done_at: Moment?,
   newest_when_done: Int?,
-  newest_when_reported: Int?,
+  newest_when_reported: Int,  // It's 0 until there's a visit.
   was_turned_away: Bool,
   settlement: Settlement,
 }
@@ -93,7 +93,7 @@ fn stops_of_accepted_trips() -> sql.Rows<Stop> {
             and (offer.offered_at <= line.created_at or offer.version = line.version))
         from {access.lines_for_ledger()} line
         where line.stop_id = visit.stop_id and line.kind = 'base'
-        order by line.id limit 1)) as newest_when_reported,
+        order by line.id limit 1), 0) as newest_when_reported,
       exists (
         select 1 from stop pickup join visit attempt on attempt.stop_id = pickup.id
         where pickup.trip_id = stop.trip_id and pickup.order_id = stop.order_id
@@ -165,8 +165,7 @@ fn settle_stop(edit tx: Tx, stop: Stop, journey: Journey) -> Settlement {
   facts = Facts {
     promises,
     done_at: stop.done_at,
-    newest_when_done: stop.newest_when_done,
-    newest_when_reported: stop.newest_when_reported,
+    newest: Newest { when_done: stop.newest_when_done, when_reported: stop.newest_when_reported },
     loss: journey.loss(stop.trip_id),
     was_turned_away: stop.was_turned_away,
     lost_stop_percent: stop.lost_stop_percent,

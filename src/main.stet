@@ -6,8 +6,8 @@
 // - A change that the courier never accepted reduces a completed stop's pay. `settlement.settle`
 //   claims that it doesn't. The database refuses to alter a promise or an acceptance, and refuses a
 //   completed stop that has earned less than it's owed.
-// - A typo is paid after the courier accepted its correction. `settlement.settle` claims that extra
-//   work only earns an amount that still counts.
+// - A typo is paid after the courier accepted its correction, or is offered after the visit was
+//   reported and paid unaccepted. `settlement.settle` claims that neither happens.
 // - Earnings are taken back, or a stop is paid twice. The database refuses a second visit to a
 //   stop, an altered line, a negative one that isn't a recovery, and a stop whose lines don't add
 //   up or pass its best offer.

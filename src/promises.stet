@@ -50,45 +50,53 @@ pub spec fn is_owed(promise: Promise, done_at: Moment) -> Bool {
     and not (promise.replaced_at is some(replaced) and replaced < done_at)
 }
 
-// An amount that the courier never accepted is corrected when they accept a later version that
-// lists the stop. The one exception is the version that was newest when the stop was done.
-pub spec fn still_counts(promise: Promise, promises: [Promise], newest_when_done: Int?) -> Bool {
+// The trip's newest versions when a visit ended, if it had one then, and when that visit was first
+// reported. They needn't list the stop.
+pub data Newest { when_done: Int?, when_reported: Int }
+
+// An amount that the courier never accepted only counts if it was offered before the visit was
+// reported. It's corrected when they accept a later version that lists the stop. The one exception
+// to that is the version that was newest when the stop was done.
+pub spec fn still_counts(promise: Promise, promises: [Promise], newest: Newest) -> Bool {
   promise.accepted_at is not none
-    or newest_when_done == some(promise.version)
-    or every later in promises {
-      later.version <= promise.version or later.accepted_at is none
-    }
+    or (promise.version <= newest.when_reported
+      and (newest.when_done == some(promise.version) or every later in promises {
+        later.version <= promise.version or later.accepted_at is none
+      }))
 }
 
-fn uncorrected(promises: [Promise], newest_when_done: Int?) -> List<Promise> {
-  claim result.is_empty() == promises.is_empty()
+fn still_counting(promises: [Promise], newest: Newest) -> List<Promise> {
   claim every promise in result { promises.has(promise) }
   claim every promise in promises {
-    result.has(promise) == still_counts(promise, promises, newest_when_done)
+    result.has(promise) == still_counts(promise, promises, newest)
   }
 
   accepted = promises.filter(promise => promise.accepted_at is not none)
-  last_accepted = accepted.max_by(promise => promise.version) else return copy promises
+  last_accepted = accepted.max_by(promise => promise.version)
   promises.filter(promise => {
+    is_corrected = last_accepted is some(last)
+      and promise.version < last.version
+      and newest.when_done != some(promise.version)
     promise.accepted_at is not none
-      or promise.version >= last_accepted.version
-      or newest_when_done == some(promise.version)
+      or (promise.version <= newest.when_reported and not is_corrected)
   })
 }
 
 // Returns the promise that pays for a stop that was done at `done_at`. That's the one that was then
 // in force, or a better one that the courier has accepted since. If none was in force, the stop was
-// extra work, and gets the most that still counts. `newest_when_done` is the trip's newest version
-// at that time, if it had one, whether or not that lists the stop.
-pub fn for_completed(promises: [Promise], done_at: Moment, newest_when_done: Int?) -> Promise? {
-  claim (result is none) == promises.is_empty()
+// extra work, and gets the most that still counts.
+pub fn for_completed(promises: [Promise], done_at: Moment, newest: Newest) -> Promise? {
+  claim (result is none) == every promise in promises {
+    promise.accepted_at is none and promise.version > newest.when_reported
+  }
+
   claim if result is some(chosen) {
     promises.has(chosen)
       and if promises.any(promise => promise.is_in_force(done_at)) {
         is_owed(chosen, done_at)
       } else {
-        still_counts(chosen, promises, newest_when_done) and every promise in promises {
-          if still_counts(promise, promises, newest_when_done) { promise.cents <= chosen.cents }
+        still_counts(chosen, promises, newest) and every promise in promises {
+          if still_counts(promise, promises, newest) { promise.cents <= chosen.cents }
         }
       }
   }
@@ -99,7 +107,7 @@ pub fn for_completed(promises: [Promise], done_at: Moment, newest_when_done: Int
   }
 
   if not promises.any(promise => promise.is_in_force(done_at)) {
-    return best(uncorrected(promises, newest_when_done))
+    return best(still_counting(promises, newest))
   }
 
   best(promises.filter(promise => promise.binds_from(done_at)))
@@ -110,15 +118,18 @@ pub proof fn unaccepted_change_never_lowers_pay(
   before: [Promise],
   after: [Promise],
   done_at: Moment,
-  newest_before: Int?,
-  newest_after: Int?,
+  newest_before: Newest,
+  newest_after: Newest,
 ) {
   require every promise in before { after.has(promise) }
   require every promise in after { before.has(promise) or promise.accepted_at is none }
 
   // If it's offered before the stop is done, it follows the version that was the newest of all.
-  require newest_after == newest_before
-    or every promise in before { newest_before is some(newest) and promise.version <= newest }
+  require newest_after.when_done == newest_before.when_done or every promise in before {
+    newest_before.when_done is some(newest) and promise.version <= newest
+  }
+
+  require newest_after.when_reported >= newest_before.when_reported
 
   claim if for_completed(before, done_at, newest_before) is some(was) {
     for_completed(after, done_at, newest_after) is some(now) and now.cents >= was.cents

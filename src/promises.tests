@@ -9,8 +9,16 @@ fn promise(version: Int, cents: Cents, accepted: Int? = none, replaced: Int? = n
   }
 }
 
-fn version_that_pays(promises: [Promise], done: Int, newest: Int? = none) -> Int? {
-  for_completed(promises, minute(done), newest)?.version
+fn version_that_pays(
+  promises: [Promise],
+  done: Int,
+  newest: Int? = none,
+  reported: Int = 100,
+) -> Int? {
+  for_completed(promises, minute(done), Newest {
+    when_done: newest,
+    when_reported: reported,
+  })?.version
 }
 
 test "a change that wasn't accepted neither lowers nor raises an agreed stop's pay" {
@@ -43,6 +51,13 @@ test "accepting a later version only ends the amounts that were never accepted" 
   expect version_that_pays(corrected, 5, newest: 2) == 2
   expect version_that_pays(corrected + [promise(4, 200)], 5) == 4
   expect version_that_pays([promise(1, 400, 0, 3), promise(3, 100, 10)], 5, newest: 2) == 1
+}
+
+test "a version that's offered after the report only counts if it's accepted" {
+  (first, newest) = (promise(2, 300, each(none, some(10))), each(2, 3))
+  expect version_that_pays([first, promise(3, 900)], 5, newest, reported: 2) == 2
+  expect version_that_pays([first, promise(3, 900)], 5, newest, reported: 3) == 3
+  expect version_that_pays([first, promise(3, 900, 20)], 5, newest, reported: 2) == 3
 }
 
 test "of equal amounts, the first that was accepted is the match" {

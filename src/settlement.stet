@@ -2,7 +2,7 @@
 import json { Json }
 import sql { Row }
 import ./journey { Cause, Loss }
-import ./promises { Promise }
+import ./promises { Newest, Promise }
 import ./values { Cents, LineKind, Percent }
 
 // A status that has a `line` is an outcome, which is written to the courier's lines.
@@ -23,8 +23,7 @@ pub Status is Row
 pub data Facts {
   promises: List<Promise>,
   done_at: Moment?,
-  newest_when_done: Int?,  // A version of the trip's offer.
-  newest_when_reported: Int?,  // The same, for when the visit was first reported.
+  newest: Newest,  // This only matters if the stop is done.
   loss: Loss?,
   was_turned_away: Bool,  // From this order's pickup, on this trip.
   lost_stop_percent: Percent,
@@ -51,8 +50,8 @@ table status_after(cause: Cause) -> Status {
 // Returns how the stop stands on these facts alone.
 fn assess(facts: Facts) -> Settlement {
   if facts.done_at is some(done_at) {
-    promise = promises.for_completed(facts.promises, done_at, facts.newest_when_done)
-      else panic("a stop is only added with a promise")
+    promise = promises.for_completed(facts.promises, done_at, facts.newest)
+      else panic("a stop is only reported once a version lists it")
     return matched(:completed, promise, promise.cents)
   }
 
@@ -86,7 +85,7 @@ spec fn Facts.was_accepted(self) -> Bool {
 }
 
 spec fn Facts.still_counts(self, promise: Promise) -> Bool {
-  promises.still_counts(promise, @promises, @newest_when_done)
+  promises.still_counts(promise, @promises, @newest)
 }
 
 spec fn is_still_agreed(promise: Promise) -> Bool {
@@ -138,8 +137,7 @@ pub fn settle(before: Settlement, facts: Facts) -> Settlement {
   claim if facts.done_at is not none and result.earned_cents != before.earned_cents {
     any promise in facts.promises {
       result.earned_cents == promise.cents
-        and (promise.accepted_at is not none
-          or (facts.newest_when_reported is some(newest) and promise.version <= newest))
+        and (promise.accepted_at is not none or promise.version <= facts.newest.when_reported)
     }
   }
 
@@ -228,7 +226,10 @@ pub fn was_opened(before: Settlement, after: Settlement) -> Bool {
 // The ledger settles a stop again after each event on its trip or order. If nothing has happened to
 // the stop itself, that changes nothing and writes no line.
 pub proof fn settling_again_pays_nothing(before: Settlement, facts: Facts) {
-  require not facts.promises.is_empty()
+  // A stop is only reported once a version lists it.
+  require any promise in facts.promises {
+    facts.done_at is none or promise.version <= facts.newest.when_reported
+  }
 
   spec once = settle(before, facts)
   claim settle(once, facts) == once and line_between(once, settle(once, facts)) is none
