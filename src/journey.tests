@@ -255,6 +255,84 @@ test "a late pickup is compared with the delivering trip's as that was corrected
   })
 }
 
+test "a handover before the courier's acceptance pays a share of the first amount that they accept" {
+  with_server(() => {
+    company = new_company()
+    order = company.add_order("soup")
+    bob = company.start_each(["bob"], order)[0]
+    ann = company.offer(add_person("ann", "courier"), [pickup(order, 300), dropoff(order, 505)])
+    noon = Clock.now()
+    wait(20m)
+
+    is_bob_first = each(false, true)
+    if is_bob_first {
+      expect company.pick_up_at(bob, order, noon + 10m).status() == 201
+    }
+
+    expect ann.accept(1).status() == 204
+    expect company.pick_up_at(ann, order, noon).status() == 201
+    if not is_bob_first {
+      expect company.pick_up_at(bob, order, noon + 10m, ann.id).status() == 201
+    }
+
+    expect ann.lines() == "base 300, handover 253"
+    company.agree(ann, [pickup(order, 300), dropoff(order, 900)])
+    expect ann.lines() == "base 300, handover 253"
+  })
+}
+
+test "a drop-off that was given up only earns a share if that came after the handover" {
+  with_server(() => {
+    company = new_company()
+    order = company.add_order("soup")
+    bob = company.start_each(["bob"], order)[0]
+    noon = Clock.now()
+    ann = company.start_each(["ann"], order)[0]
+    _ = company.pick_up_at(ann, order, noon - 1m)
+    company.agree(ann, [])
+
+    (taken_at, share) = each((Clock.now(), ""), (noon, ", handover 250"))
+    expect company.pick_up_at(bob, order, taken_at, ann.id).status() == 201
+    expect ann.lines() == "base 300{share}"
+
+    // Accepting it again isn't accepting it first.
+    company.agree(ann, [dropoff(order, 900)])
+    expect ann.lines() == "base 300{if share == "" { ", handover 0" } else { share }}"
+  })
+}
+
+test "a drop-off that's first accepted once it's handed over isn't a second open promise" {
+  with_server(() => {
+    (company, ann) = (new_company(), add_person("ann", "courier"))
+    order = company.add_order("soup")
+    first = company.start(ann, [pickup(order, 300)])
+    bob = company.start_each(["bob"], order)[0]
+    _ = company.report(first, order, "picked_up")
+    _ = company.hand_over(order, first, bob)
+
+    // She's to take it back on a new trip, when the first is given its drop-off.
+    second = company.start(ann, [pickup(order, 300), dropoff(order, 500)])
+    company.agree(first, [pickup(order, 300), dropoff(order, 500)])
+    expect first.lines() == "base 300, handover 250"
+    expect second.statuses() == "promised, promised"
+  })
+}
+
+test "an order that was canceled before its handover pays nothing for a drop-off accepted later" {
+  with_server(() => {
+    company = new_company()
+    order = company.add_order("soup")
+    bob = company.start_each(["bob"], order)[0]
+    ann = company.start(add_person("ann", "courier"), [pickup(order, 300)])
+    _ = company.report(ann, order, "picked_up")
+    _ = company.cancel(order)
+    wait(1s)
+    expect company.hand_over(order, ann, bob).status() == 201
+    company.agree(ann, [dropoff(order, 500)])
+    expect ann.lines() == "base 300, cancellation 0"
+  })
+}
+
 // Two reports from a fast clock may reach the order's lock in another order than they began in.
 test "a handover stays after the leg that it named, even if it counts as over sooner" {
   (now, ahead) = (Moment.epoch(), Moment.epoch() + 30s)
