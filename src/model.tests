@@ -326,7 +326,10 @@ fn Model.outcome(self, trip: Int, position: Int) -> (Text, Int)? {
     }
 
     if own is some(at) and order.pickups.get(at + 1) is some((_, taken_at)) and taken_at == tick {
-      return ("handover", share)
+      if stop.agreed[..tick + 1].any(cents => cents is not none) { return ("handover", share) }
+
+      first = stop.agreed.filter_map(cents => cents).first() else 0
+      return ("handover", (first * @trips[trip].percent + 99) / 100)
     }
   }
 

@@ -84,6 +84,15 @@ spec fn Facts.was_accepted(self) -> Bool {
   any promise in @promises { promise.accepted_at is not none }
 }
 
+// The courier handed the order over before they first accepted this stop, and that was this promise.
+spec fn Facts.was_first_after_handover(self, promise: Promise) -> Bool {
+  @loss is some(loss)
+    and loss.cause is :handed_over
+    and promise.accepted_at is some(accepted_at)
+    and loss.at < accepted_at
+    and every other in @promises { accepted_at <= (other.accepted_at else accepted_at) }
+}
+
 spec fn Facts.still_counts(self, promise: Promise) -> Bool {
   promises.still_counts(promise, @promises, @newest)
 }
@@ -112,6 +121,27 @@ pub fn settle(before: Settlement, facts: Facts) -> Settlement {
         and (loss.cause is not :reassigned or facts.was_turned_away)
         and promise.is_in_force(loss.at) {
       result.earned_cents * 100 >= promise.cents * facts.lost_stop_percent
+    }
+  }
+
+  // One that was handed over before it was first accepted earns that share of its first amount.
+  claim if facts.done_at is none
+      and any promise in facts.promises { facts.was_first_after_handover(promise) } {
+    any promise in facts.promises {
+      facts.was_first_after_handover(promise)
+        and result.earned_cents * 100 >= promise.cents * facts.lost_stop_percent
+    }
+  }
+
+  // So whenever they accept it, a courier who hands an order over gets a share of something that
+  // they accepted, unless they had agreed to a change by then.
+  claim if facts.was_lost(:handed_over)
+      and facts.was_accepted()
+      and facts.loss is some(loss)
+      and every promise in facts.promises { (promise.replaced_at else loss.at) >= loss.at } {
+    any promise in facts.promises {
+      promise.accepted_at is not none
+        and result.earned_cents * 100 >= promise.cents * facts.lost_stop_percent
     }
   }
 
