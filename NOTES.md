@@ -37,7 +37,8 @@ SPEC.md is a brief, so these were decided here. The owner may want them otherwis
 - Waiting is paid at pickups, from arrival and by the second, and each line is rounded up to a cent. A courier's overlapping waits count once even across trips and restaurants, at the better rate. A trip's rate can't be revised.
 - Dispatch has to state each trip's `lost_stop_percent` in its offer. A canceled order's remaining stops each earn `lost_stop_percent` of what was agreed at that time, rounded up. A stop that's reported anyway is topped up to its full pay. One that was only accepted after the cancellation earns nothing.
 - A courier who gets to a pickup and is turned away has completed that stop, and is paid for the wait. Dispatch has to cancel the order, or report who took it, first, but the visit needn't be dated after that. If another trip delivers the order, their drop-off earns `lost_stop_percent` of what was agreed at the delivery, rounded up, whichever is reported first. Its line is a `handover`, and its status stays `reassigned`. If the order was canceled before that delivery, it's paid as canceled instead. A trip from before this rule only gets that pay if it's revised or accepted again, or its order gets another visit.
-- A courier who hands an order over earns `lost_stop_percent` of its drop-off. One who never carried an order that another delivered, and wasn't turned away, earns nothing for it, since they may not have turned up, but gets lines of 0 cents to challenge. To take an order back, or to take it over after being turned away, a courier needs a new trip. If the old trip's drop-off is still open, they first have to accept a version without it.
+- A courier who hands an order over earns `lost_stop_percent` of what was then agreed for its drop-off, rounded up. If they hadn't yet accepted that drop-off at all, it's a share of the first amount that they ever accept for it. One who had accepted giving it up gets no share, and if the order was canceled before the handover, it's paid as canceled. A trip from before this rule only gets that pay if it's revised or accepted again, or its order gets another visit or a correction.
+- A courier who never carried an order that another delivered, and wasn't turned away, earns nothing for it, since they may not have turned up, but gets lines of 0 cents to challenge. To take an order back, or to take it over after being turned away, a courier needs a new trip. If the old trip's drop-off is still open, they first have to accept a version without it.
 - A loss goes by the trip, even if the same courier delivers the order on another. So they can earn the share as well as the drop-off.
 - A tip is held until its order is delivered or canceled, and then shared equally among those known to have carried it, however far each went. Odd cents go to those who carried it first. If nobody did, it goes back to the customer, once the order is canceled and payroll records the refund.
 - The company pays a carrier who is only reported once a tip has been shared or refunded, in a `late_tip` line. It's the share that they'd get if the tip were divided then, and nobody gives anything back. Carriers who were reported before that kind of line existed aren't given one afterward, since they may have won it by a challenge.

@@ -88,7 +88,7 @@ Pay for stops:
 - A stop that was agreed when it was made earns a raise only if the courier accepts it.
 - An amount that's offered after a visit was first reported adds to its pay only if the courier accepts it.
 - A stop that wasn't agreed when it was made earns the best offer that still counts. An earlier amount that the courier never accepted stops counting once they accept a later version that lists the stop, unless its version was the newest when the visit ended. So a cut that they never accepted can lower this stop's pay, once they accept a later version.
-- A stop that's canceled or handed over earns the trip's `lost_stop_percent` of what was agreed at the time, rounded up. So does one whose order another trip delivered, if this courier was turned away. No other stop earns anything without a visit.
+- A stop that's canceled or handed over earns the trip's `lost_stop_percent` of what was agreed at the time, rounded up. So does one whose order another trip delivered, if this courier was turned away. One that was handed over before it was first accepted earns that share of the first amount accepted. No other stop earns anything without a visit.
 - A stop that's still agreed stays open, at the agreed amount, until it's done or its trip loses the order.
 - A stop's earnings never fall, and never pass the most that was offered for it. Each rise gets a line of that amount, and working the stop out again adds none.
 

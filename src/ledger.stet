@@ -118,8 +118,10 @@ pub fn settle_trip(edit tx: Tx, trip_id: Int) {
       where trip_id = {trip_id} and order_id = {order_id} order by id
       """)
     for stop in stops {
-      after = settle_stop(edit tx, stop, journey)
-      if settlement.was_opened(stop.settlement, after) { refuse_if_doubled(edit tx, stop, after) }
+      (after, facts) = settle_stop(edit tx, stop, journey)
+      if settlement.was_opened(stop.settlement, after, facts) {
+        refuse_if_doubled(edit tx, stop, after)
+      }
     }
 
     settled.append(stops)
@@ -156,8 +158,8 @@ pub fn settle_order(edit tx: Tx, order_id: Int) {
   pay_minimums(edit tx, stops)
 }
 
-// Returns how the stop stands now.
-fn settle_stop(edit tx: Tx, stop: Stop, journey: Journey) -> Settlement {
+// Returns how the stop stands now, and on what facts.
+fn settle_stop(edit tx: Tx, stop: Stop, journey: Journey) -> (Settlement, Facts) {
   promises = tx.all<Promise>("""
     select version, cents, accepted_at, replaced_at from promise join offer using (trip_id, version)
     where stop_id = {stop.id} order by version
@@ -172,19 +174,21 @@ fn settle_stop(edit tx: Tx, stop: Stop, journey: Journey) -> Settlement {
   }
 
   after = settlement.settle(stop.settlement, facts)
-  if after == stop.settlement { return after }
+  if after != stop.settlement { save_stop(edit tx, stop, after) }
+  (after, facts)
+}
 
+fn save_stop(edit tx: Tx, stop: Stop, after: Settlement) {
   tx.execute("""
     update stop set status = {after.status}, version = {after.version},
       promised_cents = {after.promised_cents}, earned_cents = {after.earned_cents}
     where id = {stop.id}
     """)
-  (kind, cents) = settlement.line_between(stop.settlement, after) else return after
+  (kind, cents) = settlement.line_between(stop.settlement, after) else return
   tx.execute("""
     insert into {access.lines_for_ledger()} (courier_id, trip_id, order_id, kind, cents, stop_id, version)
     values ({stop.courier_id}, {stop.trip_id}, {stop.order_id}, {kind}, {cents}, {stop.id}, {after.version})
     """)
-  after
 }
 
 // Call this once an event has settled all of its stops, since a trip may look finished partway.

@@ -8,6 +8,8 @@
 //   completed stop that has earned less than it's owed.
 // - A typo is paid after the courier accepted its correction, or is offered after the visit was
 //   reported and paid unaccepted. `settlement.settle` claims that neither happens.
+// - A courier who handed an order over gets nothing for it, since they accepted afterward.
+//   `settlement.settle` claims that they get their share whenever they accept.
 // - Earnings are taken back, or a stop is paid twice. The database refuses a second visit to a
 //   stop, an altered line, a negative one that isn't a recovery, and a stop whose lines don't add
 //   up or pass its best offer.

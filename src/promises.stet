@@ -44,6 +44,13 @@ pub fn in_force(promises: [Promise], at: Moment) -> Promise? {
   best(promises.filter(promise => promise.is_in_force(at)))
 }
 
+// Returns the first promise that the courier ever accepted, if that was after this time.
+pub fn first_accepted_after(promises: [Promise], at: Moment) -> Promise? {
+  accepted = promises.filter(promise => promise.accepted_at is not none)
+  first = try accepted.min_by(promise => promise.accepted_at else panic("it was accepted"))
+  if first.accepted_at is some(accepted_at) and at < accepted_at { first } else { none }
+}
+
 // The courier accepted it, and hadn't agreed to any change by the time that the stop was done.
 pub spec fn is_owed(promise: Promise, done_at: Moment) -> Bool {
   promise.accepted_at is not none

@@ -63,7 +63,13 @@ fn assess(facts: Facts) -> Settlement {
     // away.
     is_absent = loss.cause is :reassigned and not facts.was_turned_away
     percent = if is_absent { 0 } else { facts.lost_stop_percent }
-    if promises.in_force(facts.promises, loss.at) is some(promise) {
+    var agreed = promises.in_force(facts.promises, loss.at)
+    if agreed is none and loss.cause is :handed_over {
+      // The trip may have been arranged by phone, and entered afterward.
+      agreed = promises.first_accepted_after(facts.promises, loss.at)
+    }
+
+    if agreed is some(promise) {
       return matched(status, promise, (promise.cents * percent).ceil_div(100))
     }
 
@@ -177,7 +183,7 @@ pub fn settle(before: Settlement, facts: Facts) -> Settlement {
     facts.loss is some(loss)
       and (loss.cause is not :reassigned or facts.was_turned_away)
       and any promise in facts.promises {
-        promise.is_in_force(loss.at)
+        (promise.is_in_force(loss.at) or facts.was_first_after_handover(promise))
           and result.earned_cents * 100 < promise.cents * facts.lost_stop_percent + 100
       }
   }
@@ -243,12 +249,16 @@ pub fn line_between(before: Settlement, after: Settlement) -> (LineKind, Int)? {
 }
 
 // Did an acceptance open the stop? A loss that's dated after the acceptance may get the order's
-// lock first. The stop was then open in between, and so it goes straight to being paid as lost.
-pub fn was_opened(before: Settlement, after: Settlement) -> Bool {
+// lock first. The stop was then open in between, and so it goes straight to being paid as lost. One
+// that was handed over before it was accepted is paid too, but was never open.
+pub fn was_opened(before: Settlement, after: Settlement, facts: Facts) -> Bool {
   match after.status {
     :promised => before.status is not :promised
     :canceled | :handed_over | :reassigned =>
-      before.status is :not_accepted | :removed and after.earned_cents > before.earned_cents
+      before.status is :not_accepted | :removed
+        and after.earned_cents > before.earned_cents
+        and facts.loss is some(loss)
+        and facts.promises.any(promise => promise.is_in_force(loss.at))
     :not_accepted | :removed | :completed => false
   }
 }
