@@ -49,6 +49,25 @@ test "a rejected challenge changes no line, and can be raised again" {
   })
 }
 
+test "an award above the claim is refused, and leaves the challenge open" {
+  with_server(() => {
+    company = new_company()
+    (trip, line) = trip_with_a_line(company)
+    id = trip.courier.challenge(line, 200).int_at("id")
+    for cents in [2_000_000, 201] {
+      refusal = company.decide(id, cents)
+      expect refusal.status() == 409 and refusal.text_at("code") == "over_claim"
+    }
+
+    expect trip.courier.client.get("/challenges/{id}").text_at("status") == "open"
+    expect trip.lines() == "base 300"
+    expect company.decide(id, 200).status() == 204
+    refusal = company.decide(id, 201)
+    expect refusal.status() == 409 and refusal.text_at("code") == "decided"
+    expect trip.lines() == "base 300, adjustment 200"
+  })
+}
+
 test "a challenge that several staff decide at once is awarded once" {
   with_server(() => {
     company = new_company()
