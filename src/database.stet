@@ -1011,5 +1011,11 @@ pub Migrations is db.Schema {
       "visit",
       "new.newest_version is not distinct from old.newest_version",
     ),
+    // This isn't a constraint, since an older build may have awarded more.
+    db_rules.on_update(
+      "award_is_within_its_claim",
+      "challenge",
+      "new.awarded_cents is null or new.awarded_cents <= new.claimed_cents",
+    ),
   ]
 }

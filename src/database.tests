@@ -483,6 +483,10 @@ test "an adjustment is just the award of an upheld challenge, which is decided o
     expect_refused("award_has_its_line", [uphold])
     expect_refused("award_has_its_line", [uphold, adjustment_line(ann, 40, open)])
     expect_refused("line_is_for_its_courier", [uphold, adjustment_line(bo, 30, open)])
+    expect_refused("award_is_within_its_claim", [
+      "update challenge set status = 'upheld', awarded_cents = 41 where id = {open}",
+      adjustment_line(ann, 41, open),
+    ])
     expect_refused("status_follows_award", ["update challenge set status = 'rejected'"])
     expect_refused("challenge_is_kept", ["delete from challenge"])
     expect_refused("challenge_is_decided_once", ["update challenge set note = '' where id = 1"])

@@ -247,9 +247,12 @@ fn Shift.take_step(edit self, kinds: [Event]) {
     }
     :challenge => @challenge(trip)
     :decide => if not @open_challenges.is_empty() {
-      (open, cents) = (@open_challenges.remove(0), @rng.below(3) * 40)
-      expect @company.decide(open.id, cents).status() == 204
-      @model.decide(open.position, cents)
+      open = @open_challenges[0]
+      claimed = @model.challenges[open.position].cents
+      cents = [0, 40, 80, claimed, claimed + 1][@rng.below(5)]
+      is_decided = @model.decide(open.position, cents)
+      expect @company.decide(open.id, cents).status() == if is_decided { 204 } else { 409 }
+      if is_decided { _ = @open_challenges.remove(0) }
     }
     :correct => if not @visits.is_empty() { @correct() }
     :decide_overpayment => for at in 0..@model.overpayments.size {

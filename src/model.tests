@@ -274,9 +274,12 @@ pub fn Model.refund(edit self, tip: Int) -> Bool {
   true
 }
 
-pub fn Model.decide(edit self, challenge: Int, cents: Int) {
+// Returns false if that's more than was claimed.
+pub fn Model.decide(edit self, challenge: Int, cents: Int) -> Bool {
+  if cents > @challenges[challenge].cents { return false }
   @challenges[challenge].is_open = false
   @write(@challenges[challenge].trip, @challenges[challenge].order, "adjustment", cents)
+  true
 }
 
 // Returns what was due, and what was recovered. That's a cent for each cent of waiting, from the
