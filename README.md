@@ -64,7 +64,7 @@ Amounts are whole cents, times are RFC 3339, and a week is the date of its Monda
 | `GET /lines` | courier, payroll | Lines of kind `base`, `waiting`, `cancellation`, `handover`, `minimum`, `tip`, `late_tip`, `adjustment` and `recovery`. Filter by `courier_id`, `trip_id` or `payment_id` |
 | `POST /lines/:id/challenges` | courier | A `reason`, and `claimed_cents` on top of the line |
 | `GET /challenges`, `GET /challenges/:id` | courier, payroll | Filter by a `status` of `open`, `upheld` or `rejected` |
-| `POST /challenges/:id/decision` | payroll | A `note` and `awarded_cents`, where 0 rejects it |
+| `POST /challenges/:id/decision` | payroll | A `note` and `awarded_cents`, where 0 rejects it. More than `claimed_cents` is refused with `over_claim`, and the challenge stays open |
 | `GET /overpayments` | courier, payroll | Each with its `cents`, `recovered_cents`, the correction's `reason` and a list of payroll's `notes`. Filter by `courier_id`, or a `status` of `open`, `approved`, `waived` or `recovered` |
 | `POST /overpayments/:id/decision` | payroll | A `note`, and a `status` of `approved` or `waived` |
 | `GET /statements/:week` | payroll | Totals of all that's unsettled from that week or before, and a page of them by courier. `due_cents` is net of `recovery_cents`. `open_stop_cents` and `open_minimum_cents` are promised, and not yet due |
@@ -121,7 +121,7 @@ Locks. On every route, these steps come after a call that takes the lock. It isn
 - A report of a pickup that took time has one waiting line, which the database works out again from the courier's other visits. A correction has at most one waiting line or one overpayment, whose amount the database doesn't check.
 - An overpayment is only recovered while it's approved, and never for more than its amount. Each recovery line is in a payment, and a payment recovers no more than its waiting lines.
 - A tip is held until its order ends, and after that only if nobody carried it. A shared tip's lines add up to it. Each carrier has one share, within a cent of an equal one among those known then, and nobody else has any.
-- An upheld challenge has one adjustment, which is its award, and there are no others.
+- An upheld challenge has one adjustment, which is its award, and there are no others. A new award is no more than was claimed.
 - Only a recovery line is negative. A line only changes by being put in one payment, which is the sum of its lines.
 
 **Only tested:**

@@ -69,6 +69,10 @@ fn decide(payroll: Payroll, edit tx: Tx, id: Int, decision: Decision) {
     fail error.conflict("That challenge has been decided.", code: "decided")
   }
 
+  if decision.awarded_cents > found.claimed_cents {
+    fail error.conflict("That's more than the courier claimed.", code: "over_claim")
+  }
+
   status: Status = if decision.awarded_cents > 0 { :upheld } else { :rejected }
   tx.must_change("""
     update {payroll.challenges()}

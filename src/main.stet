@@ -36,7 +36,8 @@
 //   one's `recovered_cents` rise, up to its amount, and ties that to its lines.
 // - A recovery comes out of pay for stops, minimums, tips or awards. `recovery.amounts` claims that
 //   it doesn't, and the database refuses a payment that recovers more than its waiting lines.
-// - An award is lost, or paid twice. The database ties each to one adjustment line.
+// - An award is lost, paid twice or above its claim. The database ties each to one adjustment line,
+//   and refuses more than was claimed.
 // - An unsettled promise is missing from a statement. Statements are read from the rows each time,
 //   with no earliest date, and include what's left of an open trip's minimum. The database refuses
 //   to close a stop with no cause, to redate a line, or to delete a line, a tip or a challenge.
