@@ -1,8 +1,7 @@
 # Notes
 
 ## Open questions
-SPEC.md is a brief, so these were decided here. The owner may want them otherwise.
-- **Do tips count toward a trip's minimum?** Its ticket only names waiting and awards as paid on top. But a minimum is promised pay, and rule 4 says that a tip never takes the place of that. So tips and late tips are paid on top too.
+There are none.
 
 ## Rules that must always hold
 1. A change that I never accepted can't reduce my pay for a stop that I completed.
@@ -62,7 +61,7 @@ SPEC.md is a brief, so these were decided here. The owner may want them otherwis
 ### Minimums
 - A trip's `minimum_cents` is set in its first offer, and can't be revised. It's 0 if it's left out, and for trips from before this rule.
 - A trip is finished once it has a reported visit, of any action, and no open stop. A stop that's only been offered isn't open. Any event may finish it, even another trip's report, or the courier's acceptance of a version that gives up the rest.
-- Only `base`, `cancellation` and `handover` lines count toward the minimum, including those of the event that finishes the trip. If they come to less, that event writes a `minimum` line for the difference. Otherwise there's no line.
+- Only `base`, `cancellation` and `handover` lines count toward the minimum, including those of the event that finishes the trip. Tips and late tips don't. If they come to less, that event writes a `minimum` line for the difference. Otherwise there's no line.
 - That line has no stop. Its order is that of the visit that was reported first, whatever the visits' times are. It's paid and challenged like any other.
 - Whatever the trip earns afterward is paid in full, on top, even if it's a late report of earlier work. Finishing it again adds no line.
 - A statement lists an `open_minimum` for each trip that has an open stop and no `minimum` line. It's the minimum, less the lines that count toward it, paid or not, and less the open stops, and is left out unless that's above 0. Its `id` is the trip's, it has no order, and it dates from the trip's first acceptance. It isn't part of what's due.

@@ -10,7 +10,7 @@ Build it with `stet release`. It needs Postgres 14 or later, and creates its own
     export ADMIN_TOKEN=$(openssl rand -hex 16)
     DATABASE_URL=postgres://localhost/couriers out/main &
 
-To upgrade from a build that has no minimums, stop that build first. It won't start again once the new one has migrated.
+To upgrade from a build whose statements have no `open_minimum`, stop that build first. It won't start again once the new one has migrated.
 
 This delivers one order on a new database, with curl, jq and GNU date:
 
@@ -74,11 +74,18 @@ Amounts are whole cents, times are RFC 3339, and a week is the date of its Monda
 | `POST /tips/:id/refund` | payroll | Records the refund of a tip on a canceled order that nobody carried |
 | `GET /healthz` | anyone | |
 
+## Limits
 A trip has up to 100 stops and 100 versions, a visit up to 20 corrections, and an order up to 100 tips. An amount that's promised, tipped or awarded is at most $1,000,000, and waiting pays at most $100 a minute.
 
 A revision doesn't undo every mistyped offer. A stop that wasn't agreed when it was made is paid the typo if its visit is reported before the courier accepts the revision, and keeps it. It's also paid the typo if that version was the newest when the visit ended, or if the courier accepted it. That goes for a corrected end too, and correcting it again takes nothing back. But a typo that's offered after the visit was first reported is only paid if the courier accepts it.
 
 **Payroll should read the trip's `corrections` before waiving an overpayment.** They're under each stop in `GET /trips/:id`. An overpayment isn't changed or marked when a later correction undoes its cause. That correction pays the wait again in a new `waiting` line, so waiving the overpayment would pay it twice.
+
+Dispatch and payroll should also know these:
+- **A courier who takes an order back needs a new trip.** If the drop-off is reported on their old one, the carrier in between can't be recorded, and can only challenge.
+- **A pickup that's typed too early can put the carriers in the wrong order, for good.** A correction can't reorder them.
+- **An award and a correction can both pay one wait,** so payroll should use only one.
+- **Payroll should record a payment before sending it.** What's due can change in between, as when an overpayment is approved, and a payment of any other amount is refused.
 
 ## How far it's checked
 **Proved,** of the calculations, for any input. The proofs can't see what SQL does, so they assume that each calculation is run when it should be, is given the right facts, and has its answer saved. Finding those facts isn't proved: the promises, visits, times and carriers, the versions that were newest when a visit ended and when it was reported, a trip's earlier top-up, the waits that overlap and their order, and a week's approved overpayments. The two lists after this one say how that's checked.
