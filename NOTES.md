@@ -6,7 +6,7 @@ There are none.
 ## Rules that must always hold
 1. A change that I never accepted can't reduce my pay for a stop that I completed.
 2. My time waiting counts once, however many orders I waited for.
-3. Every cent of a tip reaches the couriers who carried that order. If I carried it, I get a share, however late and in whatever order its pickups were reported, so long as mine ended no later than the delivering trip's.
+3. Every cent of a tip reaches the couriers who carried that order. If I carried it, I get a share, however late and in whatever order its pickups were reported. If it's been delivered, my pickup has to have ended no later than the delivering trip's.
 4. A tip never takes the place of pay that I was promised.
 5. What I've earned is never paid twice, and never taken back, except for waiting that a correction shows was overpaid.
 6. Every promise that isn't settled is in payroll's weekly statement, however old it is. All that's still promised for an open trip is there, once.
