@@ -136,5 +136,5 @@ Locks. On every route, these steps come after a call that takes the lock. It isn
 - That a courier's waiting lines, less their overpayments, come to what the latest times would have paid, that a corrected pickup keeps its place in a tie, and that a statement's `recovery_cents` is what a payment recovers.
 - That an acceptance never opens a stop which the courier has open on another trip, even if it races another acceptance or a cancellation.
 - Who may see and do what. Each route is tried as another courier, and a courier's replies are compared with and without another's work. Ids count everyone's rows, so a courier can tell roughly how many there are.
-- Requests that race, crash or are retried. test/largest.py also runs the built server on the largest trip, with 100 couriers at once, and with events that race on shared orders. test/corrections.py runs it on 2,000 corrections of one trip, and on corrections that race reports, decisions and payments. test/minimums.py, which needs psql, runs it on events that race to finish trips, checks that none deadlocks, and tops up 100 trips in one report.
+- Requests that race, crash or are retried. test/largest.py also runs the built server on the largest trip, with 100 couriers at once, and with events that race on shared orders. test/corrections.py runs it on 2,000 corrections of one trip, and on corrections that race reports, decisions and payments. test/minimums.py, which needs psql, runs it on events that race to finish trips, checks that none deadlocks, and tops up 100 trips in one report. test/afterward.py runs it on 99 racing pickups that tie with the delivering trip's, and on 98 typos that follow a trip's reports.
 - That a page costs the same however long its list is. test/paging.py, which needs psql, counts the rows that Postgres reads. The exception is `GET /statements/:week`, which adds up the whole statement for each page of couriers.

@@ -6,7 +6,7 @@ import os
 import random
 import subprocess
 
-from largest import MAX_CENTS, add_account, call, now, offer, pay, route_of, run, visit
+from largest import MAX_CENTS, add_account, call, next_monday, now, offer, pay, route_of, run, visit
 
 
 def add_orders(dispatch, name, count):
@@ -65,9 +65,10 @@ def largest_minimum(dispatch, payroll):
     orders = add_orders(dispatch, "large", 50)
     trip = offer(dispatch, courier, route_of(orders, "x", 1), 20, minimum_cents=MAX_CENTS)
     call(token, f"/trips/{trip}/offers/1/accept", {})
-    at = now()
+    at, open_minimums = now(), f"/statements/{next_monday()}/items?kind=open_minimum&courier_id={courier}"
     for order in orders:
         for action in ("picked_up", "dropped_off"):
+            assert [item["cents"] for item in call(payroll, open_minimums)["items"]] == [MAX_CENTS - 100]
             visit(dispatch, trip, order, action, at, at)
     call(dispatch, f"/trips/{trip}/offers", {"stops": route_of(orders, "x", MAX_CENTS)})
     call(token, f"/trips/{trip}/offers/2/accept", {})
