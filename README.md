@@ -107,7 +107,7 @@ Minimums, waiting, recoveries and tips:
 - A tip's shares add up to the tip. Each carrier gets one share, within a cent of the others, and nobody else gets any. A carrier who is reported late gets the share that they'd have if it were divided then. Who gets the odd cents is only tested.
 
 An order's history. A report that it allows may still be refused for another reason, such as bad times:
-- It allows a pickup or handover just if that comes from whoever had the order then. The new pickup goes just before those that count as ending later, and no other carrier is lost or moved.
+- Apart from the next rule, it allows a pickup or handover just if that comes from whoever had the order then. The new pickup goes just before those that count as ending later, and no other carrier is lost or moved.
 - Nobody follows the trip that delivered an order. A pickup that would is allowed just if its `left_at` is no later than that trip's, and it names the carrier before that trip. It then goes between them. So a pickup that's dated no later than the delivering trip's always has a place.
 - It allows a drop-off just if the order is undelivered, that trip has it, and the drop-off isn't dated before the last pickup.
 - It allows a courier to be turned away just if the order has been canceled or picked up, whatever time the report gives.
@@ -135,6 +135,7 @@ Locks. On every route, these steps come after a call that takes the lock. It isn
 - That the ledger gives the calculations the right facts, so that a lost stop gets its share and a completed one no more than it should, and that a statement lists all that's unsettled. Generated shifts, with waits, late reports, fast clocks, minimums, corrections, recoveries, challenges, refunds and several weeks, are compared item by item with a plain model. Others check that a trip which ends as agreed earns just what the statement had shown for it.
 - That a courier's waiting lines, less their overpayments, come to what the latest times would have paid, that a corrected pickup keeps its place in a tie, and that a statement's `recovery_cents` is what a payment recovers.
 - That an acceptance never opens a stop which the courier has open on another trip, even if it races another acceptance or a cancellation.
+- That a late carrier keeps their place when the order's history is read again, and that an offer which races a report counts as wholly before it or wholly after.
 - Who may see and do what. Each route is tried as another courier, and a courier's replies are compared with and without another's work. Ids count everyone's rows, so a courier can tell roughly how many there are.
 - Requests that race, crash or are retried. test/largest.py also runs the built server on the largest trip, with 100 couriers at once, and with events that race on shared orders. test/corrections.py runs it on 2,000 corrections of one trip, and on corrections that race reports, decisions and payments. test/minimums.py, which needs psql, runs it on events that race to finish trips, checks that none deadlocks, and tops up 100 trips in one report. test/afterward.py runs it on 99 racing pickups that tie with the delivering trip's, and on 98 typos that follow a trip's reports.
-- That a page costs the same however long its list is. test/paging.py, which needs psql, counts the rows that Postgres reads. The exception is `GET /statements/:week`, which adds up the whole statement for each page of couriers.
+- That a page costs the same however long its list is. test/paging.py, which needs psql, counts the rows that Postgres reads. The exception is `GET /statements/:week`, which adds up the whole statement for each page of couriers. A page of `open_minimum` items also reads the trips that it passes over.

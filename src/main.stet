@@ -28,6 +28,9 @@
 //   a trip that's short with no line, and refuses a second line or one of another amount.
 // - A cent of a tip goes astray. `tip_shares.divide` claims that none does. The database refuses
 //   shares that don't add up, miss a carrier or go to someone else, and a tip that's held too long.
+// - A carrier who is reported after the delivery is refused, though their pickup ended no later
+//   than the delivering trip's. `journey.late_carrier_is_never_shut_out` claims that it has a
+//   place.
 // - A tip offsets promised pay. `settlement.settle` and `minimum.top_up` aren't told of tips, and
 //   the database doesn't count them toward a stop or a minimum.
 // - A line is paid twice. The database refuses to move it to another payment, and refuses a payment

@@ -90,7 +90,8 @@ spec fn Facts.was_accepted(self) -> Bool {
   any promise in @promises { promise.accepted_at is not none }
 }
 
-// The courier handed the order over before they first accepted this stop, and that was this promise.
+// The courier handed the order over before they first accepted this stop, and that was this
+// promise.
 spec fn Facts.was_first_after_handover(self, promise: Promise) -> Bool {
   @loss is some(loss)
     and loss.cause is :handed_over
@@ -254,11 +255,10 @@ pub fn line_between(before: Settlement, after: Settlement) -> (LineKind, Int)? {
 pub fn was_opened(before: Settlement, after: Settlement, facts: Facts) -> Bool {
   match after.status {
     :promised => before.status is not :promised
-    :canceled | :handed_over | :reassigned =>
-      before.status is :not_accepted | :removed
-        and after.earned_cents > before.earned_cents
-        and facts.loss is some(loss)
-        and facts.promises.any(promise => promise.is_in_force(loss.at))
+    :canceled | :handed_over | :reassigned => before.status is :not_accepted | :removed
+      and after.earned_cents > before.earned_cents
+      and facts.loss is some(loss)
+      and facts.promises.any(promise => promise.is_in_force(loss.at))
     :not_accepted | :removed | :completed => false
   }
 }
