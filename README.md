@@ -59,7 +59,7 @@ Amounts are whole cents, times are RFC 3339, and a week is the date of its Monda
 | `POST /trips/:id/visits` | dispatch | `order_id`, `arrived_at`, `left_at`, and an `action` of `picked_up`, `turned_away` or `dropped_off`. A handover is the second trip's `picked_up`, with a `from_trip_id` |
 | `POST /trips/:id/corrections` | dispatch | A visit's `stop_id`, its right `arrived_at` and `left_at`, and a `reason` |
 | `GET /trips` | courier, dispatch, payroll | Each with its terms, including `minimum_cents`. Filter by `courier_id` |
-| `GET /trips/:id` | the same | Its terms, each version, and each stop's status, matched version, promise, earnings, latest times and `corrections`. Each of those has `old_arrived_at`, `old_left_at`, `arrived_at`, `left_at`, `reason`, `corrected_by` and `created_at` |
+| `GET /trips/:id` | the same | Its terms, each version, and each stop's status, matched version, promise, earnings, latest times and `corrections`, oldest first. Each of those has `old_arrived_at`, `old_left_at`, `arrived_at`, `left_at`, `reason`, `corrected_by` and `created_at` |
 | `GET /trips/:id/offers/:version` | the same | That version's route, its stops' `promised_cents`, and the trip's `minimum_cents` |
 | `GET /lines` | courier, payroll | Lines of kind `base`, `waiting`, `cancellation`, `handover`, `minimum`, `tip`, `late_tip`, `adjustment` and `recovery`. Filter by `courier_id`, `trip_id` or `payment_id` |
 | `POST /lines/:id/challenges` | courier | A `reason`, and `claimed_cents` on top of the line |
