@@ -1,7 +1,7 @@
 import keys
 import time
 import server/scenarios { wait }
-import ./scene { Company, add_person, dropoff, new_company, pickup, with_server }
+import ./scene { Company, add_person, dropoff, new_company, pickup, route, with_server }
 
 with scenarios
 with Keys, KeyChecks = scene.test_keys()
@@ -10,7 +10,7 @@ test "a correction tops a stop up, and correcting it back takes nothing away" {
   with_server(() => {
     (company, ann) = (new_company(), add_person("ann", "courier"))
     order = company.add_order("soup")
-    trip = company.start(ann, [pickup(order, 300), dropoff(order, 500)])
+    trip = company.start(ann, route([order]))
     between = Clock.now()
     company.agree(trip, [pickup(order, 100), dropoff(order, 500)])
     after = Clock.now()
@@ -113,7 +113,7 @@ test "a correction that can't be true is refused, and a trip shows the others" {
   with_server(() => {
     (company, ann) = (new_company(), add_person("ann", "courier"))
     order = company.add_order("soup")
-    trip = company.start(ann, [pickup(order, 300), dropoff(order, 500)])
+    trip = company.start(ann, route([order]))
     other = company.offer(ann, [pickup(order, 300)])
     (now, earliest) = (Clock.now(), trip.offered_at(1) - 24h)
     _ = company.report_at(trip, order, "picked_up", now - 6m, now)
@@ -164,7 +164,7 @@ test "each visit can be corrected 20 times" {
   with_server(() => {
     (company, ann) = (new_company(), add_person("ann", "courier"))
     order = company.add_order("soup")
-    trip = company.start(ann, [pickup(order, 300), dropoff(order, 500)])
+    trip = company.start(ann, route([order]))
     now = Clock.now()
     company.deliver(trip, order)
     for n in 1..=20 {

@@ -6,7 +6,7 @@ import server/db { Tx }
 import server/scenarios
 import server/test_db
 import ./access
-import ./scene { Person, Trip, add_person, dropoff, new_company, pickup, with_server }
+import ./scene { Person, Trip, add_person, dropoff, new_company, pickup, route, with_server }
 
 with scenarios
 with Keys, KeyChecks = scene.test_keys()
@@ -38,7 +38,7 @@ test "the database refuses a write that would break a rule" {
   with_server(() => {
     (company, ann) = (new_company(), add_person("ann", "courier"))
     order = company.add_order("soup")
-    company.deliver(company.start(ann, [pickup(order, 300), dropoff(order, 500)]), order)
+    company.deliver(company.start(ann, route([order])), order)
     _ = company.pay(ann, "2027-03-01", 800)
     _ = company.tip(order, "a", 70)
     bo = add_person("bo", "courier")
@@ -78,7 +78,7 @@ test "what a courier accepted, and when, can't be rewritten" {
   with_server(() => {
     (company, ann) = (new_company(), add_person("ann", "courier"))
     order = company.add_order("soup")
-    trip = company.start(ann, [pickup(order, 300), dropoff(order, 500)])
+    trip = company.start(ann, route([order]))
     company.agree(trip, [pickup(order, 400)])
     _ = company.revise(trip, [])
 
@@ -116,7 +116,7 @@ test "a completed stop is held to its promise, and its visit can't be rewritten"
   with_server(() => {
     (company, ann) = (new_company(), add_person("ann", "courier"))
     order = company.add_order("soup")
-    trip = company.start(ann, [pickup(order, 300), dropoff(order, 500)])
+    trip = company.start(ann, route([order]))
     _ = company.report(trip, order, "picked_up")
     _ = company.revise(trip, [pickup(order, 350), dropoff(order, 0)])
     _ = company.cancel(company.add_order("pie"))
@@ -177,11 +177,7 @@ test "an open stop can't leave the statement until it has an outcome" {
   with_server(() => {
     (company, ann) = (new_company(), add_person("ann", "courier"))
     order = company.add_order("soup")
-    _ = company.report(
-      company.start(ann, [pickup(order, 300), dropoff(order, 500)]),
-      order,
-      "picked_up",
-    )
+    _ = company.report(company.start(ann, route([order])), order, "picked_up")
 
     expect_refused("agreed_stop_stays_open", ["update stop set promised_cents = 1 where id = 2"])
     _ = company.offer(ann, [pickup(order, 300)])
@@ -473,7 +469,7 @@ test "an adjustment is just the award of an upheld challenge, which is decided o
   with_server(() => {
     (company, ann, bo) = (new_company(), add_person("ann", "courier"), add_person("bo", "courier"))
     order = company.add_order("soup")
-    company.deliver(company.start(ann, [pickup(order, 300), dropoff(order, 500)]), order)
+    company.deliver(company.start(ann, route([order])), order)
     _ = company.decide(ann.challenge(1, 40).int_at("id"), 0)
     open = ann.challenge(1, 40).int_at("id")
 
@@ -511,7 +507,7 @@ test "a trip is topped up as it's finished, once, and by just what it lacks" {
   with_server(() => {
     (company, ann) = (new_company(), add_person("ann", "courier"))
     order = company.add_order("soup")
-    trip = company.start(ann, [pickup(order, 300), dropoff(order, 500)], minimum: 1000)
+    trip = company.start(ann, route([order]), minimum: 1000)
     _ = company.report(trip, order, "picked_up")
     expect_refused("minimum_is_what_was_lacking", [minimum_line(trip, 700)])
 
@@ -539,7 +535,7 @@ test "a line keeps its date, its trip and its order, and a payment is final" {
   with_server(() => {
     (company, ann) = (new_company(), add_person("ann", "courier"))
     (soup, pie) = (company.add_order("soup"), company.add_order("pie"))
-    company.deliver(company.start(ann, [pickup(soup, 300), dropoff(soup, 500)]), soup)
+    company.deliver(company.start(ann, route([soup])), soup)
     other = company.start(ann, [pickup(pie, 100)])
     _ = company.pay(ann, "2027-03-01", 800)
     _ = company.tip(soup, "a", 70)

@@ -1,6 +1,6 @@
 import keys
 import server/scenarios { wait }
-import ./scene { add_person, dropoff, new_company, pickup, with_server }
+import ./scene { add_person, dropoff, new_company, pickup, route, with_server }
 
 with scenarios
 with Keys, KeyChecks = scene.test_keys()
@@ -9,7 +9,7 @@ test "after a flat tire, each courier is paid for their own part" {
   with_server(() => {
     (company, ann, bo) = (new_company(), add_person("ann", "courier"), add_person("bo", "courier"))
     order = company.add_order("soup")
-    first = company.start(ann, [pickup(order, 300), dropoff(order, 500)])
+    first = company.start(ann, route([order]))
     _ = company.report(first, order, "picked_up")
     second = company.start(bo, [pickup(order, 200), dropoff(order, 400)])
     expect first.statuses() == "completed, promised" and second.statuses() == "promised, promised"
@@ -27,10 +27,7 @@ test "a handover has to name the trip that has the order" {
   with_server(() => {
     company = new_company()
     order = company.add_order("soup")
-    trips = ["ann", "bo", "cy"].map(name => {
-      company.start(add_person(name, "courier"), [pickup(order, 300), dropoff(order, 500)])
-    })
-
+    trips = company.start_each(["ann", "bo", "cy"], order)
     expect company.hand_over(order, trips[0], trips[1]).text_at("code") == "wrong_carrier"
     _ = company.report(trips[0], order, "picked_up")
     expect company.report(trips[1], order, "picked_up").text_at("code") == "wrong_carrier"
@@ -44,8 +41,8 @@ test "a courier who never carried the order gets lines of nothing once another d
   with_server(() => {
     (company, ann, bo) = (new_company(), add_person("ann", "courier"), add_person("bo", "courier"))
     order = company.add_order("soup")
-    first = company.start(ann, [pickup(order, 300), dropoff(order, 500)])
-    company.deliver(company.start(bo, [pickup(order, 300), dropoff(order, 500)]), order)
+    first = company.start(ann, route([order]))
+    company.deliver(company.start(bo, route([order])), order)
     expect first.statuses() == "reassigned, reassigned"
     expect first.lines() == "handover 0, handover 0"
   })
@@ -55,8 +52,8 @@ test "a courier who was turned away earns a share of the drop-off once another d
   with_server(() => {
     company = new_company()
     (order, other) = (company.add_order("soup"), company.add_order("pie"))
-    route = [pickup(order, 300), dropoff(order, 505), pickup(other, 100), dropoff(other, 100)]
-    ann = company.start(add_person("ann", "courier"), route)
+    stops = [pickup(order, 300), dropoff(order, 505), pickup(other, 100), dropoff(other, 100)]
+    ann = company.start(add_person("ann", "courier"), stops)
     [bob, cy] = company.start_each(["bob", "cy"], order) else panic("two")
     _ = company.report(bob, order, "picked_up")
 
@@ -68,7 +65,7 @@ test "a courier who was turned away earns a share of the drop-off once another d
     } else {
       // What counts is what was agreed at the delivery.
       _ = company.report(bob, order, "dropped_off")
-      company.agree(ann, [dropoff(order, 900)] + route[2..])
+      company.agree(ann, [dropoff(order, 900)] + stops[2..])
       expect company.report(ann, order, "turned_away").status() == 201
       expect ann.lines() == "handover 0, handover 0, base 300, handover 253"
     }
@@ -86,7 +83,7 @@ test "a handover and then a cancellation pay for the lost drop-off once" {
   with_server(() => {
     (company, ann, bo) = (new_company(), add_person("ann", "courier"), add_person("bo", "courier"))
     order = company.add_order("soup")
-    trips = [ann, bo].map(one => company.start(one, [pickup(order, 300), dropoff(order, 500)]))
+    trips = [ann, bo].map(one => company.start(one, route([order])))
     _ = company.report(trips[0], order, "picked_up")
     _ = company.hand_over(order, trips[0], trips[1])
     wait(1m)
@@ -100,7 +97,7 @@ test "a handover that's reported by a fast clock comes before whatever happens n
   with_server(() => {
     (company, ann, bo) = (new_company(), add_person("ann", "courier"), add_person("bo", "courier"))
     order = company.add_order("soup")
-    trips = [ann, bo].map(one => company.start(one, [pickup(order, 300), dropoff(order, 500)]))
+    trips = [ann, bo].map(one => company.start(one, route([order])))
     _ = company.report(trips[0], order, "picked_up")
     ahead = Clock.now() + 30s
     _ = company.send(trips[1], scene.Visit {
@@ -311,8 +308,8 @@ test "a drop-off that's first accepted once it's handed over isn't a second open
     _ = company.hand_over(order, first, bob)
 
     // She's to take it back on a new trip, when the first is given its drop-off.
-    second = company.start(ann, [pickup(order, 300), dropoff(order, 500)])
-    company.agree(first, [pickup(order, 300), dropoff(order, 500)])
+    second = company.start(ann, route([order]))
+    company.agree(first, route([order]))
     expect first.lines() == "base 300, handover 250"
     expect second.statuses() == "promised, promised"
   })

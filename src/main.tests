@@ -4,7 +4,7 @@ import server/access_test { Customer }
 import server/request_search
 import server/scenarios { anonymous }
 import server/two_worlds
-import ./scene { Company, Person, add_person, dropoff, new_company, pickup, with_server }
+import ./scene { Company, Person, add_person, dropoff, new_company, pickup, route, with_server }
 
 with scenarios
 with Keys, KeyChecks = scene.test_keys()
@@ -13,7 +13,7 @@ with Keys, KeyChecks = scene.test_keys()
 fn work_a_shift(company: Company, name: Str) -> Person {
   courier = add_person(name, "courier")
   (soup, pie) = (company.add_order("{name}'s soup"), company.add_order("{name}'s pie"))
-  trip = company.start(courier, [pickup(soup, 300), dropoff(soup, 500)], minimum: 1000)
+  trip = company.start(courier, route([soup]), minimum: 1000)
   _ = company.tip(soup, name, 70)
   company.deliver(trip, soup)
   _ = company.pay(courier, "2027-03-01", 1070, name)
@@ -46,19 +46,19 @@ fn set_up_courier(name: Str) -> Customer {
   // which stop is next. So leave the courier owed what they were last paid, and some stops open.
   expect company.pay(courier, "2027-03-01", 510, "{name} once more").status() == 201
   rice = company.add_order("{name}'s rice")
-  route = [pickup(rice, 510), pickup(tea, 0), dropoff(rice, 0)]
-  spare = company.start(courier, copy route)
+  stops = [pickup(rice, 510), pickup(tea, 0), dropoff(rice, 0)]
+  spare = company.start(courier, copy stops)
   _ = company.report(spare, tea, "turned_away")
   _ = company.report(spare, rice, "picked_up")
 
   // Only one trip can have a stop open, so these are just offered theirs.
   for _ in 0..2 {
-    trip = company.offer(courier, copy route)
+    trip = company.offer(courier, copy stops)
     company.agree(trip, [])
-    _ = company.revise(trip, copy route)
+    _ = company.revise(trip, copy stops)
   }
 
-  _ = company.start(courier, route[..2])
+  _ = company.start(courier, stops[..2])
 
   for list in ["/trips", "/lines", "/challenges", "/payments", "/overpayments"] {
     _ = courier.client.get("{list}?after={courier.client.get("{list}?limit=1").text_at("next")}")
@@ -122,7 +122,7 @@ test "a courier can't tell what another has been offered, has earned or has chal
     _ = bo.challenge(1, 10)
 
     _ = worlds.secretly(owner: ann.client, outsiders: [bo.client, anonymous()], () => {
-      trip = company.start(ann, [pickup(pie, 300), dropoff(pie, 500)])
+      trip = company.start(ann, route([pie]))
       _ = company.tip(pie, "a", 70)
       _ = company.report(trip, pie, "picked_up")
       _ = company.pay(ann, "2027-03-01", 300)
@@ -156,7 +156,7 @@ test "whatever fails, a retried delivery and payment each count once" {
   with_server(() => {
     (company, ann) = (new_company(), add_person("ann", "courier"))
     order = company.add_order("soup")
-    trip = company.start(ann, [pickup(order, 300), dropoff(order, 500)])
+    trip = company.start(ann, route([order]))
     _ = company.tip(order, "a", 70)
     _ = company.report(trip, order, "picked_up")
 

@@ -1,17 +1,12 @@
 import keys
 import tasks
 import server/scenarios { wait }
-import ./scene { Company, Trip, add_person, dropoff, new_company, pickup, with_server }
+import ./scene { Company, Trip, add_person, dropoff, new_company, pickup, route, with_server }
 
 with scenarios
 with Keys, KeyChecks = scene.test_keys()
 
 const week: Str = "2027-03-01"
-
-// A pickup of 300 and a drop-off of 500 for each order.
-fn route(orders: [Int]) -> List<scene.Stop> {
-  orders.flat_map(order => [pickup(order, 300), dropoff(order, 500)])
-}
 
 // Ann accepts a trip for a new order, with a minimum of 1000.
 fn begin() -> (Company, Trip, Int) {

@@ -4,7 +4,7 @@ import tasks
 import server/db
 import server/scenarios { wait }
 import server/test_db
-import ./scene { add_person, dropoff, new_company, pickup, with_server }
+import ./scene { add_person, dropoff, new_company, pickup, route, with_server }
 
 with scenarios
 with Keys, KeyChecks = scene.test_keys()
@@ -13,7 +13,7 @@ test "a courier accepts only their own trip's newest version" {
   with_server(() => {
     (company, ann, bo) = (new_company(), add_person("ann", "courier"), add_person("bo", "courier"))
     order = company.add_order("soup")
-    trip = company.offer(ann, [pickup(order, 300), dropoff(order, 500)])
+    trip = company.offer(ann, route([order]))
     expect company.revise(trip, [pickup(order, 300), dropoff(order, 600)]).int_at("version") == 2
 
     expect trip.accept(1).text_at("code") == "superseded"
@@ -59,7 +59,7 @@ test "a courier sees a trip's minimum before accepting it" {
       expect trip.get().int_at("minimum_cents") == (minimum else 0)
       expect ann.client.get("/trips").int_at("items.0.minimum_cents") == (minimum else 0)
 
-      _ = company.revise(trip, [pickup(order, 300), dropoff(order, 500)])
+      _ = company.revise(trip, route([order]))
       for (version, cents) in [(1, 300), (2, 800)] {
         offer = trip.get("/offers/{version}")
         expect offer.int_at("minimum_cents") == (minimum else 0)
@@ -73,8 +73,7 @@ test "a minimum is whole cents within the limit, and can't be revised" {
   with_server(() => {
     (company, ann) = (new_company(), add_person("ann", "courier"))
     order = company.add_order("soup")
-    route = [pickup(order, 300), dropoff(order, 500)]
-    stops = `"stops":` + json.encode(route)
+    stops = `"stops":` + json.encode(route([order]))
     terms = `"wait_cents_per_minute":20,"lost_stop_percent":50,"courier_id":` + "{ann.id}"
     for bad in ["-1", "1.5", "100000001"] {
       refusal = company.dispatch.post("/trips", "\{{terms},{stops},\"minimum_cents\":{bad}}")
@@ -83,8 +82,8 @@ test "a minimum is whole cents within the limit, and can't be revised" {
 
     expect ann.client.get("/trips").int_at("items.size") == 0
 
-    trip = company.start(ann, copy route, minimum: 1000)
-    revision = json.object().put("stops", route).put("minimum_cents", 900).finish()
+    trip = company.start(ann, route([order]), minimum: 1000)
+    revision = json.object().put("stops", route([order])).put("minimum_cents", 900).finish()
     expect company.dispatch.post("/trips/{trip.id}/offers", revision).status() == 400
     expect trip.get().int_at("minimum_cents") == 1000 and trip.get().int_at("versions.size") == 1
   })
@@ -105,9 +104,8 @@ test "a courier can't accept one order on two trips, and is paid for it once" {
     (company, ann, bob) =
       (new_company(), add_person("ann", "courier"), add_person("bob", "courier"))
     order = company.add_order("soup")
-    route = [pickup(order, 300), dropoff(order, 500)]
-    first = company.start(ann, copy route)
-    second = company.offer(ann, copy route)
+    first = company.start(ann, route([order]))
+    second = company.offer(ann, route([order]))
     offered = second.get().body
 
     refusal = second.accept(1)
@@ -116,7 +114,7 @@ test "a courier can't accept one order on two trips, and is paid for it once" {
     expect second.get().body == offered
     expect company.payroll.get("/statements/2027-03-01").int_at("totals.open_stop_cents") == 800
 
-    expect company.offer(bob, route).accept(1).status() == 204
+    expect company.offer(bob, route([order])).accept(1).status() == 204
     company.agree(first, [])
     expect second.accept(1).status() == 204
     wait(1s)
@@ -163,8 +161,8 @@ test "trips that an older build doubled can be revised, but can't open a stop ag
   with_server(() => {
     (company, ann) = (new_company(), add_person("ann", "courier"))
     order = company.add_order("soup")
-    first = company.start(ann, [pickup(order, 300), dropoff(order, 500)])
-    second = company.offer(ann, [pickup(order, 300), dropoff(order, 500)])
+    first = company.start(ann, route([order]))
+    second = company.offer(ann, route([order]))
     with db.Pool = db.new_pool(), db.Db = test_db.of_scene() {
       statements: List<Sql> = [
         "update offer set accepted_at = now() where trip_id = {second.id}",

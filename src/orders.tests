@@ -1,7 +1,7 @@
 import keys
 import tasks
 import server/scenarios { wait }
-import ./scene { add_person, dropoff, new_company, pickup, with_server }
+import ./scene { add_person, dropoff, new_company, pickup, route, with_server }
 
 with scenarios
 with Keys, KeyChecks = scene.test_keys()
@@ -28,7 +28,7 @@ test "a courier who is turned away is paid for the pickup and the wait" {
   with_server(() => {
     (company, ann) = (new_company(), add_person("ann", "courier"))
     order = company.add_order("soup")
-    trip = company.start(ann, [pickup(order, 300), dropoff(order, 500)])
+    trip = company.start(ann, route([order]))
     expect company.report(trip, order, "turned_away").text_at("code") == "still_available"
     arrived = Clock.now()
     wait(10m)
@@ -43,7 +43,7 @@ test "stops that are reported after a cancellation are paid in full, and only on
   with_server(() => {
     (company, ann) = (new_company(), add_person("ann", "courier"))
     order = company.add_order("soup")
-    trip = company.start(ann, [pickup(order, 300), dropoff(order, 500)])
+    trip = company.start(ann, route([order]))
     _ = company.cancel(order)
     company.deliver(trip, order)
     expect trip.lines() == "cancellation 150, cancellation 250, base 150, base 250"
@@ -68,7 +68,7 @@ test "a delivered order can't be canceled" {
   with_server(() => {
     (company, ann) = (new_company(), add_person("ann", "courier"))
     order = company.add_order("soup")
-    company.deliver(company.start(ann, [pickup(order, 300), dropoff(order, 500)]), order)
+    company.deliver(company.start(ann, route([order])), order)
     expect company.cancel(order).text_at("code") == "delivered"
     expect company.cancel(order + 1).status() == 404
   })
@@ -79,7 +79,7 @@ test "whichever way an acceptance and a cancellation race, no promise is left op
     (company, ann) = (new_company(), add_person("ann", "courier"))
     for head_start in [0ms, 1ms, 2ms, 4ms, 8ms] {
       order = company.add_order("soup {head_start}")
-      trip = company.offer(ann, [pickup(order, 300), dropoff(order, 500)])
+      trip = company.offer(ann, route([order]))
       statuses = tasks.map_index(2, i => {
         if i == 0 { return trip.accept(1).status() }
         wait(head_start)

@@ -6,7 +6,7 @@ import server/scenarios { wait }
 import server/test_db
 import ./database
 import ./main as server
-import ./scene { Company, add_person, dropoff, new_company, pickup, with_server }
+import ./scene { Company, add_person, new_company, route, with_server }
 
 with scenarios
 with Keys, KeyChecks = scene.test_keys()
@@ -119,7 +119,7 @@ test "corrections and reports that arrive together price each second once" {
       trips = List.filled_by(2, i => company.wait_for(ann, "{round} {i}", left - 1h, left))
       stop_ids = trips.map(trip => trip.get().int_at("stops.0.id"))
       order = company.add_order("{round}")
-      last = company.start(ann, [pickup(order, 300), dropoff(order, 500)])
+      last = company.start(ann, route([order]))
       statuses = tasks.map_index(5, i => {
         if i == 4 {
           return company.report_at(last, order, "picked_up", left - 10m, left).status()

@@ -1,7 +1,7 @@
 import keys
 import tasks
 import server/scenarios
-import ./scene { Company, Person, add_person, dropoff, new_company, pickup, with_server }
+import ./scene { Company, Person, add_person, new_company, route, with_server }
 
 with scenarios
 with Keys, KeyChecks = scene.test_keys()
@@ -9,7 +9,7 @@ with Keys, KeyChecks = scene.test_keys()
 // Returns a courier who has earned 800 cents in the week of 2027-03-01.
 fn courier_who_is_owed(company: Company, name: Str) -> Person {
   (courier, order) = (add_person(name, "courier"), company.add_order(name))
-  company.deliver(company.start(courier, [pickup(order, 300), dropoff(order, 500)]), order)
+  company.deliver(company.start(courier, route([order])), order)
   courier
 }
 

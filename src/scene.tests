@@ -64,6 +64,11 @@ pub fn dropoff(order_id: Int, cents: Int) -> Stop {
   Stop { order_id, kind: "dropoff", place: "12 Elm Street", cents }
 }
 
+// The usual route: a pickup of 300 and a drop-off of 500 for each order.
+pub fn route(orders: [Int]) -> List<Stop> {
+  orders.flat_map(order => [pickup(order, 300), dropoff(order, 500)])
+}
+
 pub data Trip { id: Int, courier: Person }
 
 pub fn Company.try_offer(
@@ -180,11 +185,9 @@ pub fn Company.correct(self, trip: Trip, stop: Int, arrived_at: Moment, left_at:
   @correct_stop(trip.id, trip.get().int_at("stops.{stop}.id"), arrived_at, left_at)
 }
 
-// Gives each of these new couriers an accepted trip, with a pickup of 300 and a drop-off of 500.
+// Gives each of these new couriers an accepted trip, with the usual route.
 pub fn Company.start_each(self, names: [Str], order_id: Int) -> List<Trip> {
-  names.map(name => {
-    @start(add_person(name, "courier"), [pickup(order_id, 300), dropoff(order_id, 500)])
-  })
+  names.map(name => @start(add_person(name, "courier"), route([order_id])))
 }
 
 pub fn Company.deliver(self, trip: Trip, order_id: Int) {
@@ -192,8 +195,7 @@ pub fn Company.deliver(self, trip: Trip, order_id: Int) {
   expect @report(trip, order_id, "dropped_off").status() == 201
 }
 
-// Starts a trip for a new order, with a pickup of 300 and a drop-off of 500, and reports its
-// pickup.
+// Starts a trip for a new order, with the usual route, and reports its pickup.
 pub fn Company.wait_for(
   self,
   courier: Person,
@@ -203,7 +205,7 @@ pub fn Company.wait_for(
   rate: Int = 20,
 ) -> Trip {
   order = @add_order(reference)
-  id = @try_offer(courier.id, [pickup(order, 300), dropoff(order, 500)], rate).int_at("id")
+  id = @try_offer(courier.id, route([order]), rate).int_at("id")
   trip = Trip { id, courier }
   expect trip.accept(1).status() == 204
   expect @report_at(trip, order, "picked_up", arrived_at, left_at).status() == 201

@@ -1,7 +1,7 @@
 import keys
 import time
 import server/scenarios { day, kill, start, wait }
-import ./scene { add_person, amounts, dropoff, new_company, pickup, with_server }
+import ./scene { add_person, amounts, dropoff, new_company, pickup, route, with_server }
 
 with scenarios
 with Keys, KeyChecks = scene.test_keys()
@@ -17,7 +17,7 @@ test "every kind of promise is carried forward until it's settled" {
   with_server(() => {
     (company, ann) = (new_company(), add_person("ann", "courier"))
     order = company.add_order("soup")
-    trip = company.start(ann, [pickup(order, 300), dropoff(order, 500)])
+    trip = company.start(ann, route([order]))
     _ = company.offer(add_person("bo", "courier"), [pickup(order, 999)])
     _ = company.tip(order, "a", 70)
     _ = company.report(trip, order, "picked_up")
@@ -48,7 +48,7 @@ test "a week ends at midnight on Sunday, and paying it leaves the next week's li
   with_server(() => {
     (company, ann) = (new_company(), add_person("ann", "courier"))
     order = company.add_order("soup")
-    trip = company.start(ann, [pickup(order, 300), dropoff(order, 500)])
+    trip = company.start(ann, route([order]))
     skip_to("2027-03-07T23:59:30Z")
     _ = company.report(trip, order, "picked_up")
     wait(31s)

@@ -1,7 +1,7 @@
 import keys
 import tasks
 import server/scenarios { wait }
-import ./scene { add_person, dropoff, new_company, pickup, with_server }
+import ./scene { add_person, dropoff, new_company, pickup, route, with_server }
 
 with scenarios
 with Keys, KeyChecks = scene.test_keys()
@@ -11,7 +11,7 @@ test "a tip is held until delivery, and then every cent goes to the carriers" {
     (company, ann, bo) = (new_company(), add_person("ann", "courier"), add_person("bo", "courier"))
     order = company.add_order("soup")
     trips = [ann, bo, add_person("cy", "courier")].map(courier => {
-      company.start(courier, [pickup(order, 300), dropoff(order, 500)])
+      company.start(courier, route([order]))
     })
 
     expect company.tip(order, "at checkout", 501).status() == 201
@@ -48,7 +48,7 @@ test "a tip doesn't offset pay that's promised afterward" {
   with_server(() => {
     (company, ann) = (new_company(), add_person("ann", "courier"))
     order = company.add_order("soup")
-    trip = company.start(ann, [pickup(order, 300), dropoff(order, 500)])
+    trip = company.start(ann, route([order]))
     _ = company.tip(order, "a", 5000)
     company.deliver(trip, order)
     company.agree(trip, [pickup(order, 300), dropoff(order, 600)])
@@ -77,7 +77,7 @@ test "tips that arrive with the delivery are each shared once" {
   with_server(() => {
     (company, ann) = (new_company(), add_person("ann", "courier"))
     order = company.add_order("soup")
-    trip = company.start(ann, [pickup(order, 300), dropoff(order, 500)])
+    trip = company.start(ann, route([order]))
     _ = company.report(trip, order, "picked_up")
     statuses = tasks.map_index(4, i => {
       if i == 1 { return company.report(trip, order, "dropped_off").status() }
@@ -93,7 +93,7 @@ test "a courier whose pickup is reported after the refund still gets the tip" {
   with_server(() => {
     (company, ann) = (new_company(), add_person("ann", "courier"))
     order = company.add_order("soup")
-    trip = company.start(ann, [pickup(order, 300), dropoff(order, 500)])
+    trip = company.start(ann, route([order]))
     tip = company.tip(order, "a", 70).int_at("id")
     _ = company.cancel(order)
     expect company.payroll.post("/tips/{tip}/refund", "").status() == 204

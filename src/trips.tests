@@ -1,6 +1,6 @@
 import keys
 import server/scenarios
-import ./scene { add_person, dropoff, new_company, pickup, with_server }
+import ./scene { add_person, dropoff, new_company, pickup, route, with_server }
 
 with scenarios
 with Keys, KeyChecks = scene.test_keys()
@@ -9,7 +9,7 @@ test "a trip shows each stop beside the version that it was matched to" {
   with_server(() => {
     (company, ann) = (new_company(), add_person("ann", "courier"))
     (soup, pie) = (company.add_order("soup"), company.add_order("pie"))
-    trip = company.start(ann, [pickup(soup, 300), dropoff(soup, 500)])
+    trip = company.start(ann, route([soup]))
     _ = company.report(trip, soup, "picked_up")
     company.agree(trip, [pickup(pie, 100)])
     _ = company.revise(trip, [pickup(pie, 50), dropoff(pie, 200)])

@@ -4,7 +4,7 @@ import server/scenarios { wait }
 import server/test_db
 import ./database
 import ./main as server
-import ./scene { add_person, dropoff, new_company, pickup, with_server }
+import ./scene { add_person, dropoff, new_company, pickup, route, with_server }
 
 with scenarios
 with Keys, KeyChecks = scene.test_keys()
@@ -13,7 +13,7 @@ test "a cut that the courier never accepted doesn't reduce their pay" {
   with_server(() => {
     (company, ann) = (new_company(), add_person("ann", "courier"))
     order = company.add_order("soup")
-    trip = company.start(ann, [pickup(order, 300), dropoff(order, 500)])
+    trip = company.start(ann, route([order]))
     _ = company.revise(trip, [pickup(order, 1)])
     company.deliver(trip, order)
     expect trip.lines() == "base 300, base 500"
@@ -24,7 +24,7 @@ test "an accepted change can cut the stops ahead, and only raise those that are 
   with_server(() => {
     (company, ann) = (new_company(), add_person("ann", "courier"))
     order = company.add_order("soup")
-    trip = company.start(ann, [pickup(order, 300), dropoff(order, 500)])
+    trip = company.start(ann, route([order]))
     expect company.report(trip, order, "picked_up").status() == 201
     company.agree(trip, [pickup(order, 100), dropoff(order, 400)])
     expect company.report(trip, order, "dropped_off").status() == 201
@@ -39,7 +39,7 @@ test "a stop that's reported late is matched to what was agreed when it was done
   with_server(() => {
     (company, ann) = (new_company(), add_person("ann", "courier"))
     order = company.add_order("soup")
-    trip = company.start(ann, [pickup(order, 300), dropoff(order, 500)])
+    trip = company.start(ann, route([order]))
     done_at = Clock.now()
     company.agree(trip, [pickup(order, 100), dropoff(order, 500)])
     expect company.report_at(trip, order, "picked_up", done_at, done_at).status() == 201
@@ -52,7 +52,7 @@ test "a stop that's reported by a fast clock is done before whatever is accepted
     (company, ann) = (new_company(), add_person("ann", "courier"))
     order = company.add_order("soup")
     trip = company.offer(ann, [pickup(order, 30_000), dropoff(order, 500)])
-    company.agree(trip, [pickup(order, 300), dropoff(order, 500)])
+    company.agree(trip, route([order]))
     ahead = Clock.now() + 30s
     expect company.report_at(trip, order, "picked_up", ahead, ahead).status() == 201
 
@@ -67,7 +67,7 @@ test "an added order is paid even if the courier never accepted it" {
   with_server(() => {
     (company, ann) = (new_company(), add_person("ann", "courier"))
     (soup, pie) = (company.add_order("soup"), company.add_order("pie"))
-    trip = company.start(ann, [pickup(soup, 300), dropoff(soup, 500)])
+    trip = company.start(ann, route([soup]))
     _ = company.revise(trip, [pickup(soup, 200), pickup(pie, 50), dropoff(pie, 250)])
     company.deliver(trip, pie)
     company.deliver(trip, soup)
@@ -140,18 +140,17 @@ test "an amount that's offered after a visit was reported only counts once it's 
   with_server(() => {
     (company, ann) = (new_company(), add_person("ann", "courier"))
     (soup, pie) = (company.add_order("soup"), company.add_order("pie"))
-    route = [pickup(soup, 300), dropoff(soup, 500)]
-    trip = company.start(ann, copy route)
-    _ = company.revise(trip, route + [pickup(pie, 300)])
+    trip = company.start(ann, route([soup]))
+    _ = company.revise(trip, route([soup]) + [pickup(pie, 300)])
     _ = company.report(trip, pie, "picked_up")
     wait(1s)
     if each(true, false) { expect trip.accept(2).status() == 204 }
 
-    _ = company.revise(trip, route + [pickup(pie, 30_000)])
+    _ = company.revise(trip, route([soup]) + [pickup(pie, 30_000)])
     expect trip.lines() == "base 300"
     wait(1s)
     expect company.correct(trip, 2, Clock.now(), Clock.now()).status() == 201
-    _ = company.revise(trip, route + [pickup(pie, 350)])
+    _ = company.revise(trip, route([soup]) + [pickup(pie, 350)])
     expect trip.lines() == "base 300"
     expect trip.accept(4).status() == 204
     expect trip.lines() == "base 300, base 50"
@@ -247,7 +246,7 @@ test "a report that can't be true is refused, and pays nothing" {
   with_server(() => {
     (company, ann) = (new_company(), add_person("ann", "courier"))
     (soup, pie) = (company.add_order("soup"), company.add_order("pie"))
-    trip = company.offer(ann, [pickup(soup, 300), dropoff(soup, 500)])
+    trip = company.offer(ann, route([soup]))
     expect company.report(trip, soup, "picked_up").text_at("code") == "not_accepted"
     _ = trip.accept(1)
     expect company.report(trip, pie, "picked_up").text_at("code") == "not_offered"
@@ -270,7 +269,7 @@ test "a visit that's dated more than a day before its trip was offered is refuse
   with_server(() => {
     (company, ann) = (new_company(), add_person("ann", "courier"))
     order = company.add_order("soup")
-    trip = company.start(ann, [pickup(order, 300), dropoff(order, 500)])
+    trip = company.start(ann, route([order]))
     refusal = company.pick_up_at(trip, order, trip.offered_at(1) - 25h)
     expect refusal.status() == 400 and refusal.text_at("code") == "bad_times"
     expect trip.lines() == ""
@@ -284,13 +283,12 @@ test "any visit may arrive up to a day before its trip's first offer, and no soo
     (company, ann) = (new_company(), add_person("ann", "courier"))
     for action in ["picked_up", "turned_away", "dropped_off"] {
       order = company.add_order(action)
-      route = [pickup(order, 300), dropoff(order, 500)]
-      trip = company.offer(ann, copy route)
+      trip = company.offer(ann, route([order]))
       earliest = trip.offered_at(1) - 24h
 
       // Neither a revision nor the acceptance moves the limit.
       scenarios.move_clock(48h)
-      company.agree(trip, route)
+      company.agree(trip, route([order]))
       if action == "turned_away" { _ = company.cancel(order) }
       if action == "dropped_off" { _ = company.pick_up_at(trip, order, earliest) }
 
