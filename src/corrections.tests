@@ -72,6 +72,25 @@ test "a pickup that was reported late keeps its place in a tie, and a later repo
   })
 }
 
+test "a late pickup from a fast clock limits a correction of the next, until it's corrected too" {
+  with_server(() => {
+    company = new_company()
+    order = company.add_order("soup")
+    [ann, bob] = company.start_each(["ann", "bob"], order) else panic("two")
+    noon = Clock.now()
+    wait(1s)
+    _ = company.pick_up_at(bob, order, noon + 40s)
+    _ = company.report_at(bob, order, "dropped_off", noon + 50s, noon + 50s)
+    expect company.pick_up_at(ann, order, noon + 20s).status() == 201
+
+    refusal = company.correct(bob, 0, noon, noon)
+    expect refusal.status() == 409 and refusal.text_at("code") == "out_of_order"
+    for trip in [ann, bob] { expect company.correct(trip, 0, noon, noon).status() == 201 }
+    expect ann.lines() == "handover 0, handover 0, base 300, handover 250"
+    expect bob.lines() == "base 300, base 500"
+  })
+}
+
 test "a handover that's corrected to after it was reported tops up the courier who gave it" {
   with_server(() => {
     company = new_company()
@@ -175,5 +194,31 @@ test "each visit can be corrected 20 times" {
     expect refusal.status() == 409 and refusal.text_at("code") == "too_many_corrections"
     expect company.correct(trip, 1, now - 1s, now).status() == 201
     expect trip.lines() == "base 300, base 500"
+  })
+}
+
+test "a correction with several faults is refused for the first of them" {
+  with_server(() => {
+    (company, ann) = (new_company(), add_person("ann", "courier"))
+    order = company.add_order("soup")
+    trip = company.start(ann, route([order]))
+    now = Clock.now()
+    unreported = company.correct(trip, 1, now, now - 1s)
+    expect unreported.status() == 400 and unreported.text_at("code") == "bad_times"
+
+    company.deliver(trip, order)
+    for n in 1..=20 {
+      expect company.correct(trip, 0, now - 1ms * n, now - 1ms * n).status() == 201
+    }
+
+    wait(1m)
+    for (at, code) in [
+      (now - 20ms, "unchanged"),
+      (Clock.now(), "out_of_order"),
+      (now, "too_many_corrections"),
+    ] {
+      refusal = company.correct(trip, 0, at, at)
+      expect refusal.status() == 409 and refusal.text_at("code") == code
+    }
   })
 }

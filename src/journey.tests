@@ -37,6 +37,25 @@ test "a handover has to name the trip that has the order" {
   })
 }
 
+test "a trip can't take an order over until a version lists a pickup, which needn't be accepted" {
+  with_server(() => {
+    company = new_company()
+    order = company.add_order("soup")
+    ann = company.start(add_person("ann", "courier"), route([order]))
+    _ = company.report(ann, order, "picked_up")
+    bob = company.start(add_person("bob", "courier"), [dropoff(order, 500)])
+    takeover = company.hand_over(order, ann, bob)
+    expect takeover.status() == 409 and takeover.text_at("code") == "not_offered"
+    delivery = company.report(bob, order, "dropped_off")
+    expect delivery.status() == 409 and delivery.text_at("code") == "wrong_carrier"
+
+    _ = company.revise(bob, [pickup(order, 0), dropoff(order, 500)])
+    expect company.hand_over(order, ann, bob).status() == 201
+    expect company.report(bob, order, "dropped_off").status() == 201
+    expect ann.lines() == "base 300, handover 250" and bob.lines() == "base 0, base 500"
+  })
+}
+
 test "a courier who never carried the order gets lines of nothing once another delivers it" {
   with_server(() => {
     (company, ann, bo) = (new_company(), add_person("ann", "courier"), add_person("bo", "courier"))

@@ -151,6 +151,30 @@ test "no request panics, or breaks one of the database's rules" (seed: request_s
   request_search.run(with_server, seed, set_up_courier, requests: 250)
 }
 
+fn with_idempotency_key(company: Company, key: Str) -> Company {
+  Company { ..copy company, dispatch: company.dispatch.with_header("idempotency-key", key) }
+}
+
+test "a write that's repeated under one key gets its first reply, unless that was a refusal" {
+  with_server(() => {
+    (company, ann) = (new_company(), add_person("ann", "courier"))
+    order = company.add_order("soup")
+    offering = with_idempotency_key(company, "offer")
+    offers = List.filled_by(2, _ => offering.try_offer(ann.id, route([order])))
+    trip = scene.Trip { id: offers[0].int_at("id"), courier: ann }
+    expect offers.all(reply => reply.status() == 201 and reply.int_at("id") == trip.id)
+    expect ann.client.get("/trips").int_at("items.size") == 1
+
+    (reporting, at) = (with_idempotency_key(company, "pickup"), Clock.now() + 30s)
+    refusal = reporting.pick_up_at(trip, order, at)
+    expect refusal.status() == 409 and refusal.text_at("code") == "not_accepted"
+    expect trip.accept(1).status() == 204
+    visits = List.filled_by(2, _ => reporting.pick_up_at(trip, order, at))
+    expect visits.all(reply => reply.status() == 201)
+    expect visits[0].int_at("id") == visits[1].int_at("id") and trip.lines() == "base 300"
+  })
+}
+
 test "whatever fails, a retried delivery and payment each count once" {
   set_time_limit(5m)
   with_server(() => {

@@ -24,6 +24,23 @@ test "a wait that's corrected upward gets a second line, and no overpayment" {
   })
 }
 
+test "an award for a wait isn't set against a correction of it" {
+  with_server(() => {
+    (company, ann) = (new_company(), add_person("ann", "courier"))
+    order = company.add_order("soup")
+    trip = company.start(ann, route([order]))
+    now = Clock.now()
+    _ = company.report_at(trip, order, "picked_up", now - 6m, now)
+    _ = company.report(trip, order, "dropped_off")
+    waiting_line = ann.client.get("/lines").int_at("items.1.id")
+    expect company.decide(ann.challenge(waiting_line, 200).int_at("id"), 200).status() == 204
+
+    expect company.correct(trip, 0, now - 16m, now).status() == 201
+    expect trip.lines() == "base 300, waiting 120, base 500, adjustment 200, waiting 200"
+    expect ann.overpayments() == ""
+  })
+}
+
 test "an overpayment is what the courier's waits lose in all, and later ones use the new times" {
   with_server(() => {
     (company, ann, bob) =

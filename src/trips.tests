@@ -37,3 +37,27 @@ test "staff see every trip, and a courier only their own" {
     expect bo.client.get("/trips/{trip.id}").status() == 404
   })
 }
+
+test "a courier's trips are paged newest first, and another's payment may have the same reference" {
+  with_server(() => {
+    company = new_company()
+    (ann, bob) = (add_person("ann", "courier"), add_person("bob", "courier"))
+    var ids = List<Int>()
+    for n, courier in [ann, ann, ann, bob] {
+      order = company.add_order("soup {n}")
+      trip = company.start(courier, route([order]))
+      company.deliver(trip, order)
+      ids.push(trip.id)
+    }
+
+    first = ann.client.get("/trips?limit=2")
+    expect first.int_at("items.size") == 2
+    expect first.int_at("items.0.id") == ids[2] and first.int_at("items.1.id") == ids[1]
+    last = ann.client.get("/trips?limit=2&after={first.text_at("next")}")
+    expect last.int_at("items.size") == 1 and last.int_at("items.0.id") == ids[0]
+    expect not last.contains("next")
+
+    expect company.pay(ann, "2027-03-01", 2400, "transfer").status() == 201
+    expect company.pay(bob, "2027-03-01", 800, "transfer").status() == 201
+  })
+}

@@ -265,6 +265,36 @@ test "a report that can't be true is refused, and pays nothing" {
   })
 }
 
+test "only a pickup can name a trip that it's from, and bad times are refused before that" {
+  with_server(() => {
+    company = new_company()
+    order = company.add_order("soup")
+    ann = company.start(add_person("ann", "courier"), route([order]))
+    bob = company.offer(add_person("bob", "courier"), route([order]))
+    _ = company.report(ann, order, "picked_up")
+
+    for (trip, action, ahead, code) in [
+      (ann, "dropped_off", 0s, "bad_handover"),
+      (bob, "turned_away", 0s, "bad_handover"),
+      (ann, "dropped_off", 2m, "bad_times"),
+    ] {
+      at = Clock.now() + ahead
+      visit = scene.Visit {
+        order_id: order,
+        action,
+        from_trip_id: ann.id,
+        arrived_at: at,
+        left_at: at,
+      }
+
+      refusal = company.send(trip, visit)
+      expect refusal.status() == 400 and refusal.text_at("code") == code
+    }
+
+    expect ann.lines() == "base 300"
+  })
+}
+
 test "a visit that's dated more than a day before its trip was offered is refused" {
   with_server(() => {
     (company, ann) = (new_company(), add_person("ann", "courier"))
