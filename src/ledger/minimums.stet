@@ -1,0 +1,36 @@
+// Tops finished trips up to their minimums.
+part of ledger
+
+// Call this once an event has settled all of its stops, since a trip may look finished partway.
+// Events on different orders can finish a trip together. The courier's lock makes them take turns,
+// so the last sees what the others did.
+fn pay_minimums(edit tx: Tx, settled: [Stop]) {
+  if settled.all(stop => stop.minimum_cents == 0) { return }
+
+  var one_for_each_trip = settled.sorted_by(stop => (stop.courier_id, stop.trip_id))
+  one_for_each_trip.dedup_by(stop => stop.trip_id)
+  for stop in one_for_each_trip {
+    // Even with no minimum, this courier's wait may be priced next, which is too late to lock them
+    // in order.
+    access.lock_courier(edit tx, stop.courier_id)
+    if stop.minimum_cents > 0 {
+      pay_minimum(edit tx, stop.courier_id, stop.trip_id, stop.minimum_cents)
+    }
+  }
+}
+
+fn pay_minimum(edit tx: Tx, courier_id: Int, trip_id: Int, minimum_cents: Cents) {
+  stops = tx.all<Settlement>("select * from stop where trip_id = {trip_id}")
+  earlier_line = tx.one<Int>(
+    "select id from {access.lines_for_ledger()} where trip_id = {trip_id} and kind = 'minimum'"
+  )
+  cents = minimum.top_up(minimum_cents, stops, earlier_line is not none) else return
+  order_id = row.required(tx.one<Int>("""
+    select visit.order_id from stop join visit on visit.stop_id = stop.id
+    where stop.trip_id = {trip_id} order by visit.id limit 1
+    """))
+  tx.execute("""
+    insert into {access.lines_for_ledger()} (courier_id, trip_id, order_id, kind, cents)
+    values ({courier_id}, {trip_id}, {order_id}, 'minimum', {cents})
+    """)
+}
