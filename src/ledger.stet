@@ -5,7 +5,13 @@
 // Locks are taken in this order: a trip, for its offer; then orders, by id, for their journeys,
 // stops and tips; and then couriers, by id, for their minimums, waits, overpayments and payments.
 // Each is `for no key update`, so that it doesn't hold up a new row that refers to it.
-part ledger/history, ledger/stops, ledger/minimums, ledger/waits, ledger/tips, ledger/payroll
+part ledger/lines
+part ledger/history
+part ledger/stops
+part ledger/minimums
+part ledger/waits
+part ledger/tips
+part ledger/payroll
 
 import error
 import sql { Row }

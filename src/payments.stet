@@ -63,12 +63,12 @@ fn pay(payroll: Payroll, edit tx: Tx, new: NewPayment) -> Created<Added> {
     insert into {payroll.payments()} (courier_id, week, cents, reference, paid_by)
     values ({new.courier_id}, {new.week}, {due}, {new.reference}, {payroll.id}) returning id
     """))
-  var line_ids = lines.map(line => line.id)
+  line_ids = lines.map(line => line.id)
+  tx.execute("update {payroll.lines()} set payment_id = {payment.id} where id = any({line_ids})")
   for i, cents in recovered {
-    if cents > 0 { line_ids.push(ledger.recover(edit tx, owed[i].id, cents)) }
+    if cents > 0 { ledger.recover(edit tx, payment.id, owed[i].id, cents) }
   }
 
-  tx.execute("update {payroll.lines()} set payment_id = {payment.id} where id = any({line_ids})")
   Created(payment)
 }
 

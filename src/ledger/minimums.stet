@@ -29,8 +29,6 @@ fn pay_minimum(edit tx: Tx, courier_id: Int, trip_id: Int, minimum_cents: Cents)
     select visit.order_id from stop join visit on visit.stop_id = stop.id
     where stop.trip_id = {trip_id} order by visit.id limit 1
     """))
-  tx.execute("""
-    insert into {access.lines_for_ledger()} (courier_id, trip_id, order_id, kind, cents)
-    values ({courier_id}, {trip_id}, {order_id}, 'minimum', {cents})
-    """)
+  payee = Payee { courier_id, trip_id, order_id }
+  write_line(edit tx, NewLine { payee, kind: :minimum, cents })
 }

@@ -71,10 +71,8 @@ fn save_stop(edit tx: Tx, stop: Stop, after: Settlement) {
     where id = {stop.id}
     """)
   (kind, cents) = settlement.line_between(stop.settlement, after) else return
-  tx.execute("""
-    insert into {access.lines_for_ledger()} (courier_id, trip_id, order_id, kind, cents, stop_id, version)
-    values ({stop.courier_id}, {stop.trip_id}, {stop.order_id}, {kind}, {cents}, {stop.id}, {after.version})
-    """)
+  payee = Payee { courier_id: stop.courier_id, trip_id: stop.trip_id, order_id: stop.order_id }
+  write_line(edit tx, NewLine { payee, kind, cents, stop_id: stop.id, version: after.version })
 }
 
 // The order's lock makes two acceptances take turns. If this stop was lost as soon as it was

@@ -35,8 +35,6 @@ pub fn pay_late_carrier(edit tx: Tx, order_id: Int, courier_id: Int) {
 }
 
 fn pay_share(edit tx: Tx, order_id: Int, tip_id: Int, kind: LineKind, share: Share) {
-  tx.execute("""
-    insert into {access.lines_for_ledger()} (courier_id, trip_id, order_id, kind, cents, tip_id)
-    values ({share.courier_id}, {share.trip_id}, {order_id}, {kind}, {share.cents}, {tip_id})
-    """)
+  payee = Payee { courier_id: share.courier_id, trip_id: share.trip_id, order_id }
+  write_line(edit tx, NewLine { payee, kind, cents: share.cents, tip_id })
 }

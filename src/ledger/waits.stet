@@ -16,6 +16,11 @@ fn Pickup.wait(self) -> Wait {
   Wait { start: @arrived_at.seconds(), end: @left_at.seconds(), rate: @rate }
 }
 
+fn Pickup.waiting_line(self, cents: Int) -> NewLine {
+  payee = Payee { courier_id: @courier_id, trip_id: @trip_id, order_id: @order_id }
+  NewLine { payee, kind: :waiting, cents, stop_id: @stop_id }
+}
+
 fn pickups() -> sql.Rows<Pickup> {
   """
     select visit.id, stop_id, trip_id, order_id, visit.courier_id, arrived_at, left_at,
@@ -42,10 +47,8 @@ pub fn pay_waiting(edit tx: Tx, visit_id: Int) {
   access.lock_courier(edit tx, visit.courier_id)
   overlapping = overlapping_pickups(edit tx, visit)
   extra = waiting.extra(overlapping.map(other => other.wait()), visit.wait())
-  tx.execute("""
-    insert into {access.lines_for_ledger()} (courier_id, trip_id, order_id, kind, cents, stop_id, waited_seconds)
-    values ({visit.courier_id}, {visit.trip_id}, {visit.order_id}, 'waiting', {extra.cents}, {visit.stop_id}, {extra.seconds})
-    """)
+  line = visit.waiting_line(extra.cents)
+  write_line(edit tx, NewLine { ..line, waited_seconds: extra.seconds })
 }
 
 // A wait is rounded up after those before it, so their order matters. Reports that raced may have
@@ -90,10 +93,7 @@ pub fn reprice_waiting(
   as_it_was = Pickup { ..visit, arrived_at: old_arrived_at, left_at: old_left_at }
   rise = cents_added_by(edit tx, visit) - cents_added_by(edit tx, as_it_was)
   if rise > 0 {
-    tx.execute("""
-      insert into {access.lines_for_ledger()} (courier_id, trip_id, order_id, kind, cents, stop_id, correction_id)
-      values ({visit.courier_id}, {visit.trip_id}, {visit.order_id}, 'waiting', {rise}, {visit.stop_id}, {correction_id})
-      """)
+    write_line(edit tx, NewLine { ..visit.waiting_line(rise), correction_id })
   } else if rise < 0 {
     // The oldest visits have no `reported_at`, but every report has written a base line.
     reported_at = row.required(tx.one<Moment>("""
