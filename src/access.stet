@@ -128,6 +128,13 @@ pub fn lock_courier(edit tx: Tx, id: Int) {
   _ = tx.one<Int>("select id from {Accounts.rows()} where id = {id} for no key update")
 }
 
+// Takes the same lock for each of these couriers, in order of id.
+pub fn lock_couriers(edit tx: Tx, ids: [Int]) {
+  _ = tx.all<Int>(
+    "select id from {Accounts.rows()} where id = any({ids}) order by id for no key update"
+  )
+}
+
 pub type Trips {}
 
 Trips is tables.Shared {

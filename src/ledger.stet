@@ -39,7 +39,8 @@ pub fn settle_trip(edit tx: Tx, trip_id: Int) {
       where trip_id = {trip_id} and order_id = {order_id} order by id
       """)
     for stop in stops {
-      (after, facts) = settle_stop(edit tx, stop, journey)
+      facts = facts_of(edit tx, stop, journey)
+      after = settle_stop(edit tx, stop, facts)
       if settlement.was_opened(stop.settlement, after, facts) {
         refuse_if_doubled(edit tx, stop, after)
       }
@@ -48,6 +49,7 @@ pub fn settle_trip(edit tx: Tx, trip_id: Int) {
     settled.append(stops)
   }
 
+  lock_event_couriers(edit tx, settled)
   pay_minimums(edit tx, settled)
 }
 
@@ -57,7 +59,21 @@ pub fn settle_order(edit tx: Tx, order_id: Int) {
   stops = tx.all<Stop>(
     "select * from {stops_of_accepted_trips()} stop where order_id = {order_id} order by id"
   )
-  for stop in stops { _ = settle_stop(edit tx, stop, journey) }
+  for stop in stops {
+    facts = facts_of(edit tx, stop, journey)
+    _ = settle_stop(edit tx, stop, facts)
+  }
+
   share_tips(edit tx, order_id, journey)
+  lock_event_couriers(edit tx, stops)
   pay_minimums(edit tx, stops)
+}
+
+// An event needs the lock of each courier who has a minimum, and may go on to price the wait of any
+// other. That would be too late to lock them in order, so it locks them all now. With no minimum,
+// the wait's lock is the only one, and is taken then.
+fn lock_event_couriers(edit tx: Tx, settled: [Stop]) {
+  if settled.any(stop => stop.minimum_cents > 0) {
+    access.lock_couriers(edit tx, settled.map(stop => stop.courier_id))
+  }
 }

@@ -71,8 +71,12 @@ import ./visits
 
 // Transactions are read committed, so each of these has to follow its lock, in the same
 // transaction. That holds for routes that are added later too.
-claim before ledger.settle_stop(_, _, journey) inside db.change {
+claim before ledger.facts_of(_, _, journey) inside db.change {
   last ledger.lock_order(_, _) returned locked and locked == journey
+}
+
+claim before ledger.settle_stop(_, stop, facts) inside db.change {
+  last ledger.facts_of(_, stop, _) returned found and found == facts
 }
 
 claim before ledger.share_tips(_, order_id, journey) inside db.change {
@@ -84,7 +88,7 @@ claim before ledger.pin_legs(_, order_id, journey) inside db.change {
 }
 
 claim before ledger.pay_minimum(_, courier_id, _, _) inside db.change {
-  access.lock_courier(_, courier_id) returned _
+  any access.lock_couriers(_, ids) returned _ { ids.has(courier_id) }
 }
 
 claim before ledger.overlapping_pickups(_, visit) inside db.change {

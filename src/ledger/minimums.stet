@@ -5,18 +5,18 @@ part of ledger
 // Events on different orders can finish a trip together. The courier's lock makes them take turns,
 // so the last sees what the others did.
 fn pay_minimums(edit tx: Tx, settled: [Stop]) {
-  if settled.all(stop => stop.minimum_cents == 0) { return }
-
-  var one_for_each_trip = settled.sorted_by(stop => (stop.courier_id, stop.trip_id))
-  one_for_each_trip.dedup_by(stop => stop.trip_id)
-  for stop in one_for_each_trip {
-    // Even with no minimum, this courier's wait may be priced next, which is too late to lock them
-    // in order.
-    access.lock_courier(edit tx, stop.courier_id)
-    if stop.minimum_cents > 0 {
-      pay_minimum(edit tx, stop.courier_id, stop.trip_id, stop.minimum_cents)
-    }
+  for stop in one_for_each_trip(settled) {
+    if stop.minimum_cents == 0 { continue }
+    pay_minimum(edit tx, stop.courier_id, stop.trip_id, stop.minimum_cents)
   }
+}
+
+fn one_for_each_trip(stops: [Stop]) -> List<Stop> {
+  claim every stop in result { stops.has(stop) }
+
+  var sorted = stops.sorted_by(stop => (stop.courier_id, stop.trip_id))
+  sorted.dedup_by(stop => stop.trip_id)
+  sorted
 }
 
 fn pay_minimum(edit tx: Tx, courier_id: Int, trip_id: Int, minimum_cents: Cents) {

@@ -44,13 +44,12 @@ fn stops_of_accepted_trips() -> sql.Rows<Stop> {
     """
 }
 
-// Returns how the stop stands now, and on what facts.
-fn settle_stop(edit tx: Tx, stop: Stop, journey: Journey) -> (Settlement, Facts) {
+fn facts_of(edit tx: Tx, stop: Stop, journey: Journey) -> Facts {
   promises = tx.all<Promise>("""
     select version, cents, accepted_at, replaced_at from promise join offer using (trip_id, version)
     where stop_id = {stop.id} order by version
     """)
-  facts = Facts {
+  Facts {
     promises,
     done_at: stop.done_at,
     newest: Newest { when_done: stop.newest_when_done, when_reported: stop.newest_when_reported },
@@ -58,10 +57,13 @@ fn settle_stop(edit tx: Tx, stop: Stop, journey: Journey) -> (Settlement, Facts)
     was_turned_away: stop.was_turned_away,
     lost_stop_percent: stop.lost_stop_percent,
   }
+}
 
+// Returns how the stop stands now.
+fn settle_stop(edit tx: Tx, stop: Stop, facts: Facts) -> Settlement {
   after = settlement.settle(stop.settlement, facts)
   if after != stop.settlement { save_stop(edit tx, stop, after) }
-  (after, facts)
+  after
 }
 
 fn save_stop(edit tx: Tx, stop: Stop, after: Settlement) {
