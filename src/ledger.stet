@@ -12,6 +12,7 @@ part ledger/minimums
 part ledger/waits
 part ledger/tips
 part ledger/payroll
+part ledger/oldest_visits
 
 import error
 import sql { Row }

@@ -16,8 +16,7 @@ data Stop is Row {
   settlement: Settlement,
 }
 
-// A trip that was never accepted has nothing to settle. The oldest visits have no `newest_version`,
-// so theirs is found from the base line that their report wrote.
+// A trip that was never accepted has nothing to settle.
 fn stops_of_accepted_trips() -> sql.Rows<Stop> {
   """
     select stop.id, stop.trip_id, stop.order_id, stop.kind, trip.courier_id, trip.lost_stop_percent,
@@ -25,14 +24,9 @@ fn stops_of_accepted_trips() -> sql.Rows<Stop> {
       stop.status, stop.version, stop.promised_cents, stop.earned_cents,
       (select max(offer.version) from offer
         where offer.trip_id = visit.trip_id and offer.offered_at <= {ended_at}) as newest_when_done,
-      coalesce(visit.newest_version, (
-        select (
-          select max(offer.version) from offer
-          where offer.trip_id = line.trip_id
-            and (offer.offered_at <= line.created_at or offer.version = line.version))
-        from {access.lines_for_ledger()} line
-        where line.stop_id = visit.stop_id and line.kind = 'base'
-        order by line.id limit 1), 0) as newest_when_reported,
+      coalesce(visit.newest_version,
+        (select report.newest_version from {first_reports()} report where report.stop_id = visit.stop_id),
+        0) as newest_when_reported,
       exists (
         select 1 from stop pickup join visit attempt on attempt.stop_id = pickup.id
         where pickup.trip_id = stop.trip_id and pickup.order_id = stop.order_id

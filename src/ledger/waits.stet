@@ -95,11 +95,7 @@ pub fn reprice_waiting(
   if rise > 0 {
     write_line(edit tx, NewLine { ..visit.waiting_line(rise), correction_id })
   } else if rise < 0 {
-    // The oldest visits have no `reported_at`, but every report has written a base line.
-    reported_at = row.required(tx.one<Moment>("""
-      select created_at from {access.lines_for_ledger()}
-      where stop_id = {visit.stop_id} and kind = 'base' order by id limit 1
-      """))
+    reported_at = first_reported_at(edit tx, visit.stop_id)
     tx.execute("""
       insert into {access.overpayments_for_ledger()} (correction_id, courier_id, trip_id, order_id, cents, reported_at)
       values ({correction_id}, {visit.courier_id}, {visit.trip_id}, {visit.order_id}, {-rise}, {reported_at})
