@@ -53,8 +53,8 @@ fn overpayments_in(payroll: Payroll, status: overpayments.Status) -> sql.Rows<It
 }
 
 // This finds the open trips first, so that it doesn't read the lines of finished ones.
-fn open_minimums(payroll: Payroll) -> sql.Rows<Item> {
-  """
+fn open_minimums(payroll: Payroll, after_id: Int?) -> sql.Rows<Item> {
+  items: sql.Rows<Item> = """
     select 'open_minimum' as kind, open.id, null::text as line_kind, open.courier_id, open.trip_id,
       null::bigint as order_id, (open.uncovered - earned.cents)::bigint as cents,
       open.accepted_at as since
@@ -70,11 +70,19 @@ fn open_minimums(payroll: Payroll) -> sql.Rows<Item> {
       having count(*) filter (where kind = 'minimum') = 0) earned
     where open.uncovered > earned.cents
     """
+
+  // `trip_id` equals `id`, but Postgres needs a bound on each to skip the earlier pages' stops.
+  if after_id is some(id) { items.where("trip_id > {id}") } else { items }
 }
 
-// An open stop or minimum dates from its trip's first acceptance, so that a revision can't make it
-// look new.
-fn unsettled_of_kind(payroll: Payroll, week: Week, kind: ItemKind) -> sql.Rows<Item> {
+// For a page, `after_id` leaves out the items up to that one. An open stop or minimum dates from
+// its trip's first acceptance, so that a revision can't make it look new.
+fn unsettled_of_kind(
+  payroll: Payroll,
+  week: Week,
+  kind: ItemKind,
+  after_id: Int? = none,
+) -> sql.Rows<Item> {
   items: sql.Rows<Item> = match kind {
     :held_tip => """
       select 'held_tip' as kind, id, null::text as line_kind, null::bigint as courier_id,
@@ -94,7 +102,7 @@ fn unsettled_of_kind(payroll: Payroll, week: Week, kind: ItemKind) -> sql.Rows<I
       from stop join {payroll.trips()} trip on trip.id = stop.trip_id
       where stop.status = 'promised' and trip.accepted_at is not null
       """
-    :open_minimum => open_minimums(payroll)
+    :open_minimum => open_minimums(payroll, after_id)
     :open_overpayment => overpayments_in(payroll, :open)
     :approved_overpayment => overpayments_in(payroll, :approved)
     :unpaid_line => """
@@ -104,19 +112,20 @@ fn unsettled_of_kind(payroll: Payroll, week: Week, kind: ItemKind) -> sql.Rows<I
       """
   }
 
-  items.where("since < {values.end_of(week)}")
+  by_then = items.where("since < {values.end_of(week)}")
+  if after_id is some(id) { by_then.where("id > {id}") } else { by_then }
 }
 
 fn unsettled(payroll: Payroll, week: Week) -> sql.Rows<Item> {
-  """
-    select * from {unsettled_of_kind(payroll, week, :held_tip)} item
-    union all select * from {unsettled_of_kind(payroll, week, :open_challenge)} item
-    union all select * from {unsettled_of_kind(payroll, week, :open_stop)} item
-    union all select * from {unsettled_of_kind(payroll, week, :open_minimum)} item
-    union all select * from {unsettled_of_kind(payroll, week, :open_overpayment)} item
-    union all select * from {unsettled_of_kind(payroll, week, :approved_overpayment)} item
-    union all select * from {unsettled_of_kind(payroll, week, :unpaid_line)} item
-    """
+  var items = unsettled_of_kind(payroll, week, ItemKind.all[0])
+  for kind in ItemKind.all[1..] {
+    items = """
+      select * from {items} item
+      union all select * from {unsettled_of_kind(payroll, week, kind)} item
+      """
+  }
+
+  items
 }
 
 // A page's `next` names its last item, as in "open_stop.12".
@@ -152,14 +161,8 @@ fn list_items(
     if room == 0 { break }
     if filter.kind is some(only) and kind != only { continue }
 
-    var rows = unsettled_of_kind(payroll, week, kind)
-    if kind == first_kind {
-      rows = rows.where("id > {after_id}")
-
-      // These two ids are equal, but Postgres needs each bound to skip the earlier pages' rows.
-      if kind is :open_minimum { rows = rows.where("trip_id > {after_id}") }
-    }
-
+    after: Int? = if kind == first_kind { after_id } else { none }
+    var rows = unsettled_of_kind(payroll, week, kind, after)
     if filter.courier_id is some(id) { rows = rows.where("courier_id = {id}") }
     items.append(tx.all<Item>("select * from {rows} item order by id limit {room}"))
   }
@@ -187,11 +190,11 @@ const recoverable: Sql = """
   """
 
 // Held tips have no courier.
-data Subtotals is Row { courier_id: Int?, totals: Totals }
+data Subtotals is Row { account_id: Int?, totals: Totals }
 
 fn totals_by_courier(items: sql.Rows<Item>) -> sql.Rows<Subtotals> {
   """
-    select courier_id, count(*) as items,
+    select courier_id as account_id, count(*) as items,
       (coalesce(sum(cents) filter (where kind = 'unpaid_line'), 0) - {recoverable})::bigint as due_cents,
       {recoverable}::bigint as recovery_cents,
       coalesce(sum(cents) filter (where kind = 'open_stop'), 0)::bigint as open_stop_cents,
@@ -199,6 +202,19 @@ fn totals_by_courier(items: sql.Rows<Item>) -> sql.Rows<Subtotals> {
       coalesce(sum(cents) filter (where kind = 'open_challenge'), 0)::bigint as challenged_cents
     from {items} item group by courier_id
     """
+}
+
+// Recoveries are limited for each courier, so this can't add up the items themselves.
+fn grand_totals(edit tx: Tx, subtotals: sql.Rows<Subtotals>) -> Totals {
+  row.required(tx.one<Totals>("""
+    select coalesce(sum(items), 0)::bigint as items,
+      coalesce(sum(due_cents), 0)::bigint as due_cents,
+      coalesce(sum(recovery_cents), 0)::bigint as recovery_cents,
+      coalesce(sum(open_stop_cents), 0)::bigint as open_stop_cents,
+      coalesce(sum(open_minimum_cents), 0)::bigint as open_minimum_cents,
+      coalesce(sum(challenged_cents), 0)::bigint as challenged_cents
+    from {subtotals} subtotals
+    """))
 }
 
 data CourierTotals is Json, Row { courier_id: Int, name: Text, totals: Totals }
@@ -211,28 +227,17 @@ data Statement is Json {
 }
 
 fn show_statement(payroll: Payroll, edit tx: Tx, week: Week, paging: Paging) -> Statement {
-  items = unsettled(payroll, week)
+  subtotals = totals_by_courier(unsettled(payroll, week))
+  held_tips = unsettled_of_kind(payroll, week, :held_tip)
   couriers: sql.Rows<CourierTotals> = """
-    select account.id as courier_id, account.name, items, due_cents, recovery_cents, open_stop_cents,
-      open_minimum_cents, challenged_cents
-    from {totals_by_courier(items)} totals
-    join {payroll.accounts()} account on account.id = totals.courier_id
+    select account.id as courier_id, account.name, subtotals.* from {subtotals} subtotals
+    join {payroll.accounts()} account on account.id = subtotals.account_id
     """
   Statement {
     week,
-    totals: row.required(tx.one<Totals>("""
-      select coalesce(sum(items), 0)::bigint as items,
-        coalesce(sum(due_cents), 0)::bigint as due_cents,
-        coalesce(sum(recovery_cents), 0)::bigint as recovery_cents,
-        coalesce(sum(open_stop_cents), 0)::bigint as open_stop_cents,
-        coalesce(sum(open_minimum_cents), 0)::bigint as open_minimum_cents,
-        coalesce(sum(challenged_cents), 0)::bigint as challenged_cents
-      from {totals_by_courier(items)} totals
-      """)),
+    totals: grand_totals(edit tx, subtotals),
     held_tip_cents: row.required(
-      tx.one<Int>(
-        "select coalesce(sum(cents), 0)::bigint from {items} item where kind = 'held_tip'"
-      )
+      tx.one<Int>("select coalesce(sum(cents), 0)::bigint from {held_tips} item")
     ),
     couriers: tx.page<CourierTotals>(couriers, "courier_id", paging.page()),
   }
