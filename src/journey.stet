@@ -102,11 +102,29 @@ pub fn Journey.refusal(self, report: Report) -> Refusal? {
   }
 
   match report.action {
-    :picked_up if @fits_before_a_pickup(report) => none
-    :picked_up => @refusal_to_move(report.from_trip_id, report.left_at)
+    :picked_up => @pickup_refusal(report.from_trip_id, report.left_at)
     :turned_away => if @legs.is_empty() and @canceled_at is none { :still_available } else { none }
-    :dropped_off => @refusal_to_move(report.trip_id, report.left_at)
+    :dropped_off => @dropoff_refusal(report.trip_id, report.left_at)
   }
+}
+
+// Late or not, a pickup has to name the carrier before its place, or nobody if it comes first.
+fn Journey.pickup_refusal(self, from_trip_id: Int?, left_at: Moment) -> Refusal? {
+  names_its_giver = from_trip_id == @legs[..@place_at(left_at)].last()?.trip_id
+  if @delivered_at is not none {
+    is_in_time = @legs.last() is some(last) and (left_at < last.began_at or left_at <= last.left_at)
+    return if names_its_giver and is_in_time { none } else { :delivered }
+  }
+
+  if names_its_giver { return none }
+  if from_trip_id == @legs.last()?.trip_id { :out_of_order } else { :wrong_carrier }
+}
+
+fn Journey.dropoff_refusal(self, trip_id: Int, left_at: Moment) -> Refusal? {
+  if @delivered_at is not none { return :delivered }
+  last = @legs.last() else return :wrong_carrier
+  if last.trip_id != trip_id { return :wrong_carrier }
+  if left_at < last.began_at { :out_of_order } else { none }
 }
 
 // However late it's reported, a pickup that ended no later than the delivering trip's has a place.
@@ -122,21 +140,6 @@ pub proof fn late_carrier_is_never_shut_out(journey: Journey, trip_id: Int, left
   spec giver = journey.legs[..journey.place_at(left_at)].last()?.trip_id
   prove journey.refusal(Report { trip_id, action: :picked_up, from_trip_id: giver, left_at })
     is none
-}
-
-fn Journey.fits_before_a_pickup(self, report: Report) -> Bool {
-  last = @legs.last() else return false
-  is_in_time =
-    report.left_at < last.began_at or (@delivered_at is not none and report.left_at <= last.left_at)
-  is_in_time and @legs[..@place_at(report.left_at)].last()?.trip_id == report.from_trip_id
-}
-
-// `holder` is the trip that's said to have the order, or none for its restaurant.
-fn Journey.refusal_to_move(self, holder: Int?, at: Moment) -> Refusal? {
-  if @delivered_at is not none { return :delivered }
-  if @legs.last()?.trip_id != holder { return :wrong_carrier }
-  if @legs.last() is some(leg) and at < leg.began_at { return :out_of_order }
-  none
 }
 
 spec fn Journey.is_in_time_order(self) -> Bool {
