@@ -43,7 +43,7 @@ fn correct(dispatch: Dispatch, edit tx: Tx, id: Int, new: NewCorrection) -> Crea
   }
 
   // A `left_at` from a fast clock may be after the next step. If it isn't corrected, the visit
-  // still counts as over when that was reported.
+  // still counts as done when that was reported.
   has_new_end = new.left_at != visit.left_at
   if has_new_end and not journey.keeps_its_place(id, visit.action, new.left_at) {
     fail error.conflict("That would change the order's sequence of steps.", code: "out_of_order")
@@ -66,7 +66,7 @@ fn correct(dispatch: Dispatch, edit tx: Tx, id: Int, new: NewCorrection) -> Crea
       end_corrected_at = case when {has_new_end} then now() else end_corrected_at end
     where id = {visit.id}
     """)
-  if has_new_end and visit.action is :picked_up { ledger.pin_legs(edit tx, order_id, journey) }
+  if has_new_end and visit.action is :picked_up { ledger.pin_pickups(edit tx, order_id, journey) }
   ledger.settle_order(edit tx, order_id)
   if visit.action.stop_kind is :pickup {
     ledger.reprice_waiting(edit tx, visit.id, correction.id, visit.arrived_at, visit.left_at)

@@ -101,7 +101,7 @@ test "a handover that's corrected to after it was reported tops up the courier w
     company.agree(ann, [pickup(order, 300), dropoff(order, 700)])
     expect ann.lines() == "base 300, handover 250"
 
-    // It counts as over now, and so before the next raise.
+    // It counts as done now, and so before the next raise.
     ahead = Clock.now() + 30s
     expect company.correct(bob, 0, ahead, ahead).status() == 201
     company.agree(ann, [pickup(order, 300), dropoff(order, 900)])

@@ -607,7 +607,7 @@ pub Migrations is db.Schema {
       "index_held_tip_by_id",
       "create index concurrently if not exists held_tip_by_id on tip (id) where status = 'held'",
     ),
-    // A pickup may be reported after the one that followed it, and goes where `Journey.add_leg`
+    // A pickup may be reported after the one that followed it, and goes where `Journey.add_pickup`
     // puts it. An older build would take its courier for the one who has the order.
     db_rules.on_update(
       "outcome_follows_its_cause",
@@ -642,7 +642,7 @@ pub Migrations is db.Schema {
         """,
     ),
     // A visit has its latest times. `end_corrected_at` is when its `left_at` last changed, and
-    // `position` is set by `ledger.pin_legs`. An older build would read neither.
+    // `position` is set by `ledger.pin_pickups`. An older build would read neither.
     db.step(
       "create_correction",
       """

@@ -350,22 +350,22 @@ test "an order that was canceled before its handover pays nothing for a drop-off
 }
 
 // Two reports from a fast clock may reach the order's lock in another order than they began in.
-test "a handover stays after the leg that it named, even if it counts as over sooner" {
+test "a handover stays after the pickup that it named, even if it counts as done sooner" {
   (now, ahead) = (Moment.epoch(), Moment.epoch() + 30s)
   var journey = Journey {}
-  journey.add_leg(Leg { trip_id: 1, courier_id: 1, began_at: now, left_at: ahead })
-  journey.add_leg(Leg { trip_id: 2, courier_id: 2, began_at: now - 1ms, left_at: ahead })
-  expect journey.legs.map(leg => leg.trip_id) == [1, 2]
+  journey.add_pickup(Pickup { trip_id: 1, courier_id: 1, done_at: now, left_at: ahead })
+  journey.add_pickup(Pickup { trip_id: 2, courier_id: 2, done_at: now - 1ms, left_at: ahead })
+  expect journey.pickups.map(one => one.trip_id) == [1, 2]
 }
 
 fn minute(n: Int) -> Moment { Moment.epoch() + 1m * n }
 
 test "a step can be corrected to any time from the one before it to the one after" {
-  legs = [1, 2, 3].map(n => {
-    Leg { trip_id: n, courier_id: n, began_at: minute(n * 10), left_at: minute(n * 10) }
+  pickups = [1, 2, 3].map(n => {
+    Pickup { trip_id: n, courier_id: n, done_at: minute(n * 10), left_at: minute(n * 10) }
   })
 
-  journey = Journey { legs, delivered_at: minute(40) }
+  journey = Journey { pickups, delivered_at: minute(40) }
   for n in 0..=50 {
     expect journey.keeps_its_place(1, :picked_up, minute(n)) == (n <= 20)
     expect journey.keeps_its_place(2, :picked_up, minute(n)) == (10 <= n <= 30)
@@ -374,7 +374,7 @@ test "a step can be corrected to any time from the one before it to the one afte
     expect journey.keeps_its_place(4, :turned_away, minute(n))
 
     // A cancellation isn't a step.
-    canceled = Journey { legs, canceled_at: minute(40) }
+    canceled = Journey { pickups, canceled_at: minute(40) }
     expect canceled.keeps_its_place(3, :picked_up, minute(n)) == (20 <= n)
   }
 }

@@ -19,7 +19,7 @@ import sql { Row }
 import server/db { Tx }
 import server/row
 import ./access
-import ./journey { Action, Journey, Leg }
+import ./journey { Action, Journey, Pickup }
 import ./minimum
 import ./promises { Newest, Promise }
 import ./settlement { Facts, Settlement }

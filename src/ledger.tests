@@ -444,7 +444,7 @@ test "a trip that goes on as agreed earns just what the statement showed as stil
   })
 }
 
-// Few of a shift's visits come after a corrected offer. Here one trip is revised and accepted at
+// Few of a shift's visits come after a withdrawn offer. Here one trip is revised and accepted at
 // random, and then each of its pickups is reported, dated at any step. Then it's revised and
 // corrected some more.
 test "stops that are reported after many revisions are paid as in the plain model" (seed: u32)

@@ -6,8 +6,8 @@
 // - A change that the courier never accepted reduces a completed stop's pay. `settlement.settle`
 //   claims that it doesn't. The database refuses to alter a promise or an acceptance, and refuses a
 //   completed stop that has earned less than it's owed.
-// - A typo is paid after the courier accepted its correction, or is offered after the visit was
-//   reported and paid unaccepted. `settlement.settle` claims that neither happens.
+// - A typo is paid after it was withdrawn, or is offered after the visit was reported and paid
+//   unaccepted. `settlement.settle` claims that neither happens.
 // - A courier who handed an order over gets nothing for it, since they accepted afterward.
 //   `settlement.settle` claims that they get their share whenever they accept.
 // - Earnings are taken back, or a stop is paid twice. The database refuses a second visit to a
@@ -17,7 +17,7 @@
 //   it, under the order's lock.
 // - A visit is paid though it's dated over a day before its trip. The database refuses it.
 // - A correction reorders an order's carriers. `Journey.keeps_its_place` claims that it only allows
-//   times that fit, and `ledger.pin_legs` settles ties.
+//   times that fit, and `ledger.pin_pickups` settles ties.
 // - A visit's times change with no record. The database only lets a correction change them.
 // - A wait is paid twice. `waiting.extra` claims that it only pays what a wait adds to the others,
 //   and the database works each wait out again.
@@ -83,7 +83,7 @@ claim before ledger.share_tips(_, order_id, journey) inside db.change {
   last ledger.lock_order(_, order_id) returned locked and locked == journey
 }
 
-claim before ledger.pin_legs(_, order_id, journey) inside db.change {
+claim before ledger.pin_pickups(_, order_id, journey) inside db.change {
   last ledger.lock_order(_, order_id) returned locked and locked == journey
 }
 

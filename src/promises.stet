@@ -62,7 +62,7 @@ pub spec fn is_owed(promise: Promise, done_at: Moment) -> Bool {
 pub data Newest { when_done: Int?, when_reported: Int }
 
 // An amount that the courier never accepted only counts if it was offered before the visit was
-// reported. It's corrected when they accept a later version that lists the stop. The one exception
+// reported. It's withdrawn when they accept a later version that lists the stop. The one exception
 // to that is the version that was newest when the stop was done.
 pub spec fn still_counts(promise: Promise, promises: [Promise], newest: Newest) -> Bool {
   promise.accepted_at is not none
@@ -81,11 +81,11 @@ fn still_counting(promises: [Promise], newest: Newest) -> List<Promise> {
   accepted = promises.filter(promise => promise.accepted_at is not none)
   last_accepted = accepted.max_by(promise => promise.version)
   promises.filter(promise => {
-    is_corrected = last_accepted is some(last)
+    is_withdrawn = last_accepted is some(last)
       and promise.version < last.version
       and newest.when_done != some(promise.version)
     promise.accepted_at is not none
-      or (promise.version <= newest.when_reported and not is_corrected)
+      or (promise.version <= newest.when_reported and not is_withdrawn)
   })
 }
 

@@ -45,11 +45,11 @@ test "a stop that was done without being agreed gets its best offer" {
 }
 
 test "accepting a later version only ends the amounts that were never accepted" {
-  corrected = [promise(1, 900), promise(2, 500), promise(3, 100, 10)]
-  expect version_that_pays(corrected, 5) == 3
-  expect version_that_pays(corrected.reversed(), 5, newest: 3) == 3
-  expect version_that_pays(corrected, 5, newest: 2) == 2
-  expect version_that_pays(corrected + [promise(4, 200)], 5) == 4
+  withdrawn = [promise(1, 900), promise(2, 500), promise(3, 100, 10)]
+  expect version_that_pays(withdrawn, 5) == 3
+  expect version_that_pays(withdrawn.reversed(), 5, newest: 3) == 3
+  expect version_that_pays(withdrawn, 5, newest: 2) == 2
+  expect version_that_pays(withdrawn + [promise(4, 200)], 5) == 4
   expect version_that_pays([promise(1, 400, 0, 3), promise(3, 100, 10)], 5, newest: 2) == 1
 }
 

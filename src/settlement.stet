@@ -154,7 +154,7 @@ pub fn settle(before: Settlement, facts: Facts) -> Settlement {
 
   // A completed stop earns more only by a promise that's owed, so a raise that was never accepted
   // isn't paid. Extra work, which no promise was in force for, earns its best offer that still
-  // counts, so a typo that was corrected isn't paid.
+  // counts, so a typo that was withdrawn isn't paid.
   claim if facts.done_at is some(done_at) {
     if facts.promises.any(promise => promise.is_in_force(done_at)) {
       result.earned_cents == before.earned_cents or any promise in facts.promises {

@@ -43,7 +43,7 @@ fn refund(_: Payroll, edit tx: Tx, id: Int) {
     return
   }
 
-  if journey.canceled_at is none or not journey.legs.is_empty() {
+  if journey.canceled_at is none or not journey.pickups.is_empty() {
     fail error.conflict("That order was carried, or still may be.", code: "owed_to_couriers")
   }
 

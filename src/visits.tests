@@ -75,7 +75,7 @@ test "an added order is paid even if the courier never accepted it" {
   })
 }
 
-test "a typo that was corrected before the courier accepted isn't paid" {
+test "a typo that was withdrawn before its visit was reported isn't paid" {
   with_server(() => {
     (company, ann) = (new_company(), add_person("ann", "courier"))
     order = company.add_order("soup")
@@ -108,7 +108,7 @@ test "an added stop keeps its offer if it was made under it, or if no cut was ac
   })
 }
 
-test "a corrected typo is only paid for a visit that ended before the next version was offered" {
+test "a withdrawn typo is only paid for a visit that ended before the next version was offered" {
   with_server(() => {
     (company, ann) = (new_company(), add_person("ann", "courier"))
     order = company.add_order("soup")
@@ -122,7 +122,7 @@ test "a corrected typo is only paid for a visit that ended before the next versi
   })
 }
 
-test "a typo that's paid before its correction is accepted stays paid" {
+test "a typo that's paid before it's withdrawn stays paid" {
   with_server(() => {
     (company, ann) = (new_company(), add_person("ann", "courier"))
     (soup, pie) = (company.add_order("soup"), company.add_order("pie"))

@@ -117,7 +117,7 @@ def largest_trip(dispatch, payroll):
     pay(payroll, courier, 200 * MAX_CENTS + 24 * 60 * 10_000)
 
 
-def largest_correction(dispatch, payroll):
+def withdrawn_typos(dispatch, payroll):
     """100 stops are mistyped in 99 versions, and only reported once the last has been accepted."""
     courier, token = add_account("courier")
     orders = [call(dispatch, "/orders", {"reference": f"typo {n}"})["id"] for n in range(50)]
@@ -255,4 +255,4 @@ def run(*scenes):
 
 
 if __name__ == "__main__":
-    run(busy_evening, scramble, largest_trip, largest_correction, late_carriers)
+    run(busy_evening, scramble, largest_trip, withdrawn_typos, late_carriers)

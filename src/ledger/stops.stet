@@ -20,10 +20,10 @@ data Stop is Row {
 fn stops_of_accepted_trips() -> sql.Rows<Stop> {
   """
     select stop.id, stop.trip_id, stop.order_id, stop.kind, trip.courier_id, trip.lost_stop_percent,
-      trip.minimum_cents, {ended_at} as done_at,
+      trip.minimum_cents, {done_at} as done_at,
       stop.status, stop.version, stop.promised_cents, stop.earned_cents,
       (select max(offer.version) from offer
-        where offer.trip_id = visit.trip_id and offer.offered_at <= {ended_at}) as newest_when_done,
+        where offer.trip_id = visit.trip_id and offer.offered_at <= {done_at}) as newest_when_done,
       coalesce(visit.newest_version,
         (select report.newest_version from {first_reports()} report where report.stop_id = visit.stop_id),
         0) as newest_when_reported,

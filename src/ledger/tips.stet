@@ -5,13 +5,13 @@ data Tip is Row { id: Int, cents: Cents }
 
 // Gives out the order's held tips, if it has ended and so its carriers are known.
 pub fn share_tips(edit tx: Tx, order_id: Int, journey: Journey) {
-  if not journey.has_ended() or journey.legs.is_empty() { return }
+  if not journey.has_ended() or journey.pickups.is_empty() { return }
 
   tips = tx.execute_all<Tip>(
     "update tip set status = 'shared' where order_id = {order_id} and status = 'held' returning id, cents"
   )
   for tip in tips {
-    for share in tip_shares.divide(tip.cents, journey.legs) {
+    for share in tip_shares.divide(tip.cents, journey.pickups) {
       pay_share(edit tx, order_id, tip.id, :tip, share)
     }
   }
@@ -29,7 +29,7 @@ pub fn pay_late_carrier(edit tx: Tx, order_id: Int, courier_id: Int) {
     order by id
     """)
   for tip in missed {
-    share = tip_shares.share_of(courier_id, tip.cents, journey.legs)
+    share = tip_shares.share_of(courier_id, tip.cents, journey.pickups)
     pay_share(edit tx, order_id, tip.id, :late_tip, share)
   }
 }

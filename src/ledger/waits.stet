@@ -1,7 +1,8 @@
 // Pays for waiting, and prices it again when a visit is corrected.
 part of ledger
 
-data Pickup is Row {
+// The courier may have picked the order up, or been turned away.
+data PickupVisit is Row {
   id: Int,
   stop_id: Int,
   trip_id: Int,
@@ -12,16 +13,16 @@ data Pickup is Row {
   rate: Rate,
 }
 
-fn Pickup.wait(self) -> Wait {
+fn PickupVisit.wait(self) -> Wait {
   Wait { start: @arrived_at.seconds(), end: @left_at.seconds(), rate: @rate }
 }
 
-fn Pickup.waiting_line(self, cents: Int) -> NewLine {
+fn PickupVisit.waiting_line(self, cents: Int) -> NewLine {
   payee = Payee { courier_id: @courier_id, trip_id: @trip_id, order_id: @order_id }
   NewLine { payee, kind: :waiting, cents, stop_id: @stop_id }
 }
 
-fn pickups() -> sql.Rows<Pickup> {
+fn pickup_visits() -> sql.Rows<PickupVisit> {
   """
     select visit.id, stop_id, trip_id, order_id, visit.courier_id, arrived_at, left_at,
       trip.wait_cents_per_minute as rate
@@ -30,9 +31,9 @@ fn pickups() -> sql.Rows<Pickup> {
     """
 }
 
-fn overlapping_pickups(edit tx: Tx, visit: Pickup) -> List<Pickup> {
-  tx.all<Pickup>("""
-    select * from {pickups()} other
+fn overlapping_pickups(edit tx: Tx, visit: PickupVisit) -> List<PickupVisit> {
+  tx.all<PickupVisit>("""
+    select * from {pickup_visits()} other
     where courier_id = {visit.courier_id} and id <> {visit.id}
       and left_at > {visit.arrived_at} and arrived_at < {visit.left_at}
     """)
@@ -41,7 +42,7 @@ fn overlapping_pickups(edit tx: Tx, visit: Pickup) -> List<Pickup> {
 // Call this once for each visit to a pickup. It looks at all of the courier's trips, and at every
 // place, so it doesn't matter how orders were grouped or how a restaurant was spelled.
 pub fn pay_waiting(edit tx: Tx, visit_id: Int) {
-  visit = row.required(tx.find<Pickup>(pickups(), visit_id))
+  visit = row.required(tx.find<PickupVisit>(pickup_visits(), visit_id))
   if visit.arrived_at == visit.left_at { return }
 
   access.lock_courier(edit tx, visit.courier_id)
@@ -62,15 +63,15 @@ const pricing_turn: Sql = """
 // Returns what a visit with these times adds to the price of all of its courier's waits. It can
 // only change the price of those that it overlaps, and theirs only depends on those that they
 // overlap.
-fn cents_added_by(edit tx: Tx, visit: Pickup) -> Int {
+fn cents_added_by(edit tx: Tx, visit: PickupVisit) -> Int {
   var from = visit.arrived_at, until = visit.left_at
   for other in overlapping_pickups(edit tx, visit) {
     from = min(from, other.arrived_at)
     until = max(until, other.left_at)
   }
 
-  nearby = tx.all<Pickup>("""
-    select * from {pickups()} other
+  nearby = tx.all<PickupVisit>("""
+    select * from {pickup_visits()} other
     where courier_id = {visit.courier_id}
       and (id = {visit.id} or (left_at > {from} and arrived_at < {until}))
     order by (select {pricing_turn} from {access.lines_for_ledger()} line where line.stop_id = other.stop_id)
@@ -88,9 +89,9 @@ pub fn reprice_waiting(
   old_arrived_at: Moment,
   old_left_at: Moment,
 ) {
-  visit = row.required(tx.find<Pickup>(pickups(), visit_id))
+  visit = row.required(tx.find<PickupVisit>(pickup_visits(), visit_id))
   access.lock_courier(edit tx, visit.courier_id)
-  as_it_was = Pickup { ..visit, arrived_at: old_arrived_at, left_at: old_left_at }
+  as_it_was = PickupVisit { ..visit, arrived_at: old_arrived_at, left_at: old_left_at }
   rise = cents_added_by(edit tx, visit) - cents_added_by(edit tx, as_it_was)
   if rise > 0 {
     write_line(edit tx, NewLine { ..visit.waiting_line(rise), correction_id })
