@@ -110,8 +110,7 @@ spec fn is_still_agreed(promise: Promise) -> Bool {
 
 // Returns how the stop stands now, given how it stood before the latest event.
 pub fn settle(before: Settlement, facts: Facts) -> Settlement {
-  // Nothing is taken back.
-  claim result.earned_cents >= before.earned_cents
+  // ## A completed stop
 
   // A completed stop earns all that the courier accepted for it, and hadn't agreed to change.
   claim every promise in facts.promises {
@@ -119,6 +118,34 @@ pub fn settle(before: Settlement, facts: Facts) -> Settlement {
       result.earned_cents >= promise.cents
     }
   }
+
+  // A completed stop earns more only by a promise that's owed, so a raise that was never accepted
+  // isn't paid. Extra work, which no promise was in force for, earns its best offer that still
+  // counts, so a typo that was withdrawn isn't paid.
+  claim if facts.done_at is some(done_at) {
+    if facts.promises.any(promise => promise.is_in_force(done_at)) {
+      result.earned_cents == before.earned_cents or any promise in facts.promises {
+        promises.is_owed(promise, done_at) and result.earned_cents == promise.cents
+      }
+    } else {
+      (result.earned_cents == before.earned_cents or any promise in facts.promises {
+        facts.still_counts(promise) and result.earned_cents == promise.cents
+      })
+        and every promise in facts.promises {
+          if facts.still_counts(promise) { result.earned_cents >= promise.cents }
+        }
+    }
+  }
+
+  // Once a visit has been reported, a later offer only adds to its pay if the courier accepts it.
+  claim if facts.done_at is not none and result.earned_cents != before.earned_cents {
+    any promise in facts.promises {
+      result.earned_cents == promise.cents
+        and (promise.accepted_at is not none or promise.version <= facts.newest.when_reported)
+    }
+  }
+
+  // ## A stop that wasn't done
 
   // A stop that's canceled or handed over earns the agreed share of its promise at the time. So
   // does one that's reassigned, if the courier was turned away.
@@ -152,32 +179,6 @@ pub fn settle(before: Settlement, facts: Facts) -> Settlement {
     }
   }
 
-  // A completed stop earns more only by a promise that's owed, so a raise that was never accepted
-  // isn't paid. Extra work, which no promise was in force for, earns its best offer that still
-  // counts, so a typo that was withdrawn isn't paid.
-  claim if facts.done_at is some(done_at) {
-    if facts.promises.any(promise => promise.is_in_force(done_at)) {
-      result.earned_cents == before.earned_cents or any promise in facts.promises {
-        promises.is_owed(promise, done_at) and result.earned_cents == promise.cents
-      }
-    } else {
-      (result.earned_cents == before.earned_cents or any promise in facts.promises {
-        facts.still_counts(promise) and result.earned_cents == promise.cents
-      })
-        and every promise in facts.promises {
-          if facts.still_counts(promise) { result.earned_cents >= promise.cents }
-        }
-    }
-  }
-
-  // Once a visit has been reported, a later offer only adds to its pay if the courier accepts it.
-  claim if facts.done_at is not none and result.earned_cents != before.earned_cents {
-    any promise in facts.promises {
-      result.earned_cents == promise.cents
-        and (promise.accepted_at is not none or promise.version <= facts.newest.when_reported)
-    }
-  }
-
   // A stop that wasn't done earns more only in those ways, and then no more than the agreed share,
   // rounded up. So one that's open or removed earns nothing, nor does a courier who didn't turn up.
   claim if facts.done_at is none and result.earned_cents != before.earned_cents {
@@ -189,9 +190,10 @@ pub fn settle(before: Settlement, facts: Facts) -> Settlement {
       }
   }
 
-  // Nothing is earned twice: whatever the events, the total never passes a promise.
-  claim result.earned_cents == before.earned_cents
-    or facts.promises.any(promise => result.earned_cents <= promise.cents)
+  // ## Any stop's earnings and lines
+
+  // Nothing is taken back.
+  claim result.earned_cents >= before.earned_cents
 
   // Each cent that's earned gets a line.
   claim result.earned_cents - before.earned_cents
@@ -201,6 +203,8 @@ pub fn settle(before: Settlement, facts: Facts) -> Settlement {
   claim if line_between(before, result) is some((kind, _)) {
     (kind is :base) == (facts.done_at is not none) and kind is :base | :cancellation | :handover
   }
+
+  // ## Its status and its promise
 
   // The status says what happened.
   claim match result.status {
