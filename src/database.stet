@@ -5,6 +5,7 @@
 import server/db
 import server/db_rules
 import server/idempotency_sql
+import ./dropped_rules
 
 pub type Migrations {}
 
@@ -149,24 +150,8 @@ pub Migrations is db.Schema {
         create index line_by_tip on line (tip_id)
         """,
     ),
-    db_rules.always(
-      "tip_adds_up",
-      "tip",
-      """
-        (case when status = 'shared' then cents else 0 end)
-          = (select coalesce(sum(line.cents), 0) from line where tip_id = tip.id)
-        """,
-    ),
-    db_rules.on_insert(
-      "tip_goes_to_carrier",
-      "line",
-      """
-        new.tip_id is null or exists (
-          select 1 from tip join visit on visit.order_id = tip.order_id
-          where tip.id = new.tip_id and visit.courier_id = new.courier_id
-            and visit.action = 'picked_up')
-        """,
-    ),
+    dropped_rules.tip_adds_up,
+    dropped_rules.tip_goes_to_carrier,
     db.step(
       "create_challenge",
       """
@@ -291,7 +276,7 @@ pub Migrations is db.Schema {
             foreign key (trip_id, courier_id) references trip (id, courier_id)
         """,
     ),
-    db_rules.on_update("visit_is_final", "visit", "false"),
+    dropped_rules.visit_is_final,
     db_rules.on_delete("visit_is_kept", "visit", "false"),
     db_rules.on_update("cancellation_is_final", "orders", "old.canceled_at is null"),
     db_rules.on_insert("stop_begins_unaccepted", "stop", "new.status = 'not_accepted'"),
@@ -358,26 +343,7 @@ pub Migrations is db.Schema {
             and (new.status <> 'promised' or new.promised_cents <> promise.cents))
         """,
     ),
-    db_rules.on_update(
-      "outcome_has_its_cause",
-      "stop",
-      """
-        case new.status
-          when 'completed' then exists (
-            select 1 from visit where visit.order_id = new.order_id and visit.stop_id = new.id)
-          when 'canceled' then exists (
-            select 1 from orders where orders.id = new.order_id and orders.canceled_at is not null)
-          when 'handed_over' then exists (
-            select 1 from visit own join visit later on later.order_id = own.order_id
-            where own.order_id = new.order_id and own.trip_id = new.trip_id and later.id > own.id
-              and own.action = 'picked_up' and later.action = 'picked_up')
-          when 'reassigned' then exists (
-            select 1 from visit
-            where visit.order_id = new.order_id and visit.action = 'dropped_off')
-          else true
-        end
-        """,
-    ),
+    dropped_rules.outcome_has_its_cause,
     db.step(
       "one_wait_for_each_stop",
       "create unique index one_wait_for_each_stop on line (stop_id) where kind = 'waiting'",
@@ -390,36 +356,7 @@ pub Migrations is db.Schema {
           or exists (select 1 from line where line.stop_id = new.stop_id and line.kind = 'waiting')
         """,
     ),
-    // This works a wait out again, and not in the way that `waiting.extra` does. It cuts the visit
-    // wherever another of the courier's waits begins or ends, and prices each piece.
-    db_rules.on_insert(
-      "wait_counts_once",
-      "line",
-      """
-        new.kind <> 'waiting' or exists (
-          with wait as (
-            select other.id = own.id as is_own, trip.wait_cents_per_minute as rate,
-              floor(extract(epoch from greatest(other.arrived_at, own.arrived_at))) as began,
-              floor(extract(epoch from least(other.left_at, own.left_at))) as ended
-            from visit own
-            join visit other on other.courier_id = own.courier_id
-            join trip on trip.courier_id = other.courier_id and trip.id = other.trip_id
-            where own.courier_id = new.courier_id and own.stop_id = new.stop_id
-              and own.action <> 'dropped_off' and other.action <> 'dropped_off'
-              and other.left_at > own.arrived_at and other.arrived_at < own.left_at),
-          cut as (select wait.began as second from wait union select wait.ended from wait),
-          piece as (
-            select lead(cut.second) over (order by cut.second) - cut.second as seconds,
-              max(wait.rate) as rate, max(wait.rate) filter (where not wait.is_own) as paid_rate
-            from cut join wait on wait.began <= cut.second and (wait.is_own or cut.second < wait.ended)
-            group by cut.second)
-          select 1 from piece
-          having count(*) > 0
-            and new.waited_seconds = coalesce(sum(piece.seconds) filter (where piece.paid_rate is null), 0)
-            and new.cents = ceil(
-              coalesce(sum(piece.seconds * (piece.rate - coalesce(piece.paid_rate, 0))), 0) / 60))
-        """,
-    ),
+    dropped_rules.wait_counts_once,
     // A late_tip line names its tip, but isn't paid out of it. An older build can't read one.
     db_rules.always(
       "tip_is_shared_in_full",
@@ -607,30 +544,8 @@ pub Migrations is db.Schema {
       "index_held_tip_by_id",
       "create index concurrently if not exists held_tip_by_id on tip (id) where status = 'held'",
     ),
-    // A pickup may be reported after the one that followed it, and goes where `Journey.add_pickup`
-    // puts it. An older build would take its courier for the one who has the order.
-    db_rules.on_update(
-      "outcome_follows_its_cause",
-      "stop",
-      """
-        case new.status
-          when 'completed' then exists (
-            select 1 from visit where visit.order_id = new.order_id and visit.stop_id = new.id)
-          when 'canceled' then exists (
-            select 1 from orders where orders.id = new.order_id and orders.canceled_at is not null)
-          when 'handed_over' then exists (
-            select 1 from visit own join visit later on later.order_id = own.order_id
-            where own.order_id = new.order_id and own.trip_id = new.trip_id
-              and own.action = 'picked_up' and later.action = 'picked_up'
-              and ((later.id > own.id and later.left_at >= least(own.left_at, own.reported_at))
-                or (later.id < own.id and least(later.left_at, later.reported_at) > own.left_at)))
-          when 'reassigned' then exists (
-            select 1 from visit
-            where visit.order_id = new.order_id and visit.action = 'dropped_off')
-          else true
-        end
-        """,
-    ).block_rollback(),
+    // An older build would take the courier of a late pickup for the one who has the order.
+    dropped_rules.outcome_follows_its_cause.block_rollback(),
     db_rules.drop("outcome_has_its_cause"),
     db_rules.on_insert(
       "visit_is_dated_near_its_trip",
@@ -724,32 +639,7 @@ pub Migrations is db.Schema {
             and (visit.arrived_at, visit.left_at) = (new.arrived_at, new.left_at))
         """,
     ),
-    // This is outcome_follows_its_cause, with the pickups where `ledger.lock_order` now puts them.
-    db_rules.on_update(
-      "outcome_fits_its_history",
-      "stop",
-      """
-        case new.status
-          when 'completed' then exists (
-            select 1 from visit where visit.order_id = new.order_id and visit.stop_id = new.id)
-          when 'canceled' then exists (
-            select 1 from orders where orders.id = new.order_id and orders.canceled_at is not null)
-          when 'handed_over' then exists (
-            select 1 from visit own join visit later on later.order_id = own.order_id
-            where own.order_id = new.order_id and own.trip_id = new.trip_id
-              and own.action = 'picked_up' and later.action = 'picked_up'
-              and coalesce(later.position > own.position,
-                (later.id > own.id
-                  and later.left_at >= least(own.left_at, coalesce(own.end_corrected_at, own.reported_at)))
-                or (later.id < own.id
-                  and least(later.left_at, coalesce(later.end_corrected_at, later.reported_at)) > own.left_at)))
-          when 'reassigned' then exists (
-            select 1 from visit
-            where visit.order_id = new.order_id and visit.action = 'dropped_off')
-          else true
-        end
-        """,
-    ),
+    dropped_rules.outcome_fits_its_history,
     db_rules.drop("outcome_follows_its_cause"),
     // An overpayment's `reported_at` is when its visit was first reported, which gives its week.
     db.step(
