@@ -1,11 +1,9 @@
 // The tables. `stet test` checks every statement in the program against them.
-//
-// In a rule, tie every table to the same key, such as the trip, even where an id would find the row
-// alone. Writers take turns by that key, and with none they all wait for each other.
 import server/db
 import server/db_rules
 import server/idempotency_sql
 import ./dropped_rules
+import ./rules
 
 pub type Migrations {}
 
@@ -75,8 +73,8 @@ pub Migrations is db.Schema {
           foreign key (trip_id, version) references offer)
         """,
     ),
-    db_rules.on_update("promise_is_final", "promise", "false"),
-    db_rules.on_delete("promise_is_kept", "promise", "false"),
+    rules.promise_is_final,
+    rules.promise_is_kept,
     // A visit is what happened at a stop. The stop's new columns are a `settlement.Settlement`.
     db.step(
       "create_visit_and_line",
@@ -123,14 +121,7 @@ pub Migrations is db.Schema {
       "(new.courier_id, new.kind, new.cents) = (old.courier_id, old.kind, old.cents)",
     ),
     db_rules.on_delete("line_is_kept", "line", "false"),
-    db_rules.always(
-      "stop_adds_up",
-      "stop",
-      """
-        earned_cents = (
-          select coalesce(sum(cents), 0) from line where stop_id = stop.id and line.kind <> 'waiting')
-        """,
-    ),
+    rules.stop_adds_up,
     db.step(
       "create_tip",
       """
@@ -208,58 +199,13 @@ pub Migrations is db.Schema {
         create index held_tip on tip (order_id) where status = 'held'
         """,
     ),
-    // What was offered and accepted, and when, can't be rewritten.
-    db_rules.on_update(
-      "trip_is_final",
-      "trip",
-      """
-        (new.courier_id, new.wait_cents_per_minute, new.lost_stop_percent)
-          = (old.courier_id, old.wait_cents_per_minute, old.lost_stop_percent)
-        """,
-    ),
-    db_rules.on_insert("offer_begins_unaccepted", "offer", "new.accepted_at is null"),
-    db_rules.on_update(
-      "offer_is_final",
-      "offer",
-      """
-        (new.trip_id, new.version, new.offered_at) = (old.trip_id, old.version, old.offered_at)
-          and (new.accepted_at is not distinct from old.accepted_at
-            or (old.accepted_at is null and old.replaced_at is null and new.accepted_at = now()))
-          and (old.replaced_at is null or new.replaced_at = old.replaced_at)
-        """,
-    ),
-    db_rules.on_delete("offer_is_kept", "offer", "false"),
-    db_rules.always(
-      "replaced_by_acceptance",
-      "offer",
-      """
-        replaced_at is not distinct from (
-          select later.accepted_at from offer later
-          where later.trip_id = offer.trip_id and later.version > offer.version
-            and later.accepted_at is not null and offer.accepted_at is not null
-          order by later.version limit 1)
-        """,
-    ),
-    db_rules.always(
-      "trip_is_accepted_with_offer",
-      "trip",
-      """
-        accepted_at is not distinct from (
-          select offer.accepted_at from offer
-          where offer.trip_id = trip.id and offer.accepted_at is not null
-          order by offer.version limit 1)
-        """,
-    ),
-    db_rules.on_insert(
-      "promise_precedes_acceptance",
-      "promise",
-      """
-        exists (
-          select 1 from offer
-          where offer.trip_id = new.trip_id and offer.version = new.version
-            and offer.accepted_at is null)
-        """,
-    ),
+    rules.trip_is_final,
+    rules.offer_begins_unaccepted,
+    rules.offer_is_final,
+    rules.offer_is_kept,
+    rules.replaced_by_acceptance,
+    rules.trip_is_accepted_with_offer,
+    rules.promise_precedes_acceptance,
     // What happened can't be rewritten either, and each copy of an id agrees with its source.
     db.step(
       "tie_rows_to_their_trips",
@@ -277,72 +223,14 @@ pub Migrations is db.Schema {
         """,
     ),
     dropped_rules.visit_is_final,
-    db_rules.on_delete("visit_is_kept", "visit", "false"),
-    db_rules.on_update("cancellation_is_final", "orders", "old.canceled_at is null"),
-    db_rules.on_insert("stop_begins_unaccepted", "stop", "new.status = 'not_accepted'"),
-    db_rules.on_update(
-      "stop_is_final",
-      "stop",
-      """
-        (new.trip_id, new.order_id, new.kind) = (old.trip_id, old.order_id, old.kind)
-          and (old.status <> 'completed' or new.status = 'completed')
-        """,
-    ),
-    // These compare a stop with the promises and visits themselves, and not with its own copies.
-    // There's one for each event, since an `always` would run again for every promise in a
-    // revision.
-    db_rules.on_insert(
-      "visit_earns_its_promise",
-      "visit",
-      """
-        exists (
-          select 1 from stop
-          where stop.trip_id = new.trip_id and stop.id = new.stop_id and stop.status = 'completed'
-            and not exists (
-              select 1 from promise
-              join offer on offer.trip_id = promise.trip_id and offer.version = promise.version
-              where promise.trip_id = new.trip_id and promise.stop_id = new.stop_id
-                and promise.cents > stop.earned_cents and offer.accepted_at is not null
-                and (offer.replaced_at is null or offer.replaced_at >= new.left_at)))
-        """,
-    ),
-    db_rules.on_update(
-      "acceptance_is_honored",
-      "offer",
-      """
-        new.accepted_at is null or new.replaced_at is not null or not exists (
-          select 1 from promise
-          join stop on stop.trip_id = promise.trip_id and stop.id = promise.stop_id
-          where promise.trip_id = new.trip_id and promise.version = new.version
-            and not case stop.status
-              when 'completed' then stop.earned_cents >= promise.cents
-              when 'promised' then stop.promised_cents = promise.cents
-              else stop.status in ('canceled', 'handed_over', 'reassigned')
-            end)
-        """,
-    ),
-    db_rules.on_update(
-      "stop_is_paid_once",
-      "stop",
-      """
-        exists (
-          select 1 from promise where promise.stop_id = new.id and promise.cents >= new.earned_cents)
-        """,
-    ),
-    // A statement lists the stops that are 'promised'. These two keep any from leaving it
-    // unsettled.
-    db_rules.on_update(
-      "agreed_stop_stays_open",
-      "stop",
-      """
-        new.status in ('completed', 'canceled', 'handed_over', 'reassigned') or not exists (
-          select 1 from offer
-          join promise on promise.trip_id = offer.trip_id and promise.version = offer.version
-          where offer.trip_id = new.trip_id and promise.stop_id = new.id
-            and offer.accepted_at is not null and offer.replaced_at is null
-            and (new.status <> 'promised' or new.promised_cents <> promise.cents))
-        """,
-    ),
+    rules.visit_is_kept,
+    rules.cancellation_is_final,
+    rules.stop_begins_unaccepted,
+    rules.stop_is_final,
+    rules.visit_earns_its_promise,
+    rules.acceptance_is_honored,
+    rules.stop_is_paid_once,
+    rules.agreed_stop_stays_open,
     dropped_rules.outcome_has_its_cause,
     db.step(
       "one_wait_for_each_stop",
@@ -547,15 +435,7 @@ pub Migrations is db.Schema {
     // An older build would take the courier of a late pickup for the one who has the order.
     dropped_rules.outcome_follows_its_cause.block_rollback(),
     db_rules.drop("outcome_has_its_cause"),
-    db_rules.on_insert(
-      "visit_is_dated_near_its_trip",
-      "visit",
-      """
-        exists (
-          select 1 from offer
-          where offer.trip_id = new.trip_id and offer.offered_at <= new.arrived_at + interval '24 hours')
-        """,
-    ),
+    rules.visit_is_dated_near_its_trip,
     // A visit has its latest times. `end_corrected_at` is when its `left_at` last changed, and
     // `position` is set by `ledger.pin_pickups`. An older build would read neither.
     db.step(
@@ -582,63 +462,13 @@ pub Migrations is db.Schema {
         create index correction_by_order on correction (order_id, created_at)
         """,
     ).block_rollback(),
-    db_rules.on_update("correction_is_final", "correction", "false"),
-    db_rules.on_delete("correction_is_kept", "correction", "false"),
-    db_rules.on_update(
-      "visit_changes_by_correction",
-      "visit",
-      """
-        (new.id, new.stop_id, new.trip_id, new.order_id, new.courier_id, new.action, new.reported_at)
-            is not distinct from
-            (old.id, old.stop_id, old.trip_id, old.order_id, old.courier_id, old.action, old.reported_at)
-          and new.end_corrected_at is not distinct from
-            case when new.left_at = old.left_at then old.end_corrected_at else now() end
-          and exists (
-            select 1 from correction
-            where correction.order_id = new.order_id and correction.created_at = now()
-              and ((new.arrived_at, new.left_at) = (old.arrived_at, old.left_at)
-                or (correction.stop_id, correction.old_arrived_at, correction.old_left_at,
-                    correction.arrived_at, correction.left_at)
-                  = (new.stop_id, old.arrived_at, old.left_at, new.arrived_at, new.left_at)))
-        """,
-    ),
+    rules.correction_is_final,
+    rules.correction_is_kept,
+    rules.visit_changes_by_correction,
     db_rules.drop("visit_is_final"),
-    // The next two ask of a correction what visit_is_dated_near_its_trip and
-    // visit_earns_its_promise ask of a report.
-    db_rules.on_insert(
-      "correction_is_dated_near_its_trip",
-      "correction",
-      """
-        exists (
-          select 1 from offer
-          where offer.trip_id = new.trip_id and offer.offered_at <= new.arrived_at + interval '24 hours')
-        """,
-    ),
-    db_rules.on_insert(
-      "correction_earns_its_promise",
-      "correction",
-      """
-        exists (
-          select 1 from stop
-          where stop.trip_id = new.trip_id and stop.id = new.stop_id
-            and not exists (
-              select 1 from promise
-              join offer on offer.trip_id = promise.trip_id and offer.version = promise.version
-              where promise.trip_id = new.trip_id and promise.stop_id = new.stop_id
-                and promise.cents > stop.earned_cents and offer.accepted_at is not null
-                and (offer.replaced_at is null or offer.replaced_at >= new.left_at)))
-        """,
-    ),
-    db_rules.on_insert(
-      "correction_reaches_its_visit",
-      "correction",
-      """
-        exists (
-          select 1 from visit
-          where visit.stop_id = new.stop_id
-            and (visit.arrived_at, visit.left_at) = (new.arrived_at, new.left_at))
-        """,
-    ),
+    rules.correction_is_dated_near_its_trip,
+    rules.correction_earns_its_promise,
+    rules.correction_reaches_its_visit,
     dropped_rules.outcome_fits_its_history,
     db_rules.drop("outcome_follows_its_cause"),
     // An overpayment's `reported_at` is when its visit was first reported, which gives its week.
@@ -823,7 +653,7 @@ pub Migrations is db.Schema {
         """,
     ),
     db.step("add_trip_minimum", "alter table trip add minimum_cents bigint not null default 0"),
-    db_rules.on_update("trip_keeps_its_minimum", "trip", "new.minimum_cents = old.minimum_cents"),
+    rules.trip_keeps_its_minimum,
     // A minimum line's source is its trip. An older build can't read one, and wouldn't write one.
     db.step(
       "allow_minimum_lines",
@@ -865,42 +695,12 @@ pub Migrations is db.Schema {
             and sum(stop.earned_cents) + new.cents = trip.minimum_cents)
         """,
     ),
-    // This is outcome_fits_its_history, where every carrier comes before the one who delivered. An
-    // older build would put a late pickup that ties with theirs after it.
-    db_rules.on_update(
-      "outcome_fits_its_journey",
-      "stop",
-      """
-        case new.status
-          when 'completed' then exists (
-            select 1 from visit where visit.order_id = new.order_id and visit.stop_id = new.id)
-          when 'canceled' then exists (
-            select 1 from orders where orders.id = new.order_id and orders.canceled_at is not null)
-          when 'handed_over' then exists (
-            select 1 from visit own join visit later on later.order_id = own.order_id
-            where own.order_id = new.order_id and own.trip_id = new.trip_id and own.action = 'picked_up'
-              and ((later.action = 'dropped_off' and later.trip_id <> own.trip_id)
-                or (later.action = 'picked_up' and coalesce(later.position > own.position,
-                  (later.id > own.id
-                    and later.left_at >= least(own.left_at, coalesce(own.end_corrected_at, own.reported_at)))
-                  or (later.id < own.id
-                    and least(later.left_at, coalesce(later.end_corrected_at, later.reported_at)) > own.left_at)))))
-          when 'reassigned' then exists (
-            select 1 from visit
-            where visit.order_id = new.order_id and visit.action = 'dropped_off')
-          else true
-        end
-        """,
-    ).block_rollback(),
+    rules.outcome_fits_its_journey.block_rollback(),
     db_rules.drop("outcome_fits_its_history"),
     // The trip's newest version when the visit was reported. Their times can't say which came first
     // if the two raced. It's null for the visits that came before this step.
     db.step("add_visit_newest_version", "alter table visit add newest_version bigint"),
-    db_rules.on_update(
-      "visit_keeps_its_version",
-      "visit",
-      "new.newest_version is not distinct from old.newest_version",
-    ),
+    rules.visit_keeps_its_version,
     // This isn't a constraint, since an older build may have awarded more.
     db_rules.on_update(
       "award_is_within_its_claim",
