@@ -1,4 +1,8 @@
-// The tables. `stet test` checks every statement in the program against them.
+// The migrations, in the order that they run. `stet test` checks every statement in the program
+// against them.
+//
+// The tables and their constraints are written out here. To see which rules are in force, read
+// rules.stet. Those that have been dropped are in dropped_rules.stet.
 import server/db
 import server/db_rules
 import server/idempotency_sql
@@ -76,6 +80,7 @@ pub Migrations is db.Schema {
     rules.promise_is_final,
     rules.promise_is_kept,
     // A visit is what happened at a stop. The stop's new columns are a `settlement.Settlement`.
+    // allow_recoveries replaces the check on a line's cents.
     db.step(
       "create_visit_and_line",
       """
@@ -115,13 +120,10 @@ pub Migrations is db.Schema {
         create index line_by_stop on line (stop_id)
         """,
     ),
-    db_rules.on_update(
-      "line_is_final",
-      "line",
-      "(new.courier_id, new.kind, new.cents) = (old.courier_id, old.kind, old.cents)",
-    ),
-    db_rules.on_delete("line_is_kept", "line", "false"),
+    rules.line_is_final,
+    rules.line_is_kept,
     rules.stop_adds_up,
+    // allow_late_tips replaces tip_stands_alone.
     db.step(
       "create_tip",
       """
@@ -165,6 +167,7 @@ pub Migrations is db.Schema {
         alter table line add challenge_id bigint unique references challenge
         """,
     ),
+    // allow_recoveries replaces the check on a payment's cents.
     db.step(
       "create_payment",
       """
@@ -186,12 +189,8 @@ pub Migrations is db.Schema {
         create index unpaid_line on line (courier_id, id) where payment_id is null
         """,
     ),
-    db_rules.on_update("line_is_paid_once", "line", "old.payment_id is null"),
-    db_rules.always(
-      "payment_adds_up",
-      "payment",
-      "cents = (select coalesce(sum(line.cents), 0) from line where payment_id = payment.id)",
-    ),
+    rules.line_is_paid_once,
+    rules.payment_adds_up,
     db.step(
       "index_unsettled",
       """
@@ -206,7 +205,7 @@ pub Migrations is db.Schema {
     rules.replaced_by_acceptance,
     rules.trip_is_accepted_with_offer,
     rules.promise_precedes_acceptance,
-    // What happened can't be rewritten either, and each copy of an id agrees with its source.
+    // Each copy of an id agrees with its source.
     db.step(
       "tie_rows_to_their_trips",
       """
@@ -232,29 +231,16 @@ pub Migrations is db.Schema {
     rules.stop_is_paid_once,
     rules.agreed_stop_stays_open,
     dropped_rules.outcome_has_its_cause,
+    // create_overpayment replaces this with an index that leaves out the lines of corrections.
     db.step(
       "one_wait_for_each_stop",
       "create unique index one_wait_for_each_stop on line (stop_id) where kind = 'waiting'",
     ),
-    db_rules.on_insert(
-      "wait_has_its_line",
-      "visit",
-      """
-        new.action = 'dropped_off' or new.arrived_at = new.left_at
-          or exists (select 1 from line where line.stop_id = new.stop_id and line.kind = 'waiting')
-        """,
-    ),
+    rules.wait_has_its_line,
     dropped_rules.wait_counts_once,
-    // A late_tip line names its tip, but isn't paid out of it. An older build can't read one.
-    db_rules.always(
-      "tip_is_shared_in_full",
-      "tip",
-      """
-        (case when status = 'shared' then cents else 0 end) = (
-          select coalesce(sum(line.cents), 0) from line where tip_id = tip.id and line.kind = 'tip')
-        """,
-    ),
+    rules.tip_is_shared_in_full,
     db_rules.drop("tip_adds_up"),
+    // An older build can't read a late_tip line.
     db.step(
       "allow_late_tips",
       """
@@ -268,93 +254,18 @@ pub Migrations is db.Schema {
         drop index line_by_tip
         """,
     ).block_rollback(),
-    db_rules.on_insert("tip_begins_held", "tip", "new.status = 'held'"),
-    db_rules.on_update(
-      "tip_is_final",
-      "tip",
-      """
-        old.status = 'held'
-          and (new.order_id, new.reference, new.cents, new.created_at)
-            = (old.order_id, old.reference, old.cents, old.created_at)
-        """,
-    ),
-    db_rules.on_delete("tip_is_kept", "tip", "false"),
-    // A tip is held until its order has ended, and after that only if nobody has carried it.
-    db_rules.always(
-      "tip_is_held_until_the_end",
-      "tip",
-      """
-        case
-          when exists (
-            select 1 from visit where visit.order_id = tip.order_id and visit.action = 'dropped_off')
-            then status <> 'held'
-          when exists (
-            select 1 from orders where orders.id = tip.order_id and orders.canceled_at is not null)
-            then status <> 'held' or not exists (
-              select 1 from visit where visit.order_id = tip.order_id and visit.action = 'picked_up')
-          else status = 'held'
-        end
-        """,
-    ),
-    // Each carrier has a share, whichever of the tip and the carrier comes last. This isn't one
-    // `always`, since an older build may have left a late carrier without one.
-    db_rules.on_update(
-      "tip_reaches_each_carrier",
-      "tip",
-      """
-        new.status = 'held' or not exists (
-          select 1 from visit
-          where visit.order_id = new.order_id and visit.action = 'picked_up' and not exists (
-            select 1 from line
-            where line.order_id = new.order_id and line.tip_id = new.id
-              and line.courier_id = visit.courier_id and line.kind = 'tip'))
-        """,
-    ),
-    db_rules.on_insert(
-      "carrier_gets_each_tip",
-      "visit",
-      """
-        new.action <> 'picked_up' or not exists (
-          select 1 from tip
-          where tip.order_id = new.order_id and tip.status <> 'held' and not exists (
-            select 1 from line
-            where line.order_id = new.order_id and line.tip_id = tip.id
-              and line.courier_id = new.courier_id))
-        """,
-    ),
-    // This asks all that tip_goes_to_carrier did, without making every writer of lines take turns.
-    db_rules.on_insert(
-      "equal_share_for_carrier",
-      "line",
-      """
-        new.tip_id is null or exists (
-          select 1 from tip join visit on visit.order_id = tip.order_id
-          where tip.id = new.tip_id and tip.order_id = new.order_id and tip.status <> 'held'
-            and visit.action = 'picked_up'
-          group by tip.cents
-          having bool_or(visit.courier_id = new.courier_id)
-            and abs(new.cents * count(distinct visit.courier_id) - tip.cents)
-              < count(distinct visit.courier_id))
-        """,
-    ),
+    rules.tip_begins_held,
+    rules.tip_is_final,
+    rules.tip_is_kept,
+    rules.tip_is_held_until_the_end,
+    rules.tip_reaches_each_carrier,
+    rules.carrier_gets_each_tip,
+    rules.equal_share_for_carrier,
     db_rules.drop("tip_goes_to_carrier"),
-    // Paying a line is the only change to it, so it can't be moved out of a statement's week.
-    db_rules.on_update(
-      "line_keeps_its_facts",
-      "line",
-      """
-        (new.id, new.trip_id, new.order_id, new.created_at, new.stop_id, new.version,
-            new.waited_seconds, new.tip_id, new.challenge_id)
-          is not distinct from (old.id, old.trip_id, old.order_id, old.created_at, old.stop_id,
-            old.version, old.waited_seconds, old.tip_id, old.challenge_id)
-        """,
-    ),
-    db_rules.on_insert(
-      "line_begins_due",
-      "line",
-      "new.created_at = now() and new.payment_id is null",
-    ),
+    rules.line_keeps_its_facts,
+    rules.line_begins_due,
     // Each line has one source, whose own rules say what it may pay.
+    // The line_has_its_source that's in force is the one in allow_minimum_lines.
     db.step(
       "tie_lines_to_their_sources",
       """
@@ -380,28 +291,10 @@ pub Migrations is db.Schema {
             end)
         """,
     ),
-    db_rules.always(
-      "award_has_its_line",
-      "challenge",
-      """
-        case when status = 'upheld' then exists (
-          select 1 from line
-          where line.challenge_id = challenge.id and line.cents = challenge.awarded_cents
-            and line.courier_id = challenge.courier_id)
-        else not exists (select 1 from line where line.challenge_id = challenge.id) end
-        """,
-    ),
-    db_rules.on_update(
-      "challenge_is_decided_once",
-      "challenge",
-      """
-        old.status = 'open'
-          and (new.line_id, new.courier_id, new.claimed_cents, new.reason, new.created_at)
-            = (old.line_id, old.courier_id, old.claimed_cents, old.reason, old.created_at)
-        """,
-    ),
-    db_rules.on_delete("challenge_is_kept", "challenge", "false"),
-    db_rules.on_update("payment_is_final", "payment", "false"),
+    rules.award_has_its_line,
+    rules.challenge_is_decided_once,
+    rules.challenge_is_kept,
+    rules.payment_is_final,
     // It's null for the visits that came before this step.
     db.step(
       "add_visit_reported_at",
@@ -506,62 +399,11 @@ pub Migrations is db.Schema {
           where kind = 'waiting' and correction_id is null
         """,
     ),
-    db_rules.on_update(
-      "line_keeps_its_correction",
-      "line",
-      "new.correction_id is not distinct from old.correction_id",
-    ),
-    db_rules.on_delete("overpayment_is_kept", "overpayment", "false"),
-    // A correction writes one line or one overpayment, as it's made, or else neither.
-    db_rules.on_insert(
-      "rise_comes_with_its_correction",
-      "line",
-      """
-        new.correction_id is null or exists (
-          select 1 from correction
-          where correction.id = new.correction_id and correction.created_at = now()
-            and not exists (select 1 from overpayment where overpayment.correction_id = new.correction_id))
-        """,
-    ),
-    db_rules.on_insert(
-      "fall_comes_with_its_correction",
-      "overpayment",
-      """
-        new.status = 'open' and new.recovered_cents = 0 and exists (
-          select 1 from correction
-          where correction.id = new.correction_id and correction.created_at = now())
-        """,
-    ),
-    // This is wait_counts_once, for the line that a report writes.
-    db_rules.on_insert(
-      "reported_wait_counts_once",
-      "line",
-      """
-        new.kind <> 'waiting' or new.correction_id is not null or exists (
-          with wait as (
-            select other.id = own.id as is_own, trip.wait_cents_per_minute as rate,
-              floor(extract(epoch from greatest(other.arrived_at, own.arrived_at))) as began,
-              floor(extract(epoch from least(other.left_at, own.left_at))) as ended
-            from visit own
-            join visit other on other.courier_id = own.courier_id
-            join trip on trip.courier_id = other.courier_id and trip.id = other.trip_id
-            where own.courier_id = new.courier_id and own.stop_id = new.stop_id
-              and own.reported_at = now()
-              and own.action <> 'dropped_off' and other.action <> 'dropped_off'
-              and other.left_at > own.arrived_at and other.arrived_at < own.left_at),
-          cut as (select wait.began as second from wait union select wait.ended from wait),
-          piece as (
-            select lead(cut.second) over (order by cut.second) - cut.second as seconds,
-              max(wait.rate) as rate, max(wait.rate) filter (where not wait.is_own) as paid_rate
-            from cut join wait on wait.began <= cut.second and (wait.is_own or cut.second < wait.ended)
-            group by cut.second)
-          select 1 from piece
-          having count(*) > 0
-            and new.waited_seconds = coalesce(sum(piece.seconds) filter (where piece.paid_rate is null), 0)
-            and new.cents = ceil(
-              coalesce(sum(piece.seconds * (piece.rate - coalesce(piece.paid_rate, 0))), 0) / 60))
-        """,
-    ),
+    rules.line_keeps_its_correction,
+    rules.overpayment_is_kept,
+    rules.rise_comes_with_its_correction,
+    rules.fall_comes_with_its_correction,
+    rules.reported_wait_counts_once,
     db_rules.drop("wait_counts_once"),
     db.step(
       "add_overpayment_decisions",
@@ -582,19 +424,9 @@ pub Migrations is db.Schema {
             end)
         """,
     ),
-    db_rules.on_update(
-      "overpayment_is_decided_once",
-      "overpayment",
-      """
-        (new.id, new.correction_id, new.courier_id, new.cents, new.reported_at)
-            = (old.id, old.correction_id, old.courier_id, old.cents, old.reported_at)
-          and (old.status = 'open'
-            or (old.status = 'approved'
-              and (new.approval_note, new.approved_by, new.approved_at)
-                = (old.approval_note, old.approved_by, old.approved_at)))
-        """,
-    ),
+    rules.overpayment_is_decided_once,
     // An older build can't read a recovery line.
+    // allow_minimum_lines replaces line_has_its_source.
     db.step(
       "allow_recoveries",
       """
@@ -621,37 +453,10 @@ pub Migrations is db.Schema {
           add constraint payment_cents_check check (cents >= 0)
         """,
     ).block_rollback(),
-    db_rules.on_update(
-      "line_keeps_its_overpayment",
-      "line",
-      "new.overpayment_id is not distinct from old.overpayment_id",
-    ),
-    db_rules.on_update(
-      "recovery_follows_approval",
-      "overpayment",
-      "old.status = 'approved' or new.recovered_cents = old.recovered_cents",
-    ),
-    // What has been recovered is the sum of its lines, which are all in payments.
-    db_rules.always(
-      "overpayment_adds_up",
-      "overpayment",
-      """
-        recovered_cents = (
-          select coalesce(-sum(line.cents), 0) from line where line.overpayment_id = overpayment.id
-          having count(*) = count(line.payment_id))
-        """,
-    ),
-    // A payment settles something, and recovers no more than its waiting lines.
-    db_rules.always(
-      "recovery_comes_from_waiting",
-      "payment",
-      """
-        exists (
-          select 1 from line where line.payment_id = payment.id
-          having max(line.cents) > 0
-            and coalesce(sum(line.cents) filter (where line.kind in ('waiting', 'recovery')), 0) >= 0)
-        """,
-    ),
+    rules.line_keeps_its_overpayment,
+    rules.recovery_follows_approval,
+    rules.overpayment_adds_up,
+    rules.recovery_comes_from_waiting,
     db.step("add_trip_minimum", "alter table trip add minimum_cents bigint not null default 0"),
     rules.trip_keeps_its_minimum,
     // A minimum line's source is its trip. An older build can't read one, and wouldn't write one.
@@ -669,43 +474,15 @@ pub Migrations is db.Schema {
         create unique index one_minimum_for_each_trip on line (trip_id) where kind = 'minimum'
         """,
     ).block_rollback(),
-    // Only a change to one of its stops can finish a trip.
-    db_rules.on_update(
-      "finished_trip_has_its_minimum",
-      "stop",
-      """
-        not exists (
-          select 1 from trip
-          where trip.id = new.trip_id and trip.minimum_cents > 0
-            and not exists (select 1 from line where line.trip_id = new.trip_id and line.kind = 'minimum')
-            and trip.minimum_cents > (
-              select sum(stop.earned_cents) from stop where stop.trip_id = new.trip_id
-              having bool_or(stop.status = 'completed') and bool_and(stop.status <> 'promised')))
-        """,
-    ),
-    db_rules.on_insert(
-      "minimum_is_what_was_lacking",
-      "line",
-      """
-        new.kind <> 'minimum' or exists (
-          select 1 from trip join stop on stop.trip_id = trip.id
-          where trip.id = new.trip_id and new.cents > 0
-          group by trip.minimum_cents
-          having bool_or(stop.status = 'completed') and bool_and(stop.status <> 'promised')
-            and sum(stop.earned_cents) + new.cents = trip.minimum_cents)
-        """,
-    ),
+    rules.finished_trip_has_its_minimum,
+    rules.minimum_is_what_was_lacking,
+    // An older build would put a late pickup that ties with the delivering trip's after it.
     rules.outcome_fits_its_journey.block_rollback(),
     db_rules.drop("outcome_fits_its_history"),
     // The trip's newest version when the visit was reported. Their times can't say which came first
     // if the two raced. It's null for the visits that came before this step.
     db.step("add_visit_newest_version", "alter table visit add newest_version bigint"),
     rules.visit_keeps_its_version,
-    // This isn't a constraint, since an older build may have awarded more.
-    db_rules.on_update(
-      "award_is_within_its_claim",
-      "challenge",
-      "new.awarded_cents is null or new.awarded_cents <= new.claimed_cents",
-    ),
+    rules.award_is_within_its_claim,
   ]
 }
