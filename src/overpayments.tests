@@ -1,11 +1,7 @@
 import keys
 import tasks
 import time
-import server/db { Schema }
 import server/scenarios { wait }
-import server/test_db
-import ./database
-import ./main as server
 import ./scene { Company, add_person, new_company, route, with_server }
 
 with scenarios
@@ -208,11 +204,6 @@ test "an overpayment that several staff decide at once is decided once" {
 // The first build kept no `reported_at`. These two reports raced last week, and the longer wait was
 // priced first though its id is the later.
 const old_rows: Sql = """
-  alter table trip disable trigger user; alter table offer disable trigger user;
-  alter table promise disable trigger user; alter table stop disable trigger user;
-  alter table visit disable trigger user; alter table line disable trigger user;
-
-  insert into account (name, role) values ('ann', 'courier');
   insert into orders (reference) values ('soup'), ('pie');
   insert into trip values (default, 2, 20, 50, '2027-02-24 11:00Z');
   insert into offer values (1, 1, '2027-02-24 11:00Z', '2027-02-24 11:00Z');
@@ -224,19 +215,11 @@ const old_rows: Sql = """
       (2, 1, 2, 2, 'picked_up', '2027-02-24 12:00:00Z', '2027-02-24 12:10:00Z');
   insert into line (courier_id, trip_id, order_id, stop_id, kind, cents, created_at)
     values (2, 1, 1, 1, 'base', 300, '2027-02-24 13:00Z'), (2, 1, 2, 2, 'base', 300, '2027-02-24 13:00Z'),
-      (2, 1, 2, 2, 'waiting', 200, '2027-02-24 13:00Z'), (2, 1, 1, 1, 'waiting', 0, '2027-02-24 13:00Z');
-
-  alter table trip enable trigger user; alter table offer enable trigger user;
-  alter table promise enable trigger user; alter table stop enable trigger user;
-  alter table visit enable trigger user; alter table line enable trigger user
+      (2, 1, 2, 2, 'waiting', 200, '2027-02-24 13:00Z'), (2, 1, 1, 1, 'waiting', 0, '2027-02-24 13:00Z')
   """
 
 test "visits that the first build stored can be corrected, and mend their own week's pay" {
-  before_reported_at = database.Migrations.steps[..58]
-  test_db.run(server.main, before_reported_at, inserts: [old_rows], () => {
-    company = new_company()
-    token = scene.admin().post("/accounts/2/token", "").text_at("token")
-    ann = scene.Person { id: 2, client: scene.with_token("ann", token) }
+  scene.with_first_build_rows(old_rows, (company, ann) => {
     noon = time.parse("2027-02-24T12:00:00Z") else panic("a bad time")
     expect company.correct_stop(1, 2, noon + 9m, noon + 10m).status() == 201
     expect ann.overpayments() == "open 0 of 179" and ann.net_waiting_cents() == 21

@@ -2,6 +2,7 @@
 // and clock. The clock starts on Monday 2027-03-01, just after 09:00 UTC.
 import json { Json }
 import keys { FakeKeys }
+import sql
 import time
 import server/db { Schema }
 import server/scenarios { Reply, TestClient, as_user, wait }
@@ -26,10 +27,13 @@ pub fn admin() -> TestClient { with_token("admin", admin_token) }
 
 pub data Person { id: Int, client: TestClient }
 
+fn sign_in(name: Str, id: Int) -> Person {
+  Person { id, client: with_token(name, admin().post("/accounts/{id}/token", "").text_at("token")) }
+}
+
 pub fn add_person(name: Str, role: Str) -> Person {
   body = json.object().put("name", name).put("role", role).finish()
-  id = admin().post("/accounts", body).int_at("id")
-  Person { id, client: with_token(name, admin().post("/accounts/{id}/token", "").text_at("token")) }
+  sign_in(name, admin().post("/accounts", body).int_at("id"))
 }
 
 pub data Company { dispatch: TestClient, payroll: TestClient }
@@ -39,6 +43,30 @@ pub fn new_company() -> Company {
     dispatch: add_person("dispatch", "dispatch").client,
     payroll: add_person("payroll", "payroll").client,
   }
+}
+
+// How many migrations the first build had. The next is add_visit_reported_at.
+const first_build_steps = 58
+
+// Runs a scene on rows that the first build stored, which the server then migrates. They're Ann's,
+// whose account is 2. The database's rules are off while they're loaded.
+pub fn with_first_build_rows(rows: Sql, scene: fn(Company, Person)) {
+  inserts: List<Sql> = [
+    """
+      alter table trip disable trigger user; alter table offer disable trigger user;
+      alter table promise disable trigger user; alter table stop disable trigger user;
+      alter table visit disable trigger user; alter table line disable trigger user;
+      insert into account (name, role) values ('ann', 'courier')
+      """,
+    copy rows,
+    """
+      alter table trip enable trigger user; alter table offer enable trigger user;
+      alter table promise enable trigger user; alter table stop enable trigger user;
+      alter table visit enable trigger user; alter table line enable trigger user
+      """,
+  ]
+  steps = database.Migrations.steps[..first_build_steps]
+  test_db.run(server.main, steps, inserts: inserts, () => scene(new_company(), sign_in("ann", 2)))
 }
 
 pub fn Company.add_order(self, reference: Str) -> Int {

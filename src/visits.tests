@@ -1,9 +1,6 @@
 import keys
 import tasks
 import server/scenarios { wait }
-import server/test_db
-import ./database
-import ./main as server
 import ./scene { add_person, dropoff, new_company, pickup, route, with_server }
 
 with scenarios
@@ -176,11 +173,6 @@ test "an amount that's offered between a visit and its report counts, as does on
 // The first build kept neither a visit's `reported_at` nor its `newest_version`. Version 2 cut
 // Ann's pickup from 900 to 300. She made it after that, and then accepted the cut.
 const old_rows: Sql = """
-  alter table trip disable trigger user; alter table offer disable trigger user;
-  alter table promise disable trigger user; alter table stop disable trigger user;
-  alter table visit disable trigger user; alter table line disable trigger user;
-
-  insert into account (name, role) values ('ann', 'courier');
   insert into orders (reference) values ('soup');
   insert into trip values (default, 2, 20, 50, '2027-02-24 12:30Z');
   insert into offer values (1, 1, '2027-02-24 11:00Z', null), (1, 2, '2027-02-24 11:30Z', '2027-02-24 12:30Z');
@@ -190,23 +182,12 @@ const old_rows: Sql = """
   insert into visit (stop_id, trip_id, order_id, courier_id, action, arrived_at, left_at)
     values (1, 1, 1, 2, 'picked_up', '2027-02-24 12:00Z', '2027-02-24 12:00Z');
   insert into line (courier_id, trip_id, order_id, stop_id, kind, cents, version, created_at)
-    values (2, 1, 1, 1, 'base', 300, 2, '2027-02-24 13:00Z');
-
-  alter table trip enable trigger user; alter table offer enable trigger user;
-  alter table promise enable trigger user; alter table stop enable trigger user;
-  alter table visit enable trigger user; alter table line enable trigger user
+    values (2, 1, 1, 1, 'base', 300, 2, '2027-02-24 13:00Z')
   """
 
 test "a visit that the first build stored earns an offer from before its report, and none from after" {
-  before_reported_at = database.Migrations.steps[..58]
-  test_db.run(server.main, before_reported_at, inserts: [old_rows], () => {
-    company = new_company()
-    token = scene.admin().post("/accounts/2/token", "").text_at("token")
-    trip = scene.Trip {
-      id: 1,
-      courier: scene.Person { id: 2, client: scene.with_token("ann", token) },
-    }
-
+  scene.with_first_build_rows(old_rows, (company, ann) => {
+    trip = scene.Trip { id: 1, courier: ann }
     expect company.revise(trip, [pickup(1, 30_000)]).status() == 201
     expect trip.lines() == "base 300"
 
