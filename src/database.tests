@@ -1,38 +1,36 @@
 // No route makes these writes, so this sends them to the database itself.
-import error
 import keys
 import sql
-import server/db { Tx }
+import server/db
 import server/scenarios
 import server/test_db
-import ./access
 import ./scene { Person, Trip, add_person, dropoff, new_company, pickup, route, with_server }
 
 with scenarios
 with Keys, KeyChecks = scene.test_keys()
 
-// Returns why the database refused the change.
-fn refusal(change: fn(edit Tx) fails error.Error) -> Text {
-  db.transaction(tx => change(edit tx)) catch e {
-    return match e.cause {
-      :constraint(name) | :foreign_key(name) | :duplicate(name) => name
-      else => "{e}"
+// Sends these statements as one transaction, and returns the rule or constraint that refused it.
+fn refusal_of(statements: [Sql]) -> Text? {
+  with db.Pool = db.new_pool(), db.Db = test_db.of_scene() {
+    db.transaction(tx => {
+      for statement in statements { tx.execute(db.unchecked(statement)) }
+    }) catch e {
+      why = match e.cause {
+        :constraint(name) | :foreign_key(name) | :duplicate(name) => name
+        else => "{e}"
+      }
+
+      return copy why.trim_prefix("it broke the rule ")
     }
   }
 
-  "none"
+  none
 }
 
-// Expects the database to refuse these statements, as one transaction, by the rule with that name.
-fn expect_refused(rule: Str, statements: [Sql]) {
-  with db.Pool = db.new_pool(), db.Db = test_db.of_scene() {
-    why = refusal(tx => {
-      for statement in statements { tx.execute(db.unchecked(statement)) }
-    })
+fn expect_refused(rule: Str, statements: [Sql]) { expect refusal_of(statements) == some(rule) }
 
-    expect why.trim_prefix("it broke the rule ") == rule
-  }
-}
+// The write is committed, so what follows in the scene sees it.
+fn expect_allowed(statements: [Sql]) { expect refusal_of(statements) is none }
 
 test "the database refuses a write that would break a rule" {
   with_server(() => {
@@ -44,33 +42,16 @@ test "the database refuses a write that would break a rule" {
     bo = add_person("bo", "courier")
     bos_trip = company.offer(bo, [pickup(order, 300)])
 
-    lines = access.lines_for_ledger()
-    with db.Pool = db.new_pool(), db.Db = test_db.of_scene() {
-      expect refusal(tx => tx.execute("update promise set cents = 1")).contains("promise_is_final")
-      expect refusal(tx => tx.execute("delete from promise")).contains("promise_is_kept")
-      expect refusal(tx => tx.execute("update stop set earned_cents = 1"))
-        .contains("completed_is_paid")
-      expect refusal(tx => tx.execute("update stop set earned_cents = 999"))
-        .contains("stop_adds_up")
-      expect refusal(tx => tx.execute("update tip set cents = 71"))
-        .contains("tip_is_shared_in_full")
-      expect refusal(tx => tx.execute("update {lines} set payment_id = null where kind = 'base'"))
-        .contains("line_is_paid_once")
-      expect refusal(tx => tx.execute("update {lines} set payment_id = 1 where kind = 'tip'"))
-        .contains("payment_adds_up")
-      expect refusal(tx => tx.execute("delete from {lines} where kind = 'tip'"))
-        .contains("line_is_kept")
-      expect refusal(tx => tx.execute("""
-        insert into {lines} (courier_id, trip_id, order_id, kind, cents, tip_id)
-        values ({bo.id}, {bos_trip.id}, {order}, 'tip', 0, 1)
-        """))
-        .contains("equal_share_for_carrier")
-      expect refusal(tx => tx.execute("""
-        insert into {lines} (courier_id, trip_id, order_id, kind, cents)
-        values ({ann.id}, 1, {order}, 'adjustment', -70)
-        """))
-        .contains("line_cents_check")
-    }
+    expect_refused("promise_is_final", ["update promise set cents = 1"])
+    expect_refused("promise_is_kept", ["delete from promise"])
+    expect_refused("completed_is_paid", ["update stop set earned_cents = 1"])
+    expect_refused("stop_adds_up", ["update stop set earned_cents = 999"])
+    expect_refused("tip_is_shared_in_full", ["update tip set cents = 71"])
+    expect_refused("line_is_paid_once", ["update line set payment_id = null where kind = 'base'"])
+    expect_refused("payment_adds_up", ["update line set payment_id = 1 where kind = 'tip'"])
+    expect_refused("line_is_kept", ["delete from line where kind = 'tip'"])
+    expect_refused("equal_share_for_carrier", [tip_line(bos_trip, 1, "tip", 0)])
+    expect_refused("line_cents_check", [adjustment_line(ann, -70, none)])
   })
 }
 
@@ -269,7 +250,7 @@ test "a visit only changes as a correction says, and that's held to a report's r
       move_visit_to(at),
       "update visit set newest_version = 3",
     ])
-    expect_refused("none", [correction_to(at), move_visit_to(at)])
+    expect_allowed([correction_to(at), move_visit_to(at)])
     expect_refused("correction_is_final", ["update correction set reason = ''"])
     expect_refused("correction_is_kept", ["delete from correction"])
 
@@ -311,7 +292,7 @@ test "a wait has one line, for just what it adds to the courier's other waits" {
       expect_refused("reported_wait_counts_once", [copy visit, copy complete, line])
     }
 
-    expect_refused("none", [visit, complete, waiting_line(ann, 2, 300, 100)])
+    expect_allowed([visit, complete, waiting_line(ann, 2, 300, 100)])
   })
 }
 
@@ -406,7 +387,7 @@ test "a recovery needs an approval, is in a payment, and only comes out of its w
       expect_refused("overpayment_adds_up", payment_recovering(ann, 200)[from..to])
     }
 
-    expect_refused("none", payment_recovering(ann, 200))
+    expect_allowed(payment_recovering(ann, 200))
   })
 }
 
@@ -447,7 +428,7 @@ test "a tip can't be kept from any of its carriers, or shared unequally" {
       tip_line(trips[0], 1, "tip", 51),
       tip_line(trips[1], 1, "tip", 49),
     ])
-    expect_refused("none", [cancel, share, half, other_half])
+    expect_allowed([cancel, share, half, other_half])
 
     expect_refused("tip_is_final", [share])
     expect_refused("equal_share_for_carrier", [tip_line(trips[2], 1, "late_tip", 50)])
@@ -492,7 +473,7 @@ test "an adjustment is just the award of an upheld challenge, which is decided o
     expect_refused("challenge_is_of_own_line", [
       "insert into challenge values (9, 2, {bo.id}, 40, 'Mine.')",
     ])
-    expect_refused("none", [uphold, adjustment_line(ann, 30, open)])
+    expect_allowed([uphold, adjustment_line(ann, 30, open)])
   })
 }
 
@@ -520,7 +501,7 @@ test "a trip is topped up as it's finished, once, and by just what it lacks" {
       expect_refused("minimum_is_what_was_lacking", finish + [minimum_line(trip, cents)])
     }
 
-    expect_refused("none", finish + [minimum_line(trip, 700)])
+    expect_allowed(finish + [minimum_line(trip, 700)])
     expect_refused("one_minimum_for_each_trip", [minimum_line(trip, 700)])
 
     // This one has no open stop, and has earned nothing. It first has no visit, and then enough.
