@@ -4,7 +4,7 @@ import json { Json }
 import keys
 import random
 import server/scenarios { move_clock, wait }
-import ./model { Entry, Item, Model }
+import ./model { Entry, Item, Model, StopKey }
 import ./scene { Company, Person, add_person, dropoff, new_company, pickup, with_server }
 
 const order_count = 4
@@ -14,8 +14,7 @@ const owners: List<Int> = [0, 1, 2, 3, 0, 1]
 
 data OpenChallenge { id: Int, line_id: Int, position: Int }
 
-// `position` is that of its stop in the model.
-data Reported { trip: Int, position: Int, arrived_at: Moment, left_at: Moment }
+data Reported { trip: Int, stop: StopKey, arrived_at: Moment, left_at: Moment }
 
 data Shift {
   rng: random.Rng,
@@ -35,15 +34,17 @@ fn monday(week: Int) -> Text { "2027-03-{(1 + week * 7).zero_pad(2)}" }
 // Makes up a route, and offers it in the model. A third are short, so that a courier's two trips
 // don't always clash.
 fn Shift.new_route(edit self, trip: Int) -> List<scene.Stop> {
-  var amounts = List<Int?>(), route = List<scene.Stop>()
-  (fifths_left_out, always_listed) = ([1, 1, 4][@rng.below(3)], @rng.below(order_count * 2))
-  for at in 0..order_count * 2 {
-    is_listed = at == always_listed or @rng.below(5) >= fifths_left_out
-    cents: Int? = if is_listed { @rng.below(500) } else { none }
-    amounts.push(cents)
-    if cents is some(amount) {
-      route.push(if at % 2 == 0 { pickup(at / 2 + 1, amount) } else { dropoff(at / 2 + 1, amount) })
-    }
+  var amounts = Map<StopKey, Int>(), route = List<scene.Stop>()
+  stops = model.stop_keys(order_count)
+  (fifths_left_out, always_listed) = ([1, 1, 4][@rng.below(3)], stops[@rng.below(stops.size)])
+  for key in stops {
+    if key != always_listed and @rng.below(5) < fifths_left_out { continue }
+    cents = @rng.below(500)
+    amounts[key] = cents
+    route.push(match key.kind {
+      :pickup => pickup(key.order + 1, cents)
+      :dropoff => dropoff(key.order + 1, cents)
+    })
   }
 
   @model.offer(trip, amounts)
@@ -73,7 +74,7 @@ fn begin_shift(seed: u32) -> Shift {
     rate = [0, 20, 35, 61][shift.rng.below(4)]
     percent = [0, 33, 50, 99, 100][shift.rng.below(5)]
     minimum = [0, 400, 1500, 3000][shift.rng.below(4)]
-    stops = List.filled(order_count * 2, model.Stop {})
+    stops = Map.of(model.stop_keys(order_count), key => (key, model.Stop {}))
     shift.model.trips.push(model.Trip { courier, rate, percent, minimum, stops })
     route = shift.new_route(trip)
     person = shift.couriers[courier]
@@ -95,6 +96,9 @@ fn Shift.begin_step(edit self) {
   @model.pass_time()
 }
 
+// Returns the time and the tick of a visit that ends in that step.
+fn Shift.ending_in(self, step: Int) -> (Moment, Int) { (@step_times[step], step * 2 + 1) }
+
 // Returns when a report says that its visit ended, and the tick at which it really did. A third of
 // reports are late, and some of the rest come from a clock that's up to a minute ahead.
 fn Shift.draw_ending(edit self) -> (Moment, Int) {
@@ -104,7 +108,7 @@ fn Shift.draw_ending(edit self) -> (Moment, Int) {
   }
 
   step = @step_times.size - 1 - lateness
-  (@step_times[step], step * 2 + 1)
+  @ending_in(step)
 }
 
 // Half of the visits took time, and some tie with the order's last pickup. Most pickups name
@@ -113,7 +117,7 @@ fn Shift.report(edit self, trip: Int, order: Int, action: Str) {
   history = @model.orders[order]
   (left_at, tick) = if history.pickups.last() is some((_, last)) and @rng.below(4) == 0 {
     step = (last - 1) / 2
-    (@step_times[step], step * 2 + 1)
+    @ending_in(step)
   } else {
     @draw_ending()
   }
@@ -121,23 +125,32 @@ fn Shift.report(edit self, trip: Int, order: Int, action: Str) {
   arrived_at = left_at - 1ms * (@rng.below(2) * @rng.below(90_000))
   givers = [history.holder_at(tick), history.holder(), none]
   giver = if action == "picked_up" { givers[[0, 0, 0, 0, 1, 2][@rng.below(6)]] } else { none }
-  reply = @company.send(@trips[trip], scene.Visit {
-    order_id: order + 1,
+  visit = Reported { trip, stop: model.stop_visited(order, action), arrived_at, left_at }
+  @send_report(visit, action, giver, tick)
+}
+
+// Reports the visit to the server and to the model, which have to agree on whether it's possible.
+// `tick` is when it really ended.
+fn Shift.send_report(edit self, visit: Reported, action: Str, giver: Int?, tick: Int) {
+  reply = @company.send(@trips[visit.trip], scene.Visit {
+    order_id: visit.stop.order + 1,
     action,
     from_trip_id: giver.map(at => @trips[at].id),
-    arrived_at,
-    left_at,
+    arrived_at: visit.arrived_at,
+    left_at: visit.left_at,
   })
 
-  is_possible = @model.visit(trip, order, action, giver, tick, left_at)
+  is_possible = @model.visit(visit.trip, visit.stop.order, action, giver, tick, visit.left_at)
   expect reply.status() == if is_possible { 201 } else { 409 }
   if not is_possible { return }
 
-  position = order * 2 + if action == "dropped_off" { 1 } else { 0 }
-  @visits.push(Reported { trip, position, arrived_at, left_at })
-  if position % 2 == 0 {
-    @model.wait(trip, order, arrived_at.seconds(), left_at.seconds())
-  }
+  @visits.push(visit)
+  @model_wait(visit)
+}
+
+fn Shift.model_wait(edit self, visit: Reported) {
+  if visit.stop.kind is :dropoff { return }
+  @model.wait(visit.trip, visit.stop.order, visit.arrived_at.seconds(), visit.left_at.seconds())
 }
 
 // A third of corrections leave the end as it was, and a third take that of any visit, for ties.
@@ -149,30 +162,28 @@ fn Shift.correct(edit self) {
     1 => @draw_ending()
     else => {
       step = @step_times.find(@visits[@rng.below(@visits.size)].left_at) else 0
-      (@step_times[step], step * 2 + 1)
+      @ending_in(step)
     }
   }
 
   arrived_at = left_at - 1ms * (min(@rng.below(4), 1) * @rng.below(90_000))
-  (trip, order) = (@trips[was.trip], was.position / 2)
+  trip = @trips[was.trip]
   shown = json.decode<ShownTrip>(trip.get().body)
-  key = (order + 1, ["pickup", "dropoff"][was.position % 2])
+  key = (was.stop.order + 1, was.stop.kind.name[..])
   stop =
     shown.stops.find_where(one => (one.order_id, one.kind[..]) == key) else panic("it's listed")
   is_possible = (arrived_at, left_at) != (was.arrived_at, was.left_at)
-    and @model.correct(was.trip, was.position, tick, left_at)
+    and @model.correct(was.trip, was.stop, tick, left_at)
   expect @company.correct(trip, stop, arrived_at, left_at).status()
     == if is_possible { 201 } else { 409 }
   if not is_possible { return }
 
   @visits[at] = Reported { ..was, arrived_at, left_at }
-  if was.position % 2 == 0 {
-    @model.wait(was.trip, order, arrived_at.seconds(), left_at.seconds())
-  }
+  @model_wait(@visits[at])
 }
 
 fn Shift.ending_tick(self, visit: Reported) -> Int {
-  @model.trips[visit.trip].stops[visit.position].done_at else panic("it was reported")
+  @model.trips[visit.trip].stops[visit.stop].done_at else panic("it was reported")
 }
 
 data ShownStop is Json { order_id: Int, kind: Text }
@@ -459,15 +470,10 @@ test "stops that are reported after many revisions are paid as in the plain mode
 
     for order in 0..order_count {
       step = shift.rng.below(shift.step_times.size)
-      at = shift.step_times[step]
-      is_possible = shift.model.visit(2, order, "picked_up", none, step * 2 + 1, at)
-      expect shift.company.pick_up_at(shift.trips[2], order + 1, at).status()
-        == if is_possible { 201 } else { 409 }
-      if is_possible {
-        shift.visits.push(Reported { trip: 2, position: order * 2, arrived_at: at, left_at: at })
-        shift.model.wait(2, order, at.seconds(), at.seconds())
-      }
-
+      (at, tick) = shift.ending_in(step)
+      stop = StopKey { order, kind: :pickup }
+      visit = Reported { trip: 2, stop, arrived_at: at, left_at: at }
+      shift.send_report(visit, "picked_up", none, tick)
       shift.model.settle()
     }
 

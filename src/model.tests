@@ -2,6 +2,25 @@
 // of versions. It counts time in ticks, and remembers what was offered and agreed at each.
 // Couriers, trips and orders go by their positions.
 
+pub type Kind = pickup | dropoff
+
+// Names one of a trip's stops.
+pub data StopKey { order: Int, kind: Kind }
+
+pub fn stop_visited(order: Int, action: Str) -> StopKey {
+  StopKey { order, kind: if action == "dropped_off" { :dropoff } else { :pickup } }
+}
+
+// Each order's pickup, and then its drop-off.
+pub fn stop_keys(order_count: Int) -> List<StopKey> {
+  var keys = List<StopKey>()
+  for order in 0..order_count {
+    for kind in Kind.all { keys.push(StopKey { order, kind }) }
+  }
+
+  keys
+}
+
 pub data Stop {
   offered: List<Int?> = [none],  // One for each tick so far.
   agreed: List<Int?> = [none],
@@ -17,16 +36,18 @@ pub data Stop {
 fn Stop.offered_now(self) -> Int? { @offered[@offered.size - 1] }
 fn Stop.agreed_now(self) -> Int? { @agreed[@agreed.size - 1] }
 
-// Its stops are each order's pickup, and then its drop-off.
+// It has both of each order's stops, even those that it has never been offered.
 pub data Trip {
   courier: Int,
   rate: Int,
   percent: Int,
   minimum: Int,
-  stops: List<Stop>,
+  stops: Map<StopKey, Stop>,
   accepted_week: Int? = none,
   first_reported_order: Int? = none,
 }
+
+fn Trip.pickup_of(self, order: Int) -> read Stop { @stops[StopKey { order, kind: :pickup }] }
 
 pub data Order {
   pickups: List<(Int, Int)> = [],  // The trip and the tick, in the order that they carried it.
@@ -80,7 +101,7 @@ pub data Model {
 pub fn Model.pass_time(edit self) {
   @tick += 1
   for edit trip in @trips {
-    for edit stop in trip.stops {
+    for _, edit stop in trip.stops {
       stop.offered.push(stop.offered_now())
       stop.agreed.push(stop.agreed_now())
     }
@@ -91,9 +112,9 @@ fn Model.write(edit self, trip: Int, order: Int, kind: Str, cents: Int) {
   if cents > 0 { @lines.push(Entry { trip, order, kind, cents, week: @week }) }
 }
 
-pub fn Model.offer(edit self, trip: Int, amounts: [Int?]) {
-  for at, cents in amounts {
-    edit stop = @trips[trip].stops[at]
+pub fn Model.offer(edit self, trip: Int, amounts: Map<StopKey, Int>) {
+  for key, edit stop in @trips[trip].stops {
+    cents: Int? = amounts.get(key)
     stop.offered[@tick] = cents
     if stop.reported_at is not none { continue }
     if cents is some(amount) { stop.best_offer = max(stop.best_offer else 0, amount) }
@@ -102,18 +123,17 @@ pub fn Model.offer(edit self, trip: Int, amounts: [Int?]) {
 
 // Returns false if it would open a stop that the courier has open on another trip.
 pub fn Model.accept(edit self, trip: Int) -> Bool {
-  for position, stop in @trips[trip].stops {
-    would_open = stop.offered_now() is not none
-      and stop.agreed_now() is none
-      and @outcome(trip, position) is none
+  for key, stop in @trips[trip].stops {
+    would_open =
+      stop.offered_now() is not none and stop.agreed_now() is none and @outcome(trip, key) is none
     for other in 0..@trips.size {
       is_own = @trips[other].courier == @trips[trip].courier
-      if would_open and is_own and @is_open(other, position) { return false }
+      if would_open and is_own and @is_open(other, key) { return false }
     }
   }
 
   if @trips[trip].accepted_week is none { @trips[trip].accepted_week = @week }
-  for edit stop in @trips[trip].stops {
+  for _, edit stop in @trips[trip].stops {
     stop.agreed[@tick] = stop.offered_now()
     cents = stop.offered_now() else continue
     stop.best_accepted = max(stop.best_accepted else 0, cents)
@@ -123,8 +143,8 @@ pub fn Model.accept(edit self, trip: Int) -> Bool {
   true
 }
 
-fn Model.is_open(self, trip: Int, position: Int) -> Bool {
-  @trips[trip].stops[position].agreed_now() is not none and @outcome(trip, position) is none
+fn Model.is_open(self, trip: Int, key: StopKey) -> Bool {
+  @trips[trip].stops[key].agreed_now() is not none and @outcome(trip, key) is none
 }
 
 // Each trip that first brought a courier to the order.
@@ -154,12 +174,12 @@ pub fn Model.visit(
   at: Int,
   left_at: Moment,
 ) -> Bool {
-  position = order * 2 + if action == "dropped_off" { 1 } else { 0 }
-  (stop, was) = (@trips[trip].stops[position], @orders[order])
+  key = stop_visited(order, action)
+  (stop, was) = (@trips[trip].stops[key], @orders[order])
   is_late = was.pickups.any(((_, tick)) => at < tick)
   is_after_delivering_pickup = was.delivered_at is not none
     and was.holder() is some(holder)
-    and @trips[holder].stops[order * 2].left_at is some(last)
+    and @trips[holder].pickup_of(order).left_at is some(last)
     and left_at > last
   is_possible = match action {
     "picked_up" => giver == was.holder_at(at) and not is_after_delivering_pickup
@@ -170,9 +190,9 @@ pub fn Model.visit(
   is_listed = @trips[trip].accepted_week is not none and stop.best_offer is not none
   if not is_possible or not is_listed or stop.done_at is not none { return false }
 
-  @trips[trip].stops[position].done_at = at
-  @trips[trip].stops[position].left_at = left_at
-  @trips[trip].stops[position].reported_at = @tick
+  @trips[trip].stops[key].done_at = at
+  @trips[trip].stops[key].left_at = left_at
+  @trips[trip].stops[key].reported_at = @tick
   if @trips[trip].first_reported_order is none { @trips[trip].first_reported_order = order }
   if action == "dropped_off" { @orders[order].delivered_at = at }
   if action == "picked_up" {
@@ -223,9 +243,9 @@ pub fn Model.wait(edit self, trip: Int, order: Int, start: Int, end: Int) {
 
 // Moves the end of a visit to that tick. Returns false if a new end would be out of order with the
 // steps on either side of it, or it has been corrected too often.
-pub fn Model.correct(edit self, trip: Int, position: Int, at: Int, left_at: Moment) -> Bool {
-  var order = @orders[position / 2], step: Int? = none
-  if position % 2 == 1 {
+pub fn Model.correct(edit self, trip: Int, key: StopKey, at: Int, left_at: Moment) -> Bool {
+  var order = @orders[key.order], step: Int? = none
+  if key.kind is :dropoff {
     order.delivered_at = at
     step = order.pickups.size
   } else if order.pickups.find_where(((carrier, _)) => carrier == trip) is some(own) {
@@ -235,16 +255,16 @@ pub fn Model.correct(edit self, trip: Int, position: Int, at: Int, left_at: Mome
 
   var ticks = order.pickups.map(((_, tick)) => tick)
   if order.delivered_at is some(tick) { ticks.push(tick) }
-  stop = @trips[trip].stops[position]
+  stop = @trips[trip].stops[key]
   is_out_of_order = stop.left_at != some(left_at)
     and step is some(own)
     and not ticks[max(own - 1, 0)..].first_items(min(own, 1) + 2).is_sorted()
   if is_out_of_order or stop.corrections == 20 { return false }
 
-  @orders[position / 2] = order
-  @trips[trip].stops[position].done_at = at
-  @trips[trip].stops[position].left_at = left_at
-  @trips[trip].stops[position].corrections += 1
+  @orders[key.order] = order
+  @trips[trip].stops[key].done_at = at
+  @trips[trip].stops[key].left_at = left_at
+  @trips[trip].stops[key].corrections += 1
   true
 }
 
@@ -307,8 +327,8 @@ pub fn Model.pay(edit self, courier: Int, week: Int) -> (Int, Int) {
 }
 
 // Returns the kind of line for the stop's outcome, and all that it's worth. It's none while open.
-fn Model.outcome(self, trip: Int, position: Int) -> (Text, Int)? {
-  (stop, order) = (@trips[trip].stops[position], @orders[position / 2])
+fn Model.outcome(self, trip: Int, key: StopKey) -> (Text, Int)? {
+  (stop, order) = (@trips[trip].stops[key], @orders[key.order])
   if stop.done_at is some(done_at) and stop.reported_at is some(reported_at) {
     if stop.agreed[done_at] is none {
       offered_then = if done_at <= reported_at { stop.offered[done_at] } else { none }
@@ -324,7 +344,7 @@ fn Model.outcome(self, trip: Int, position: Int) -> (Text, Int)? {
     if order.canceled_at == some(tick) { return ("cancellation", share) }
     if own is none and order.delivered_at == some(tick) {
       // A trip that was at the pickup, and didn't carry the order, was turned away.
-      did_turn_up = @trips[trip].stops[position / 2 * 2].done_at is not none
+      did_turn_up = @trips[trip].pickup_of(key.order).done_at is not none
       return ("handover", if did_turn_up { share } else { 0 })
     }
 
@@ -342,8 +362,8 @@ fn Model.outcome(self, trip: Int, position: Int) -> (Text, Int)? {
 // This counts an earlier top-up as pay, and so never writes a second.
 fn Model.top_up(edit self, trip: Int) {
   order = @trips[trip].first_reported_order else return
-  for position in 0..@orders.size * 2 {
-    if @is_open(trip, position) { return }
+  for key in stop_keys(@orders.size) {
+    if @is_open(trip, key) { return }
   }
 
   @write(trip, order, "minimum", @lacking(trip))
@@ -358,11 +378,11 @@ fn Model.lacking(self, trip: Int) -> Int {
 // Call this after each event.
 pub fn Model.settle(edit self) {
   for trip in 0..@trips.size {
-    for position in 0..@orders.size * 2 {
-      (kind, worth) = @outcome(trip, position) else continue
-      earned = @trips[trip].stops[position].earned
-      @write(trip, position / 2, kind, worth - earned)
-      @trips[trip].stops[position].earned = max(earned, worth)
+    for key in stop_keys(@orders.size) {
+      (kind, worth) = @outcome(trip, key) else continue
+      earned = @trips[trip].stops[key].earned
+      @write(trip, key.order, kind, worth - earned)
+      @trips[trip].stops[key].earned = max(earned, worth)
     }
 
     @top_up(trip)
@@ -409,9 +429,9 @@ pub fn Model.unsettled(self, week: Int) -> List<Item> {
 
   for trip in 0..@trips.size {
     if (@trips[trip].accepted_week else continue) > week { continue }
-    for position, stop in @trips[trip].stops {
-      if stop.agreed_now() is some(cents) and @outcome(trip, position) is none {
-        items.push(Item { kind: "open_stop", line_kind: none, trip, order: position / 2, cents })
+    for key, stop in @trips[trip].stops {
+      if stop.agreed_now() is some(cents) and @outcome(trip, key) is none {
+        items.push(Item { kind: "open_stop", line_kind: none, trip, order: key.order, cents })
       }
     }
 
