@@ -1,16 +1,12 @@
 #!/usr/bin/env python3
 """Runs the built server on events that race to finish trips, and on the largest trips with a minimum."""
-import concurrent.futures
 import datetime
-import os
 import random
-import subprocess
+from functools import partial
 
-from largest import MAX_CENTS, add_account, call, next_monday, now, offer, pay, route_of, run, visit
-
-
-def add_orders(dispatch, name, count):
-    return [call(dispatch, "/orders", {"reference": f"{name} {n}"})["id"] for n in range(count)]
+from harness import (
+    MAX_CENTS, accept, add_account, add_orders, call, next_monday, now, pay, race, revise, route_of, run, sql, start_trip, visit,
+)
 
 
 def racing_finishes(dispatch, payroll):
@@ -23,11 +19,10 @@ def racing_finishes(dispatch, payroll):
     rng = random.Random(1)
     for n in range(25):
         orders, events, trips = add_orders(dispatch, f"racing {n}", 4), [], []
-        for courier, token in rng.sample(couriers, 4):
-            trip = offer(dispatch, courier, route_of(orders, "x", 400), 20, minimum_cents=5000)
-            call(token, f"/trips/{trip}/offers/1/accept", {})
-            call(dispatch, f"/trips/{trip}/offers", {"stops": route_of(orders, "x", 402)})
-            events.append((call, token, f"/trips/{trip}/offers/2/accept", {}))
+        for courier in rng.sample(couriers, 4):
+            trip = start_trip(dispatch, courier, route_of(orders, 400), minimum_cents=5000)
+            revise(dispatch, trip, route_of(orders, 402))
+            events.append(partial(accept, courier, trip, 2))
             trips.append(trip)
 
         at = now()
@@ -36,18 +31,16 @@ def racing_finishes(dispatch, payroll):
             for trip in trips:
                 if trip != carrier:
                     visit(dispatch, trip, order, "turned_away", at, at)
-            cancel = (call, dispatch, f"/orders/{order}/cancel", {})
-            events.append(rng.choice([cancel, (visit, dispatch, carrier, order, "dropped_off", at, at)]))
+            cancel = partial(call, dispatch, f"/orders/{order}/cancel", {})
+            events.append(rng.choice([cancel, partial(visit, dispatch, carrier, order, "dropped_off", at, at)]))
 
         for i, order in enumerate(add_orders(dispatch, f"waiting {n}", 4)):
-            for (courier, token), minimum in [(couriers[i ^ 1], 1000), (couriers[i], 0)]:
-                trip = offer(dispatch, courier, route_of([order], "x", 400), 20, minimum_cents=minimum)
-                call(token, f"/trips/{trip}/offers/1/accept", {})
-            events.append((visit, dispatch, trip, order, "picked_up", at - datetime.timedelta(minutes=1), at))
+            for courier, minimum in [(couriers[i ^ 1], 1000), (couriers[i], 0)]:
+                trip = start_trip(dispatch, courier, route_of([order], 400), minimum_cents=minimum)
+            events.append(partial(visit, dispatch, trip, order, "picked_up", at - datetime.timedelta(minutes=1), at))
 
         rng.shuffle(events)
-        with concurrent.futures.ThreadPoolExecutor(12) as pool:
-            list(pool.map(lambda event: event[0](*event[1:]), events))
+        race(12, events)
 
         # Only the acceptance writes lines of a cent or two. They're on top if the trip was finished first.
         for trip in trips:
@@ -61,17 +54,16 @@ def racing_finishes(dispatch, payroll):
 
 def largest_minimum(dispatch, payroll):
     """A trip with the most stops and the highest minimum is finished by its last report, and then raised."""
-    courier, token = add_account("courier")
+    courier = add_account("courier")
     orders = add_orders(dispatch, "large", 50)
-    trip = offer(dispatch, courier, route_of(orders, "x", 1), 20, minimum_cents=MAX_CENTS)
-    call(token, f"/trips/{trip}/offers/1/accept", {})
-    at, open_minimums = now(), f"/statements/{next_monday()}/items?kind=open_minimum&courier_id={courier}"
+    trip = start_trip(dispatch, courier, route_of(orders, 1), minimum_cents=MAX_CENTS)
+    at, open_minimums = now(), f"/statements/{next_monday()}/items?kind=open_minimum&courier_id={courier.id}"
     for order in orders:
         for action in ("picked_up", "dropped_off"):
             assert [item["cents"] for item in call(payroll, open_minimums)["items"]] == [MAX_CENTS - 100]
             visit(dispatch, trip, order, action, at, at)
-    call(dispatch, f"/trips/{trip}/offers", {"stops": route_of(orders, "x", MAX_CENTS)})
-    call(token, f"/trips/{trip}/offers/2/accept", {})
+    revise(dispatch, trip, route_of(orders, MAX_CENTS))
+    accept(courier, trip, 2)
     pay(payroll, courier, MAX_CENTS - 100 + 100 * MAX_CENTS)
 
 
@@ -80,9 +72,8 @@ def many_finishes(dispatch, payroll):
     [order] = add_orders(dispatch, "wanted", 1)
     trips = []
     for _ in range(100):
-        courier, token = add_account("courier")
-        trip = offer(dispatch, courier, route_of([order], "x", 400), 20, minimum_cents=1000)
-        call(token, f"/trips/{trip}/offers/1/accept", {})
+        courier = add_account("courier")
+        trip = start_trip(dispatch, courier, route_of([order], 400), minimum_cents=1000)
         trips.append((courier, trip))
 
     at = now()
@@ -96,6 +87,5 @@ def many_finishes(dispatch, payroll):
 run(racing_finishes, largest_minimum, many_finishes)
 
 # A transaction that deadlocks is run again, so its reply doesn't show that.
-count = "select deadlocks from pg_stat_database where datname = current_database()"
-deadlocks = subprocess.check_output(["psql", "-XqAt", "-c", count, os.environ["DATABASE_URL"]], text=True)
-assert int(deadlocks) == 0, f"there were {deadlocks.strip()} deadlocks"
+deadlocks = int(sql("select deadlocks from pg_stat_database where datname = current_database()"))
+assert deadlocks == 0, f"there were {deadlocks} deadlocks"

@@ -3,16 +3,11 @@
 
 A page has to cost about its own size, however long its list is.
 """
-import contextlib
-import json
-import os
-import subprocess
 import sys
 import time
-import urllib.request
 
-URL = os.environ["URL"]
-ADMIN = "the-admin-token-for-this-script"
+from harness import add_account, all_items, running_server, sql
+
 PAYROLL_ID = 2
 COURIER_ID = 3
 SIZE = 10_000
@@ -70,35 +65,6 @@ LISTS = [
 ]
 
 
-def sql(statement):
-    command = ["psql", "-XqAt", "-v", "ON_ERROR_STOP=1", "-c", statement, os.environ["DATABASE_URL"]]
-    return subprocess.run(command, check=True, stdout=subprocess.PIPE, text=True).stdout.strip()
-
-
-def call(token, path, body=None):
-    data = None if body is None else json.dumps(body).encode()
-    headers = {"authorization": f"Bearer {token}", "content-type": "application/json"}
-    return json.load(urllib.request.urlopen(urllib.request.Request(URL + path, data, headers), timeout=60))
-
-
-@contextlib.contextmanager
-def running_server():
-    with open("server.log", "a") as log:
-        environment = {**os.environ, "ADMIN_TOKEN": ADMIN}
-        server = subprocess.Popen([os.environ["PROGRAM"]], env=environment, stdout=log, stderr=log)
-    try:
-        while True:
-            assert server.poll() is None, "the server stopped as it started"
-            with contextlib.suppress(OSError):
-                urllib.request.urlopen(URL + "/healthz", timeout=5)
-                break
-            time.sleep(0.05)
-        yield
-    finally:
-        server.terminate()
-        server.wait()
-
-
 def rows_read():
     """Call this while the server is stopped. A session's counts are only sure once it has ended."""
     others = """select count(*) from pg_stat_activity
@@ -109,24 +75,16 @@ def rows_read():
       + (select sum(idx_tup_read) from pg_stat_user_indexes)"""))
 
 
-def all_items(token, path):
-    items, page = [], {"next": ""}
-    while "next" in page:
-        page = call(token, f"{path}&after={page['next']}")
-        items += [(item.get("kind"), item["id"]) for item in page["items"]]
-    return items
-
-
 with running_server():
-    assert call(ADMIN, "/accounts", {"name": "Pat", "role": "payroll"})["id"] == PAYROLL_ID
-    payroll = call(ADMIN, f"/accounts/{PAYROLL_ID}/token", {})["token"]
+    payroll = add_account("payroll")
+assert payroll.id == PAYROLL_ID
 sql(ROWS)
 
 too_costly = []
 for path, size in LISTS:
     before = rows_read()
     with running_server():
-        items = all_items(payroll, path)
+        items = [(item.get("kind"), item["id"]) for item in all_items(payroll.token, path)]
     assert len(items) == len(set(items)) == size, (path, len(items))
     reads = (rows_read() - before) / size
     print(f"{path} {reads:.1f} rows read for each item")
