@@ -65,8 +65,16 @@ fn pay(payroll: Payroll, edit tx: Tx, new: NewPayment) -> Created<Added> {
     """))
   line_ids = lines.map(line => line.id)
   tx.execute("update {payroll.lines()} set payment_id = {payment.id} where id = any({line_ids})")
-  for i, cents in recovered {
-    if cents > 0 { ledger.recover(edit tx, payment.id, owed[i].id, cents) }
+  if due < earned {
+    for i, cents in recovered {
+      if cents > 0 { ledger.recover(edit tx, owed[i].id, cents) }
+    }
+
+    // Every earlier recovery is in a payment already, so these are the ones just written.
+    tx.execute("""
+      update {payroll.lines()} set payment_id = {payment.id}
+      where courier_id = {new.courier_id} and kind = 'recovery' and payment_id is null
+      """)
   }
 
   Created(payment)

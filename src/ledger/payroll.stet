@@ -8,19 +8,14 @@ pub fn award(edit tx: Tx, challenge_id: Int, line_id: Int, cents: Cents) {
   write_line(edit tx, NewLine { payee, kind: :adjustment, cents, challenge_id })
 }
 
-// Takes back some of an approved overpayment, in a line of that payment.
-pub fn recover(edit tx: Tx, payment_id: Int, overpayment_id: Int, cents: Int) {
+// Takes back some of an approved overpayment. The line has to be put in a payment before the
+// commit.
+pub fn recover(edit tx: Tx, overpayment_id: Int, cents: Int) {
   payee = row.required(tx.execute_one<Payee>("""
     update {access.overpayments_for_ledger()}
     set recovered_cents = recovered_cents + {cents},
       status = case when recovered_cents + {cents} = cents then 'recovered' else status end
     where id = {overpayment_id} returning *
     """))
-
-  // The database only takes a new line that's unpaid.
   write_line(edit tx, NewLine { payee, kind: :recovery, cents: -cents, overpayment_id })
-  tx.execute("""
-    update {access.lines_for_ledger()} set payment_id = {payment_id}
-    where overpayment_id = {overpayment_id} and payment_id is null
-    """)
 }
