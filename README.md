@@ -1,18 +1,22 @@
 # Courier Offers and Earnings
 
-An HTTP service on Postgres that compares the trips couriers accepted with what really happened, and settles them line by line.
+This is an HTTP service for a delivery company. It compares the trips that couriers accepted with what really happened, and works out their pay line by line. It keeps its data in Postgres, and no money moves through it.
 
-Dispatch offers a trip, with pay for each pickup and drop-off, and may revise it. The courier accepts versions of it. Dispatch then reports visits, handovers, cancellations and tips, and each writes lines of pay. A trip may promise a minimum, and is topped up to that when it's finished. Waiting, awards and tips are paid on top. Dispatch can correct a visit's times, which tops pay up or opens an overpayment of waiting. Couriers challenge lines. Payroll decides challenges and overpayments, reads the weekly statement and records payments. No money moves here. NOTES.md has the rules that were decided where SPEC.md is silent.
+Dispatch offers a trip, with pay for each pickup and drop-off, and may revise it. The courier accepts versions of it. Dispatch then reports visits, handovers, cancellations and tips, and each writes lines of pay. A trip may promise a minimum, and is topped up to that when it's finished. Waiting, awards and tips are paid on top. Dispatch can correct a visit's times, which tops pay up or opens an overpayment of waiting. Couriers challenge lines. Payroll decides challenges and overpayments, reads the weekly statement and records payments. NOTES.md has the rules that were decided where SPEC.md is silent.
 
 ## Running it
-Build it with `stet release`. It needs Postgres 14 or later, and creates its own tables. It listens on 127.0.0.1:8080, unless you set HOST or PORT.
+The server needs Postgres 14 or later, and creates its own tables. It listens on 127.0.0.1:8080, unless you set HOST or PORT. These commands build it and start it on a new database:
 
-    export ADMIN_TOKEN=$(openssl rand -hex 16)
-    DATABASE_URL=postgres://localhost/couriers out/main &
+```sh
+stet release
+createdb couriers
+export ADMIN_TOKEN=$(openssl rand -hex 16)
+DATABASE_URL=postgres://localhost/couriers out/main &
+```
 
 To upgrade from a build whose statements have no `open_minimum`, stop that build first. It won't start again once the new one has migrated.
 
-This delivers one order on a new database, with curl, jq and GNU date:
+The next example delivers one order, and pays its courier. Run it in the same shell, once the server has started. It needs curl 7.82 or later, jq and GNU date.
 
 ```sh
 call() { curl -s "127.0.0.1:8080$2" -H "Authorization: Bearer $1" ${3:+--json "$3"}; }
@@ -44,7 +48,7 @@ call $payroll /payments "{\"courier_id\": 2, \"week\": \"$monday\", \"cents\": 1
 ```
 
 ## Routes
-Amounts are whole cents, times are RFC 3339, and a week is the date of its Monday. A list takes `limit` (up to 100) and `after`, which is the last page's `next`. A refusal has an `error`, and often a `code`. A write that's repeated within a day with the same `Idempotency-Key` header gets its first reply, except that a new token is always new. A courier only reaches their own rows. An admin can take a token for any account but the first, and so can act as anyone.
+Amounts are whole cents, times are RFC 3339, and a week is the date of its Monday. A list takes `limit` (up to 100) and `after`, which is the last page's `next`. A refusal has an `error`, and often a `code`. A write that's repeated within a day with the same `Idempotency-Key` header gets its first reply. A refusal isn't kept, so a write that was refused is tried afresh, and a request for a token always gets a new one. A courier only reaches their own rows. An admin can take a token for any account but the first, and so can act as anyone.
 
 | Route | Who | What it takes or shows |
 |-|-|-|
@@ -88,54 +92,27 @@ Dispatch and payroll should also know these:
 - **Payroll should record a payment before sending it.** What's due can change in between, as when an overpayment is approved, and a payment of any other amount is refused.
 
 ## How far it's checked
-**Proved,** of the calculations, for any input. The proofs can't see what SQL does, so they assume that each calculation is run when it should be, is given the right facts, and has its answer saved. Finding those facts isn't proved: the promises, visits, times and carriers, the versions that were newest when a visit ended and when it was reported, a trip's earlier top-up, the waits that overlap and their order, and a week's approved overpayments. The two lists after this one say how that's checked.
+To check a change, run `stet prove --thorough` and then `stet test --thorough --scripts`. The scripts in test/ need Python 3 and psql.
 
-Pay for stops:
-- A completed stop earns at least what the courier accepted for it, unless they accepted a change before they finished it. An offer alone never lowers a completed stop's pay.
-- A stop that was agreed when it was made earns a raise only if the courier accepts it.
-- An amount that's offered after a visit was first reported adds to its pay only if the courier accepts it.
-- A stop that wasn't agreed when it was made earns the best offer that still counts. An earlier amount that the courier never accepted stops counting once they accept a later version that lists the stop, unless its version was the newest when the visit ended. So a cut that they never accepted can lower this stop's pay, once they accept a later version.
-- A stop that's canceled or handed over earns the trip's `lost_stop_percent` of what was agreed at the time, rounded up. So does one whose order another trip delivered, if this courier was turned away. One that was handed over before it was first accepted earns that share of the first amount accepted. No other stop earns anything without a visit.
-- A stop that's still agreed stays open, at the agreed amount, until it's done or its trip loses the order.
-- A stop's earnings never fall, and never pass the most that was offered for it. Each rise gets a line of that amount, and working the stop out again adds none.
+### What is proved
+The calculations are proved for any input. `stet prove --list-claims` prints exactly what each claim says. In short:
+- A completed stop earns at least what the courier accepted for it, unless they accepted a change before they finished it. An offer that's made after its visit was reported only adds to that if they accept it.
+- A stop that's canceled or handed over earns the trip's share of what was agreed at the time. A stop's earnings never fall or pass its best offer, and working them out again pays nothing more.
+- A finished trip is topped up by just what it lacks of its minimum, unless it was topped up before.
+- A wait is paid just what it adds to the courier's other waits, rounded up to a cent.
+- A tip's shares add up to the tip, and each carrier gets one, within a cent of the others.
+- A payment recovers no more than its waiting lines, and no more than is left of an overpayment.
+- Adding a pickup to an order's history loses no carrier and moves none. One that's dated no later than the delivering trip's always has a place.
 
-Minimums, waiting, recoveries and tips:
-- A trip with a completed stop and no open one is topped up by just what its stops' earnings lack of its minimum, unless it was topped up before. No other trip is. Which order the line names is only tested.
-- A wait is paid just what it adds to the courier's other waits, counting each second once at its best rate, and rounded up to a cent.
-- A correction prices a list of waits just as their reports would be paid, one after another. That it then pays the right difference, or opens the right overpayment, is only tested.
-- A payment recovers as much of the approved overpayments as its waiting lines cover, and nothing from its other lines. It takes each in full before the next, and never more than is left of one.
-- A tip's shares add up to the tip. Each carrier gets one share, within a cent of the others, and nobody else gets any. A carrier who is reported late gets the share that they'd have if it were divided then. Who gets the odd cents is only tested.
+The proofs can't see what SQL does. They assume that each calculation is run when it should be, is given the right facts, and has its answer saved. It's also proved that every route calls for a lock before it settles a stop, shares a held tip, works out a top-up, prices a wait or reads what a payment settles. It isn't proved that those calls really lock, or that a stop is settled under its own order's lock.
 
-An order's history. A report that it allows may still be refused for another reason, such as bad times:
-- Apart from the next rule, it allows a pickup or handover just if that comes from whoever had the order then. The new pickup goes just before those that count as ending later, and no other carrier is lost or moved.
-- Nobody follows the trip that delivered an order. A pickup that would is allowed just if its `left_at` is no later than that trip's, and it names the carrier before that trip. It then goes between them. So a pickup that's dated no later than the delivering trip's always has a place.
-- It allows a drop-off just if the order is undelivered, that trip has it, and the drop-off isn't dated before the last pickup.
-- It allows a courier to be turned away just if the order has been canceled or picked up, whatever time the report gives.
-- If its steps are in order of time, it allows a correction to a pickup's or a drop-off's end just if they stay in order.
-- A trip loses an order when it's canceled, handed over or delivered by another trip, whichever comes first, and in no other way. A courier who carried it is never counted as one who didn't turn up.
+### What the database checks
+The database checks its own rules at each commit, and a write that would break one fails. They keep promises, acceptances, lines and payments from being rewritten, and they check the pay for completed stops, minimums, reported waits, tips, awards and recoveries against the stored rows. They don't check the exact amount of a lost stop's share, or of a correction's waiting line or overpayment. src/rules.stet explains each rule.
 
-Locks. On every route, these steps come after a call that takes the lock. It isn't proved that the call really locks, or that a stop is settled under the lock of its own order:
-- Settling stops and sharing tips, after an order's lock.
-- Settling a revised or accepted trip, after that trip's.
-- Working out a top-up, pricing waits, reading what a payment settles and recovers, and deciding an overpayment, after that courier's.
-
-**Checked by the database at each commit,** and not proved. A write that would break one of these fails:
-- Promises, a trip's terms, acceptances, corrections, cancellations, decisions and payments can't be rewritten, and a visit only changes by a correction, which can't change its trip, order or action. A version is replaced just when the next is accepted.
-- A completed stop's own lines cover each promise that's owed for it, without tips or waiting, and never pass its best offer.
-- An agreed stop stays open, at the agreed amount, until it has a visit or its order is canceled, handed over or delivered.
-- A finished trip whose stops have earned less than its minimum has a `minimum` line. A trip has at most one, which is written when it's finished, for just what it lacks then.
-- A new or corrected visit begins no more than 24 hours before its trip's first offer.
-- A report of a pickup that took time has one waiting line, which the database works out again from the courier's other visits. A correction has at most one waiting line or one overpayment, whose amount the database doesn't check.
-- An overpayment is only recovered while it's approved, and never for more than its amount. Each recovery line is in a payment, and a payment recovers no more than its waiting lines.
-- A tip is held until its order ends, and after that only if nobody carried it. A shared tip's lines add up to it. Each carrier has one share, within a cent of an equal one among those known then, and nobody else has any.
-- An upheld challenge has one adjustment, which is its award, and there are no others. A new award is no more than was claimed.
-- Only a recovery line is negative. A line only changes by being put in one payment, which is the sum of its lines.
-
-**Only tested:**
-- That the ledger gives the calculations the right facts, so that a lost stop gets its share and a completed one no more than it should, and that a statement lists all that's unsettled. Generated shifts, with waits, late reports, fast clocks, minimums, corrections, recoveries, challenges, refunds and several weeks, are compared item by item with a plain model. Others check that a trip which ends as agreed earns just what the statement had shown for it.
-- That a courier's waiting lines, less their overpayments, come to what the latest times would have paid, that a corrected pickup keeps its place in a tie, and that a statement's `recovery_cents` is what a payment recovers.
-- That an acceptance never opens a stop which the courier has open on another trip, even if it races another acceptance or a cancellation.
-- That a late carrier keeps their place when the order's history is read again, and that an offer which races a report counts as wholly before it or wholly after.
-- Who may see and do what. Each route is tried as another courier, and a courier's replies are compared with and without another's work. Ids count everyone's rows, so a courier can tell roughly how many there are.
-- Requests that race, crash or are retried. test/largest.py also runs the built server on the largest trip, with 100 couriers at once, and with events that race on shared orders. test/corrections.py runs it on 2,000 corrections of one trip, and on corrections that race reports, decisions and payments. test/minimums.py, which needs psql, runs it on events that race to finish trips, checks that none deadlocks, and tops up 100 trips in one report. test/afterward.py runs it on 99 racing pickups that tie with the delivering trip's, and on 98 typos that follow a trip's reports.
-- That a page costs the same however long its list is. test/paging.py, which needs psql, counts the rows that Postgres reads. The exception is `GET /statements/:week`, which adds up the whole statement for each page of couriers. A page of `open_minimum` items also reads the trips that it passes over.
+### What is only tested
+- The ledger finds the right facts for each calculation, and a statement lists all that's unsettled. Generated shifts are compared with a plain model, item by item.
+- A correction pays the right difference or opens the right overpayment, and doesn't reorder an order's carriers. A tip's odd cents go to the first carriers.
+- An acceptance never gives a courier a second open promise for a stop.
+- Each caller can see and do only what their role allows. Ids count everyone's rows, so a courier can tell roughly how many there are.
+- Requests that race, crash or are retried keep the rules. The scripts also run the built server on races, and on the largest inputs that the limits allow.
+- A page costs the same however long its list is. There are two exceptions: `GET /statements/:week` adds up the whole statement for each page of couriers, and a page of `open_minimum` items reads the trips that it passes over.

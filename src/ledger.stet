@@ -1,6 +1,6 @@
 // Writes couriers' lines. Each event calls this in its own transaction, so the lines are always up
 // to date. A line is never changed: a stop that earns more gets another line. Only a recovery is
-// negative.
+// negative. This file has the steps of an event on a trip or an order, and each part does one job.
 //
 // Locks are taken in this order: a trip, for its offer; then orders, by id, for their journeys,
 // stops and tips; and then couriers, by id, for their minimums, waits, overpayments and payments.

@@ -1,7 +1,8 @@
 // Courier offers and earnings: compares the trips that couriers accepted with what happened, and
 // settles them line by line. Any number of copies can share the database.
 //
-// What must never happen, and what stops it. NOTES.md has these rules in a courier's words.
+// What must never happen, and what stops it. NOTES.md has these rules in a courier's words, and
+// rules.stet has what the database refuses.
 // - Someone acts outside their role. Each handler takes a caller that only access.stet can make.
 // - A change that the courier never accepted reduces a completed stop's pay. `settlement.settle`
 //   claims that it doesn't. The database refuses to alter a promise or an acceptance, and refuses a
